@@ -34,3 +34,9 @@ h2 { font-size: 1.3rem }
 .sign-in-again > .row { order: -1 }
 .sign-in-again::backdrop { background: var(--background) }
 fieldset[name=code] { display: contents }
+
+/* Forms */
+.long { max-width: 44rem }
+.field-grid { display: grid; grid-template-columns: repeat(auto-fit, minmax(min(15rem, 100%), 1fr)); gap: 1rem }
+legend { font-family: var(--font-heading); font-size: 1.1rem; font-weight: 600 }
+.father > .row { --gap: .5rem 1.5rem }

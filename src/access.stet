@@ -1,7 +1,17 @@
 // Who may do what. Queries and mutations get their rows from these functions, and don't test the
 // user themselves. A ranch's id is its rancher's user id.
-import ./records { Ranch }
+import calls
+import ./records { Bull, Ranch }
 import ./state { State }
 
 // It's none until they've described it. A secretary needn't have one.
 pub fn own_ranch(db: State, user_id: Str) -> Ranch? { db.ranches.get(user_id) }
+
+pub fn required_ranch(db: State, user_id: Str) -> Ranch {
+  own_ranch(db, user_id) else fail calls.forbidden("Set up your ranch first.")
+}
+
+// ## The herd book
+// Every member may read all of it.
+
+pub fn all_bulls(db: State) -> List<(Text, Bull)> { db.bulls.all().to_list() }

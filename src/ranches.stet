@@ -28,7 +28,7 @@ export mutation set_up(edit db: State, edit tx: Tx, details: RanchDetails) {
 }
 
 export mutation update(edit db: State, edit tx: Tx, change: Edit<RanchDetails>) -> RanchDetails {
-  saved = access.own_ranch(db, tx.user_id) else fail calls.forbidden("Set up your ranch first.")
+  saved = access.required_ranch(db, tx.user_id)
   details = change.over(details_of(saved))
   db.ranches.put(tx.user_id, ranch_from(details))
   details

@@ -1,4 +1,6 @@
 // The rows that the server saves. A form shows the message that follows each `where`.
+import text_search
+import time
 
 // ## Ranches
 
@@ -12,3 +14,50 @@ pub type Place = Text
 pub type HeiferAge = yearling | two_year_old
 
 pub data Ranch { name: RanchName, place: Place, heifer_age: HeiferAge }
+
+// ## Bulls
+
+pub type BullName = Text
+  where not it.is_blank() and it.char_count() <= 60, "Enter a name of up to 60 characters."
+
+pub type BullNumber = Text
+  where it.bytes.any(byte => byte.is_digit()) and it.char_count() <= 30,
+    "Enter a number of up to 30 letters and digits."
+
+pub type Breed = Text
+  where not it.is_blank() and it.char_count() <= 40, "Enter a breed of up to 40 characters."
+
+pub type Notes = Text where it.char_count() <= 1_000, "Keep the notes to 1,000 characters."
+pub type Year = Int where 1900 <= it <= 9999, "Enter a year in full, such as 2021."
+
+// A bull who is `away` is on no member's ranch. He was sold or has died, or he's only on record as
+// someone's father. One who is `offered` is still on his ranch.
+pub type Standing = away | on_ranch | offered
+
+pub data Bull {
+  name: BullName,
+  breed: Breed,
+  notes: Notes = "",
+  number: BullNumber,
+  born: Year,
+  father_id: Text?,
+
+  // His ranch. If he's away, it's the last that had him, or else whoever recorded him.
+  keeper_id: Text,
+  standing: Standing,
+}
+
+// People write one number in many ways, so "AAA 1234-5" and "aaa12345" have the same key.
+pub fn number_key(number: Str) -> Text {
+  var key = ""
+  for character in text_search.fold(number).chars {
+    if character is 'a'..='z' | '0'..='9' { key.push_char(character) }
+  }
+
+  key
+}
+
+expect number_key(" AAA 1234-5") == "aaa12345"
+
+// Each year is the year in UTC.
+pub fn year_of(moment: Moment) -> Year { Year(time.date(moment).year) }

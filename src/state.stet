@@ -3,7 +3,8 @@
 import server/members
 import server/saved_state
 import server/store
-import ./records { Ranch }
+import ./records { Bull, Ranch }
+import ./rules
 import ./roles { Role }
 
 // A form shows the message that follows each `where`.
@@ -16,6 +17,34 @@ pub type State {
 
   // Each rancher has one ranch, and its id is their user id.
   pub ranches: store.Table<Text, Ranch> = store.Table(),
+
+  // The herd book, which all the ranches share, so that a bull has one record wherever he goes.
+  pub bulls: store.Table<Text, Bull, store.InMemory, BullIndexes> = store.Table(),
+}
+
+pub data BullIndexes {
+  number: store.Index<Text>,
+  father: store.Index<Text>,
+  ranch: store.Index<Text>,
+}
+
+pub BullIndexes is store.Indexes<Text, Bull> {
+  fn add_keys(edit self, _id: Text, bull: Bull) {
+    @number.add_unique(records.number_key(bull.number))
+    if bull.father_id is some(father_id) { @father.add(father_id) }
+    if bull.standing is not :away { @ranch.add(bull.keeper_id) }
+  }
+}
+
+// For an id that came from a saved row. One from a caller goes through access.stet.
+pub fn State.bull(self, id: Str) -> Bull { @bulls.get(id) else panic("a row names a missing bull") }
+
+pub fn State.ranch(self, id: Str) -> Ranch {
+  @ranches.get(id) else panic("a row names a missing ranch")
+}
+
+pub fn State.sons_of(self, id: Str) -> List<(Text, Bull)> {
+  @bulls.all_with_key(it => it.father, id).to_list()
 }
 
 pub State is store.Tables
@@ -41,16 +70,27 @@ pub State is saved_state.Stored {
   // nothing is saved. state.tests breaks each one on purpose.
   fn rules(before: State, after: State, edit tx: saved_state.Tx) {
     // A new table won't compile until it's listed here. Give it a rule, or write `name: _`.
-    State { names, ranches } = after
+    State { names, ranches, bulls: _ } = after
+    is_secretary = tx.role >= Role.secretary.rank()
 
     only_own_name = names.all_changes(before.names, (member_id, _, _) => member_id == tx.user_id)
-    tx.guard_rule(
-      "only the secretary can set someone else's name",
-      only_own_name or tx.role >= Role.secretary.rank(),
-    )
+    tx.guard_rule("only the secretary can set someone else's name", only_own_name or is_secretary)
 
     only_own_ranch =
       ranches.all_changes(before.ranches, (id, _, ranch) => id == tx.user_id and ranch is not none)
     tx.guard_rule("only its rancher describes a ranch, and it's never removed", only_own_ranch)
+
+    tx.guard_rule(
+      "only his keeper or the secretary changes a bull's record",
+      rules.keepers_keep_bulls(before, after, tx.user_id, is_secretary),
+    )
+  }
+
+  // This runs after every change too, and on all the rows when a new release starts.
+  fn invariants(before: State, after: State, edit checks: saved_state.Checks) {
+    checks.guard_rule(
+      "a father is in the herd book, and was born before his son",
+      rules.fathers_are_older(before, after),
+    )
   }
 }

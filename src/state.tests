@@ -1,5 +1,6 @@
 // These tests break each rule on purpose. The mutations never do, so nothing else would notice if a
 // rule were weakened or removed.
+import ./records { BullNumber }
 
 const secretary = Role.secretary.rank()
 const a_ranch = Ranch { name: "Bar K", place: "Ely", heifer_age: :yearling }
@@ -7,8 +8,25 @@ const a_ranch = Ranch { name: "Bar K", place: "Ely", heifer_age: :yearling }
 fn sample_state() -> State {
   var sample = State {}
   for id in ["ann", "bo", "cy"] { sample.ranches.insert(id, a_ranch) }
+  sample.bulls.insert("sire", Bull { ..a_bull("1", "ann"), born: 2015, standing: :away })
+  sample.bulls.insert("anns", Bull { ..a_bull("2", "ann"), father_id: "sire" })
+  sample.bulls.insert("bos", a_bull("3", "bo"))
   sample
 }
+
+fn a_bull(number: BullNumber, keeper_id: Str) -> Bull {
+  Bull {
+    name: "Bull",
+    breed: "Angus",
+    number,
+    born: 2020,
+    father_id: none,
+    keeper_id,
+    standing: :offered,
+  }
+}
+
+fn change_bull(edit db: State, id: Str, change: fn(edit Bull)) { _ = db.bulls.update(id, change) }
 
 // Returns the name of the rule that stops `user_id` from making this edit to the sample, or "".
 fn refusal(user_id: Str, role: Int = 0, make_edit: fn(edit State)) -> Text {
@@ -29,4 +47,20 @@ test "only its rancher describes a ranch, and it's never removed" {
   expect refusal("di", db => db.ranches.put("di", a_ranch)) == ""
   expect refusal("bo", db => db.ranches.put("di", a_ranch)).contains("describes a ranch")
   expect refusal("cy", db => db.ranches.remove("cy")).contains("describes a ranch")
+}
+
+test "only his keeper or the secretary changes a bull's record" {
+  rule = "changes a bull's record"
+  expect refusal("ann", db => change_bull(edit db, "anns", bull => { bull.name = "Rex" })) == ""
+  expect refusal("cy", db => change_bull(edit db, "anns", bull => { bull.name = "Rex" }))
+    .contains(rule)
+  expect refusal("cy", db => db.bulls.put("new", a_bull("4", "bo"))).contains(rule)
+  expect refusal("cy", db => db.bulls.remove("bos")).contains(rule)
+}
+
+test "a father is in the herd book, and was born before his son" {
+  rule = "born before his son"
+  orphan = Bull { ..a_bull("4", "ann"), father_id: each("nobody", "bos", "new") }
+  expect refusal("ann", db => db.bulls.put("new", orphan)).contains(rule)
+  expect refusal("ann", db => db.bulls.remove("sire")).contains(rule)
 }

@@ -4,7 +4,9 @@ import calls { CallError }
 import site
 import ./layout { Layout }
 import ./account_screen
+import ./herd_book_screen
 import ./herd_screen
+import ./new_bull_screen
 import ./people_screen
 import ./reset_screens
 import ./sign_in { Welcome }

@@ -38,9 +38,10 @@ pub view Shell(children: view()) in Layout {
     <header>
       <a class="brand" href="/"><BullMark/>"Time to Trade Bulls"</a>
       <nav>
-        <a href="/" aria-current={if @section == "" { "page" }}>
-          <Icon name={icons.fence}/>"My herd"
-        </a>
+        <NavLink to="/" is_current={@section == ""}><Icon name={icons.fence}/>"My herd"</NavLink>
+        <NavLink to="/bulls" is_current={@section == "bulls"}>
+          <Icon name={icons.book_open}/>"Herd book"
+        </NavLink>
       </nav>
       <a class="account" href="/account" aria-label="Your account">
         <Avatar name={@name}/>
@@ -49,6 +50,12 @@ pub view Shell(children: view()) in Layout {
     </header>
     <main class="flow">children()</main>
   </div>
+}
+
+view NavLink(to: Href, is_current: Bool, children: view()) {
+  <a href={to} aria-current={if is_current { "page" }}>
+    children()
+  </a>
 }
 
 // A longhorn's head.

@@ -1,0 +1,44 @@
+// The form that adds a bull to the herd book.
+import router
+import ../../src/bulls
+import ./bull_fields { BreedList, FatherFields }
+import ./layout { Field, Shell }
+
+view NewBull() at "/new-bull" in Shell {
+  <title>"Record a bull"</title>
+  <hgroup>
+    <h1>"Record a bull"</h1>
+    <p>
+      "Check his number, year of birth and father with care, since other ranches will rely on them."
+    </p>
+  </hgroup>
+  <form
+    class="card long"
+    on.submit={
+      _ = await Server.bulls.record(form)
+      form.reset()
+      router.push("/bulls")
+    }
+  >
+    <div class="field-grid">
+      <Field label="Name" name="name" required autocomplete="off"/>
+      <Field label="Number" name="number" placeholder="Registration, or brand and tag" required/>
+      <Field label="Breed" name="breed" list="breeds" required/>
+      <Field label="Year of birth" name="born" inputmode="numeric" required/>
+    </div>
+    <BreedList/>
+    <FatherFields may_be_unknown={true}/>
+    <fieldset>
+      <legend>"In your herd"</legend>
+      <label><input type="checkbox" name="is_on_ranch" checked/>"He's on my ranch now"</label>
+    </fieldset>
+    <label>
+      "Notes"
+      <textarea
+        name="notes"
+        placeholder="Temperament, calving ease, his last soundness exam…"
+      ></textarea>
+    </label>
+    <footer><button class="primary">"Record him"</button></footer>
+  </form>
+}

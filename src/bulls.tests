@@ -1,0 +1,135 @@
+import test_tabs { BrowserTab, css, role }
+import extra/data_table { Query }
+import server/scenarios { TestClient }
+import ./account { joined }
+import ./main { play }
+import ./ranches { rancher }
+import ./herd_book
+
+with scenarios
+
+// A bull whose number is made from his name, as in "Atlas-1".
+pub fn new_bull(name: BullName, born: Year, father_id: Text? = none) -> NewBull {
+  NewBull {
+    name,
+    number: "{name}-1",
+    breed: "Angus",
+    born,
+    father: if father_id is some(id) { :listed(id) } else { :unknown },
+    is_on_ranch: true,
+  }
+}
+
+// Records a bull who is on no ranch, and returns his id.
+pub fn outside_bull(
+  member: TestClient,
+  name: BullName,
+  born: Year,
+  father_id: Text? = none,
+) -> Text {
+  member.send(Server.bulls.record(NewBull {
+    ..new_bull(name, born, father_id),
+    is_on_ranch: false,
+  }))
+}
+
+pub fn pick(tab: BrowserTab, field: Str, name: Str) {
+  tab.type(field, name)
+  tab.click(role(:option, "{name} · {name}-1"))
+}
+
+fn start_form(tab: BrowserTab, name: Str, born: Str) {
+  tab.visit("/new-bull")
+  tab.type("Name", name)
+  tab.type("Number", "{name}-1")
+  tab.type("Breed", "Hereford")
+  tab.type("Year of birth", born)
+}
+
+test "a rancher records a bull with a father who is new, listed or unknown" with test_tabs {
+  play(() => {
+    tab = rancher("ann").open_tab("/")
+    start_form(tab, "Boone", "2021")
+    tab.click("Not in it yet")
+    tab.type("Father's name", "Atlas")
+    tab.type("Father's number", "Atlas-1")
+    tab.type("Father's breed", "Angus")
+    tab.type("Father's year of birth", "2016")
+    tab.click("Record him")
+
+    start_form(tab, "Cash", "2024")
+    pick(tab, "Father", "Boone")
+    tab.click("Record him")
+
+    start_form(tab, "Drifter", "2019")
+    tab.click("Unknown")
+    tab.click("He's on my ranch now")
+    tab.click("Record him")
+
+    tab.visit("/bulls")
+    expect tab.texts(css("tbody tr")) == [
+      "Atlas Atlas-1 Angus 2016 Unknown On no member's ranch",
+      "Boone Boone-1 Hereford 2021 Atlas ann's ranch On the ranch",
+      "Cash Cash-1 Hereford 2024 Boone ann's ranch On the ranch",
+      "Drifter Drifter-1 Hereford 2019 Unknown On no member's ranch",
+    ]
+  })
+}
+
+test "a father who is too young is refused in plain words, and the typing stays" with test_tabs {
+  play(() => {
+    ann = rancher("ann")
+    _ = outside_bull(ann, "Atlas", 2021)
+    tab = ann.open_tab("/")
+    start_form(tab, "Boone", "2021")
+    pick(tab, "Father", "Atlas")
+    tab.click("Record him")
+    expect tab.is_visible(
+      "Atlas was born in 2021, so he can't be the father of a bull born in 2021."
+    )
+    expect tab.value("Name") == "Boone"
+  })
+}
+
+test "a bull can't be recorded twice, however his number is written" {
+  play(() => {
+    _ = outside_bull(rancher("ann"), "Atlas", 2016)
+    twin = NewBull { ..new_bull("Other", 2020), number: each("Atlas-1", " ATLAS 1", "atlas#1") }
+    expect rancher("bo").send(Server.bulls.record(twin)) fails e
+      and e.message == "Atlas is already in the herd book with that number."
+  })
+}
+
+test "a refused bull leaves nothing behind, not even his new father" {
+  play(() => {
+    ann = rancher("ann")
+    father = UnlistedFather { name: "Atlas", number: "Boone-1", breed: "Angus", born: 2010 }
+    same_number = NewBull { ..new_bull("Boone", 2020), father: :unlisted(father) }
+    expect ann.send(Server.bulls.record(same_number)) fails e and e.field == "number"
+    expect ann.send(Server.bulls.record(new_bull("Boone", 2028))) fails e
+      and e.message == "2028 hasn't come yet."
+    expect ann.send(Server.bulls.record(new_bull("Boone", 2020, "nobody"))) fails e
+      and e.kind is :invalid
+    expect joined("bo").send(Server.bulls.record(new_bull("Boone", 2020))) fails e
+      and e.message == "Set up your ranch first."
+    expect ann.send(Server.herd_book.list(Query {})).total == 0
+  })
+}
+
+fn listed(member: TestClient, query: Query) -> List<Text> {
+  member.send(Server.herd_book.list(query)).rows.map(row => row.name)
+}
+
+test "the herd book is searched, filtered and sorted" {
+  play(() => {
+    ann = rancher("ann")
+    atlas = outside_bull(ann, "atlas", 2016)
+    _ = ann.send(Server.bulls.record(new_bull("Boone", 2024, atlas)))
+    _ = outside_bull(ann, "Cash", 2020)
+    expect listed(ann, Query {}) == ["atlas", "Boone", "Cash"]
+    expect listed(ann, Query { sort: "-born" }) == ["Boone", "Cash", "atlas"]
+    expect listed(ann, Query { search: "Atlas" }) == ["atlas", "Boone"]
+    expect listed(ann, Query { search: "cash1" }) == ["Cash"]
+    expect listed(ann, Query { filter: "standing:away" }) == ["atlas", "Cash"]
+  })
+}

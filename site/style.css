@@ -40,3 +40,40 @@ fieldset[name=code] { display: contents }
 .field-grid { display: grid; grid-template-columns: repeat(auto-fit, minmax(min(15rem, 100%), 1fr)); gap: 1rem }
 legend { font-family: var(--font-heading); font-size: 1.1rem; font-weight: 600 }
 .father > .row { --gap: .5rem 1.5rem }
+form > .link { justify-self: start }
+
+/* Bulls */
+.bull-heading { display: grid; gap: .1rem; min-width: 0; align-content: start; overflow-wrap: anywhere }
+.bull-heading h3 { font-size: 1.25rem }
+.bull-heading p, .father-line { font-size: .875rem }
+.father-line { display: flex; align-items: center; gap: .3rem }
+.tiles { display: grid; grid-template-columns: repeat(auto-fill, minmax(min(19rem, 100%), 1fr)); gap: 1rem }
+.tile { display: flex; flex-direction: column; gap: .9rem }
+.tile-top { display: flex; align-items: start; justify-content: space-between; gap: .5rem }
+.timing { display: flex; gap: .5rem; padding: .6rem .75rem; border-radius: var(--radius); background: var(--muted); font-size: .9rem }
+.timing svg { flex: none; margin-top: .15rem }
+.due .timing { background: color-mix(in srgb, var(--overlap) 13%, transparent); font-weight: 600 }
+.due .timing svg { color: var(--overlap) }
+
+/* The chart of a herd's sires */
+:root { --served: light-dark(#6b5846, #b39c84); --daughters: #d9a441; --overlap: light-dark(#c2331f, #f0705a) }
+.chart ul { margin: 0; padding: 0; list-style: none }
+.chart-row { display: grid; grid-template-columns: 14rem 1fr 2.25rem; column-gap: 1rem; align-items: center }
+li.chart-row { border-top: 1px solid var(--border) }
+.sire { padding-block: .5rem; overflow-wrap: anywhere }
+.track { display: grid; grid-column: 2; grid-template-columns: repeat(var(--years), minmax(0, 1fr)); align-items: center; align-self: stretch; min-height: 2rem }
+.track::before { content: ""; grid-area: 1 / calc(var(--now) + 1); align-self: stretch; background: var(--muted) }
+.track > * { grid-row: 1 }
+.axis span { justify-self: center; font-size: .8rem; color: var(--muted-foreground) }
+.axis .now { color: var(--foreground); font-weight: 700 }
+.served { height: 1rem; border-radius: 4px; background: var(--served) }
+.overlap { height: 1rem; border-radius: 0 4px 4px 0; background: repeating-linear-gradient(135deg, var(--overlap) 0 5px, color-mix(in srgb, var(--overlap) 70%, white) 5px 8px) }
+.daughters { height: 4px; border-radius: 2px; background: var(--daughters) }
+.legend { --gap: .25rem 1.5rem; padding-top: .75rem; border-top: 1px solid var(--border); font-size: .85rem; color: var(--muted-foreground) }
+.legend span { display: flex; align-items: center; gap: .4rem }
+.legend i { width: 1.5rem }
+
+@media (max-width: 40rem) {
+  .chart-row { grid-template-columns: 1fr 2.25rem }
+  .track { grid-area: 2 / 1 / auto / -1 }
+}

@@ -5,6 +5,8 @@ import ./account { joined, signed_in }
 import ./main { play }
 import ./people { invited }
 import ./ranches { rancher }
+import ./bulls { outside_bull }
+import ./herds { served, working_bull }
 
 // This fails if a user can see or change what's another's, or use what's only for staff. It finds
 // each export by itself. What the app is meant to share is listed here.
@@ -14,7 +16,9 @@ test "each route keeps users apart" with scenarios {
     :shared("/_calls/account/join"),
     :shared("/_calls/reset/*"),
     :shared("/_calls/herd_book/*"),
-    :shared("/_calls/bulls/record"),  // Any bull in the herd book can be the father.
+    :shared("/_calls/herds/show"),
+    :shared("/_calls/bulls/record"),                // Any bull in the herd book can be the father,
+    :shared_input("/_calls/sires/add", "bull_id"),  // and any can have served a herd.
   ])
 }
 
@@ -46,6 +50,8 @@ fn set_up_users(name: Str) -> Customer {
   expect signed_out.post("/_calls/sign_out", "").status() == 204
   ((clerk, _), (leaver, leaver_id)) =
     (invited("clerk-{name}", :secretary), invited("left-{name}", :secretary))
+  _ = working_bull(user, "{name}'s bull", 2024)
+  served(user, outside_bull(user, "{name}'s old bull", 2015), 2018)
   Customer {
     people: [user],
     staff: [copy admin, copy clerk],  // They may see every user's data.

@@ -1,9 +1,12 @@
 // What a rancher writes in the herd book.
+import calls
 import server/backend { Tx }
 import ./access
 import ./pedigrees
 import ./records { Breed, Bull, BullName, BullNumber, Notes, Year }
 import ./state { State }
+import ./cards { Years }
+import ./sires
 
 // A father who isn't in the herd book yet is recorded along with his son.
 pub type Father = unknown | listed(Text) | unlisted(UnlistedFather)
@@ -16,6 +19,9 @@ pub data NewBull {
   born: Year,
   father: Father,
   is_on_ranch: Bool,
+  // These are none if he hasn't served the rancher's herd.
+  first_year: Year? = none,
+  last_year: Year? = none,
   notes: Notes = "",
 }
 
@@ -37,6 +43,12 @@ export mutation record(edit db: State, edit tx: Tx, new: NewBull) -> Text {
     keeper_id: tx.user_id,
     standing: if new.is_on_ranch { :on_ranch } else { :away },
   })
+
+  if new.first_year is some(first_year) {
+    sires.start_record(edit db, tx, id, Years { first_year, last_year: new.last_year })
+  } else if new.last_year is not none {
+    fail calls.invalid("Enter the first year that he served, too.", field: "first_year")
+  }
 
   id
 }

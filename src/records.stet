@@ -59,5 +59,10 @@ pub fn number_key(number: Str) -> Text {
 
 expect number_key(" AAA 1234-5") == "aaa12345"
 
+// ## Herds
+
+// The years that a bull served in one herd. `last` is none while he's still in use.
+pub data Service { first: Year, last: Year? } where first <= (last else first)
+
 // Each year is the year in UTC.
 pub fn year_of(moment: Moment) -> Year { Year(time.date(moment).year) }

@@ -9,6 +9,8 @@ import ./reset
 import ./state { database }
 import ./bulls
 import ./herd_book
+import ./herds
+import ./sires
 
 // To keep one user from filling the server, add `calls_per_tenant` (`stet doc OVERLOAD`).
 pub fn config() -> http.Config {
@@ -25,6 +27,8 @@ pub fn add(edit router: backend.Router) {
   reset.add_routes(edit router)
   bulls.add_routes(edit router)
   herd_book.add_routes(edit router)
+  herds.add_routes(edit router)
+  sires.add_routes(edit router)
   backend.add_sign_out(edit router, database)
   router.background(() => account_mail.send_codes(database))
   router.background(() => account_mail.send_links(database))

@@ -25,3 +25,18 @@ fn has_older_father(db: State, bull: Bull) -> Bool {
   father_id = bull.father_id else return true
   db.bulls.get(father_id) is some(father) and father.born < bull.born
 }
+
+// ## Herds
+
+pub fn ranches_keep_histories(before: State, after: State, user_id: Str) -> Bool {
+  after.services.all_changes(before.services, ((ranch_id, _), _, _) => ranch_id == user_id)
+}
+
+pub fn sires_are_recorded(before: State, after: State) -> Bool {
+  after.services.all_changes(before.services, ((_, bull_id), _, service) => {
+    service is none or after.bulls.has(bull_id)
+  })
+    and after.bulls.all_changes(before.bulls, (id, _, bull) => {
+      bull is not none or after.services.count_by(it => it.bull, id) == 0
+    })
+}

@@ -3,7 +3,7 @@
 import server/members
 import server/saved_state
 import server/store
-import ./records { Bull, Ranch }
+import ./records { Bull, Ranch, Service }
 import ./rules
 import ./roles { Role }
 
@@ -20,6 +20,9 @@ pub type State {
 
   // The herd book, which all the ranches share, so that a bull has one record wherever he goes.
   pub bulls: store.Table<Text, Bull, store.InMemory, BullIndexes> = store.Table(),
+
+  // Each herd's sires, past and present. The key is the ranch and then the bull.
+  pub services: store.Table<(Text, Text), Service, store.InMemory, ServiceIndexes> = store.Table(),
 }
 
 pub data BullIndexes {
@@ -34,6 +37,12 @@ pub BullIndexes is store.Indexes<Text, Bull> {
     if bull.father_id is some(father_id) { @father.add(father_id) }
     if bull.standing is not :away { @ranch.add(bull.keeper_id) }
   }
+}
+
+pub data ServiceIndexes { bull: store.Index<Text> }
+
+pub ServiceIndexes is store.Indexes<(Text, Text), Service> {
+  fn add_keys(edit self, key: (Text, Text), _service: Service) { @bull.add(key.1) }
 }
 
 // For an id that came from a saved row. One from a caller goes through access.stet.
@@ -70,7 +79,7 @@ pub State is saved_state.Stored {
   // nothing is saved. state.tests breaks each one on purpose.
   fn rules(before: State, after: State, edit tx: saved_state.Tx) {
     // A new table won't compile until it's listed here. Give it a rule, or write `name: _`.
-    State { names, ranches, bulls: _ } = after
+    State { names, ranches, bulls: _, services: _ } = after
     is_secretary = tx.role >= Role.secretary.rank()
 
     only_own_name = names.all_changes(before.names, (member_id, _, _) => member_id == tx.user_id)
@@ -84,6 +93,11 @@ pub State is saved_state.Stored {
       "only his keeper or the secretary changes a bull's record",
       rules.keepers_keep_bulls(before, after, tx.user_id, is_secretary),
     )
+
+    tx.guard_rule(
+      "only a ranch itself changes its herd's history",
+      rules.ranches_keep_histories(before, after, tx.user_id),
+    )
   }
 
   // This runs after every change too, and on all the rows when a new release starts.
@@ -91,6 +105,11 @@ pub State is saved_state.Stored {
     checks.guard_rule(
       "a father is in the herd book, and was born before his son",
       rules.fathers_are_older(before, after),
+    )
+
+    checks.guard_rule(
+      "each of a herd's sires is in the herd book",
+      rules.sires_are_recorded(before, after),
     )
   }
 }

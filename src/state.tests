@@ -4,6 +4,7 @@ import ./records { BullNumber }
 
 const secretary = Role.secretary.rank()
 const a_ranch = Ranch { name: "Bar K", place: "Ely", heifer_age: :yearling }
+const since_2022 = Service { first: 2022, last: none }
 
 fn sample_state() -> State {
   var sample = State {}
@@ -11,6 +12,7 @@ fn sample_state() -> State {
   sample.bulls.insert("sire", Bull { ..a_bull("1", "ann"), born: 2015, standing: :away })
   sample.bulls.insert("anns", Bull { ..a_bull("2", "ann"), father_id: "sire" })
   sample.bulls.insert("bos", a_bull("3", "bo"))
+  sample.services.insert(("ann", "anns"), since_2022)
   sample
 }
 
@@ -63,4 +65,17 @@ test "a father is in the herd book, and was born before his son" {
   orphan = Bull { ..a_bull("4", "ann"), father_id: each("nobody", "bos", "new") }
   expect refusal("ann", db => db.bulls.put("new", orphan)).contains(rule)
   expect refusal("ann", db => db.bulls.remove("sire")).contains(rule)
+}
+
+test "only a ranch itself changes its herd's history" {
+  rule = "its herd's history"
+  expect refusal("ann", db => db.services.remove(("ann", "anns"))) == ""
+  expect refusal("bo", each(0, secretary), db => db.services.remove(("ann", "anns"))).contains(rule)
+  expect refusal("bo", db => db.services.put(("ann", "bos"), since_2022)).contains(rule)
+}
+
+test "each of a herd's sires is in the herd book" {
+  rule = "sires is in the herd book"
+  expect refusal("ann", db => db.services.put(("ann", "nobody"), since_2022)).contains(rule)
+  expect refusal("ann", db => db.bulls.remove("anns")).contains(rule)
 }

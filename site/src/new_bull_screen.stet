@@ -17,7 +17,7 @@ view NewBull() at "/new-bull" in Shell {
     on.submit={
       _ = await Server.bulls.record(form)
       form.reset()
-      router.push("/bulls")
+      router.push("/")
     }
   >
     <div class="field-grid">
@@ -31,6 +31,20 @@ view NewBull() at "/new-bull" in Shell {
     <fieldset>
       <legend>"In your herd"</legend>
       <label><input type="checkbox" name="is_on_ranch" checked/>"He's on my ranch now"</label>
+      <div class="field-grid">
+        <Field
+          label="First year he served"
+          name="first_year"
+          inputmode="numeric"
+          placeholder="Blank if he hasn't"
+        />
+        <Field
+          label="Last year he served"
+          name="last_year"
+          inputmode="numeric"
+          placeholder="Blank if he still does"
+        />
+      </div>
     </fieldset>
     <label>
       "Notes"

@@ -1,8 +1,7 @@
 // The forms that set up a ranch and edit it.
 import editing { Draft }
-import widgets/dialog
 import ../../src/ranches { RanchDetails }
-import ./layout { Field }
+import ./layout { Field, FormButtons, FormDialog }
 
 pub view RanchSetUp() {
   var draft = Draft<RanchDetails>.blank()
@@ -25,8 +24,7 @@ pub view RanchSetUp() {
 pub view RanchEditor(details: RanchDetails, on.close) {
   var draft = Draft.of(details)
 
-  <dialog.Dialog aria-label="Your ranch" on.close={on.close()}>
-    <h2>"Your ranch"</h2>
+  <FormDialog title="Your ranch" on.close={on.close()}>
     <form
       edits={edit @draft}
       key={1}
@@ -36,12 +34,9 @@ pub view RanchEditor(details: RanchDetails, on.close) {
       }
     >
       <RanchFields ranch={edit @draft}/>
-      <footer>
-        <button type="button" on.click={on.close()}>"Cancel"</button>
-        <button class="primary">"Save"</button>
-      </footer>
+      <FormButtons accept="Save" on.cancel={on.close()}/>
     </form>
-  </dialog.Dialog>
+  </FormDialog>
 }
 
 view RanchFields(edit ranch: Draft<RanchDetails>) {

@@ -1,0 +1,59 @@
+// A ranch's herd as the screens show it: the bulls that it has now, and all its sires.
+import server/backend { Now, User }
+import ./access
+import ./account
+import ./cards { BullCard, RanchLink, Years }
+import ./records { HeiferAge, Service, Standing }
+import ./state { State }
+
+pub data Herd {
+  ranch: RanchLink,
+  rancher: Text,
+  this_year: Int,
+  bulls: List<KeptBull>,  // Those who are due to go soonest come first.
+  sires: List<Sire>,      // These are in the order that they began to serve.
+}
+
+// `daughters_join` is none if he hasn't served this herd.
+pub data KeptBull { bull: BullCard, standing: Standing, daughters_join: Int? }
+pub data Sire { bull: BullCard, years: Years, daughters_join: Int }
+
+// It's none until they've set up their ranch.
+export query mine(user: User, db: State, now: Now) -> Herd? {
+  if access.own_ranch(db, user.id) is none { none } else { herd(db, user.id, now) }
+}
+
+export query show(_: User, db: State, now: Now, ranch_id: Text) -> Herd { herd(db, ranch_id, now) }
+
+fn herd(db: State, ranch_id: Str, now: Moment) -> Herd {
+  heifer_age = access.ranch(db, ranch_id).heifer_age
+  bulls = db.bulls.all_with_key(it => it.ranch, ranch_id).map(row => KeptBull {
+    bull: cards.bull_card(db, row.key()),
+    standing: row.value().standing,
+    daughters_join: db.services.get((ranch_id, row.key()))
+      .map(it => daughters_join(it, heifer_age)),
+  })
+
+  sires = db.services.all().under(ranch_id).map(row => Sire {
+    bull: cards.bull_card(db, row.key().1),
+    years: cards.years_of(row.value()),
+    daughters_join: daughters_join(row.value(), heifer_age),
+  })
+
+  Herd {
+    ranch: cards.ranch_link(db, ranch_id),
+    rancher: account.name_of(db, ranch_id),
+    this_year: records.year_of(now),
+    bulls: bulls.sorted_by(it => it.daughters_join else Int.max_value()),
+    sires: sires.sorted_by(it => it.years.first_year),
+  }
+}
+
+// A bull's first calves are born the year after his first season.
+fn daughters_join(service: Service, heifer_age: HeiferAge) -> Int {
+  calves_born = service.first + 1
+  match heifer_age {
+    :yearling => calves_born + 1
+    :two_year_old => calves_born + 2
+  }
+}

@@ -1,0 +1,58 @@
+// A rancher's record of which bulls have served their herd, and when.
+import calls { Edit, Seen }
+import server/backend { Tx }
+import ./access
+import ./cards { Years }
+import ./pedigrees
+import ./records { Bull, Service }
+import ./state { State }
+
+// For a bull who is already in the herd book, such as one that was leased or bought.
+export mutation add(edit db: State, edit tx: Tx, bull_id: Text, years: Years) {
+  start_record(edit db, tx, bull_id, years)
+}
+
+export mutation change_years(
+  edit db: State,
+  edit tx: Tx,
+  bull_id: Text,
+  change: Edit<Years>,
+) -> Years {
+  years = change.over(cards.years_of(access.own_service(db, tx.user_id, bull_id)))
+  db.services.put((tx.user_id, bull_id), checked(years, db.bull(bull_id), tx.now))
+  years
+}
+
+// For a bull who was listed by mistake.
+export mutation remove(edit db: State, edit tx: Tx, bull_id: Text, seen: Seen<Years>) {
+  seen.check_unchanged(cards.years_of(access.own_service(db, tx.user_id, bull_id)))
+  db.services.remove((tx.user_id, bull_id))
+}
+
+pub fn start_record(edit db: State, tx: Tx, bull_id: Str, years: Years) {
+  _ = access.required_ranch(db, tx.user_id)
+  bull = access.bull(db, bull_id)
+  if db.services.has((tx.user_id, bull_id)) {
+    fail calls.invalid("{bull.name} is already listed among your herd's sires.")
+  }
+
+  db.services.insert((tx.user_id, bull_id), checked(years, bull, tx.now))
+}
+
+fn checked(years: Years, bull: Bull, now: Moment) -> Service {
+  Years { first_year, last_year } = years
+  if first_year < bull.born {
+    fail calls.invalid("{bull.name} wasn't born until {bull.born}.", field: "first_year")
+  }
+
+  pedigrees.check_not_future(first_year, now, "first_year")
+  if last_year is some(last) {
+    if last < first_year {
+      fail calls.invalid("His last year can't be before his first.", field: "last_year")
+    }
+
+    pedigrees.check_not_future(last, now, "last_year")
+  }
+
+  Service { first: first_year, last: last_year }
+}

@@ -77,3 +77,27 @@ li.chart-row { border-top: 1px solid var(--border) }
   .chart-row { grid-template-columns: 1fr 2.25rem }
   .track { grid-area: 2 / 1 / auto / -1 }
 }
+
+/* Why a bull does or doesn't suit a herd */
+.findings { display: grid; gap: .4rem; margin: 0; padding: 0; list-style: none; font-size: .9rem }
+.findings li { display: flex; gap: .5rem }
+.findings svg { flex: none; margin-top: .15rem }
+.findings .bar { font-weight: 600 }
+
+/* A bull's page */
+.two-columns { display: grid; grid-template-columns: repeat(auto-fit, minmax(min(22rem, 100%), 1fr)); gap: 2rem; align-items: start }
+.two-columns h2:not(:first-child) { margin-top: 1rem }
+.notes { max-width: 44rem; white-space: pre-line; overflow-wrap: anywhere }
+.family { display: grid; gap: 0; margin: 0 }
+.family > div { display: grid; grid-template-columns: 6.5rem 1fr; gap: .75rem; align-items: start }
+.family dt { padding-top: .6rem; font-size: .8rem; color: var(--muted-foreground) }
+.family dd { position: relative; display: flex; flex-wrap: wrap; gap: .5rem; margin: 0 }
+.family > div:not(:last-child) dd { padding-bottom: 1.5rem }
+.family > div:not(:last-child) dd::before { content: ""; position: absolute; inset-block: 1rem 0; inset-inline-start: 1.5rem; border-inline-start: 2px solid var(--served) }
+.node { position: relative; display: flex; align-items: baseline; gap: .5rem; padding: .45rem .8rem; border: 1px solid var(--served); border-radius: var(--radius); background: var(--card); color: inherit; font-weight: 600; text-decoration: none }
+a.node:hover { background: var(--muted) }
+.node small { color: inherit; font-weight: 400; opacity: .8 }
+.node.himself { border-color: var(--primary); background: var(--primary); color: var(--primary-foreground) }
+.node.unknown { border: 2px dashed var(--daughters); font-weight: 400 }
+.bull-heading h3 a, .sire > p:first-child a { color: inherit; font-weight: 600; text-decoration: none }
+.bull-heading h3 a:hover, .sire a:hover { text-decoration: underline }

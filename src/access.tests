@@ -17,6 +17,7 @@ test "each route keeps users apart" with scenarios {
     :shared("/_calls/reset/*"),
     :shared("/_calls/herd_book/*"),
     :shared("/_calls/herds/show"),
+    :shared("/_calls/bull_page/show"),
     :shared("/_calls/bulls/record"),                // Any bull in the herd book can be the father,
     :shared_input("/_calls/sires/add", "bull_id"),  // and any can have served a herd.
   ])

@@ -5,6 +5,7 @@ import ./account
 import ./cards { BullCard, RanchLink, Years }
 import ./records { HeiferAge, Service, Standing }
 import ./state { State }
+import ./fit { Relative }
 
 pub data Herd {
   ranch: RanchLink,
@@ -14,8 +15,15 @@ pub data Herd {
   sires: List<Sire>,      // These are in the order that they began to serve.
 }
 
-// `daughters_join` is none if he hasn't served this herd.
-pub data KeptBull { bull: BullCard, standing: Standing, daughters_join: Int? }
+// `daughters_join` is none if he hasn't served this herd. `close_kin` are those among its other
+// sires, as when he was bought privately, or his pedigree has been corrected since he came.
+pub data KeptBull {
+  bull: BullCard,
+  standing: Standing,
+  daughters_join: Int?,
+  close_kin: List<Relative>,
+}
+
 pub data Sire { bull: BullCard, years: Years, daughters_join: Int }
 
 // It's none until they've set up their ranch.
@@ -32,6 +40,7 @@ fn herd(db: State, ranch_id: Str, now: Moment) -> Herd {
     standing: row.value().standing,
     daughters_join: db.services.get((ranch_id, row.key()))
       .map(it => daughters_join(it, heifer_age)),
+    close_kin: fit.assess(db, row.key(), ranch_id).close_kin.filter(it => it.kin is not :himself),
   })
 
   sires = db.services.all().under(ranch_id).map(row => Sire {

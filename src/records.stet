@@ -47,6 +47,8 @@ pub data Bull {
   standing: Standing,
 }
 
+pub fn Bull.is_on(self, ranch_id: Str) -> Bool { @keeper_id == ranch_id and @standing is not :away }
+
 // People write one number in many ways, so "AAA 1234-5" and "aaa12345" have the same key.
 pub fn number_key(number: Str) -> Text {
   var key = ""

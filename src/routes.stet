@@ -11,6 +11,7 @@ import ./bulls
 import ./herd_book
 import ./herds
 import ./sires
+import ./bull_page
 
 // To keep one user from filling the server, add `calls_per_tenant` (`stet doc OVERLOAD`).
 pub fn config() -> http.Config {
@@ -29,6 +30,7 @@ pub fn add(edit router: backend.Router) {
   herd_book.add_routes(edit router)
   herds.add_routes(edit router)
   sires.add_routes(edit router)
+  bull_page.add_routes(edit router)
   backend.add_sign_out(edit router, database)
   router.background(() => account_mail.send_codes(database))
   router.background(() => account_mail.send_links(database))

@@ -4,6 +4,7 @@ import calls { CallError }
 import site
 import ./layout { Layout }
 import ./account_screen
+import ./bull_screen
 import ./herd_book_screen
 import ./herd_screen
 import ./new_bull_screen

@@ -3,6 +3,7 @@ import icons { Icon }
 import extra/data_table { DataTable, FilterOption, Query }
 import ../../src/herd_book
 import ../../src/records { Standing }
+import ./bull_parts { StandingBadge, standing_label }
 import ./layout { Shell }
 
 view HerdBook(
@@ -61,7 +62,7 @@ view HerdBook(
   <DataTable table={@table} label="Bulls" empty="No bulls have been recorded yet.">
     view cell(bull, field) {
       match field {
-        "name" => "{bull.name}"
+        "name" => <a class="row-link" href="/bulls/{bull.id}">{bull.name}</a>
         "born" => "{bull.born}"
         "father" if bull.father is none => <span class="badge warning">"Unknown"</span>
         "standing" => <StandingBadge standing={bull.standing}/>
@@ -69,14 +70,4 @@ view HerdBook(
       }
     }
   </DataTable>
-}
-
-table standing_label(standing: Standing) -> Str {
-  :away     => "On no member's ranch"
-  :on_ranch => "On the ranch"
-  :offered  => "Offered for trade"
-}
-
-pub view StandingBadge(standing: Standing) {
-  <span class="badge" class.success={standing is :offered}>{standing_label(standing)}</span>
 }

@@ -2,6 +2,7 @@
 import icons { Icon }
 import ../../src/herds { Herd, KeptBull, Sire }
 import ./bull_parts { BullHeading, FatherLine, years_text }
+import ./fit_view { KinFinding }
 
 pub fn is_due(kept: KeptBull, this_year: Int) -> Bool {
   kept.daughters_join is some(year) and year <= this_year
@@ -18,6 +19,13 @@ pub view BullTile(kept: KeptBull, this_year: Int, children: view()) {
       <Icon name={if is_due(kept, this_year) { icons.alarm_clock } else { icons.calendar }}/>
       {timing_text(kept.daughters_join, this_year)}
     </p>
+    if not kept.close_kin.is_empty() {
+      <ul class="findings">
+        for relative in kept.close_kin key relative.sire.id {
+          <KinFinding relative={relative} is_close={true}/>
+        }
+      </ul>
+    }
     children()
   </article>
 }
@@ -62,7 +70,7 @@ pub view SireChart(herd: Herd, buttons: view(Sire)) {
         <li class="chart-row">
           <div class="sire">
             <p>
-              <strong>{sire.bull.name}</strong>" "
+              <a href="/bulls/{sire.bull.id}">{sire.bull.name}</a>" "
               <span class="muted">{years_text(sire.years)}</span>
             </p>
             <FatherLine bull={sire.bull}/>

@@ -1,0 +1,52 @@
+// One bull's page in the herd book.
+import ../../src/bull_page { HerdServed, Prospect }
+import ./bull_parts { RanchName, StandingBadge, years_text }
+import ./family_tree { FamilyTree }
+import ./fit_view { Findings, VerdictBadge }
+import ./layout { Shell }
+
+view BullScreen(id: Text) at "/bulls/{id}" in Shell {
+  live page = await Server.bull_page.show(id)
+  live bull = @page.bull
+
+  <title>{@bull.name}</title>
+  <header>
+    <hgroup>
+      <h1>{@bull.name}</h1>
+      <p>"{@bull.breed} · born {@bull.born} · {@bull.number}"</p>
+    </hgroup>
+  </header>
+  <p class="row whereabouts">
+    <StandingBadge standing={@page.standing}/>
+    if @page.ranch is some(ranch) { <span><RanchName ranch={ranch}/> ", {ranch.place}"</span> }
+  </p>
+  if not @page.notes.is_blank() { <p class="notes">{@page.notes}</p> }
+  <div class="two-columns">
+    <div class="stack">
+      <h2>"His family"</h2>
+      <FamilyTree bull={@bull} family={@page.family}/>
+    </div>
+    <div class="stack">
+      if @page.prospect is some(prospect) { <ProspectCard prospect={prospect}/> }
+      <HerdsServed herds={@page.herds}/>
+    </div>
+  </div>
+}
+
+view ProspectCard(prospect: Prospect) {
+  <h2>"Would he suit your herd?"</h2>
+  <div class="card stack prospect">
+    <p><VerdictBadge verdict={prospect.verdict}/></p>
+    <Findings fit={prospect.fit}/>
+  </div>
+}
+
+view HerdsServed(herds: List<HerdServed>) {
+  <h2>"Herds he has served"</h2>
+  if herds.is_empty() { <p class="muted">"None are on record."</p> }
+  <ul class="list herds-served">
+    for herd in herds key herd.ranch.id {
+      <li><div><RanchName ranch={herd.ranch}/></div>{years_text(herd.years)}</li>
+    }
+  </ul>
+}

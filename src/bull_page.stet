@@ -1,0 +1,66 @@
+// All that the herd book says about one bull.
+import server/backend { User }
+import ./access
+import ./cards { BullCard, BullLink, RanchLink, Years }
+import ./fit { Fit, Verdict }
+import ./records { Standing }
+import ./state { State }
+
+pub data BullPage {
+  bull: BullCard,
+  notes: Text,
+  standing: Standing,
+  ranch: RanchLink?,  // It's none if he's away.
+  family: Family,
+  herds: List<HerdServed>,
+  prospect: Prospect?,  // It's none if he's on the reader's ranch, or they have none.
+}
+
+// Each list is in order of birth.
+pub data Family { grandfather: BullLink?, half_brothers: List<BullLink>, sons: List<BullLink> }
+pub data HerdServed { ranch: RanchLink, years: Years }
+
+// How he would suit the reader's own herd.
+pub data Prospect { verdict: Verdict, fit: Fit }
+
+export query show(user: User, db: State, id: Text) -> BullPage {
+  bull = access.bull(db, id)
+  BullPage {
+    bull: cards.bull_card(db, id),
+    notes: bull.notes,
+    standing: bull.standing,
+    ranch: if bull.standing is :away { none } else { cards.ranch_link(db, bull.keeper_id) },
+    family: family(db, id),
+    herds: herds_served(db, id),
+    prospect: prospect(db, id, user.id),
+  }
+}
+
+fn family(db: State, id: Str) -> Family {
+  father_id = db.bull(id).father_id
+    else return Family { grandfather: none, half_brothers: [], sons: sons(db, id) }
+  Family {
+    grandfather: db.bull(father_id).father_id.map(it => cards.bull_link(db, it)),
+    half_brothers: sons(db, father_id).filter(son => son.id != id),
+    sons: sons(db, id),
+  }
+}
+
+fn sons(db: State, id: Str) -> List<BullLink> {
+  db.sons_of(id).map(((son_id, _)) => cards.bull_link(db, son_id)).sorted_by(son => son.born)
+}
+
+fn herds_served(db: State, id: Str) -> List<HerdServed> {
+  herds = db.services.all_with_key(it => it.bull, id).map(row => HerdServed {
+    ranch: cards.ranch_link(db, row.key().0),
+    years: cards.years_of(row.value()),
+  })
+
+  herds.sorted_by(herd => herd.years.first_year)
+}
+
+fn prospect(db: State, id: Str, user_id: Str) -> Prospect? {
+  if access.own_ranch(db, user_id) is none or db.bull(id).is_on(user_id) { return none }
+  found = fit.assess(db, id, user_id)
+  Prospect { verdict: found.verdict(), fit: found }
+}

@@ -1,7 +1,9 @@
 // Who may do what. Queries and mutations get their rows from these functions, and don't test the
 // user themselves. A ranch's id is its rancher's user id.
 import calls
+import server/backend { Tx, User }
 import ./records { Bull, Ranch, Service }
+import ./roles { Role }
 import ./state { State }
 
 // It's none until they've described it. A secretary needn't have one.
@@ -29,4 +31,65 @@ pub fn ranch(db: State, id: Str) -> Ranch {
 pub fn own_service(db: State, user_id: Str, bull_id: Str) -> Service {
   db.services.get((user_id, bull_id))
     else fail calls.not_found("That bull is no longer listed among your herd's sires.")
+}
+
+// ## Changing a bull's record
+
+// Who is asking. A mutation goes by its Tx, since that's what the rules in state.stet see.
+pub data Member { id: Text, is_secretary: Bool }
+
+pub fn reader(user: User) -> Member {
+  Member { id: user.id, is_secretary: user.role >= Role.secretary.rank() }
+}
+
+pub fn writer(tx: Tx) -> Member {
+  Member { id: tx.user_id, is_secretary: tx.role >= Role.secretary.rank() }
+}
+
+pub type BullAction = describe | name_father | mark_gone | take_in | delete
+
+// The page asks this, so that it only offers what the server would allow.
+pub fn bull_actions(db: State, member: Member, id: Str) -> List<BullAction> {
+  saved = bull(db, id)
+  BullAction.all.filter(action => bull_refusal(db, member, id, saved, action) is none)
+}
+
+// Returns the bull if the member may do that to him. Otherwise the page shows why they may not.
+pub fn bull_to_change(db: State, member: Member, id: Str, action: BullAction) -> Bull {
+  saved = bull(db, id)
+  if bull_refusal(db, member, id, saved, action) is some(reason) { fail calls.forbidden(reason) }
+  saved
+}
+
+fn bull_refusal(db: State, member: Member, id: Str, saved: Bull, action: BullAction) -> Text? {
+  if not may(action, is_keeper: saved.keeper_id == member.id, is_secretary: member.is_secretary) {
+    return "That bull isn't on your ranch."
+  }
+
+  match action {
+    :name_father if saved.father_id is not none =>
+      "Only the secretary can change {saved.name}'s father now. Dispute his pedigree if it's wrong."
+    :mark_gone if saved.standing is :away => "{saved.name} has already left."
+    :take_in if saved.standing is not :away => "{saved.name} is already on a member's ranch."
+    :take_in if not db.ranches.has(member.id) => "Set up your ranch first."
+    :delete if is_relied_on(db, id, saved) =>
+      "Other records rely on {saved.name}, so he has to stay in the herd book."
+    else => none
+  }
+}
+
+// The first row that matches wins.
+table may(action: BullAction, is_keeper: Bool, is_secretary: Bool) -> Bool {
+  :take_in                | _    | _    => true
+  _                       | true | _    => true
+  :describe or :mark_gone | _    | true => true
+  _                       | _    | _    => false
+}
+
+// His place among his own keeper's sires doesn't count, since that's deleted with him.
+fn is_relied_on(db: State, id: Str, saved: Bull) -> Bool {
+  own_services = if db.services.has((saved.keeper_id, id)) { 1 } else { 0 }
+  not db.sons_of(id).is_empty()
+    or db.services.count_by(it => it.bull, id) > own_services
+    or db.history.count_under(id) > 0
 }

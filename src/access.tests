@@ -18,6 +18,8 @@ test "each route keeps users apart" with scenarios {
     :shared("/_calls/herd_book/*"),
     :shared("/_calls/herds/show"),
     :shared("/_calls/bull_page/show"),
+    :shared("/_calls/keeping/take_in"),  // Any rancher may have bought a bull who is away.
+    :shared_input("/_calls/keeping/name_father", "listed"),
     :shared("/_calls/bulls/record"),                // Any bull in the herd book can be the father,
     :shared_input("/_calls/sires/add", "bull_id"),  // and any can have served a herd.
   ])

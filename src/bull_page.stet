@@ -1,20 +1,27 @@
 // All that the herd book says about one bull.
 import server/backend { User }
 import ./access
+import ./access { BullAction }
+import ./account
 import ./cards { BullCard, BullLink, RanchLink, Years }
 import ./fit { Fit, Verdict }
 import ./records { Standing }
 import ./state { State }
+import ./keeping { Description }
 
 pub data BullPage {
   bull: BullCard,
-  notes: Text,
+  description: Description,
   standing: Standing,
   ranch: RanchLink?,  // It's none if he's away.
   family: Family,
   herds: List<HerdServed>,
-  prospect: Prospect?,  // It's none if he's on the reader's ranch, or they have none.
+  prospect: Prospect?,         // It's none if he's on the reader's ranch, or they have none.
+  history: List<HistoryLine>,  // The newest comes first.
+  actions: List<BullAction>,
 }
+
+pub data HistoryLine { key id: Text, at: Moment, author: Text, summary: Text }
 
 // Each list is in order of birth.
 pub data Family { grandfather: BullLink?, half_brothers: List<BullLink>, sons: List<BullLink> }
@@ -27,13 +34,24 @@ export query show(user: User, db: State, id: Text) -> BullPage {
   bull = access.bull(db, id)
   BullPage {
     bull: cards.bull_card(db, id),
-    notes: bull.notes,
+    description: keeping.description_of(bull),
     standing: bull.standing,
     ranch: if bull.standing is :away { none } else { cards.ranch_link(db, bull.keeper_id) },
     family: family(db, id),
     herds: herds_served(db, id),
     prospect: prospect(db, id, user.id),
+    history: history(db, id),
+    actions: access.bull_actions(db, access.reader(user), id),
   }
+}
+
+fn history(db: State, id: Str) -> List<HistoryLine> {
+  db.history.all().under(id).reversed().map(row => HistoryLine {
+    id: row.key().1,
+    at: row.value().at,
+    author: account.name_of(db, row.value().author_id),
+    summary: row.value().summary,
+  })
 }
 
 fn family(db: State, id: Str) -> Family {

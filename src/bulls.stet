@@ -54,7 +54,7 @@ export mutation record(edit db: State, edit tx: Tx, new: NewBull) -> Text {
 }
 
 // Returns the father's id, or none if he's unknown.
-fn find_or_record(edit db: State, edit tx: Tx, father: Father, son_born: Year) -> Text? {
+pub fn find_or_record(edit db: State, edit tx: Tx, father: Father, son_born: Year) -> Text? {
   match father {
     :unknown => none
     :listed(id) => {

@@ -61,6 +61,9 @@ pub fn number_key(number: Str) -> Text {
 
 expect number_key(" AAA 1234-5") == "aaa12345"
 
+// A line in a bull's history. It has people's and bulls' names as they were at the time.
+pub data Event { at: Moment, author_id: Text, summary: Text }
+
 // ## Herds
 
 // The years that a bull served in one herd. `last` is none while he's still in use.

@@ -12,6 +12,7 @@ import ./herd_book
 import ./herds
 import ./sires
 import ./bull_page
+import ./keeping
 
 // To keep one user from filling the server, add `calls_per_tenant` (`stet doc OVERLOAD`).
 pub fn config() -> http.Config {
@@ -31,6 +32,7 @@ pub fn add(edit router: backend.Router) {
   herds.add_routes(edit router)
   sires.add_routes(edit router)
   bull_page.add_routes(edit router)
+  keeping.add_routes(edit router)
   backend.add_sign_out(edit router, database)
   router.background(() => account_mail.send_codes(database))
   router.background(() => account_mail.send_links(database))

@@ -4,12 +4,34 @@ import ./state { State }
 
 // ## Bulls
 
+// A bull who is on no ranch may also be taken in, by the rancher who then keeps him.
 pub fn keepers_keep_bulls(before: State, after: State, user_id: Str, is_secretary: Bool) -> Bool {
   after.bulls.all_changes(before.bulls, (_, old_bull, new_bull) => match (old_bull, new_bull) {
-    (some(was), some(bull)) =>
-      bull.keeper_id == was.keeper_id and (was.keeper_id == user_id or is_secretary)
+    (some(was), some(bull)) => if bull.keeper_id == was.keeper_id {
+      was.keeper_id == user_id or is_secretary
+    } else {
+      was.standing is :away and bull.keeper_id == user_id
+    }
     (some(bull), none) | (none, some(bull)) => bull.keeper_id == user_id
     (none, none) => true
+  })
+}
+
+// A father who was unknown may be named.
+pub fn pedigrees_stand(before: State, after: State) -> Bool {
+  after.bulls.all_changes(before.bulls, (_, old_bull, new_bull) => {
+    (some(was), some(bull)) = (old_bull, new_bull) else return true
+    bull.number == was.number
+      and bull.born == was.born
+      and (bull.father_id == was.father_id or was.father_id is none)
+  })
+}
+
+pub fn pedigree_changes_are_logged(before: State, after: State) -> Bool {
+  after.bulls.all_changes(before.bulls, (id, old_bull, new_bull) => {
+    (some(was), some(bull)) = (old_bull, new_bull) else return true
+    (bull.number == was.number and bull.born == was.born and bull.father_id == was.father_id)
+      or after.history.count_under(id) > before.history.count_under(id)
   })
 }
 
@@ -28,8 +50,18 @@ fn has_older_father(db: State, bull: Bull) -> Bool {
 
 // ## Herds
 
+// Someone else's change may begin or end a bull's service, but only as he arrives or leaves.
 pub fn ranches_keep_histories(before: State, after: State, user_id: Str) -> Bool {
-  after.services.all_changes(before.services, ((ranch_id, _), _, _) => ranch_id == user_id)
+  after.services.all_changes(before.services, ((ranch_id, bull_id), old_service, new_service) => {
+    if ranch_id == user_id { return true }
+    service = new_service else return false
+    is_on(before, bull_id, ranch_id) != is_on(after, bull_id, ranch_id)
+      and (old_service?.first else service.first) == service.first
+  })
+}
+
+fn is_on(db: State, bull_id: Str, ranch_id: Str) -> Bool {
+  db.bulls.get(bull_id) is some(bull) and bull.is_on(ranch_id)
 }
 
 pub fn sires_are_recorded(before: State, after: State) -> Bool {

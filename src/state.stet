@@ -3,7 +3,7 @@
 import server/members
 import server/saved_state
 import server/store
-import ./records { Bull, Ranch, Service }
+import ./records { Bull, Event, Ranch, Service }
 import ./rules
 import ./roles { Role }
 
@@ -23,6 +23,9 @@ pub type State {
 
   // Each herd's sires, past and present. The key is the ranch and then the bull.
   pub services: store.Table<(Text, Text), Service, store.InMemory, ServiceIndexes> = store.Table(),
+
+  // The key is the bull and then an id, so that his history is in order.
+  pub history: store.Table<(Text, Text), Event> = store.Table(),
 }
 
 pub data BullIndexes {
@@ -56,6 +59,10 @@ pub fn State.sons_of(self, id: Str) -> List<(Text, Bull)> {
   @bulls.all_with_key(it => it.father, id).to_list()
 }
 
+pub fn State.add_event(edit self, edit tx: saved_state.Tx, bull_id: Str, summary: Str) {
+  @history.insert((bull_id, tx.new_id()), Event { at: tx.now, author_id: tx.user_id, summary })
+}
+
 pub State is store.Tables
 
 pub const database = saved_state.Database<State>.new()
@@ -79,7 +86,7 @@ pub State is saved_state.Stored {
   // nothing is saved. state.tests breaks each one on purpose.
   fn rules(before: State, after: State, edit tx: saved_state.Tx) {
     // A new table won't compile until it's listed here. Give it a rule, or write `name: _`.
-    State { names, ranches, bulls: _, services: _ } = after
+    State { names, ranches, bulls: _, services: _, history } = after
     is_secretary = tx.role >= Role.secretary.rank()
 
     only_own_name = names.all_changes(before.names, (member_id, _, _) => member_id == tx.user_id)
@@ -95,8 +102,23 @@ pub State is saved_state.Stored {
     )
 
     tx.guard_rule(
-      "only a ranch itself changes its herd's history",
+      "only a ranch itself rewrites its herd's history",
       rules.ranches_keep_histories(before, after, tx.user_id),
+    )
+
+    tx.guard_rule(
+      "only the secretary changes a bull's number, his year of birth or a father on record",
+      is_secretary or rules.pedigrees_stand(before, after),
+    )
+
+    tx.guard_rule(
+      "each change to a pedigree is in the bull's history",
+      rules.pedigree_changes_are_logged(before, after),
+    )
+
+    tx.guard_rule(
+      "a bull's history is never changed",
+      history.all_old_rows(before.history, _ => false),
     )
   }
 

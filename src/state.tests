@@ -5,6 +5,7 @@ import ./records { BullNumber }
 const secretary = Role.secretary.rank()
 const a_ranch = Ranch { name: "Bar K", place: "Ely", heifer_age: :yearling }
 const since_2022 = Service { first: 2022, last: none }
+const an_event = Event { at: Moment.epoch(), author_id: "ann", summary: "It happened." }
 
 fn sample_state() -> State {
   var sample = State {}
@@ -13,6 +14,7 @@ fn sample_state() -> State {
   sample.bulls.insert("anns", Bull { ..a_bull("2", "ann"), father_id: "sire" })
   sample.bulls.insert("bos", a_bull("3", "bo"))
   sample.services.insert(("ann", "anns"), since_2022)
+  sample.history.insert(("anns", "1"), an_event)
   sample
 }
 
@@ -67,7 +69,7 @@ test "a father is in the herd book, and was born before his son" {
   expect refusal("ann", db => db.bulls.remove("sire")).contains(rule)
 }
 
-test "only a ranch itself changes its herd's history" {
+test "only a ranch itself rewrites its herd's history" {
   rule = "its herd's history"
   expect refusal("ann", db => db.services.remove(("ann", "anns"))) == ""
   expect refusal("bo", each(0, secretary), db => db.services.remove(("ann", "anns"))).contains(rule)
@@ -78,4 +80,35 @@ test "each of a herd's sires is in the herd book" {
   rule = "sires is in the herd book"
   expect refusal("ann", db => db.services.put(("ann", "nobody"), since_2022)).contains(rule)
   expect refusal("ann", db => db.bulls.remove("anns")).contains(rule)
+}
+
+test "a bull is only taken in if he's on no ranch, and by the one who gets him" {
+  rule = "changes a bull's record"
+  expect refusal("cy", db => change_bull(edit db, "sire", bull => { bull.keeper_id = "cy" })) == ""
+  expect refusal("cy", db => change_bull(edit db, "sire", bull => { bull.keeper_id = "bo" }))
+    .contains(rule)
+  expect refusal("cy", each(0, secretary), db => change_bull(edit db, "bos", bull => {
+    bull.keeper_id = "cy"
+  })).contains(rule)
+}
+
+// Changes Ann's bull, and writes in his history.
+fn amend(edit db: State, change: fn(edit Bull)) {
+  change_bull(edit db, "anns", change)
+  db.history.insert(("anns", "2"), an_event)
+}
+
+test "only the secretary changes a pedigree, and it goes in the history" {
+  rule = "only the secretary changes"
+  expect refusal("ann", db => amend(edit db, bull => { bull.father_id = none })).contains(rule)
+  expect refusal("ann", db => amend(edit db, bull => { bull.born = 2019 })).contains(rule)
+  expect refusal("ann", db => amend(edit db, bull => { bull.number = "9" })).contains(rule)
+  expect refusal("di", secretary, db => amend(edit db, bull => { bull.father_id = none })) == ""
+  expect refusal("di", secretary, db => amend(edit db, bull => { bull.born = 2015 }))
+    .contains("born before")
+
+  unlogged =
+    refusal("di", secretary, db => change_bull(edit db, "anns", bull => { bull.father_id = none }))
+  expect unlogged.contains("is in the bull's history")
+  expect refusal("ann", secretary, db => db.history.remove(("anns", "1"))).contains("never changed")
 }

@@ -1,5 +1,7 @@
 // One bull's page in the herd book.
-import ../../src/bull_page { HerdServed, Prospect }
+import widgets/relative_time { RelativeTime }
+import ../../src/bull_page { HerdServed, HistoryLine, Prospect }
+import ./bull_buttons { BullButtons }
 import ./bull_parts { RanchName, StandingBadge, years_text }
 import ./family_tree { FamilyTree }
 import ./fit_view { Findings, VerdictBadge }
@@ -15,12 +17,13 @@ view BullScreen(id: Text) at "/bulls/{id}" in Shell {
       <h1>{@bull.name}</h1>
       <p>"{@bull.breed} · born {@bull.born} · {@bull.number}"</p>
     </hgroup>
+    <BullButtons page={@page}/>
   </header>
   <p class="row whereabouts">
     <StandingBadge standing={@page.standing}/>
     if @page.ranch is some(ranch) { <span><RanchName ranch={ranch}/> ", {ranch.place}"</span> }
   </p>
-  if not @page.notes.is_blank() { <p class="notes">{@page.notes}</p> }
+  if not @page.description.notes.is_blank() { <p class="notes">{@page.description.notes}</p> }
   <div class="two-columns">
     <div class="stack">
       <h2>"His family"</h2>
@@ -29,6 +32,7 @@ view BullScreen(id: Text) at "/bulls/{id}" in Shell {
     <div class="stack">
       if @page.prospect is some(prospect) { <ProspectCard prospect={prospect}/> }
       <HerdsServed herds={@page.herds}/>
+      if not @page.history.is_empty() { <History lines={@page.history}/> }
     </div>
   </div>
 }
@@ -47,6 +51,20 @@ view HerdsServed(herds: List<HerdServed>) {
   <ul class="list herds-served">
     for herd in herds key herd.ranch.id {
       <li><div><RanchName ranch={herd.ranch}/></div>{years_text(herd.years)}</li>
+    }
+  </ul>
+}
+
+view History(lines: List<HistoryLine>) {
+  <h2>"History"</h2>
+  <ul class="list history">
+    for line in lines {
+      <li>
+        <div>
+          <p>{line.summary}</p>
+          <small>"{line.author}, " <RelativeTime at={line.at} is_past={true}/></small>
+        </div>
+      </li>
     }
   </ul>
 }

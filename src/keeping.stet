@@ -1,0 +1,65 @@
+// Keeping a bull's record up to date. access.stet says who may do each of these.
+import calls { Edit, Seen }
+import server/backend { Tx }
+import ./access
+import ./bulls { Father }
+import ./cards { BullCard }
+import ./moves
+import ./records { Breed, Bull, BullName, Notes }
+import ./state { State }
+
+pub data Description { name: BullName, breed: Breed, notes: Notes }
+
+export mutation describe(
+  edit db: State,
+  edit tx: Tx,
+  id: Text,
+  change: Edit<Description>,
+) -> Description {
+  bull = access.bull_to_change(db, access.writer(tx), id, :describe)
+  new = change.over(description_of(bull))
+  db.bulls.put(id, Bull { ..bull, name: new.name, breed: new.breed, notes: new.notes })
+
+  // People pick a father by his name, so a new one mustn't pass unseen.
+  if new.name != bull.name {
+    db.add_event(edit tx, id, "Renamed from {bull.name} to {new.name}.")
+  }
+
+  new
+}
+
+pub fn description_of(bull: Bull) -> Description {
+  Description { name: bull.name, breed: bull.breed, notes: bull.notes }
+}
+
+export mutation name_father(edit db: State, edit tx: Tx, id: Text, father: Father) {
+  bull = access.bull_to_change(db, access.writer(tx), id, :name_father)
+  father_id = bulls.find_or_record(edit db, edit tx, father, bull.born) else return
+  db.bulls.put(id, Bull { ..bull, father_id })
+  db.add_event(edit tx, id, "His father was named as {db.bull(father_id).name}.")
+}
+
+// He was sold outside the exchange, or has died. `ranch_id` is where he was seen to be, so that a
+// secretary's old screen can't take him off a ranch that he has been traded to since.
+export mutation mark_gone(edit db: State, edit tx: Tx, id: Text, ranch_id: Seen<Text>) {
+  bull = access.bull_to_change(db, access.writer(tx), id, :mark_gone)
+  ranch_id.check_unchanged(bull.keeper_id)
+  moves.leave(edit db, tx, id)
+  db.add_event(edit tx, id, "Left {db.ranch(bull.keeper_id).name}.")
+}
+
+// He's in the herd book already, and has come to this rancher from outside the exchange.
+export mutation take_in(edit db: State, edit tx: Tx, id: Text) {
+  _ = access.bull_to_change(db, access.writer(tx), id, :take_in)
+  moves.arrive(edit db, tx, id, tx.user_id)
+  db.add_event(edit tx, id, "Came to {db.ranch(tx.user_id).name}.")
+}
+
+// For a bull who was recorded by mistake.
+export mutation delete(edit db: State, edit tx: Tx, seen: Seen<BullCard>) {
+  id = seen.value.id
+  _ = access.bull_to_change(db, access.writer(tx), id, :delete)
+  seen.check_unchanged(cards.bull_card(db, id))
+  db.services.remove((tx.user_id, id))
+  db.bulls.remove(id)
+}

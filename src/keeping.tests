@@ -1,0 +1,125 @@
+import test_tabs { css }
+import server/scenarios { TestClient }
+import ./access { BullAction }
+import ./account { joined, signed_in }
+import ./bull_page { BullPage }
+import ./bulls { outside_bull, pick }
+import ./herds { herd_of, served, working_bull }
+import ./main { play }
+import ./ranches { rancher }
+
+with scenarios
+
+pub fn page_of(member: TestClient, id: Str) -> BullPage { member.send(Server.bull_page.show(id)) }
+
+pub fn sell(member: TestClient, id: Str) {
+  member.send(Server.keeping.mark_gone(id, Seen.of(Text(page_of(member, id).ranch?.id else ""))))
+}
+
+test "a bull is renamed, given a father, sold, and taken in by his buyer" with test_tabs {
+  play(() => {
+    (ann, bo) = (rancher("ann"), rancher("bo"))
+    _ = outside_bull(bo, "Atlas", 2015)
+    boone = working_bull(ann, "Boon", 2024)
+    tab = ann.open_tab("/bulls/{boone}")
+    tab.click("More")
+    tab.click("Edit his details")
+    tab.type("Name", "Boone")
+    tab.click("Save")
+    tab.click("Name his father")
+    pick(tab, "Father", "Atlas")
+    tab.click("Save")
+    tab.click("More")
+    tab.click("He was sold or has died")
+    tab.click("He has left")
+    expect herd_of(ann).bulls.is_empty()
+
+    buyer = bo.open_tab("/bulls/{boone}")
+    buyer.click("More")
+    buyer.click("He's on my ranch now")
+    buyer.click("He is")
+    expect buyer.texts(css(".herds-served li"))
+      == ["ann's ranch 2024–2027", "bo's ranch since 2027"]
+    expect buyer.texts(css(".history p")) == [
+      "Came to bo's ranch.",
+      "Left ann's ranch.",
+      "His father was named as Atlas.",
+      "Renamed from Boon to Boone.",
+    ]
+  })
+}
+
+test "a bull who was recorded by mistake is deleted" with test_tabs {
+  play(() => {
+    ann = rancher("ann")
+    tab = ann.open_tab("/bulls/{working_bull(ann, "Typo", 2024)}")
+    tab.click("More")
+    tab.click("Delete his record")
+    tab.click("Delete")
+    expect tab.is_visible("No bulls have been recorded yet.")
+    expect herd_of(ann).sires.is_empty()
+  })
+}
+
+test "a bull can't be deleted once a son or another herd relies on him" {
+  play(() => {
+    (ann, bo) = (rancher("ann"), rancher("bo"))
+    atlas = working_bull(ann, "Atlas", 2020)
+    if each(true, false) {
+      _ = outside_bull(bo, "Boone", 2023, atlas)
+    } else {
+      served(bo, atlas, 2022)
+    }
+
+    expect ann.send(Server.keeping.delete(Seen.of(page_of(ann, atlas).bull))) fails e
+      and e.message == "Other records rely on Atlas, so he has to stay in the herd book."
+  })
+}
+
+fn attempt(member: TestClient, action: BullAction, id: Str, father_id: Str) {
+  page = page_of(member, id)
+  match action {
+    :describe => _ = member.send(Server.keeping.describe(id, Edit.of(page.description, Description {
+      ..page.description,
+      notes: "Calm",
+    })))
+    :name_father => member.send(Server.keeping.name_father(id, :listed(father_id)))
+    :mark_gone => sell(member, id)
+    :take_in => member.send(Server.keeping.take_in(id))
+    :delete => member.send(Server.keeping.delete(Seen.of(page.bull)))
+  }
+}
+
+test "each person is offered just what they may do to a bull, and the server refuses the rest" {
+  play(() => {
+    (ann, bo, secretary) = (rancher("ann"), rancher("bo"), signed_in("admin"))
+    atlas = outside_bull(ann, "Atlas", 2015)
+    (boone, cash) = (working_bull(ann, "Boone", 2024), working_bull(ann, "Cash", 2024, atlas))
+    cases: List<(TestClient, Text, List<BullAction>)> = [
+      (bo, boone, []),
+      (bo, atlas, [:take_in]),
+      (joined("cy"), atlas, []),
+      (secretary, boone, [:describe, :mark_gone]),
+      (ann, cash, [:describe, :mark_gone, :delete]),
+      (ann, atlas, [:describe, :name_father, :take_in]),
+    ]
+
+    zeus = outside_bull(bo, "Zeus", 2010)
+    for (member, id, allowed) in cases {
+      expect page_of(member, id).actions == allowed
+      for action in BullAction.all.filter(it => not allowed.has(it)) {
+        expect attempt(member, action, id, zeus) fails e and e.kind is :forbidden
+      }
+    }
+  })
+}
+
+test "a bull can't be made the son of himself or of his own son" {
+  play(() => {
+    ann = rancher("ann")
+    atlas = outside_bull(ann, "Atlas", 2015)
+    father_id = each(atlas, outside_bull(ann, "Boone", 2020, atlas))
+    expect ann.send(Server.keeping.name_father(atlas, :listed(father_id))) fails e
+      and e.message.contains("can't be the father")
+  })
+}

@@ -101,3 +101,15 @@ a.node:hover { background: var(--muted) }
 .node.unknown { border: 2px dashed var(--daughters); font-weight: 400 }
 .bull-heading h3 a, .sire > p:first-child a { color: inherit; font-weight: 600; text-decoration: none }
 .bull-heading h3 a:hover, .sire a:hover { text-decoration: underline }
+
+/* Matches */
+.tile-buttons { margin-top: auto }
+.chooser [aria-current] { border-color: var(--primary); background: color-mix(in srgb, var(--primary) 12%, var(--card)); color: var(--primary-text) }
+.toolbar { justify-content: space-between }
+.toolbar input { width: min(18rem, 100%) }
+.match { display: grid; gap: 1rem }
+.match-top { display: grid; grid-template-columns: 1fr 1fr; gap: .75rem 2rem; align-items: start }
+.match-ranch { display: grid; overflow-wrap: anywhere }
+.directions { display: grid; grid-template-columns: repeat(auto-fit, minmax(min(18rem, 100%), 1fr)); gap: 1rem 2rem; padding-top: 1rem; border-top: 1px solid var(--border) }
+.directions h4 { display: flex; flex-wrap: wrap; align-items: center; gap: .35rem; margin-bottom: .5rem; font-family: var(--font-sans); font-size: .85rem; color: var(--muted-foreground) }
+.caveat { font-size: .85rem }

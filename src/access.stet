@@ -46,7 +46,7 @@ pub fn writer(tx: Tx) -> Member {
   Member { id: tx.user_id, is_secretary: tx.role >= Role.secretary.rank() }
 }
 
-pub type BullAction = describe | name_father | mark_gone | take_in | delete
+pub type BullAction = describe | offer | name_father | mark_gone | take_in | delete
 
 // The page asks this, so that it only offers what the server would allow.
 pub fn bull_actions(db: State, member: Member, id: Str) -> List<BullAction> {
@@ -69,7 +69,7 @@ fn bull_refusal(db: State, member: Member, id: Str, saved: Bull, action: BullAct
   match action {
     :name_father if saved.father_id is not none =>
       "Only the secretary can change {saved.name}'s father now. Dispute his pedigree if it's wrong."
-    :mark_gone if saved.standing is :away => "{saved.name} has already left."
+    :offer | :mark_gone if saved.standing is :away => "{saved.name} has already left the ranch."
     :take_in if saved.standing is not :away => "{saved.name} is already on a member's ranch."
     :take_in if not db.ranches.has(member.id) => "Set up your ranch first."
     :delete if is_relied_on(db, id, saved) =>

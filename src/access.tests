@@ -7,6 +7,7 @@ import ./people { invited }
 import ./ranches { rancher }
 import ./bulls { outside_bull }
 import ./herds { served, working_bull }
+import ./keeping
 
 // This fails if a user can see or change what's another's, or use what's only for staff. It finds
 // each export by itself. What the app is meant to share is listed here.
@@ -18,6 +19,7 @@ test "each route keeps users apart" with scenarios {
     :shared("/_calls/herd_book/*"),
     :shared("/_calls/herds/show"),
     :shared("/_calls/bull_page/show"),
+    :shared_reply("/_calls/matches/find"),
     :shared("/_calls/keeping/take_in"),  // Any rancher may have bought a bull who is away.
     :shared_input("/_calls/keeping/name_father", "listed"),
     :shared("/_calls/bulls/record"),                // Any bull in the herd book can be the father,
@@ -53,8 +55,11 @@ fn set_up_users(name: Str) -> Customer {
   expect signed_out.post("/_calls/sign_out", "").status() == 204
   ((clerk, _), (leaver, leaver_id)) =
     (invited("clerk-{name}", :secretary), invited("left-{name}", :secretary))
-  _ = working_bull(user, "{name}'s bull", 2024)
-  served(user, outside_bull(user, "{name}'s old bull", 2015), 2018)
+  (bull, old_bull) =
+    (working_bull(user, "{name}'s bull", 2024), outside_bull(user, "{name}'s old bull", 2015))
+  served(user, old_bull, 2018)
+  user.send(Server.keeping.name_father(bull, :listed(old_bull)))
+  _ = outside_bull(user, "{name}'s mistake", 2015)
   Customer {
     people: [user],
     staff: [copy admin, copy clerk],  // They may see every user's data.

@@ -91,10 +91,17 @@ fn sires_of_unknown_fathers(db: State, bull_id: Str, ranch_id: Str) -> List<Bull
 }
 
 pub fn Fit.verdict(self) -> Verdict {
+  claim (result is :ruled_out) == not @close_kin.is_empty()
+  claim if result is :clear { not @has_unknowns() }
+
   if not @close_kin.is_empty() { return :ruled_out }
   is_flagged = @is_father_unknown
     or @has_no_sires
     or not @distant_kin.is_empty()
     or not @sires_of_unknown_fathers.is_empty()
   if is_flagged { :flagged } else { :clear }
+}
+
+pub spec fn Fit.has_unknowns(self) -> Bool {
+  @is_father_unknown or not @sires_of_unknown_fathers.is_empty()
 }

@@ -7,6 +7,7 @@ import ./bulls { outside_bull, pick }
 import ./herds { herd_of, served, working_bull }
 import ./main { play }
 import ./ranches { rancher }
+import ./offers
 
 with scenarios
 
@@ -83,6 +84,7 @@ fn attempt(member: TestClient, action: BullAction, id: Str, father_id: Str) {
       ..page.description,
       notes: "Calm",
     })))
+    :offer => member.send(Server.offers.set_offered(id, true))
     :name_father => member.send(Server.keeping.name_father(id, :listed(father_id)))
     :mark_gone => sell(member, id)
     :take_in => member.send(Server.keeping.take_in(id))
@@ -100,7 +102,7 @@ test "each person is offered just what they may do to a bull, and the server ref
       (bo, atlas, [:take_in]),
       (joined("cy"), atlas, []),
       (secretary, boone, [:describe, :mark_gone]),
-      (ann, cash, [:describe, :mark_gone, :delete]),
+      (ann, cash, [:describe, :offer, :mark_gone, :delete]),
       (ann, atlas, [:describe, :name_father, :take_in]),
     ]
 

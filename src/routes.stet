@@ -13,6 +13,8 @@ import ./herds
 import ./sires
 import ./bull_page
 import ./keeping
+import ./matches
+import ./offers
 
 // To keep one user from filling the server, add `calls_per_tenant` (`stet doc OVERLOAD`).
 pub fn config() -> http.Config {
@@ -33,6 +35,8 @@ pub fn add(edit router: backend.Router) {
   sires.add_routes(edit router)
   bull_page.add_routes(edit router)
   keeping.add_routes(edit router)
+  matches.add_routes(edit router)
+  offers.add_routes(edit router)
   backend.add_sign_out(edit router, database)
   router.background(() => account_mail.send_codes(database))
   router.background(() => account_mail.send_links(database))

@@ -3,7 +3,7 @@
 import server/members
 import server/saved_state
 import server/store
-import ./records { Bull, Event, Ranch, Service }
+import ./records { Bull, Event, Ranch, Service, Standing }
 import ./rules
 import ./roles { Role }
 
@@ -32,6 +32,7 @@ pub data BullIndexes {
   number: store.Index<Text>,
   father: store.Index<Text>,
   ranch: store.Index<Text>,
+  standing: store.Index<Int>,
 }
 
 pub BullIndexes is store.Indexes<Text, Bull> {
@@ -39,6 +40,7 @@ pub BullIndexes is store.Indexes<Text, Bull> {
     @number.add_unique(records.number_key(bull.number))
     if bull.father_id is some(father_id) { @father.add(father_id) }
     if bull.standing is not :away { @ranch.add(bull.keeper_id) }
+    @standing.add(Int(bull.standing))
   }
 }
 
@@ -53,6 +55,16 @@ pub fn State.bull(self, id: Str) -> Bull { @bulls.get(id) else panic("a row name
 
 pub fn State.ranch(self, id: Str) -> Ranch {
   @ranches.get(id) else panic("a row names a missing ranch")
+}
+
+pub fn State.bulls_on(self, ranch_id: Str) -> List<Text> {
+  @bulls.all_with_key(it => it.ranch, ranch_id).keys()
+}
+
+pub fn State.offered_bulls(self) -> List<Text> {
+  claim every id: Text { result.has(id) == (@bulls.row(id)?.standing == :offered) }
+
+  @bulls.all_with_key(it => it.standing, Int(Standing.offered)).keys()
 }
 
 pub fn State.sons_of(self, id: Str) -> List<(Text, Bull)> {

@@ -7,6 +7,7 @@ import ./account_screen
 import ./bull_screen
 import ./herd_book_screen
 import ./herd_screen
+import ./matches_screen
 import ./new_bull_screen
 import ./ranch_screen
 import ./people_screen

@@ -11,6 +11,7 @@ import ../../src/cards { BullCard }
 import ../../src/keeping { Description }
 import ./bull_fields { BreedList, FatherFields }
 import ./layout { Field, FormButtons, FormDialog }
+import ./offer_buttons { OfferButtons }
 
 type OpenForm = description | father
 
@@ -49,6 +50,9 @@ pub view BullButtons(page: BullPage) {
     }
   }
 
+  if page.actions.has(:offer) {
+    <OfferButtons bull={page.bull} standing={page.standing}/>
+  }
   if page.actions.has(:name_father) {
     <button on.click={@open = :father}><Icon name={icons.flag}/>"Name his father"</button>
   }

@@ -4,6 +4,7 @@ import ../../src/herds { Herd, Sire }
 import ../../src/ranches
 import ./herd_parts { BullTile, SireChart, is_due }
 import ./layout { Shell }
+import ./offer_buttons { OfferButtons }
 import ./ranch_forms { RanchEditor, RanchSetUp }
 import ./sire_forms { SireAdder, YearsEditor }
 
@@ -46,7 +47,11 @@ view KeptBulls(herd: Herd) {
     }
     <div class="tiles">
       for kept in herd.bulls key kept.bull.id {
-        <BullTile kept={kept} this_year={herd.this_year}></BullTile>
+        <BullTile kept={kept} this_year={herd.this_year}>
+          <div class="row tile-buttons">
+            <OfferButtons bull={kept.bull} standing={kept.standing}/>
+          </div>
+        </BullTile>
       }
     </div>
   </section>

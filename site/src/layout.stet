@@ -39,6 +39,9 @@ pub view Shell(children: view()) in Layout {
       <a class="brand" href="/"><BullMark/>"Time to Trade Bulls"</a>
       <nav>
         <NavLink to="/" is_current={@section == ""}><Icon name={icons.fence}/>"My herd"</NavLink>
+        <NavLink to="/matches" is_current={@section == "matches"}>
+          <Icon name={icons.arrow_left_right}/>"Matches"
+        </NavLink>
         <NavLink to="/bulls" is_current={@section == "bulls"}>
           <Icon name={icons.book_open}/>"Herd book"
         </NavLink>

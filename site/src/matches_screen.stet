@@ -1,0 +1,123 @@
+// Who a rancher could swap with, and why the rest are ruled out.
+import icons { Icon }
+import text_search
+import widgets/tabs
+import ../../src/cards { BullCard }
+import ../../src/matches { Matches }
+import ../../src/swaps { Swap }
+import ./bull_parts { BullHeading, RanchName }
+import ./fit_view { VerdictBadge }
+import ./layout { Shell }
+import ./swap_view { KinshipCaveat, SwapFindings }
+
+type Shown = suggested | ruled_out
+
+const batch_size = 20
+
+view MatchesScreen(bull: Text? = none) at "/matches" in Shell {
+  live found = await Server.matches.find(bull)
+
+  <title>"Matches"</title>
+  if @found.chosen is some(chosen) {
+    <header>
+      <hgroup>
+        <h1>"Matches for {chosen.name}"</h1>
+        <p>"Each bull is checked against all the sires of the herd that he would join."</p>
+      </hgroup>
+      if @found.my_bulls.size > 1 { <BullChooser bulls={@found.my_bulls} chosen={chosen}/> }
+    </header>
+    <Results found={@found} key={chosen.id}/>
+    <KinshipCaveat/>
+  } else {
+    <h1>"Matches"</h1>
+    <div class="empty">
+      <Icon name={icons.arrow_left_right}/>
+      <p>"Offer one of your bulls for trade, and you'll see who could swap with you."</p>
+      <a class="button primary" href="/">"Go to your herd"</a>
+    </div>
+  }
+}
+
+view BullChooser(bulls: List<BullCard>, chosen: BullCard) {
+  <nav class="row chooser" aria-label="Your offered bulls">
+    for bull in bulls {
+      <a
+        class="button"
+        href="/matches?bull={bull.id}"
+        aria-current={if bull.id == chosen.id { "true" }}
+      >
+        {bull.name}
+      </a>
+    }
+  </nav>
+}
+
+view Results(found: Matches) {
+  var shown = Shown.suggested
+  var search = ""
+  var limit = batch_size
+  live suggested = found.suggested.filter(swap => mentions(swap, @search))
+  live ruled_out = found.ruled_out.filter(swap => mentions(swap, @search))
+  live listed = if @shown is :suggested { @suggested } else { @ruled_out }
+
+  <div class="row toolbar">
+    <tabs.Tabs
+      id="results"
+      aria-label="Matches"
+      items={Shown.all}
+      selected={@shown}
+      on.select={@shown = value}
+    >
+      view label(tab) {
+        if tab is :suggested {
+          "Could swap ({@suggested.size})"
+        } else {
+          "Ruled out ({@ruled_out.size})"
+        }
+      }
+    </tabs.Tabs>
+    <input
+      type="search"
+      aria-label="Search"
+      placeholder="Breed, bull, ranch or town"
+      value={edit @search}
+    />
+  </div>
+  <tabs.Panel id="results" class="stack">
+    if @listed.is_empty() { <p class="empty">{why_empty(found, @shown, @search)}</p> }
+    for swap in @listed[..min(@limit, @listed.size)] key swap.theirs.id { <MatchCard swap={swap}/> }
+    if @listed.size > @limit {
+      <button on.click={@limit += batch_size}>"Show more"</button>
+    }
+  </tabs.Panel>
+}
+
+fn mentions(swap: Swap, search: Str) -> Bool {
+  text = "{swap.theirs.name} {swap.theirs.breed} {swap.their_ranch.name} {swap.their_ranch.place}"
+  search.words().list().all(word => text_search.contains(text, word))
+}
+
+fn why_empty(found: Matches, shown: Shown, search: Str) -> Text {
+  if found.suggested.is_empty() and found.ruled_out.is_empty() {
+    "No other ranch is offering a bull yet."
+  } else if not search.is_blank() {
+    "Nothing here fits that search."
+  } else if shown is :suggested {
+    "Every bull on offer is ruled out. The other tab says why."
+  } else {
+    "No bull on offer is ruled out."
+  }
+}
+
+view MatchCard(swap: Swap) {
+  <article class="card match {swap.verdict.name}">
+    <div class="match-top">
+      <BullHeading bull={swap.theirs}/>
+      <p class="match-ranch">
+        <RanchName ranch={swap.their_ranch}/><small class="muted">{swap.their_ranch.place}</small>
+      </p>
+      <div class="row"><VerdictBadge verdict={swap.verdict}/></div>
+    </div>
+    <SwapFindings swap={swap}/>
+  </article>
+}

@@ -1,0 +1,32 @@
+// The buttons that put one of the rancher's own bulls on the exchange, and take him off.
+import widgets/dialog
+import ../../src/cards { BullCard }
+import ../../src/offers
+import ../../src/records { Standing }
+
+pub view OfferButtons(bull: BullCard, standing: Standing) {
+  if standing is :offered {
+    <a class="button" href="/matches?bull={bull.id}" aria-label="See matches for {bull.name}">
+      "See matches"
+    </a>
+    <button
+      class="ghost"
+      aria-label="Stop offering {bull.name}"
+      on.click={
+        detail = "Any proposals for him will end."
+        if await dialog.confirm("Stop offering {bull.name}?", detail, accept: "Stop offering") {
+          await Server.offers.set_offered(bull.id, false)
+        }
+      }
+    >
+      "Stop offering"
+    </button>
+  } else {
+    <button
+      aria-label="Offer {bull.name} for trade"
+      on.click={await Server.offers.set_offered(bull.id, true)}
+    >
+      "Offer for trade"
+    </button>
+  }
+}

@@ -1,0 +1,78 @@
+// Pairs one of a rancher's offered bulls with every bull that the other ranches offer.
+import server/backend { User }
+import ./cards { BullCard }
+import ./state { State }
+import ./swaps { Swap }
+
+pub data Matches {
+  my_bulls: List<BullCard>,  // These are the rancher's offered bulls.
+  chosen: BullCard?,         // It's none if there aren't any.
+  suggested: List<Swap>,
+  ruled_out: List<Swap>,
+}
+
+// If `bull_id` isn't one of the rancher's offered bulls, as when he has just been traded, this
+// chooses the first of those.
+export query find(user: User, db: State, bull_id: Text?) -> Matches {
+  // No bull is suggested for a herd that his close kin has served.
+  claim succeeds and every swap in result.suggested {
+    swap.is_safe(db, user.id) and swap.is_judged_rightly(db, user.id)
+  }
+
+  // Nothing is ruled out without cause, and the cause is given.
+  claim succeeds and every swap in result.ruled_out {
+    not swap.is_safe(db, user.id) and swap.is_judged_rightly(db, user.id)
+  }
+
+  // Every bull that another ranch offers is in one list or the other.
+  claim every id: Text {
+    if succeeds and result.chosen is not none and is_on_offer_to(db, id, user.id) {
+      (any swap in result.suggested { swap.theirs.id == id })
+        or (any swap in result.ruled_out { swap.theirs.id == id })
+    }
+  }
+
+  my_bulls = offered_by(db, user.id)
+  chosen = (my_bulls.first_where(bull => bull.id == bull_id) else my_bulls.first())
+    else return Matches { my_bulls: [], chosen: none, suggested: [], ruled_out: [] }
+  all = pair_with_others(db, swaps.Side { ranch_id: user.id, bull_id: chosen.id })
+  Matches {
+    chosen: copy chosen,
+    my_bulls,
+    suggested: all.filter(swap => swap.verdict is not :ruled_out),
+    ruled_out: all.filter(swap => swap.verdict is :ruled_out),
+  }
+}
+
+fn offered_by(db: State, ranch_id: Str) -> List<BullCard> {
+  db.bulls_on(ranch_id)
+    .filter(id => db.bull(id).standing is :offered)
+    .map(id => cards.bull_card(db, id))
+}
+
+// The clear swaps come first. Among equals, so do bulls of the same breed, and then the younger.
+fn pair_with_others(db: State, mine: swaps.Side) -> List<Swap> {
+  claim every swap in result { swap.is_judged_rightly(db, mine.ranch_id) }
+  claim every id: Text {
+    if is_on_offer_to(db, id, mine.ranch_id) {
+      any swap in result { swap.theirs.id == id }
+    }
+  }
+
+  ids = on_offer_to(db, mine.ranch_id)
+  all = ids.map(id => swaps.assess(db, mine, swaps.side_of(db, id)))
+  prove every i in 0..ids.size { all[i].theirs.id == ids[i] }
+  all.sorted_by(
+    swap => (Int(swap.verdict), swap.theirs.breed != swap.mine.breed, -swap.theirs.born)
+  )
+}
+
+fn on_offer_to(db: State, ranch_id: Str) -> List<Text> {
+  claim every id: Text { result.has(id) == is_on_offer_to(db, id, ranch_id) }
+
+  db.offered_bulls().filter(id => db.bulls.get(id)?.keeper_id != ranch_id)
+}
+
+spec fn is_on_offer_to(db: State, bull_id: Str, ranch_id: Str) -> Bool {
+  db.bulls.row(bull_id) is some(bull) and bull.standing is :offered and bull.keeper_id != ranch_id
+}

@@ -1,0 +1,23 @@
+// Putting a bull on the exchange, and taking him off.
+import server/backend { Tx }
+import ./access
+import ./records { Bull }
+import ./state { State }
+
+export mutation set_offered(edit db: State, edit tx: Tx, id: Text, is_offered: Bool) {
+  bull = access.bull_to_change(db, access.writer(tx), id, :offer)
+  if is_offered {
+    db.bulls.put(id, Bull { ..bull, standing: :offered })
+  } else {
+    withdraw(edit db, id)
+  }
+}
+
+pub fn withdraw_all(edit db: State, ranch_id: Str) {
+  for id in db.bulls_on(ranch_id) { withdraw(edit db, id) }
+}
+
+fn withdraw(edit db: State, id: Str) {
+  bull = db.bull(id)
+  if bull.standing is :offered { db.bulls.put(id, Bull { ..bull, standing: :on_ranch }) }
+}

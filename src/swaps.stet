@@ -1,0 +1,60 @@
+// A swap of two bulls, as one of their ranches sees it.
+import ./cards { BullCard, RanchLink }
+import ./fit { Fit, Verdict }
+import ./kinship
+import ./state { State }
+
+// This is all that a rancher decides on, so a proposal or an acceptance is stopped if any of it has
+// changed since they looked.
+pub data Swap {
+  mine: BullCard,
+  theirs: BullCard,
+  their_ranch: RanchLink,
+  incoming: Fit,  // How their bull would suit my herd.
+  outgoing: Fit,  // How mine would suit theirs.
+  verdict: Verdict,
+}
+
+// A bull, and the ranch that would give him up.
+pub data Side { ranch_id: Text, bull_id: Text }
+
+pub fn side_of(db: State, bull_id: Str) -> Side {
+  Side { ranch_id: db.bull(bull_id).keeper_id, bull_id }
+}
+
+pub fn assess(db: State, mine: Side, theirs: Side) -> Swap {
+  claim result.mine.id == mine.bull_id
+  claim result.theirs.id == theirs.bull_id and result.their_ranch.id == theirs.ranch_id
+  claim result.is_judged_rightly(db, mine.ranch_id)
+
+  incoming = fit.assess(db, theirs.bull_id, mine.ranch_id)
+  outgoing = fit.assess(db, mine.bull_id, theirs.ranch_id)
+  Swap {
+    mine: cards.bull_card(db, mine.bull_id),
+    theirs: cards.bull_card(db, theirs.bull_id),
+    their_ranch: cards.ranch_link(db, theirs.ranch_id),
+    verdict: worse(incoming.verdict(), outgoing.verdict()),
+    incoming,
+    outgoing,
+  }
+}
+
+table worse(first: Verdict, second: Verdict) -> Verdict {
+  :ruled_out | _          => :ruled_out
+  _          | :ruled_out => :ruled_out
+  :clear     | :clear     => :clear
+  _          | _          => :flagged
+}
+
+// Neither bull would meet close kin in the other's herd.
+pub spec fn Swap.is_safe(self, db: State, my_ranch_id: Str) -> Bool {
+  kinship.may_join(db, @theirs.id, my_ranch_id) and kinship.may_join(db, @mine.id, @their_ranch.id)
+}
+
+// It's ruled out exactly when it's unsafe, with every reason and every unknown father given.
+pub spec fn Swap.is_judged_rightly(self, db: State, my_ranch_id: Str) -> Bool {
+  (@verdict is :ruled_out) == not @is_safe(db, my_ranch_id)
+    and @incoming.explains(db, @theirs.id, my_ranch_id)
+    and @outgoing.explains(db, @mine.id, @their_ranch.id)
+    and (@verdict is not :clear or not (@incoming.has_unknowns() or @outgoing.has_unknowns()))
+}

@@ -16,7 +16,7 @@ Kin
 Trades
 - A trade moves both bulls together, or neither.
 - A trade fails if either bull has already gone elsewhere.
-- A bull only goes from one ranch to another by a trade that one of them proposed and the other accepted.
+- Nobody takes a bull from another ranch, except by a trade that one of them proposed and the other accepted.
 - Nobody can change the terms of a proposal, or reopen one that has ended.
 - Only its two ranches can see a proposal and its messages. The secretary can't.
 

@@ -2,7 +2,7 @@
 // user themselves. A ranch's id is its rancher's user id.
 import calls
 import server/backend { Tx, User }
-import ./records { Bull, Ranch, Service }
+import ./records { Bull, Ranch, Service, Trade }
 import ./roles { Role }
 import ./state { State }
 
@@ -92,4 +92,43 @@ fn is_relied_on(db: State, id: Str, saved: Bull) -> Bool {
   not db.sons_of(id).is_empty()
     or db.services.count_by(it => it.bull, id) > own_services
     or db.history.count_under(id) > 0
+    or db.trades.count_by(it => it.bull, id) > 0
+}
+
+// ## Trades
+// Only its two ranches may see a trade. Not even the secretary can tell that it exists.
+
+pub fn trades_of(db: State, user_id: Str) -> List<(Text, Trade)> {
+  db.trades.all_with_key(it => it.ranch, user_id).reversed().to_list()
+}
+
+pub fn trade(db: State, user_id: Str, id: Str) -> Trade {
+  claim if succeeds {
+    user_id == result.proposer.ranch_id or user_id == result.recipient.ranch_id
+  }
+
+  if db.trades.get(id) is some(saved)
+      and (saved.proposer.ranch_id == user_id or saved.recipient.ranch_id == user_id) {
+    return saved
+  }
+
+  fail calls.not_found("There's no such trade.")
+}
+
+pub fn trade_to_answer(db: State, user_id: Str, id: Str) -> Trade {
+  saved = trade(db, user_id, id)
+  if saved.recipient.ranch_id != user_id {
+    fail calls.forbidden("Only the other ranch can answer your proposal.")
+  }
+
+  saved
+}
+
+pub fn trade_to_withdraw(db: State, user_id: Str, id: Str) -> Trade {
+  saved = trade(db, user_id, id)
+  if saved.proposer.ranch_id != user_id {
+    fail calls.forbidden("Only the ranch that made a proposal can withdraw it.")
+  }
+
+  saved
 }

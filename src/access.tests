@@ -1,13 +1,16 @@
+import calls { Seen }
 import server/access_test { Customer }
-import server/scenarios { anonymous }
+import server/scenarios { TestClient, anonymous }
 import server/two_worlds
 import ./account { joined, signed_in }
 import ./main { play }
 import ./people { invited }
 import ./ranches { rancher }
-import ./bulls { outside_bull }
+import ./bulls { UnlistedFather, outside_bull }
 import ./herds { served, working_bull }
-import ./keeping
+import ./keeping { page_of }
+import ./matches { offered_bull }
+import ./trading { Trader }
 
 // This fails if a user can see or change what's another's, or use what's only for staff. It finds
 // each export by itself. What the app is meant to share is listed here.
@@ -22,6 +25,7 @@ test "each route keeps users apart" with scenarios {
     :shared_reply("/_calls/matches/find"),
     :shared("/_calls/keeping/take_in"),  // Any rancher may have bought a bull who is away.
     :shared_input("/_calls/keeping/name_father", "listed"),
+    :shared_reply("/_calls/keeping/name_father"),   // It names the bull who has a number already.
     :shared("/_calls/bulls/record"),                // Any bull in the herd book can be the father,
     :shared_input("/_calls/sires/add", "bull_id"),  // and any can have served a herd.
   ])
@@ -55,16 +59,45 @@ fn set_up_users(name: Str) -> Customer {
   expect signed_out.post("/_calls/sign_out", "").status() == 204
   ((clerk, _), (leaver, leaver_id)) =
     (invited("clerk-{name}", :secretary), invited("left-{name}", :secretary))
-  (bull, old_bull) =
-    (working_bull(user, "{name}'s bull", 2024), outside_bull(user, "{name}'s old bull", 2015))
-  served(user, old_bull, 2018)
-  user.send(Server.keeping.name_father(bull, :listed(old_bull)))
-  _ = outside_bull(user, "{name}'s mistake", 2015)
+  keep_records(user, name)
+  partner = rancher("partner-{name}")
+  make_trades(user, partner, name)
   Customer {
-    people: [user],
+    people: [user, partner],
     staff: [copy admin, copy clerk],  // They may see every user's data.
     staff_only: ["/_calls/people/*"],
     refused: [(signed_out, "/_calls/account/my_name"), (clerk, only_for_admins)],
     leavers: [(leaver, admin.new_call(Server.people.set_disabled(leaver_id, true)))],
   }
+}
+
+fn keep_records(user: TestClient, name: Str) {
+  (bull, old_bull) =
+    (working_bull(user, "{name}'s bull", 2024), outside_bull(user, "{name}'s old bull", 2015))
+  served(user, old_bull, 2018)
+  user.send(Server.keeping.name_father(bull, :listed(old_bull)))
+  father = UnlistedFather {
+    name: "{name}'s oldest bull",
+    number: "{name}-0",
+    breed: "Angus",
+    born: 2010,
+  }
+
+  user.send(Server.keeping.name_father(old_bull, :unlisted(father)))
+  mistake = outside_bull(user, "{name}'s mistake", 2015)
+  user.send(Server.keeping.delete(Seen.of(page_of(user, mistake).bull)))
+}
+
+// Takes proposals to each of their endings, and leaves one open.
+fn make_trades(user: TestClient, partner: TestClient, name: Str) {
+  first = Trader { client: user, bull_id: offered_bull(user, "{name}'s first") }
+  second = Trader { client: partner, bull_id: offered_bull(partner, "{name}'s second") }
+  user.send(Server.trading.withdraw(first.propose_to(second)))
+  user.send(Server.trading.decline(second.propose_to(first)))
+  user.send(first.acceptance(second.propose_to(first)))
+
+  third = Trader { client: user, bull_id: offered_bull(user, "{name}'s third") }
+  _ = Trader { client: partner, bull_id: offered_bull(partner, "{name}'s fourth") }.propose_to(
+    third
+  )
 }

@@ -1,6 +1,7 @@
 // Pairs one of a rancher's offered bulls with every bull that the other ranches offer.
 import server/backend { User }
 import ./cards { BullCard }
+import ./records { Side }
 import ./state { State }
 import ./swaps { Swap }
 
@@ -35,7 +36,7 @@ export query find(user: User, db: State, bull_id: Text?) -> Matches {
   my_bulls = offered_by(db, user.id)
   chosen = (my_bulls.first_where(bull => bull.id == bull_id) else my_bulls.first())
     else return Matches { my_bulls: [], chosen: none, suggested: [], ruled_out: [] }
-  all = pair_with_others(db, swaps.Side { ranch_id: user.id, bull_id: chosen.id })
+  all = pair_with_others(db, Side { ranch_id: user.id, bull_id: chosen.id })
   Matches {
     chosen: copy chosen,
     my_bulls,
@@ -51,7 +52,7 @@ fn offered_by(db: State, ranch_id: Str) -> List<BullCard> {
 }
 
 // The clear swaps come first. Among equals, so do bulls of the same breed, and then the younger.
-fn pair_with_others(db: State, mine: swaps.Side) -> List<Swap> {
+fn pair_with_others(db: State, mine: Side) -> List<Swap> {
   claim every swap in result { swap.is_judged_rightly(db, mine.ranch_id) }
   claim every id: Text {
     if is_on_offer_to(db, id, mine.ranch_id) {

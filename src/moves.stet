@@ -1,6 +1,6 @@
 // A bull's leaving a ranch and arriving at one, with the records that have to follow him.
 import server/backend { Tx }
-import ./records { Service }
+import ./records { Service, Trade, TradeStatus }
 import ./state { State }
 
 // His service there ends this year, and stays in that herd's history.
@@ -13,6 +13,16 @@ pub fn leave(edit db: State, tx: Tx, bull_id: Str) {
 
   bull.standing = :away
   db.bulls.put(bull_id, bull)
+  end_proposals(edit db, tx, bull_id, :bull_gone(bull_id))
+}
+
+// They stay ended even if he comes back, since the other rancher has been told so.
+pub fn end_proposals(edit db: State, tx: Tx, bull_id: Str, status: TradeStatus) {
+  for id in db.trades.all_with_key(it => it.bull, bull_id).keys() {
+    if db.trades.get(id) is some(trade) and trade.is_live(tx.now) {
+      db.trades.put(id, Trade { ..trade, status, ended_at: tx.now })
+    }
+  }
 }
 
 // He counts as one of the herd's sires at once, so that his kin are kept from it even if the

@@ -1,6 +1,7 @@
 // Putting a bull on the exchange, and taking him off.
 import server/backend { Tx }
 import ./access
+import ./moves
 import ./records { Bull }
 import ./state { State }
 
@@ -9,15 +10,17 @@ export mutation set_offered(edit db: State, edit tx: Tx, id: Text, is_offered: B
   if is_offered {
     db.bulls.put(id, Bull { ..bull, standing: :offered })
   } else {
-    withdraw(edit db, id)
+    withdraw(edit db, tx, id)
   }
 }
 
-pub fn withdraw_all(edit db: State, ranch_id: Str) {
-  for id in db.bulls_on(ranch_id) { withdraw(edit db, id) }
+pub fn withdraw_all(edit db: State, tx: Tx, ranch_id: Str) {
+  for id in db.bulls_on(ranch_id) { withdraw(edit db, tx, id) }
 }
 
-fn withdraw(edit db: State, id: Str) {
+fn withdraw(edit db: State, tx: Tx, id: Str) {
   bull = db.bull(id)
-  if bull.standing is :offered { db.bulls.put(id, Bull { ..bull, standing: :on_ranch }) }
+  if bull.standing is not :offered { return }
+  db.bulls.put(id, Bull { ..bull, standing: :on_ranch })
+  moves.end_proposals(edit db, tx, id, :offer_ended(id))
 }

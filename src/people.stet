@@ -91,7 +91,7 @@ export mutation set_disabled(
 ) {
   if is_disabled {
     members.disable(edit tx, id, members.as_staff(staff), database)
-    offers.withdraw_all(edit db, id)
+    offers.withdraw_all(edit db, tx, id)
   } else {
     members.enable(edit tx, id, members.as_staff(staff), database)
   }

@@ -45,6 +45,9 @@ pub data Bull {
   // His ranch. If he's away, it's the last that had him, or else whoever recorded him.
   keeper_id: Text,
   standing: Standing,
+
+  // The last trade that moved him, by which the rules can tell that a move was agreed.
+  last_trade_id: Text? = none,
 }
 
 pub fn Bull.is_on(self, ranch_id: Str) -> Bool { @keeper_id == ranch_id and @standing is not :away }
@@ -68,6 +71,39 @@ pub data Event { at: Moment, author_id: Text, summary: Text }
 
 // The years that a bull served in one herd. `last` is none while he's still in use.
 pub data Service { first: Year, last: Year? } where first <= (last else first)
+
+// ## Trades
+
+// A bull, and the ranch that would give him up.
+pub data Side { ranch_id: Text, bull_id: Text }
+
+// The last two cases have the id of the bull that the trade fell through for.
+pub type TradeStatus = open | completed | declined | withdrawn | bull_gone(Text) | offer_ended(Text)
+
+pub data Trade {
+  proposer: Side,
+  recipient: Side,
+  proposed_at: Moment,
+  status: TradeStatus = :open,
+  ended_at: Moment? = none,
+} where proposer.ranch_id != recipient.ranch_id
+
+// Thirty days. After that, the proposer may have made other plans.
+const time_to_answer = 720h
+
+pub fn Trade.expires_at(self) -> Moment { @proposed_at + time_to_answer }
+
+// A proposal that has expired is still saved as `open`, so ask this.
+pub fn Trade.is_live(self, now: Moment) -> Bool { @status is :open and now < @expires_at() }
+
+pub fn Trade.has_bull(self, id: Str) -> Bool { @proposer.bull_id == id or @recipient.bull_id == id }
+
+// Returns that ranch's side, and then the other.
+pub fn Trade.sides_for(self, ranch_id: Str) -> (Side, Side) {
+  if @proposer.ranch_id == ranch_id { (@proposer, @recipient) } else { (@recipient, @proposer) }
+}
+
+// ## Years
 
 // Each year is the year in UTC.
 pub fn year_of(moment: Moment) -> Year { Year(time.date(moment).year) }

@@ -15,6 +15,8 @@ import ./bull_page
 import ./keeping
 import ./matches
 import ./offers
+import ./trading
+import ./trades
 
 // To keep one user from filling the server, add `calls_per_tenant` (`stet doc OVERLOAD`).
 pub fn config() -> http.Config {
@@ -37,6 +39,8 @@ pub fn add(edit router: backend.Router) {
   keeping.add_routes(edit router)
   matches.add_routes(edit router)
   offers.add_routes(edit router)
+  trading.add_routes(edit router)
+  trades.add_routes(edit router)
   backend.add_sign_out(edit router, database)
   router.background(() => account_mail.send_codes(database))
   router.background(() => account_mail.send_links(database))

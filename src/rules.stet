@@ -4,13 +4,14 @@ import ./state { State }
 
 // ## Bulls
 
-// A bull who is on no ranch may also be taken in, by the rancher who then keeps him.
+// A bull who is on no ranch may also be taken in, by the rancher who then keeps him. Any other
+// change of keeper is a trade, which trade_rules.stet covers.
 pub fn keepers_keep_bulls(before: State, after: State, user_id: Str, is_secretary: Bool) -> Bool {
   after.bulls.all_changes(before.bulls, (_, old_bull, new_bull) => match (old_bull, new_bull) {
     (some(was), some(bull)) => if bull.keeper_id == was.keeper_id {
       was.keeper_id == user_id or is_secretary
     } else {
-      was.standing is :away and bull.keeper_id == user_id
+      was.standing is not :away or bull.keeper_id == user_id
     }
     (some(bull), none) | (none, some(bull)) => bull.keeper_id == user_id
     (none, none) => true
@@ -60,7 +61,7 @@ pub fn ranches_keep_histories(before: State, after: State, user_id: Str) -> Bool
   })
 }
 
-fn is_on(db: State, bull_id: Str, ranch_id: Str) -> Bool {
+pub fn is_on(db: State, bull_id: Str, ranch_id: Str) -> Bool {
   db.bulls.get(bull_id) is some(bull) and bull.is_on(ranch_id)
 }
 

@@ -3,8 +3,9 @@
 import server/members
 import server/saved_state
 import server/store
-import ./records { Bull, Event, Ranch, Service, Standing }
+import ./records { Bull, Event, Ranch, Service, Side, Standing, Trade }
 import ./rules
+import ./trade_rules
 import ./roles { Role }
 
 // A form shows the message that follows each `where`.
@@ -26,6 +27,8 @@ pub type State {
 
   // The key is the bull and then an id, so that his history is in order.
   pub history: store.Table<(Text, Text), Event> = store.Table(),
+
+  pub trades: store.Table<Text, Trade, store.InMemory, TradeIndexes> = store.Table(),
 }
 
 pub data BullIndexes {
@@ -50,6 +53,17 @@ pub ServiceIndexes is store.Indexes<(Text, Text), Service> {
   fn add_keys(edit self, key: (Text, Text), _service: Service) { @bull.add(key.1) }
 }
 
+pub data TradeIndexes { ranch: store.Index<Text>, bull: store.Index<Text> }
+
+pub TradeIndexes is store.Indexes<Text, Trade> {
+  fn add_keys(edit self, _id: Text, trade: Trade) {
+    @ranch.add(trade.proposer.ranch_id)
+    @ranch.add(trade.recipient.ranch_id)
+    @bull.add(trade.proposer.bull_id)
+    @bull.add(trade.recipient.bull_id)
+  }
+}
+
 // For an id that came from a saved row. One from a caller goes through access.stet.
 pub fn State.bull(self, id: Str) -> Bull { @bulls.get(id) else panic("a row names a missing bull") }
 
@@ -65,6 +79,17 @@ pub fn State.offered_bulls(self) -> List<Text> {
   claim every id: Text { result.has(id) == (@bulls.row(id)?.standing == :offered) }
 
   @bulls.all_with_key(it => it.standing, Int(Standing.offered)).keys()
+}
+
+// Whether the bull is still on that ranch, and still on the exchange.
+pub fn State.is_offering(self, side: Side) -> Bool {
+  @bulls.get(side.bull_id) is some(bull)
+    and bull.keeper_id == side.ranch_id
+    and bull.standing is :offered
+}
+
+pub fn State.live_trades_of(self, bull_id: Str, now: Moment) -> List<(Text, Trade)> {
+  @trades.all_with_key(it => it.bull, bull_id).to_list().filter(((_, trade)) => trade.is_live(now))
 }
 
 pub fn State.sons_of(self, id: Str) -> List<(Text, Bull)> {
@@ -98,7 +123,7 @@ pub State is saved_state.Stored {
   // nothing is saved. state.tests breaks each one on purpose.
   fn rules(before: State, after: State, edit tx: saved_state.Tx) {
     // A new table won't compile until it's listed here. Give it a rule, or write `name: _`.
-    State { names, ranches, bulls: _, services: _, history } = after
+    State { names, ranches, bulls: _, services: _, history, trades: _ } = after
     is_secretary = tx.role >= Role.secretary.rank()
 
     only_own_name = names.all_changes(before.names, (member_id, _, _) => member_id == tx.user_id)
@@ -131,6 +156,26 @@ pub State is saved_state.Stored {
     tx.guard_rule(
       "a bull's history is never changed",
       history.all_old_rows(before.history, _ => false),
+    )
+
+    tx.guard_rule(
+      "a proposal's terms never change, and each ranch only speaks for itself",
+      trade_rules.each_speaks_for_itself(before, after, tx.user_id),
+    )
+
+    tx.guard_rule(
+      "a trade moves both bulls together, in time, and only if neither has gone elsewhere",
+      trade_rules.both_bulls_move(before, after, tx.now),
+    )
+
+    tx.guard_rule(
+      "nobody takes a bull from another ranch except by a trade",
+      trade_rules.only_trades_take_bulls(before, after),
+    )
+
+    tx.guard_rule(
+      "no trade is proposed or made that would put a bull among close kin",
+      trade_rules.kin_are_kept_apart(before, after),
     )
   }
 

@@ -1,11 +1,17 @@
 // These tests break each rule on purpose. The mutations never do, so nothing else would notice if a
 // rule were weakened or removed.
-import ./records { BullNumber }
+import ./records { BullNumber, TradeStatus }
 
 const secretary = Role.secretary.rank()
 const a_ranch = Ranch { name: "Bar K", place: "Ely", heifer_age: :yearling }
 const since_2022 = Service { first: 2022, last: none }
 const an_event = Event { at: Moment.epoch(), author_id: "ann", summary: "It happened." }
+
+const a_trade = Trade {
+  proposer: Side { ranch_id: "ann", bull_id: "anns" },
+  recipient: Side { ranch_id: "bo", bull_id: "bos" },
+  proposed_at: Moment.epoch(),
+}
 
 fn sample_state() -> State {
   var sample = State {}
@@ -15,6 +21,7 @@ fn sample_state() -> State {
   sample.bulls.insert("bos", a_bull("3", "bo"))
   sample.services.insert(("ann", "anns"), since_2022)
   sample.history.insert(("anns", "1"), an_event)
+  sample.trades.insert("deal", a_trade)
   sample
 }
 
@@ -34,8 +41,11 @@ fn change_bull(edit db: State, id: Str, change: fn(edit Bull)) { _ = db.bulls.up
 
 // Returns the name of the rule that stops `user_id` from making this edit to the sample, or "".
 fn refusal(user_id: Str, role: Int = 0, make_edit: fn(edit State)) -> Text {
-  before = sample_state()
-  var after = copy before, tx = saved_state.fake_tx(user_id, Moment.epoch(), role)
+  refusal_from(sample_state(), saved_state.fake_tx(user_id, Moment.epoch(), role), make_edit)
+}
+
+fn refusal_from(before: State, take tx: saved_state.Tx, make_edit: fn(edit State)) -> Text {
+  var after = copy before
   make_edit(edit after)
   saved_state.run_rules(before, after, edit tx)
   if tx.broken_rule is some(rule) { "{rule.text()}" } else { "" }
@@ -89,7 +99,7 @@ test "a bull is only taken in if he's on no ranch, and by the one who gets him" 
     .contains(rule)
   expect refusal("cy", each(0, secretary), db => change_bull(edit db, "bos", bull => {
     bull.keeper_id = "cy"
-  })).contains(rule)
+  })).contains("except by a trade")
 }
 
 // Changes Ann's bull, and writes in his history.
@@ -111,4 +121,83 @@ test "only the secretary changes a pedigree, and it goes in the history" {
     refusal("di", secretary, db => change_bull(edit db, "anns", bull => { bull.father_id = none }))
   expect unlogged.contains("is in the bull's history")
   expect refusal("ann", secretary, db => db.history.remove(("anns", "1"))).contains("never changed")
+}
+
+fn end_deal(edit db: State, status: TradeStatus) {
+  db.trades.put("deal", Trade { ..a_trade, status })
+}
+
+fn move(edit db: State, bull_id: Str, ranch_id: Str) {
+  change_bull(edit db, bull_id, bull => {
+    bull.keeper_id = ranch_id
+    bull.last_trade_id = "deal"
+  })
+
+  db.services.put((ranch_id, bull_id), since_2022)
+}
+
+fn make_deal(edit db: State) {
+  end_deal(edit db, :completed)
+  move(edit db, "anns", "bo")
+  move(edit db, "bos", "ann")
+}
+
+test "a proposal's terms never change, and each ranch only speaks for itself" {
+  rule = "speaks for itself"
+  expect refusal("bo", make_deal) == ""
+  expect refusal("bo", db => db.trades.put("forged", a_trade)).contains(rule)
+  expect refusal("bo", db => end_deal(edit db, :withdrawn)).contains(rule)
+  expect refusal("ann", db => end_deal(edit db, :declined)).contains(rule)
+  expect refusal("ann", make_deal).contains(rule)
+  expect refusal("ann", db => db.trades.remove("deal")).contains(rule)
+
+  other_terms = Trade {
+    ..a_trade,
+    status: :withdrawn,
+    proposer: Side { ranch_id: "ann", bull_id: "sire" },
+  }
+
+  expect refusal("ann", db => db.trades.put("deal", other_terms)).contains(rule)
+
+  var declined = sample_state()
+  end_deal(edit declined, :declined)
+  expect refusal_from(declined, saved_state.fake_tx("bo", Moment.epoch()), make_deal).contains(rule)
+}
+
+test "a trade moves both bulls together, in time, and only if neither has gone elsewhere" {
+  rule = "moves both bulls together"
+  expect refusal("bo", db => {
+    end_deal(edit db, :completed)
+    if each(true, false) { move(edit db, "anns", "bo") } else { move(edit db, "bos", "ann") }
+  }).contains(rule)
+
+  expect refusal_from(sample_state(), saved_state.fake_tx("bo", Moment.epoch() + 720h), make_deal)
+    .contains(rule)
+
+  var moved_on = sample_state()
+  change_bull(edit moved_on, "anns", bull => { bull.keeper_id = "cy" })
+  expect refusal_from(moved_on, saved_state.fake_tx("bo", Moment.epoch()), make_deal).contains(rule)
+}
+
+test "a trade takes no bull but its own two, and only as it's completed" {
+  expect refusal("bo", db => move(edit db, "anns", "bo")).contains("except by a trade")
+
+  var with_more = sample_state()
+  with_more.bulls.insert("cys", a_bull("4", "cy"))
+  expect refusal_from(with_more, saved_state.fake_tx("bo", Moment.epoch()), db => {
+    make_deal(edit db)
+    move(edit db, "cys", "bo")
+  }).contains("except by a trade")
+}
+
+test "no trade is proposed or made that would put a bull among close kin" {
+  var related = sample_state()
+  related.services.insert(each(("bo", "sire"), ("ann", "bos")), since_2022)
+  expect refusal_from(related, saved_state.fake_tx("bo", Moment.epoch()), make_deal)
+    .contains("close kin")
+  expect refusal_from(
+    related,
+    saved_state.fake_tx("ann", Moment.epoch()),
+    db => db.trades.put("again", a_trade),
+  ).contains("close kin")
 }

@@ -2,6 +2,7 @@
 import ./cards { BullCard, RanchLink }
 import ./fit { Fit, Verdict }
 import ./kinship
+import ./records { Side }
 import ./state { State }
 
 // This is all that a rancher decides on, so a proposal or an acceptance is stopped if any of it has
@@ -14,9 +15,6 @@ pub data Swap {
   outgoing: Fit,  // How mine would suit theirs.
   verdict: Verdict,
 }
-
-// A bull, and the ranch that would give him up.
-pub data Side { ranch_id: Text, bull_id: Text }
 
 pub fn side_of(db: State, bull_id: Str) -> Side {
   Side { ranch_id: db.bull(bull_id).keeper_id, bull_id }
@@ -37,6 +35,22 @@ pub fn assess(db: State, mine: Side, theirs: Side) -> Swap {
     incoming,
     outgoing,
   }
+}
+
+// A sentence for a refusal, which gives the first reason.
+pub fn Swap.why_ruled_out(self) -> Text {
+  (bull, herd, relative) = if @incoming.close_kin.first() is some(found) {
+    (@theirs.name, Text("your herd"), found)
+  } else {
+    (@mine.name, Text("the herd at {@their_ranch.name}"), @outgoing.close_kin[0])
+  }
+
+  who: Text = match relative.kin {
+    :himself => "he"
+    else => "his {relative.kin.name.replace("_", " ")} {relative.sire.name}"
+  }
+
+  "{bull} can't join {herd}, because {who} has served it."
 }
 
 table worse(first: Verdict, second: Verdict) -> Verdict {

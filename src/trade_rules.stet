@@ -1,0 +1,70 @@
+// The tests behind the rules about trades in state.stet.
+import ./kinship
+import ./records { Side, Trade }
+import ./rules
+import ./state { State }
+
+// A trade is never removed, and one that has ended is never changed.
+pub fn each_speaks_for_itself(before: State, after: State, user_id: Str) -> Bool {
+  after.trades.all_changes(before.trades, (_, old_trade, new_trade) => {
+    trade = new_trade else return false
+    was = old_trade else return trade.status is :open and trade.proposer.ranch_id == user_id
+    has_same_terms = trade == Trade { ..was, status: trade.status, ended_at: trade.ended_at }
+    was.status is :open and has_same_terms and may_end_it(trade, user_id)
+  })
+}
+
+fn may_end_it(trade: Trade, user_id: Str) -> Bool {
+  match trade.status {
+    :open => false
+    :completed | :declined => trade.recipient.ranch_id == user_id
+    :withdrawn => trade.proposer.ranch_id == user_id
+    // Whoever may move a bull or end his offer also ends the proposals for him.
+    :bull_gone(_) | :offer_ended(_) => true
+  }
+}
+
+pub fn both_bulls_move(before: State, after: State, now: Moment) -> Bool {
+  after.trades.all_changes(before.trades, (_, _, new_trade) => {
+    trade = new_trade else return true
+    trade.status is not :completed
+      or (now < trade.expires_at()
+        and has_moved(before, after, trade.proposer, trade.recipient.ranch_id)
+        and has_moved(before, after, trade.recipient, trade.proposer.ranch_id))
+  })
+}
+
+// He went from the ranch that offered him to the other, and is now among its sires.
+fn has_moved(before: State, after: State, from: Side, to_ranch_id: Str) -> Bool {
+  rules.is_on(before, from.bull_id, from.ranch_id)
+    and rules.is_on(after, from.bull_id, to_ranch_id)
+    and after.services.has((to_ranch_id, from.bull_id))
+}
+
+pub fn only_trades_take_bulls(before: State, after: State) -> Bool {
+  after.bulls.all_changes(before.bulls, (id, old_bull, new_bull) => {
+    (some(was), some(bull)) = (old_bull, new_bull) else return true
+    if bull.keeper_id == was.keeper_id or was.standing is :away { return true }
+    trade_id = bull.last_trade_id else return false
+    before.trades.get(trade_id)?.status == :open
+      and after.trades.get(trade_id) is some(trade)
+      and trade.status is :completed
+      and trade.has_bull(id)
+  })
+}
+
+// A proposal that a later correction shows to be unsafe stays open, but can't be completed.
+pub fn kin_are_kept_apart(before: State, after: State) -> Bool {
+  after.trades.all_changes(before.trades, (_, _, new_trade) => {
+    trade = new_trade else return true
+    trade.status is not :open | :completed
+      or (has_no_kin_in(before, trade.proposer.bull_id, trade.recipient.ranch_id)
+        and has_no_kin_in(before, trade.recipient.bull_id, trade.proposer.ranch_id))
+  })
+}
+
+fn has_no_kin_in(db: State, bull_id: Str, ranch_id: Str) -> Bool {
+  claim result == kinship.may_join(db, bull_id, ranch_id)
+
+  kinship.sires_of(db, ranch_id).all(sire_id => not kinship.is_close(db, bull_id, sire_id))
+}

@@ -1,0 +1,70 @@
+// A ranch's trades, as its screens show them.
+import server/backend { Now, User }
+import ./access
+import ./cards { BullCard, RanchLink }
+import ./records { Trade }
+import ./state { State }
+import ./swaps { Swap }
+
+pub type Phase = your_turn | their_turn | completed | declined | withdrawn | expired | fell_through
+
+pub data TradeView {
+  key id: Text,
+  phase: Phase,
+  mine: BullCard,  // The bull that the reader would give up, or did.
+  theirs: BullCard,
+  their_ranch: RanchLink,
+  proposed_at: Moment,
+  ends_at: Moment,  // When it ended, or else when it expires.
+  swap: Swap?,      // While it's live, this is how the bulls would suit the herds today.
+  ending: Text?,    // Once it isn't, this says why.
+}
+
+// The newest comes first.
+export query list(user: User, db: State, now: Now) -> List<TradeView> {
+  access.trades_of(db, user.id).map(((id, trade)) => view_of(db, user.id, id, trade, now))
+}
+
+export query show(user: User, db: State, now: Now, id: Text) -> TradeView {
+  view_of(db, user.id, id, access.trade(db, user.id, id), now)
+}
+
+fn view_of(db: State, ranch_id: Str, id: Str, trade: Trade, now: Moment) -> TradeView {
+  (mine, theirs) = trade.sides_for(ranch_id)
+  is_live = trade.is_live(now)
+  TradeView {
+    id,
+    phase: phase(trade, ranch_id, now),
+    mine: cards.bull_card(db, mine.bull_id),
+    theirs: cards.bull_card(db, theirs.bull_id),
+    their_ranch: cards.ranch_link(db, theirs.ranch_id),
+    proposed_at: trade.proposed_at,
+    ends_at: trade.ended_at else trade.expires_at(),
+    swap: if is_live { swaps.assess(db, mine, theirs) } else { none },
+    ending: if is_live { none } else { ending(db, trade) },
+  }
+}
+
+fn phase(trade: Trade, ranch_id: Str, now: Moment) -> Phase {
+  match trade.status {
+    :open if not trade.is_live(now) => :expired
+    :open => if trade.recipient.ranch_id == ranch_id { :your_turn } else { :their_turn }
+    :completed => :completed
+    :declined => :declined
+    :withdrawn => :withdrawn
+    :bull_gone(_) | :offer_ended(_) => :fell_through
+  }
+}
+
+// What became of a trade that's no longer live.
+pub fn ending(db: State, trade: Trade) -> Text {
+  match trade.status {
+    :open => "This proposal expired, with no answer in 30 days."
+    :completed => "This trade has been made, and both bulls have changed hands."
+    :declined => "{db.ranch(trade.recipient.ranch_id).name} declined this proposal."
+    :withdrawn => "{db.ranch(trade.proposer.ranch_id).name} withdrew this proposal."
+    :bull_gone(id) => "This trade fell through, because {db.bull(id).name} has gone elsewhere."
+    :offer_ended(id) =>
+      "This trade fell through, because {db.bull(id).name} was taken off the exchange."
+  }
+}

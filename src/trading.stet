@@ -1,0 +1,88 @@
+// Proposing a trade, and answering one.
+import calls { Seen }
+import server/backend { Tx }
+import ./access
+import ./moves
+import ./records { Side, Trade, TradeStatus }
+import ./state { State }
+import ./swaps { Swap }
+import ./trades
+
+// Returns the trade's id.
+export mutation propose(edit db: State, edit tx: Tx, seen: Seen<Swap>) -> Text {
+  mine = Side { ranch_id: tx.user_id, bull_id: seen.value.mine.id }
+  theirs = Side { ranch_id: seen.value.their_ranch.id, bull_id: seen.value.theirs.id }
+  if theirs.ranch_id == mine.ranch_id { fail calls.invalid("You can't trade with yourself.") }
+
+  check_swap(db, mine, theirs, seen)
+  if db.live_trades_of(mine.bull_id, tx.now).any(((_, trade)) => trade.has_bull(theirs.bull_id)) {
+    fail calls.invalid("That trade has already been proposed. You'll find it under Trades.")
+  }
+
+  id = tx.new_id()
+  db.trades.insert(id, Trade { proposer: mine, recipient: theirs, proposed_at: tx.now })
+  id
+}
+
+// A mutation is one transaction, so both bulls move or neither does.
+export mutation accept(edit db: State, edit tx: Tx, id: Text, seen: Seen<Swap>) {
+  trade = access.trade_to_answer(db, tx.user_id, id)
+  check_live(db, trade, tx.now)
+  check_swap(db, trade.recipient, trade.proposer, seen)
+
+  end(edit db, tx, id, trade, :completed)
+  hand_over(edit db, edit tx, id, trade.proposer, trade.recipient.ranch_id)
+  hand_over(edit db, edit tx, id, trade.recipient, trade.proposer.ranch_id)
+}
+
+export mutation decline(edit db: State, edit tx: Tx, id: Text) {
+  trade = access.trade_to_answer(db, tx.user_id, id)
+  check_live(db, trade, tx.now)
+  end(edit db, tx, id, trade, :declined)
+}
+
+export mutation withdraw(edit db: State, edit tx: Tx, id: Text) {
+  trade = access.trade_to_withdraw(db, tx.user_id, id)
+  check_live(db, trade, tx.now)
+  end(edit db, tx, id, trade, :withdrawn)
+}
+
+fn check_live(db: State, trade: Trade, now: Moment) {
+  if not trade.is_live(now) { fail calls.invalid(trades.ending(db, trade)) }
+}
+
+// Goes by the records as they are now. `seen` is only compared with them.
+fn check_swap(db: State, mine: Side, theirs: Side, seen: Seen<Swap>) {
+  check_offering(db, mine)
+  check_offering(db, theirs)
+  swap = swaps.assess(db, mine, theirs)
+  if swap.verdict is :ruled_out { fail calls.invalid(swap.why_ruled_out()) }
+  seen.check_unchanged(
+    swap,
+    "These bulls' records have changed since you saw them. Look again before you decide.",
+  )
+}
+
+fn check_offering(db: State, side: Side) {
+  if db.is_offering(side) { return }
+  bull = access.bull(db, side.bull_id)
+  fail calls.invalid(
+    if bull.is_on(side.ranch_id) {
+      "{bull.name} isn't on offer now."
+    } else {
+      "{bull.name} has already gone elsewhere."
+    }
+  )
+}
+
+fn end(edit db: State, tx: Tx, id: Str, trade: Trade, status: TradeStatus) {
+  db.trades.put(id, Trade { ..trade, status, ended_at: tx.now })
+}
+
+fn hand_over(edit db: State, edit tx: Tx, trade_id: Str, from: Side, to_ranch_id: Str) {
+  moves.leave(edit db, tx, from.bull_id)
+  moves.arrive(edit db, tx, from.bull_id, to_ranch_id)
+  _ = db.bulls.update(from.bull_id, bull => { bull.last_trade_id = Text(trade_id) })
+  summary: Text = "Traded from {db.ranch(from.ranch_id).name} to {db.ranch(to_ranch_id).name}."
+  db.add_event(edit tx, from.bull_id, summary)
+}

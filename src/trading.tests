@@ -1,0 +1,204 @@
+import tasks
+import server/scenarios { TestClient, kill, start, wait }
+import ./account { signed_in }
+import ./bulls { outside_bull }
+import ./herds { herd_of, served }
+import ./keeping { page_of, sell }
+import ./main { play }
+import ./matches { offered_bull, suggested_to }
+import ./offers
+import ./ranches { rancher }
+import ./records { BullName }
+import ./trades { Phase }
+
+with scenarios
+
+// A rancher, and the one bull that they offer.
+pub data Trader { client: TestClient, bull_id: Text }
+
+pub fn trader(name: Str, bull: BullName) -> Trader {
+  client = rancher(name)
+  Trader { bull_id: offered_bull(client, bull), client }
+}
+
+// The swap as the Matches screen would show it, even if it's ruled out.
+fn Trader.swap_with(self, other: Trader) -> Swap {
+  found = @client.send(Server.matches.find(@bull_id))
+  copy ((found.suggested + found.ruled_out).first_where(it => it.theirs.id == other.bull_id)
+    else panic("not listed"))
+}
+
+pub fn Trader.propose_to(self, other: Trader) -> Text {
+  @client.send(Server.trading.propose(Seen.of(@swap_with(other))))
+}
+
+// The call that the Accept button would make, from a screen that was drawn now.
+pub fn Trader.acceptance(self, id: Str) -> calls.ExportCall<()> {
+  Server.trading.accept(
+    id,
+    Seen.of(@client.send(Server.trades.show(id)).swap else panic("it has ended")),
+  )
+}
+
+pub fn Trader.bulls(self) -> List<Text> { herd_of(@client).bulls.map(it => it.bull.name) }
+fn Trader.phase(self, id: Str) -> Phase { @client.send(Server.trades.show(id)).phase }
+
+test "a trade moves both bulls, and each old herd remembers its sire" {
+  play(() => {
+    (ann, bo) = (trader("ann", "Boone"), trader("bo", "Cash"))
+    id = ann.propose_to(bo)
+    expect ann.bulls() == ["Boone"] and ann.phase(id) is :their_turn and bo.phase(id) is :your_turn
+    bo.client.send(bo.acceptance(id))
+    expect ann.bulls() == ["Cash"] and bo.bulls() == ["Boone"]
+    expect herd_of(ann.client).sires
+        .map(it => (it.bull.name, it.years.first_year, it.years.last_year))
+      == [("Boone", 2024, some(2027)), ("Cash", 2027, none)]
+
+    // Neither can ever be traded back.
+    ann.client.send(Server.offers.set_offered(bo.bull_id, true))
+    bo.client.send(Server.offers.set_offered(ann.bull_id, true))
+    expect suggested_to(ann.client).is_empty()
+  })
+}
+
+test "a trade fails, and moves nothing, if either bull has been traded elsewhere" {
+  play(() => {
+    (ann, bo, cy) = (trader("ann", "Boone"), trader("bo", "Cash"), trader("cy", "Drifter"))
+    id = ann.propose_to(bo)
+    too_late = bo.acceptance(id)
+    (faster, gone, left_waiting, kept) =
+      each((ann, "Boone", bo, "Cash"), (bo, "Cash", ann, "Boone"))
+    cy.client.send(cy.acceptance(faster.propose_to(cy)))
+
+    expect bo.client.send(too_late) fails e
+      and e.message == "This trade fell through, because {gone} has gone elsewhere."
+    expect faster.bulls() == ["Drifter"] and left_waiting.bulls() == [kept] and cy.bulls() == [gone]
+  })
+}
+
+test "a proposal doesn't revive when a bull who was sold or withdrawn is offered again" {
+  play(() => {
+    (ann, bo) = (trader("ann", "Boone"), trader("bo", "Cash"))
+    id = ann.propose_to(bo)
+    too_late = bo.acceptance(id)
+    if each(true, false) {
+      sell(ann.client, ann.bull_id)
+      ann.client.send(Server.keeping.take_in(ann.bull_id))
+    } else {
+      ann.client.send(Server.offers.set_offered(ann.bull_id, false))
+    }
+
+    ann.client.send(Server.offers.set_offered(ann.bull_id, true))
+    expect bo.client.send(too_late) fails e and e.message.contains("fell through, because Boone")
+  })
+}
+
+test "a bull who has gone can't be proposed from an old screen" {
+  play(() => {
+    (ann, bo) = (trader("ann", "Boone"), trader("bo", "Cash"))
+    swap = ann.swap_with(bo)
+    sell(bo.client, bo.bull_id)
+    expect ann.client.send(Server.trading.propose(Seen.of(swap))) fails e
+      and e.message == "Cash has already gone elsewhere."
+  })
+}
+
+test "three ranches accept one bull at once, and exactly one gets him" {
+  play(() => {
+    ann = trader("ann", "Boone")
+    rivals = [trader("bo", "Cash"), trader("cy", "Drifter"), trader("di", "Ember")]
+    acceptances = rivals.map(rival => rival.acceptance(ann.propose_to(rival)))
+    simulate(only: [], () => {
+      replies = tasks.map_index(rivals.size, i => rivals[i].client.post_call(acceptances[i]))
+      expect replies.count(reply => reply.status() == 200) == 1
+      for i, name in ["Cash", "Drifter", "Ember"] {
+        has_won = replies[i].status() == 200
+        expect rivals[i].bulls() == [if has_won { "Boone" } else { name }]
+        expect (ann.bulls() == [name]) == has_won
+      }
+    })
+  })
+}
+
+test "a crash or a failing disk never moves just one bull, and a retry trades them once" {
+  play(() => {
+    (ann, bo) = (trader("ann", "Boone"), trader("bo", "Cash"))
+    acceptance = bo.acceptance(ann.propose_to(bo))
+    same_call = bo.client.with_header("idempotency-key", "handshake")
+    _ = simulate(() => same_call.post_call(acceptance))
+    expect (ann.bulls() + bo.bulls()).sorted() == ["Boone", "Cash"] and ann.bulls().size == 1
+
+    same_call.send(acceptance)
+    kill()
+    start([])
+    expect ann.bulls() == ["Cash"] and bo.bulls() == ["Boone"]
+    expect page_of(ann.client, ann.bull_id).history.map(it => it.summary)
+      == ["Traded from ann's ranch to bo's ranch."]
+  })
+}
+
+test "close kin stop a proposal, and an acceptance if they come to light after it" {
+  play(() => {
+    (ann, bo) = (trader("ann", "Boone"), trader("bo", "Cash"))
+    id = ann.propose_to(bo)
+    acceptance = bo.acceptance(id)
+    old_cash = page_of(bo.client, bo.bull_id).bull.father?.id else panic("he has a father")
+    served(ann.client, outside_bull(ann.client, "Rex", 2018, Text(old_cash)), 2020)
+
+    expect bo.client.send(acceptance) fails e
+      and e.message
+        == "Cash can't join the herd at ann's ranch, because his half brother Rex has served it."
+    ann.client.send(Server.trading.withdraw(id))
+    forged = Swap { ..ann.swap_with(bo), verdict: :clear }
+    expect ann.client.send(Server.trading.propose(Seen.of(forged))) fails e
+      and e.message == "Cash can't join your herd, because his half brother Rex has served it."
+  })
+}
+
+test "a flag that appears after the rancher looked makes them look again" {
+  play(() => {
+    (ann, bo) = (trader("ann", "Boone"), trader("bo", "Cash"))
+    id = ann.propose_to(bo)
+    acceptance = bo.acceptance(id)
+    served(ann.client, outside_bull(ann.client, "Stray", 2018), 2020)
+    expect bo.client.send(acceptance) fails e and e.message.contains("Look again")
+    bo.client.send(bo.acceptance(id))
+  })
+}
+
+test "a proposal expires after 30 days, and can then be made afresh" {
+  play(() => {
+    (ann, bo) = (trader("ann", "Boone"), trader("bo", "Cash"))
+    id = ann.propose_to(bo)
+    acceptance = bo.acceptance(id)
+    wait(719h)
+    expect signed_in("bo").send(Server.trades.show(id)).phase is :your_turn
+    wait(1h)
+    (ann_again, bo_again) =
+      (Trader { ..ann, client: signed_in("ann") }, Trader { ..bo, client: signed_in("bo") })
+    expect bo_again.client.send(acceptance) fails e and e.message.contains("expired")
+    _ = ann_again.propose_to(bo_again)
+  })
+}
+
+test "each ranch only speaks for itself, and nobody else can see the trade" {
+  play(() => {
+    (ann, bo, cy) = (trader("ann", "Boone"), trader("bo", "Cash"), trader("cy", "Drifter"))
+    id = ann.propose_to(bo)
+    expect bo.propose_to(ann) fails e and e.message.contains("already been proposed")
+    expect cy.client.send(Server.trading.propose(Seen.of(ann.swap_with(bo)))) fails e
+      and e.kind is :invalid
+    expect ann.client.send(ann.acceptance(id)) fails e and e.kind is :forbidden
+    expect ann.client.send(Server.trading.decline(id)) fails e and e.kind is :forbidden
+    expect bo.client.send(Server.trading.withdraw(id)) fails e and e.kind is :forbidden
+    for outsider in [cy.client, signed_in("admin")] {
+      expect outsider.send(Server.trades.list()).is_empty()
+      expect outsider.send(Server.trades.show(id)) fails e and e.kind is :not_found
+      expect outsider.send(bo.acceptance(id)) fails e and e.kind is :not_found
+    }
+
+    acceptance = bo.acceptance(id)
+    bo.client.send(Server.trading.decline(id))
+    expect bo.client.send(acceptance) fails e and e.message == "bo's ranch declined this proposal."
+  })
+}

@@ -108,8 +108,22 @@ a.node:hover { background: var(--muted) }
 .toolbar { justify-content: space-between }
 .toolbar input { width: min(18rem, 100%) }
 .match { display: grid; gap: 1rem }
-.match-top { display: grid; grid-template-columns: 1fr 1fr; gap: .75rem 2rem; align-items: start }
+.match-side { display: flex; flex-wrap: wrap; align-items: start; justify-content: space-between; gap: .75rem }
+.match-top { display: grid; grid-template-columns: repeat(auto-fit, minmax(min(18rem, 100%), 1fr)); gap: .75rem 2rem; align-items: start }
 .match-ranch { display: grid; overflow-wrap: anywhere }
 .directions { display: grid; grid-template-columns: repeat(auto-fit, minmax(min(18rem, 100%), 1fr)); gap: 1rem 2rem; padding-top: 1rem; border-top: 1px solid var(--border) }
 .directions h4 { display: flex; flex-wrap: wrap; align-items: center; gap: .35rem; margin-bottom: .5rem; font-family: var(--font-sans); font-size: .85rem; color: var(--muted-foreground) }
 .caveat { font-size: .85rem }
+
+/* Trades */
+.count { min-width: 1.25rem; padding-inline: .3rem; border-radius: 1rem; background: var(--primary); color: var(--primary-foreground); font-size: .75rem; line-height: 1.25rem; text-align: center }
+.trade-list { display: grid; gap: .6rem }
+.trade-row { display: flex; align-items: center; justify-content: space-between; gap: 1rem; padding-block: .9rem; color: inherit; text-decoration: none }
+.trade-row:hover { border-color: var(--primary) }
+.trade-row h3 { font-size: 1.15rem }
+.deal { display: grid; gap: 1.25rem }
+.pair { display: grid; grid-template-columns: 1fr 2rem 1fr; align-items: start }
+.swap-mark { display: grid; place-items: center; align-self: center; justify-self: end; width: 2.75rem; height: 2.75rem; margin-inline-end: 2rem; border-radius: 50%; background: var(--muted); color: var(--primary-text) }
+.eyebrow { font-size: .75rem; font-weight: 600; letter-spacing: .06em; text-transform: uppercase; color: var(--muted-foreground) }
+.answers { padding-top: 1rem; border-top: 1px solid var(--border) }
+.answers p { flex: 1 1 16rem }

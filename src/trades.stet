@@ -29,6 +29,11 @@ export query show(user: User, db: State, now: Now, id: Text) -> TradeView {
   view_of(db, user.id, id, access.trade(db, user.id, id), now)
 }
 
+// How many proposals are waiting for the reader's answer.
+export query waiting(user: User, db: State, now: Now) -> Int {
+  access.trades_of(db, user.id).count(((_, trade)) => phase(trade, user.id, now) is :your_turn)
+}
+
 fn view_of(db: State, ranch_id: Str, id: Str, trade: Trade, now: Moment) -> TradeView {
   (mine, theirs) = trade.sides_for(ranch_id)
   is_live = trade.is_live(now)

@@ -12,6 +12,8 @@ import ./new_bull_screen
 import ./ranch_screen
 import ./people_screen
 import ./reset_screens
+import ./trade_screen
+import ./trades_screen
 import ./sign_in { Welcome }
 
 // The page's settings, which an ordinary app leaves as they are.

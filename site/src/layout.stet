@@ -5,6 +5,7 @@ import router
 import widgets/dialog
 import widgets/toasts
 import ../../src/account
+import ../../src/trades
 import ./sign_in { SignInAgain }
 
 // Goes around every screen.
@@ -29,6 +30,7 @@ pub view VisitorPage(children: view()) in Layout { <main class="flow narrow">chi
 // Goes around the screens that need an account.
 pub view Shell(children: view()) in Layout {
   live name = await Server.account.my_name()
+  live waiting = await Server.trades.waiting()
   live section = router.segments().first() else ""
 
   // Shows what other ranches have done meanwhile.
@@ -41,6 +43,9 @@ pub view Shell(children: view()) in Layout {
         <NavLink to="/" is_current={@section == ""}><Icon name={icons.fence}/>"My herd"</NavLink>
         <NavLink to="/matches" is_current={@section == "matches"}>
           <Icon name={icons.arrow_left_right}/>"Matches"
+        </NavLink>
+        <NavLink to="/trades" is_current={@section == "trades"}>
+          <Icon name={icons.handshake}/>"Trades" <Count count={@waiting}/>
         </NavLink>
         <NavLink to="/bulls" is_current={@section == "bulls"}>
           <Icon name={icons.book_open}/>"Herd book"
@@ -59,6 +64,11 @@ view NavLink(to: Href, is_current: Bool, children: view()) {
   <a href={to} aria-current={if is_current { "page" }}>
     children()
   </a>
+}
+
+// How many things are waiting for the reader.
+view Count(count: Int) {
+  if count > 0 { <span class="count">"{count}"</span> }
 }
 
 // A longhorn's head.

@@ -1,10 +1,14 @@
 // Who a rancher could swap with, and why the rest are ruled out.
+import calls
 import icons { Icon }
+import router
 import text_search
 import widgets/tabs
 import ../../src/cards { BullCard }
 import ../../src/matches { Matches }
 import ../../src/swaps { Swap }
+import ../../src/trades { TradeView }
+import ../../src/trading
 import ./bull_parts { BullHeading, RanchName }
 import ./fit_view { VerdictBadge }
 import ./layout { Shell }
@@ -16,6 +20,7 @@ const batch_size = 20
 
 view MatchesScreen(bull: Text? = none) at "/matches" in Shell {
   live found = await Server.matches.find(bull)
+  live my_trades = await Server.trades.list()
 
   <title>"Matches"</title>
   if @found.chosen is some(chosen) {
@@ -26,7 +31,7 @@ view MatchesScreen(bull: Text? = none) at "/matches" in Shell {
       </hgroup>
       if @found.my_bulls.size > 1 { <BullChooser bulls={@found.my_bulls} chosen={chosen}/> }
     </header>
-    <Results found={@found} key={chosen.id}/>
+    <Results found={@found} my_trades={@my_trades} key={chosen.id}/>
     <KinshipCaveat/>
   } else {
     <h1>"Matches"</h1>
@@ -52,7 +57,7 @@ view BullChooser(bulls: List<BullCard>, chosen: BullCard) {
   </nav>
 }
 
-view Results(found: Matches) {
+view Results(found: Matches, my_trades: List<TradeView>) {
   var shown = Shown.suggested
   var search = ""
   var limit = batch_size
@@ -85,7 +90,9 @@ view Results(found: Matches) {
   </div>
   <tabs.Panel id="results" class="stack">
     if @listed.is_empty() { <p class="empty">{why_empty(found, @shown, @search)}</p> }
-    for swap in @listed[..min(@limit, @listed.size)] key swap.theirs.id { <MatchCard swap={swap}/> }
+    for swap in @listed[..min(@limit, @listed.size)] key swap.theirs.id {
+      <MatchCard swap={swap} trade_id={live_trade_for(swap, my_trades)}/>
+    }
     if @listed.size > @limit {
       <button on.click={@limit += batch_size}>"Show more"</button>
     }
@@ -109,14 +116,41 @@ fn why_empty(found: Matches, shown: Shown, search: Str) -> Text {
   }
 }
 
-view MatchCard(swap: Swap) {
+fn live_trade_for(swap: Swap, my_trades: [TradeView]) -> Text? {
+  found = my_trades.first_where(
+    it => it.swap is not none and it.mine.id == swap.mine.id and it.theirs.id == swap.theirs.id
+  )
+  found.map(it => copy it.id)
+}
+
+view MatchCard(swap: Swap, trade_id: Text?) {
+  live decision = calls.deciding_on(swap)
+
   <article class="card match {swap.verdict.name}">
     <div class="match-top">
       <BullHeading bull={swap.theirs}/>
-      <p class="match-ranch">
-        <RanchName ranch={swap.their_ranch}/><small class="muted">{swap.their_ranch.place}</small>
-      </p>
-      <div class="row"><VerdictBadge verdict={swap.verdict}/></div>
+      <div class="match-side">
+        <p class="match-ranch">
+          <RanchName ranch={swap.their_ranch}/><small class="muted">{swap.their_ranch.place}</small>
+        </p>
+        <div class="row">
+          <VerdictBadge verdict={swap.verdict}/>
+          if trade_id is some(id) {
+            <a class="button" href="/trades/{id}">"See the proposal"</a>
+          } else if swap.verdict is not :ruled_out {
+            <button
+              class="primary"
+              aria-label="Propose {swap.mine.name} for {swap.theirs.name}"
+              on.click={
+                id = await Server.trading.propose(@decision.seen)
+                router.push("/trades/{id}")
+              }
+            >
+              "Propose"
+            </button>
+          }
+        </div>
+      </div>
     </div>
     <SwapFindings swap={swap}/>
   </article>

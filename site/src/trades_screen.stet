@@ -1,0 +1,70 @@
+// A ranch's proposals and past trades.
+import icons { Icon }
+import widgets/relative_time { RelativeTime }
+import ../../src/trades { Phase, TradeView }
+import ./layout { Shell }
+
+view TradesScreen() at "/trades" in Shell {
+  live all = await Server.trades.list()
+
+  <title>"Trades"</title>
+  <h1>"Trades"</h1>
+  if @all.is_empty() {
+    <div class="empty">
+      <Icon name={icons.handshake}/>
+      <p>"Proposals that you make or get will be listed here."</p>
+      <a class="button primary" href="/matches">"Find a match"</a>
+    </div>
+  }
+  <TradeList title="Waiting for your answer" listed={@all.filter(it => it.phase is :your_turn)}/>
+  <TradeList title="Waiting for theirs" listed={@all.filter(it => it.phase is :their_turn)}/>
+  <TradeList title="Ended" listed={@all.filter(it => it.ending is not none)}/>
+}
+
+view TradeList(title: Str, listed: List<TradeView>) {
+  if not listed.is_empty() {
+    <section>
+      <h2>{title}</h2>
+      <div class="trade-list">
+        for trade in listed {
+          <a class="card trade-row" href="/trades/{trade.id}" aria-label={trade_title(trade)}>
+            <div>
+              <h3>{trade_title(trade)}</h3>
+              <small class="muted">
+                "With {trade.their_ranch.name} · proposed "
+                <RelativeTime at={trade.proposed_at} is_past={true}/>
+              </small>
+            </div>
+            <PhaseBadge trade={trade}/>
+          </a>
+        }
+      </div>
+    </section>
+  }
+}
+
+pub fn trade_title(trade: TradeView) -> Text { "{trade.mine.name} for {trade.theirs.name}" }
+
+pub view PhaseBadge(trade: TradeView) {
+  if trade.swap?.verdict == :ruled_out {
+    <span class="badge danger">"Now ruled out"</span>
+  } else {
+    <span
+      class="badge"
+      class.primary={trade.phase is :your_turn}
+      class.success={trade.phase is :completed}
+    >
+      {phase_label(trade.phase)}
+    </span>
+  }
+}
+
+table phase_label(phase: Phase) -> Str {
+  :your_turn    => "Your turn"
+  :their_turn   => "Their turn"
+  :completed    => "Traded"
+  :declined     => "Declined"
+  :withdrawn    => "Withdrawn"
+  :expired      => "Expired"
+  :fell_through => "Fell through"
+}

@@ -1,0 +1,93 @@
+import test_tabs { css }
+import server/scenarios { becomes_true, wait }
+import ./herds { served }
+import ./keeping { page_of, sell }
+import ./main { play }
+import ./trading { trader }
+
+with scenarios, test_tabs
+
+test "one rancher proposes from their matches, and the other accepts" {
+  play(() => {
+    (ann, bo) = (trader("ann", "Boone"), trader("bo", "Cash"))
+    (anns, bos) = (ann.client.open_tab("/matches"), bo.client.open_tab("/trades"))
+    expect bos.is_visible("Proposals that you make or get will be listed here.")
+    anns.click("Propose Boone for Cash")
+    expect anns.is_visible("Their turn") and anns.count(css(".count")) == 0
+    expect anns.texts(css(".answers button")) == ["Withdraw"]
+
+    expect becomes_true(15s, () => bos.texts(css(".count")) == ["1"])
+    bos.click("Cash for Boone")
+    expect bos.texts(css(".pair h3")) == ["Boone", "Cash"]
+    bos.click("Accept")
+    bos.click("Make the trade")
+    expect bos.is_visible("This trade has been made, and both bulls have changed hands.")
+    expect becomes_true(15s, () => anns.is_visible("Traded"))
+    anns.visit("/")
+    expect anns.texts(css(".tile h3")) == ["Cash"]
+  })
+}
+
+test "the list puts each trade under whose turn it is, and says how each has ended" {
+  play(() => {
+    (ann, bo, cy) = (trader("ann", "Boone"), trader("bo", "Cash"), trader("cy", "Drifter"))
+    di = trader("di", "Ember")
+    tab = ann.client.open_tab("/trades/{ann.propose_to(bo)}")
+    tab.click("Withdraw")
+    tab.visit("/trades/{bo.propose_to(ann)}")
+    tab.click("Decline")
+    _ = (ann.propose_to(di), ann.propose_to(bo), cy.propose_to(ann))
+    sell(di.client, di.bull_id)
+
+    tab.visit("/trades")
+    expect tab.texts(css("h2, .trade-row h3, .trade-row .badge")) == [
+      "Waiting for your answer", "Boone for Drifter", "Your turn",
+      "Waiting for theirs", "Boone for Cash", "Their turn",
+      "Ended", "Boone for Ember", "Fell through", "Boone for Cash", "Declined", "Boone for Cash",
+      "Withdrawn",
+    ]
+    expect tab.texts(css(".count")) == ["1"]
+    tab.visit("/matches")
+    expect tab.texts(css(".match .button, .match button"))
+      == ["See the proposal", "See the proposal"]
+  })
+}
+
+test "a rancher whose Accept is overtaken is told that the bull has gone" {
+  play(() => {
+    (ann, bo, cy) = (trader("ann", "Boone"), trader("bo", "Cash"), trader("cy", "Drifter"))
+    tab = bo.client.open_tab("/trades/{ann.propose_to(bo)}")
+    faster = cy.acceptance(ann.propose_to(cy))
+    tab.click("Accept")
+    tab.set_network(:late_request(2s))
+    tab.click("Make the trade")
+    cy.client.send(faster)
+    wait(15s)
+    expect tab.texts(css(".alert"))
+      == ["This trade fell through, because Boone has gone elsewhere."]
+    expect bo.bulls() == ["Cash"]
+  })
+}
+
+test "a trade is proposed once, whatever the network does" {
+  play(() => {
+    (ann, bo) = (trader("ann", "Boone"), trader("bo", "Cash"))
+    tab = ann.client.open_tab("/matches")
+    tab.set_network(each(:lost_request(1), :lost_reply(1), :repeat(5s)))
+    tab.click("Propose Boone for Cash")
+    wait(45s)
+    expect bo.client.send(Server.trades.list()).size == 1 and tab.is_visible("Their turn")
+  })
+}
+
+test "a proposal that the records now rule out says why, and has no Accept" {
+  play(() => {
+    (ann, bo) = (trader("ann", "Boone"), trader("bo", "Cash"))
+    id = ann.propose_to(bo)
+    served(bo.client, page_of(bo.client, ann.bull_id).bull.father?.id else "", 2019)
+    tab = bo.client.open_tab("/trades/{id}")
+    expect tab.is_visible("Now ruled out") and tab.texts(css(".answers button")) == ["Decline"]
+    expect tab.texts(css(".incoming .bar"))
+      == ["His father Old Boone served this herd (2019). He could meet his half sisters."]
+  })
+}

@@ -127,3 +127,7 @@ a.node:hover { background: var(--muted) }
 .eyebrow { font-size: .75rem; font-weight: 600; letter-spacing: .06em; text-transform: uppercase; color: var(--muted-foreground) }
 .answers { padding-top: 1rem; border-top: 1px solid var(--border) }
 .answers p { flex: 1 1 16rem }
+.conversation > * { max-width: 44rem }
+.message { width: fit-content; padding: .6rem .9rem; border: 1px solid var(--border); border-radius: var(--radius); background: var(--card) }
+.message.mine { margin-inline-start: 2.5rem; background: color-mix(in srgb, var(--primary) 9%, var(--card)) }
+.message p { white-space: pre-line; overflow-wrap: anywhere }

@@ -2,7 +2,8 @@
 // user themselves. A ranch's id is its rancher's user id.
 import calls
 import server/backend { Tx, User }
-import ./records { Bull, Ranch, Service, Trade }
+import server/private_rows
+import ./records { Bull, Message, Ranch, Service, Trade }
 import ./roles { Role }
 import ./state { State }
 
@@ -131,4 +132,23 @@ pub fn trade_to_withdraw(db: State, user_id: Str, id: Str) -> Trade {
   }
 
   saved
+}
+
+// This is the only way to look inside a message, as main.stet claims. The oldest comes first.
+pub fn messages(db: State, user_id: Str, trade_id: Str) -> List<(Text, Message)> {
+  claim if succeeds {
+    db.trades.row(trade_id) is some(saved)
+      and (saved.proposer.ranch_id == user_id or saved.recipient.ranch_id == user_id)
+  }
+
+  claim before private_rows.read_as(owner) { owner == trade_id }
+
+  _ = trade(db, user_id, trade_id)
+  key = private_rows.read_as(trade_id)
+  var found = List<(Text, Message)>()
+  for ((_, id), stored) in db.messages.all().under(trade_id).to_list() {
+    found.push((id, stored.read(key) else panic("a message belongs to its trade")))
+  }
+
+  found
 }

@@ -4,13 +4,14 @@ import server/scenarios { TestClient, anonymous }
 import server/two_worlds
 import ./account { joined, signed_in }
 import ./main { play }
+import ./messages
 import ./people { invited }
 import ./ranches { rancher }
 import ./bulls { UnlistedFather, outside_bull }
 import ./herds { served, working_bull }
 import ./keeping { page_of }
 import ./matches { offered_bull }
-import ./trading { Trader }
+import ./trading { Trader, trader }
 
 // This fails if a user can see or change what's another's, or use what's only for staff. It finds
 // each export by itself. What the app is meant to share is listed here.
@@ -42,6 +43,20 @@ test "only staff can tell what a member's email address is" with scenarios {
       outsiders: [bo, anonymous()],
       () => admin.post_call(Server.people.invite("Ann", "ann@example.com", :rancher)),
       () => admin.post_call(Server.people.invite("Ann", "amy@example.com", :rancher)),
+    )
+  })
+}
+
+test "only a trade's two ranches can tell what's said about it" with scenarios {
+  set_time_limit(5m)
+  two_worlds.run(play, worlds => {
+    (ann, bo) = (trader("ann", "Boone"), trader("bo", "Cash"))
+    id = ann.propose_to(bo)
+    _ = worlds.secretly_either(
+      owner: ann.client,
+      outsiders: [rancher("cy"), signed_in("admin")],
+      () => ann.client.post_call(Server.messages.send(id, "The gate code is 1111")),
+      () => ann.client.post_call(Server.messages.send(id, "The gate code is 2222")),
     )
   })
 }
@@ -97,7 +112,6 @@ fn make_trades(user: TestClient, partner: TestClient, name: Str) {
   user.send(first.acceptance(second.propose_to(first)))
 
   third = Trader { client: user, bull_id: offered_bull(user, "{name}'s third") }
-  _ = Trader { client: partner, bull_id: offered_bull(partner, "{name}'s fourth") }.propose_to(
-    third
-  )
+  fourth = Trader { client: partner, bull_id: offered_bull(partner, "{name}'s fourth") }
+  user.send(Server.messages.send(fourth.propose_to(third), "Call {name} after dark."))
 }

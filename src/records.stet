@@ -96,12 +96,21 @@ pub fn Trade.expires_at(self) -> Moment { @proposed_at + time_to_answer }
 // A proposal that has expired is still saved as `open`, so ask this.
 pub fn Trade.is_live(self, now: Moment) -> Bool { @status is :open and now < @expires_at() }
 
+// Once it's made, they still have the hauling to arrange.
+pub fn Trade.takes_messages(self, now: Moment) -> Bool { @is_live(now) or @status is :completed }
+
 pub fn Trade.has_bull(self, id: Str) -> Bool { @proposer.bull_id == id or @recipient.bull_id == id }
 
 // Returns that ranch's side, and then the other.
 pub fn Trade.sides_for(self, ranch_id: Str) -> (Side, Side) {
   if @proposer.ranch_id == ranch_id { (@proposer, @recipient) } else { (@recipient, @proposer) }
 }
+
+pub type MessageText = Text
+  where not it.is_blank() and it.char_count() <= 2_000, "Write a message of up to 2,000 characters."
+
+// These have phone numbers and directions in them, so they're saved as private rows.
+pub data Message { author_id: Text, at: Moment, text: MessageText }
 
 // ## Years
 

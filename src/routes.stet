@@ -17,6 +17,7 @@ import ./matches
 import ./offers
 import ./trading
 import ./trades
+import ./messages
 
 // To keep one user from filling the server, add `calls_per_tenant` (`stet doc OVERLOAD`).
 pub fn config() -> http.Config {
@@ -41,6 +42,7 @@ pub fn add(edit router: backend.Router) {
   offers.add_routes(edit router)
   trading.add_routes(edit router)
   trades.add_routes(edit router)
+  messages.add_routes(edit router)
   backend.add_sign_out(edit router, database)
   router.background(() => account_mail.send_codes(database))
   router.background(() => account_mail.send_links(database))

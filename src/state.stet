@@ -1,9 +1,10 @@
 // What the server saves, and the rules that it follows. Rows are held in memory, and each change is
 // synced to a log on disk before the reply is sent.
 import server/members
+import server/private_rows { Private }
 import server/saved_state
 import server/store
-import ./records { Bull, Event, Ranch, Service, Side, Standing, Trade }
+import ./records { Bull, Event, Message, Ranch, Service, Side, Standing, Trade }
 import ./rules
 import ./trade_rules
 import ./roles { Role }
@@ -29,6 +30,9 @@ pub type State {
   pub history: store.Table<(Text, Text), Event> = store.Table(),
 
   pub trades: store.Table<Text, Trade, store.InMemory, TradeIndexes> = store.Table(),
+
+  // The key is the trade and then an id. Each row's owner is that trade.
+  pub messages: store.Table<(Text, Text), Private<Message>> = store.Table(),
 }
 
 pub data BullIndexes {
@@ -123,7 +127,7 @@ pub State is saved_state.Stored {
   // nothing is saved. state.tests breaks each one on purpose.
   fn rules(before: State, after: State, edit tx: saved_state.Tx) {
     // A new table won't compile until it's listed here. Give it a rule, or write `name: _`.
-    State { names, ranches, bulls: _, services: _, history, trades: _ } = after
+    State { names, ranches, bulls: _, services: _, history, trades: _, messages: _ } = after
     is_secretary = tx.role >= Role.secretary.rank()
 
     only_own_name = names.all_changes(before.names, (member_id, _, _) => member_id == tx.user_id)
@@ -176,6 +180,11 @@ pub State is saved_state.Stored {
     tx.guard_rule(
       "no trade is proposed or made that would put a bull among close kin",
       trade_rules.kin_are_kept_apart(before, after),
+    )
+
+    tx.guard_rule(
+      "only a trade's two ranches write about it, and no message is changed",
+      trade_rules.only_parties_write(before, after, tx.user_id),
     )
   }
 

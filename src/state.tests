@@ -201,3 +201,18 @@ test "no trade is proposed or made that would put a bull among close kin" {
     db => db.trades.put("again", a_trade),
   ).contains("close kin")
 }
+
+test "only a trade's two ranches write about it, and no message is changed" {
+  rule = "no message is changed"
+  hello = Private("deal", Message { author_id: "ann", at: Moment.epoch(), text: "Hello" })
+  expect refusal(each("ann", "bo"), db => db.messages.put(("deal", "1"), hello)) == ""
+  expect refusal("cy", secretary, db => db.messages.put(("deal", "1"), hello)).contains(rule)
+
+  var said = sample_state()
+  said.messages.insert(("deal", "1"), hello)
+  expect refusal_from(
+    said,
+    saved_state.fake_tx("ann", Moment.epoch()),
+    db => db.messages.remove(("deal", "1")),
+  ).contains(rule)
+}

@@ -68,3 +68,12 @@ fn has_no_kin_in(db: State, bull_id: Str, ranch_id: Str) -> Bool {
 
   kinship.sires_of(db, ranch_id).all(sire_id => not kinship.is_close(db, bull_id, sire_id))
 }
+
+pub fn only_parties_write(before: State, after: State, user_id: Str) -> Bool {
+  after.messages.all_changes(before.messages, ((trade_id, _), old_message, new_message) => {
+    old_message is none
+      and new_message?.owner == trade_id
+      and after.trades.get(trade_id) is some(trade)
+      and (trade.proposer.ranch_id == user_id or trade.recipient.ranch_id == user_id)
+  })
+}

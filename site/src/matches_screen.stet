@@ -117,10 +117,11 @@ fn why_empty(found: Matches, shown: Shown, search: Str) -> Text {
 }
 
 fn live_trade_for(swap: Swap, my_trades: [TradeView]) -> Text? {
-  found = my_trades.first_where(
-    it => it.swap is not none and it.mine.id == swap.mine.id and it.theirs.id == swap.theirs.id
-  )
-  found.map(it => copy it.id)
+  for trade in my_trades {
+    if trade.swap is not none and trade.mine.id == swap.mine.id and trade.theirs.id == swap.theirs.id { return trade.id }
+  }
+
+  none
 }
 
 view MatchCard(swap: Swap, trade_id: Text?) {

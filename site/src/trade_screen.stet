@@ -3,16 +3,19 @@ import calls
 import icons { Icon }
 import locale
 import widgets/dialog
+import ../../src/messages
 import ../../src/swaps { Swap }
 import ../../src/trades { TradeView }
 import ../../src/trading
 import ./bull_parts { BullHeading, RanchName }
+import ./conversation { Conversation }
 import ./layout { Shell }
 import ./swap_view { KinshipCaveat, SwapFindings }
 import ./trades_screen { PhaseBadge, trade_title }
 
 view TradeScreen(id: Text) at "/trades/{id}" in Shell {
   live trade = await Server.trades.show(id)
+  live thread = await Server.messages.thread(id)
   live is_made = @trade.phase is :completed
 
   <title>{trade_title(@trade)}</title>
@@ -48,6 +51,7 @@ view TradeScreen(id: Text) at "/trades/{id}" in Shell {
     }
   </div>
   if @trade.swap is not none { <KinshipCaveat/> }
+  <Conversation trade={@trade} thread={@thread}/>
 }
 
 view Answers(trade: TradeView, swap: Swap) {

@@ -131,3 +131,8 @@ a.node:hover { background: var(--muted) }
 .message { width: fit-content; padding: .6rem .9rem; border: 1px solid var(--border); border-radius: var(--radius); background: var(--card) }
 .message.mine { margin-inline-start: 2.5rem; background: color-mix(in srgb, var(--primary) 9%, var(--card)) }
 .message p { white-space: pre-line; overflow-wrap: anywhere }
+
+/* Disputes */
+.docket { grid-template-columns: repeat(auto-fill, minmax(min(26rem, 100%), 1fr)); gap: 1rem }
+.dispute blockquote { margin: 0; padding-inline-start: .9rem; border-inline-start: 3px solid var(--daughters); color: inherit }
+.complaint, .ruling { white-space: pre-line; overflow-wrap: anywhere }

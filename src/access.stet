@@ -3,7 +3,7 @@
 import calls
 import server/backend { Tx, User }
 import server/private_rows
-import ./records { Bull, Message, Ranch, Service, Trade }
+import ./records { Bull, Dispute, Message, Ranch, Service, Trade }
 import ./roles { Role }
 import ./state { State }
 
@@ -93,7 +93,33 @@ fn is_relied_on(db: State, id: Str, saved: Bull) -> Bool {
   not db.sons_of(id).is_empty()
     or db.services.count_by(it => it.bull, id) > own_services
     or db.history.count_under(id) > 0
+    or db.disputes.count_by(it => it.bull, id) > 0
     or db.trades.count_by(it => it.bull, id) > 0
+}
+
+// ## Disputes
+// Every member may read them all, and raise one.
+
+pub fn open_dispute(db: State, id: Str) -> Dispute {
+  saved = db.disputes.get(id) else fail calls.not_found("That dispute has been withdrawn.")
+  if saved.ruling is not none {
+    fail calls.invalid("That dispute has already been ruled on.")
+  }
+
+  saved
+}
+
+pub fn may_withdraw(member: Member, dispute: Dispute) -> Bool {
+  dispute.ruling is none and dispute.author_id == member.id
+}
+
+pub fn dispute_to_withdraw(db: State, member: Member, id: Str) -> Dispute {
+  saved = open_dispute(db, id)
+  if not may_withdraw(member, saved) {
+    fail calls.forbidden("Only the member who raised a dispute can withdraw it.")
+  }
+
+  saved
 }
 
 // ## Trades

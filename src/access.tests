@@ -8,6 +8,7 @@ import ./messages
 import ./people { invited }
 import ./ranches { rancher }
 import ./bulls { UnlistedFather, outside_bull }
+import ./disputes
 import ./herds { served, working_bull }
 import ./keeping { page_of }
 import ./matches { offered_bull }
@@ -24,6 +25,7 @@ test "each route keeps users apart" with scenarios {
     :shared("/_calls/herds/show"),
     :shared("/_calls/bull_page/show"),
     :shared_reply("/_calls/matches/find"),
+    :shared("/_calls/disputes/* except /_calls/disputes/withdraw"),
     :shared("/_calls/keeping/take_in"),  // Any rancher may have bought a bull who is away.
     :shared_input("/_calls/keeping/name_father", "listed"),
     :shared_reply("/_calls/keeping/name_father"),   // It names the bull who has a number already.
@@ -99,6 +101,7 @@ fn keep_records(user: TestClient, name: Str) {
   }
 
   user.send(Server.keeping.name_father(old_bull, :unlisted(father)))
+  user.send(Server.disputes.raise(bull, "{name} doubts it."))
   mistake = outside_bull(user, "{name}'s mistake", 2015)
   user.send(Server.keeping.delete(Seen.of(page_of(user, mistake).bull)))
 }

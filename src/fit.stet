@@ -11,6 +11,7 @@ pub data Fit {
   distant_kin: List<Relative>,
   is_father_unknown: Bool,
   sires_of_unknown_fathers: List<BullLink>,
+  disputed: List<BullLink>,  // He, or any of the herd's sires, whose pedigree is in dispute.
   has_no_sires: Bool,
 }
 
@@ -24,6 +25,7 @@ pub fn assess(db: State, bull_id: Str, ranch_id: Str) -> Fit {
     distant_kin: distant_kin(db, bull_id, ranch_id),
     is_father_unknown: db.bull(bull_id).father_id is none,
     sires_of_unknown_fathers: sires_of_unknown_fathers(db, bull_id, ranch_id),
+    disputed: disputed(db, bull_id, ranch_id),
     has_no_sires: kinship.sires_of(db, ranch_id).is_empty(),
   }
 }
@@ -90,6 +92,12 @@ fn sires_of_unknown_fathers(db: State, bull_id: Str, ranch_id: Str) -> List<Bull
   ids.map(id => cards.bull_link(db, id))
 }
 
+fn disputed(db: State, bull_id: Str, ranch_id: Str) -> List<BullLink> {
+  var ids = kinship.sires_of(db, ranch_id)
+  if not ids.has(bull_id) { ids.insert(0, bull_id) }
+  ids.filter(id => db.is_disputed(id)).map(id => cards.bull_link(db, id))
+}
+
 pub fn Fit.verdict(self) -> Verdict {
   claim (result is :ruled_out) == not @close_kin.is_empty()
   claim if result is :clear { not @has_unknowns() }
@@ -97,6 +105,7 @@ pub fn Fit.verdict(self) -> Verdict {
   if not @close_kin.is_empty() { return :ruled_out }
   is_flagged = @is_father_unknown
     or @has_no_sires
+    or not @disputed.is_empty()
     or not @distant_kin.is_empty()
     or not @sires_of_unknown_fathers.is_empty()
   if is_flagged { :flagged } else { :clear }

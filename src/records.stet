@@ -67,6 +67,22 @@ expect number_key(" AAA 1234-5") == "aaa12345"
 // A line in a bull's history. It has people's and bulls' names as they were at the time.
 pub data Event { at: Moment, author_id: Text, summary: Text }
 
+// ## Disputes
+
+pub type Reason = Text
+  where not it.is_blank() and it.char_count() <= 1_000, "Explain it in up to 1,000 characters."
+
+// `ruling` is none while it's open.
+pub data Dispute {
+  bull_id: Text,
+  author_id: Text,
+  at: Moment,
+  complaint: Reason,
+  ruling: Ruling? = none,
+}
+
+pub data Ruling { secretary_id: Text, at: Moment, is_corrected: Bool, reason: Reason }
+
 // ## Herds
 
 // The years that a bull served in one herd. `last` is none while he's still in use.

@@ -18,6 +18,7 @@ import ./offers
 import ./trading
 import ./trades
 import ./messages
+import ./disputes
 
 // To keep one user from filling the server, add `calls_per_tenant` (`stet doc OVERLOAD`).
 pub fn config() -> http.Config {
@@ -43,6 +44,7 @@ pub fn add(edit router: backend.Router) {
   trading.add_routes(edit router)
   trades.add_routes(edit router)
   messages.add_routes(edit router)
+  disputes.add_routes(edit router)
   backend.add_sign_out(edit router, database)
   router.background(() => account_mail.send_codes(database))
   router.background(() => account_mail.send_links(database))

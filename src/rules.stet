@@ -1,5 +1,5 @@
 // The tests behind the rules in state.stet. Each looks only at the rows that a change has touched.
-import ./records { Bull }
+import ./records { Bull, Dispute }
 import ./state { State }
 
 // ## Bulls
@@ -47,6 +47,28 @@ pub fn fathers_are_older(before: State, after: State) -> Bool {
 fn has_older_father(db: State, bull: Bull) -> Bool {
   father_id = bull.father_id else return true
   db.bulls.get(father_id) is some(father) and father.born < bull.born
+}
+
+// ## Disputes
+
+// One that has been ruled on is never changed.
+pub fn secretary_settles_disputes(
+  before: State,
+  after: State,
+  user_id: Str,
+  is_secretary: Bool,
+) -> Bool {
+  after.disputes.all_changes(
+    before.disputes,
+    (_, old_dispute, new_dispute) => match (old_dispute, new_dispute) {
+      (some(was), some(dispute)) => is_secretary
+        and dispute.ruling?.secretary_id == user_id
+        and was == Dispute { ..dispute, ruling: none }
+      (some(dispute), none) | (none, some(dispute)) =>
+        dispute.author_id == user_id and dispute.ruling is none
+      (none, none) => true
+    },
+  )
 }
 
 // ## Herds

@@ -4,7 +4,7 @@ import server/members
 import server/private_rows { Private }
 import server/saved_state
 import server/store
-import ./records { Bull, Event, Message, Ranch, Service, Side, Standing, Trade }
+import ./records { Bull, Dispute, Event, Message, Ranch, Service, Side, Standing, Trade }
 import ./rules
 import ./trade_rules
 import ./roles { Role }
@@ -29,6 +29,7 @@ pub type State {
   // The key is the bull and then an id, so that his history is in order.
   pub history: store.Table<(Text, Text), Event> = store.Table(),
 
+  pub disputes: store.Table<Text, Dispute, store.InMemory, DisputeIndexes> = store.Table(),
   pub trades: store.Table<Text, Trade, store.InMemory, TradeIndexes> = store.Table(),
 
   // The key is the trade and then an id. Each row's owner is that trade.
@@ -55,6 +56,20 @@ pub data ServiceIndexes { bull: store.Index<Text> }
 
 pub ServiceIndexes is store.Indexes<(Text, Text), Service> {
   fn add_keys(edit self, key: (Text, Text), _service: Service) { @bull.add(key.1) }
+}
+
+// `open` has only the open disputes, by their bulls.
+pub data DisputeIndexes {
+  bull: store.Index<Text>,
+  open: store.Index<Text>,
+  ruled: store.Index<Moment>,
+}
+
+pub DisputeIndexes is store.Indexes<Text, Dispute> {
+  fn add_keys(edit self, _id: Text, dispute: Dispute) {
+    @bull.add(dispute.bull_id)
+    if dispute.ruling is some(ruling) { @ruled.add(ruling.at) } else { @open.add(dispute.bull_id) }
+  }
 }
 
 pub data TradeIndexes { ranch: store.Index<Text>, bull: store.Index<Text> }
@@ -96,6 +111,10 @@ pub fn State.live_trades_of(self, bull_id: Str, now: Moment) -> List<(Text, Trad
   @trades.all_with_key(it => it.bull, bull_id).to_list().filter(((_, trade)) => trade.is_live(now))
 }
 
+pub fn State.is_disputed(self, bull_id: Str) -> Bool {
+  @disputes.count_by(it => it.open, bull_id) > 0
+}
+
 pub fn State.sons_of(self, id: Str) -> List<(Text, Bull)> {
   @bulls.all_with_key(it => it.father, id).to_list()
 }
@@ -127,7 +146,8 @@ pub State is saved_state.Stored {
   // nothing is saved. state.tests breaks each one on purpose.
   fn rules(before: State, after: State, edit tx: saved_state.Tx) {
     // A new table won't compile until it's listed here. Give it a rule, or write `name: _`.
-    State { names, ranches, bulls: _, services: _, history, trades: _, messages: _ } = after
+    State { names, ranches, bulls: _, services: _, history, disputes: _, trades: _, messages: _ } =
+      after
     is_secretary = tx.role >= Role.secretary.rank()
 
     only_own_name = names.all_changes(before.names, (member_id, _, _) => member_id == tx.user_id)
@@ -160,6 +180,11 @@ pub State is saved_state.Stored {
     tx.guard_rule(
       "a bull's history is never changed",
       history.all_old_rows(before.history, _ => false),
+    )
+
+    tx.guard_rule(
+      "only the secretary rules on a dispute, and only its author raises or withdraws it",
+      rules.secretary_settles_disputes(before, after, tx.user_id, is_secretary),
     )
 
     tx.guard_rule(

@@ -1,6 +1,6 @@
 // These tests break each rule on purpose. The mutations never do, so nothing else would notice if a
 // rule were weakened or removed.
-import ./records { BullNumber, TradeStatus }
+import ./records { BullNumber, Ruling, TradeStatus }
 
 const secretary = Role.secretary.rank()
 const a_ranch = Ranch { name: "Bar K", place: "Ely", heifer_age: :yearling }
@@ -214,5 +214,37 @@ test "only a trade's two ranches write about it, and no message is changed" {
     said,
     saved_state.fake_tx("ann", Moment.epoch()),
     db => db.messages.remove(("deal", "1")),
+  ).contains(rule)
+}
+
+test "only the secretary rules on a dispute, and only its author raises or withdraws it" {
+  rule = "rules on a dispute"
+  raised = Dispute {
+    bull_id: "anns",
+    author_id: "bo",
+    at: Moment.epoch(),
+    complaint: "Wrong father",
+  }
+
+  expect refusal("bo", db => db.disputes.put("1", raised)) == ""
+  expect refusal("cy", db => db.disputes.put("1", raised)).contains(rule)
+
+  var disputed = sample_state()
+  disputed.disputes.insert("1", raised)
+  ruled = Dispute {
+    ..raised,
+    ruling: Ruling { secretary_id: "ann", at: Moment.epoch(), is_corrected: false, reason: "No" },
+  }
+
+  (as_rancher, as_secretary) = (
+    saved_state.fake_tx("ann", Moment.epoch()),
+    saved_state.fake_tx("ann", Moment.epoch(), secretary),
+  )
+  expect refusal_from(disputed, as_secretary, db => db.disputes.put("1", ruled)) == ""
+  expect refusal_from(disputed, as_rancher, db => db.disputes.put("1", ruled)).contains(rule)
+  expect refusal_from(
+    disputed,
+    saved_state.fake_tx("ann", Moment.epoch()),
+    db => db.disputes.remove("1"),
   ).contains(rule)
 }

@@ -5,6 +5,7 @@ import site
 import ./layout { Layout }
 import ./account_screen
 import ./bull_screen
+import ./disputes_screen
 import ./herd_book_screen
 import ./herd_screen
 import ./matches_screen

@@ -10,10 +10,11 @@ import ../../src/bull_page { BullPage }
 import ../../src/cards { BullCard }
 import ../../src/keeping { Description }
 import ./bull_fields { BreedList, FatherFields }
+import ./dispute_card { DisputeRaiser }
 import ./layout { Field, FormButtons, FormDialog }
 import ./offer_buttons { OfferButtons }
 
-type OpenForm = description | father
+type OpenForm = description | father | dispute
 
 pub view BullButtons(page: BullPage) {
   var open: OpenForm? = none
@@ -56,6 +57,7 @@ pub view BullButtons(page: BullPage) {
   if page.actions.has(:name_father) {
     <button on.click={@open = :father}><Icon name={icons.flag}/>"Name his father"</button>
   }
+  <button on.click={@open = :dispute}><Icon name={icons.gavel}/>"Dispute pedigree"</button>
   if not page.actions.is_empty() {
     <Menu aria-label="More">
       view label() { "More" <Icon name={icons.chevron_down}/> }
@@ -80,6 +82,7 @@ pub view BullButtons(page: BullPage) {
       on.close={@open = none}
     />
     some(:father) => <FatherNamer bull={page.bull} on.close={@open = none}/>
+    some(:dispute) => <DisputeRaiser bull={page.bull} on.close={@open = none}/>
     none => {}
   }
 }

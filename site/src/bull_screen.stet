@@ -1,14 +1,17 @@
 // One bull's page in the herd book.
 import widgets/relative_time { RelativeTime }
 import ../../src/bull_page { HerdServed, HistoryLine, Prospect }
+import ../../src/disputes
 import ./bull_buttons { BullButtons }
 import ./bull_parts { RanchName, StandingBadge, years_text }
+import ./dispute_card { DisputeCard }
 import ./family_tree { FamilyTree }
 import ./fit_view { Findings, VerdictBadge }
 import ./layout { Shell }
 
 view BullScreen(id: Text) at "/bulls/{id}" in Shell {
   live page = await Server.bull_page.show(id)
+  live its_disputes = await Server.disputes.about(id)
   live bull = @page.bull
 
   <title>{@bull.name}</title>
@@ -21,6 +24,9 @@ view BullScreen(id: Text) at "/bulls/{id}" in Shell {
   </header>
   <p class="row whereabouts">
     <StandingBadge standing={@page.standing}/>
+    if @its_disputes.any(it => it.ruling is none) {
+      <span class="badge warning">"Pedigree in dispute"</span>
+    }
     if @page.ranch is some(ranch) { <span><RanchName ranch={ranch}/> ", {ranch.place}"</span> }
   </p>
   if not @page.description.notes.is_blank() { <p class="notes">{@page.description.notes}</p> }
@@ -28,6 +34,8 @@ view BullScreen(id: Text) at "/bulls/{id}" in Shell {
     <div class="stack">
       <h2>"His family"</h2>
       <FamilyTree bull={@bull} family={@page.family}/>
+      if not @its_disputes.is_empty() { <h2>"Disputes"</h2> }
+      for dispute in @its_disputes { <DisputeCard dispute={dispute}/> }
     </div>
     <div class="stack">
       if @page.prospect is some(prospect) { <ProspectCard prospect={prospect}/> }

@@ -34,6 +34,9 @@ pub view Findings(fit: Fit) {
     if not fit.sires_of_unknown_fathers.is_empty() {
       <UnknownFathers sires={fit.sires_of_unknown_fathers}/>
     }
+    for bull in fit.disputed {
+      <Flag>"The pedigree of " <a href="/bulls/{bull.id}">{bull.name}</a> " is in dispute."</Flag>
+    }
     if fit.has_no_sires {
       <Flag>"This herd has listed no sires, so there's nothing to check him against."</Flag>
     }

@@ -5,6 +5,7 @@ import router
 import widgets/dialog
 import widgets/toasts
 import ../../src/account
+import ../../src/disputes
 import ../../src/trades
 import ./sign_in { SignInAgain }
 
@@ -31,6 +32,7 @@ pub view VisitorPage(children: view()) in Layout { <main class="flow narrow">chi
 pub view Shell(children: view()) in Layout {
   live name = await Server.account.my_name()
   live waiting = await Server.trades.waiting()
+  live to_rule_on = await Server.disputes.waiting()
   live section = router.segments().first() else ""
 
   // Shows what other ranches have done meanwhile.
@@ -49,6 +51,9 @@ pub view Shell(children: view()) in Layout {
         </NavLink>
         <NavLink to="/bulls" is_current={@section == "bulls"}>
           <Icon name={icons.book_open}/>"Herd book"
+        </NavLink>
+        <NavLink to="/disputes" is_current={@section == "disputes"}>
+          <Icon name={icons.gavel}/>"Disputes" <Count count={@to_rule_on}/>
         </NavLink>
       </nav>
       <a class="account" href="/account" aria-label="Your account">

@@ -118,7 +118,11 @@ fn why_empty(found: Matches, shown: Shown, search: Str) -> Text {
 
 fn live_trade_for(swap: Swap, my_trades: [TradeView]) -> Text? {
   for trade in my_trades {
-    if trade.swap is not none and trade.mine.id == swap.mine.id and trade.theirs.id == swap.theirs.id { return trade.id }
+    if trade.swap is not none
+        and trade.mine.id == swap.mine.id
+        and trade.theirs.id == swap.theirs.id {
+      return trade.id
+    }
   }
 
   none

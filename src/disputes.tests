@@ -1,0 +1,48 @@
+import test_tabs { css }
+import server/scenarios { TestClient }
+import ./account { signed_in }
+import ./main { play }
+import ./trading { trader }
+
+with scenarios
+
+// Raises a dispute, and returns its id.
+pub fn dispute(member: TestClient, bull_id: Str) -> Text {
+  member.send(Server.disputes.raise(bull_id, "His papers say otherwise."))
+  member.send(Server.disputes.about(bull_id))[0].id
+}
+
+test "a dispute flags a bull's matches both ways, until it's withdrawn" with test_tabs {
+  play(() => {
+    (ann, bo) = (trader("ann", "Boone"), trader("bo", "Cash"))
+    tab = ann.client.open_tab("/bulls/{bo.bull_id}")
+    tab.click("Dispute pedigree")
+    tab.type("What's wrong, and how do you know?", "He looks like a son of Atlas.")
+    tab.click("Send to the secretary")
+    expect tab.is_visible("Pedigree in dispute") and tab.count(css(".count")) == 0
+    expect signed_in("admin").open_tab("/disputes").texts(css(".count, .complaint"))
+      == ["1", "He looks like a son of Atlas."]
+
+    tab.visit("/matches")
+    expect tab.texts(css(".match .badge")) == ["Flagged"]
+    expect tab.texts(css(".findings li", showing: "dispute"))
+      == ["The pedigree of Cash is in dispute.", "The pedigree of Cash is in dispute."]
+
+    tab.visit("/disputes")
+    tab.click("Withdraw")
+    expect tab.is_visible("No pedigree is in dispute.")
+    tab.visit("/matches")
+    expect tab.texts(css(".match .badge")) == ["No kin on record"]
+  })
+}
+
+test "a member has one open dispute about a bull, and nobody else can withdraw it" {
+  play(() => {
+    (ann, bo) = (trader("ann", "Boone"), trader("bo", "Cash"))
+    id = dispute(ann.client, bo.bull_id)
+    expect dispute(ann.client, bo.bull_id) fails e
+      and e.message.contains("already with the secretary")
+    expect bo.client.send(Server.disputes.withdraw(id)) fails e and e.kind is :forbidden
+    expect not bo.client.send(Server.disputes.docket()).open[0].may_withdraw
+  })
+}

@@ -68,7 +68,7 @@ fn bull_refusal(db: State, member: Member, id: Str, saved: Bull, action: BullAct
   }
 
   match action {
-    :name_father if saved.father_id is not none =>
+    :name_father if saved.father_id is not none or saved.is_father_ruled_on =>
       "Only the secretary can change {saved.name}'s father now. Dispute his pedigree if it's wrong."
     :offer | :mark_gone if saved.standing is :away => "{saved.name} has already left the ranch."
     :take_in if saved.standing is not :away => "{saved.name} is already on a member's ranch."

@@ -8,7 +8,7 @@ import ./messages
 import ./people { invited }
 import ./ranches { rancher }
 import ./bulls { UnlistedFather, outside_bull }
-import ./disputes
+import ./disputes { dispute }
 import ./herds { served, working_bull }
 import ./keeping { page_of }
 import ./matches { offered_bull }
@@ -82,7 +82,7 @@ fn set_up_users(name: Str) -> Customer {
   Customer {
     people: [user, partner],
     staff: [copy admin, copy clerk],  // They may see every user's data.
-    staff_only: ["/_calls/people/*"],
+    staff_only: ["/_calls/people/*", "/_calls/rulings/*"],
     refused: [(signed_out, "/_calls/account/my_name"), (clerk, only_for_admins)],
     leavers: [(leaver, admin.new_call(Server.people.set_disabled(leaver_id, true)))],
   }
@@ -101,7 +101,8 @@ fn keep_records(user: TestClient, name: Str) {
   }
 
   user.send(Server.keeping.name_father(old_bull, :unlisted(father)))
-  user.send(Server.disputes.raise(bull, "{name} doubts it."))
+  user.send(Server.disputes.withdraw(dispute(user, bull)))
+  _ = dispute(user, bull)
   mistake = outside_bull(user, "{name}'s mistake", 2015)
   user.send(Server.keeping.delete(Seen.of(page_of(user, mistake).bull)))
 }

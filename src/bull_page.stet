@@ -19,6 +19,7 @@ pub data BullPage {
   prospect: Prospect?,         // It's none if he's on the reader's ranch, or they have none.
   history: List<HistoryLine>,  // The newest comes first.
   actions: List<BullAction>,
+  may_correct: Bool,
 }
 
 pub data HistoryLine { key id: Text, at: Moment, author: Text, summary: Text }
@@ -42,6 +43,7 @@ export query show(user: User, db: State, id: Text) -> BullPage {
     prospect: prospect(db, id, user.id),
     history: history(db, id),
     actions: access.bull_actions(db, access.reader(user), id),
+    may_correct: access.reader(user).is_secretary,
   }
 }
 

@@ -1,5 +1,5 @@
 // How the screens name a bull or a ranch. Every member may see all of this.
-import ./records { Service, Year }
+import ./records { BullNumber, Service, Year }
 import ./state { State }
 
 pub data BullLink { key id: Text, name: Text, number: Text, born: Int }
@@ -9,9 +9,9 @@ pub data RanchLink { key id: Text, name: Text, place: Text }
 pub data BullCard {
   key id: Text,
   name: Text,
-  number: Text,
+  number: BullNumber,
   breed: Text,
-  born: Int,
+  born: Year,
   father: BullLink?,
 }
 

@@ -25,3 +25,24 @@ pub fn check_father(db: State, father_id: Str, son_born: Year, field: Str) {
     )
   }
 }
+
+// A new year of birth has to fit the rest of what's recorded about him.
+pub fn check_born(db: State, id: Str, born: Year, field: Str) {
+  for (_, son) in db.sons_of(id) {
+    if son.born <= born {
+      fail calls.invalid(
+        "His son {son.name} was born in {son.born}, so he must be older.",
+        field: field,
+      )
+    }
+  }
+
+  for ((ranch_id, _), service) in db.services.all_with_key(it => it.bull, id).to_list() {
+    if service.first < born {
+      fail calls.invalid(
+        "{db.ranch(ranch_id).name} lists him as a sire in {service.first}.",
+        field: field,
+      )
+    }
+  }
+}

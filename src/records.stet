@@ -42,6 +42,9 @@ pub data Bull {
   born: Year,
   father_id: Text?,
 
+  // Once the secretary has struck out a father, the keeper can't just name him again.
+  is_father_ruled_on: Bool = false,
+
   // His ranch. If he's away, it's the last that had him, or else whoever recorded him.
   keeper_id: Text,
   standing: Standing,

@@ -19,6 +19,7 @@ import ./trading
 import ./trades
 import ./messages
 import ./disputes
+import ./rulings
 
 // To keep one user from filling the server, add `calls_per_tenant` (`stet doc OVERLOAD`).
 pub fn config() -> http.Config {
@@ -45,6 +46,7 @@ pub fn add(edit router: backend.Router) {
   trades.add_routes(edit router)
   messages.add_routes(edit router)
   disputes.add_routes(edit router)
+  rulings.add_routes(edit router)
   backend.add_sign_out(edit router, database)
   router.background(() => account_mail.send_codes(database))
   router.background(() => account_mail.send_links(database))

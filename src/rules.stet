@@ -18,13 +18,15 @@ pub fn keepers_keep_bulls(before: State, after: State, user_id: Str, is_secretar
   })
 }
 
-// A father who was unknown may be named.
+// A father who was unknown may be named, unless it's the secretary who made him so.
 pub fn pedigrees_stand(before: State, after: State) -> Bool {
   after.bulls.all_changes(before.bulls, (_, old_bull, new_bull) => {
     (some(was), some(bull)) = (old_bull, new_bull) else return true
     bull.number == was.number
       and bull.born == was.born
-      and (bull.father_id == was.father_id or was.father_id is none)
+      and bull.is_father_ruled_on == was.is_father_ruled_on
+      and (bull.father_id == was.father_id
+        or (was.father_id is none and not was.is_father_ruled_on))
   })
 }
 

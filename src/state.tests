@@ -117,6 +117,20 @@ test "only the secretary changes a pedigree, and it goes in the history" {
   expect refusal("di", secretary, db => amend(edit db, bull => { bull.born = 2015 }))
     .contains("born before")
 
+  var struck_out = sample_state()
+  change_bull(edit struck_out, "anns", bull => {
+    bull.father_id = none
+    bull.is_father_ruled_on = true
+  })
+
+  expect refusal_from(
+    struck_out,
+    saved_state.fake_tx("ann", Moment.epoch()),
+    db => amend(edit db, bull => {
+      if each(true, false) { bull.father_id = "sire" } else { bull.is_father_ruled_on = false }
+    }),
+  ).contains(rule)
+
   unlogged =
     refusal("di", secretary, db => change_bull(edit db, "anns", bull => { bull.father_id = none }))
   expect unlogged.contains("is in the bull's history")

@@ -13,8 +13,9 @@ import ./bull_fields { BreedList, FatherFields }
 import ./dispute_card { DisputeRaiser }
 import ./layout { Field, FormButtons, FormDialog }
 import ./offer_buttons { OfferButtons }
+import ./ruling_forms { PedigreeCorrector }
 
-type OpenForm = description | father | dispute
+type OpenForm = description | father | dispute | correction
 
 pub view BullButtons(page: BullPage) {
   var open: OpenForm? = none
@@ -57,7 +58,11 @@ pub view BullButtons(page: BullPage) {
   if page.actions.has(:name_father) {
     <button on.click={@open = :father}><Icon name={icons.flag}/>"Name his father"</button>
   }
-  <button on.click={@open = :dispute}><Icon name={icons.gavel}/>"Dispute pedigree"</button>
+  if page.may_correct {
+    <button on.click={@open = :correction}><Icon name={icons.gavel}/>"Correct pedigree"</button>
+  } else {
+    <button on.click={@open = :dispute}><Icon name={icons.gavel}/>"Dispute pedigree"</button>
+  }
   if not page.actions.is_empty() {
     <Menu aria-label="More">
       view label() { "More" <Icon name={icons.chevron_down}/> }
@@ -83,6 +88,11 @@ pub view BullButtons(page: BullPage) {
     />
     some(:father) => <FatherNamer bull={page.bull} on.close={@open = none}/>
     some(:dispute) => <DisputeRaiser bull={page.bull} on.close={@open = none}/>
+    some(:correction) => <PedigreeCorrector
+      bull={page.bull}
+      dispute_id={none}
+      on.close={@open = none}
+    />
     none => {}
   }
 }

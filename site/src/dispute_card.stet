@@ -4,6 +4,7 @@ import ../../src/cards { BullCard }
 import ../../src/disputes { ShownDispute }
 import ./bull_parts { BullHeading }
 import ./layout { FormButtons, FormDialog }
+import ./ruling_forms { RulingButtons }
 
 // On a bull's own page, there's no need to say which bull it's about.
 pub view DisputeCard(dispute: ShownDispute, names_bull: Bool = false) {
@@ -29,7 +30,11 @@ pub view DisputeCard(dispute: ShownDispute, names_bull: Bool = false) {
       </div>
     } else {
       <div class="row">
-        <span class="status warning">"With the secretary"</span>
+        if dispute.may_rule {
+          <RulingButtons dispute={dispute}/>
+        } else {
+          <span class="status warning">"With the secretary"</span>
+        }
         if dispute.may_withdraw {
           <button class="ghost end" on.click={await Server.disputes.withdraw(dispute.id)}>
             "Withdraw"

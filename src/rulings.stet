@@ -1,0 +1,96 @@
+// What the secretary does about a pedigree. `Staff` refuses anyone else.
+import calls { Edit, Seen }
+import server/backend { Staff, Tx }
+import ./access
+import ./cards { BullCard }
+import ./pedigrees
+import ./records { Bull, BullNumber, Dispute, Reason, Ruling, Year }
+import ./state { State }
+
+// `father_id` is none if he's unknown.
+pub data Pedigree { number: BullNumber, born: Year, father_id: Text? }
+
+// Settles just the dispute that's named, if any. Another about the same bull may raise a point that
+// the secretary hasn't read yet.
+export mutation correct(
+  _: Staff,
+  edit db: State,
+  edit tx: Tx,
+  bull_id: Text,
+  dispute_id: Text?,
+  change: Edit<Pedigree>,
+  reason: Reason,
+) -> Pedigree {
+  bull = access.bull(db, bull_id)
+  if dispute_id is some(id) { settle(edit db, tx, id, bull_id, reason, is_corrected: true) }
+
+  was = Pedigree { number: bull.number, born: bull.born, father_id: bull.father_id }
+  new = change.over(was)
+  if new == was {
+    fail calls.invalid("You haven't changed anything in his pedigree.")
+  }
+
+  check_fits(db, bull_id, new, tx.now)
+
+  db.bulls.put(bull_id, Bull {
+    ..bull,
+    number: new.number,
+    born: new.born,
+    father_id: new.father_id,
+    is_father_ruled_on: bull.is_father_ruled_on or new.father_id != was.father_id,
+  })
+
+  db.add_event(edit tx, bull_id, "The secretary changed {differences(db, was, new)}. {reason}")
+  new
+}
+
+// Closes a dispute, and leaves the pedigree as the secretary saw it.
+export mutation uphold(
+  _: Staff,
+  edit db: State,
+  edit tx: Tx,
+  dispute_id: Text,
+  seen: Seen<BullCard>,
+  reason: Reason,
+) {
+  settle(edit db, tx, dispute_id, seen.value.id, reason, is_corrected: false)
+  seen.check_unchanged(cards.bull_card(db, seen.value.id))
+}
+
+fn settle(edit db: State, tx: Tx, id: Str, bull_id: Str, reason: Reason, is_corrected: Bool) {
+  dispute = access.open_dispute(db, id)
+  if dispute.bull_id != bull_id { fail calls.invalid("That dispute is about another bull.") }
+  ruling = Ruling { secretary_id: tx.user_id, at: tx.now, is_corrected, reason }
+  db.disputes.put(id, Dispute { ..dispute, ruling })
+}
+
+fn check_fits(db: State, bull_id: Str, pedigree: Pedigree, now: Moment) {
+  pedigrees.check_number(db, bull_id, pedigree.number, "number")
+  pedigrees.check_not_future(pedigree.born, now, "born")
+  pedigrees.check_born(db, bull_id, pedigree.born, "born")
+  father_id = pedigree.father_id else return
+  if father_id == bull_id {
+    fail calls.invalid("A bull can't be his own father.", field: "father_id")
+  }
+
+  pedigrees.check_father(db, father_id, pedigree.born, "father_id")
+}
+
+fn differences(db: State, was: Pedigree, new: Pedigree) -> Text {
+  var parts = List<Text>()
+  if new.father_id != was.father_id {
+    parts.push("his father from {father_name(db, was)} to {father_name(db, new)}")
+  }
+
+  if new.born != was.born {
+    parts.push("his year of birth from {was.born} to {new.born}")
+  }
+
+  if new.number != was.number { parts.push("his number from {was.number} to {new.number}") }
+  parts.join(", and ")
+}
+
+fn father_name(db: State, pedigree: Pedigree) -> Text {
+  father = db.bull(pedigree.father_id else return "unknown")
+  "{father.name} ({father.number})"
+}

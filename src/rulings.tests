@@ -1,0 +1,131 @@
+import test_tabs { css }
+import server/scenarios { TestClient }
+import ./bulls { outside_bull, pick }
+import ./disputes { dispute }
+import ./herds { herd_of, served }
+import ./keeping { page_of }
+import ./main { play }
+import ./matches { suggested_to }
+import ./people { invited }
+import ./trading { trader }
+
+with scenarios
+
+fn secretary() -> TestClient { invited("sue", :secretary).0 }
+
+fn pedigree_of(member: TestClient, id: Str) -> Pedigree {
+  bull = page_of(member, id).bull
+  Pedigree { number: bull.number, born: bull.born, father_id: bull.father.map(it => it.id) }
+}
+
+fn amend(member: TestClient, id: Str, change: fn(edit Pedigree)) {
+  was = pedigree_of(member, id)
+  var new = copy was
+  change(edit new)
+  _ = member.send(Server.rulings.correct(id, none, Edit.of(was, new), "DNA."))
+}
+
+test "the secretary corrects a father, which rules out a trade that was proposed" with test_tabs {
+  play(() => {
+    (ann, bo) = (trader("ann", "Boone"), trader("bo", "Cash"))
+    acceptance = bo.acceptance(ann.propose_to(bo))
+    _ = dispute(ann.client, bo.bull_id)
+
+    tab = secretary().open_tab("/disputes")
+    tab.click("Correct it")
+    pick(tab, "Father", "Old Boone")
+    tab.type("Your reason", "The DNA test says so.")
+    tab.click("Save the correction")
+    expect tab.is_visible("No pedigree is in dispute.")
+    expect tab.texts(css(".ruling")) == ["Corrected. The DNA test says so."]
+    tab.click("Cash")
+    expect tab.texts(css(".history p")) == [
+      "The secretary changed his father from Old Cash (Old Cash-1) to Old Boone (Old Boone-1). The DNA test says so.",
+    ]
+
+    expect suggested_to(ann.client).is_empty()
+    expect bo.client.send(acceptance) fails e and e.message.contains("his half brother Cash")
+  })
+}
+
+test "the secretary leaves a pedigree as it is, which settles just that dispute" with test_tabs {
+  play(() => {
+    (ann, bo) = (trader("ann", "Boone"), trader("bo", "Cash"))
+    (first, sue) = (dispute(ann.client, bo.bull_id), secretary())
+    tab = sue.open_tab("/bulls/{bo.bull_id}")
+    tab.click("Leave it as it is")
+    _ = dispute(bo.client, bo.bull_id)
+    tab.type("Your reason", "His papers are in order.")
+    tab.click("Close the dispute")
+    expect tab.texts(css(".ruling")) == ["Left as it was. His papers are in order."]
+    expect tab.texts(css(".count")) == ["1"]
+
+    again = Server.rulings.uphold(first, Seen.of(page_of(sue, bo.bull_id).bull), "No.")
+    expect sue.send(again) fails e and e.message == "That dispute has already been ruled on."
+    expect ann.client.send(Server.disputes.withdraw(first)) fails e and e.kind is :invalid
+  })
+}
+
+test "a father whom the secretary strikes out can't be named again by the keeper" with test_tabs {
+  play(() => {
+    ann = trader("ann", "Boone")
+    father_id = pedigree_of(ann.client, ann.bull_id).father_id else panic("he has one")
+    tab = secretary().open_tab("/bulls/{ann.bull_id}")
+    tab.click("Correct pedigree")
+    tab.type("Father", "")
+    tab.type("Your reason", "The DNA excludes him.")
+    tab.click("Save the correction")
+    expect tab.texts(css(".family dd")) == ["Unknown", "Boone 2023"]
+    expect ann.client.send(Server.keeping.name_father(ann.bull_id, :listed(father_id))) fails e
+      and e.kind is :forbidden
+  })
+}
+
+test "a rancher is warned if a correction shows that a bull they've traded for is kin" {
+  play(() => {
+    (ann, bo) = (trader("ann", "Boone"), trader("bo", "Cash"))
+    bo.client.send(bo.acceptance(ann.propose_to(bo)))
+    amend(secretary(), bo.bull_id, it => {
+      it.father_id = pedigree_of(ann.client, ann.bull_id).father_id
+    })
+
+    expect herd_of(ann.client).bulls[0].close_kin.map(it => it.kin) == [:half_brother]
+  })
+}
+
+test "a correction has to fit the rest of the herd book" {
+  play(() => {
+    (ann, sue) = (trader("ann", "Boone"), secretary())
+    atlas = outside_bull(ann.client, "Atlas", 2010)
+    son = outside_bull(ann.client, "Rex", 2020, atlas)
+    served(ann.client, atlas, 2014)
+    expect amend(sue, atlas, _ => {}) fails e and e.message.contains("haven't changed")
+    expect amend(sue, atlas, it => { it.father_id = son }) fails e and e.field == "father_id"
+    expect amend(sue, atlas, it => { it.number = "boone 1" }) fails e and e.field == "number"
+    expect amend(sue, atlas, it => { it.born = 2020 }) fails e and e.message.contains("His son Rex")
+    expect amend(sue, atlas, it => { it.born = 2015 }) fails e
+      and e.message == "ann's ranch lists him as a sire in 2014."
+    expect amend(sue, atlas, it => { (it.born, it.father_id) = (2012, atlas) }) fails e
+      and e.message == "A bull can't be his own father."
+    amend(sue, atlas, it => { it.born = 2012 })
+  })
+}
+
+test "a rancher can't rule, and one correction doesn't overwrite another unseen" {
+  play(() => {
+    (ann, sue) = (trader("ann", "Boone"), secretary())
+    (id, bull) = (dispute(ann.client, ann.bull_id), page_of(sue, ann.bull_id).bull)
+    expect amend(ann.client, bull.id, it => { it.born = 2022 }) fails e and e.kind is :forbidden
+    expect ann.client.send(Server.rulings.uphold(id, Seen.of(bull), "Fine.")) fails e
+      and e.kind is :forbidden
+
+    was = pedigree_of(sue, bull.id)
+    amend(sue, bull.id, it => { it.born = 2022 })
+    late =
+      Server.rulings.correct(bull.id, id, Edit.of(was, Pedigree { ..was, born: 2021 }), "Papers.")
+    expect sue.send(late) fails e and e.code == "changed_elsewhere"
+    expect sue.send(Server.rulings.uphold(id, Seen.of(bull), "Fine.")) fails e
+      and e.code == "changed_elsewhere"
+    expect sue.send(Server.disputes.waiting()) == 1
+  })
+}

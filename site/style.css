@@ -7,22 +7,25 @@
   --font-heading: "Iowan Old Style", "Palatino Linotype", Palatino, Charter, Georgia, serif;
   --font-size: 16px;
   --radius: 8px;
-  --paper: light-dark(#faf6ef, #171310);
+  --background: light-dark(#faf6ef, #171310);
 }
 
-body, .shell, .shell > main { background: var(--paper) }
 h1 { font-size: 2rem }
-h2 { font-size: 1.3rem }
+h2 { font-size: 1.4rem }
+h2, h3 { font-family: var(--font-heading) }
+article.card > *, .card :is(p, ul, h3), .message p, .history p { margin-block: 0 }
+main.flow > section { border-top: 1px solid var(--border); padding-top: 1.25rem }
 .short { max-width: 32rem }
 
 /* The frame */
 .brand { font-family: var(--font-heading); font-size: 1.15rem }
-.bull-mark { width: 2rem; height: auto; fill: var(--primary-text) }
+.bull-mark { flex: none; width: 2rem; height: auto; fill: var(--primary-text) }
 .account { display: flex; align-items: center; gap: .5rem; margin-inline-start: auto; color: inherit; text-decoration: none }
 
 /* Signing in */
 .welcome { display: grid; grid-template-columns: repeat(auto-fit, minmax(min(20rem, 100%), 1fr)); gap: 2rem 4rem; align-items: center; align-content: center; max-width: 62rem; min-height: 100dvh; margin-inline: auto; padding: 1.5rem }
 .pitch { display: grid; gap: 1rem }
+.pitch > * { margin: 0 }
 .pitch .bull-mark { width: 6rem }
 .pitch h1 { font-size: clamp(2rem, 5vw, 3rem); line-height: 1.1 }
 .pitch > p { font-size: 1.15rem; color: var(--muted-foreground) }
@@ -40,6 +43,7 @@ fieldset[name=code] { display: contents }
 .field-grid { display: grid; grid-template-columns: repeat(auto-fit, minmax(min(15rem, 100%), 1fr)); gap: 1rem }
 legend { font-family: var(--font-heading); font-size: 1.1rem; font-weight: 600 }
 .father > .row { --gap: .5rem 1.5rem }
+form [role=combobox] { width: 100% }
 form > .link { justify-self: start }
 
 /* Bulls */
@@ -69,14 +73,9 @@ li.chart-row { border-top: 1px solid var(--border) }
 .served { height: 1rem; border-radius: 4px; background: var(--served) }
 .overlap { height: 1rem; border-radius: 0 4px 4px 0; background: repeating-linear-gradient(135deg, var(--overlap) 0 5px, color-mix(in srgb, var(--overlap) 70%, white) 5px 8px) }
 .daughters { height: 4px; border-radius: 2px; background: var(--daughters) }
-.legend { --gap: .25rem 1.5rem; padding-top: .75rem; border-top: 1px solid var(--border); font-size: .85rem; color: var(--muted-foreground) }
+.legend { max-width: none; --gap: .25rem 1.5rem; padding-top: .75rem; border-top: 1px solid var(--border); font-size: .85rem; color: var(--muted-foreground) }
 .legend span { display: flex; align-items: center; gap: .4rem }
 .legend i { width: 1.5rem }
-
-@media (max-width: 40rem) {
-  .chart-row { grid-template-columns: 1fr 2.25rem }
-  .track { grid-area: 2 / 1 / auto / -1 }
-}
 
 /* Why a bull does or doesn't suit a herd */
 .findings { display: grid; gap: .4rem; margin: 0; padding: 0; list-style: none; font-size: .9rem }
@@ -86,25 +85,27 @@ li.chart-row { border-top: 1px solid var(--border) }
 
 /* A bull's page */
 .two-columns { display: grid; grid-template-columns: repeat(auto-fit, minmax(min(22rem, 100%), 1fr)); gap: 2rem; align-items: start }
+.bull-columns { margin-top: 2rem }
 .two-columns h2:not(:first-child) { margin-top: 1rem }
 .notes { max-width: 44rem; white-space: pre-line; overflow-wrap: anywhere }
 .family { display: grid; gap: 0; margin: 0 }
 .family > div { display: grid; grid-template-columns: 6.5rem 1fr; gap: .75rem; align-items: start }
 .family dt { padding-top: .6rem; font-size: .8rem; color: var(--muted-foreground) }
-.family dd { position: relative; display: flex; flex-wrap: wrap; gap: .5rem; margin: 0 }
+.family dd { position: relative; display: flex; flex-wrap: wrap; align-items: start; gap: .5rem; margin: 0 }
 .family > div:not(:last-child) dd { padding-bottom: 1.5rem }
 .family > div:not(:last-child) dd::before { content: ""; position: absolute; inset-block: 1rem 0; inset-inline-start: 1.5rem; border-inline-start: 2px solid var(--served) }
 .node { position: relative; display: flex; align-items: baseline; gap: .5rem; padding: .45rem .8rem; border: 1px solid var(--served); border-radius: var(--radius); background: var(--card); color: inherit; font-weight: 600; text-decoration: none }
 a.node:hover { background: var(--muted) }
 .node small { color: inherit; font-weight: 400; opacity: .8 }
 .node.himself { border-color: var(--primary); background: var(--primary); color: var(--primary-foreground) }
+.brothers { display: flex; flex: 1 1 12rem; flex-wrap: wrap; gap: .5rem; margin-inline-start: 2.25rem }
 .node.unknown { border: 2px dashed var(--daughters); font-weight: 400 }
 .bull-heading h3 a, .sire > p:first-child a { color: inherit; font-weight: 600; text-decoration: none }
 .bull-heading h3 a:hover, .sire a:hover { text-decoration: underline }
 
 /* Matches */
-.tile-buttons { margin-top: auto }
-.chooser [aria-current] { border-color: var(--primary); background: color-mix(in srgb, var(--primary) 12%, var(--card)); color: var(--primary-text) }
+.tile > .tile-buttons { margin-top: auto }
+.chooser [aria-current] { background: var(--foreground); color: var(--background) }
 .toolbar { justify-content: space-between }
 .toolbar input { width: min(18rem, 100%) }
 .match { display: grid; gap: 1rem }
@@ -112,8 +113,8 @@ a.node:hover { background: var(--muted) }
 .match-top { display: grid; grid-template-columns: repeat(auto-fit, minmax(min(18rem, 100%), 1fr)); gap: .75rem 2rem; align-items: start }
 .match-ranch { display: grid; overflow-wrap: anywhere }
 .directions { display: grid; grid-template-columns: repeat(auto-fit, minmax(min(18rem, 100%), 1fr)); gap: 1rem 2rem; padding-top: 1rem; border-top: 1px solid var(--border) }
-.directions h4 { display: flex; flex-wrap: wrap; align-items: center; gap: .35rem; margin-bottom: .5rem; font-family: var(--font-sans); font-size: .85rem; color: var(--muted-foreground) }
-.caveat { font-size: .85rem }
+.card .directions h4 { display: flex; flex-wrap: wrap; align-items: center; gap: .35rem; margin-bottom: .5rem; font-family: var(--font-sans); font-size: .85rem; color: var(--muted-foreground) }
+.caveat { max-width: none; font-size: .85rem }
 
 /* Trades */
 .count { min-width: 1.25rem; padding-inline: .3rem; border-radius: 1rem; background: var(--primary); color: var(--primary-foreground); font-size: .75rem; line-height: 1.25rem; text-align: center }
@@ -126,8 +127,9 @@ a.node:hover { background: var(--muted) }
 .swap-mark { display: grid; place-items: center; align-self: center; justify-self: end; width: 2.75rem; height: 2.75rem; margin-inline-end: 2rem; border-radius: 50%; background: var(--muted); color: var(--primary-text) }
 .eyebrow { font-size: .75rem; font-weight: 600; letter-spacing: .06em; text-transform: uppercase; color: var(--muted-foreground) }
 .answers { padding-top: 1rem; border-top: 1px solid var(--border) }
-.answers p { flex: 1 1 16rem }
-.conversation > * { max-width: 44rem }
+.answers p { flex: 1 1 16rem; max-width: none }
+.conversation > *, .conversation form { max-width: 44rem }
+.conversation form { display: grid; grid-template-columns: 1fr auto; gap: .5rem; align-items: end }
 .message { width: fit-content; padding: .6rem .9rem; border: 1px solid var(--border); border-radius: var(--radius); background: var(--card) }
 .message.mine { margin-inline-start: 2.5rem; background: color-mix(in srgb, var(--primary) 9%, var(--card)) }
 .message p { white-space: pre-line; overflow-wrap: anywhere }
@@ -136,3 +138,26 @@ a.node:hover { background: var(--muted) }
 .docket { grid-template-columns: repeat(auto-fill, minmax(min(26rem, 100%), 1fr)); gap: 1rem }
 .dispute blockquote { margin: 0; padding-inline-start: .9rem; border-inline-start: 3px solid var(--daughters); color: inherit }
 .complaint, .ruling { white-space: pre-line; overflow-wrap: anywhere }
+
+/* The herd book */
+.row-link { font-weight: 600 }
+
+/* A tablet's bar only has room for the links. */
+@media (48rem < width < 66rem) {
+  .brand span, .account .wide-only { display: none }
+}
+
+/* Phones */
+@media (max-width: 40rem) {
+  .chart-row { grid-template-columns: 1fr 2.25rem }
+  .track { grid-area: 2 / 1 / auto / -1 }
+  .pair { grid-template-columns: 1fr 1fr; gap: 1rem }
+  .swap-mark { display: none }
+  .family > div { grid-template-columns: 5rem 1fr }
+}
+
+/* Here the look has moved the links to the foot of the window, each under its icon. */
+@media (max-width: 48rem) {
+  nav > a:has(.count) { position: relative }
+  .count { position: absolute; top: .1rem; inset-inline-start: calc(50% + .5rem) }
+}

@@ -18,7 +18,7 @@ pub data NewBull {
   breed: Breed,
   born: Year,
   father: Father,
-  is_on_ranch: Bool,
+  is_on_ranch: Bool = false,
   // These are none if he hasn't served the rancher's herd.
   first_year: Year? = none,
   last_year: Year? = none,

@@ -103,12 +103,14 @@ pub fn Fit.verdict(self) -> Verdict {
   claim if result is :clear { not @has_unknowns() }
 
   if not @close_kin.is_empty() { return :ruled_out }
-  is_flagged = @is_father_unknown
-    or @has_no_sires
-    or not @disputed.is_empty()
-    or not @distant_kin.is_empty()
-    or not @sires_of_unknown_fathers.is_empty()
-  if is_flagged { :flagged } else { :clear }
+  if @flag_count() > 0 { :flagged } else { :clear }
+}
+
+pub fn Fit.flag_count(self) -> Int {
+  [@is_father_unknown, @has_no_sires].count(is_set => is_set)
+    + @distant_kin.size
+    + @disputed.size
+    + @sires_of_unknown_fathers.size
 }
 
 pub spec fn Fit.has_unknowns(self) -> Bool {

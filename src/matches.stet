@@ -51,7 +51,6 @@ fn offered_by(db: State, ranch_id: Str) -> List<BullCard> {
     .map(id => cards.bull_card(db, id))
 }
 
-// The clear swaps come first. Among equals, so do bulls of the same breed, and then the younger.
 fn pair_with_others(db: State, mine: Side) -> List<Swap> {
   claim every swap in result { swap.is_judged_rightly(db, mine.ranch_id) }
   claim every id: Text {
@@ -63,9 +62,14 @@ fn pair_with_others(db: State, mine: Side) -> List<Swap> {
   ids = on_offer_to(db, mine.ranch_id)
   all = ids.map(id => swaps.assess(db, mine, swaps.side_of(db, id)))
   prove every i in 0..ids.size { all[i].theirs.id == ids[i] }
-  all.sorted_by(
-    swap => (Int(swap.verdict), swap.theirs.breed != swap.mine.breed, -swap.theirs.born)
-  )
+  all.sorted_by(rank)
+}
+
+// Those with the fewest flags come first. Among equals, so do bulls of the same breed, and then the
+// younger.
+fn rank(swap: Swap) -> (Int, Bool, Int) {
+  flags = swap.incoming.flag_count() + swap.outgoing.flag_count()
+  (flags, swap.theirs.breed != swap.mine.breed, -swap.theirs.born)
 }
 
 fn on_offer_to(db: State, ranch_id: Str) -> List<Text> {

@@ -58,8 +58,8 @@ test "a rancher offers a bull, and sees each match and each refusal explained" w
     expect tab.texts(css(".outgoing .bar"))
       == ["His father Atlas served this herd (2019). He could meet his half sisters."]
 
-    // Atlas's unknown father flags both of Cy's matches, so the younger comes first.
-    expect suggested_to(cy) == ["Stray", "Cash"]
+    // Atlas's unknown father flags both of Cy's matches, but Stray has more flags.
+    expect suggested_to(cy) == ["Cash", "Stray"]
 
     tab.type("Search", "bo's")
     expect tab.texts(css("[role=tab]")) == ["Could swap (1)", "Ruled out (0)"]

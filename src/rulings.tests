@@ -129,3 +129,18 @@ test "a rancher can't rule, and one correction doesn't overwrite another unseen"
     expect sue.send(Server.disputes.waiting()) == 1
   })
 }
+
+test "a secretary with no ranch records a father who wasn't in the herd book" with test_tabs {
+  play(() => {
+    tab = secretary().open_tab("/new-bull")
+    for (field, text) in [
+      ("Name", "Atlas"), ("Number", "A-1"), ("Breed", "Angus"), ("Year of birth", "2015"),
+    ] {
+      tab.type(field, text)
+    }
+
+    tab.click("Unknown")
+    tab.click("Record him")
+    expect tab.texts(css("tbody tr")) == ["Atlas A-1 Angus 2015 Unknown On no member's ranch"]
+  })
+}

@@ -27,10 +27,10 @@ view BullScreen(id: Text) at "/bulls/{id}" in Shell {
     if @its_disputes.any(it => it.ruling is none) {
       <span class="badge warning">"Pedigree in dispute"</span>
     }
-    if @page.ranch is some(ranch) { <span><RanchName ranch={ranch}/> ", {ranch.place}"</span> }
+    if @page.ranch is some(ranch) { <span><RanchName ranch={ranch}/> " · {ranch.place}"</span> }
   </p>
   if not @page.description.notes.is_blank() { <p class="notes">{@page.description.notes}</p> }
-  <div class="two-columns">
+  <div class="two-columns bull-columns">
     <div class="stack">
       <h2>"His family"</h2>
       <FamilyTree bull={@bull} family={@page.family}/>

@@ -37,6 +37,6 @@ view MessageForm(trade_id: Text) {
       placeholder="Swap phone numbers, ask about health tests, or plan the hauling."
       required
     ></textarea>
-    <footer><button>"Send"</button></footer>
+    <button>"Send"</button>
   </form>
 }

@@ -14,7 +14,11 @@ pub view FamilyTree(bull: BullCard, family: Family) {
       </dt>
       <dd>
         <span class="node himself">{bull.name} <small>"{bull.born}"</small></span>
-        for brother in family.half_brothers { <Node bull={brother}/> }
+        if not family.half_brothers.is_empty() {
+          <div class="brothers">
+            for brother in family.half_brothers { <Node bull={brother}/> }
+          </div>
+        }
       </dd>
     </div>
     if not family.sons.is_empty() {

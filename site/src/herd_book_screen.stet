@@ -65,6 +65,7 @@ view HerdBook(
         "name" => <a class="row-link" href="/bulls/{bull.id}">{bull.name}</a>
         "born" => "{bull.born}"
         "father" if bull.father is none => <span class="badge warning">"Unknown"</span>
+        "standing" if bull.standing is :away => <span class="muted">{standing_label(:away)}</span>
         "standing" => <StandingBadge standing={bull.standing}/>
         else => "{@table.cell_text(bull, field)}"
       }

@@ -1,5 +1,6 @@
 // A rancher's first screen, which shows their own herd.
 import icons { Icon }
+import ../../src/account
 import ../../src/herds { Herd, Sire }
 import ../../src/ranches
 import ./herd_parts { BullTile, SireChart, is_due }
@@ -11,6 +12,7 @@ import ./sire_forms { SireAdder, YearsEditor }
 view MyHerd() at "/" in Shell {
   live mine = await Server.herds.mine()
   live ranch = await Server.ranches.mine()
+  live is_secretary = await Server.account.is_staff()
   var is_editing = false
 
   <title>"My herd"</title>
@@ -26,6 +28,16 @@ view MyHerd() at "/" in Shell {
     <KeptBulls herd={herd}/>
     <Sires herd={herd}/>
   } else {
+    if @is_secretary {
+      <p class="alert">
+        <span>
+          "You needn't have a ranch to "
+          <a href="/disputes">"rule on disputes"</a>
+          " or "
+          <a href="/people">"look after the members"</a> "."
+        </span>
+      </p>
+    }
     <RanchSetUp/>
   }
 }

@@ -40,7 +40,9 @@ pub view Shell(children: view()) in Layout {
 
   <div class="shell">
     <header>
-      <a class="brand" href="/"><BullMark/>"Time to Trade Bulls"</a>
+      <a class="brand" href="/" aria-label="Time to Trade Bulls">
+        <BullMark/><span>"Time to Trade Bulls"</span>
+      </a>
       <nav>
         <NavLink to="/" is_current={@section == ""}><Icon name={icons.fence}/>"My herd"</NavLink>
         <NavLink to="/matches" is_current={@section == "matches"}>

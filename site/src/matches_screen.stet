@@ -45,6 +45,7 @@ view MatchesScreen(bull: Text? = none) at "/matches" in Shell {
 
 view BullChooser(bulls: List<BullCard>, chosen: BullCard) {
   <nav class="row chooser" aria-label="Your offered bulls">
+    <span class="muted">"Your bull:"</span>
     for bull in bulls {
       <a
         class="button"

@@ -1,10 +1,15 @@
 // The form that adds a bull to the herd book.
 import router
+import widgets/toasts
 import ../../src/bulls
+import ../../src/ranches
 import ./bull_fields { BreedList, FatherFields }
 import ./layout { Field, Shell }
 
 view NewBull() at "/new-bull" in Shell {
+  live ranch = await Server.ranches.mine()
+  live has_ranch = @ranch is not none
+
   <title>"Record a bull"</title>
   <hgroup>
     <h1>"Record a bull"</h1>
@@ -17,7 +22,8 @@ view NewBull() at "/new-bull" in Shell {
     on.submit={
       _ = await Server.bulls.record(form)
       form.reset()
-      router.push("/")
+      toasts.show("He's in the herd book.", kind: :success)
+      router.push(if @has_ranch { "/" } else { "/bulls" })
     }
   >
     <div class="field-grid">
@@ -28,24 +34,7 @@ view NewBull() at "/new-bull" in Shell {
     </div>
     <BreedList/>
     <FatherFields may_be_unknown={true}/>
-    <fieldset>
-      <legend>"In your herd"</legend>
-      <label><input type="checkbox" name="is_on_ranch" checked/>"He's on my ranch now"</label>
-      <div class="field-grid">
-        <Field
-          label="First year he served"
-          name="first_year"
-          inputmode="numeric"
-          placeholder="Blank if he hasn't"
-        />
-        <Field
-          label="Last year he served"
-          name="last_year"
-          inputmode="numeric"
-          placeholder="Blank if he still does"
-        />
-      </div>
-    </fieldset>
+    if @has_ranch { <HerdFields/> }
     <label>
       "Notes"
       <textarea
@@ -55,4 +44,25 @@ view NewBull() at "/new-bull" in Shell {
     </label>
     <footer><button class="primary">"Record him"</button></footer>
   </form>
+}
+
+view HerdFields() {
+  <fieldset>
+    <legend>"In your herd"</legend>
+    <label><input type="checkbox" name="is_on_ranch" checked/>"He's on my ranch now"</label>
+    <div class="field-grid">
+      <Field
+        label="First year he served"
+        name="first_year"
+        inputmode="numeric"
+        placeholder="Blank if he hasn't"
+      />
+      <Field
+        label="Last year he served"
+        name="last_year"
+        inputmode="numeric"
+        placeholder="Blank if he still does"
+      />
+    </div>
+  </fieldset>
 }

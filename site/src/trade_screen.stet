@@ -22,7 +22,7 @@ view TradeScreen(id: Text) at "/trades/{id}" in Shell {
   <header>
     <hgroup>
       <h1>{trade_title(@trade)}</h1>
-      <p>"With " <RanchName ranch={@trade.their_ranch}/> ", {@trade.their_ranch.place}"</p>
+      <p>"With " <RanchName ranch={@trade.their_ranch}/> " · {@trade.their_ranch.place}"</p>
     </hgroup>
     <PhaseBadge trade={@trade}/>
   </header>

@@ -4,6 +4,7 @@ import server/backend { Now, Tx, User }
 import server/private_rows { Private }
 import ./access
 import ./account
+import ./notices
 import ./records { Message, MessageText }
 import ./state { State }
 
@@ -24,8 +25,14 @@ export query thread(user: User, db: State, now: Now, trade_id: Text) -> Thread {
 }
 
 export mutation send(edit db: State, edit tx: Tx, trade_id: Text, text: MessageText) {
-  if not access.trade(db, tx.user_id, trade_id).takes_messages(tx.now) {
+  trade = access.trade(db, tx.user_id, trade_id)
+  if not trade.takes_messages(tx.now) {
     fail calls.invalid("This proposal has ended, so your message wasn't sent.")
+  }
+
+  // Several messages in a row bring just one email.
+  if access.messages(db, tx.user_id, trade_id).last()?.1.author_id != tx.user_id {
+    notices.tell(db, edit tx, trade.sides_for(tx.user_id).1.ranch_id, trade_id, :wrote)
   }
 
   message = Message { author_id: tx.user_id, at: tx.now, text }

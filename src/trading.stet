@@ -3,10 +3,14 @@ import calls { Seen }
 import server/backend { Tx }
 import ./access
 import ./moves
+import ./notices
 import ./records { Side, Trade, TradeStatus }
 import ./state { State }
 import ./swaps { Swap }
 import ./trades
+
+// Each proposal sends an email, so nobody may make them without end.
+const most_proposals_a_day = 20
 
 // Returns the trade's id.
 export mutation propose(edit db: State, edit tx: Tx, seen: Seen<Swap>) -> Text {
@@ -19,8 +23,10 @@ export mutation propose(edit db: State, edit tx: Tx, seen: Seen<Swap>) -> Text {
     fail calls.invalid("That trade has already been proposed. You'll find it under Trades.")
   }
 
+  check_daily_limit(db, tx)
   id = tx.new_id()
   db.trades.insert(id, Trade { proposer: mine, recipient: theirs, proposed_at: tx.now })
+  notices.tell(db, edit tx, theirs.ranch_id, id, :proposed)
   id
 }
 
@@ -33,18 +39,29 @@ export mutation accept(edit db: State, edit tx: Tx, id: Text, seen: Seen<Swap>) 
   end(edit db, tx, id, trade, :completed)
   hand_over(edit db, edit tx, id, trade.proposer, trade.recipient.ranch_id)
   hand_over(edit db, edit tx, id, trade.recipient, trade.proposer.ranch_id)
+  notices.tell(db, edit tx, trade.proposer.ranch_id, id, :accepted)
 }
 
 export mutation decline(edit db: State, edit tx: Tx, id: Text) {
   trade = access.trade_to_answer(db, tx.user_id, id)
   check_live(db, trade, tx.now)
   end(edit db, tx, id, trade, :declined)
+  notices.tell(db, edit tx, trade.proposer.ranch_id, id, :declined)
 }
 
 export mutation withdraw(edit db: State, edit tx: Tx, id: Text) {
   trade = access.trade_to_withdraw(db, tx.user_id, id)
   check_live(db, trade, tx.now)
   end(edit db, tx, id, trade, :withdrawn)
+}
+
+fn check_daily_limit(db: State, tx: Tx) {
+  recent = access.trades_of(db, tx.user_id).count(
+    ((_, trade)) => trade.proposer.ranch_id == tx.user_id and tx.now < trade.proposed_at + 24h
+  )
+  if recent >= most_proposals_a_day {
+    fail calls.invalid("You've made {most_proposals_a_day} proposals in a day. Try again tomorrow.")
+  }
 }
 
 fn check_live(db: State, trade: Trade, now: Moment) {

@@ -20,12 +20,26 @@ export query find(user: User, db: State, bull_id: Text?) -> Matches {
     swap.is_safe(db, user.id) and swap.is_judged_rightly(db, user.id)
   }
 
+  // Whatever counts as kin, no bull is sent back among his own daughters.
+  claim succeeds and every swap in result.suggested {
+    db.services.row((user.id, swap.theirs.id)) is none
+      and db.services.row((swap.their_ranch.id, swap.mine.id)) is none
+  }
+
+  // A suggestion is checked against the herd that the other bull is really offered from.
+  claim succeeds
+    and every swap in result.suggested { is_offered_by(db, swap.theirs.id, swap.their_ranch.id) }
+
   // Nothing is ruled out without cause, and the cause is given.
   claim succeeds and every swap in result.ruled_out {
     not swap.is_safe(db, user.id) and swap.is_judged_rightly(db, user.id)
   }
 
-  // Every bull that another ranch offers is in one list or the other.
+  // If the rancher offers a bull, every bull that another ranch offers is in one list or the other.
+  claim every id: Text {
+    if succeeds and is_offered_by(db, id, user.id) { result.chosen is not none }
+  }
+
   claim every id: Text {
     if succeeds and result.chosen is not none and is_on_offer_to(db, id, user.id) {
       (any swap in result.suggested { swap.theirs.id == id })
@@ -46,13 +60,17 @@ export query find(user: User, db: State, bull_id: Text?) -> Matches {
 }
 
 fn offered_by(db: State, ranch_id: Str) -> List<BullCard> {
-  db.bulls_on(ranch_id)
-    .filter(id => db.bull(id).standing is :offered)
-    .map(id => cards.bull_card(db, id))
+  claim every id: Text {
+    if is_offered_by(db, id, ranch_id) { not result.is_empty() }
+  }
+
+  ids = db.offered_bulls().filter(id => db.bulls.get(id)?.keeper_id == ranch_id)
+  ids.map(id => cards.bull_card(db, id))
 }
 
 fn pair_with_others(db: State, mine: Side) -> List<Swap> {
   claim every swap in result { swap.is_judged_rightly(db, mine.ranch_id) }
+  claim every swap in result { is_offered_by(db, swap.theirs.id, swap.their_ranch.id) }
   claim every id: Text {
     if is_on_offer_to(db, id, mine.ranch_id) {
       any swap in result { swap.theirs.id == id }
@@ -80,4 +98,8 @@ fn on_offer_to(db: State, ranch_id: Str) -> List<Text> {
 
 spec fn is_on_offer_to(db: State, bull_id: Str, ranch_id: Str) -> Bool {
   db.bulls.row(bull_id) is some(bull) and bull.standing is :offered and bull.keeper_id != ranch_id
+}
+
+spec fn is_offered_by(db: State, bull_id: Str, ranch_id: Str) -> Bool {
+  db.bulls.row(bull_id) is some(bull) and bull.standing is :offered and bull.keeper_id == ranch_id
 }

@@ -1,7 +1,7 @@
 // A bull's leaving a ranch and arriving at one, with the records that have to follow him.
 import server/backend { Tx }
 import ./records { Service, Trade, TradeStatus }
-import ./state { State }
+import ./state { State, Trades }
 
 // His service there ends this year, and stays in that herd's history.
 pub fn leave(edit db: State, tx: Tx, bull_id: Str) {
@@ -13,15 +13,32 @@ pub fn leave(edit db: State, tx: Tx, bull_id: Str) {
 
   bull.standing = :away
   db.bulls.put(bull_id, bull)
-  end_proposals(edit db, tx, bull_id, :bull_gone(bull_id))
+  end_proposals(edit db.trades, tx.now, bull_id, :bull_gone(bull_id))
 }
 
 // They stay ended even if he comes back, since the other rancher has been told so.
-pub fn end_proposals(edit db: State, tx: Tx, bull_id: Str, status: TradeStatus) {
-  for id in db.trades.all_with_key(it => it.bull, bull_id).keys() {
-    if db.trades.get(id) is some(trade) and trade.is_live(tx.now) {
-      db.trades.put(id, Trade { ..trade, status, ended_at: tx.now })
+pub fn end_proposals(edit trades: Trades, now: Moment, bull_id: Str, status: TradeStatus) {
+  require status is :bull_gone(_) | :offer_ended(_)
+  claim only_fell_through(old trades, trades)
+
+  for id in trades.all_with_key(it => it.bull, bull_id).keys() {
+    invariant only_fell_through(old trades, trades)
+
+    if trades.get(id) is some(trade) and trade.is_live(now) {
+      trades.put(id, Trade { ..trade, status, ended_at: now })
     }
+  }
+}
+
+// Each trade is as it was, or else it was open and has fallen through.
+pub spec fn only_fell_through(before: Trades, after: Trades) -> Bool {
+  every id: Text {
+    after.row(id) == before.row(id)
+      or (before.row(id) is some(was)
+        and after.row(id) is some(trade)
+        and was.status is :open
+        and trade.status is :bull_gone(_) | :offer_ended(_)
+        and trade == Trade { ..was, status: trade.status, ended_at: trade.ended_at })
   }
 }
 

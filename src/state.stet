@@ -30,7 +30,7 @@ pub type State {
   pub history: store.Table<(Text, Text), Event> = store.Table(),
 
   pub disputes: store.Table<Text, Dispute, store.InMemory, DisputeIndexes> = store.Table(),
-  pub trades: store.Table<Text, Trade, store.InMemory, TradeIndexes> = store.Table(),
+  pub trades: Trades = store.Table(),
 
   // The key is the trade and then an id. Each row's owner is that trade.
   pub messages: store.Table<(Text, Text), Private<Message>> = store.Table(),
@@ -71,6 +71,8 @@ pub DisputeIndexes is store.Indexes<Text, Dispute> {
     if dispute.ruling is some(ruling) { @ruled.add(ruling.at) } else { @open.add(dispute.bull_id) }
   }
 }
+
+pub type Trades = store.Table<Text, Trade, store.InMemory, TradeIndexes>
 
 pub data TradeIndexes { ranch: store.Index<Text>, bull: store.Index<Text> }
 
@@ -143,9 +145,10 @@ pub State is saved_state.Stored {
   staff_role = Role.secretary.rank()  // The lowest rank for an export that takes `Staff`.
 
   // This runs after every change, whichever mutation, job or sign-up made it. If a rule is broken,
-  // nothing is saved. state.tests breaks each one on purpose.
+  // nothing is saved. Those with a `proved require` are also proved never to be broken, and
+  // state.tests breaks each one on purpose.
   fn rules(before: State, after: State, edit tx: saved_state.Tx) {
-    // A new table won't compile until it's listed here. Give it a rule, or write `name: _`.
+    // A new table won't compile until it's listed here, as a reminder to give it a rule.
     State { names, ranches, bulls: _, services: _, history, disputes: _, trades: _, messages: _ } =
       after
     is_secretary = tx.role >= Role.secretary.rank()
@@ -157,20 +160,23 @@ pub State is saved_state.Stored {
       ranches.all_changes(before.ranches, (id, _, ranch) => id == tx.user_id and ranch is not none)
     tx.guard_rule("only its rancher describes a ranch, and it's never removed", only_own_ranch)
 
-    tx.guard_rule(
+    kept_keepers = tx.keeps_rule(
       "only his keeper or the secretary changes a bull's record",
       rules.keepers_keep_bulls(before, after, tx.user_id, is_secretary),
     )
+    proved require kept_keepers
 
-    tx.guard_rule(
+    kept_herds = tx.keeps_rule(
       "only a ranch itself rewrites its herd's history",
       rules.ranches_keep_histories(before, after, tx.user_id),
     )
+    proved require kept_herds
 
-    tx.guard_rule(
+    kept_pedigrees = tx.keeps_rule(
       "only the secretary changes a bull's number, his year of birth or a father on record",
       is_secretary or rules.pedigrees_stand(before, after),
     )
+    proved require kept_pedigrees
 
     tx.guard_rule(
       "each change to a pedigree is in the bull's history",
@@ -182,35 +188,41 @@ pub State is saved_state.Stored {
       history.all_old_rows(before.history, _ => false),
     )
 
-    tx.guard_rule(
+    kept_rulings = tx.keeps_rule(
       "only the secretary rules on a dispute, and only its author raises or withdraws it",
       rules.secretary_settles_disputes(before, after, tx.user_id, is_secretary),
     )
+    proved require kept_rulings
 
-    tx.guard_rule(
+    kept_consent = tx.keeps_rule(
       "a proposal's terms never change, and each ranch only speaks for itself",
       trade_rules.each_speaks_for_itself(before, after, tx.user_id),
     )
+    proved require kept_consent
 
-    tx.guard_rule(
+    kept_together = tx.keeps_rule(
       "a trade moves both bulls together, in time, and only if neither has gone elsewhere",
       trade_rules.both_bulls_move(before, after, tx.now),
     )
+    proved require kept_together
 
-    tx.guard_rule(
+    kept_from_theft = tx.keeps_rule(
       "nobody takes a bull from another ranch except by a trade",
       trade_rules.only_trades_take_bulls(before, after),
     )
+    proved require kept_from_theft
 
-    tx.guard_rule(
+    kept_apart = tx.keeps_rule(
       "no trade is proposed or made that would put a bull among close kin",
       trade_rules.kin_are_kept_apart(before, after),
     )
+    proved require kept_apart
 
-    tx.guard_rule(
+    kept_messages = tx.keeps_rule(
       "only a trade's two ranches write about it, and no message is changed",
       trade_rules.only_parties_write(before, after, tx.user_id),
     )
+    proved require kept_messages
   }
 
   // This runs after every change too, and on all the rows when a new release starts.

@@ -1,7 +1,7 @@
 import test_tabs { css }
 import server/scenarios { TestClient }
 import ./account { signed_in }
-import ./bulls { outside_bull }
+import ./bulls { NewBull, new_bull, outside_bull }
 import ./herds { herd_of, served, working_bull }
 import ./main { play }
 import ./ranches { rancher }
@@ -94,5 +94,25 @@ test "a bull is no longer suggested once he's withdrawn, or his rancher is disab
     }
 
     expect suggested_to(ann).is_empty()
+  })
+}
+
+test "a long list has the same breed and the youngest first, 20 at a time" with test_tabs {
+  play(() => {
+    (ann, bo) = (rancher("ann"), rancher("bo"))
+    _ = offered_bull(ann, "Boone")
+    for year in 2005..=2026 {
+      bull = NewBull {
+        ..new_bull("B{year}", year),
+        breed: if year == 2026 { "Hereford" } else { "Angus" },
+      }
+
+      bo.send(Server.offers.set_offered(bo.send(Server.bulls.record(bull)), true))
+    }
+
+    tab = ann.open_tab("/matches")
+    expect tab.count(css(".match")) == 20 and tab.texts(css(".match h3"))[0] == "B2025"
+    tab.click("Show more")
+    expect tab.texts(css(".match h3"))[20..] == ["B2005", "B2026"]
   })
 }

@@ -1,5 +1,6 @@
 import test_tabs { css }
 import server/scenarios { becomes_true, wait }
+import ./bulls { outside_bull }
 import ./herds { served }
 import ./keeping { page_of, sell }
 import ./main { play }
@@ -18,7 +19,8 @@ test "one rancher proposes from their matches, and the other accepts" {
 
     expect becomes_true(15s, () => bos.texts(css(".count")) == ["1"])
     bos.click("Cash for Boone")
-    expect bos.texts(css(".pair h3")) == ["Boone", "Cash"]
+    expect bos.texts(css(".eyebrow, .pair h3"))
+      == ["You would get", "Boone", "You would give", "Cash"]
     bos.click("Accept")
     bos.click("Make the trade")
     expect bos.is_visible("This trade has been made, and both bulls have changed hands.")
@@ -89,5 +91,28 @@ test "a proposal that the records now rule out says why, and has no Accept" {
     expect tab.is_visible("Now ruled out") and tab.texts(css(".answers button")) == ["Decline"]
     expect tab.texts(css(".incoming .bar"))
       == ["His father Old Boone served this herd (2019). He could meet his half sisters."]
+  })
+}
+
+test "a rancher who stops offering a bull ends the proposals for him" {
+  play(() => {
+    (ann, bo) = (trader("ann", "Boone"), trader("bo", "Cash"))
+    id = ann.propose_to(bo)
+    tab = bo.client.open_tab("/")
+    tab.click("Stop offering Cash")
+    tab.click(css("dialog button", text: "Stop offering"))
+    expect tab.is_visible("Offer Cash for trade") and tab.count(css(".count")) == 0
+    expect ann.client.open_tab("/trades/{id}").texts(css(".alert"))
+      == ["This trade fell through, because Cash was taken off the exchange."]
+  })
+}
+
+test "a flagged trade says so before it's accepted" {
+  play(() => {
+    (ann, bo) = (trader("ann", "Boone"), trader("bo", "Cash"))
+    served(bo.client, outside_bull(bo.client, "Stray", 2015), 2019)
+    tab = bo.client.open_tab("/trades/{ann.propose_to(bo)}")
+    tab.click("Accept")
+    expect tab.has_text(css("dialog"), "This match is flagged")
   })
 }

@@ -46,3 +46,13 @@ test "a member has one open dispute about a bull, and nobody else can withdraw i
     expect not bo.client.send(Server.disputes.docket()).open[0].may_withdraw
   })
 }
+
+test "the oldest dispute is listed first, and a rancher isn't offered a ruling" with test_tabs {
+  play(() => {
+    (ann, bo) = (trader("ann", "Boone"), trader("bo", "Cash"))
+    for bull_id in [bo.bull_id, ann.bull_id] { _ = dispute(ann.client, bull_id) }
+    tab = bo.client.open_tab("/disputes")
+    expect tab.texts(css(".dispute h3")) == ["Cash", "Boone"]
+    expect tab.count(css(".dispute button")) == 0
+  })
+}

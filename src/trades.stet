@@ -15,9 +15,9 @@ pub data TradeView {
   theirs: BullCard,
   their_ranch: RanchLink,
   proposed_at: Moment,
-  ends_at: Moment,  // When it ended, or else when it expires.
-  swap: Swap?,      // While it's live, this is how the bulls would suit the herds today.
-  ending: Text?,    // Once it isn't, this says why.
+  expires_at: Moment,
+  swap: Swap?,    // While it's live, this is how the bulls would suit the herds today.
+  ending: Text?,  // Once it isn't, this says why.
 }
 
 // The newest comes first.
@@ -44,7 +44,7 @@ fn view_of(db: State, ranch_id: Str, id: Str, trade: Trade, now: Moment) -> Trad
     theirs: cards.bull_card(db, theirs.bull_id),
     their_ranch: cards.ranch_link(db, theirs.ranch_id),
     proposed_at: trade.proposed_at,
-    ends_at: trade.ended_at else trade.expires_at(),
+    expires_at: trade.expires_at(),
     swap: if is_live { swaps.assess(db, mine, theirs) } else { none },
     ending: if is_live { none } else { ending(db, trade) },
   }

@@ -16,6 +16,7 @@ test "one rancher proposes from their matches, and the other accepts" {
     anns.click("Propose Boone for Cash")
     expect anns.is_visible("Their turn") and anns.count(css(".count")) == 0
     expect anns.texts(css(".answers button")) == ["Withdraw"]
+    expect anns.has_text(css(".answers"), "This is open until Mar 31, 2027")
 
     expect becomes_true(15s, () => bos.texts(css(".count")) == ["1"])
     bos.click("Cash for Boone")

@@ -64,7 +64,7 @@ view Answers(trade: TradeView, swap: Swap) {
         "The records have changed since this was proposed, so it can't be accepted."
       </p>
     } else {
-      <p class="muted">"This is open until {locale.date_time(trade.ends_at)}."</p>
+      <p class="muted">"This is open until {locale.date_time(trade.expires_at)}."</p>
     }
     if trade.phase is :their_turn {
       <button on.click={await Server.trading.withdraw(trade.id)}>"Withdraw"</button>

@@ -4,6 +4,8 @@
 - **Is "close kin" more than the four that the brief lists?** We bar only those four. A grandfather, grandson, uncle, nephew or cousin among a herd's sires is flagged, and the ranchers decide.
 - **Should mothers be recorded?** The brief only has fathers, so half brothers here are bulls with the same father. Two bulls out of one cow aren't noticed, and the page says so.
 - **Does a herd's history ever lapse?** We take it that it doesn't, since a sire's granddaughters stay in a herd long after he has left. The years say when a bull is due to go, and never clear a match.
+- **What if one bull is recorded under two numbers?** His two records then look unrelated. The secretary can point his sons at one of them, and each ranch can list that one as its sire, but there's no merge.
+- **Should a secretary rule on their own ranch's bulls?** Today they can, and the ruling is shown under their name.
 - **Should the association approve each member?** Today anyone with an email address can join, and the secretary can disable them. share/joining.stet makes it by invitation.
 
 ## Rules that always hold
@@ -18,7 +20,7 @@ Trades
 - A trade fails if either bull has already gone elsewhere.
 - Nobody takes a bull from another ranch, except by a trade that one of them proposed and the other accepted.
 - Nobody can change the terms of a proposal, or reopen one that has ended.
-- Only its two ranches can see a proposal and its messages. The secretary can't.
+- Only its two ranches can see a proposal and its messages. The secretary can't. Once a trade is made, each bull's history shows his move to every member.
 
 Pedigrees
 - Once a bull is in the herd book, only the secretary can change his number, his year of birth or a father who is on record.
@@ -33,3 +35,32 @@ Who may do what
 - A rancher sees the herd book, each ranch's sires and every dispute. They keep their own ranch's records, offer its bulls, propose and answer its trades, and can dispute any pedigree.
 - The secretary also corrects pedigrees, rules on disputes, and invites and disables ranchers.
 - An admin can do what the secretary can, and gives out the roles.
+
+## Other rules that a user would notice
+Ranches and bulls
+- Each rancher has one ranch, and each ranch has one rancher.
+- A bull needs a number and a year of birth. Numbers are compared without case, spaces or punctuation.
+- A bull is due to go two years after his first year in a herd, or three if the ranch breeds its heifers as two-year-olds. The year is the one in UTC.
+- A herd lists each sire once, with a first and a last year. Neither can be in the future, or before he was born.
+- A bull's keeper is his ranch. If he's on none, it's the last one that had him, or else whoever recorded him.
+- His keeper can name a father who was unknown, unless the secretary has struck one out.
+- His keeper or the secretary can edit his name, breed and notes, and say that he was sold or has died.
+- Any rancher can take in a bull who is on no member's ranch. That goes in his history, as a new name does.
+- A bull who comes by a trade or is taken in is listed among the herd's sires from that year. When one leaves, his service ends that year.
+- His keeper can delete a bull until he has a son, a history, a dispute, a proposal or a place among another herd's sires.
+- A rancher is warned of a bull on their own ranch whose close kin has served there.
+
+Matches and trades
+- Only offered bulls are matched. Those with the fewest flags come first, then the same breed, and then the younger.
+- A match is also flagged if a herd has listed no sires, or if the pedigree of either bull or of a sire is in dispute. A flag never bars a trade.
+- A bull can be in several proposals at once, but the same two bulls only in one. A ranch can make 20 proposals in a day.
+- A proposal expires after 30 days. It ends for good if either bull leaves or is taken off the exchange.
+- A proposal or an acceptance is stopped if the bulls' records or flags have changed since the rancher looked.
+- Messages can be sent while a proposal is open, and after the trade is made.
+- A rancher is emailed when the other ranch proposes, accepts or declines, and at the first of a run of messages.
+- Disabling a member takes their bulls off the exchange.
+
+Disputes
+- A member can have one open dispute about each bull, and can withdraw it until it's ruled on.
+- A ruling needs a reason, and settles just that dispute. The secretary can also correct a pedigree that nobody has disputed.
+- A correction never undoes a trade that has been made.

@@ -6,6 +6,7 @@
 - **Does a herd's history ever lapse?** We take it that it doesn't, since a sire's granddaughters stay in a herd long after he has left. The years say when a bull is due to go, and never clear a match.
 - **What if one bull is recorded under two numbers?** His two records then look unrelated. The secretary can point his sons at one of them, and each ranch can list that one as its sire, but there's no merge.
 - **Should a secretary rule on their own ranch's bulls?** Today they can, and the ruling is shown under their name.
+- **Should taking in a bull need the secretary's approval?** Today any rancher can say that a bull who is on no member's ranch has come to theirs, and so become his keeper. It's written in his history, and the secretary can take him off that ranch again.
 - **Should the association approve each member?** Today anyone with an email address can join, and the secretary can disable them. share/joining.stet makes it by invitation.
 
 ## Rules that always hold

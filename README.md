@@ -20,13 +20,14 @@ All of this is about the server, and goes by what members have recorded. It trus
 
 Of the matches that a rancher is sent (src/matches.stet):
 - No bull is suggested for a herd that he, his father, his son or a half brother has served.
-- Every bull that another ranch offers is either suggested or ruled out. He's only ruled out for such kin, and then each of those sires is named.
+- Once they offer a bull, every bull that another ranch offers is either suggested or ruled out. A pairing is only ruled out for such kin, in one herd or the other, and then each of those sires is named.
 - Each unknown father is flagged, whether it's a bull's own or that of one of the herd's sires.
 
 Of every mutation, including any that's added later (src/state.stet):
 - No trade is proposed or made that would put a bull among such kin.
 - A trade moves both bulls together, before it expires, and only if each is still on the ranch that offered him.
-- Nobody takes a bull from another ranch, except by a trade that one of them proposed and the other accepted. A proposal's terms never change, and one that has ended is never reopened.
+- A bull who is on one ranch only passes to another by a trade that one of them proposed and the other accepted. But his keeper or the secretary can record that he has left, and any rancher can then take him in.
+- A proposal's terms never change, and one that has ended is never reopened.
 - Only his keeper or the secretary changes a bull's record, apart from a trade or taking in a bull who is on no ranch.
 - Only the secretary changes a bull's number, his year of birth or a father on record, or rules on a dispute.
 - Only a ranch itself takes a sire out of its herd's history.
@@ -40,7 +41,7 @@ These say what can't happen. That a fair proposal or acceptance does go through 
 - Each change to a pedigree is in the bull's history, which is never changed.
 
 ## What's only tested
-Everything on the page, the word that's given for each relative, the flags for distant kin and disputes, the order of matches, when a bull is due to go, the email, and that nobody else can see a proposal. The tests include ranches racing for one bull, stale screens, lost replies, crashes and a failing disk.
+Everything on the page, the word that's given for each relative, the flags for distant kin and disputes, the order of matches, when a bull is due to go, that a proposal lasts 30 days, the email, and that nobody else can see a proposal. The tests include ranches racing for one bull, stale screens, lost replies, crashes and a failing disk.
 
 By hand, with 3,800 bulls, 600 of them on offer and 30 sires to a herd, finding a bull's matches took 0.13 s and the server used 35 MB. All of a bull's matches are sent at once, which came to 600 KB before compression.
 

@@ -30,45 +30,84 @@ pub fn assess(db: State, bull_id: Str, ranch_id: Str) -> Fit {
   }
 }
 
-// He's barred exactly when the brief says so, each sire who bars him is named, and each unknown
-// father is flagged.
+// He's barred exactly when the brief says so. Each list names all the bulls that it should and no
+// others, and each relative is given the right word.
 pub spec fn Fit.explains(self, db: State, bull_id: Str, ranch_id: Str) -> Bool {
   @close_kin.is_empty() == kinship.may_join(db, bull_id, ranch_id)
+    and names_close_kin(@close_kin, db, bull_id, ranch_id)
+    and names_distant_kin(@distant_kin, db, bull_id, ranch_id)
     and @is_father_unknown == kinship.has_unknown_father(db, bull_id)
+    and names_unknown_fathers(@sires_of_unknown_fathers, db, bull_id, ranch_id)
+    and names_disputed(@disputed, db, bull_id, ranch_id)
+    and @has_no_sires == (every id: Text { not kinship.has_served(db, id, ranch_id) })
+}
+
+spec fn names_close_kin(named: [Relative], db: State, bull_id: Str, ranch_id: Str) -> Bool {
+  (every it in named {
+    it.is_true_of(db, bull_id, ranch_id) and kinship.are_close_kin(db, bull_id, it.sire.id)
+  })
     and (every id: Text {
       if kinship.has_served(db, id, ranch_id) and kinship.are_close_kin(db, bull_id, id) {
-        any it in @close_kin { it.sire.id == id }
-      }
-    })
-    and (every id: Text {
-      if kinship.has_served(db, id, ranch_id)
-          and id != bull_id
-          and kinship.has_unknown_father(db, id) {
-        any it in @sires_of_unknown_fathers { it.id == id }
+        any it in named { it.sire.id == id }
       }
     })
 }
 
+spec fn names_distant_kin(named: [Relative], db: State, bull_id: Str, ranch_id: Str) -> Bool {
+  (every it in named {
+    it.is_true_of(db, bull_id, ranch_id) and not kinship.are_close_kin(db, bull_id, it.sire.id)
+  })
+    and (every id: Text {
+      if kinship.has_served(db, id, ranch_id)
+          and kinship.are_kin(db, bull_id, id)
+          and not kinship.are_close_kin(db, bull_id, id) {
+        any it in named { it.sire.id == id }
+      }
+    })
+}
+
+// A bull of that name served the herd in those years, and is what the word says.
+spec fn Relative.is_true_of(self, db: State, bull_id: Str, ranch_id: Str) -> Bool {
+  kinship.is_his(db, @kin, bull_id, @sire.id)
+    and db.bulls.row(@sire.id)?.name == @sire.name
+    and db.services.row((ranch_id, @sire.id)) is some(service)
+    and @years == Years { first_year: service.first, last_year: service.last }
+}
+
+spec fn names_unknown_fathers(named: [BullLink], db: State, bull_id: Str, ranch_id: Str) -> Bool {
+  every id: Text {
+    (any it in named { it.id == id })
+      == (kinship.has_served(db, id, ranch_id)
+        and id != bull_id
+        and kinship.has_unknown_father(db, id))
+  }
+}
+
+spec fn names_disputed(named: [BullLink], db: State, bull_id: Str, ranch_id: Str) -> Bool {
+  every id: Text {
+    (any it in named { it.id == id })
+      == ((id == bull_id or kinship.has_served(db, id, ranch_id)) and db.has_open_dispute(id))
+  }
+}
+
 fn close_kin(db: State, bull_id: Str, ranch_id: Str) -> List<Relative> {
   claim result.is_empty() == kinship.may_join(db, bull_id, ranch_id)
-  claim every id: Text {
-    if kinship.has_served(db, id, ranch_id) and kinship.are_close_kin(db, bull_id, id) {
-      any it in result { it.sire.id == id }
-    }
-  }
+  claim names_close_kin(result, db, bull_id, ranch_id)
 
   ids = kinship.sires_of(db, ranch_id).filter(id => kinship.is_close(db, bull_id, id))
   ids.map(id => relative(db, bull_id, ranch_id, id))
 }
 
 fn distant_kin(db: State, bull_id: Str, ranch_id: Str) -> List<Relative> {
+  claim names_distant_kin(result, db, bull_id, ranch_id)
+
   ids = kinship.sires_of(db, ranch_id)
     .filter(id => kinship.kin(db, bull_id, id)?.is_close() == false)
   ids.map(id => relative(db, bull_id, ranch_id, id))
 }
 
 fn relative(db: State, bull_id: Str, ranch_id: Str, sire_id: Str) -> Relative {
-  claim result.sire.id == sire_id
+  claim result.sire.id == sire_id and result.is_true_of(db, bull_id, ranch_id)
 
   Relative {
     kin: kinship.kin(db, bull_id, sire_id) else panic("only kin are passed"),
@@ -79,13 +118,7 @@ fn relative(db: State, bull_id: Str, ranch_id: Str, sire_id: Str) -> Relative {
 
 // The bull himself is left out, since his own father has a flag of its own.
 fn sires_of_unknown_fathers(db: State, bull_id: Str, ranch_id: Str) -> List<BullLink> {
-  claim every id: Text {
-    if kinship.has_served(db, id, ranch_id)
-        and id != bull_id
-        and kinship.has_unknown_father(db, id) {
-      any it in result { it.id == id }
-    }
-  }
+  claim names_unknown_fathers(result, db, bull_id, ranch_id)
 
   ids = kinship.sires_of(db, ranch_id)
     .filter(id => id != bull_id and db.bulls.get(id)?.father_id is none)
@@ -93,6 +126,8 @@ fn sires_of_unknown_fathers(db: State, bull_id: Str, ranch_id: Str) -> List<Bull
 }
 
 fn disputed(db: State, bull_id: Str, ranch_id: Str) -> List<BullLink> {
+  claim names_disputed(result, db, bull_id, ranch_id)
+
   var ids = kinship.sires_of(db, ranch_id)
   if not ids.has(bull_id) { ids.insert(0, bull_id) }
   ids.filter(id => db.is_disputed(id)).map(id => cards.bull_link(db, id))
@@ -100,7 +135,7 @@ fn disputed(db: State, bull_id: Str, ranch_id: Str) -> List<BullLink> {
 
 pub fn Fit.verdict(self) -> Verdict {
   claim (result is :ruled_out) == not @close_kin.is_empty()
-  claim if result is :clear { not @has_unknowns() }
+  claim (result is :clear) == @has_no_findings()
 
   if not @close_kin.is_empty() { return :ruled_out }
   if @flag_count() > 0 { :flagged } else { :clear }
@@ -113,6 +148,11 @@ pub fn Fit.flag_count(self) -> Int {
     + @sires_of_unknown_fathers.size
 }
 
-pub spec fn Fit.has_unknowns(self) -> Bool {
-  @is_father_unknown or not @sires_of_unknown_fathers.is_empty()
+pub spec fn Fit.has_no_findings(self) -> Bool {
+  @close_kin.is_empty()
+    and @distant_kin.is_empty()
+    and not @is_father_unknown
+    and @sires_of_unknown_fathers.is_empty()
+    and @disputed.is_empty()
+    and not @has_no_sires
 }

@@ -27,6 +27,8 @@ fn line_of(db: State, id: Str) -> Line {
 // Returns what the other is to the bull, or none if the records don't connect them.
 pub fn kin(db: State, bull_id: Str, other_id: Str) -> Kin? {
   claim (result is some(found) and found.is_close()) == are_close_kin(db, bull_id, other_id)
+  claim if result is some(word) { is_his(db, word, bull_id, other_id) }
+  claim (result is not none) == are_kin(db, bull_id, other_id)
 
   (bull, other) = (line_of(db, bull_id), line_of(db, other_id))
   if other.id == bull.id { return :himself }
@@ -85,4 +87,40 @@ pub spec fn may_join(db: State, bull_id: Str, ranch_id: Str) -> Bool {
   every sire_id: Text {
     if has_served(db, sire_id, ranch_id) { not are_close_kin(db, bull_id, sire_id) }
   }
+}
+
+// ## What each word means
+
+// Whether the other is the bull's father, his uncle, or whatever the word is.
+pub spec fn is_his(db: State, word: Kin, bull_id: Str, other_id: Str) -> Bool {
+  match word {
+    :himself => other_id == bull_id
+    :father => is_father_of(db, other_id, bull_id)
+    :son => is_father_of(db, bull_id, other_id)
+    :half_brother => are_half_brothers(db, bull_id, other_id)
+    :grandfather => is_grandfather_of(db, other_id, bull_id)
+    :grandson => is_grandfather_of(db, bull_id, other_id)
+    :uncle => is_uncle_of(db, other_id, bull_id)
+    :nephew => is_uncle_of(db, bull_id, other_id)
+    :cousin =>
+      db.bulls.row(bull_id)?.father_id is some(father) and is_uncle_of(db, father, other_id)
+  }
+}
+
+pub spec fn are_kin(db: State, bull_id: Str, other_id: Str) -> Bool {
+  any word: Kin { is_his(db, word, bull_id, other_id) }
+}
+
+spec fn are_half_brothers(db: State, first: Str, second: Str) -> Bool {
+  first != second
+    and db.bulls.row(first)?.father_id is some(father)
+    and is_father_of(db, father, second)
+}
+
+spec fn is_grandfather_of(db: State, elder_id: Str, younger_id: Str) -> Bool {
+  db.bulls.row(younger_id)?.father_id is some(father) and is_father_of(db, elder_id, father)
+}
+
+spec fn is_uncle_of(db: State, elder_id: Str, younger_id: Str) -> Bool {
+  db.bulls.row(younger_id)?.father_id is some(father) and are_half_brothers(db, father, elder_id)
 }

@@ -114,7 +114,15 @@ pub fn State.live_trades_of(self, bull_id: Str, now: Moment) -> List<(Text, Trad
 }
 
 pub fn State.is_disputed(self, bull_id: Str) -> Bool {
+  claim result == @has_open_dispute(bull_id)
+
   @disputes.count_by(it => it.open, bull_id) > 0
+}
+
+pub spec fn State.has_open_dispute(self, bull_id: Str) -> Bool {
+  any id: Text {
+    @disputes.row(id) is some(it) and it.bull_id == bull_id and it.ruling is none
+  }
 }
 
 pub fn State.sons_of(self, id: Str) -> List<(Text, Bull)> {

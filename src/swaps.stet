@@ -65,10 +65,10 @@ pub spec fn Swap.is_safe(self, db: State, my_ranch_id: Str) -> Bool {
   kinship.may_join(db, @theirs.id, my_ranch_id) and kinship.may_join(db, @mine.id, @their_ranch.id)
 }
 
-// It's ruled out exactly when it's unsafe, with every reason and every unknown father given.
+// It's ruled out exactly when it's unsafe, and clear exactly when there's nothing to flag.
 pub spec fn Swap.is_judged_rightly(self, db: State, my_ranch_id: Str) -> Bool {
   (@verdict is :ruled_out) == not @is_safe(db, my_ranch_id)
     and @incoming.explains(db, @theirs.id, my_ranch_id)
     and @outgoing.explains(db, @mine.id, @their_ranch.id)
-    and (@verdict is not :clear or not (@incoming.has_unknowns() or @outgoing.has_unknowns()))
+    and (@verdict is :clear) == (@incoming.has_no_findings() and @outgoing.has_no_findings())
 }

@@ -26,9 +26,18 @@ export query find(user: User, db: State, bull_id: Text?) -> Matches {
       and db.services.row((swap.their_ranch.id, swap.mine.id)) is none
   }
 
-  // A suggestion is checked against the herd that the other bull is really offered from.
+  // The chosen bull is one that the rancher offers, and is the one they asked for if he can be.
+  claim succeeds and if result.chosen is some(chosen) { is_offered_by(db, chosen.id, user.id) }
   claim succeeds
-    and every swap in result.suggested { is_offered_by(db, swap.theirs.id, swap.their_ranch.id) }
+    and if bull_id is some(id) and is_offered_by(db, id, user.id) { result.chosen?.id == id }
+  claim succeeds and every id: Text {
+    (any it in result.my_bulls { it.id == id }) == is_offered_by(db, id, user.id)
+  }
+
+  // Every swap gives up the chosen bull, for one that another ranch really offers.
+  claim succeeds and every swap in result.suggested + result.ruled_out {
+    swap.mine.id == result.chosen?.id and is_with_another_ranch(db, swap, user.id)
+  }
 
   // Nothing is ruled out without cause, and the cause is given.
   claim succeeds and every swap in result.ruled_out {
@@ -61,7 +70,7 @@ export query find(user: User, db: State, bull_id: Text?) -> Matches {
 
 fn offered_by(db: State, ranch_id: Str) -> List<BullCard> {
   claim every id: Text {
-    if is_offered_by(db, id, ranch_id) { not result.is_empty() }
+    (any it in result { it.id == id }) == is_offered_by(db, id, ranch_id)
   }
 
   ids = db.offered_bulls().filter(id => db.bulls.get(id)?.keeper_id == ranch_id)
@@ -70,7 +79,10 @@ fn offered_by(db: State, ranch_id: Str) -> List<BullCard> {
 
 fn pair_with_others(db: State, mine: Side) -> List<Swap> {
   claim every swap in result { swap.is_judged_rightly(db, mine.ranch_id) }
-  claim every swap in result { is_offered_by(db, swap.theirs.id, swap.their_ranch.id) }
+  claim every swap in result {
+    swap.mine.id == mine.bull_id and is_with_another_ranch(db, swap, mine.ranch_id)
+  }
+
   claim every id: Text {
     if is_on_offer_to(db, id, mine.ranch_id) {
       any swap in result { swap.theirs.id == id }
@@ -94,6 +106,10 @@ fn on_offer_to(db: State, ranch_id: Str) -> List<Text> {
   claim every id: Text { result.has(id) == is_on_offer_to(db, id, ranch_id) }
 
   db.offered_bulls().filter(id => db.bulls.get(id)?.keeper_id != ranch_id)
+}
+
+spec fn is_with_another_ranch(db: State, swap: Swap, ranch_id: Str) -> Bool {
+  swap.their_ranch.id != ranch_id and is_offered_by(db, swap.theirs.id, swap.their_ranch.id)
 }
 
 spec fn is_on_offer_to(db: State, bull_id: Str, ranch_id: Str) -> Bool {

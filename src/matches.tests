@@ -116,3 +116,15 @@ test "a long list has the same breed and the youngest first, 20 at a time" with 
     expect tab.texts(css(".match h3"))[20..] == ["B2005", "B2026"]
   })
 }
+
+test "asking for a bull whom the rancher doesn't offer gives the matches of one they do" {
+  play(() => {
+    (ann, bo) = (rancher("ann"), rancher("bo"))
+    (_, cash) = (offered_bull(ann, "Boone"), offered_bull(bo, "Cash"))
+    for asked in [cash, working_bull(ann, "Not Offered", 2024), "nobody"] {
+      found = ann.send(Server.matches.find(asked))
+      expect found.chosen?.name == "Boone"
+      expect found.suggested.map(it => "{it.mine.name} for {it.theirs.name}") == ["Boone for Cash"]
+    }
+  })
+}

@@ -18,6 +18,7 @@ Kin
 
 Trades
 - A trade moves both bulls together, or neither.
+- A trade takes no sire out of any herd's history, so each bull stays among his old herd's sires.
 - A trade fails if either bull has already gone elsewhere.
 - Nobody takes a bull from another ranch, except by a trade that one of them proposed and the other accepted.
 - Nobody can change the terms of a proposal, or reopen one that has ended.
@@ -47,7 +48,7 @@ Ranches and bulls
 - His keeper can name a father who was unknown, unless the secretary has struck one out.
 - His keeper or the secretary can edit his name, breed and notes, and say that he was sold or has died.
 - Any rancher can take in a bull who is on no member's ranch. That goes in his history, as a new name does.
-- A bull who comes by a trade or is taken in is listed among the herd's sires from that year. When one leaves, his service ends that year.
+- A bull who comes by a trade or is taken in is listed among the herd's sires from that year. If he served there before, he's in use again and keeps his first year. When one leaves, his service ends that year, unless the ranch had already ended it.
 - His keeper can delete a bull until he has a son, a history, a dispute, a proposal or a place among another herd's sires.
 - A rancher is warned of a bull on their own ranch whose close kin has served there.
 

@@ -50,6 +50,18 @@ test "a bull is renamed, given a father, sold, and taken in by his buyer" with t
   })
 }
 
+test "a bull who comes back to a herd is in use again, and keeps his first year" {
+  play(() => {
+    ann = rancher("ann")
+    atlas = outside_bull(ann, "Atlas", 2018)
+    served(ann, atlas, 2020)
+    ann.send(Server.keeping.take_in(atlas))
+    expect herd_of(ann).sires.map(it => (it.years.first_year, it.years.last_year)) == [(2020, none)]
+    sell(ann, atlas)
+    expect herd_of(ann).sires[0].years.last_year == 2027
+  })
+}
+
 test "a bull who was recorded by mistake is deleted" with test_tabs {
   play(() => {
     ann = rancher("ann")

@@ -43,13 +43,12 @@ pub spec fn only_fell_through(before: Trades, after: Trades) -> Bool {
 }
 
 // He counts as one of the herd's sires at once, so that his kin are kept from it even if the
-// rancher never says that he has been used.
+// rancher never says that he has been used. If he has served there before, he keeps his first year.
 pub fn arrive(edit db: State, tx: Tx, bull_id: Str, ranch_id: Str) {
   var bull = db.bull(bull_id)
   bull.keeper_id = ranch_id
   bull.standing = :on_ranch
   db.bulls.put(bull_id, bull)
-  if not db.services.has((ranch_id, bull_id)) {
-    db.services.insert((ranch_id, bull_id), Service { first: records.year_of(tx.now), last: none })
-  }
+  first = db.services.get((ranch_id, bull_id))?.first else records.year_of(tx.now)
+  db.services.put((ranch_id, bull_id), Service { first, last: none })
 }

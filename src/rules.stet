@@ -1,5 +1,5 @@
 // The tests behind the rules in state.stet. Each looks only at the rows that a change has touched.
-import ./records { Bull, Dispute }
+import ./records { Bull, Dispute, Service, Year }
 import ./state { State }
 
 // ## Bulls
@@ -85,8 +85,53 @@ pub fn ranches_keep_histories(before: State, after: State, user_id: Str) -> Bool
   })
 }
 
+// Otherwise a bull could be suggested to the daughters that he has just left behind.
+pub fn trades_drop_no_sires(before: State, after: State) -> Bool {
+  after.trades.all_changes(before.trades, (_, _, trade) => trade?.status != :completed)
+    or after.services.all_changes(before.services, (_, _, service) => service is not none)
+}
+
+pub fn services_follow_moves(before: State, after: State, this_year: Year) -> Bool {
+  after.bulls.all_changes(before.bulls, (id, old_bull, new_bull) => {
+    (some(was), some(bull)) = (old_bull, new_bull) else return true
+    (from, to) = (was.keeper_id, bull.keeper_id)
+    has_left = is_on(before, id, from) and not is_on(after, id, from)
+    has_come = is_on(after, id, to) and not is_on(before, id, to)
+    (not has_left
+        or service_has_ended(
+          before.services.get((from, id)),
+          after.services.get((from, id)),
+          this_year,
+        ))
+      and (not has_come
+        or service_has_begun(
+          before.services.get((to, id)),
+          after.services.get((to, id)),
+          this_year,
+        ))
+  })
+}
+
+// A bull who wasn't listed, such as a calf, isn't listed by leaving.
+fn service_has_ended(old_service: Service?, new_service: Service?, this_year: Year) -> Bool {
+  was = old_service else return new_service is none
+  new_service is some(service)
+    and service.first == was.first
+    and service.last == (was.last else max(was.first, this_year))
+}
+
+// A bull who has come back keeps his first year, since his daughters date from then.
+fn service_has_begun(old_service: Service?, new_service: Service?, this_year: Year) -> Bool {
+  new_service is some(service)
+    and service.first == (old_service?.first else this_year)
+    and service.last is none
+}
+
+// This doesn't call `Bull.is_on`, as the mutations do, so that one slip can't change both.
 pub fn is_on(db: State, bull_id: Str, ranch_id: Str) -> Bool {
-  db.bulls.get(bull_id) is some(bull) and bull.is_on(ranch_id)
+  db.bulls.get(bull_id) is some(bull)
+    and bull.keeper_id == ranch_id
+    and bull.standing is :on_ranch | :offered
 }
 
 pub fn sires_are_recorded(before: State, after: State) -> Bool {

@@ -226,6 +226,18 @@ pub State is saved_state.Stored {
     )
     proved require kept_apart
 
+    kept_sires = tx.keeps_rule(
+      "a trade drops no sire from any herd's history",
+      rules.trades_drop_no_sires(before, after),
+    )
+    proved require kept_sires
+
+    kept_services = tx.keeps_rule(
+      "a bull's service begins as he comes to a ranch, and ends but stays on record as he leaves",
+      rules.services_follow_moves(before, after, records.year_of(tx.now)),
+    )
+    proved require kept_services
+
     kept_messages = tx.keeps_rule(
       "only a trade's two ranches write about it, and no message is changed",
       trade_rules.only_parties_write(before, after, tx.user_id),

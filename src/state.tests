@@ -1,16 +1,18 @@
 // These tests break each rule on purpose. The mutations never do, so nothing else would notice if a
 // rule were weakened or removed.
+import time
 import ./records { BullNumber, Ruling, TradeStatus }
 
+const today = time.parse("2027-03-01T09:00:00Z") else panic("it's a time")
 const secretary = Role.secretary.rank()
 const a_ranch = Ranch { name: "Bar K", place: "Ely", heifer_age: :yearling }
 const since_2022 = Service { first: 2022, last: none }
-const an_event = Event { at: Moment.epoch(), author_id: "ann", summary: "It happened." }
+const an_event = Event { at: today, author_id: "ann", summary: "It happened." }
 
 const a_trade = Trade {
   proposer: Side { ranch_id: "ann", bull_id: "anns" },
   recipient: Side { ranch_id: "bo", bull_id: "bos" },
-  proposed_at: Moment.epoch(),
+  proposed_at: today,
 }
 
 fn sample_state() -> State {
@@ -41,7 +43,7 @@ fn change_bull(edit db: State, id: Str, change: fn(edit Bull)) { _ = db.bulls.up
 
 // Returns the name of the rule that stops `user_id` from making this edit to the sample, or "".
 fn refusal(user_id: Str, role: Int = 0, make_edit: fn(edit State)) -> Text {
-  refusal_from(sample_state(), saved_state.fake_tx(user_id, Moment.epoch(), role), make_edit)
+  refusal_from(sample_state(), saved_state.fake_tx(user_id, today, role), make_edit)
 }
 
 fn refusal_from(before: State, take tx: saved_state.Tx, make_edit: fn(edit State)) -> Text {
@@ -123,13 +125,9 @@ test "only the secretary changes a pedigree, and it goes in the history" {
     bull.is_father_ruled_on = true
   })
 
-  expect refusal_from(
-    struck_out,
-    saved_state.fake_tx("ann", Moment.epoch()),
-    db => amend(edit db, bull => {
-      if each(true, false) { bull.father_id = "sire" } else { bull.is_father_ruled_on = false }
-    }),
-  ).contains(rule)
+  expect refusal_from(struck_out, saved_state.fake_tx("ann", today), db => amend(edit db, bull => {
+    if each(true, false) { bull.father_id = "sire" } else { bull.is_father_ruled_on = false }
+  })).contains(rule)
 
   unlogged =
     refusal("di", secretary, db => change_bull(edit db, "anns", bull => { bull.father_id = none }))
@@ -142,12 +140,14 @@ fn end_deal(edit db: State, status: TradeStatus) {
 }
 
 fn move(edit db: State, bull_id: Str, ranch_id: Str) {
+  _ = db.services.update((db.bull(bull_id).keeper_id, bull_id), service => { service.last = 2027 })
   change_bull(edit db, bull_id, bull => {
     bull.keeper_id = ranch_id
     bull.last_trade_id = "deal"
   })
 
-  db.services.put((ranch_id, bull_id), since_2022)
+  first = db.services.get((ranch_id, bull_id))?.first else 2027
+  db.services.put((ranch_id, bull_id), Service { first, last: none })
 }
 
 fn make_deal(edit db: State) {
@@ -175,7 +175,7 @@ test "a proposal's terms never change, and each ranch only speaks for itself" {
 
   var declined = sample_state()
   end_deal(edit declined, :declined)
-  expect refusal_from(declined, saved_state.fake_tx("bo", Moment.epoch()), make_deal).contains(rule)
+  expect refusal_from(declined, saved_state.fake_tx("bo", today), make_deal).contains(rule)
 }
 
 test "a trade moves both bulls together, in time, and only if neither has gone elsewhere" {
@@ -185,12 +185,12 @@ test "a trade moves both bulls together, in time, and only if neither has gone e
     if each(true, false) { move(edit db, "anns", "bo") } else { move(edit db, "bos", "ann") }
   }).contains(rule)
 
-  expect refusal_from(sample_state(), saved_state.fake_tx("bo", Moment.epoch() + 720h), make_deal)
+  expect refusal_from(sample_state(), saved_state.fake_tx("bo", today + 720h), make_deal)
     .contains(rule)
 
   var moved_on = sample_state()
   change_bull(edit moved_on, "anns", bull => { bull.keeper_id = "cy" })
-  expect refusal_from(moved_on, saved_state.fake_tx("bo", Moment.epoch()), make_deal).contains(rule)
+  expect refusal_from(moved_on, saved_state.fake_tx("bo", today), make_deal).contains(rule)
 }
 
 test "a trade takes no bull but its own two, and only as it's completed" {
@@ -198,7 +198,7 @@ test "a trade takes no bull but its own two, and only as it's completed" {
 
   var with_more = sample_state()
   with_more.bulls.insert("cys", a_bull("4", "cy"))
-  expect refusal_from(with_more, saved_state.fake_tx("bo", Moment.epoch()), db => {
+  expect refusal_from(with_more, saved_state.fake_tx("bo", today), db => {
     make_deal(edit db)
     move(edit db, "cys", "bo")
   }).contains("except by a trade")
@@ -207,18 +207,63 @@ test "a trade takes no bull but its own two, and only as it's completed" {
 test "no trade is proposed or made that would put a bull among close kin" {
   var related = sample_state()
   related.services.insert(each(("bo", "sire"), ("ann", "bos")), since_2022)
-  expect refusal_from(related, saved_state.fake_tx("bo", Moment.epoch()), make_deal)
-    .contains("close kin")
+  expect refusal_from(related, saved_state.fake_tx("bo", today), make_deal).contains("close kin")
   expect refusal_from(
     related,
-    saved_state.fake_tx("ann", Moment.epoch()),
+    saved_state.fake_tx("ann", today),
     db => db.trades.put("again", a_trade),
   ).contains("close kin")
 }
 
+test "a trade drops no sire, even from the herd of the ranch that accepts it" {
+  var before = sample_state()
+  before.bulls.insert("older", Bull { ..a_bull("4", "bo"), standing: :away })
+  for id in ["bos", "older"] { before.services.insert(("bo", id), since_2022) }
+  expect refusal_from(before, saved_state.fake_tx("bo", today), make_deal) == ""
+  expect refusal_from(before, saved_state.fake_tx("bo", today), db => {
+    make_deal(edit db)
+    db.services.remove(("bo", each("bos", "older")))
+  }).contains("drops no sire")
+}
+
+// Ann sells her bull, and leaves him listed with those years.
+fn sell(edit db: State, years: Service?) {
+  change_bull(edit db, "anns", bull => { bull.standing = :away })
+  end_deal(edit db, :bull_gone("anns"))
+  db.services.remove(("ann", "anns"))
+  if years is some(service) { db.services.insert(("ann", "anns"), service) }
+}
+
+fn take_in(edit db: State, years: Service?) {
+  change_bull(edit db, "sire", bull => {
+    bull.keeper_id = "cy"
+    bull.standing = :on_ranch
+  })
+
+  if years is some(service) { db.services.insert(("cy", "sire"), service) }
+}
+
+test "a bull's service begins as he comes, and ends but stays on record as he leaves" {
+  rule = "service begins as he comes"
+  expect refusal("ann", db => sell(edit db, Service { first: 2022, last: 2027 })) == ""
+  for years in [
+    none,
+    some(since_2022),
+    Service { first: 2022, last: 2026 },
+    Service { first: 2023, last: 2027 },
+  ] {
+    expect refusal("ann", db => sell(edit db, years)).contains(rule)
+  }
+
+  expect refusal("cy", db => take_in(edit db, Service { first: 2027, last: none })) == ""
+  for years in [none, some(since_2022), Service { first: 2027, last: 2027 }] {
+    expect refusal("cy", db => take_in(edit db, years)).contains(rule)
+  }
+}
+
 test "only a trade's two ranches write about it, and no message is changed" {
   rule = "no message is changed"
-  hello = Private("deal", Message { author_id: "ann", at: Moment.epoch(), text: "Hello" })
+  hello = Private("deal", Message { author_id: "ann", at: today, text: "Hello" })
   expect refusal(each("ann", "bo"), db => db.messages.put(("deal", "1"), hello)) == ""
   expect refusal("cy", secretary, db => db.messages.put(("deal", "1"), hello)).contains(rule)
 
@@ -226,19 +271,14 @@ test "only a trade's two ranches write about it, and no message is changed" {
   said.messages.insert(("deal", "1"), hello)
   expect refusal_from(
     said,
-    saved_state.fake_tx("ann", Moment.epoch()),
+    saved_state.fake_tx("ann", today),
     db => db.messages.remove(("deal", "1")),
   ).contains(rule)
 }
 
 test "only the secretary rules on a dispute, and only its author raises or withdraws it" {
   rule = "rules on a dispute"
-  raised = Dispute {
-    bull_id: "anns",
-    author_id: "bo",
-    at: Moment.epoch(),
-    complaint: "Wrong father",
-  }
+  raised = Dispute { bull_id: "anns", author_id: "bo", at: today, complaint: "Wrong father" }
 
   expect refusal("bo", db => db.disputes.put("1", raised)) == ""
   expect refusal("cy", db => db.disputes.put("1", raised)).contains(rule)
@@ -247,18 +287,13 @@ test "only the secretary rules on a dispute, and only its author raises or withd
   disputed.disputes.insert("1", raised)
   ruled = Dispute {
     ..raised,
-    ruling: Ruling { secretary_id: "ann", at: Moment.epoch(), is_corrected: false, reason: "No" },
+    ruling: Ruling { secretary_id: "ann", at: today, is_corrected: false, reason: "No" },
   }
 
-  (as_rancher, as_secretary) = (
-    saved_state.fake_tx("ann", Moment.epoch()),
-    saved_state.fake_tx("ann", Moment.epoch(), secretary),
-  )
+  (as_rancher, as_secretary) =
+    (saved_state.fake_tx("ann", today), saved_state.fake_tx("ann", today, secretary))
   expect refusal_from(disputed, as_secretary, db => db.disputes.put("1", ruled)) == ""
   expect refusal_from(disputed, as_rancher, db => db.disputes.put("1", ruled)).contains(rule)
-  expect refusal_from(
-    disputed,
-    saved_state.fake_tx("ann", Moment.epoch()),
-    db => db.disputes.remove("1"),
-  ).contains(rule)
+  expect refusal_from(disputed, saved_state.fake_tx("ann", today), db => db.disputes.remove("1"))
+    .contains(rule)
 }

@@ -20,6 +20,8 @@ Trades
 - A trade moves both bulls together, or neither.
 - A trade takes no sire out of any herd's history, so each bull stays among his old herd's sires.
 - A trade fails if either bull has already gone elsewhere.
+- A trade is only proposed or made while both bulls are on offer.
+- A live proposal falls through exactly when one of its bulls leaves or is taken off the exchange.
 - Nobody takes a bull from another ranch, except by a trade that one of them proposed and the other accepted.
 - Nobody can change the terms of a proposal, or reopen one that has ended.
 - Only its two ranches can see a proposal and its messages. The secretary can't. Once a trade is made, each bull's history shows his move to every member.
@@ -56,7 +58,7 @@ Matches and trades
 - Only offered bulls are matched. Those with the fewest flags come first, then the same breed, and then the younger.
 - A match is also flagged if a herd has listed no sires, or if the pedigree of either bull or of a sire is in dispute. A flag never bars a trade.
 - A bull can be in several proposals at once, but the same two bulls only in one. A ranch can make 20 proposals in a day.
-- A proposal expires after 30 days. It ends for good if either bull leaves or is taken off the exchange.
+- A proposal expires after 30 days. One that has fallen through stays ended, even if the bull is offered again.
 - A proposal or an acceptance is stopped if the bulls' records or flags have changed since the rancher looked.
 - Messages can be sent while a proposal is open, and after the trade is made.
 - A rancher is emailed when the other ranch proposes, accepts or declines, and at the first of a run of messages.

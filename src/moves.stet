@@ -19,10 +19,20 @@ pub fn leave(edit db: State, tx: Tx, bull_id: Str) {
 // They stay ended even if he comes back, since the other rancher has been told so.
 pub fn end_proposals(edit trades: Trades, now: Moment, bull_id: Str, status: TradeStatus) {
   require status is :bull_gone(_) | :offer_ended(_)
-  claim only_fell_through(old trades, trades)
+  claim every id: Text {
+    trades.row(id) == if_ended((old trades).row(id), now, bull_id, status)
+  }
 
-  for id in trades.all_with_key(it => it.bull, bull_id).keys() {
-    invariant only_fell_through(old trades, trades)
+  ids = trades.all_with_key(it => it.bull, bull_id).keys()
+  for done, id in ids {
+    invariant every other: Text {
+      trades.row(other)
+        == if ids[..done].has(other) {
+          if_ended((old trades).row(other), now, bull_id, status)
+        } else {
+          (old trades).row(other)
+        }
+    }
 
     if trades.get(id) is some(trade) and trade.is_live(now) {
       trades.put(id, Trade { ..trade, status, ended_at: now })
@@ -30,15 +40,13 @@ pub fn end_proposals(edit trades: Trades, now: Moment, bull_id: Str, status: Tra
   }
 }
 
-// Each trade is as it was, or else it was open and has fallen through.
-pub spec fn only_fell_through(before: Trades, after: Trades) -> Bool {
-  every id: Text {
-    after.row(id) == before.row(id)
-      or (before.row(id) is some(was)
-        and after.row(id) is some(trade)
-        and was.status is :open
-        and trade.status is :bull_gone(_) | :offer_ended(_)
-        and trade == Trade { ..was, status: trade.status, ended_at: trade.ended_at })
+// What a row becomes when that bull's live proposals are ended.
+spec fn if_ended(row: Trade?, now: Moment, bull_id: Str, status: TradeStatus) -> Trade? {
+  trade = try row
+  if trade.has_bull(bull_id) and trade.is_live(now) {
+    Trade { ..trade, status, ended_at: now }
+  } else {
+    trade
   }
 }
 

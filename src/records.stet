@@ -110,15 +110,27 @@ pub data Trade {
 // Thirty days. After that, the proposer may have made other plans.
 const time_to_answer = 720h
 
-pub fn Trade.expires_at(self) -> Moment { @proposed_at + time_to_answer }
+pub fn Trade.expires_at(self) -> Moment {
+  claim result == @proposed_at + 24h * 30
+
+  @proposed_at + time_to_answer
+}
 
 // A proposal that has expired is still saved as `open`, so ask this.
-pub fn Trade.is_live(self, now: Moment) -> Bool { @status is :open and now < @expires_at() }
+pub fn Trade.is_live(self, now: Moment) -> Bool {
+  claim result == (@status == :open and now < @proposed_at + 24h * 30)
+
+  @status is :open and now < @expires_at()
+}
 
 // Once it's made, they still have the hauling to arrange.
 pub fn Trade.takes_messages(self, now: Moment) -> Bool { @is_live(now) or @status is :completed }
 
-pub fn Trade.has_bull(self, id: Str) -> Bool { @proposer.bull_id == id or @recipient.bull_id == id }
+pub fn Trade.has_bull(self, id: Str) -> Bool {
+  claim result == [@proposer, @recipient].any(side => side.bull_id == id)
+
+  @proposer.bull_id == id or @recipient.bull_id == id
+}
 
 // Returns that ranch's side, and then the other.
 pub fn Trade.sides_for(self, ranch_id: Str) -> (Side, Side) {

@@ -226,6 +226,30 @@ pub State is saved_state.Stored {
     )
     proved require kept_apart
 
+    kept_offers = tx.keeps_rule(
+      "a trade is only proposed or made while both bulls are on offer",
+      trade_rules.both_bulls_are_offered(before, after),
+    )
+    proved require kept_offers
+
+    kept_dates = tx.keeps_rule(
+      "a proposal is dated when it's made",
+      trade_rules.proposals_are_dated(before, after, tx.now),
+    )
+    proved require kept_dates
+
+    kept_causes = tx.keeps_rule(
+      "a proposal only falls through as one of its bulls leaves or is taken off the exchange",
+      trade_rules.proposals_fall_through_for_cause(before, after),
+    )
+    proved require kept_causes
+
+    kept_endings = tx.keeps_rule(
+      "a bull's live proposals all end as he leaves or is taken off the exchange",
+      trade_rules.proposals_end_with_offers(before, after, tx.now),
+    )
+    proved require kept_endings
+
     kept_sires = tx.keeps_rule(
       "a trade drops no sire from any herd's history",
       rules.trades_drop_no_sires(before, after),

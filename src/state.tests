@@ -91,7 +91,12 @@ test "only a ranch itself rewrites its herd's history" {
 test "each of a herd's sires is in the herd book" {
   rule = "sires is in the herd book"
   expect refusal("ann", db => db.services.put(("ann", "nobody"), since_2022)).contains(rule)
-  expect refusal("ann", db => db.bulls.remove("anns")).contains(rule)
+
+  // Only the first broken rule is named, and a live proposal would break another.
+  var declined = sample_state()
+  end_deal(edit declined, :declined)
+  expect refusal_from(declined, saved_state.fake_tx("ann", today), db => db.bulls.remove("anns"))
+    .contains(rule)
 }
 
 test "a bull is only taken in if he's on no ranch, and by the one who gets him" {
@@ -213,6 +218,81 @@ test "no trade is proposed or made that would put a bull among close kin" {
     saved_state.fake_tx("ann", today),
     db => db.trades.put("again", a_trade),
   ).contains("close kin")
+}
+
+fn set_standing(edit db: State, id: Str, standing: Standing) {
+  change_bull(edit db, id, bull => { bull.standing = standing })
+}
+
+test "a trade is only proposed or made while both bulls are on offer" {
+  rule = "while both bulls are on offer"
+  expect refusal("ann", db => db.trades.put("again", a_trade)) == ""
+
+  var before = sample_state()
+  set_standing(edit before, each("anns", "bos"), :on_ranch)
+  expect refusal_from(before, saved_state.fake_tx("bo", today), make_deal).contains(rule)
+  expect refusal_from(
+    before,
+    saved_state.fake_tx("ann", today),
+    db => db.trades.put("again", a_trade),
+  ).contains(rule)
+
+  wrong_ranch = Trade { ..a_trade, recipient: Side { ranch_id: "cy", bull_id: "bos" } }
+  expect refusal("ann", db => db.trades.put("again", wrong_ranch)).contains(rule)
+}
+
+test "a proposal is dated when it's made" {
+  misdated = Trade { ..a_trade, proposed_at: each(today + 1s, today - 1s) }
+  expect refusal("ann", db => db.trades.put("again", misdated)).contains("is dated")
+}
+
+test "a proposal only falls through as one of its bulls leaves or is taken off the exchange" {
+  rule = "only falls through"
+  expect refusal(
+    each("bo", "cy"),
+    db => end_deal(edit db, each(:bull_gone("anns"), :offer_ended("anns"))),
+  ).contains(rule)
+
+  // Ann takes her bull off the exchange, and has to give that as the cause.
+  for (status, is_true) in [
+    (TradeStatus.offer_ended("anns"), true), (TradeStatus.offer_ended("bos"), false),
+    (TradeStatus.bull_gone("anns"), false),
+  ] {
+    reason = refusal("ann", db => {
+      set_standing(edit db, "anns", :on_ranch)
+      end_deal(edit db, status)
+    })
+
+    expect if is_true { reason == "" } else { reason.contains(rule) }
+  }
+}
+
+test "a bull who leaves ends nobody else's proposal" {
+  var before = sample_state()
+  before.bulls.insert("cys", a_bull("4", "cy"))
+  expect refusal_from(before, saved_state.fake_tx("cy", today), db => {
+    is_sold = each(true, false)
+    set_standing(edit db, "cys", if is_sold { :away } else { :on_ranch })
+    end_deal(edit db, if is_sold { :bull_gone("cys") } else { :offer_ended("cys") })
+  }).contains("only falls through")
+}
+
+test "a bull's live proposals all end as he leaves or is taken off the exchange" {
+  rule = "live proposals all end"
+  standing = each(Standing.away, :on_ranch)
+  expect refusal("bo", db => set_standing(edit db, "bos", standing)).contains(rule)
+  expect refusal("bo", db => db.bulls.remove("bos")).contains(rule)
+
+  // One that has expired is left as it is.
+  expect refusal_from(
+    sample_state(),
+    saved_state.fake_tx("bo", today + 720h),
+    db => set_standing(edit db, "bos", standing),
+  ) == ""
+
+  var with_two = sample_state()
+  with_two.trades.insert("again", a_trade)
+  expect refusal_from(with_two, saved_state.fake_tx("bo", today), make_deal).contains(rule)
 }
 
 test "a trade drops no sire, even from the herd of the ranch that accepts it" {

@@ -19,9 +19,76 @@ fn may_end_it(trade: Trade, user_id: Str) -> Bool {
     :open => false
     :completed | :declined => trade.recipient.ranch_id == user_id
     :withdrawn => trade.proposer.ranch_id == user_id
-    // Whoever may move a bull or end his offer also ends the proposals for him.
+    // Whoever may move a bull or end his offer also ends the proposals for him. The next rule says
+    // that they really did.
     :bull_gone(_) | :offer_ended(_) => true
   }
+}
+
+pub fn proposals_fall_through_for_cause(before: State, after: State) -> Bool {
+  after.trades.all_changes(before.trades, (_, _, new_trade) => {
+    trade = new_trade else return true
+    match trade.status {
+      :bull_gone(id) => trade.has_bull(id) and has_left(before, after, id)
+      :offer_ended(id) => trade.has_bull(id) and is_off_the_exchange(before, after, id)
+      else => true
+    }
+  })
+}
+
+fn has_left(before: State, after: State, bull_id: Str) -> Bool {
+  before.bulls.get(bull_id) is some(was)
+    and rules.is_on(before, bull_id, was.keeper_id)
+    and not rules.is_on(after, bull_id, was.keeper_id)
+}
+
+fn is_off_the_exchange(before: State, after: State, bull_id: Str) -> Bool {
+  before.bulls.get(bull_id)?.standing == :offered
+    and after.bulls.get(bull_id)?.standing == :on_ranch
+}
+
+// It makes no difference whether he was traded, sold, deleted or just taken off the exchange.
+pub fn proposals_end_with_offers(before: State, after: State, now: Moment) -> Bool {
+  after.bulls.all_changes(before.bulls, (id, old_bull, _) => {
+    was = old_bull else return true
+    side = Side { ranch_id: was.keeper_id, bull_id: id }
+    not is_offered(before, side) or is_offered(after, side) or has_no_live_proposal(after, id, now)
+  })
+}
+
+fn has_no_live_proposal(db: State, bull_id: Str, now: Moment) -> Bool {
+  claim result == every id: Text {
+    if db.trades.row(id) is some(trade) and trade.has_bull(bull_id) { not trade.is_live(now) }
+  }
+
+  db.trades.all_with_key(it => it.bull, bull_id).values().all(trade => not trade.is_live(now))
+}
+
+pub fn both_bulls_are_offered(before: State, after: State) -> Bool {
+  after.trades.all_changes(before.trades, (_, _, new_trade) => {
+    trade = new_trade else return true
+    match trade.status {
+      :open => offers_both(before, trade) and offers_both(after, trade)
+      :completed => offers_both(before, trade)
+      else => true
+    }
+  })
+}
+
+fn offers_both(db: State, trade: Trade) -> Bool {
+  is_offered(db, trade.proposer) and is_offered(db, trade.recipient)
+}
+
+// This doesn't call `State.is_offering`, as the mutations do, so that one slip can't change both.
+fn is_offered(db: State, side: Side) -> Bool {
+  db.bulls.get(side.bull_id) is some(bull)
+    and bull.standing is :offered
+    and bull.keeper_id == side.ranch_id
+}
+
+// Its 30 days are counted from that date.
+pub fn proposals_are_dated(before: State, after: State, now: Moment) -> Bool {
+  after.trades.all_new_values(before.trades, trade => trade.proposed_at, at => at == now)
 }
 
 pub fn both_bulls_move(before: State, after: State, now: Moment) -> Bool {

@@ -33,6 +33,7 @@ Pedigrees
 - No two bulls have the same number.
 - Only the secretary rules on a dispute.
 - Only a ranch itself can take a sire out of its herd's history.
+- No bull serves before the year of his birth, and no year of birth or of service is in the future when it's saved.
 
 Who may do what
 - A visitor sees only the sign-in page.
@@ -45,7 +46,7 @@ Ranches and bulls
 - Each rancher has one ranch, and each ranch has one rancher.
 - A bull needs a number and a year of birth. Numbers are compared without case, spaces or punctuation.
 - A bull is due to go two years after his first year in a herd, or three if the ranch breeds its heifers as two-year-olds. The year is the one in UTC.
-- A herd lists each sire once, with a first and a last year. Neither can be in the future, or before he was born.
+- A herd lists each sire once, with a first and a last year.
 - A bull's keeper is his ranch. If he's on none, it's the last one that had him, or else whoever recorded him.
 - His keeper can name a father who was unknown, unless the secretary has struck one out.
 - His keeper or the secretary can edit his name, breed and notes, and say that he was sold or has died.

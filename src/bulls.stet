@@ -75,6 +75,7 @@ pub fn find_or_record(edit db: State, edit tx: Tx, father: Father, son_born: Yea
       })
 
       pedigrees.check_father(db, id, son_born, "father.unlisted.born")
+      pedigrees.check_not_future(born, tx.now, "father.unlisted.born")
       id
     }
   }

@@ -1,5 +1,5 @@
 import test_tabs { css }
-import server/scenarios { TestClient }
+import server/scenarios { TestClient, move_clock }
 import ./access { BullAction }
 import ./account { joined, signed_in }
 import ./bull_page { BullPage }
@@ -59,6 +59,20 @@ test "a bull who comes back to a herd is in use again, and keeps his first year"
     expect herd_of(ann).sires.map(it => (it.years.first_year, it.years.last_year)) == [(2020, none)]
     sell(ann, atlas)
     expect herd_of(ann).sires[0].years.last_year == 2027
+  })
+}
+
+test "if the clock is set back a year, no bull serves before his birth, and one can still leave" {
+  play(() => {
+    ann = rancher("ann")
+    (calf, boone) = (outside_bull(ann, "Calf", 2027), working_bull(ann, "Boone", 2027))
+    move_clock(-24h * 90)
+    ann_again = signed_in("ann")
+    expect ann_again.send(Server.keeping.take_in(calf)) fails e
+      and e.message == "Calf wasn't born until 2027."
+    sell(ann_again, boone)
+    expect herd_of(ann_again).sires.map(it => (it.years.first_year, it.years.last_year))
+      == [(2027, some(2027))]
   })
 }
 

@@ -1,4 +1,5 @@
 // A bull's leaving a ranch and arriving at one, with the records that have to follow him.
+import calls
 import server/backend { Tx }
 import ./records { Service, Trade, TradeStatus }
 import ./state { State, Trades }
@@ -54,9 +55,14 @@ spec fn if_ended(row: Trade?, now: Moment, bull_id: Str, status: TradeStatus) ->
 // rancher never says that he has been used. If he has served there before, he keeps his first year.
 pub fn arrive(edit db: State, tx: Tx, bull_id: Str, ranch_id: Str) {
   var bull = db.bull(bull_id)
+  this_year = records.year_of(tx.now)
+
+  // This takes a clock that has been set back since he was recorded.
+  if this_year < bull.born { fail calls.invalid("{bull.name} wasn't born until {bull.born}.") }
+
   bull.keeper_id = ranch_id
   bull.standing = :on_ranch
   db.bulls.put(bull_id, bull)
-  first = db.services.get((ranch_id, bull_id))?.first else records.year_of(tx.now)
+  first = db.services.get((ranch_id, bull_id))?.first else this_year
   db.services.put((ranch_id, bull_id), Service { first, last: none })
 }

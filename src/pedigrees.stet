@@ -28,6 +28,10 @@ pub fn check_father(db: State, father_id: Str, son_born: Year, field: Str) {
 
 // A new year of birth has to fit the rest of what's recorded about him.
 pub fn check_born(db: State, id: Str, born: Year, field: Str) {
+  claim every ranch_id: Text {
+    if succeeds and db.services.row((ranch_id, id)) is some(service) { born <= service.first }
+  }
+
   for (_, son) in db.sons_of(id) {
     if son.born <= born {
       fail calls.invalid(

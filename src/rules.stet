@@ -142,3 +142,42 @@ pub fn sires_are_recorded(before: State, after: State) -> Bool {
       bull is not none or after.services.count_by(it => it.bull, id) == 0
     })
 }
+
+// ## Years
+
+// Either the service or the year of birth may be what has changed.
+pub fn sires_serve_after_birth(before: State, after: State) -> Bool {
+  after.services.all_changes(before.services, ((_, bull_id), old_service, new_service) => {
+    service = new_service else return true
+    old_service?.first == service.first
+      or after.bulls.get(bull_id) is some(bull) and bull.born <= service.first
+  })
+    and after.bulls.all_changes(before.bulls, (id, old_bull, new_bull) => {
+      (some(was), some(bull)) = (old_bull, new_bull) else return true
+      bull.born == was.born or has_not_served_before(after, id, bull.born)
+    })
+}
+
+fn has_not_served_before(db: State, bull_id: Str, year: Year) -> Bool {
+  claim result == every ranch_id: Text {
+    if db.services.row((ranch_id, bull_id)) is some(service) { year <= service.first }
+  }
+
+  db.services.all_with_key(it => it.bull, bull_id).values().all(service => year <= service.first)
+}
+
+// This tests only the years that a change writes, so that a clock that has been set back doesn't
+// freeze the rows. A last year that just repeats the first tells nothing new.
+pub fn no_year_is_to_come(before: State, after: State, this_year: Year) -> Bool {
+  after.bulls.all_new_values(before.bulls, bull => bull.born, born => born <= this_year)
+    and after.services.all_new_values(
+      before.services,
+      service => service.first,
+      first => first <= this_year,
+    )
+    and after.services.all_changes(before.services, (_, old_service, new_service) => {
+      service = new_service else return true
+      last = service.last else return true
+      last <= this_year or last == service.first or last == old_service?.last
+    })
+}

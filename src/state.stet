@@ -262,6 +262,12 @@ pub State is saved_state.Stored {
     )
     proved require kept_services
 
+    kept_years = tx.keeps_rule(
+      "no year of birth or of service is saved before it has come",
+      rules.no_year_is_to_come(before, after, records.year_of(tx.now)),
+    )
+    proved require kept_years
+
     kept_messages = tx.keeps_rule(
       "only a trade's two ranches write about it, and no message is changed",
       trade_rules.only_parties_write(before, after, tx.user_id),
@@ -280,5 +286,11 @@ pub State is saved_state.Stored {
       "each of a herd's sires is in the herd book",
       rules.sires_are_recorded(before, after),
     )
+
+    kept_births = checks.keeps_rule(
+      "no bull serves a herd before he's born",
+      rules.sires_serve_after_birth(before, after),
+    )
+    proved require kept_births
   }
 }

@@ -341,6 +341,33 @@ test "a bull's service begins as he comes, and ends but stays on record as he le
   }
 }
 
+test "no bull serves a herd before he's born" {
+  rule = "before he's born"
+  key = each(("ann", "anns"), ("ann", "bos"))
+  expect refusal("ann", db => db.services.put(key, Service { first: 2020, last: none })) == ""
+  expect refusal("ann", db => db.services.put(key, Service { first: 2019, last: none }))
+    .contains(rule)
+  expect refusal("di", secretary, db => amend(edit db, bull => { bull.born = 2022 })) == ""
+  expect refusal("di", secretary, db => amend(edit db, bull => { bull.born = 2023 })).contains(rule)
+}
+
+test "no year of birth or of service is saved before it has come" {
+  rule = "before it has come"
+  key = each(("ann", "anns"), ("ann", "bos"))
+  expect refusal("ann", db => db.services.put(key, Service { first: 2026, last: 2027 })) == ""
+  for years in [
+    Service { first: 2028, last: none },
+    Service { first: 2028, last: 2028 },
+    Service { first: 2022, last: 2028 },
+  ] {
+    expect refusal("ann", db => db.services.put(key, years)).contains(rule)
+  }
+
+  expect refusal("ann", db => db.bulls.put("calf", Bull { ..a_bull("4", "ann"), born: 2027 })) == ""
+  expect refusal("ann", db => db.bulls.put("calf", Bull { ..a_bull("4", "ann"), born: 2028 }))
+    .contains(rule)
+}
+
 test "only a trade's two ranches write about it, and no message is changed" {
   rule = "no message is changed"
   hello = Private("deal", Message { author_id: "ann", at: today, text: "Hello" })

@@ -58,7 +58,9 @@ pub fn arrive(edit db: State, tx: Tx, bull_id: Str, ranch_id: Str) {
   this_year = records.year_of(tx.now)
 
   // This takes a clock that has been set back since he was recorded.
-  if this_year < bull.born { fail calls.invalid("{bull.name} wasn't born until {bull.born}.") }
+  if this_year < bull.born {
+    fail calls.invalid("{bull.name} wasn't born until {bull.born}.")
+  }
 
   bull.keeper_id = ranch_id
   bull.standing = :on_ranch

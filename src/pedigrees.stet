@@ -28,6 +28,10 @@ pub fn check_father(db: State, father_id: Str, son_born: Year, field: Str) {
 
 // A new year of birth has to fit the rest of what's recorded about him.
 pub fn check_born(db: State, id: Str, born: Year, field: Str) {
+  claim every son_id: Text {
+    if succeeds and db.bulls.row(son_id) is some(son) and son.father_id == id { born < son.born }
+  }
+
   claim every ranch_id: Text {
     if succeeds and db.services.row((ranch_id, id)) is some(service) { born <= service.first }
   }

@@ -40,10 +40,30 @@ pub fn pedigree_changes_are_logged(before: State, after: State) -> Bool {
 
 // Years only go one way, so this also keeps a bull from being his own ancestor.
 pub fn fathers_are_older(before: State, after: State) -> Bool {
-  after.bulls.all_changes(before.bulls, (id, _, new_bull) => {
-    bull = new_bull else return after.sons_of(id).is_empty()
-    has_older_father(after, bull) and after.sons_of(id).all(((_, son)) => bull.born < son.born)
+  after.bulls.all_changes(before.bulls, (_, old_bull, new_bull) => {
+    bull = new_bull else return true
+    (old_bull is some(was) and was.born == bull.born and was.father_id == bull.father_id)
+      or has_older_father(after, bull)
   })
+    and after.bulls.all_changes(before.bulls, (id, old_bull, new_bull) => {
+      was = old_bull else return true
+      bull = new_bull else return has_no_sons(after, id)
+      bull.born == was.born or is_older_than_sons(after, id, bull.born)
+    })
+}
+
+fn has_no_sons(db: State, id: Str) -> Bool {
+  claim result == every son_id: Text { db.bulls.row(son_id)?.father_id != id }
+
+  db.sons_of(id).is_empty()
+}
+
+fn is_older_than_sons(db: State, id: Str, born: Year) -> Bool {
+  claim result == every son_id: Text {
+    if db.bulls.row(son_id) is some(son) and son.father_id == id { born < son.born }
+  }
+
+  db.sons_of(id).all(((_, son)) => born < son.born)
 }
 
 fn has_older_father(db: State, bull: Bull) -> Bool {
@@ -180,4 +200,26 @@ pub fn no_year_is_to_come(before: State, after: State, this_year: Year) -> Bool 
       last = service.last else return true
       last <= this_year or last == service.first or last == old_service?.last
     })
+}
+
+// ## What the invariants add up to
+
+pub spec fn is_sound(db: State) -> Bool { has_sound_pedigrees(db) and has_sound_services(db) }
+
+pub proof fn new_state_is_sound() { claim is_sound(State {}) }
+
+spec fn has_sound_pedigrees(db: State) -> Bool {
+  every id: Text {
+    if db.bulls.row(id) is some(son) and son.father_id is some(father_id) {
+      db.bulls.row(father_id) is some(father) and father.born < son.born
+    }
+  }
+}
+
+spec fn has_sound_services(db: State) -> Bool {
+  every key: (Text, Text) {
+    if db.services.row(key) is some(service) {
+      db.bulls.row(key.1) is some(sire) and sire.born <= service.first
+    }
+  }
 }

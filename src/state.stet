@@ -153,7 +153,7 @@ pub State is saved_state.Stored {
   staff_role = Role.secretary.rank()  // The lowest rank for an export that takes `Staff`.
 
   // This runs after every change, whichever mutation, job or sign-up made it. If a rule is broken,
-  // nothing is saved. Those with a `proved require` are also proved never to be broken, and
+  // nothing is saved. Each `proved require` proves that no change breaks its rule, and
   // state.tests breaks each one on purpose.
   fn rules(before: State, after: State, edit tx: saved_state.Tx) {
     // A new table won't compile until it's listed here, as a reminder to give it a rule.
@@ -162,11 +162,15 @@ pub State is saved_state.Stored {
     is_secretary = tx.role >= Role.secretary.rank()
 
     only_own_name = names.all_changes(before.names, (member_id, _, _) => member_id == tx.user_id)
-    tx.guard_rule("only the secretary can set someone else's name", only_own_name or is_secretary)
+    kept_names =
+      tx.keeps_rule("only the secretary can set someone else's name", only_own_name or is_secretary)
+    proved require kept_names
 
     only_own_ranch =
       ranches.all_changes(before.ranches, (id, _, ranch) => id == tx.user_id and ranch is not none)
-    tx.guard_rule("only its rancher describes a ranch, and it's never removed", only_own_ranch)
+    kept_ranches =
+      tx.keeps_rule("only its rancher describes a ranch, and it's never removed", only_own_ranch)
+    proved require kept_ranches
 
     kept_keepers = tx.keeps_rule(
       "only his keeper or the secretary changes a bull's record",
@@ -186,15 +190,17 @@ pub State is saved_state.Stored {
     )
     proved require kept_pedigrees
 
-    tx.guard_rule(
+    kept_logged = tx.keeps_rule(
       "each change to a pedigree is in the bull's history",
       rules.pedigree_changes_are_logged(before, after),
     )
+    proved require kept_logged
 
-    tx.guard_rule(
+    kept_history = tx.keeps_rule(
       "a bull's history is never changed",
       history.all_old_rows(before.history, _ => false),
     )
+    proved require kept_history
 
     kept_rulings = tx.keeps_rule(
       "only the secretary rules on a dispute, and only its author raises or withdraws it",
@@ -277,20 +283,26 @@ pub State is saved_state.Stored {
 
   // This runs after every change too, and on all the rows when a new release starts.
   fn invariants(before: State, after: State, edit checks: saved_state.Checks) {
-    checks.guard_rule(
-      "a father is in the herd book, and was born before his son",
-      rules.fathers_are_older(before, after),
-    )
+    are_older = rules.fathers_are_older(before, after)
+    kept_fathers =
+      checks.keeps_rule("a father is in the herd book, and was born before his son", are_older)
+    proved require kept_fathers
 
-    checks.guard_rule(
-      "each of a herd's sires is in the herd book",
-      rules.sires_are_recorded(before, after),
-    )
+    are_recorded = rules.sires_are_recorded(before, after)
+    kept_recorded = checks.keeps_rule("each of a herd's sires is in the herd book", are_recorded)
+    proved require kept_recorded
 
-    kept_births = checks.keeps_rule(
-      "no bull serves a herd before he's born",
-      rules.sires_serve_after_birth(before, after),
-    )
+    are_born = rules.sires_serve_after_birth(before, after)
+    kept_births = checks.keeps_rule("no bull serves a herd before he's born", are_born)
     proved require kept_births
+
+    // Those tests look only at what has changed. This says that they're enough for all the rows.
+    proved require if checks.have_passed()
+        and rules.is_sound(before)
+        and are_older
+        and are_recorded
+        and are_born {
+      rules.is_sound(after)
+    }
   }
 }

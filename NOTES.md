@@ -20,6 +20,7 @@ Trades
 - A trade moves both bulls together, or neither.
 - A trade takes no sire out of any herd's history, so each bull stays among his old herd's sires.
 - A trade fails if either bull has already gone elsewhere.
+- Only his own ranch offers a bull.
 - A trade is only proposed or made while both bulls are on offer.
 - A live proposal falls through exactly when one of its bulls leaves or is taken off the exchange.
 - Nobody takes a bull from another ranch, except by a trade that one of them proposed and the other accepted.

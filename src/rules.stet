@@ -9,12 +9,31 @@ import ./state { State }
 pub fn keepers_keep_bulls(before: State, after: State, user_id: Str, is_secretary: Bool) -> Bool {
   after.bulls.all_changes(before.bulls, (_, old_bull, new_bull) => match (old_bull, new_bull) {
     (some(was), some(bull)) => if bull.keeper_id == was.keeper_id {
-      was.keeper_id == user_id or is_secretary
+      was.keeper_id == user_id or (is_secretary and not is_newly_offered(was, bull))
     } else {
-      was.standing is not :away or bull.keeper_id == user_id
+      has_only_moved(was, bull) and (was.standing is not :away or bull.keeper_id == user_id)
     }
     (some(bull), none) | (none, some(bull)) => bull.keeper_id == user_id
     (none, none) => true
+  })
+}
+
+// Only a ranch itself puts its bull on the exchange.
+fn is_newly_offered(was: Bull, bull: Bull) -> Bool {
+  bull.standing is :offered and was.standing is not :offered
+}
+
+fn has_only_moved(was: Bull, bull: Bull) -> Bool {
+  bull == Bull { ..was, keeper_id: bull.keeper_id, standing: :on_ranch, last_trade_id: bull.last_trade_id }
+}
+
+// The screens that show those rows would fail without him. His sons and herds have their own rules.
+pub fn bulls_on_record_stay(before: State, after: State) -> Bool {
+  after.bulls.all_changes(before.bulls, (id, _, bull) => {
+    bull is not none
+      or (before.history.count_under(id) == 0
+        and before.disputes.count_by(it => it.bull, id) == 0
+        and before.trades.count_by(it => it.bull, id) == 0)
   })
 }
 

@@ -268,6 +268,12 @@ pub State is saved_state.Stored {
     )
     proved require kept_services
 
+    kept_bulls = tx.keeps_rule(
+      "a bull who has a history, a dispute or a proposal is never deleted",
+      rules.bulls_on_record_stay(before, after),
+    )
+    proved require kept_bulls
+
     kept_years = tx.keeps_rule(
       "no year of birth or of service is saved before it has come",
       rules.no_year_is_to_come(before, after, records.year_of(tx.now)),

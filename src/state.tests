@@ -92,20 +92,53 @@ test "each of a herd's sires is in the herd book" {
   rule = "sires is in the herd book"
   expect refusal("ann", db => db.services.put(("ann", "nobody"), since_2022)).contains(rule)
 
-  // Only the first broken rule is named, and a live proposal would break another.
-  var declined = sample_state()
-  end_deal(edit declined, :declined)
-  expect refusal_from(declined, saved_state.fake_tx("ann", today), db => db.bulls.remove("anns"))
+  // Only the first broken rule is named, and a history or a proposal would break another.
+  var before = sample_state()
+  before.services.insert(("bo", "bos"), since_2022)
+  before.trades.remove("deal")
+  expect refusal_from(before, saved_state.fake_tx("bo", today), db => db.bulls.remove("bos"))
     .contains(rule)
+}
+
+test "a bull who has a history, a dispute or a proposal is never deleted" {
+  var before = sample_state()
+  before.trades.remove("deal")
+  expect refusal_from(before, saved_state.fake_tx("bo", today), db => db.bulls.remove("bos")) == ""
+  match each("history", "dispute", "proposal") {
+    "history" => before.history.insert(("bos", "1"), an_event)
+    "dispute" => before.disputes.insert("1", Dispute {
+      bull_id: "bos",
+      author_id: "cy",
+      at: today,
+      complaint: "No",
+    })
+    else => end_deal(edit before, :declined)
+  }
+
+  expect refusal_from(before, saved_state.fake_tx("bo", today), db => db.bulls.remove("bos"))
+    .contains("never deleted")
+}
+
+test "only his own ranch offers a bull, and a move changes nothing else about him" {
+  rule = "changes a bull's record"
+  expect refusal("di", secretary, db => set_standing(edit db, "sire", :offered)).contains(rule)
+  expect refusal("bo", db => {
+    make_deal(edit db)
+    if each(true, false) {
+      set_standing(edit db, "bos", :offered)
+    } else {
+      change_bull(edit db, "bos", bull => { bull.name = "Rex" })
+    }
+  }).contains(rule)
 }
 
 test "a bull is only taken in if he's on no ranch, and by the one who gets him" {
   rule = "changes a bull's record"
-  expect refusal("cy", db => change_bull(edit db, "sire", bull => { bull.keeper_id = "cy" })) == ""
-  expect refusal("cy", db => change_bull(edit db, "sire", bull => { bull.keeper_id = "bo" }))
-    .contains(rule)
+  expect refusal("cy", db => move(edit db, "sire", "cy")) == ""
+  expect refusal("cy", db => move(edit db, "sire", "bo")).contains(rule)
   expect refusal("cy", each(0, secretary), db => change_bull(edit db, "bos", bull => {
     bull.keeper_id = "cy"
+    bull.standing = :on_ranch
   })).contains("except by a trade")
 }
 
@@ -148,6 +181,7 @@ fn move(edit db: State, bull_id: Str, ranch_id: Str) {
   _ = db.services.update((db.bull(bull_id).keeper_id, bull_id), service => { service.last = 2027 })
   change_bull(edit db, bull_id, bull => {
     bull.keeper_id = ranch_id
+    bull.standing = :on_ranch
     bull.last_trade_id = "deal"
   })
 

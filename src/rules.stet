@@ -24,7 +24,12 @@ fn is_newly_offered(was: Bull, bull: Bull) -> Bool {
 }
 
 fn has_only_moved(was: Bull, bull: Bull) -> Bool {
-  bull == Bull { ..was, keeper_id: bull.keeper_id, standing: :on_ranch, last_trade_id: bull.last_trade_id }
+  bull == Bull {
+    ..was,
+    keeper_id: bull.keeper_id,
+    standing: :on_ranch,
+    last_trade_id: bull.last_trade_id,
+  }
 }
 
 // The screens that show those rows would fail without him. His sons and herds have their own rules.

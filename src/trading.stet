@@ -2,6 +2,7 @@
 import calls { Seen }
 import server/backend { Tx }
 import ./access
+import ./kinship
 import ./moves
 import ./notices
 import ./records { Side, Trade, TradeStatus }
@@ -14,15 +15,22 @@ const most_proposals_a_day = 20
 
 // Returns the trade's id.
 export mutation propose(edit db: State, edit tx: Tx, seen: Seen<Swap>) -> Text {
+  spec asked = Side { ranch_id: seen.value.their_ranch.id, bull_id: seen.value.theirs.id }
+  spec given = Side { ranch_id: (old tx).user_id, bull_id: seen.value.mine.id }
+  claim succeeds
+    == (is_fair(old db, given, asked, seen.value)
+      and not is_already_proposed(old db, given, asked, (old tx).now)
+      and proposals_in_a_day(old db, given.ranch_id, (old tx).now) < 20)
+  claim if succeeds {
+    db.trades.row(result) == Trade { proposer: given, recipient: asked, proposed_at: (old tx).now }
+  }
+
   mine = Side { ranch_id: tx.user_id, bull_id: seen.value.mine.id }
   theirs = Side { ranch_id: seen.value.their_ranch.id, bull_id: seen.value.theirs.id }
   if theirs.ranch_id == mine.ranch_id { fail calls.invalid("You can't trade with yourself.") }
 
   check_swap(db, mine, theirs, seen)
-  if db.live_trades_of(mine.bull_id, tx.now).any(((_, trade)) => trade.has_bull(theirs.bull_id)) {
-    fail calls.invalid("That trade has already been proposed. You'll find it under Trades.")
-  }
-
+  check_not_proposed(db, mine, theirs, tx.now)
   check_daily_limit(db, tx)
   id = tx.new_id()
   db.trades.insert(id, Trade { proposer: mine, recipient: theirs, proposed_at: tx.now })
@@ -32,6 +40,15 @@ export mutation propose(edit db: State, edit tx: Tx, seen: Seen<Swap>) -> Text {
 
 // A mutation is one transaction, so both bulls move or neither does.
 export mutation accept(edit db: State, edit tx: Tx, id: Text, seen: Seen<Swap>) {
+  claim succeeds
+    == ((old db).trades.row(id) is some(was)
+      and was.recipient.ranch_id == (old tx).user_id
+      and was.is_live((old tx).now)
+      and is_fair(old db, was.recipient, was.proposer, seen.value)
+      and is_born(old db, was.proposer, (old tx).now)
+      and is_born(old db, was.recipient, (old tx).now))
+  claim if succeeds { db.trades.row(id)?.status == :completed }
+
   trade = access.trade_to_answer(db, tx.user_id, id)
   check_live(db, trade, tx.now)
   check_swap(db, trade.recipient, trade.proposer, seen)
@@ -55,13 +72,23 @@ export mutation withdraw(edit db: State, edit tx: Tx, id: Text) {
   end(edit db, tx, id, trade, :withdrawn)
 }
 
+fn check_not_proposed(db: State, mine: Side, theirs: Side, now: Moment) {
+  claim fails == is_already_proposed(db, mine, theirs, now)
+
+  if db.live_trades_of(mine.bull_id, now).any(((_, trade)) => trade.has_bull(theirs.bull_id)) {
+    fail calls.invalid("That trade has already been proposed. You'll find it under Trades.")
+  }
+}
+
 fn check_daily_limit(db: State, tx: Tx) {
-  recent = access.trades_of(db, tx.user_id).count(
-    ((_, trade)) => trade.proposer.ranch_id == tx.user_id and tx.now < trade.proposed_at + 24h
-  )
-  if recent >= most_proposals_a_day {
+  if proposals_in_a_day(db, tx.user_id, tx.now) >= most_proposals_a_day {
     fail calls.invalid("You've made {most_proposals_a_day} proposals in a day. Try again tomorrow.")
   }
+}
+
+fn proposals_in_a_day(db: State, ranch_id: Str, now: Moment) -> Int {
+  access.trades_of(db, ranch_id)
+    .count(((_, trade)) => trade.proposer.ranch_id == ranch_id and now < trade.proposed_at + 24h)
 }
 
 fn check_live(db: State, trade: Trade, now: Moment) {
@@ -70,6 +97,9 @@ fn check_live(db: State, trade: Trade, now: Moment) {
 
 // Goes by the records as they are now. `seen` is only compared with them.
 fn check_swap(db: State, mine: Side, theirs: Side, seen: Seen<Swap>) {
+  require mine.ranch_id != theirs.ranch_id
+  claim succeeds == is_fair(db, mine, theirs, seen.value)
+
   check_offering(db, mine)
   check_offering(db, theirs)
   swap = swaps.assess(db, mine, theirs)
@@ -102,4 +132,37 @@ fn hand_over(edit db: State, edit tx: Tx, trade_id: Str, from: Side, to_ranch_id
   _ = db.bulls.update(from.bull_id, bull => { bull.last_trade_id = Text(trade_id) })
   summary: Text = "Traded from {db.ranch(from.ranch_id).name} to {db.ranch(to_ranch_id).name}."
   db.add_event(edit tx, from.bull_id, summary)
+}
+
+// ## What it takes for a trade to go through
+
+// Two ranches offer the bulls, neither would meet close kin, and the rancher's screen is up to
+// date.
+spec fn is_fair(db: State, mine: Side, theirs: Side, seen: Swap) -> Bool {
+  mine.ranch_id != theirs.ranch_id
+    and is_offered(db, mine)
+    and is_offered(db, theirs)
+    and kinship.may_join(db, mine.bull_id, theirs.ranch_id)
+    and kinship.may_join(db, theirs.bull_id, mine.ranch_id)
+    and seen == swaps.assess(db, mine, theirs)
+}
+
+spec fn is_offered(db: State, side: Side) -> Bool {
+  db.bulls.row(side.bull_id) is some(bull)
+    and bull.standing is :offered
+    and bull.keeper_id == side.ranch_id
+}
+
+spec fn is_already_proposed(db: State, mine: Side, theirs: Side, now: Moment) -> Bool {
+  any id: Text {
+    db.trades.row(id) is some(trade)
+      and trade.is_live(now)
+      and trade.has_bull(mine.bull_id)
+      and trade.has_bull(theirs.bull_id)
+  }
+}
+
+// Only a clock that has been set back makes this false.
+spec fn is_born(db: State, side: Side, now: Moment) -> Bool {
+  db.bulls.row(side.bull_id) is some(bull) and bull.born <= records.year_of(now)
 }

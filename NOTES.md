@@ -29,7 +29,7 @@ Trades
 
 Pedigrees
 - Once a bull is in the herd book, only the secretary can change his number, his year of birth or a father who is on record.
-- Each such correction is written in the bull's history, which is never changed.
+- Each such correction is written in the bull's history, which is never changed. So is each move to or from a ranch.
 - A father is in the herd book, and was born before his son. So no bull is his own ancestor.
 - No two bulls have the same number.
 - Only the secretary rules on a dispute.

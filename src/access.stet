@@ -2,7 +2,8 @@
 // user themselves. A ranch's id is its rancher's user id.
 import calls
 import server/backend { Tx, User }
-import server/private_rows
+import server/private_rows { Private }
+import server/store
 import ./records { Bull, Dispute, Message, Ranch, Service, Trade }
 import ./roles { Role }
 import ./state { State }
@@ -52,17 +53,31 @@ pub type BullAction = describe | offer | name_father | mark_gone | take_in | del
 // The page asks this, so that it only offers what the server would allow.
 pub fn bull_actions(db: State, member: Member, id: Str) -> List<BullAction> {
   saved = bull(db, id)
-  BullAction.all.filter(action => bull_refusal(db, member, id, saved, action) is none)
+  facts = facts_about(db, member, id, saved)
+  BullAction.all.filter(action => bull_refusal(member, saved, facts, action) is none)
 }
 
 // Returns the bull if the member may do that to him. Otherwise the page shows why they may not.
 pub fn bull_to_change(db: State, member: Member, id: Str, action: BullAction) -> Bull {
   saved = bull(db, id)
-  if bull_refusal(db, member, id, saved, action) is some(reason) { fail calls.forbidden(reason) }
+  if bull_refusal(member, saved, facts_about(db, member, id, saved), action) is some(reason) {
+    fail calls.forbidden(reason)
+  }
+
   saved
 }
 
-fn bull_refusal(db: State, member: Member, id: Str, saved: Bull, action: BullAction) -> Text? {
+data Facts { has_ranch: Bool, is_deletable: Bool }
+
+// A bull's proposals are private, so they're only looked at for his keeper.
+fn facts_about(db: State, member: Member, id: Str, saved: Bull) -> Facts {
+  Facts {
+    has_ranch: db.ranches.has(member.id),
+    is_deletable: saved.keeper_id == member.id and not is_relied_on(db, id, saved),
+  }
+}
+
+fn bull_refusal(member: Member, saved: Bull, facts: Facts, action: BullAction) -> Text? {
   if not may(action, is_keeper: saved.keeper_id == member.id, is_secretary: member.is_secretary) {
     return "That bull isn't on your ranch."
   }
@@ -72,8 +87,8 @@ fn bull_refusal(db: State, member: Member, id: Str, saved: Bull, action: BullAct
       "Only the secretary can change {saved.name}'s father now. Dispute his pedigree if it's wrong."
     :offer | :mark_gone if saved.standing is :away => "{saved.name} has already left the ranch."
     :take_in if saved.standing is not :away => "{saved.name} is already on a member's ranch."
-    :take_in if not db.ranches.has(member.id) => "Set up your ranch first."
-    :delete if is_relied_on(db, id, saved) =>
+    :take_in if not facts.has_ranch => "Set up your ranch first."
+    :delete if not facts.is_deletable =>
       "Other records rely on {saved.name}, so he has to stay in the herd book."
     else => none
   }
@@ -94,7 +109,14 @@ fn is_relied_on(db: State, id: Str, saved: Bull) -> Bool {
     or db.services.count_by(it => it.bull, id) > own_services
     or db.history.count_under(id) > 0
     or db.disputes.count_by(it => it.bull, id) > 0
-    or db.trades.count_by(it => it.bull, id) > 0
+    or was_ever_proposed(db, id)
+}
+
+fn was_ever_proposed(db: State, bull_id: Str) -> Bool {
+  claim result == any id: Text { db.trades.row(id) is some(it) and it.has_bull(bull_id) }
+  claim result == (db.trades.count_by(it => it.bull, bull_id) > 0)
+
+  db.trades.count_by(it => it.bull, bull_id) > 0
 }
 
 // ## Disputes
@@ -125,8 +147,32 @@ pub fn dispute_to_withdraw(db: State, member: Member, id: Str) -> Dispute {
 // ## Trades
 // Only its two ranches may see a trade. Not even the secretary can tell that it exists.
 
+// The newest comes first. The index gives them in order already, but a proof only knows that of
+// `sorted`.
 pub fn trades_of(db: State, user_id: Str) -> List<(Text, Trade)> {
-  db.trades.all_with_key(it => it.ranch, user_id).reversed().to_list()
+  spec own = db.trades.entries()
+    .filter(((_, it)) => it.proposer.ranch_id == user_id or it.recipient.ranch_id == user_id)
+  claim result == own.reversed()
+
+  ids = db.trades.all_with_key(it => it.ranch, user_id).keys().sorted()
+  found = ids.map(id => (copy id, db.trades.get(id) else panic("an index has just listed it")))
+  prove ids.strictly_sorted((a, b) => a < b)
+  prove found.strictly_sorted((a, b) => a.0 < b.0)
+  prove own.strictly_sorted((a, b) => a.0 < b.0)
+  prove every i in 0..ids.size {
+    found[i].0 == ids[i] and identical(db.trades.row(ids[i]), some(found[i].1))
+  }
+
+  prove every (_, it) in found {
+    it.proposer.ranch_id == user_id or it.recipient.ranch_id == user_id
+  }
+
+  prove every row in found { db.trades.entries().has(row) }
+  prove every row in found { own.has(row) }
+  prove every row in own { ids.has(row.0) }
+  prove every row in own { found.has(row) }
+  proof same_members_sorted(found, own, (a, b) => a.0 < b.0)
+  found.reversed()
 }
 
 pub fn trade(db: State, user_id: Str, id: Str) -> Trade {
@@ -170,10 +216,17 @@ pub fn messages(db: State, user_id: Str, trade_id: Str) -> List<(Text, Message)>
   claim before private_rows.read_as(owner) { owner == trade_id }
 
   _ = trade(db, user_id, trade_id)
-  key = private_rows.read_as(trade_id)
+  opened(db.messages, private_rows.read_as(trade_id))
+}
+
+// It takes just the table, so that privacy.stet's proof needn't look inside the loop.
+fn opened(
+  saved: store.Table<(Text, Text), Private<Message>>,
+  reader: private_rows.Reader,
+) -> List<(Text, Message)> {
   var found = List<(Text, Message)>()
-  for ((_, id), stored) in db.messages.all().under(trade_id).to_list() {
-    found.push((id, stored.read(key) else panic("a message belongs to its trade")))
+  for ((_, id), stored) in saved.all().under(reader.owner).to_list() {
+    found.push((id, stored.read(reader) else panic("a message belongs to its trade")))
   }
 
   found

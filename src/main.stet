@@ -13,12 +13,16 @@ import server/http
 import server/private_rows
 import server/saved_state
 import ./access
+import ./messages
 import ./people
+import ./privacy
 import ./routes
 import ./state { database }
 
-// Only access.messages can look inside a saved message.
+// Only access.messages can look inside a saved message, and only two exports call it. It's proved
+// that each of those refuses anyone but the trade's two ranches.
 claim never uses private_rows.read_as except [access.messages]
+claim never uses access.messages except [messages.thread, messages.send]
 
 fn main() {
   system.private_file_modes()  // so that this machine's other users can't read what it saves

@@ -12,6 +12,11 @@ pub data Thread { messages: List<ShownMessage>, is_open: Bool }
 pub data ShownMessage { key id: Text, author: Text, is_mine: Bool, at: Moment, text: Text }
 
 export query thread(user: User, db: State, now: Now, trade_id: Text) -> Thread {
+  claim if succeeds {
+    db.trades.row(trade_id) is some(it)
+      and (it.proposer.ranch_id == user.id or it.recipient.ranch_id == user.id)
+  }
+
   Thread {
     messages: access.messages(db, user.id, trade_id).map(((id, message)) => ShownMessage {
       id,

@@ -62,6 +62,14 @@ pub fn pedigree_changes_are_logged(before: State, after: State) -> Bool {
   })
 }
 
+pub fn moves_are_logged(before: State, after: State) -> Bool {
+  after.bulls.all_changes(before.bulls, (id, old_bull, new_bull) => {
+    (some(was), some(bull)) = (old_bull, new_bull) else return true
+    (bull.keeper_id == was.keeper_id and (bull.standing is :away) == (was.standing is :away))
+      or after.history.count_under(id) > before.history.count_under(id)
+  })
+}
+
 // Years only go one way, so this also keeps a bull from being his own ancestor.
 pub fn fathers_are_older(before: State, after: State) -> Bool {
   after.bulls.all_changes(before.bulls, (_, old_bull, new_bull) => {

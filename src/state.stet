@@ -268,6 +268,12 @@ pub State is saved_state.Stored {
     )
     proved require kept_services
 
+    kept_moves = tx.keeps_rule(
+      "each of a bull's moves is in his history",
+      rules.moves_are_logged(before, after),
+    )
+    proved require kept_moves
+
     kept_bulls = tx.keeps_rule(
       "a bull who has a history, a dispute or a proposal is never deleted",
       rules.bulls_on_record_stay(before, after),

@@ -185,6 +185,7 @@ fn move(edit db: State, bull_id: Str, ranch_id: Str) {
     bull.last_trade_id = "deal"
   })
 
+  db.history.put((bull_id, "moved"), an_event)
   first = db.services.get((ranch_id, bull_id))?.first else 2027
   db.services.put((ranch_id, bull_id), Service { first, last: none })
 }
@@ -318,11 +319,10 @@ test "a bull's live proposals all end as he leaves or is taken off the exchange"
   expect refusal("bo", db => db.bulls.remove("bos")).contains(rule)
 
   // One that has expired is left as it is.
-  expect refusal_from(
-    sample_state(),
-    saved_state.fake_tx("bo", today + 720h),
-    db => set_standing(edit db, "bos", standing),
-  ) == ""
+  expect refusal_from(sample_state(), saved_state.fake_tx("bo", today + 720h), db => {
+    set_standing(edit db, "bos", standing)
+    db.history.insert(("bos", "moved"), an_event)
+  }) == ""
 
   var with_two = sample_state()
   with_two.trades.insert("again", a_trade)
@@ -343,6 +343,7 @@ test "a trade drops no sire, even from the herd of the ranch that accepts it" {
 // Ann sells her bull, and leaves him listed with those years.
 fn sell(edit db: State, years: Service?) {
   change_bull(edit db, "anns", bull => { bull.standing = :away })
+  db.history.insert(("anns", "moved"), an_event)
   end_deal(edit db, :bull_gone("anns"))
   db.services.remove(("ann", "anns"))
   if years is some(service) { db.services.insert(("ann", "anns"), service) }
@@ -354,6 +355,7 @@ fn take_in(edit db: State, years: Service?) {
     bull.standing = :on_ranch
   })
 
+  db.history.insert(("sire", "moved"), an_event)
   if years is some(service) { db.services.insert(("cy", "sire"), service) }
 }
 
@@ -373,6 +375,19 @@ test "a bull's service begins as he comes, and ends but stays on record as he le
   for years in [none, some(since_2022), Service { first: 2027, last: 2027 }] {
     expect refusal("cy", db => take_in(edit db, years)).contains(rule)
   }
+}
+
+test "each of a bull's moves is in his history" {
+  rule = "moves is in his history"
+  expect refusal("bo", db => {
+    make_deal(edit db)
+    db.history.remove((each("anns", "bos"), "moved"))
+  }).contains(rule)
+
+  expect refusal("ann", db => {
+    sell(edit db, Service { first: 2022, last: 2027 })
+    db.history.remove(("anns", "moved"))
+  }).contains(rule)
 }
 
 test "no bull serves a herd before he's born" {

@@ -1,16 +1,22 @@
-import calls { Seen }
+import calls { Edit, Seen }
+import json
 import server/access_test { Customer }
 import server/scenarios { TestClient, anonymous }
 import server/two_worlds
 import ./account { joined, signed_in }
 import ./main { play }
 import ./messages
-import ./people { invited }
+import ./people { invitation_code, invited }
 import ./ranches { rancher }
-import ./bulls { UnlistedFather, outside_bull }
+import ./bulls { NewBull, UnlistedFather, new_bull, outside_bull }
+import ./cards { Years }
+import ./reset
+import ./rulings { Pedigree }
+import ./sires
 import ./disputes { dispute }
 import ./herds { served, working_bull }
-import ./keeping { page_of }
+import ./bull_page { BullPage }
+import ./keeping { Description, page_of }
 import ./matches { offered_bull }
 import ./trading { Trader, trader }
 
@@ -39,28 +45,98 @@ test "each route keeps users apart" with scenarios {
 test "only staff can tell what a member's email address is" with scenarios {
   set_time_limit(5m)
   two_worlds.run(play, worlds => {
-    (admin, (bo, _)) = (signed_in("admin"), invited("bo"))
+    (admin, bo, cy) = (signed_in("admin"), trader("bo", "Cash"), trader("cy", "Drifter"))
     _ = worlds.secretly_either(
       owner: admin,
-      outsiders: [bo, anonymous()],
+      outsiders: [bo.client, anonymous()],
       () => admin.post_call(Server.people.invite("Ann", "ann@example.com", :rancher)),
       () => admin.post_call(Server.people.invite("Ann", "amy@example.com", :rancher)),
     )
+
+    try_hard_writes([bo.client, anonymous()], bo, cy)
   })
 }
 
 test "only a trade's two ranches can tell what's said about it" with scenarios {
   set_time_limit(5m)
   two_worlds.run(play, worlds => {
-    (ann, bo) = (trader("ann", "Boone"), trader("bo", "Cash"))
-    id = ann.propose_to(bo)
+    (ann, bo, cy) = (trader("ann", "Boone"), trader("bo", "Cash"), trader("cy", "Drifter"))
+    (id, admin) = (ann.propose_to(bo), signed_in("admin"))
     _ = worlds.secretly_either(
       owner: ann.client,
-      outsiders: [rancher("cy"), signed_in("admin")],
+      outsiders: [cy.client, admin],
       () => ann.client.post_call(Server.messages.send(id, "The gate code is 1111")),
       () => ann.client.post_call(Server.messages.send(id, "The gate code is 2222")),
     )
+
+    try_hard_writes([admin, cy.client], cy, ann, id)
   })
+}
+
+test "only its two ranches can tell that a trade has been proposed" with scenarios {
+  set_time_limit(5m)
+  two_worlds.run(play, worlds => {
+    (ann, bo, cy) = (trader("ann", "Boone"), trader("bo", "Cash"), trader("cy", "Drifter"))
+    (proposal, admin) = (Server.trading.propose(Seen.of(ann.swap_with(bo))), signed_in("admin"))
+    reply = worlds.secretly(
+      owner: ann.client,
+      outsiders: [cy.client, admin],
+      () => ann.client.post_call(proposal),
+    )
+    try_hard_writes([admin, cy.client], cy, ann, json.decode<Text>(reply.body))
+  })
+}
+
+// two_worlds can't make up these writes, whose arguments have to agree with one another. So each
+// outsider sends them here, aimed at the bull of `target`, and at the trade that has the secret.
+// `own` is the outsider who has a ranch, and so can propose a trade for that bull.
+fn try_hard_writes(outsiders: [TestClient], own: Trader, target: Trader, trade_id: Str = "none") {
+  id = target.bull_id
+  BullPage { bull: card, description, .. } = page_of(own.client, id)
+  (years, longer) =
+    (Years { first_year: 2025, last_year: 2025 }, Years { first_year: 2025, last_year: 2026 })
+  pedigree = Pedigree {
+    number: card.number,
+    born: card.born,
+    father_id: card.father.map(it => it.id),
+  }
+
+  (admin, dispute_id) = (signed_in("admin"), dispute(own.client, id))
+  for i, outsider in outsiders {
+    _ = outsider.post_call(Server.bulls.record(NewBull {
+      ..new_bull("Calf{i}", 2026, id),
+      is_on_ranch: false,
+    }))
+
+    _ = outsider.post_call(Server.sires.add(id, years))
+    _ = outsider.post_call(Server.sires.change_years(id, Edit.of(years, longer)))
+    _ = outsider.post_call(Server.sires.remove(id, Seen.of(longer)))
+
+    stray = outside_bull(own.client, "Stray{i}", 2026)
+    _ = outsider.post_call(Server.keeping.name_father(stray, :listed(id)))
+    _ = outsider.post_call(Server.keeping.delete(Seen.of(card)))
+    _ = outsider.post_call(Server.keeping.describe(id, Edit.of(description, Description {
+      ..description,
+      notes: "Calm",
+    })))
+
+    _ = outsider.post_call(
+      Server.reset.set_password(invitation_code(admin, "guest{i}"), "a-password")
+    )
+
+    _ = outsider.post_call(Server.trading.accept(trade_id, Seen.of(own.swap_with(target))))
+    _ = outsider.post_call(Server.trading.propose(Seen.of(own.swap_with(target))))
+
+    _ = outsider.post_call(Server.rulings.uphold(dispute_id, Seen.of(card), "It stands."))
+    _ = outsider.post_call(
+      Server.rulings.correct(
+        id,
+        none,
+        Edit.of(pedigree, Pedigree { ..pedigree, number: "New-{i}" }),
+        "DNA.",
+      )
+    )
+  }
 }
 
 // List what a lower role may use after `except`, so that a route that's added later is refused too.

@@ -8,10 +8,15 @@ import ./roles { Role }
 
 // Returns someone whom the admin has invited, and their account's id.
 pub fn invited(name: Str, role: Role = :rancher) -> (TestClient, Text) {
-  (admin, since) = (signed_in("admin"), checkpoint())
-  admin.send(Server.people.invite(name, "{name}@example.com", role))
-  anonymous().send(Server.reset.set_password(mailed_code(name, since), "a-password"))
+  admin = signed_in("admin")
+  anonymous().send(Server.reset.set_password(invitation_code(admin, name, role), "a-password"))
   (signed_in(name), id_of(admin, name))
+}
+
+pub fn invitation_code(admin: TestClient, name: Str, role: Role = :rancher) -> Text {
+  since = checkpoint()
+  admin.send(Server.people.invite(name, "{name}@example.com", role))
+  mailed_code(name, since)
 }
 
 fn id_of(staff: TestClient, name: Str) -> Text {

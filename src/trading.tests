@@ -22,7 +22,7 @@ pub fn trader(name: Str, bull: BullName) -> Trader {
 }
 
 // The swap as the Matches screen would show it, even if it's ruled out.
-fn Trader.swap_with(self, other: Trader) -> Swap {
+pub fn Trader.swap_with(self, other: Trader) -> Swap {
   found = @client.send(Server.matches.find(@bull_id))
   copy ((found.suggested + found.ruled_out).first_where(it => it.theirs.id == other.bull_id)
     else panic("not listed"))

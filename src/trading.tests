@@ -120,6 +120,46 @@ test "three ranches accept one bull at once, and exactly one gets him" {
   })
 }
 
+// The store makes one change at a time, so a race comes down to the order that its calls arrive in.
+// This tries all 24, both while the earlier calls are still being saved and just after.
+test "in whatever order four calls for one bull arrive, he goes just one way" {
+  set_time_limit(2m)
+  var waiting: List<Int> = [0, 1, 2, 3], order = List<Int>()
+  for left in [4, 3, 2, 1] { order.push(waiting.remove(each(0..left))) }
+  gap = each(1ms, 50ms)
+  play(() => {
+    (ann, bo, cy, di) =
+      (trader("ann", "Boone"), trader("bo", "Cash"), trader("cy", "Drifter"), trader("di", "Ember"))
+    sale = Server.keeping.mark_gone(ann.bull_id, Seen.of(Text(herd_of(ann.client).ranch.id)))
+    race = [
+      (bo.client, bo.acceptance(ann.propose_to(bo))),
+      (cy.client, cy.acceptance(ann.propose_to(cy))),
+      (ann.client, ann.acceptance(di.propose_to(ann))),
+      (ann.client, sale),
+    ]
+
+    statuses = tasks.map_index(4, i => {
+      wait(gap * order[i])
+      race[i].0.post_call(race[i].1).status()
+    })
+
+    expect statuses.count(it => it == 200) == 1 and statuses.all(it => it is 200 | 400 | 403)
+    winner = statuses.find(200) else panic("one has won")
+    if gap == 50ms { expect order[winner] == 0 }
+
+    herds = [ann, bo, cy, di].map(it => "[{it.bulls().join(" ")}]").join(" ")
+    expect herds
+      == [
+        "[Cash] [Boone] [Drifter] [Ember]",
+        "[Drifter] [Cash] [Boone] [Ember]",
+        "[Ember] [Cash] [Drifter] [Boone]",
+        "[] [Cash] [Drifter] [Ember]",
+      ][winner]
+    expect ann.client.send(Server.trades.list()).count(it => it.phase is :fell_through)
+      == if winner == 3 { 3 } else { 2 }
+  })
+}
+
 test "a crash or a failing disk never moves just one bull, and a retry trades them once" {
   play(() => {
     (ann, bo) = (trader("ann", "Boone"), trader("bo", "Cash"))

@@ -13,7 +13,7 @@ with scenarios
 
 fn secretary() -> TestClient { invited("sue", :secretary).0 }
 
-fn pedigree_of(member: TestClient, id: Str) -> Pedigree {
+pub fn pedigree_of(member: TestClient, id: Str) -> Pedigree {
   bull = page_of(member, id).bull
   Pedigree { number: bull.number, born: bull.born, father_id: bull.father.map(it => it.id) }
 }

@@ -1,0 +1,230 @@
+// Takes random walks through the real server and model.tests together. They have to agree on which
+// calls go through, and on what each rancher then sees. Unlike server/request_search, this sends
+// what a screen has shown, so it gets as far as acceptances and rulings.
+import calls { Edit, Seen }
+import random { Rng }
+import server/scenarios { TestClient, kill, move_clock, start }
+import ./account { signed_in }
+import ./bulls { NewBull, new_bull }
+import ./cards { BullCard, Years }
+import ./disputes { dispute }
+import ./herds { herd_of, served }
+import ./keeping { page_of, sell }
+import ./main { play }
+import ./matches { Matches }
+import ./model { Action, Animal, Model, bull_count, ranch_count }
+import ./offers
+import ./ranches { rancher }
+import ./rulings { Pedigree, pedigree_of }
+import ./sires
+import ./swaps { Swap }
+import ./trades
+import ./trading
+
+with scenarios
+
+test "the server agrees with a plain model of the exchange" (seed: u32) {
+  set_time_limit(2m)
+  play(() => { _ = walk(seed, steps: 150) })
+}
+
+test "a walk gets every kind of action both saved and refused" {
+  set_time_limit(2m)
+  play(() => { expect walk(1, steps: 400).size == 2 * kinds.size })
+}
+
+// Returns each kind of action that was tried, with whether it went through.
+fn walk(seed: u32, steps: Int) -> Set<(Text, Bool)> {
+  var rng = random.new(seed), model = Model {}, tried = Set<(Text, Bool)>()
+  var exchange = set_up(edit model, edit rng)
+  for step in 1..=steps {
+    kind = rng.choice(kinds + busiest_kinds) else panic("there are some")
+    (ranch, action) = choose(model, kind, edit rng) else continue
+    is_saved = exchange.attempt(ranch, action)
+    expect is_saved == model.allows(ranch, action)
+    if is_saved { model.apply(ranch, action) }
+    _ = tried.add((Text(kind), is_saved))
+    exchange.compare(model, rng.below(ranch_count))
+
+    if step % 40 == 0 {
+      exchange.restart_after(days: 15)
+      model.day += 15
+    }
+  }
+
+  for ranch in 0..ranch_count { exchange.compare(model, ranch) }
+  tried
+}
+
+// ## Choosing what to try
+
+const kinds: List<Str> = [
+  "offer", "end_offer", "sell", "take_in", "list_sire", "remove_sire", "propose", "accept",
+  "decline", "withdraw", "dispute", "uphold", "correct",
+]
+
+const busiest_kinds: List<Str> = [
+  "offer", "offer", "offer", "remove_sire", "propose", "propose", "propose", "propose", "accept",
+  "accept",
+]
+
+// A blind choice would nearly always be refused, so two times in three this looks for one that
+// isn't.
+fn choose(model: Model, kind: Str, edit rng: Rng) -> (Int, Action)? {
+  should_be_allowed = rng.below(3) > 0
+  for _ in 0..200 {
+    (ranch, action) = (rng.below(ranch_count), try any_action(model, kind, edit rng))
+    if model.allows(ranch, action) == should_be_allowed { return (ranch, action) }
+  }
+
+  none
+}
+
+fn any_action(model: Model, kind: Str, edit rng: Rng) -> Action? {
+  (bull, other) = (rng.below(bull_count), rng.below(bull_count))
+  proposal: Int? = if model.proposals.is_empty() { none } else { rng.below(model.proposals.size) }
+  match kind {
+    "offer" => :offer(bull)
+    "end_offer" => :end_offer(bull)
+    "sell" => :sell(bull)
+    "take_in" => :take_in(bull)
+    "list_sire" => :list_sire(bull)
+    "remove_sire" => :remove_sire(bull)
+    "propose" => :propose(bull, other)
+    "accept" => :accept(try proposal)
+    "decline" => :decline(try proposal)
+    "withdraw" => :withdraw(try proposal)
+    "dispute" => :dispute(bull)
+    "uphold" => :uphold(bull)
+    else => :correct(bull, if rng.below(3) == 0 { none } else { other })
+  }
+}
+
+// ## The real server
+
+const names: List<Str> = ["ann", "bo", "cy"]
+
+data Exchange {
+  ranchers: List<TestClient>,
+  secretary: TestClient,
+  bull_ids: List<Text> = [],
+  screens: Map<(Int, Int), Swap> = Map(),
+  proposals: List<(Text, Swap)> = [],
+  dispute_ids: Map<(Int, Int), Text> = Map(),  // It's each rancher's latest about each bull.
+}
+
+// The three oldest bulls are away, and each ranch has three of the rest.
+fn set_up(edit model: Model, edit rng: Rng) -> Exchange {
+  var exchange = Exchange { ranchers: names.map(rancher), secretary: signed_in("admin") }
+
+  for bull in 0..bull_count {
+    (ranch, is_on_ranch) = (bull % ranch_count, bull >= 3)
+    father: Int? = if bull > 0 and rng.below(3) == 0 { rng.below(bull) } else { none }
+    new = new_bull("{bull}", 2010 + bull, father.map(it => copy exchange.bull_ids[it]))
+    exchange.bull_ids.push(exchange.ranchers[ranch].send(Server.bulls.record(NewBull {
+      ..new,
+      is_on_ranch,
+    })))
+
+    model.bulls.push(Animal { father, ranch: if is_on_ranch { ranch } else { none } })
+  }
+
+  exchange
+}
+
+// Sessions don't last, so everyone signs in again.
+fn Exchange.restart_after(edit self, days: Int) {
+  kill()
+  move_clock(24h * days)
+  start([])
+  (@ranchers, @secretary) = (names.map(signed_in), signed_in("admin"))
+}
+
+// Returns whether it went through. Anything but a proper refusal, such as a 500, fails the test.
+fn Exchange.attempt(edit self, ranch: Int, action: Action) -> Bool {
+  @send(ranch, action) catch e {
+    expect e.kind is :invalid | :forbidden | :not_found
+    return false
+  }
+
+  true
+}
+
+fn Exchange.send(edit self, ranch: Int, action: Action) {
+  (member, ids) = (copy @ranchers[ranch], copy @bull_ids)
+  match action {
+    :offer(bull) => member.send(Server.offers.set_offered(ids[bull], true))
+    :end_offer(bull) => member.send(Server.offers.set_offered(ids[bull], false))
+    :sell(bull) => sell(member, ids[bull])
+    :take_in(bull) => member.send(Server.keeping.take_in(ids[bull]))
+    :list_sire(bull) => served(member, ids[bull], 2025)
+    :remove_sire(bull) => {
+      listed = herd_of(member).sires.first_where(it => it.bull.id == ids[bull])?.years
+      member.send(Server.sires.remove(ids[bull], Seen.of(listed
+        else Years { first_year: 2025, last_year: none })))
+    }
+    :propose(given, asked) => {
+      _ = @look_at_matches(ranch, given)
+      swap = @screens.get((given, asked)) else fail calls.not_found("No screen has shown it.")
+      id = member.send(Server.trading.propose(Seen.of(swap)))
+      @proposals.push((id, copy swap))
+    }
+    :accept(i) => {
+      (id, first_seen) = @proposals[i]
+      shown = member.send(Server.trades.list()).first_where(it => it.id == id)?.swap
+      member.send(Server.trading.accept(id, Seen.of(shown else first_seen)))
+    }
+    :decline(i) => member.send(Server.trading.decline(@proposals[i].0))
+    :withdraw(i) => member.send(Server.trading.withdraw(@proposals[i].0))
+    :dispute(bull) => @dispute_ids[(ranch, bull)] = dispute(member, ids[bull])
+    :uphold(bull) => {
+      card = Seen.of(page_of(@secretary, ids[bull]).bull)
+      @secretary.send(
+        Server.rulings.uphold(@dispute_ids.get((ranch, bull)) else "none", card, "It stands.")
+      )
+    }
+    :correct(bull, father) => {
+      was = pedigree_of(@secretary, ids[bull])
+      change = Edit.of(was, Pedigree { ..was, father_id: father.map(it => copy ids[it]) })
+      latest = @dispute_ids.get((ranch, bull))
+      open = member.send(Server.disputes.docket()).open.first_where(it => it.id == latest)?.id
+      _ = @secretary.send(
+        Server.rulings.correct(ids[bull], open.map(it => copy it), change, "DNA.")
+      )
+    }
+  }
+}
+
+// Each swap that's shown is kept, so that it can be proposed later from an old screen.
+fn Exchange.look_at_matches(edit self, ranch: Int, bull: Int) -> Matches {
+  found = @ranchers[ranch].send(Server.matches.find(@bull_ids[bull]))
+  for swap in found.suggested + found.ruled_out {
+    @screens[(number(swap.mine), number(swap.theirs))] = swap
+  }
+
+  found
+}
+
+fn Exchange.compare(edit self, model: Model, ranch: Int) {
+  member = copy @ranchers[ranch]
+  (all, herd) = (List.filled_by(bull_count, i => i), herd_of(member))
+  own = all.filter(bull => model.bulls[bull].ranch == ranch)
+  expect herd.bulls.map(it => (number(it.bull), it.standing is :offered)).sorted()
+    == own.map(bull => (bull, model.bulls[bull].is_offered))
+  expect herd.sires.map(it => number(it.bull)).sorted()
+    == all.filter(it => model.sires.has((ranch, it)))
+  expect member.send(Server.trades.list()).map(it => Text(it.phase.name)) == model.phases(ranch)
+  expect member.send(Server.disputes.docket()).open.size == model.disputes.size
+
+  for mine in own.filter(bull => model.bulls[bull].is_offered) {
+    found = @look_at_matches(ranch, mine)
+    expect found.suggested.map(it => number(it.theirs)).sorted()
+      == all.filter(it => model.can_swap(mine, it))
+    expect found.ruled_out.map(it => number(it.theirs)).sorted()
+      == all.filter(it => model.are_paired(mine, it) and not model.can_swap(mine, it))
+  }
+}
+
+fn number(bull: BullCard) -> Int {
+  bull.name.to_int() else panic("each bull is named by his number")
+}

@@ -51,6 +51,38 @@ test "any bull's page says how he would suit the reader's herd" {
   })
 }
 
+test "the page has the right words for every kind of relative" {
+  play(() => {
+    ann = rancher("ann")
+    grandfather = outside_bull(ann, "Atlas", 2000, outside_bull(ann, "Zeus", 1995))
+    (father, uncle) =
+      (outside_bull(ann, "Boone", 2005, grandfather), outside_bull(ann, "Cash", 2005, grandfather))
+    (himself, brother) =
+      (outside_bull(ann, "Drifter", 2010, father), outside_bull(ann, "Ember", 2010, father))
+    (cousin, son) =
+      (outside_bull(ann, "Flint", 2010, uncle), outside_bull(ann, "Gus", 2015, himself))
+    (nephew, grandson) =
+      (outside_bull(ann, "Hank", 2015, brother), outside_bull(ann, "Ike", 2020, son))
+    for sire in [grandfather, father, uncle, himself, brother, cousin, son, nephew, grandson] {
+      served(ann, sire, 2022)
+    }
+
+    tab = ann.open_tab("/bulls/{himself}")
+    expect tab.count(css(".findings .bar")) == 4
+    expect tab.texts(css(".findings li")) == [
+      "His father Boone served this herd (2022). He could meet his half sisters.",
+      "He himself served this herd (2022). He could meet his own daughters.",
+      "His half brother Ember served this herd (2022). He could meet his nieces.",
+      "His son Gus served this herd (2022). He could meet his granddaughters.",
+      "His grandfather Atlas served this herd (2022). He could meet his aunts.",
+      "His uncle Cash served this herd (2022). He could meet his cousins.",
+      "His cousin Flint served this herd (2022). He could meet his cousins.",
+      "His nephew Hank served this herd (2022). He could meet his great-nieces.",
+      "His grandson Ike served this herd (2022). He could meet his great-granddaughters.",
+    ]
+  })
+}
+
 test "a rancher is warned of a bull on their ranch whose kin has served there" {
   play(() => {
     ann = rancher("ann")

@@ -3,7 +3,7 @@ import server/scenarios { TestClient, move_clock }
 import ./access { BullAction }
 import ./account { joined, signed_in }
 import ./bull_page { BullPage }
-import ./bulls { outside_bull, pick }
+import ./bulls { new_bull, outside_bull, pick }
 import ./herds { herd_of, served, working_bull }
 import ./main { play }
 import ./ranches { rancher }
@@ -59,6 +59,16 @@ test "a bull who comes back to a herd is in use again, and keeps his first year"
     expect herd_of(ann).sires.map(it => (it.years.first_year, it.years.last_year)) == [(2020, none)]
     sell(ann, atlas)
     expect herd_of(ann).sires[0].years.last_year == 2027
+  })
+}
+
+test "a bull who was retired before he left keeps his last year" {
+  play(() => {
+    ann = rancher("ann")
+    boone = ann.send(Server.bulls.record(new_bull("Boone", 2020)))
+    served(ann, boone, 2023)
+    sell(ann, boone)
+    expect herd_of(ann).sires[0].years.last_year == 2023
   })
 }
 

@@ -204,6 +204,8 @@ test "a proposal's terms never change, and each ranch only speaks for itself" {
   expect refusal("ann", db => end_deal(edit db, :declined)).contains(rule)
   expect refusal("ann", make_deal).contains(rule)
   expect refusal("ann", db => db.trades.remove("deal")).contains(rule)
+  expect refusal("ann", db => db.trades.put("deal", Trade { ..a_trade, ended_at: today }))
+    .contains(rule)
 
   other_terms = Trade {
     ..a_trade,

@@ -4,6 +4,7 @@
 - **Is "close kin" more than the four that the brief lists?** We bar only those four. A grandfather, grandson, uncle, nephew or cousin among a herd's sires is flagged, and the ranchers decide.
 - **Should mothers be recorded?** The brief only has fathers, so half brothers here are bulls with the same father. Two bulls out of one cow aren't noticed, and the page says so.
 - **Does a herd's history ever lapse?** We take it that it doesn't, since a sire's granddaughters stay in a herd long after he has left. The years say when a bull is due to go, and never clear a match.
+- **Should a bull who leaves be listed among his old herd's sires, even if the ranch never listed him?** Today he isn't, since he may be a calf who never served. If the ranch only forgot, he or his kin can be suggested to that herd. A ranch can also remove a sire that it says was listed by mistake, even one that it has traded away.
 - **What if one bull is recorded under two numbers?** His two records then look unrelated. The secretary can point his sons at one of them, and each ranch can list that one as its sire, but there's no merge.
 - **Should a secretary rule on their own ranch's bulls?** Today they can, and the ruling is shown under their name.
 - **Should taking in a bull need the secretary's approval?** Today any rancher can say that a bull who is on no member's ranch has come to theirs, and so become his keeper. It's written in his history, and the secretary can take him off that ranch again.

@@ -16,32 +16,50 @@ It's written in Stet. Its tests and `stet run --watch` need Node 22.15 or later.
 Anyone can join, with a code that's mailed to them, which `stet run` prints instead. The two settings are optional, and add an admin, who can make someone the secretary under Your account → People. Any admin can demote or disable another.
 
 ## What's proved
-All of this is about the server, and goes by what members have recorded. It trusts Stet's store.
+All of this is about the server, and goes by what members have recorded and by the server's clock. It trusts Stet's store, its sign-in and its calendar, and says nothing of a call that panics.
 
-Of the matches that a rancher is sent (src/matches.stet):
+Of the matches that a rancher is sent (src/matches.stet, src/fit.stet):
 - No bull is suggested for a herd that he, his father, his son or a half brother has served.
-- Once they offer a bull, every bull that another ranch offers is either suggested or ruled out. A pairing is only ruled out for such kin, in one herd or the other, and then each of those sires is named.
-- Each unknown father is flagged, whether it's a bull's own or that of one of the herd's sires.
+- Each match pairs a bull that the rancher offers with one that another ranch offers. The rancher's bull is the same in each, and is the one that they asked about, if they offer him.
+- Once they offer a bull, every bull that another ranch offers is either suggested or ruled out. A pairing is only ruled out for such kin, in one herd or the other.
+- Each sire who bars a bull is named as the cause, and no other is. Each relative who is named did serve that herd in the years given, and is what he's called: a father, an uncle or whatever it may be. The sentence that the page makes of that is only tested.
+- Each unknown father is flagged, whether it's a bull's own or that of one of the herd's sires. So are a grandfather, grandson, uncle, nephew or cousin among the sires, a pedigree in dispute and a herd with no sires. Nothing else is, and a match is clear exactly when it has no bar and no flag.
 
-Of every mutation, including any that's added later (src/state.stet):
-- No trade is proposed or made that would put a bull among such kin.
-- A trade moves both bulls together, before it expires, and only if each is still on the ranch that offered him.
+Of every mutation, including any that's added later (src/state.stet). These are also checked as each change is saved.
+- No trade is proposed or made that would put a bull among such kin, or unless both bulls are on offer. Only his own ranch offers a bull.
+- A trade moves both bulls together, within 30 days of its proposal, and only if each is still on the ranch that offered him.
+- A trade takes no sire out of any herd's history, so a bull who was listed among his old herd's sires still is. A bull who comes by a trade or is taken in is listed as in use, and when one leaves, his service there is ended.
 - A bull who is on one ranch only passes to another by a trade that one of them proposed and the other accepted. But his keeper or the secretary can record that he has left, and any rancher can then take him in.
-- A proposal's terms never change, and one that has ended is never reopened.
-- Only his keeper or the secretary changes a bull's record, apart from a trade or taking in a bull who is on no ranch.
+- A proposal's terms never change, and one that has ended is never reopened. Expiring isn't saved as an ending, so a clock that's set back can undo it.
+- A bull's live proposals all end as he leaves or is taken off the exchange, and no proposal falls through for any other cause.
+- Only his keeper or the secretary changes a bull's record. A trade, or taking in a bull who is on no ranch, changes only where he is.
 - Only the secretary changes a bull's number, his year of birth or a father on record, or rules on a dispute.
+- Each change to a pedigree, and each move, adds a line to the bull's history, which is never changed. What the line says is only tested.
+- Every father and every sire is in the herd book, a father was born before his son, and no bull serves before the year of his birth. A new release also checks this of the rows that it starts on.
+- No year of birth or of service is saved before it has come. A last year may always repeat the first, so that a bull can still leave if the clock has been set back.
+- A bull who has a history, a dispute or a proposal is never deleted.
 - Only a ranch itself takes a sire out of its herd's history.
-- Only a trade's two ranches add messages to it. The one function that can read those is also proved to refuse anyone else. That each query passes it the real caller is only tested.
+- Only a trade's two ranches add messages to it.
 
-These say what can't happen. That a fair proposal or acceptance does go through is only tested.
+That a fair trade does go through (src/trading.stet):
+- A proposal is taken exactly when two ranches offer the bulls, neither would meet close kin, the rancher's screen is up to date, the two bulls have no live proposal already, and the ranch has made fewer than 20 in the last 24 hours. Counting those is only tested.
+- An acceptance makes the trade exactly when it's the other ranch's, the proposal is live, the first three of those still hold, and the clock isn't earlier than either bull's birth.
+- That a fresh screen counts as up to date is only tested.
 
-## What's checked on every change, and tested
-- Every father and every sire is in the herd book, and a father was born before his son.
-- No two bulls have the same number.
-- Each change to a pedigree is in the bull's history, which is never changed.
+That a proposal is private (src/privacy.stet):
+- Adding, changing or removing a proposal makes no difference to any query's reply or refusal, for anyone but its two ranches. That covers the queries that are listed there, which today is all that read the herds' data. It leaves out one case that the rules above keep from arising: a bull who has passed to a third ranch and has no history.
+- Anyone else who tries to accept, decline, withdraw or write about a proposal is refused just as if there were none.
+- Only two exports can read messages, and each refuses anyone but the trade's two ranches.
+- That no other mutation's reply gives a proposal or a message away is only tested. Nothing covers how long a reply takes.
+
+## What's only checked as the server runs
+No two bulls have the same number. The store's index refuses a second, and how numbers are compared is only tested.
 
 ## What's only tested
-Everything on the page, the word that's given for each relative, the flags for distant kin and disputes, the order of matches, when a bull is due to go, that a proposal lasts 30 days, the email, and that nobody else can see a proposal. The tests include ranches racing for one bull, stale screens, lost replies, crashes and a failing disk.
+Everything on the page, the wording of refusals, the order of matches, when a bull is due to go, the email, accounts and roles, and that the other mutations take a valid request.
+- src/exchange.tests takes random walks through the real server and a plain model of it, with offers, sales, proposals, acceptances, disputes, rulings and restarts. They have to agree on what goes through and on what each rancher sees.
+- src/trading.tests races four calls for one bull in all 24 orders, and three acceptances in a few orders of the server's own tasks. It also has stale screens, crashes and a failing disk.
+- src/access.tests plays a scene with and without a secret, and compares what outsiders get from every read and write. The secrets are a proposal, a message and an email address.
 
 By hand, with 3,800 bulls, 600 of them on offer and 30 sires to a herd, finding a bull's matches took 0.13 s and the server used 35 MB. All of a bull's matches are sent at once, which came to 600 KB before compression.
 

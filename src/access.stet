@@ -156,6 +156,8 @@ pub fn trades_of(db: State, user_id: Str) -> List<(Text, Trade)> {
 
   ids = db.trades.all_with_key(it => it.ranch, user_id).keys().sorted()
   found = ids.map(id => (copy id, db.trades.get(id) else panic("an index has just listed it")))
+
+  // Both lists are in order of id and have the same rows, so they're equal.
   prove ids.strictly_sorted((a, b) => a < b)
   prove found.strictly_sorted((a, b) => a.0 < b.0)
   prove own.strictly_sorted((a, b) => a.0 < b.0)

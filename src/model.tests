@@ -113,7 +113,9 @@ pub fn Model.is_live(self, proposal: Proposal) -> Bool {
 
 // Whether two different ranches offer them.
 pub fn Model.are_paired(self, mine: Int, theirs: Int) -> Bool {
-  @bulls[mine].is_offered and @bulls[theirs].is_offered and @bulls[mine].ranch != @bulls[theirs].ranch
+  @bulls[mine].is_offered
+    and @bulls[theirs].is_offered
+    and @bulls[mine].ranch != @bulls[theirs].ranch
 }
 
 pub fn Model.can_swap(self, mine: Int, theirs: Int) -> Bool {

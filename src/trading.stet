@@ -15,6 +15,7 @@ const most_proposals_a_day = 20
 
 // Returns the trade's id.
 export mutation propose(edit db: State, edit tx: Tx, seen: Seen<Swap>) -> Text {
+  // A fair proposal is always taken, and no other is.
   spec asked = Side { ranch_id: seen.value.their_ranch.id, bull_id: seen.value.theirs.id }
   spec given = Side { ranch_id: (old tx).user_id, bull_id: seen.value.mine.id }
   claim succeeds
@@ -40,6 +41,7 @@ export mutation propose(edit db: State, edit tx: Tx, seen: Seen<Swap>) -> Text {
 
 // A mutation is one transaction, so both bulls move or neither does.
 export mutation accept(edit db: State, edit tx: Tx, id: Text, seen: Seen<Swap>) {
+  // A fair acceptance always makes the trade, and no other does.
   claim succeeds
     == ((old db).trades.row(id) is some(was)
       and was.recipient.ranch_id == (old tx).user_id

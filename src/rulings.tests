@@ -111,6 +111,23 @@ test "a correction has to fit the rest of the herd book" {
   })
 }
 
+test "no ranch's list of sires stops the secretary from recording a bull's true father" {
+  play(() => {
+    (ann, bo, cy) = (trader("ann", "Boone"), trader("bo", "Cash"), trader("cy", "Drifter"))
+    served(cy.client, bo.bull_id, 2023)
+
+    // Cash is younger than his record says, and than two herds' years for him allow.
+    amend(secretary(), bo.bull_id, it => { (it.born, it.father_id) = (2025, ann.bull_id) })
+    expect suggested_to(ann.client) == ["Drifter"]
+    page = page_of(ann.client, bo.bull_id)
+    expect page.herds.map(it => (it.ranch.name, it.years.first_year, it.years.last_year))
+      == [("bo's ranch", 2025, none), ("cy's ranch", 2025, some(2025))]
+    expect page.history[0].summary.ends_with(
+      "from 2023 to 2025. Earlier years of service were moved to 2025. DNA."
+    )
+  })
+}
+
 test "a rancher can't rule, and one correction doesn't overwrite another unseen" {
   play(() => {
     (ann, sue) = (trader("ann", "Boone"), secretary())

@@ -21,6 +21,16 @@ export mutation correct(
   change: Edit<Pedigree>,
   reason: Reason,
 ) -> Pedigree {
+  // Only pedigrees can stand in the way of a correction, and the secretary can correct those too.
+  // So no ranch can block one by what it says about its own herd.
+  claim succeeds
+    == (asked_for(old db, bull_id, change) is some(asked)
+      and may_settle(old db, dispute_id, bull_id)
+      and fits_other_pedigrees(old db, bull_id, asked, (old tx).now))
+  claim if succeeds {
+    result == asked_for(old db, bull_id, change) and result == saved_pedigree(db, bull_id)
+  }
+
   bull = access.bull(db, bull_id)
   if dispute_id is some(id) { settle(edit db, tx, id, bull_id, reason, is_corrected: true) }
 
@@ -93,4 +103,37 @@ fn differences(db: State, was: Pedigree, new: Pedigree) -> Text {
 fn father_name(db: State, pedigree: Pedigree) -> Text {
   father = db.bull(pedigree.father_id else return "unknown")
   "{father.name} ({father.number})"
+}
+
+// ## What it takes for a correction to go through
+
+spec fn saved_pedigree(db: State, bull_id: Str) -> Pedigree? {
+  bull = try db.bulls.row(bull_id)
+  Pedigree { number: bull.number, born: bull.born, father_id: bull.father_id }
+}
+
+// It's none if the secretary's screen is out of date, or they've changed nothing.
+spec fn asked_for(db: State, bull_id: Str, change: Edit<Pedigree>) -> Pedigree? {
+  was = try saved_pedigree(db, bull_id)
+  new = change.over(was) catch _ { return none }
+  if new == was { none } else { new }
+}
+
+spec fn may_settle(db: State, dispute_id: Text?, bull_id: Str) -> Bool {
+  id = dispute_id else return true
+  db.disputes.row(id) is some(dispute) and dispute.bull_id == bull_id and dispute.ruling is none
+}
+
+// His number is his alone, and he was born after his father and before his sons.
+spec fn fits_other_pedigrees(db: State, bull_id: Str, pedigree: Pedigree, now: Moment) -> Bool {
+  pedigree.born <= records.year_of(now)
+    and (if pedigree.father_id is some(id) {
+      id != bull_id and db.bulls.row(id) is some(father) and father.born < pedigree.born
+    })
+    and (every id: Text {
+      if db.bulls.row(id) is some(other) {
+        (id == bull_id or records.number_key(other.number) != records.number_key(pedigree.number))
+          and (other.father_id != bull_id or pedigree.born < other.born)
+      }
+    })
 }

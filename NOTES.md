@@ -70,4 +70,5 @@ Matches and trades
 Disputes
 - A member can have one open dispute about each bull, and can withdraw it until it's ruled on.
 - A ruling needs a reason, and settles just that dispute. The secretary can also correct a pedigree that nobody has disputed.
+- A correction has to fit the other pedigrees, but no herd's years can block it. If it makes a bull younger than those allow, the earlier years become his year of birth, and his history says so.
 - A correction never undoes a trade that has been made.

@@ -46,6 +46,9 @@ That a fair trade does go through (src/trading.stet):
 - An acceptance makes the trade exactly when it's the other ranch's, the proposal is live, the first three of those still hold, and the clock isn't earlier than either bull's birth.
 - That a fresh screen counts as up to date is only tested.
 
+That the secretary can correct a pedigree (src/rulings.stet):
+- A correction goes through exactly when it changes something, their screen is up to date, any dispute that it settles is open and about that bull, his number is no other bull's, and his year of birth has come, is after his father's and is before his sons'. No herd's records can block it, and it's saved as it was asked for.
+
 That a proposal is private (src/privacy.stet):
 - Adding, changing or removing a proposal makes no difference to any query's reply or refusal, for anyone but its two ranches. That covers the queries that are listed there, which today is all that read the herds' data. It leaves out one case that the rules above keep from arising: a bull who has passed to a third ranch and has no history.
 - Anyone else who tries to accept, decline, withdraw or write about a proposal is refused just as if there were none.

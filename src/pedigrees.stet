@@ -26,31 +26,16 @@ pub fn check_father(db: State, father_id: Str, son_born: Year, field: Str) {
   }
 }
 
-// A new year of birth has to fit the rest of what's recorded about him.
+// A new year of birth has to come before his sons'.
 pub fn check_born(db: State, id: Str, born: Year, field: Str) {
-  claim every son_id: Text {
-    if succeeds and db.bulls.row(son_id) is some(son) and son.father_id == id { born < son.born }
+  claim succeeds == every son_id: Text {
+    if db.bulls.row(son_id) is some(son) and son.father_id == id { born < son.born }
   }
 
-  claim every ranch_id: Text {
-    if succeeds and db.services.row((ranch_id, id)) is some(service) { born <= service.first }
-  }
-
-  for (_, son) in db.sons_of(id) {
-    if son.born <= born {
-      fail calls.invalid(
-        "His son {son.name} was born in {son.born}, so he must be older.",
-        field: field,
-      )
-    }
-  }
-
-  for ((ranch_id, _), service) in db.services.all_with_key(it => it.bull, id).to_list() {
-    if service.first < born {
-      fail calls.invalid(
-        "{db.ranch(ranch_id).name} lists him as a sire in {service.first}.",
-        field: field,
-      )
-    }
+  if db.sons_of(id).first_where(((_, it)) => it.born <= born) is some((_, son)) {
+    fail calls.invalid(
+      "His son {son.name} was born in {son.born}, so he must be older.",
+      field: field,
+    )
   }
 }

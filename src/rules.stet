@@ -127,14 +127,27 @@ pub fn secretary_settles_disputes(
 
 // ## Herds
 
-// Someone else's change may begin or end a bull's service, but only as he arrives or leaves.
+// Someone else's change may begin or end a bull's service as he arrives or leaves, or move its
+// years as his year of birth is corrected.
 pub fn ranches_keep_histories(before: State, after: State, user_id: Str) -> Bool {
   after.services.all_changes(before.services, ((ranch_id, bull_id), old_service, new_service) => {
     if ranch_id == user_id { return true }
     service = new_service else return false
+    if old_service is some(was) and was.first != service.first {
+      return follows_new_birth(before, after, bull_id, was, service)
+    }
+
     is_on(before, bull_id, ranch_id) != is_on(after, bull_id, ranch_id)
-      and (old_service?.first else service.first) == service.first
   })
+}
+
+// Only the years before his birth have changed, and they've become that year.
+fn follows_new_birth(before: State, after: State, id: Str, was: Service, service: Service) -> Bool {
+  born = after.bulls.get(id)?.born else return false
+  before.bulls.get(id)?.born != born
+    and was.first < born
+    and service.first == born
+    and service.last == if was.last is some(last) and last < born { some(born) } else { was.last }
 }
 
 // Otherwise a bull could be suggested to the daughters that he has just left behind.

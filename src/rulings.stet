@@ -5,6 +5,7 @@ import ./access
 import ./cards { BullCard }
 import ./pedigrees
 import ./records { Bull, BullNumber, Dispute, Reason, Ruling, Year }
+import ./sires
 import ./state { State }
 
 // `father_id` is none if he's unknown.
@@ -50,7 +51,19 @@ export mutation correct(
     is_father_ruled_on: bull.is_father_ruled_on or new.father_id != was.father_id,
   })
 
-  db.add_event(edit tx, bull_id, "The secretary changed {differences(db, was, new)}. {reason}")
+  has_moved_years =
+    new.born != was.born and sires.move_years_up(edit db.services, bull_id, new.born)
+  years: Text = if has_moved_years {
+    " Earlier years of service were moved to {new.born}."
+  } else {
+    ""
+  }
+
+  db.add_event(
+    edit tx,
+    bull_id,
+    "The secretary changed {differences(db, was, new)}.{years} {reason}",
+  )
   new
 }
 

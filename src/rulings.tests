@@ -103,11 +103,11 @@ test "a correction has to fit the rest of the herd book" {
     expect amend(sue, atlas, it => { it.father_id = son }) fails e and e.field == "father_id"
     expect amend(sue, atlas, it => { it.number = "boone 1" }) fails e and e.field == "number"
     expect amend(sue, atlas, it => { it.born = 2020 }) fails e and e.message.contains("His son Rex")
-    expect amend(sue, atlas, it => { it.born = 2015 }) fails e
-      and e.message == "ann's ranch lists him as a sire in 2014."
     expect amend(sue, atlas, it => { (it.born, it.father_id) = (2012, atlas) }) fails e
       and e.message == "A bull can't be his own father."
-    amend(sue, atlas, it => { it.born = 2012 })
+    amend(sue, atlas, it => { it.born = 2014 })
+    expect page_of(sue, atlas).history[0].summary
+      == "The secretary changed his year of birth from 2010 to 2014. DNA."
   })
 }
 
@@ -118,7 +118,7 @@ test "no ranch's list of sires stops the secretary from recording a bull's true 
 
     // Cash is younger than his record says, and than two herds' years for him allow.
     amend(secretary(), bo.bull_id, it => { (it.born, it.father_id) = (2025, ann.bull_id) })
-    expect suggested_to(ann.client) == ["Drifter"]
+    expect ann.swap_with(bo).incoming.close_kin.map(it => it.kin) == [:father]
     page = page_of(ann.client, bo.bull_id)
     expect page.herds.map(it => (it.ranch.name, it.years.first_year, it.years.last_year))
       == [("bo's ranch", 2025, none), ("cy's ranch", 2025, some(2025))]

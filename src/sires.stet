@@ -1,11 +1,14 @@
 // A rancher's record of which bulls have served their herd, and when.
 import calls { Edit, Seen }
 import server/backend { Tx }
+import server/store
 import ./access
 import ./cards { Years }
 import ./pedigrees
-import ./records { Bull, Service }
-import ./state { State }
+import ./records { Bull, Service, Year }
+import ./state { ServiceIndexes, State }
+
+pub type Services = store.Table<(Text, Text), Service, store.InMemory, ServiceIndexes>
 
 // For a bull who is already in the herd book, such as one that was leased or bought.
 export mutation add(edit db: State, edit tx: Tx, bull_id: Text, years: Years) {
@@ -37,6 +40,41 @@ pub fn start_record(edit db: State, tx: Tx, bull_id: Str, years: Years) {
   }
 
   db.services.insert((tx.user_id, bull_id), checked(years, bull, tx.now))
+}
+
+// For a bull who has turned out to be younger than some herd's years for him allow. He stays among
+// its sires, so his kin are still kept from it. Returns whether any year was moved.
+pub fn move_years_up(edit services: Services, bull_id: Str, born: Year) -> Bool {
+  claim every key: (Text, Text) {
+    services.row(key) == if_moved_up(key, (old services).row(key), bull_id, born)
+  }
+
+  keys = services.all_with_key(it => it.bull, bull_id).keys()
+  var has_moved = false
+  for done, key in keys {
+    invariant every other: (Text, Text) {
+      services.row(other)
+        == if keys[..done].has(other) {
+          if_moved_up(other, (old services).row(other), bull_id, born)
+        } else {
+          (old services).row(other)
+        }
+    }
+
+    if services.get(key) is some(service) and service.first < born {
+      services.put(key, Service { first: born, last: service.last.map(last => max(last, born)) })
+      has_moved = true
+    }
+  }
+
+  has_moved
+}
+
+// What a row becomes when that bull's years are moved up.
+spec fn if_moved_up(key: (Text, Text), row: Service?, bull_id: Str, born: Year) -> Service? {
+  service = try row
+  if key.1 != bull_id { return service }
+  Service { first: max(service.first, born), last: service.last.map(last => max(last, born)) }
 }
 
 fn checked(years: Years, bull: Bull, now: Moment) -> Service {

@@ -1,7 +1,7 @@
 // These tests break each rule on purpose. The mutations never do, so nothing else would notice if a
 // rule were weakened or removed.
 import time
-import ./records { BullNumber, Ruling, TradeStatus }
+import ./records { BullNumber, Ruling, TradeStatus, Year }
 
 const today = time.parse("2027-03-01T09:00:00Z") else panic("it's a time")
 const secretary = Role.secretary.rank()
@@ -86,6 +86,25 @@ test "only a ranch itself rewrites its herd's history" {
   expect refusal("ann", db => db.services.remove(("ann", "anns"))) == ""
   expect refusal("bo", each(0, secretary), db => db.services.remove(("ann", "anns"))).contains(rule)
   expect refusal("bo", db => db.services.put(("ann", "bos"), since_2022)).contains(rule)
+}
+
+// Corrects Ann's bull's year of birth, and leaves him listed with those years.
+fn redate(edit db: State, born: Year, years: Service) {
+  amend(edit db, bull => { bull.born = born })
+  db.services.put(("ann", "anns"), years)
+}
+
+test "a new year of birth moves just the years of service that came before it" {
+  expect refusal("di", secretary, db => redate(edit db, 2024, Service { first: 2024, last: none }))
+    == ""
+  (born, years) = each(
+    (2024, Service { first: 2025, last: none }),
+    (2024, Service { first: 2024, last: 2024 }),
+    (2021, Service { first: 2021, last: none }),
+    (2020, Service { first: 2023, last: none }),
+  )
+  expect refusal("di", secretary, db => redate(edit db, Year(born), years))
+    .contains("its herd's history")
 }
 
 test "each of a herd's sires is in the herd book" {

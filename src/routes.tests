@@ -1,0 +1,81 @@
+import extra/data_table
+import server/scenarios { TestClient }
+import ./bulls { outside_bull }
+import ./disputes { dispute }
+import ./herds { herd_of, working_bull }
+import ./keeping { page_of }
+import ./main { play }
+import ./privacy { Query }
+import ./ranches { rancher }
+import ./trading { Trader, trader }
+
+with scenarios
+
+// Whose sons a rancher's bulls are.
+type Fathers = unknown | all_the_same | readers_nephews
+
+// A reply that grew with the square of one herd would soon be too large to send, and that member
+// could then shut everyone else out of a screen.
+test "each further bull in another's herd adds no more to any reply than the last did" {
+  set_time_limit(2m)
+  (fathers, is_disputed) =
+    (each(Fathers.unknown, :all_the_same, :readers_nephews), each(false, true))
+  play(() => {
+    (ann, eve) = (trader("ann", "Boone"), rancher("eve"))
+    old_boone = copy page_of(ann.client, ann.bull_id).bull.father?.id
+    father_id: Text? = match fathers {
+      :unknown => none
+      :all_the_same => outside_bull(eve, "Atlas", 2018)
+      :readers_nephews => outside_bull(eve, "Atlas", 2018, old_boone)
+    }
+
+    // Eve adds six sires three times over, and proposes to trade each of them.
+    var queries = List<Query>(), sizes = List<List<Int>>()
+    for number in 11..=28 {
+      id = working_bull(eve, "Bull {number}", 2024, father_id)
+      eve.send(Server.offers.set_offered(id, true))
+      if is_disputed { _ = dispute(eve, id) }
+      trade_id = Trader { client: copy eve, bull_id: id }.propose_to(ann)
+      if queries.is_empty() { queries = every_query(herd_of(eve).ranch.id, id, trade_id) }
+      if number is 16 | 22 | 28 { sizes.push(queries.map(it => reply_size(ann.client, it))) }
+    }
+
+    // A count in a reply can gain a digit, once for each bull.
+    too_fast = List
+      .filled_by(queries.size, i => i)
+      .filter(i => sizes[2][i] - sizes[1][i] > sizes[1][i] - sizes[0][i] + 18)
+    expect too_fast.map(i => copy queries[i]) == []
+  })
+}
+
+fn every_query(ranch_id: Str, bull_id: Str, trade_id: Str) -> List<Query> {
+  [
+    :my_name, :my_ranch, :my_herd, :herd(ranch_id), :herd_book(data_table.Query {}),
+    :suggestions(""), :bull(bull_id), :matches(none), :docket, :disputes_about(bull_id),
+    :disputes_waiting, :trades, :trade(trade_id), :trades_waiting, :thread(trade_id),
+  ]
+}
+
+// A new query won't compile until it has a case here. Add it to the list above too.
+fn reply_size(member: TestClient, query: Query) -> Int {
+  reply = match query {
+    :my_name => member.post_call(Server.account.my_name())
+    :my_ranch => member.post_call(Server.ranches.mine())
+    :my_herd => member.post_call(Server.herds.mine())
+    :herd(id) => member.post_call(Server.herds.show(id))
+    :herd_book(asked) => member.post_call(Server.herd_book.list(asked))
+    :suggestions(typed) => member.post_call(Server.herd_book.suggest(typed))
+    :bull(id) => member.post_call(Server.bull_page.show(id))
+    :matches(id) => member.post_call(Server.matches.find(id))
+    :docket => member.post_call(Server.disputes.docket())
+    :disputes_about(id) => member.post_call(Server.disputes.about(id))
+    :disputes_waiting => member.post_call(Server.disputes.waiting())
+    :trades => member.post_call(Server.trades.list())
+    :trade(id) => member.post_call(Server.trades.show(id))
+    :trades_waiting => member.post_call(Server.trades.waiting())
+    :thread(id) => member.post_call(Server.messages.thread(id))
+  }
+
+  expect reply.status() == 200
+  reply.body.size
+}

@@ -55,7 +55,7 @@ Ranches and bulls
 - Any rancher can take in a bull who is on no member's ranch. That goes in his history, as a new name does.
 - A bull who comes by a trade or is taken in is listed among the herd's sires from that year. If he served there before, he's in use again and keeps his first year. When one leaves, his service ends that year, unless the ranch had already ended it.
 - His keeper can delete a bull until he has a son, a history, a dispute, a proposal or a place among another herd's sires.
-- A rancher is warned of a bull on their own ranch whose close kin has served there.
+- A rancher is warned of a bull on their own ranch whose close kin has served there. The warning names up to five of them, and counts the rest.
 
 Matches and trades
 - Only offered bulls are matched. Those with the fewest flags come first, then the same breed, and then the younger.

@@ -24,6 +24,7 @@ Of the matches that a rancher is sent (src/matches.stet, src/fit.stet):
 - Once they offer a bull, every bull that another ranch offers is either suggested or ruled out. A pairing is only ruled out for such kin, in one herd or the other.
 - Each sire who bars a bull is named as the cause, and no other is. Each relative who is named did serve that herd in the years given, and is what he's called: a father, an uncle or whatever it may be. The sentence that the page makes of that is only tested.
 - Each unknown father is flagged, whether it's a bull's own or that of one of the herd's sires. So are a grandfather, grandson, uncle, nephew or cousin among the sires, a pedigree in dispute and a herd with no sires. Nothing else is, and a match is clear exactly when it has no bar and no flag.
+- How the rancher's bull would suit a herd is sent once for that ranch. That the page shows it beside each of that ranch's bulls is only tested.
 
 Of every mutation, including any that's added later (src/state.stet). These are also checked as each change is saved.
 - No trade is proposed or made that would put a bull among such kin, or unless both bulls are on offer. Only his own ranch offers a bull.
@@ -63,6 +64,7 @@ Everything on the page, the wording of refusals, the order of matches, when a bu
 - src/exchange.tests takes random walks through the real server and a plain model of it, with offers, sales, proposals, acceptances, disputes, rulings and restarts. They have to agree on what goes through and on what each rancher sees.
 - src/trading.tests races four calls for one bull in all 24 orders, and three acceptances in a few orders of the server's own tasks. It also has stale screens, crashes and a failing disk.
 - src/access.tests plays a scene with and without a secret, and compares what outsiders get from every read and write. The secrets are a proposal, a message and an email address.
+- src/routes.tests checks that no query's reply grows faster than another member's herd does, and test/large.mjs finds matches on the built server against a herd of 1,500.
 
 By hand, with 3,800 bulls, 600 of them on offer and 30 sires to a herd, finding a bull's matches took 0.13 s and the server used 35 MB. All of a bull's matches are sent at once, which came to 600 KB before compression.
 

@@ -11,7 +11,7 @@ import ./disputes { dispute }
 import ./herds { herd_of, served }
 import ./keeping { page_of, sell }
 import ./main { play }
-import ./matches { Matches }
+import ./matches { Matches, swaps_in }
 import ./model { Action, Animal, Model, bull_count, ranch_count }
 import ./offers
 import ./ranches { rancher }
@@ -171,7 +171,11 @@ fn Exchange.send(edit self, ranch: Int, action: Action) {
     }
     :accept(i) => {
       (id, first_seen) = @proposals[i]
-      shown = member.send(Server.trades.list()).first_where(it => it.id == id)?.swap
+      shown = member.send(Server.trades.show(id)).swap catch e {
+        expect e.kind is :not_found
+        none
+      }
+
       member.send(Server.trading.accept(id, Seen.of(shown else first_seen)))
     }
     :decline(i) => member.send(Server.trading.decline(@proposals[i].0))
@@ -198,9 +202,7 @@ fn Exchange.send(edit self, ranch: Int, action: Action) {
 // Each swap that's shown is kept, so that it can be proposed later from an old screen.
 fn Exchange.look_at_matches(edit self, ranch: Int, bull: Int) -> Matches {
   found = @ranchers[ranch].send(Server.matches.find(@bull_ids[bull]))
-  for swap in found.suggested + found.ruled_out {
-    @screens[(number(swap.mine), number(swap.theirs))] = swap
-  }
+  for swap in swaps_in(found) { @screens[(number(swap.mine), number(swap.theirs))] = swap }
 
   found
 }

@@ -106,7 +106,7 @@ fn distant_kin(db: State, bull_id: Str, ranch_id: Str) -> List<Relative> {
   ids.map(id => relative(db, bull_id, ranch_id, id))
 }
 
-fn relative(db: State, bull_id: Str, ranch_id: Str, sire_id: Str) -> Relative {
+pub fn relative(db: State, bull_id: Str, ranch_id: Str, sire_id: Str) -> Relative {
   claim result.sire.id == sire_id and result.is_true_of(db, bull_id, ranch_id)
 
   Relative {

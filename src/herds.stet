@@ -3,6 +3,7 @@ import server/backend { Now, User }
 import ./access
 import ./account
 import ./cards { BullCard, RanchLink, Years }
+import ./kinship
 import ./records { HeiferAge, Service, Standing }
 import ./state { State }
 import ./fit { Relative }
@@ -22,7 +23,11 @@ pub data KeptBull {
   standing: Standing,
   daughters_join: Int?,
   close_kin: List<Relative>,
+  more_close_kin: Int,  // How many that list leaves out.
 }
+
+// Otherwise a herd of half brothers would name every one of them under every other.
+const most_kin_named = 5
 
 pub data Sire { bull: BullCard, years: Years, daughters_join: Int }
 
@@ -35,12 +40,17 @@ export query show(_: User, db: State, now: Now, ranch_id: Text) -> Herd { herd(d
 
 fn herd(db: State, ranch_id: Str, now: Moment) -> Herd {
   heifer_age = access.ranch(db, ranch_id).heifer_age
-  bulls = db.bulls.all_with_key(it => it.ranch, ranch_id).map(row => KeptBull {
-    bull: cards.bull_card(db, row.key()),
-    standing: row.value().standing,
-    daughters_join: db.services.get((ranch_id, row.key()))
-      .map(it => daughters_join(it, heifer_age)),
-    close_kin: fit.assess(db, row.key(), ranch_id).close_kin.filter(it => it.kin is not :himself),
+  sire_ids = kinship.sires_of(db, ranch_id)
+  bulls = db.bulls.all_with_key(it => it.ranch, ranch_id).to_list().map(((id, bull)) => {
+    kin_ids = sire_ids.filter(sire_id => sire_id != id and kinship.is_close(db, id, sire_id))
+    named = min(kin_ids.size, most_kin_named)
+    KeptBull {
+      bull: cards.bull_card(db, id),
+      standing: bull.standing,
+      daughters_join: db.services.get((ranch_id, id)).map(it => daughters_join(it, heifer_age)),
+      close_kin: kin_ids[..named].map(sire_id => fit.relative(db, id, ranch_id, sire_id)),
+      more_close_kin: kin_ids.size - named,
+    }
   })
 
   sires = db.services.all().under(ranch_id).map(row => Sire {

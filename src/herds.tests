@@ -60,6 +60,25 @@ test "each bull's tile says when he has to go, and the most urgent come first" w
   })
 }
 
+test "a bull's tile names five of his close kin among the sires, and counts the rest"
+    with test_tabs {
+  play(() => {
+    ann = rancher("ann")
+    atlas = outside_bull(ann, "Atlas", 2015)
+    _ = working_bull(ann, "Boone", 2024, atlas)
+    served(ann, outside_bull(ann, "Stray", 2015), 2019)
+    (brothers, expected_rest) = each((5, List<Text>()), (7, ["And 2 more of his close kin."]))
+    for i in 0..brothers { served(ann, outside_bull(ann, "B{i}", 2018, atlas), 2020) }
+
+    lines = ann.open_tab("/").texts(css(".tile .bar"))
+    expect lines[..5] == List.filled_by(
+      5,
+      i => Text("His half brother B{i} served this herd (2020). He could meet his nieces."),
+    )
+    expect lines[5..] == expected_rest
+  })
+}
+
 test "the chart draws each sire's years, and those that his daughters breed in" with test_tabs {
   play(() => {
     ann = rancher("ann")

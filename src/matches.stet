@@ -1,29 +1,54 @@
 // Pairs one of a rancher's offered bulls with every bull that the other ranches offer.
 import server/backend { User }
-import ./cards { BullCard }
-import ./records { Side }
+import ./cards { BullCard, RanchLink }
+import ./fit { Fit, Verdict }
 import ./state { State }
 import ./swaps { Swap }
 
 pub data Matches {
   my_bulls: List<BullCard>,  // These are the rancher's offered bulls.
   chosen: BullCard?,         // It's none if there aren't any.
-  suggested: List<Swap>,
-  ruled_out: List<Swap>,
+  suggested: List<Match>,
+  ruled_out: List<Match>,
+
+  // How the chosen bull would suit each ranch's herd, by its id. That can name all of a herd's
+  // sires, so it isn't repeated for each bull that the ranch offers.
+  outgoing: Map<Text, Fit>,
+}
+
+// Another ranch's bull. `incoming` is how he would suit my herd, and `verdict` is for both herds.
+pub data Match { theirs: BullCard, their_ranch: RanchLink, incoming: Fit, verdict: Verdict }
+
+// All that the rancher decides on, for the claims and tests. The page puts it together in the same
+// way, and `propose` refuses it unless it's what the server would make.
+pub fn Matches.swap(self, it: Match) -> Swap? { it.as_swap(try @chosen, @outgoing) }
+
+fn Match.as_swap(self, mine: BullCard, outgoing: Map<Text, Fit>) -> Swap? {
+  Swap {
+    mine,
+    theirs: @theirs,
+    their_ranch: @their_ranch,
+    incoming: @incoming,
+    outgoing: try outgoing.get(@their_ranch.id),
+    verdict: @verdict,
+  }
 }
 
 // If `bull_id` isn't one of the rancher's offered bulls, as when he has just been traded, this
 // chooses the first of those.
 export query find(user: User, db: State, bull_id: Text?) -> Matches {
   // No bull is suggested for a herd that his close kin has served.
-  claim succeeds and every swap in result.suggested {
-    swap.is_safe(db, user.id) and swap.is_judged_rightly(db, user.id)
+  claim succeeds and every it in result.suggested {
+    result.swap(it) is some(swap)
+      and swap.is_safe(db, user.id)
+      and swap.is_judged_rightly(db, user.id)
   }
 
   // Whatever counts as kin, no bull is sent back among his own daughters.
-  claim succeeds and every swap in result.suggested {
-    db.services.row((user.id, swap.theirs.id)) is none
-      and db.services.row((swap.their_ranch.id, swap.mine.id)) is none
+  claim succeeds and every it in result.suggested {
+    db.services.row((user.id, it.theirs.id)) is none
+      and result.chosen is some(mine)
+      and db.services.row((it.their_ranch.id, mine.id)) is none
   }
 
   // The chosen bull is one that the rancher offers, and is the one they asked for if he can be.
@@ -35,13 +60,15 @@ export query find(user: User, db: State, bull_id: Text?) -> Matches {
   }
 
   // Every swap gives up the chosen bull, for one that another ranch really offers.
-  claim succeeds and every swap in result.suggested + result.ruled_out {
-    swap.mine.id == result.chosen?.id and is_with_another_ranch(db, swap, user.id)
+  claim succeeds and every it in result.suggested + result.ruled_out {
+    result.swap(it)?.mine.id == result.chosen?.id and is_with_another_ranch(db, it, user.id)
   }
 
   // Nothing is ruled out without cause, and the cause is given.
-  claim succeeds and every swap in result.ruled_out {
-    not swap.is_safe(db, user.id) and swap.is_judged_rightly(db, user.id)
+  claim succeeds and every it in result.ruled_out {
+    result.swap(it) is some(swap)
+      and not swap.is_safe(db, user.id)
+      and swap.is_judged_rightly(db, user.id)
   }
 
   // If the rancher offers a bull, every bull that another ranch offers is in one list or the other.
@@ -51,20 +78,29 @@ export query find(user: User, db: State, bull_id: Text?) -> Matches {
 
   claim every id: Text {
     if succeeds and result.chosen is not none and is_on_offer_to(db, id, user.id) {
-      (any swap in result.suggested { swap.theirs.id == id })
-        or (any swap in result.ruled_out { swap.theirs.id == id })
+      (any it in result.suggested { it.theirs.id == id })
+        or (any it in result.ruled_out { it.theirs.id == id })
     }
   }
 
   my_bulls = offered_by(db, user.id)
   chosen = (my_bulls.first_where(bull => bull.id == bull_id) else my_bulls.first())
-    else return Matches { my_bulls: [], chosen: none, suggested: [], ruled_out: [] }
-  all = pair_with_others(db, Side { ranch_id: user.id, bull_id: chosen.id })
+    else return Matches {
+      my_bulls: [],
+      chosen: none,
+      suggested: [],
+      ruled_out: [],
+      outgoing: Map(),
+    }
+
+  outgoing = fits_by_ranch(db, chosen.id, on_offer_to(db, user.id))
+  all = pair_with_others(db, chosen, user.id, outgoing)
   Matches {
     chosen: copy chosen,
     my_bulls,
-    suggested: all.filter(swap => swap.verdict is not :ruled_out),
-    ruled_out: all.filter(swap => swap.verdict is :ruled_out),
+    suggested: all.filter(it => it.verdict is not :ruled_out),
+    ruled_out: all.filter(it => it.verdict is :ruled_out),
+    outgoing,
   }
 }
 
@@ -77,29 +113,68 @@ fn offered_by(db: State, ranch_id: Str) -> List<BullCard> {
   ids.map(id => cards.bull_card(db, id))
 }
 
-fn pair_with_others(db: State, mine: Side) -> List<Swap> {
-  claim every swap in result { swap.is_judged_rightly(db, mine.ranch_id) }
-  claim every swap in result {
-    swap.mine.id == mine.bull_id and is_with_another_ranch(db, swap, mine.ranch_id)
+// How the bull would suit the herd of each ranch that keeps one of the others.
+fn fits_by_ranch(db: State, bull_id: Str, other_ids: [Text]) -> Map<Text, Fit> {
+  claim every ranch_id, found in result { found.explains(db, bull_id, ranch_id) }
+
+  var fits = Map<Text, Fit>()
+  for id in other_ids {
+    invariant every ranch_id, found in fits { found.explains(db, bull_id, ranch_id) }
+
+    keeper_id = db.bull(id).keeper_id
+    if not fits.has(keeper_id) { fits[keeper_id] = fit.assess(db, bull_id, keeper_id) }
   }
 
+  fits
+}
+
+fn pair_with_others(
+  db: State,
+  mine: BullCard,
+  ranch_id: Str,
+  outgoing: Map<Text, Fit>,
+) -> List<Match> {
+  proved require every id, found in outgoing { found.explains(db, mine.id, id) }
+  claim every it in result {
+    it.as_swap(mine, outgoing) is some(swap) and swap.is_judged_rightly(db, ranch_id)
+  }
+
+  claim every it in result { is_with_another_ranch(db, it, ranch_id) }
   claim every id: Text {
-    if is_on_offer_to(db, id, mine.ranch_id) {
-      any swap in result { swap.theirs.id == id }
+    if is_on_offer_to(db, id, ranch_id) {
+      any it in result { it.theirs.id == id }
     }
   }
 
-  ids = on_offer_to(db, mine.ranch_id)
-  all = ids.map(id => swaps.assess(db, mine, swaps.side_of(db, id)))
+  ids = on_offer_to(db, ranch_id)
+  all = ids.map(id => pair_with(db, id, ranch_id, outgoing))
   prove every i in 0..ids.size { all[i].theirs.id == ids[i] }
-  all.sorted_by(rank)
+  all.sorted_by(it => rank(it, mine, outgoing))
+}
+
+fn pair_with(db: State, id: Str, ranch_id: Str, outgoing: Map<Text, Fit>) -> Match {
+  claim result.theirs.id == id and result.their_ranch.id == db.bulls.row(id)?.keeper_id
+  claim result.incoming.explains(db, id, ranch_id)
+  claim outgoing.get(result.their_ranch.id) is some(found)
+    and result.verdict == swaps.worse(result.incoming.verdict(), found.verdict())
+
+  their_ranch = cards.ranch_link(db, db.bull(id).keeper_id)
+  incoming = fit.assess(db, id, ranch_id)
+  verdict = swaps.worse(incoming.verdict(), fit_for(their_ranch, outgoing).verdict())
+  Match { theirs: cards.bull_card(db, id), their_ranch, incoming, verdict }
+}
+
+fn fit_for(ranch: RanchLink, outgoing: Map<Text, Fit>) -> read Fit {
+  from outgoing
+
+  outgoing.get(ranch.id) else panic("each ranch that offers a bull has been assessed")
 }
 
 // Those with the fewest flags come first. Among equals, so do bulls of the same breed, and then the
 // younger.
-fn rank(swap: Swap) -> (Int, Bool, Int) {
-  flags = swap.incoming.flag_count() + swap.outgoing.flag_count()
-  (flags, swap.theirs.breed != swap.mine.breed, -swap.theirs.born)
+fn rank(it: Match, mine: BullCard, outgoing: Map<Text, Fit>) -> (Int, Bool, Int) {
+  flags = it.incoming.flag_count() + fit_for(it.their_ranch, outgoing).flag_count()
+  (flags, it.theirs.breed != mine.breed, -it.theirs.born)
 }
 
 fn on_offer_to(db: State, ranch_id: Str) -> List<Text> {
@@ -108,8 +183,8 @@ fn on_offer_to(db: State, ranch_id: Str) -> List<Text> {
   db.offered_bulls().filter(id => db.bulls.get(id)?.keeper_id != ranch_id)
 }
 
-spec fn is_with_another_ranch(db: State, swap: Swap, ranch_id: Str) -> Bool {
-  swap.their_ranch.id != ranch_id and is_offered_by(db, swap.theirs.id, swap.their_ranch.id)
+spec fn is_with_another_ranch(db: State, it: Match, ranch_id: Str) -> Bool {
+  it.their_ranch.id != ranch_id and is_offered_by(db, it.theirs.id, it.their_ranch.id)
 }
 
 spec fn is_on_offer_to(db: State, bull_id: Str, ranch_id: Str) -> Bool {

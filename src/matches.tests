@@ -24,6 +24,11 @@ pub fn suggested_to(member: TestClient) -> List<Text> {
   member.send(Server.matches.find(none)).suggested.map(swap => swap.theirs.name)
 }
 
+// Those that are ruled out come last.
+pub fn swaps_in(found: Matches) -> List<Swap> {
+  (found.suggested + found.ruled_out).map(it => found.swap(it) else panic("it's incomplete"))
+}
+
 test "a rancher offers a bull, and sees each match and each refusal explained" with test_tabs {
   play(() => {
     (ann, bo, cy, di) = (rancher("ann"), rancher("bo"), rancher("cy"), rancher("di"))
@@ -124,7 +129,8 @@ test "asking for a bull whom the rancher doesn't offer gives the matches of one 
     for asked in [cash, working_bull(ann, "Not Offered", 2024), "nobody"] {
       found = ann.send(Server.matches.find(asked))
       expect found.chosen?.name == "Boone"
-      expect found.suggested.map(it => "{it.mine.name} for {it.theirs.name}") == ["Boone for Cash"]
+      expect found.ruled_out.is_empty()
+      expect swaps_in(found).map(it => "{it.mine.name} for {it.theirs.name}") == ["Boone for Cash"]
     }
   })
 }

@@ -16,10 +16,6 @@ pub data Swap {
   verdict: Verdict,
 }
 
-pub fn side_of(db: State, bull_id: Str) -> Side {
-  Side { ranch_id: db.bull(bull_id).keeper_id, bull_id }
-}
-
 pub fn assess(db: State, mine: Side, theirs: Side) -> Swap {
   claim result.mine.id == mine.bull_id
   claim result.theirs.id == theirs.bull_id and result.their_ranch.id == theirs.ranch_id
@@ -53,7 +49,7 @@ pub fn Swap.why_ruled_out(self) -> Text {
   "{bull} can't join {herd}, because {who} has served it."
 }
 
-table worse(first: Verdict, second: Verdict) -> Verdict {
+pub table worse(first: Verdict, second: Verdict) -> Verdict {
   :ruled_out | _          => :ruled_out
   _          | :ruled_out => :ruled_out
   :clear     | :clear     => :clear

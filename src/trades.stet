@@ -2,6 +2,7 @@
 import server/backend { Now, User }
 import ./access
 import ./cards { BullCard, RanchLink }
+import ./fit { Verdict }
 import ./records { Trade }
 import ./state { State }
 import ./swaps { Swap }
@@ -20,9 +21,24 @@ pub data TradeView {
   ending: Text?,  // Once it isn't, this says why.
 }
 
+// A list leaves out the findings, since each trade's can name all of a herd's sires.
+pub data TradeRow {
+  key id: Text,
+  phase: Phase,
+  mine: BullCard,
+  theirs: BullCard,
+  their_ranch: RanchLink,
+  proposed_at: Moment,
+  verdict: Verdict?,  // It's none once the trade is no longer live.
+}
+
 // The newest comes first.
-export query list(user: User, db: State, now: Now) -> List<TradeView> {
-  access.trades_of(db, user.id).map(((id, trade)) => view_of(db, user.id, id, trade, now))
+export query list(user: User, db: State, now: Now) -> List<TradeRow> {
+  access.trades_of(db, user.id).map(((id, trade)) => {
+    TradeView { phase, mine, theirs, their_ranch, proposed_at, swap, .. } =
+      view_of(db, user.id, id, trade, now)
+    TradeRow { id, phase, mine, theirs, their_ranch, proposed_at, verdict: swap?.verdict }
+  })
 }
 
 export query show(user: User, db: State, now: Now, id: Text) -> TradeView {

@@ -5,7 +5,7 @@ import ./bulls { outside_bull }
 import ./herds { herd_of, served }
 import ./keeping { page_of, sell }
 import ./main { play }
-import ./matches { offered_bull, suggested_to }
+import ./matches { offered_bull, suggested_to, swaps_in }
 import ./offers
 import ./ranches { rancher }
 import ./records { BullName }
@@ -24,8 +24,7 @@ pub fn trader(name: Str, bull: BullName) -> Trader {
 // The swap as the Matches screen would show it, even if it's ruled out.
 pub fn Trader.swap_with(self, other: Trader) -> Swap {
   found = @client.send(Server.matches.find(@bull_id))
-  copy ((found.suggested + found.ruled_out).first_where(it => it.theirs.id == other.bull_id)
-    else panic("not listed"))
+  swaps_in(found).first_where(it => it.theirs.id == other.bull_id) else panic("not listed")
 }
 
 pub fn Trader.propose_to(self, other: Trader) -> Text {

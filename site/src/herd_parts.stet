@@ -24,6 +24,9 @@ pub view BullTile(kept: KeptBull, this_year: Int, children: view()) {
         for relative in kept.close_kin key relative.sire.id {
           <KinFinding relative={relative} is_close={true}/>
         }
+        if kept.more_close_kin > 0 {
+          <li class="bar">"And {kept.more_close_kin} more of his close kin."</li>
+        }
       </ul>
     }
     children()

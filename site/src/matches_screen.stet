@@ -5,9 +5,9 @@ import router
 import text_search
 import widgets/tabs
 import ../../src/cards { BullCard }
-import ../../src/matches { Matches }
+import ../../src/matches { Match, Matches }
 import ../../src/swaps { Swap }
-import ../../src/trades { TradeView }
+import ../../src/trades { TradeRow }
 import ../../src/trading
 import ./bull_parts { BullHeading, RanchName }
 import ./fit_view { VerdictBadge }
@@ -58,12 +58,12 @@ view BullChooser(bulls: List<BullCard>, chosen: BullCard) {
   </nav>
 }
 
-view Results(found: Matches, my_trades: List<TradeView>) {
+view Results(found: Matches, my_trades: List<TradeRow>) {
   var shown = Shown.suggested
   var search = ""
   var limit = batch_size
-  live suggested = found.suggested.filter(swap => mentions(swap, @search))
-  live ruled_out = found.ruled_out.filter(swap => mentions(swap, @search))
+  live suggested = found.suggested.filter(it => mentions(it, @search))
+  live ruled_out = found.ruled_out.filter(it => mentions(it, @search))
   live listed = if @shown is :suggested { @suggested } else { @ruled_out }
 
   <div class="row toolbar">
@@ -91,7 +91,8 @@ view Results(found: Matches, my_trades: List<TradeView>) {
   </div>
   <tabs.Panel id="results" class="stack">
     if @listed.is_empty() { <p class="empty">{why_empty(found, @shown, @search)}</p> }
-    for swap in @listed[..min(@limit, @listed.size)] key swap.theirs.id {
+    for it in @listed[..min(@limit, @listed.size)] key it.theirs.id {
+      swap = swap_of(found, it)
       <MatchCard swap={swap} trade_id={live_trade_for(swap, my_trades)}/>
     }
     if @listed.size > @limit {
@@ -100,8 +101,19 @@ view Results(found: Matches, my_trades: List<TradeView>) {
   </tabs.Panel>
 }
 
-fn mentions(swap: Swap, search: Str) -> Bool {
-  text = "{swap.theirs.name} {swap.theirs.breed} {swap.their_ranch.name} {swap.their_ranch.place}"
+fn swap_of(found: Matches, it: Match) -> Swap {
+  Swap {
+    mine: found.chosen else panic("only a chosen bull has matches"),
+    theirs: it.theirs,
+    their_ranch: it.their_ranch,
+    incoming: it.incoming,
+    outgoing: found.outgoing.get(it.their_ranch.id) else panic("each match's herd is assessed"),
+    verdict: it.verdict,
+  }
+}
+
+fn mentions(it: Match, search: Str) -> Bool {
+  text = "{it.theirs.name} {it.theirs.breed} {it.their_ranch.name} {it.their_ranch.place}"
   search.words().list().all(word => text_search.contains(text, word))
 }
 
@@ -117,9 +129,9 @@ fn why_empty(found: Matches, shown: Shown, search: Str) -> Text {
   }
 }
 
-fn live_trade_for(swap: Swap, my_trades: [TradeView]) -> Text? {
+fn live_trade_for(swap: Swap, my_trades: [TradeRow]) -> Text? {
   for trade in my_trades {
-    if trade.swap is not none
+    if trade.verdict is not none
         and trade.mine.id == swap.mine.id
         and trade.theirs.id == swap.theirs.id {
       return trade.id

@@ -18,13 +18,13 @@ view TradeScreen(id: Text) at "/trades/{id}" in Shell {
   live thread = await Server.messages.thread(id)
   live is_made = @trade.phase is :completed
 
-  <title>{trade_title(@trade)}</title>
+  <title>{trade_title(@trade.mine, @trade.theirs)}</title>
   <header>
     <hgroup>
-      <h1>{trade_title(@trade)}</h1>
+      <h1>{trade_title(@trade.mine, @trade.theirs)}</h1>
       <p>"With " <RanchName ranch={@trade.their_ranch}/> " · {@trade.their_ranch.place}"</p>
     </hgroup>
-    <PhaseBadge trade={@trade}/>
+    <PhaseBadge phase={@trade.phase} verdict={@trade.swap?.verdict}/>
   </header>
   if @trade.ending is some(ending) {
     <p class="alert" class.success={@is_made} role="status">{ending}</p>

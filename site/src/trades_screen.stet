@@ -1,7 +1,9 @@
 // A ranch's proposals and past trades.
 import icons { Icon }
 import widgets/relative_time { RelativeTime }
-import ../../src/trades { Phase, TradeView }
+import ../../src/cards { BullCard }
+import ../../src/fit { Verdict }
+import ../../src/trades { Phase, TradeRow }
 import ./layout { Shell }
 
 view TradesScreen() at "/trades" in Shell {
@@ -18,24 +20,28 @@ view TradesScreen() at "/trades" in Shell {
   }
   <TradeList title="Waiting for your answer" listed={@all.filter(it => it.phase is :your_turn)}/>
   <TradeList title="Waiting for theirs" listed={@all.filter(it => it.phase is :their_turn)}/>
-  <TradeList title="Ended" listed={@all.filter(it => it.ending is not none)}/>
+  <TradeList title="Ended" listed={@all.filter(it => it.verdict is none)}/>
 }
 
-view TradeList(title: Str, listed: List<TradeView>) {
+view TradeList(title: Str, listed: List<TradeRow>) {
   if not listed.is_empty() {
     <section>
       <h2>{title}</h2>
       <div class="trade-list">
         for trade in listed {
-          <a class="card trade-row" href="/trades/{trade.id}" aria-label={trade_title(trade)}>
+          <a
+            class="card trade-row"
+            href="/trades/{trade.id}"
+            aria-label={trade_title(trade.mine, trade.theirs)}
+          >
             <div>
-              <h3>{trade_title(trade)}</h3>
+              <h3>{trade_title(trade.mine, trade.theirs)}</h3>
               <small class="muted">
                 "With {trade.their_ranch.name} · proposed "
                 <RelativeTime at={trade.proposed_at} is_past={true}/>
               </small>
             </div>
-            <PhaseBadge trade={trade}/>
+            <PhaseBadge phase={trade.phase} verdict={trade.verdict}/>
           </a>
         }
       </div>
@@ -43,18 +49,14 @@ view TradeList(title: Str, listed: List<TradeView>) {
   }
 }
 
-pub fn trade_title(trade: TradeView) -> Text { "{trade.mine.name} for {trade.theirs.name}" }
+pub fn trade_title(mine: BullCard, theirs: BullCard) -> Text { "{mine.name} for {theirs.name}" }
 
-pub view PhaseBadge(trade: TradeView) {
-  if trade.swap?.verdict == :ruled_out {
+pub view PhaseBadge(phase: Phase, verdict: Verdict?) {
+  if verdict == :ruled_out {
     <span class="badge danger">"Now ruled out"</span>
   } else {
-    <span
-      class="badge"
-      class.primary={trade.phase is :your_turn}
-      class.success={trade.phase is :completed}
-    >
-      {phase_label(trade.phase)}
+    <span class="badge" class.primary={phase is :your_turn} class.success={phase is :completed}>
+      {phase_label(phase)}
     </span>
   }
 }

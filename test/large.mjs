@@ -1,6 +1,6 @@
 #!/usr/bin/env node
-// Gives the built server one member with a very large herd, and checks that the others' screens
-// still load.
+// Gives the built server one member with a very large herd, and checks that the others' matches
+// still load, and that no search of it takes long.
 import assert from "node:assert/strict";
 import { spawn } from "node:child_process";
 import { randomUUID } from "node:crypto";
@@ -66,5 +66,15 @@ for (let first = 1; first <= herd_size; first += 50) {
 
 const matches = await ann("matches/find", { bull_id: null });
 assert.equal(matches.suggested.length, herd_size);
+
+// Each of these takes a few hundredths of a second, so the limit leaves room for a slow machine.
+async function expect_quick(path, args) {
+  const start = performance.now();
+  await ann(path, args);
+  const seconds = (performance.now() - start) / 1000;
+  assert(seconds < 2, `${path} took ${seconds.toFixed(1)} s`);
+}
+
+await expect_quick("herd_book/suggest", { typed: "b ".repeat(100_000) });
 
 process.exit(0);

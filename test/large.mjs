@@ -67,14 +67,31 @@ for (let first = 1; first <= herd_size; first += 50) {
 const matches = await ann("matches/find", { bull_id: null });
 assert.equal(matches.suggested.length, herd_size);
 
-// Each of these takes a few hundredths of a second, so the limit leaves room for a slow machine.
-async function expect_quick(path, args) {
-  const start = performance.now();
-  await ann(path, args);
-  const seconds = (performance.now() - start) / 1000;
-  assert(seconds < 2, `${path} took ${seconds.toFixed(1)} s`);
+// Each of these nearly fills a request.
+const long_texts = {
+  "many words": "b ".repeat(900_000),
+  "many different words": Array.from({ length: 250_000 }, (_, i) => i).join(" "),
+  "one word": "é".repeat(900_000),
+  "blanks": " ".repeat(1_800_000),
+  "many filters": Array.from({ length: 100_000 }, (_, i) => `standing:${i}`).join(","),
+};
+
+// Every argument of a query that's text and not an id.
+const searches = {
+  "suggest": (text) => ann("herd_book/suggest", { typed: text }),
+  "search": (text) => ann("herd_book/list", { query: { search: text } }),
+  "filter": (text) => ann("herd_book/list", { query: { filter: text } }),
+  "sort": (text) => ann("herd_book/list", { query: { sort: text } }),
+};
+
+// They take hundredths of a second, so the limit leaves room for a slow machine.
+const slow = [];
+for (const [name, search] of Object.entries(searches)) {
+  for (const [shape, text] of Object.entries(long_texts)) {
+    const is_quick = await Promise.race([search(text).then(() => true), sleep(2_000, false)]);
+    if (!is_quick) slow.push(`${name} with ${shape}`);
+  }
 }
 
-await expect_quick("herd_book/suggest", { typed: "b ".repeat(100_000) });
-
+assert(slow.length === 0, `these took over 2 s: ${slow.join(", ")}`);
 process.exit(0);

@@ -64,7 +64,7 @@ Everything on the page, the wording of refusals, the order of matches, when a bu
 - src/exchange.tests takes random walks through the real server and a plain model of it, with offers, sales, proposals, acceptances, disputes, rulings and restarts. They have to agree on what goes through and on what each rancher sees.
 - src/trading.tests races four calls for one bull in all 24 orders, and three acceptances in a few orders of the server's own tasks. It also has stale screens, crashes and a failing disk.
 - src/access.tests plays a scene with and without a secret, and compares what outsiders get from every read and write. The secrets are a proposal, a message and an email address.
-- src/routes.tests checks that no query's reply grows faster than another member's herd does, and test/large.mjs finds matches on the built server against a herd of 1,500.
+- src/routes.tests checks that no query's reply grows faster than another member's herd does, and test/large.mjs finds matches and tries the longest searches on the built server, with a herd of 1,500.
 
 By hand, with 3,800 bulls, 600 of them on offer and 30 sires to a herd, finding a bull's matches took 0.13 s and the server used 35 MB. All of a bull's matches are sent at once, which came to 600 KB before compression.
 

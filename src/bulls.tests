@@ -116,6 +116,19 @@ test "a refused bull leaves nothing behind, not even his new father" {
   })
 }
 
+test "the picker finds a bull by the longest name and number, to their last characters" {
+  play(() => {
+    (ann, name) = (rancher("ann"), BullName("🐂".repeat(60)))
+    numbers = [1, 2].map(digit => BullNumber("{"🐄".repeat(29)}{digit}"))
+    for number in numbers {
+      _ = ann.send(Server.bulls.record(NewBull { ..new_bull("Atlas", 2020), name, number }))
+    }
+
+    found = ann.send(Server.herd_book.suggest("{name} · {numbers[1]}"))
+    expect found.map(it => it.number) == [numbers[1]]
+  })
+}
+
 fn listed(member: TestClient, query: Query) -> List<Text> {
   member.send(Server.herd_book.list(query)).rows.map(row => row.name)
 }

@@ -24,13 +24,18 @@ pub Entry is fields.Fields
 
 const most_suggestions = 20
 
+// What's typed is compared with every bull, so only its start is read. This has room for the
+// longest name and number, in any script.
+fn cut_short(typed: Str) -> Text { typed.first_bytes(400) }
+
 export query list(_: User, db: State, query: Query) -> ServerPage<Entry> {
-  (words, standings) = (query.search_words(), query.filter_values("standing"))
+  asked = Query { search: cut_short(query.search), filter: cut_short(query.filter), sort: cut_short(query.sort) }
+  (words, standings) = (asked.search_words(), asked.filter_values("standing"))
   var entries = access.all_bulls(db).map(((id, bull)) => entry(db, id, bull))
   entries.retain(it => standings.is_empty() or standings.has(it.standing.name))
   entries.retain(it => words.all(word => it.mentions(word)))
 
-  order = query.order("name")
+  order = asked.order("name")
   match order.field {
     "born" => entries.sort_by(it => it.born)
     "standing" => entries.sort_by(it => Int(it.standing))
@@ -43,10 +48,11 @@ export query list(_: User, db: State, query: Query) -> ServerPage<Entry> {
 
 // The bulls to offer in a picker. Those whose name or number is just what was typed come first.
 export query suggest(_: User, db: State, typed: Text) -> List<BullLink> {
-  words = text_search.fold(typed).words().list().map(word => Text(word))
+  asked = cut_short(typed)
+  words = text_search.fold(asked).words().list().map(word => Text(word))
   var found = access.all_bulls(db)
   found.retain(((_, bull)) => words.all(word => is_called(bull.name, bull.number, word)))
-  found.sort_by(((_, bull)) => (not is_just(bull, typed), text_search.fold(bull.name)))
+  found.sort_by(((_, bull)) => (not is_just(bull, asked), text_search.fold(bull.name)))
   found.truncate(most_suggestions)
   found.map(((id, _)) => cards.bull_link(db, id))
 }

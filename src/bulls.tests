@@ -100,6 +100,23 @@ test "a bull can't be recorded twice, however his number is written" {
   })
 }
 
+test "numbers that differ by a letter are two bulls, in any script" {
+  play(() => {
+    ann = rancher("ann")
+    (first, second, first_again) =
+      each(("Ж-1", "Б-1", "ж 1"), ("ΑΒ12", "12", "αβ/12"), ("黒7", "茶7", "黒\u{3164}7"))
+    for number in [first, second] {
+      _ = ann.send(Server.bulls.record(NewBull {
+        ..new_bull("Atlas", 2020),
+        number: BullNumber(number),
+      }))
+    }
+
+    twin = NewBull { ..new_bull("Other", 2020), number: BullNumber(first_again) }
+    expect ann.send(Server.bulls.record(twin)) fails e and e.field == "number"
+  })
+}
+
 test "a refused bull leaves nothing behind, not even his new father" {
   play(() => {
     ann = rancher("ann")

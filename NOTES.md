@@ -46,7 +46,7 @@ Who may do what
 ## Other rules that a user would notice
 Ranches and bulls
 - Each rancher has one ranch, and each ranch has one rancher.
-- A bull needs a number and a year of birth. Numbers are compared without case, spaces or punctuation.
+- A bull needs a number and a year of birth. Numbers are compared by their letters and digits, in any script, without case or accents.
 - A search of the herd book reads only the first 400 bytes of what's typed.
 - A bull is due to go two years after his first year in a herd, or three if the ranch breeds its heifers as two-year-olds. The year is the one in UTC.
 - A herd lists each sire once, with a first and a last year.

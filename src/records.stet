@@ -1,6 +1,7 @@
 // The rows that the server saves. A form shows the message that follows each `where`.
 import text_search
 import time
+import unicode
 
 // ## Ranches
 
@@ -59,7 +60,8 @@ pub fn Bull.is_on(self, ranch_id: Str) -> Bool { @keeper_id == ranch_id and @sta
 pub fn number_key(number: Str) -> Text {
   var key = ""
   for character in text_search.fold(number).chars {
-    if character is 'a'..='z' | '0'..='9' { key.push_char(character) }
+    is_letter = unicode.is_letter(character) and not unicode.is_default_ignorable(character)
+    if is_letter or character.is_digit() { key.push_char(character) }
   }
 
   key

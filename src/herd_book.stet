@@ -29,7 +29,12 @@ const most_suggestions = 20
 fn cut_short(typed: Str) -> Text { typed.first_bytes(400) }
 
 export query list(_: User, db: State, query: Query) -> ServerPage<Entry> {
-  asked = Query { search: cut_short(query.search), filter: cut_short(query.filter), sort: cut_short(query.sort) }
+  asked = Query {
+    search: cut_short(query.search),
+    filter: cut_short(query.filter),
+    sort: cut_short(query.sort),
+  }
+
   (words, standings) = (asked.search_words(), asked.filter_values("standing"))
   var entries = access.all_bulls(db).map(((id, bull)) => entry(db, id, bull))
   entries.retain(it => standings.is_empty() or standings.has(it.standing.name))

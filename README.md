@@ -28,6 +28,7 @@ Of the matches that a rancher is sent (src/matches.stet, src/fit.stet):
 
 Of every mutation, including any that's added later (src/state.stet). These are also checked as each change is saved.
 - No trade is proposed or made that would put a bull among such kin, or unless both bulls are on offer. Only his own ranch offers a bull.
+- Those bars go by the herds' lists of sires. Nothing shows that a ranch has listed them all.
 - A trade moves both bulls together, within 30 days of its proposal, and only if each is still on the ranch that offered him.
 - A trade takes no sire out of any herd's history, so a bull who was listed among his old herd's sires still is. A bull who comes by a trade or is taken in is listed as in use, and when one leaves, his service there is ended.
 - A bull who is on one ranch only passes to another by a trade that one of them proposed and the other accepted. But his keeper or the secretary can record that he has left, and any rancher can then take him in.
@@ -39,16 +40,16 @@ Of every mutation, including any that's added later (src/state.stet). These are 
 - Every father and every sire is in the herd book, a father was born before his son, and no bull serves before the year of his birth. A new release also checks this of the rows that it starts on.
 - No year of birth or of service is saved before it has come. A last year may always repeat the first, so that a bull can still leave if the clock has been set back.
 - A bull who has a history, a dispute or a proposal is never deleted.
-- Only a ranch itself takes a sire out of its herd's history.
+- Only a ranch itself takes a sire out of its herd's history. Nobody else changes his years there, except as he comes or goes, or as a correction moves them up to his year of birth.
 - Only a trade's two ranches add messages to it.
 
 That a fair trade does go through (src/trading.stet):
 - A proposal is taken exactly when two ranches offer the bulls, neither would meet close kin, the rancher's screen is up to date, the two bulls have no live proposal already, and the ranch has made fewer than 20 in the last 24 hours. Counting those is only tested.
 - An acceptance makes the trade exactly when it's the other ranch's, the proposal is live, the first three of those still hold, and the clock isn't earlier than either bull's birth.
-- That a fresh screen counts as up to date is only tested.
+- That a fresh screen counts as up to date is only tested. Nothing says that the bulls' records are still as the proposer saw them.
 
 That the secretary can correct a pedigree (src/rulings.stet):
-- A correction goes through exactly when it changes something, their screen is up to date, any dispute that it settles is open and about that bull, his number is no other bull's, and his year of birth has come, is after his father's and is before his sons'. No herd's records can block it, and it's saved as it was asked for.
+- A correction goes through exactly when it changes something, their screen is up to date, any dispute that it settles is open and about that bull, his number is no other bull's, and his year of birth has come, is after his father's and is before his sons'. No herd's records can block it, and it's saved as it was asked for. How numbers are compared is only tested.
 
 That a proposal is private (src/privacy.stet):
 - Adding, changing or removing a proposal makes no difference to any query's reply or refusal, for anyone but its two ranches. That covers the queries that are listed there, which today is all that read the herds' data. It leaves out one case that the rules above keep from arising: a bull who has passed to a third ranch and has no history.
@@ -66,7 +67,7 @@ Everything on the page, the wording of refusals, the order of matches, when a bu
 - src/access.tests plays a scene with and without a secret, and compares what outsiders get from every read and write. The secrets are a proposal, a message and an email address.
 - src/routes.tests checks that no query's reply grows faster than another member's herd does, and test/large.mjs finds matches and tries the longest searches on the built server, with a herd of 1,500.
 
-By hand, with 3,800 bulls, 600 of them on offer and 30 sires to a herd, finding a bull's matches took 0.13 s and the server used 35 MB. All of a bull's matches are sent at once, which came to 600 KB before compression.
+By hand, with 30 sires of unknown fathers in a rancher's herd and 1,000 bulls on offer, finding a bull's matches took 0.07 s. They're all sent at once, which came to 3 MB before compression. That grows in step with the bulls on offer: 16,000 took 1.1 s, and 32,000 were too many to send. A ranch's page takes time with the square of its herd, and 0.5 s for 1,000 bulls.
 
 ## Finding your way
 - src/ is the server. Begin with records.stet for the data, state.stet for the rules, kinship.stet for who is kin, and access.stet for who may do what.
@@ -83,3 +84,5 @@ For a hosting service, run `stet release --verify --target x86_64-linux-gnu` and
 - DATA is the folder that it saves in, which has to be on a disk that lasts. After the first start, set DATA_THERE=1, so that it won't start empty if that disk is missing. Back it up with `out/backup --from FOLDER --to NEW_FOLDER`, and never with cp.
 - ADMIN_EMAIL and ADMIN_PASSWORD add an admin. Use an address that's yours, since its mail can reset the password. If no admin can sign in, a new address adds another.
 - SMTP is the mail relay's HOST:PORT, and SMTP_LOGIN is user:password@HOST if it needs a login. MAIL_FROM is the sender's address, and SITE_URL is where a mail's links lead. Without them the server starts, but nobody can join. To try a build on your own machine, SMTP=log prints the mail instead.
+
+A release won't start on rows that break its invariants, such as a year of service before the bull's birth. Its log names the row, and a line that starts it anyway, so that the rancher can mend the years.

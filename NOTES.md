@@ -1,18 +1,10 @@
 # Notes
 
 ## Open questions
-The first four can hurt a member, so please answer them before a release.
 - **Should a proposal end if either bull's record or flags change while it's open?** Today only the rancher who accepts has to have seen the change. So one who proposed for a clear, young Angus can be bound to take him after his father has been struck out, and his age and breed changed. Close kin still stops the trade. The proposal could end, or go back to its proposer, but then anyone's dispute would upset it.
 - **Should every bull who has lived on a ranch count against its herd?** Today only its listed sires do, since another may be a calf who never served. So a bull whom the ranch forgot to list, or took off its list, can be traded away and then suggested back, as "No kin on record". The trade also ends that herd's flag for having no sires, since it lists the bull who came. Such a bull could be flagged, or listed as he leaves.
 - **Should taking in a bull need the secretary's approval?** Today any rancher can say that a bull who is on no member's ranch has come to theirs, as most past sires are, and so become his keeper. They can then rename him, or name a false father, which ends the unknown father's flag on every herd that he served. It's written in his history, and the secretary can strike the father out and take him off that ranch, but they stay his keeper until someone takes him in. A secretary who has a ranch can also record that any bull has left his, and then take him in.
-- **Should the association approve each member, or limit what one can save?** Today anyone with an email address can join, and save any number of bulls, disputes and messages. One who offers some 30,000 bulls can make other ranchers' matches too large to send. Disabling them ends their offers, but removes nothing. share/joining.stet makes it by invitation.
-- **Is "close kin" more than the four that the brief lists?** We bar only those four. A grandfather, grandson, uncle, nephew or cousin among a herd's sires is flagged, and the ranchers decide.
-- **Should mothers be recorded?** The brief only has fathers, so half brothers here are bulls with the same father. Two bulls out of one cow aren't noticed, and the page says so.
-- **Does a herd's history ever lapse?** We take it that it doesn't, since a sire's granddaughters stay in a herd long after he has left. The years say when a bull is due to go, and never clear a match.
-- **What if one bull is recorded under two numbers?** His two records then look unrelated. The secretary can point his sons at one of them, and each ranch can list that one as its sire, but there's no merge.
-- **Should a secretary rule on their own ranch's bulls?** Today they can, and the ruling is shown under their name.
 - **Should a correction move other ranches' years of service?** If it makes a bull younger than they allow, the earlier years become his year of birth, since any ranch could otherwise block it. His history says that years were moved, but correcting him back doesn't restore them.
-- **Should expiry be saved as an ending?** Today it goes by the server's clock. If that's set back past a proposal's deadline, the proposal can be accepted again, so long as both bulls are on offer and no kin bars them.
 
 ## Rules that always hold
 Kin
@@ -49,8 +41,11 @@ Who may do what
 
 ## Other rules that a user would notice
 Ranches and bulls
+- Anyone with an email address can join, and there's no quota on what a member saves.
 - Each rancher has one ranch, and each ranch has one rancher.
 - A bull needs a number and a year of birth. Numbers are compared by their letters and digits, in any script, without case or accents.
+- Mothers aren't recorded, so half brothers are bulls with the same father.
+- Two records are never merged, so a bull who is recorded under two numbers counts as two.
 - A search of the herd book reads only the first 400 bytes of what's typed.
 - A bull is due to go two years after his first year in a herd, or three if the ranch breeds its heifers as two-year-olds. The year is the one in UTC.
 - A herd lists each sire once, with a first and a last year.
@@ -64,9 +59,11 @@ Ranches and bulls
 
 Matches and trades
 - Only offered bulls are matched. Those with the fewest flags come first, then the same breed, and then the younger.
+- Only the brief's four kin bar a match. A grandfather, grandson, uncle, nephew or cousin among a herd's sires is flagged.
+- A herd's history never lapses. The years say when a bull is due to go, and never clear a match.
 - A match is also flagged if a herd has listed no sires, or if the pedigree of either bull or of a sire is in dispute. A flag never bars a trade.
 - A bull can be in several proposals at once, but the same two bulls only in one. A ranch can make 20 proposals in a day.
-- A proposal expires after 30 days. One that has fallen through stays ended, even if the bull is offered again.
+- A proposal expires after 30 days by the server's clock, so setting that back can revive it. One that has fallen through stays ended, even if the bull is offered again.
 - A proposal or an acceptance is stopped if the bulls' records or flags have changed since the rancher who sends it looked.
 - Messages can be sent while a proposal is open, and after the trade is made.
 - A rancher is emailed when the other ranch proposes, accepts or declines, and at the first of a run of messages.
@@ -75,5 +72,6 @@ Matches and trades
 Disputes
 - A member can have one open dispute about each bull, and can withdraw it until it's ruled on.
 - A ruling needs a reason, and settles just that dispute. The secretary can also correct a pedigree that nobody has disputed.
+- A secretary may rule on their own ranch's bulls, and the ruling is shown under their name.
 - A correction has to fit the other pedigrees, and no herd's years of service can block it.
 - A correction never undoes a trade that has been made.

@@ -17,6 +17,13 @@ pub fn sell(member: TestClient, id: Str) {
   member.send(Server.keeping.mark_gone(id, Seen.of(Text(page_of(member, id).ranch?.id else ""))))
 }
 
+pub fn redescribe(member: TestClient, id: Str, change: fn(edit Description)) {
+  was = page_of(member, id).description
+  var new = copy was
+  change(edit new)
+  _ = member.send(Server.keeping.describe(id, Edit.of(was, new)))
+}
+
 test "a bull is renamed, given a father, sold, and taken in by his buyer" with test_tabs {
   play(() => {
     (ann, bo) = (rancher("ann"), rancher("bo"))

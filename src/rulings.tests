@@ -18,7 +18,7 @@ pub fn pedigree_of(member: TestClient, id: Str) -> Pedigree {
   Pedigree { number: bull.number, born: bull.born, father_id: bull.father.map(it => it.id) }
 }
 
-fn amend(member: TestClient, id: Str, change: fn(edit Pedigree)) {
+pub fn amend(member: TestClient, id: Str, change: fn(edit Pedigree)) {
   was = pedigree_of(member, id)
   var new = copy was
   change(edit new)

@@ -1,14 +1,17 @@
 import tasks
 import server/scenarios { TestClient, kill, start, wait }
 import ./account { signed_in }
+import ./association { Association, association }
 import ./bulls { outside_bull }
+import ./disputes { dispute }
 import ./herds { herd_of, served }
-import ./keeping { page_of, sell }
+import ./keeping { page_of, redescribe, sell }
 import ./main { play }
 import ./matches { offered_bull, suggested_to, swaps_in }
 import ./offers
 import ./ranches { rancher }
 import ./records { BullName }
+import ./rulings { amend }
 import ./trades { Phase }
 
 with scenarios
@@ -89,6 +92,49 @@ test "a proposal doesn't revive when a bull who was sold or withdrawn is offered
 
     ann.client.send(Server.offers.set_offered(ann.bull_id, true))
     expect bo.client.send(too_late) fails e and e.message.contains("fell through, because Boone")
+  })
+}
+
+test "a proposal falls through when a bull's record changes, even if it's changed back" {
+  is_correction = each(false, true)
+  play(() => {
+    Association { ann, bo, sue, .. } = association()
+    id = ann.propose_to(bo)
+    too_late = bo.acceptance(id)
+    ending = "This trade fell through, because Cash's record has changed."
+    for is_back in [false, true] {
+      if is_correction {
+        amend(sue, bo.bull_id, it => {
+          it.born = if is_back { 2022 } else { 2018 }
+        })
+      } else {
+        redescribe(bo.client, bo.bull_id, it => {
+          it.breed = if is_back { "Angus" } else { "Hereford" }
+        })
+      }
+
+      for party in [ann, bo] {
+        shown = party.client.send(Server.trades.show(id))
+        expect shown.phase is :fell_through and shown.ending == ending
+      }
+    }
+
+    expect bo.client.send(too_late) fails e and e.message == ending
+    bo.client.send(bo.acceptance(ann.propose_to(bo)))
+    expect ann.bulls() == ["Cash"] and bo.bulls() == ["Boone"]
+  })
+}
+
+test "a new name, new notes, a dispute and another bull's correction end no proposal" {
+  play(() => {
+    Association { ann, bo, cy, sue, zeus, .. } = association()
+    id = ann.propose_to(bo)
+    redescribe(bo.client, bo.bull_id, it => { (it.name, it.notes) = ("Big Cash", "Calm") })
+    _ = dispute(cy, bo.bull_id)
+    amend(sue, zeus, it => { it.number = "Zeus-2" })
+    expect ann.phase(id) is :their_turn
+    bo.client.send(bo.acceptance(id))
+    expect ann.bulls() == ["Big Cash"] and bo.bulls() == ["Boone"]
   })
 }
 

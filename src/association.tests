@@ -1,0 +1,38 @@
+// A small association for scenes to start from. Ann offers Boone, by Atlas, and Bo offers Cash, by
+// Zeus, and that match is clear. Cy has an empty ranch, and Sue the secretary has none.
+import server/scenarios { TestClient }
+import ./bulls { NewBull, new_bull, outside_bull }
+import ./offers
+import ./people { invited }
+import ./ranches { rancher }
+import ./records { BullName }
+import ./trading { Trader }
+
+pub data Association {
+  ann: Trader,
+  bo: Trader,
+  cy: TestClient,
+  sue: TestClient,
+  atlas: Text,
+  zeus: Text,
+}
+
+pub fn association() -> Association {
+  (ann, bo) = (rancher("ann"), rancher("bo"))
+  (atlas, zeus) = (outside_bull(ann, "Atlas", 2014), outside_bull(bo, "Zeus", 2014))
+  Association {
+    ann: offering(ann, "Boone", atlas),
+    bo: offering(bo, "Cash", zeus),
+    cy: rancher("cy"),
+    sue: invited("sue", :secretary).0,
+    atlas,
+    zeus,
+  }
+}
+
+fn offering(client: TestClient, name: BullName, father_id: Text) -> Trader {
+  bull = NewBull { ..new_bull(name, 2022, father_id), first_year: 2024 }
+  bull_id = client.send(Server.bulls.record(bull))
+  client.send(Server.offers.set_offered(bull_id, true))
+  Trader { client, bull_id }
+}

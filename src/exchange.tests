@@ -9,7 +9,7 @@ import ./bulls { NewBull, new_bull }
 import ./cards { BullCard, Years }
 import ./disputes { dispute }
 import ./herds { herd_of, served }
-import ./keeping { page_of, sell }
+import ./keeping { page_of, redescribe, sell }
 import ./main { play }
 import ./matches { Matches, swaps_in }
 import ./model { Action, Animal, Model, bull_count, ranch_count }
@@ -59,8 +59,8 @@ fn walk(seed: u32, steps: Int) -> Set<(Text, Bool)> {
 // ## Choosing what to try
 
 const kinds: List<Str> = [
-  "offer", "end_offer", "sell", "take_in", "list_sire", "remove_sire", "propose", "accept",
-  "decline", "withdraw", "dispute", "uphold", "correct",
+  "offer", "end_offer", "sell", "take_in", "describe", "name_father", "list_sire", "remove_sire",
+  "propose", "accept", "decline", "withdraw", "dispute", "uphold", "correct",
 ]
 
 const busiest_kinds: List<Str> = [
@@ -88,6 +88,8 @@ fn any_action(model: Model, kind: Str, edit rng: Rng) -> Action? {
     "end_offer" => :end_offer(bull)
     "sell" => :sell(bull)
     "take_in" => :take_in(bull)
+    "describe" => :describe(bull, rng.below(2) == 0)
+    "name_father" => :name_father(bull, other)
     "list_sire" => :list_sire(bull)
     "remove_sire" => :remove_sire(bull)
     "propose" => :propose(bull, other)
@@ -126,7 +128,11 @@ fn set_up(edit model: Model, edit rng: Rng) -> Exchange {
       is_on_ranch,
     })))
 
-    model.bulls.push(Animal { father, ranch: if is_on_ranch { ranch } else { none } })
+    model.bulls.push(Animal {
+      father,
+      keeper: ranch,
+      ranch: if is_on_ranch { ranch } else { none },
+    })
   }
 
   exchange
@@ -157,6 +163,12 @@ fn Exchange.send(edit self, ranch: Int, action: Action) {
     :end_offer(bull) => member.send(Server.offers.set_offered(ids[bull], false))
     :sell(bull) => sell(member, ids[bull])
     :take_in(bull) => member.send(Server.keeping.take_in(ids[bull]))
+    :describe(bull, is_hereford) => redescribe(member, ids[bull], it => {
+      it.breed = if is_hereford { "Hereford" } else { "Angus" }
+      it.notes = if it.notes.is_empty() { "Calm" } else { "" }
+    })
+    :name_father(bull, father) =>
+      member.send(Server.keeping.name_father(ids[bull], :listed(ids[father])))
     :list_sire(bull) => served(member, ids[bull], 2025)
     :remove_sire(bull) => {
       listed = herd_of(member).sires.first_where(it => it.bull.id == ids[bull])?.years

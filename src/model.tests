@@ -5,7 +5,14 @@ pub const ranch_count = 3
 pub const bull_count = 12
 
 // The bulls are in order of birth. `ranch` is none if he's away.
-pub data Animal { father: Int?, ranch: Int?, is_offered: Bool = false }
+pub data Animal {
+  father: Int?,
+  ranch: Int?,
+  keeper: Int,
+  is_offered: Bool = false,
+  is_hereford: Bool = false,
+  was_father_corrected: Bool = false,
+}
 
 pub data Proposal {
   proposer: Int,
@@ -30,6 +37,8 @@ pub type Action =
   | end_offer(bull: Int)
   | sell(bull: Int)
   | take_in(bull: Int)
+  | describe(bull: Int, is_hereford: Bool)  // This always changes his notes.
+  | name_father(bull: Int, father: Int)
   | list_sire(bull: Int)
   | remove_sire(bull: Int)
   | propose(given: Int, asked: Int)
@@ -44,6 +53,11 @@ pub fn Model.allows(self, ranch: Int, action: Action) -> Bool {
   match action {
     :offer(bull) | :end_offer(bull) | :sell(bull) => @bulls[bull].ranch == ranch
     :take_in(bull) => @bulls[bull].ranch is none
+    :describe(bull, _) => @bulls[bull].keeper == ranch
+    :name_father(bull, father) => @bulls[bull].keeper == ranch
+      and @bulls[bull].father is none
+      and not @bulls[bull].was_father_corrected
+      and father < bull
     :list_sire(bull) => not @sires.has((ranch, bull))
     :remove_sire(bull) => @sires.has((ranch, bull))
     :propose(given, asked) => @bulls[given].ranch == ranch
@@ -69,6 +83,14 @@ pub fn Model.apply(edit self, ranch: Int, action: Action) {
     :end_offer(bull) => @end_offer(bull)
     :sell(bull) => @move(bull, none)
     :take_in(bull) => @move(bull, ranch)
+    :describe(bull, is_hereford) => {
+      if is_hereford != @bulls[bull].is_hereford { @end_proposals(bull) }
+      @bulls[bull].is_hereford = is_hereford
+    }
+    :name_father(bull, father) => {
+      @bulls[bull].father = father
+      @end_proposals(bull)
+    }
     :list_sire(bull) => _ = @sires.add((ranch, bull))
     :remove_sire(bull) => _ = @sires.swap_remove((ranch, bull))
     :propose(given, asked) => {
@@ -87,6 +109,8 @@ pub fn Model.apply(edit self, ranch: Int, action: Action) {
     :uphold(bull) => _ = @disputes.swap_remove((ranch, bull))
     :correct(bull, father) => {
       @bulls[bull].father = father
+      @bulls[bull].was_father_corrected = true
+      @end_proposals(bull)
       _ = @disputes.swap_remove((ranch, bull))
     }
   }
@@ -95,11 +119,17 @@ pub fn Model.apply(edit self, ranch: Int, action: Action) {
 fn Model.move(edit self, bull: Int, to: Int?) {
   @end_offer(bull)
   @bulls[bull].ranch = to
-  if to is some(ranch) { _ = @sires.add((ranch, bull)) }
+  ranch = to else return
+  @bulls[bull].keeper = ranch
+  _ = @sires.add((ranch, bull))
 }
 
 fn Model.end_offer(edit self, bull: Int) {
   @bulls[bull].is_offered = false
+  @end_proposals(bull)
+}
+
+fn Model.end_proposals(edit self, bull: Int) {
   for i in 0..@proposals.size {
     if @proposals[i].has(bull) and @is_live(@proposals[i]) { @proposals[i].ending = "fell_through" }
   }

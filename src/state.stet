@@ -256,6 +256,12 @@ pub State is saved_state.Stored {
     )
     proved require kept_endings
 
+    kept_terms = tx.keeps_rule(
+      "no proposal stays open once a bull's number, year of birth, father or breed has changed",
+      trade_rules.proposals_end_with_records(before, after),
+    )
+    proved require kept_terms
+
     kept_sires = tx.keeps_rule(
       "a trade drops no sire from any herd's history",
       rules.trades_drop_no_sires(before, after),

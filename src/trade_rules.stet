@@ -64,6 +64,30 @@ fn has_no_live_proposal(db: State, bull_id: Str, now: Moment) -> Bool {
   db.trades.all_with_key(it => it.bull, bull_id).values().all(trade => not trade.is_live(now))
 }
 
+// Only an open proposal can become a trade. One that has expired counts too, since a clock that's
+// set back would revive it.
+pub fn proposals_end_with_records(before: State, after: State) -> Bool {
+  after.bulls.all_changes(before.bulls, (id, _, _) => {
+    not has_record_changed(before, after, id) or has_no_open_proposal(after, id)
+  })
+}
+
+fn has_record_changed(before: State, after: State, bull_id: Str) -> Bool {
+  (some(was), some(bull)) = (before.bulls.get(bull_id), after.bulls.get(bull_id)) else return false
+  bull.number != was.number
+    or bull.born != was.born
+    or bull.father_id != was.father_id
+    or bull.breed != was.breed
+}
+
+fn has_no_open_proposal(db: State, bull_id: Str) -> Bool {
+  claim result == every id: Text {
+    if db.trades.row(id) is some(trade) and trade.has_bull(bull_id) { trade.status is not :open }
+  }
+
+  db.trades.all_with_key(it => it.bull, bull_id).values().all(trade => trade.status is not :open)
+}
+
 pub fn both_bulls_are_offered(before: State, after: State) -> Bool {
   after.trades.all_changes(before.trades, (_, _, new_trade) => {
     trade = new_trade else return true

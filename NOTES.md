@@ -1,7 +1,6 @@
 # Notes
 
 ## Open questions
-- **Should a proposal end if either bull's record or flags change while it's open?** Today only the rancher who accepts has to have seen the change. So one who proposed for a clear, young Angus can be bound to take him after his father has been struck out, and his age and breed changed. Close kin still stops the trade. The proposal could end, or go back to its proposer, but then anyone's dispute would upset it.
 - **Should every bull who has lived on a ranch count against its herd?** Today only its listed sires do, since another may be a calf who never served. So a bull whom the ranch forgot to list, or took off its list, can be traded away and then suggested back, as "No kin on record". The trade also ends that herd's flag for having no sires, since it lists the bull who came. Such a bull could be flagged, or listed as he leaves.
 - **Should taking in a bull need the secretary's approval?** Today any rancher can say that a bull who is on no member's ranch has come to theirs, as most past sires are, and so become his keeper. They can then rename him, or name a false father, which ends the unknown father's flag on every herd that he served. It's written in his history, and the secretary can strike the father out and take him off that ranch, but they stay his keeper until someone takes him in. A secretary who has a ranch can also record that any bull has left his, and then take him in.
 - **Should a correction move other ranches' years of service?** If it makes a bull younger than they allow, the earlier years become his year of birth, since any ranch could otherwise block it. His history says that years were moved, but correcting him back doesn't restore them.
@@ -19,7 +18,8 @@ Trades
 - A trade fails if either bull has already gone elsewhere.
 - Only his own ranch offers a bull.
 - A trade is only proposed or made while both bulls are on offer.
-- A live proposal falls through exactly when one of its bulls leaves or is taken off the exchange.
+- No trade is made for a bull whose number, year of birth, father or breed has changed since it was proposed.
+- A live proposal falls through exactly when one of its bulls leaves, is taken off the exchange, or has one of those four changed. Naming an unknown father counts.
 - Nobody takes a bull from another ranch, except by a trade that one of them proposed and the other accepted, or once his keeper or the secretary has recorded that he has left.
 - Nobody can change the terms of a proposal, or reopen one that was accepted, declined or withdrawn, or fell through.
 - Only its two ranches can see a proposal and its messages. The secretary can't. Once a trade is made, each bull's history shows his move to every member.
@@ -63,7 +63,8 @@ Matches and trades
 - A herd's history never lapses. The years say when a bull is due to go, and never clear a match.
 - A match is also flagged if a herd has listed no sires, or if the pedigree of either bull or of a sire is in dispute. A flag never bars a trade.
 - A bull can be in several proposals at once, but the same two bulls only in one. A ranch can make 20 proposals in a day.
-- A proposal expires after 30 days by the server's clock, so setting that back can revive it. One that has fallen through stays ended, even if the bull is offered again.
+- A proposal expires after 30 days by the server's clock, so setting that back can revive it, unless a bull's record has changed meanwhile.
+- A proposal that has fallen through stays ended, even if the bull is offered again or his record is changed back. Both ranches see which bull it fell through for, and a changed record leaves both on offer.
 - A proposal or an acceptance is stopped if the bulls' records or flags have changed since the rancher who sends it looked.
 - Messages can be sent while a proposal is open, and after the trade is made.
 - A rancher is emailed when the other ranch proposes, accepts or declines, and at the first of a run of messages.

@@ -33,7 +33,9 @@ Of every mutation, including any that's added later (src/state.stet). These are 
 - A trade takes no sire out of any herd's history, so a bull who was listed among his old herd's sires still is. A bull who comes by a trade or is taken in is listed as in use, and when one leaves, his service there is ended.
 - A bull who is on one ranch only passes to another by a trade that one of them proposed and the other accepted. But his keeper or the secretary can record that he has left, and any rancher can then take him in.
 - A proposal's terms never change, and one that has ended is never reopened. Expiring isn't saved as an ending, so a clock that's set back can undo it.
-- A bull's live proposals all end as he leaves or is taken off the exchange, and no proposal falls through for any other cause.
+- A bull's live proposals all end as he leaves or is taken off the exchange.
+- No proposal stays open, even an expired one, once either bull's number, year of birth, father or breed has changed. So no trade is made for a bull who has changed since it was proposed.
+- No proposal falls through for any other cause, and the cause that's saved names the right bull.
 - Only his keeper or the secretary changes a bull's record. A trade, or taking in a bull who is on no ranch, changes only where he is.
 - Only the secretary changes a bull's number, his year of birth or a father on record, or rules on a dispute.
 - Each change to a pedigree, and each move, adds a line to the bull's history, which is never changed. What the line says is only tested.
@@ -46,7 +48,7 @@ Of every mutation, including any that's added later (src/state.stet). These are 
 That a fair trade does go through (src/trading.stet):
 - A proposal is taken exactly when two ranches offer the bulls, neither would meet close kin, the rancher's screen is up to date, the two bulls have no live proposal already, and the ranch has made fewer than 20 in the last 24 hours. Counting those is only tested.
 - An acceptance makes the trade exactly when it's the other ranch's, the proposal is live, the first three of those still hold, and the clock isn't earlier than either bull's birth.
-- That a fresh screen counts as up to date is only tested. Nothing says that the bulls' records are still as the proposer saw them.
+- That a fresh screen counts as up to date is only tested.
 
 That the secretary can correct a pedigree (src/rulings.stet):
 - A correction goes through exactly when it changes something, their screen is up to date, any dispute that it settles is open and about that bull, his number is no other bull's, and his year of birth has come, is after his father's and is before his sons'. No herd's records can block it, and it's saved as it was asked for. How numbers are compared is only tested.

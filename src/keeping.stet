@@ -19,6 +19,9 @@ export mutation describe(
   bull = access.bull_to_change(db, access.writer(tx), id, :describe)
   new = change.over(description_of(bull))
   db.bulls.put(id, Bull { ..bull, name: new.name, breed: new.breed, notes: new.notes })
+  if new.breed != bull.breed {
+    moves.end_proposals(edit db.trades, tx.now, id, :record_changed(id))
+  }
 
   // People pick a father by his name, so a new one mustn't pass unseen.
   if new.name != bull.name {
@@ -36,6 +39,7 @@ export mutation name_father(edit db: State, edit tx: Tx, id: Text, father: Fathe
   bull = access.bull_to_change(db, access.writer(tx), id, :name_father)
   father_id = bulls.find_or_record(edit db, edit tx, father, bull.born) else return
   db.bulls.put(id, Bull { ..bull, father_id })
+  moves.end_proposals(edit db.trades, tx.now, id, :record_changed(id))
   db.add_event(edit tx, id, "His father was named as {db.bull(father_id).name}.")
 }
 

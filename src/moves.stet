@@ -19,7 +19,7 @@ pub fn leave(edit db: State, tx: Tx, bull_id: Str) {
 
 // They stay ended even if he comes back, since the other rancher has been told so.
 pub fn end_proposals(edit trades: Trades, now: Moment, bull_id: Str, status: TradeStatus) {
-  require status is :bull_gone(_) | :offer_ended(_)
+  require status is :bull_gone(_) | :offer_ended(_) | :record_changed(_)
   claim every id: Text {
     trades.row(id) == if_ended((old trades).row(id), now, bull_id, status)
   }
@@ -35,16 +35,22 @@ pub fn end_proposals(edit trades: Trades, now: Moment, bull_id: Str, status: Tra
         }
     }
 
-    if trades.get(id) is some(trade) and trade.is_live(now) {
+    if trades.get(id) is some(trade) and is_ended_by(trade, status, now) {
       trades.put(id, Trade { ..trade, status, ended_at: now })
     }
   }
 }
 
-// What a row becomes when that bull's live proposals are ended.
+// A changed record also ends a proposal that has expired. A clock that's set back would revive it,
+// and accepting it wouldn't show that he has changed, as it would that he has gone.
+fn is_ended_by(trade: Trade, status: TradeStatus, now: Moment) -> Bool {
+  if status is :record_changed(_) { trade.status is :open } else { trade.is_live(now) }
+}
+
+// What a row becomes when that bull's proposals are ended.
 spec fn if_ended(row: Trade?, now: Moment, bull_id: Str, status: TradeStatus) -> Trade? {
   trade = try row
-  if trade.has_bull(bull_id) and trade.is_live(now) {
+  if trade.has_bull(bull_id) and is_ended_by(trade, status, now) {
     Trade { ..trade, status, ended_at: now }
   } else {
     trade

@@ -98,8 +98,15 @@ pub data Service { first: Year, last: Year? } where first <= (last else first)
 // A bull, and the ranch that would give him up.
 pub data Side { ranch_id: Text, bull_id: Text }
 
-// The last two cases have the id of the bull that the trade fell through for.
-pub type TradeStatus = open | completed | declined | withdrawn | bull_gone(Text) | offer_ended(Text)
+// The last three cases have the id of the bull that the trade fell through for.
+pub type TradeStatus =
+  | open
+  | completed
+  | declined
+  | withdrawn
+  | bull_gone(Text)
+  | offer_ended(Text)
+  | record_changed(Text)
 
 pub data Trade {
   proposer: Side,

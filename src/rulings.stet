@@ -3,6 +3,7 @@ import calls { Edit, Seen }
 import server/backend { Staff, Tx }
 import ./access
 import ./cards { BullCard }
+import ./moves
 import ./pedigrees
 import ./records { Bull, BullNumber, Dispute, Reason, Ruling, Year }
 import ./sires
@@ -51,6 +52,7 @@ export mutation correct(
     is_father_ruled_on: bull.is_father_ruled_on or new.father_id != was.father_id,
   })
 
+  moves.end_proposals(edit db.trades, tx.now, bull_id, :record_changed(bull_id))
   has_moved_years =
     new.born != was.born and sires.move_years_up(edit db.services, bull_id, new.born)
   years: Text = if has_moved_years {

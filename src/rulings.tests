@@ -44,7 +44,8 @@ test "the secretary corrects a father, which rules out a trade that was proposed
     ]
 
     expect suggested_to(ann.client).is_empty()
-    expect bo.client.send(acceptance) fails e and e.message.contains("his half brother Cash")
+    expect bo.client.send(acceptance) fails e and e.message.contains("Cash's record has changed")
+    expect ann.propose_to(bo) fails e and e.message.contains("his half brother Boone")
   })
 }
 

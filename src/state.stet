@@ -245,7 +245,7 @@ pub State is saved_state.Stored {
     proved require kept_dates
 
     kept_causes = tx.keeps_rule(
-      "a proposal only falls through as one of its bulls leaves or is taken off the exchange",
+      "a proposal only falls through as a bull leaves, his offer ends or his record changes",
       trade_rules.proposals_fall_through_for_cause(before, after),
     )
     proved require kept_causes

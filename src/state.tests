@@ -161,10 +161,11 @@ test "a bull is only taken in if he's on no ranch, and by the one who gets him" 
   })).contains("except by a trade")
 }
 
-// Changes Ann's bull, and writes in his history.
+// Changes Ann's bull, writes in his history, and ends the proposal for him.
 fn amend(edit db: State, change: fn(edit Bull)) {
   change_bull(edit db, "anns", change)
   db.history.insert(("anns", "2"), an_event)
+  end_deal(edit db, :record_changed("anns"))
 }
 
 test "only the secretary changes a pedigree, and it goes in the history" {
@@ -302,11 +303,14 @@ test "a proposal is dated when it's made" {
   expect refusal("ann", db => db.trades.put("again", misdated)).contains("is dated")
 }
 
-test "a proposal only falls through as one of its bulls leaves or is taken off the exchange" {
+test "a proposal only falls through as a bull leaves, his offer ends or his record changes" {
   rule = "only falls through"
   expect refusal(
     each("bo", "cy"),
-    db => end_deal(edit db, each(:bull_gone("anns"), :offer_ended("anns"))),
+    db => end_deal(
+      edit db,
+      each(:bull_gone("anns"), :offer_ended("anns"), :record_changed("anns")),
+    ),
   ).contains(rule)
 
   // Ann takes her bull off the exchange, and has to give that as the cause.
@@ -321,6 +325,33 @@ test "a proposal only falls through as one of its bulls leaves or is taken off t
 
     expect if is_true { reason == "" } else { reason.contains(rule) }
   }
+}
+
+test "no proposal stays open once a bull's record has changed, even one that has expired" {
+  (field, now) = (each("number", "born", "father", "breed"), each(today, today + 720h))
+  for is_ended in [false, true] {
+    reason = refusal_from(sample_state(), saved_state.fake_tx("di", now, secretary), db => {
+      change_bull(edit db, "bos", bull => match field {
+        "number" => bull.number = "9"
+        "born" => bull.born = 2019
+        "father" => bull.father_id = "sire"
+        else => bull.breed = "Hereford"
+      })
+
+      db.history.insert(("bos", "1"), an_event)
+      if is_ended { end_deal(edit db, :record_changed("bos")) }
+    })
+
+    expect if is_ended { reason == "" } else { reason.contains("no proposal stays open") }
+  }
+}
+
+test "a new name or another bull's correction is no cause to end a proposal" {
+  expect refusal("di", secretary, db => {
+    change_bull(edit db, "anns", bull => { bull.name = "Rex" })
+    change_bull(edit db, "sire", bull => { bull.breed = "Hereford" })
+    end_deal(edit db, :record_changed(each("anns", "sire")))
+  }).contains("only falls through")
 }
 
 test "a bull who leaves ends nobody else's proposal" {

@@ -19,9 +19,9 @@ fn may_end_it(trade: Trade, user_id: Str) -> Bool {
     :open => false
     :completed | :declined => trade.recipient.ranch_id == user_id
     :withdrawn => trade.proposer.ranch_id == user_id
-    // Whoever may move a bull or end his offer also ends the proposals for him. The next rule says
-    // that they really did.
-    :bull_gone(_) | :offer_ended(_) => true
+    // Whoever may move a bull, end his offer or change his record also ends the proposals for him.
+    // The next rule says that they really did.
+    :bull_gone(_) | :offer_ended(_) | :record_changed(_) => true
   }
 }
 
@@ -31,6 +31,7 @@ pub fn proposals_fall_through_for_cause(before: State, after: State) -> Bool {
     match trade.status {
       :bull_gone(id) => trade.has_bull(id) and has_left(before, after, id)
       :offer_ended(id) => trade.has_bull(id) and is_off_the_exchange(before, after, id)
+      :record_changed(id) => trade.has_bull(id) and has_record_changed(before, after, id)
       else => true
     }
   })

@@ -3,7 +3,7 @@ import server/backend { Now, User }
 import ./access
 import ./cards { BullCard, RanchLink }
 import ./fit { Verdict }
-import ./records { Trade }
+import ./records { Trade, TradeStatus }
 import ./state { State }
 import ./swaps { Swap }
 
@@ -67,19 +67,19 @@ fn view_of(db: State, ranch_id: Str, id: Str, trade: Trade, now: Moment) -> Trad
 }
 
 fn phase(trade: Trade, ranch_id: Str, now: Moment) -> Phase {
-  match trade.status {
+  match status_in_time(trade) {
     :open if not trade.is_live(now) => :expired
     :open => if trade.recipient.ranch_id == ranch_id { :your_turn } else { :their_turn }
     :completed => :completed
     :declined => :declined
     :withdrawn => :withdrawn
-    :bull_gone(_) | :offer_ended(_) => :fell_through
+    :bull_gone(_) | :offer_ended(_) | :record_changed(_) => :fell_through
   }
 }
 
 // What became of a trade that's no longer live.
 pub fn ending(db: State, trade: Trade) -> Text {
-  match trade.status {
+  match status_in_time(trade) {
     :open => "This proposal expired, with no answer in 30 days."
     :completed => "This trade has been made, and both bulls have changed hands."
     :declined => "{db.ranch(trade.recipient.ranch_id).name} declined this proposal."
@@ -87,5 +87,12 @@ pub fn ending(db: State, trade: Trade) -> Text {
     :bull_gone(id) => "This trade fell through, because {db.bull(id).name} has gone elsewhere."
     :offer_ended(id) =>
       "This trade fell through, because {db.bull(id).name} was taken off the exchange."
+    :record_changed(id) =>
+      "This trade fell through, because {db.bull(id).name}'s record has changed."
   }
+}
+
+// A proposal that had expired before a bull's record changed is still shown as expired.
+fn status_in_time(trade: Trade) -> TradeStatus {
+  if trade.ended_at is some(at) and at >= trade.expires_at() { :open } else { trade.status }
 }

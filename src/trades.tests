@@ -108,6 +108,23 @@ test "a rancher who stops offering a bull ends the proposals for him" {
   })
 }
 
+test "a rancher who changes a bull's breed ends the proposals for him, and both are told why" {
+  play(() => {
+    (ann, bo) = (trader("ann", "Boone"), trader("bo", "Cash"))
+    id = ann.propose_to(bo)
+    tab = bo.client.open_tab("/bulls/{bo.bull_id}")
+    tab.click("More")
+    tab.click("Edit his details")
+    expect tab.is_visible("Changing his breed ends any proposals for him.")
+    tab.type("Breed", "Hereford")
+    tab.click("Save")
+    for party in [ann, bo] {
+      expect party.client.open_tab("/trades/{id}").texts(css(".badge, .alert"))
+        == ["Fell through", "This trade fell through, because Cash's record has changed."]
+    }
+  })
+}
+
 test "a flagged trade says so before it's accepted" {
   play(() => {
     (ann, bo) = (trader("ann", "Boone"), trader("bo", "Cash"))

@@ -1,11 +1,12 @@
+import calls { Edit }
 import tasks
-import server/scenarios { TestClient, kill, start, wait }
+import server/scenarios { TestClient, kill, move_clock, start, wait }
 import ./account { signed_in }
 import ./association { Association, association }
-import ./bulls { outside_bull }
+import ./bulls { new_bull, outside_bull }
 import ./disputes { dispute }
 import ./herds { herd_of, served }
-import ./keeping { page_of, redescribe, sell }
+import ./keeping { Description, page_of, redescribe, sell }
 import ./main { play }
 import ./matches { offered_bull, suggested_to, swaps_in }
 import ./offers
@@ -125,6 +126,41 @@ test "a proposal falls through when a bull's record changes, even if it's change
   })
 }
 
+test "a new number, a new father, or naming one who was unknown ends a proposal for either bull" {
+  (change, is_proposers) = (each("number", "father", "named"), each(false, true))
+  play(() => {
+    Association { ann, cy, sue, zeus, .. } = association()
+    stray = Trader { bull_id: cy.send(Server.bulls.record(new_bull("Stray", 2022))), client: cy }
+    stray.client.send(Server.offers.set_offered(stray.bull_id, true))
+    id = if is_proposers { stray.propose_to(ann) } else { ann.propose_to(stray) }
+    match change {
+      "number" => amend(sue, stray.bull_id, it => { it.number = "Stray-2" })
+      "father" => amend(sue, stray.bull_id, it => { it.father_id = zeus })
+      else => stray.client.send(Server.keeping.name_father(stray.bull_id, :listed(zeus)))
+    }
+
+    expect ann.client.send(Server.trades.show(id)).ending
+      == "This trade fell through, because Stray's record has changed."
+    expect suggested_to(ann.client).sorted() == ["Cash", "Stray"]
+  })
+}
+
+test "a clock that's set back doesn't revive an expired proposal for a bull who has changed" {
+  play(() => {
+    (ann, bo) = (trader("ann", "Boone"), trader("bo", "Cash"))
+    id = ann.propose_to(bo)
+    acceptance = bo.acceptance(id)
+    wait(720h)
+    bo_again = Trader { ..bo, client: signed_in("bo") }
+    redescribe(bo_again.client, bo.bull_id, it => { it.breed = "Hereford" })
+    redescribe(bo_again.client, bo.bull_id, it => { it.breed = "Angus" })
+    expect bo_again.phase(id) is :expired
+    move_clock(-48h)
+    expect bo_again.client.send(acceptance) fails e and e.message.contains("expired")
+    expect bo_again.phase(id) is :expired
+  })
+}
+
 test "a new name, new notes, a dispute and another bull's correction end no proposal" {
   play(() => {
     Association { ann, bo, cy, sue, zeus, .. } = association()
@@ -202,6 +238,32 @@ test "in whatever order four calls for one bull arrive, he goes just one way" {
       ][winner]
     expect ann.client.send(Server.trades.list()).count(it => it.phase is :fell_through)
       == if winner == 3 { 3 } else { 2 }
+  })
+}
+
+test "a proposer who changes their bull's breed as the other accepts trades no changed bull" {
+  (change_delay, gap) = (each(0, 2), each(1ms, 50ms))
+  play(() => {
+    (ann, bo) = (trader("ann", "Boone"), trader("bo", "Cash"))
+    acceptance = bo.acceptance(ann.propose_to(bo))
+    was = page_of(ann.client, ann.bull_id).description
+    change =
+      Server.keeping.describe(ann.bull_id, Edit.of(was, Description { ..was, breed: "Jersey" }))
+    statuses = tasks.map_index(2, i => {
+      wait(gap * [1, change_delay][i])
+      if i == 0 {
+        bo.client.post_call(acceptance).status()
+      } else {
+        ann.client.post_call(change).status()
+      }
+    })
+
+    (breed, bos_bulls) = (page_of(bo.client, ann.bull_id).bull.breed, bo.bulls())
+    if statuses[0] == 200 {
+      expect statuses[1] == 403 and breed == "Angus" and bos_bulls == ["Boone"]
+    } else {
+      expect statuses == [400, 200] and breed == "Jersey" and bos_bulls == ["Cash"]
+    }
   })
 }
 

@@ -113,6 +113,7 @@ view DescriptionEditor(id: Text, description: Description, on.close) {
       <Field label="Breed" value={edit @draft.breed} list="breeds" required/>
       <BreedList/>
       <label>"Notes" <textarea value={edit @draft.notes}></textarea></label>
+      <p class="muted">"Changing his breed ends any proposals for him."</p>
       <FormButtons accept="Save" on.cancel={on.close()}/>
     </form>
   </FormDialog>
@@ -128,7 +129,9 @@ view FatherNamer(bull: BullCard, on.close) {
     >
       <FatherFields may_be_unknown={false}/>
       <BreedList/>
-      <p class="muted">"Once he's named, only the secretary can change him."</p>
+      <p class="muted">
+        "Once he's named, only the secretary can change him. Any proposals for {bull.name} will end."
+      </p>
       <FormButtons accept="Save" on.cancel={on.close()}/>
     </form>
   </FormDialog>

@@ -1,6 +1,7 @@
 # Notes
 
 ## Open questions
+- **Should proposals from before this release all be ended?** A bull's history shows whether his pedigree changed while one was open, and then it can't be accepted. But older data has no trace of a new breed, so for up to 30 days such a proposal could still be accepted. We left them open, since nearly all are sound.
 - **Should every bull who has lived on a ranch count against its herd?** Today only its listed sires do, since another may be a calf who never served. So a bull whom the ranch forgot to list, or took off its list, can be traded away and then suggested back, as "No kin on record". The trade also ends that herd's flag for having no sires, since it lists the bull who came. Such a bull could be flagged, or listed as he leaves.
 - **Should taking in a bull need the secretary's approval?** Today any rancher can say that a bull who is on no member's ranch has come to theirs, as most past sires are, and so become his keeper. They can then rename him, or name a false father, which ends the unknown father's flag on every herd that he served. It's written in his history, and the secretary can strike the father out and take him off that ranch, but they stay his keeper until someone takes him in. A secretary who has a ranch can also record that any bull has left his, and then take him in.
 - **Should a correction move other ranches' years of service?** If it makes a bull younger than they allow, the earlier years become his year of birth, since any ranch could otherwise block it. His history says that years were moved, but correcting him back doesn't restore them.

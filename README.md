@@ -47,7 +47,7 @@ Of every mutation, including any that's added later (src/state.stet). These are 
 
 That a fair trade does go through (src/trading.stet):
 - A proposal is taken exactly when two ranches offer the bulls, neither would meet close kin, the rancher's screen is up to date, the two bulls have no live proposal already, and the ranch has made fewer than 20 in the last 24 hours. Counting those is only tested.
-- An acceptance makes the trade exactly when it's the other ranch's, the proposal is live, the first three of those still hold, and the clock isn't earlier than either bull's birth.
+- An acceptance makes the trade exactly when it's the other ranch's, the proposal is live, the first three of those still hold, neither bull's history shows a change of pedigree since it was proposed, and the clock isn't earlier than either bull's birth. Reading the history is only tested, and only matters in older data.
 - That a fresh screen counts as up to date is only tested.
 
 That the secretary can correct a pedigree (src/rulings.stet):
@@ -86,5 +86,8 @@ For a hosting service, run `stet release --verify --target x86_64-linux-gnu` and
 - DATA is the folder that it saves in, which has to be on a disk that lasts. After the first start, set DATA_THERE=1, so that it won't start empty if that disk is missing. Back it up with `out/backup --from FOLDER --to NEW_FOLDER`, and never with cp.
 - ADMIN_EMAIL and ADMIN_PASSWORD add an admin. Use an address that's yours, since its mail can reset the password. If no admin can sign in, a new address adds another.
 - SMTP is the mail relay's HOST:PORT, and SMTP_LOGIN is user:password@HOST if it needs a login. MAIL_FROM is the sender's address, and SITE_URL is where a mail's links lead. Without them the server starts, but nobody can join. To try a build on your own machine, SMTP=log prints the mail instead.
+
+Data from earlier releases opens as it is, with these gaps:
+- A proposal that was already open doesn't notice a breed that was changed before the upgrade. If a pedigree was, it's still shown as open, but can't be accepted.
 
 A release won't start on rows that break its invariants, such as a year of service before the bull's birth. Its log names the row, and a line that starts it anyway, so that the rancher can mend the years.

@@ -11,7 +11,7 @@ import ./main { play }
 import ./matches { offered_bull, suggested_to, swaps_in }
 import ./offers
 import ./ranches { rancher }
-import ./records { BullName }
+import ./records { BullName, Event }
 import ./rulings { amend }
 import ./trades { Phase }
 
@@ -159,6 +159,20 @@ test "a clock that's set back doesn't revive an expired proposal for a bull who 
     expect bo_again.client.send(acceptance) fails e and e.message.contains("expired")
     expect bo_again.phase(id) is :expired
   })
+}
+
+test "in older data, a bull's history shows whether his pedigree changed after a proposal" {
+  (summary, is_pedigree) = each(
+    ("The secretary changed his year of birth from 2022 to 2018. DNA.", true),
+    ("His father was named as Zeus.", true),
+    ("Renamed from Cash to The secretary changed.", false),
+  )
+
+  var db = State {}
+  db.history.insert(("cash", "2"), Event { at: Clock.now(), author_id: "sue", summary })
+  expect has_newer_pedigree(db, "cash", "1") == is_pedigree
+  expect not has_newer_pedigree(db, "cash", "3")
+  expect not has_newer_pedigree(db, "boone", "1")
 }
 
 test "a new name, new notes, a dispute and another bull's correction end no proposal" {

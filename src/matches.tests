@@ -1,13 +1,18 @@
+import calls { Seen }
 import test_tabs { css }
-import server/scenarios { TestClient }
+import server/scenarios { TestClient, kill, start }
 import ./account { signed_in }
+import ./association { Association, association }
 import ./bulls { NewBull, new_bull, outside_bull }
 import ./herds { herd_of, served, working_bull }
+import ./keeping { page_of, sell }
 import ./main { play }
 import ./ranches { rancher }
 import ./records { BullName }
 import ./offers
 import ./people
+import ./sires
+import ./trading
 
 with scenarios
 
@@ -132,5 +137,73 @@ test "asking for a bull whom the rancher doesn't offer gives the matches of one 
       expect found.ruled_out.is_empty()
       expect swaps_in(found).map(it => "{it.mine.name} for {it.theirs.name}") == ["Boone for Cash"]
     }
+  })
+}
+
+// The verdict, and how many flags there are in both herds.
+fn summary(swap: Swap) -> Text {
+  "{swap.verdict.name}, {swap.incoming.flag_count() + swap.outgoing.flag_count()}"
+}
+
+test "a half brother with no years on the other ranch is a flag, even once he has left"
+    with test_tabs {
+  play(() => {
+    Association { ann, bo, atlas, .. } = association()
+    junior = bo.client.send(Server.bulls.record(new_bull("Junior", 2025, atlas)))
+    expect summary(ann.swap_with(bo)) == "flagged, 1"
+    sell(bo.client, junior)
+    expect summary(ann.swap_with(bo)) == "flagged, 1"
+    kill()
+    start([])
+    expect summary(ann.swap_with(bo)) == "flagged, 1" and suggested_to(ann.client) == ["Cash"]
+
+    tab = ann.client.open_tab("/matches")
+    expect tab.texts(css(".match .badge, .outgoing li")) == [
+      "Flagged",
+      "His half brother Junior has stood on this ranch, with no years among its sires, and may have served there.",
+    ]
+
+    served(bo.client, junior, 2026)
+    expect summary(ann.swap_with(bo)) == "ruled_out, 0"
+  })
+}
+
+test "a half brother who was only recorded as off the ranch, or was deleted, is no flag" {
+  play(() => {
+    Association { ann, bo, atlas, .. } = association()
+    if each(true, false) {
+      _ = outside_bull(bo.client, "Junior", 2025, atlas)
+    } else {
+      junior = bo.client.send(Server.bulls.record(new_bull("Junior", 2025, atlas)))
+      bo.client.send(Server.keeping.delete(Seen.of(page_of(bo.client, junior).bull)))
+    }
+
+    expect summary(ann.swap_with(bo)) == "clear, 0"
+  })
+}
+
+test "a bull who was traded away and taken off the list of sires is flagged on his way back"
+    with test_tabs {
+  play(() => {
+    Association { ann, bo, .. } = association()
+    bo.client.send(bo.acceptance(ann.propose_to(bo)))
+    years = herd_of(ann.client).sires[0].years
+    ann.client.send(Server.sires.remove(ann.bull_id, Seen.of(years)))
+    bo.client.send(Server.offers.set_offered(ann.bull_id, true))
+
+    dan = ann.client.send(Server.bulls.record(NewBull {
+      ..new_bull("Dan", 2024, outside_bull(ann.client, "Rex", 2015)),
+      first_year: 2026,
+    }))
+
+    ann.client.send(Server.offers.set_offered(dan, true))
+    expect summary(swaps_in(ann.client.send(Server.matches.find(dan)))[0]) == "flagged, 1"
+
+    tab = ann.client.open_tab("/matches")
+    expect tab.texts(css(".match h3, .match .badge, .incoming li")) == [
+      "Boone",
+      "Flagged",
+      "He himself has stood on this ranch, with no years among its sires, and may have served there.",
+    ]
   })
 }

@@ -67,6 +67,14 @@ pub spec fn has_served(db: State, bull_id: Str, ranch_id: Str) -> Bool {
   db.services.row((ranch_id, bull_id)) is not none
 }
 
+// He's on that ranch, or has left it.
+pub spec fn has_stood(db: State, bull_id: Str, ranch_id: Str) -> Bool {
+  db.departures.row((ranch_id, bull_id)) is not none
+    or (db.bulls.row(bull_id) is some(bull)
+      and bull.keeper_id == ranch_id
+      and bull.standing is :on_ranch | :offered)
+}
+
 pub spec fn has_unknown_father(db: State, bull_id: Str) -> Bool {
   db.bulls.row(bull_id)?.father_id is none
 }
@@ -86,6 +94,13 @@ pub spec fn are_close_kin(db: State, first: Str, second: Str) -> Bool {
 pub spec fn may_join(db: State, bull_id: Str, ranch_id: Str) -> Bool {
   every sire_id: Text {
     if has_served(db, sire_id, ranch_id) { not are_close_kin(db, bull_id, sire_id) }
+  }
+}
+
+// Neither he, his father, his son nor a half brother is known to have stood on the ranch.
+pub spec fn is_stranger_to(db: State, bull_id: Str, ranch_id: Str) -> Bool {
+  every id: Text {
+    if has_stood(db, id, ranch_id) { not are_close_kin(db, bull_id, id) }
   }
 }
 

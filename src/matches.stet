@@ -2,6 +2,7 @@
 import server/backend { User }
 import ./cards { BullCard, RanchLink }
 import ./fit { Fit, Verdict }
+import ./kinship
 import ./state { State }
 import ./swaps { Swap }
 
@@ -49,6 +50,15 @@ export query find(user: User, db: State, bull_id: Text?) -> Matches {
     db.services.row((user.id, it.theirs.id)) is none
       and result.chosen is some(mine)
       and db.services.row((it.their_ranch.id, mine.id)) is none
+  }
+
+  // Whatever the lists of sires say, no match is clear if close kin have stood on either ranch.
+  claim succeeds and every it in result.suggested {
+    if it.verdict is :clear {
+      kinship.is_stranger_to(db, it.theirs.id, user.id)
+        and result.chosen is some(mine)
+        and kinship.is_stranger_to(db, mine.id, it.their_ranch.id)
+    }
   }
 
   // The chosen bull is one that the rancher offers, and is the one they asked for if he can be.

@@ -12,7 +12,6 @@ import ./records { BullName }
 import ./offers
 import ./people
 import ./sires
-import ./trading
 
 with scenarios
 

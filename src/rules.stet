@@ -160,9 +160,8 @@ pub fn services_follow_moves(before: State, after: State, this_year: Year) -> Bo
   after.bulls.all_changes(before.bulls, (id, old_bull, new_bull) => {
     (some(was), some(bull)) = (old_bull, new_bull) else return true
     (from, to) = (was.keeper_id, bull.keeper_id)
-    has_left = is_on(before, id, from) and not is_on(after, id, from)
     has_come = is_on(after, id, to) and not is_on(before, id, to)
-    (not has_left
+    (not has_left(before, after, id, from)
         or service_has_ended(
           before.services.get((from, id)),
           after.services.get((from, id)),
@@ -190,6 +189,21 @@ fn service_has_begun(old_service: Service?, new_service: Service?, this_year: Ye
   new_service is some(service)
     and service.first == (old_service?.first else this_year)
     and service.last is none
+}
+
+// He may have served there, whatever its list of sires says. A bull who is deleted hasn't left.
+pub fn departures_are_kept(before: State, after: State) -> Bool {
+  after.bulls.all_changes(before.bulls, (id, old_bull, new_bull) => {
+    (some(was), some(_)) = (old_bull, new_bull) else return true
+    not has_left(before, after, id, was.keeper_id) or after.departures.has((was.keeper_id, id))
+  })
+    and after.departures.all_changes(before.departures, ((ranch_id, bull_id), _, departure) => {
+      departure is not none and has_left(before, after, bull_id, ranch_id)
+    })
+}
+
+pub fn has_left(before: State, after: State, bull_id: Str, ranch_id: Str) -> Bool {
+  is_on(before, bull_id, ranch_id) and not is_on(after, bull_id, ranch_id)
 }
 
 // This doesn't call `Bull.is_on`, as the mutations do, so that one slip can't change both.

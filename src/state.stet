@@ -26,6 +26,9 @@ pub type State {
   // Each herd's sires, past and present. The key is the ranch and then the bull.
   pub services: store.Table<(Text, Text), Service, store.InMemory, ServiceIndexes> = store.Table(),
 
+  // When a bull last left a ranch, whether or not it lists him. The key is the same.
+  pub departures: store.Table<(Text, Text), Moment> = store.Table(),
+
   // The key is the bull and then an id, so that his history is in order.
   pub history: store.Table<(Text, Text), Event> = store.Table(),
 
@@ -157,8 +160,18 @@ pub State is saved_state.Stored {
   // state.tests breaks each one on purpose.
   fn rules(before: State, after: State, edit tx: saved_state.Tx) {
     // A new table won't compile until it's listed here, as a reminder to give it a rule.
-    State { names, ranches, bulls: _, services: _, history, disputes: _, trades: _, messages: _ } =
-      after
+    State {
+      names,
+      ranches,
+      bulls: _,
+      services: _,
+      departures: _,
+      history,
+      disputes: _,
+      trades: _,
+      messages: _,
+    } = after
+
     is_secretary = tx.role >= Role.secretary.rank()
 
     only_own_name = names.all_changes(before.names, (member_id, _, _) => member_id == tx.user_id)
@@ -279,6 +292,12 @@ pub State is saved_state.Stored {
       rules.moves_are_logged(before, after),
     )
     proved require kept_moves
+
+    kept_departures = tx.keeps_rule(
+      "every ranch that a bull has left stays on record, and no other does",
+      rules.departures_are_kept(before, after),
+    )
+    proved require kept_departures
 
     kept_bulls = tx.keeps_rule(
       "a bull who has a history, a dispute or a proposal is never deleted",

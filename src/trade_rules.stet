@@ -38,9 +38,7 @@ pub fn proposals_fall_through_for_cause(before: State, after: State) -> Bool {
 }
 
 fn has_left(before: State, after: State, bull_id: Str) -> Bool {
-  before.bulls.get(bull_id) is some(was)
-    and rules.is_on(before, bull_id, was.keeper_id)
-    and not rules.is_on(after, bull_id, was.keeper_id)
+  before.bulls.get(bull_id) is some(was) and rules.has_left(before, after, bull_id, was.keeper_id)
 }
 
 fn is_off_the_exchange(before: State, after: State, bull_id: Str) -> Bool {

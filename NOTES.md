@@ -2,7 +2,6 @@
 
 ## Open questions
 - **Should proposals from before this release all be ended?** A bull's history shows whether his pedigree changed while one was open, and then it can't be accepted. But older data has no trace of a new breed, so for up to 30 days such a proposal could still be accepted. We left them open, since nearly all are sound.
-- **Should every bull who has lived on a ranch count against its herd?** Today only its listed sires do, since another may be a calf who never served. So a bull whom the ranch forgot to list, or took off its list, can be traded away and then suggested back, as "No kin on record". The trade also ends that herd's flag for having no sires, since it lists the bull who came. Such a bull could be flagged, or listed as he leaves.
 - **Should taking in a bull need the secretary's approval?** Today any rancher can say that a bull who is on no member's ranch has come to theirs, as most past sires are, and so become his keeper. They can then rename him, or name a false father, which ends the unknown father's flag on every herd that he served. It's written in his history, and the secretary can strike the father out and take him off that ranch, but they stay his keeper until someone takes him in. A secretary who has a ranch can also record that any bull has left his, and then take him in.
 - **Should a correction move other ranches' years of service?** If it makes a bull younger than they allow, the earlier years become his year of birth, since any ranch could otherwise block it. His history says that years were moved, but correcting him back doesn't restore them.
 
@@ -10,6 +9,7 @@
 Kin
 - No bull is suggested for a herd that he, his father, his son or a half brother has served.
 - No such trade is proposed or accepted either, going by the records as they are at that moment.
+- No match is clear if the bull, his father, his son or a half brother is known to have stood on that ranch.
 - Every pairing that's ruled out says why.
 - An unknown father is always flagged, whether it's the bull's or one of the herd's sires'. Two bulls whose fathers are unknown aren't taken for brothers.
 
@@ -62,6 +62,7 @@ Matches and trades
 - Only offered bulls are matched. Those with the fewest flags come first, then the same breed, and then the younger.
 - Only the brief's four kin bar a match. A grandfather, grandson, uncle, nephew or cousin among a herd's sires is flagged.
 - A herd's history never lapses. The years say when a bull is due to go, and never clear a match.
+- A bull who stands on a ranch, or ever has, and isn't among its sires is one flag if he's the incoming bull, or that bull's father, son or half brother. It names him, and is never a bar. His own unknown father or dispute adds no flag. One who was only recorded as off the ranch, or has been deleted, doesn't count.
 - A match is also flagged if a herd has listed no sires, or if the pedigree of either bull or of a sire is in dispute. A flag never bars a trade.
 - A bull can be in several proposals at once, but the same two bulls only in one. A ranch can make 20 proposals in a day.
 - A proposal expires after 30 days by the server's clock, so setting that back can revive it, unless a bull's record has changed meanwhile.

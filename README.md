@@ -20,6 +20,7 @@ All of this is about the server, and goes by what members have recorded and by t
 
 Of the matches that a rancher is sent (src/matches.stet, src/fit.stet):
 - No bull is suggested for a herd that he, his father, his son or a half brother has served.
+- No match is clear if he, his father, his son or a half brother stands on that ranch, or is on record as having left it. Each of them who isn't among its sires is flagged, under his name and the right word. That each is counted just once is only tested.
 - Each match pairs a bull that the rancher offers with one that another ranch offers. The rancher's bull is the same in each, and is the one that they asked about, if they offer him.
 - Once they offer a bull, every bull that another ranch offers is either suggested or ruled out. A pairing is only ruled out for such kin, in one herd or the other.
 - Each sire who bars a bull is named as the cause, and no other is. Each relative who is named did serve that herd in the years given, and is what he's called: a father, an uncle or whatever it may be. The sentence that the page makes of that is only tested.
@@ -28,7 +29,7 @@ Of the matches that a rancher is sent (src/matches.stet, src/fit.stet):
 
 Of every mutation, including any that's added later (src/state.stet). These are also checked as each change is saved.
 - No trade is proposed or made that would put a bull among such kin, or unless both bulls are on offer. Only his own ranch offers a bull.
-- Those bars go by the herds' lists of sires. Nothing shows that a ranch has listed them all.
+- Those bars go by the herds' lists of sires. Nothing shows that a ranch has listed them all, but every ranch that a bull leaves stays on record, and no other does.
 - A trade moves both bulls together, within 30 days of its proposal, and only if each is still on the ranch that offered him.
 - A trade takes no sire out of any herd's history, so a bull who was listed among his old herd's sires still is. A bull who comes by a trade or is taken in is listed as in use, and when one leaves, his service there is ended.
 - A bull who is on one ranch only passes to another by a trade that one of them proposed and the other accepted. But his keeper or the secretary can record that he has left, and any rancher can then take him in.
@@ -89,5 +90,6 @@ For a hosting service, run `stet release --verify --target x86_64-linux-gnu` and
 
 Data from earlier releases opens as it is, with these gaps:
 - A proposal that was already open doesn't notice a breed that was changed before the upgrade. If a pedigree was, it's still shown as open, but can't be accepted.
+- Only where each bull stands at the upgrade is known, and not the ranches that he had left. One who had left and isn't among that ranch's sires flags no match there.
 
 A release won't start on rows that break its invariants, such as a year of service before the bull's birth. Its log names the row, and a line that starts it anyway, so that the rancher can mend the years.

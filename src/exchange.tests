@@ -8,6 +8,7 @@ import ./account { signed_in }
 import ./bulls { NewBull, new_bull }
 import ./cards { BullCard, Years }
 import ./disputes { dispute }
+import ./fit { Fit }
 import ./herds { herd_of, served }
 import ./keeping { page_of, redescribe, sell }
 import ./main { play }
@@ -128,6 +129,7 @@ fn set_up(edit model: Model, edit rng: Rng) -> Exchange {
       is_on_ranch,
     })))
 
+    if is_on_ranch { _ = model.stood.add((ranch, bull)) }
     model.bulls.push(Animal {
       father,
       keeper: ranch,
@@ -236,9 +238,17 @@ fn Exchange.compare(edit self, model: Model, ranch: Int) {
       == all.filter(it => model.can_swap(mine, it))
     expect found.ruled_out.map(it => number(it.theirs)).sorted()
       == all.filter(it => model.are_paired(mine, it) and not model.can_swap(mine, it))
+    for swap in swaps_in(found) {
+      theirs = number(swap.theirs)
+      expect unlisted_kin(swap.incoming) == model.unlisted_kin(theirs, ranch)
+      expect unlisted_kin(swap.outgoing) == model.unlisted_kin(mine, model.bulls[theirs].ranch)
+    }
   }
 }
 
-fn number(bull: BullCard) -> Int {
-  bull.name.to_int() else panic("each bull is named by his number")
+fn unlisted_kin(fit: Fit) -> List<Int> {
+  fit.unlisted_kin.map(it => number_in(it.bull.name)).sorted()
 }
+
+fn number(bull: BullCard) -> Int { number_in(bull.name) }
+fn number_in(name: Str) -> Int { name.to_int() else panic("each bull is named by his number") }

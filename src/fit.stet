@@ -6,8 +6,12 @@ import ./state { State }
 // One of the herd's sires, and what he is to the bull.
 pub data Relative { kin: Kin, sire: BullLink, years: Years }
 
+// Close kin who has stood on the ranch, but has no years there. He may have served, or be a calf.
+pub data UnlistedRelative { kin: Kin, bull: BullLink }
+
 pub data Fit {
   close_kin: List<Relative>,  // Any of these bars him. The rest are flags.
+  unlisted_kin: List<UnlistedRelative>,
   distant_kin: List<Relative>,
   is_father_unknown: Bool,
   sires_of_unknown_fathers: List<BullLink>,
@@ -22,6 +26,7 @@ pub fn assess(db: State, bull_id: Str, ranch_id: Str) -> Fit {
 
   Fit {
     close_kin: close_kin(db, bull_id, ranch_id),
+    unlisted_kin: unlisted_kin(db, bull_id, ranch_id),
     distant_kin: distant_kin(db, bull_id, ranch_id),
     is_father_unknown: db.bull(bull_id).father_id is none,
     sires_of_unknown_fathers: sires_of_unknown_fathers(db, bull_id, ranch_id),
@@ -35,6 +40,7 @@ pub fn assess(db: State, bull_id: Str, ranch_id: Str) -> Fit {
 pub spec fn Fit.explains(self, db: State, bull_id: Str, ranch_id: Str) -> Bool {
   @close_kin.is_empty() == kinship.may_join(db, bull_id, ranch_id)
     and names_close_kin(@close_kin, db, bull_id, ranch_id)
+    and names_unlisted_kin(@unlisted_kin, db, bull_id, ranch_id)
     and names_distant_kin(@distant_kin, db, bull_id, ranch_id)
     and @is_father_unknown == kinship.has_unknown_father(db, bull_id)
     and names_unknown_fathers(@sires_of_unknown_fathers, db, bull_id, ranch_id)
@@ -50,6 +56,24 @@ spec fn names_close_kin(named: [Relative], db: State, bull_id: Str, ranch_id: St
       if kinship.has_served(db, id, ranch_id) and kinship.are_close_kin(db, bull_id, id) {
         any it in named { it.sire.id == id }
       }
+    })
+}
+
+spec fn names_unlisted_kin(
+  named: [UnlistedRelative],
+  db: State,
+  bull_id: Str,
+  ranch_id: Str,
+) -> Bool {
+  (every it in named {
+    kinship.is_his(db, it.kin, bull_id, it.bull.id)
+      and db.bulls.row(it.bull.id)?.name == it.bull.name
+  })
+    and (every id: Text {
+      (any it in named { it.bull.id == id })
+        == (kinship.has_stood(db, id, ranch_id)
+          and not kinship.has_served(db, id, ranch_id)
+          and kinship.are_close_kin(db, bull_id, id))
     })
 }
 
@@ -98,6 +122,16 @@ fn close_kin(db: State, bull_id: Str, ranch_id: Str) -> List<Relative> {
   ids.map(id => relative(db, bull_id, ranch_id, id))
 }
 
+fn unlisted_kin(db: State, bull_id: Str, ranch_id: Str) -> List<UnlistedRelative> {
+  claim names_unlisted_kin(result, db, bull_id, ranch_id)
+
+  ids = kinship.unlisted_on(db, ranch_id).filter(id => kinship.is_close(db, bull_id, id))
+  ids.map(id => UnlistedRelative {
+    kin: kinship.kin(db, bull_id, id) else panic("only kin are left"),
+    bull: cards.bull_link(db, id),
+  })
+}
+
 fn distant_kin(db: State, bull_id: Str, ranch_id: Str) -> List<Relative> {
   claim names_distant_kin(result, db, bull_id, ranch_id)
 
@@ -143,6 +177,7 @@ pub fn Fit.verdict(self) -> Verdict {
 
 pub fn Fit.flag_count(self) -> Int {
   [@is_father_unknown, @has_no_sires].count(is_set => is_set)
+    + @unlisted_kin.size
     + @distant_kin.size
     + @disputed.size
     + @sires_of_unknown_fathers.size
@@ -150,6 +185,7 @@ pub fn Fit.flag_count(self) -> Int {
 
 pub spec fn Fit.has_no_findings(self) -> Bool {
   @close_kin.is_empty()
+    and @unlisted_kin.is_empty()
     and @distant_kin.is_empty()
     and not @is_father_unknown
     and @sires_of_unknown_fathers.is_empty()

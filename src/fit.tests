@@ -67,3 +67,32 @@ test "two bulls whose fathers are unknown aren't taken for brothers" {
 test "another herd's sires make no difference, even if its id begins the same way" {
   expect assess(book(family, ["father"]), "himself", each("her", "herd2")).close_kin.is_empty()
 }
+
+fn stand(edit db: State, name: Str) {
+  _ = db.bulls.update(name, bull => { (bull.keeper_id, bull.standing) = ("herd", :on_ranch) })
+}
+
+test "he, his father, his son and a half brother are each one flag if they've only stood there" {
+  var db = book(family, ["outsider"])
+  (name, place) = (each("himself", "father", "son", "half_brother"), each("here", "gone", "back"))
+  if place != "gone" { stand(edit db, name) }
+  if place != "here" { db.departures.insert(("herd", name), Clock.now()) }
+  fit = assess(db, "himself", "herd")
+  expect fit.verdict() is :flagged and fit.flag_count() == 1
+  expect fit.unlisted_kin.map(it => "{it.kin.name}: {it.bull.name}") == ["{name}: {name}"]
+  expect assess(db, "himself", each("her", "herd2")).unlisted_kin.is_empty()
+}
+
+test "distant kin and unknown fathers add no flag for a bull who has only stood there" {
+  var db = book(family, ["outsider"])
+  for name in ["grandfather", "uncle", "nephew", "cousin", "grandson", "stray"] {
+    stand(edit db, name)
+  }
+
+  expect assess(db, "himself", "herd").verdict() is :clear
+
+  // His father is one flag, though his own father is unknown.
+  var other = book(family, ["himself"])
+  stand(edit other, "outsider's father")
+  expect assess(other, "outsider", "herd").flag_count() == 1
+}

@@ -59,6 +59,17 @@ pub fn sires_of(db: State, ranch_id: Str) -> List<Text> {
   db.services.all().under(ranch_id).keys().map(key => copy key.1)
 }
 
+// The id of every bull who stands on the ranch, or ever has, and isn't among its sires.
+pub fn unlisted_on(db: State, ranch_id: Str) -> List<Text> {
+  claim every id: Text {
+    result.has(id) == (has_stood(db, id, ranch_id) and not has_served(db, id, ranch_id))
+  }
+
+  // One who has left and come back is in both lists.
+  never_left = db.bulls_on(ranch_id).filter(id => not db.departures.has((ranch_id, id)))
+  (db.bulls_who_left(ranch_id) + never_left).filter(id => not db.services.has((ranch_id, id)))
+}
+
 // ## The brief's rule
 // The claims elsewhere are stated in these terms. They read the saved rows, and share nothing with
 // the code above, so that one slip can't change both.

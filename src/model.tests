@@ -26,6 +26,7 @@ pub data Proposal {
 pub data Model {
   bulls: List<Animal> = [],
   sires: Set<(Int, Int)> = Set(),  // The ranch, and then the bull.
+  stood: Set<(Int, Int)> = Set(),  // Likewise, for every ranch that a bull has been on.
   proposals: List<Proposal> = [],
   disputes: Set<(Int, Int)> = Set(),  // These are the open ones: the author, and then the bull.
   day: Int = 0,
@@ -121,6 +122,7 @@ fn Model.move(edit self, bull: Int, to: Int?) {
   @bulls[bull].ranch = to
   ranch = to else return
   @bulls[bull].keeper = ranch
+  _ = @stood.add((ranch, bull))
   _ = @sires.add((ranch, bull))
 }
 
@@ -155,15 +157,25 @@ pub fn Model.can_swap(self, mine: Int, theirs: Int) -> Bool {
 }
 
 fn Model.may_join(self, bull: Int, ranch: Int?) -> Bool {
-  father = @bulls[bull].father
   for (herd, sire) in @sires {
-    if herd != ranch { continue }
-    sires_father = @bulls[sire].father
-    is_half_brother = father is not none and sires_father == father
-    if sire == bull or sire == father or sires_father == bull or is_half_brother { return false }
+    if herd == ranch and @are_close(bull, sire) { return false }
   }
 
   true
+}
+
+// His close kin who have stood on the ranch and aren't among its sires, oldest first.
+pub fn Model.unlisted_kin(self, bull: Int, ranch: Int?) -> List<Int> {
+  herd = ranch else return []
+  List
+    .filled_by(bull_count, i => i)
+    .filter(it => @stood.has((herd, it)) and not @sires.has((herd, it)) and @are_close(bull, it))
+}
+
+fn Model.are_close(self, bull: Int, other: Int) -> Bool {
+  (father, others_father) = (@bulls[bull].father, @bulls[other].father)
+  is_half_brother = father is not none and others_father == father
+  other == bull or other == father or others_father == bull or is_half_brother
 }
 
 // The ranch's trades, newest first.

@@ -4,7 +4,8 @@ import server/backend { Tx }
 import ./records { Service, Trade, TradeStatus }
 import ./state { State, Trades }
 
-// His service there ends this year, and stays in that herd's history.
+// His service there ends this year, and stays in that herd's history. That he stood there stays on
+// record even if he isn't among its sires.
 pub fn leave(edit db: State, tx: Tx, bull_id: Str) {
   var bull = db.bull(bull_id)
   if db.services.get((bull.keeper_id, bull_id)) is some(service) and service.last is none {
@@ -12,6 +13,7 @@ pub fn leave(edit db: State, tx: Tx, bull_id: Str) {
     db.services.put((bull.keeper_id, bull_id), Service { ..service, last })
   }
 
+  db.departures.put((bull.keeper_id, bull_id), tx.now)
   bull.standing = :away
   db.bulls.put(bull_id, bull)
   end_proposals(edit db.trades, tx.now, bull_id, :bull_gone(bull_id))

@@ -96,7 +96,19 @@ pub fn State.ranch(self, id: Str) -> Ranch {
 }
 
 pub fn State.bulls_on(self, ranch_id: Str) -> List<Text> {
+  claim every id: Text {
+    result.has(id) == (@bulls.row(id) is some(it) and it.is_on(ranch_id))
+  }
+
   @bulls.all_with_key(it => it.ranch, ranch_id).keys()
+}
+
+pub fn State.bulls_who_left(self, ranch_id: Str) -> List<Text> {
+  claim every id: Text {
+    result.has(id) == (@departures.row((ranch_id, id)) is not none)
+  }
+
+  @departures.all().under(ranch_id).keys().map(key => copy key.1)
 }
 
 pub fn State.offered_bulls(self) -> List<Text> {

@@ -197,8 +197,14 @@ fn end_deal(edit db: State, status: TradeStatus) {
   db.trades.put("deal", Trade { ..a_trade, status })
 }
 
+fn depart(edit db: State, bull_id: Str) {
+  bull = db.bull(bull_id)
+  if bull.standing is not :away { db.departures.put((bull.keeper_id, bull_id), today) }
+}
+
 fn move(edit db: State, bull_id: Str, ranch_id: Str) {
   _ = db.services.update((db.bull(bull_id).keeper_id, bull_id), service => { service.last = 2027 })
+  depart(edit db, bull_id)
   change_bull(edit db, bull_id, bull => {
     bull.keeper_id = ranch_id
     bull.standing = :on_ranch
@@ -372,6 +378,7 @@ test "a bull's live proposals all end as he leaves or is taken off the exchange"
 
   // One that has expired is left as it is.
   expect refusal_from(sample_state(), saved_state.fake_tx("bo", today + 720h), db => {
+    if standing is :away { depart(edit db, "bos") }
     set_standing(edit db, "bos", standing)
     db.history.insert(("bos", "moved"), an_event)
   }) == ""
@@ -394,6 +401,7 @@ test "a trade drops no sire, even from the herd of the ranch that accepts it" {
 
 // Ann sells her bull, and leaves him listed with those years.
 fn sell(edit db: State, years: Service?) {
+  depart(edit db, "anns")
   change_bull(edit db, "anns", bull => { bull.standing = :away })
   db.history.insert(("anns", "moved"), an_event)
   end_deal(edit db, :bull_gone("anns"))
@@ -440,6 +448,25 @@ test "each of a bull's moves is in his history" {
     sell(edit db, Service { first: 2022, last: 2027 })
     db.history.remove(("anns", "moved"))
   }).contains(rule)
+}
+
+test "every ranch that a bull has left stays on record, and no other does" {
+  rule = "has left stays on record"
+  expect refusal("bo", db => {
+    make_deal(edit db)
+    db.departures.remove(each(("ann", "anns"), ("bo", "bos")))
+  }).contains(rule)
+
+  key = each(("ann", "anns"), ("ann", "sire"), ("ann", "bos"))
+  expect refusal("ann", db => db.departures.put(key, today)).contains(rule)
+
+  var before = sample_state()
+  before.departures.insert(key, today)
+  expect refusal_from(
+    before,
+    saved_state.fake_tx("ann", today, secretary),
+    db => db.departures.remove(key),
+  ).contains(rule)
 }
 
 test "no bull serves a herd before he's born" {

@@ -19,7 +19,13 @@ pub view Findings(fit: Fit) {
     for relative in fit.close_kin key relative.sire.id {
       <KinFinding relative={relative} is_close={true}/>
     }
-    if fit.close_kin.is_empty() and not fit.has_no_sires {
+    for relative in fit.unlisted_kin key relative.bull.id {
+      <Flag>
+        <Subject kin={relative.kin} bull={relative.bull}/>
+        "has stood on this ranch, with no years among its sires, and may have served there."
+      </Flag>
+    }
+    if fit.close_kin.is_empty() and fit.unlisted_kin.is_empty() and not fit.has_no_sires {
       <li>
         <Icon name={icons.circle_check} class="success"/>
         <span>"No close kin is on record in this herd."</span>
@@ -51,13 +57,16 @@ pub view KinFinding(relative: Relative, is_close: Bool) {
       <Icon name={icons.flag} class="warning"/>
     }
     <span>
-      "{subject(relative.kin)} "
-      if relative.kin is not :himself {
-        <a href="/bulls/{relative.sire.id}">{relative.sire.name}</a> " "
-      }
+      <Subject kin={relative.kin} bull={relative.sire}/>
       "served this herd ({years_text(relative.years)}). {consequence(relative.kin)}"
     </span>
   </li>
+}
+
+// The start of a sentence, such as "His father Atlas ".
+view Subject(kin: Kin, bull: BullLink) {
+  "{subject(kin)} "
+  if kin is not :himself { <a href="/bulls/{bull.id}">{bull.name}</a> " " }
 }
 
 view UnknownFathers(sires: List<BullLink>) {

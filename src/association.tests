@@ -36,3 +36,13 @@ fn offering(client: TestClient, name: BullName, father_id: Text) -> Trader {
   client.send(Server.offers.set_offered(bull_id, true))
   Trader { client, bull_id }
 }
+
+// Ann's sire from 2014 to 2017, whose father is unknown. He's on no ranch, and she's his keeper.
+pub fn old_tom(ann: Trader) -> Text {
+  ann.client.send(Server.bulls.record(NewBull {
+    ..new_bull("Old Tom", 2012),
+    is_on_ranch: false,
+    first_year: 2014,
+    last_year: 2017,
+  }))
+}

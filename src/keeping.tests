@@ -2,12 +2,14 @@ import test_tabs { css }
 import server/scenarios { TestClient, move_clock }
 import ./access { BullAction }
 import ./account { joined, signed_in }
+import ./association { Association, association, old_tom }
 import ./bull_page { BullPage }
 import ./bulls { new_bull, outside_bull, pick }
 import ./herds { herd_of, served, working_bull }
 import ./main { play }
 import ./ranches { rancher }
 import ./offers
+import ./people
 
 with scenarios
 
@@ -54,6 +56,30 @@ test "a bull is renamed, given a father, sold, and taken in by his buyer" with t
       "His father was named as Atlas.",
       "Renamed from Boon to Boone.",
     ]
+  })
+}
+
+test "asking to take in another's bull gives a stranger no hold on him" {
+  play(() => {
+    Association { ann, bo, cy, .. } = association()
+    (tom, false_father) = (old_tom(ann), outside_bull(cy, "Nobody", 2005))
+    cy.send(Server.keeping.take_in(tom))
+    expect cy.send(Server.keeping.name_father(tom, :listed(false_father))) fails e
+      and e.kind is :forbidden
+    expect redescribe(cy, tom, it => { it.name = "Mine" }) fails e and e.kind is :forbidden
+    expect herd_of(cy).sires.is_empty() and herd_of(cy).bulls.is_empty()
+    expect page_of(ann.client, tom).actions.has(:name_father)
+    expect ann.swap_with(bo).verdict is :flagged
+  })
+}
+
+test "a secretary with a ranch can't take a bull by recording that he has left" {
+  play(() => {
+    Association { ann, cy, .. } = association()
+    signed_in("admin").send(Server.people.set_role(herd_of(cy).ranch.id, :secretary))
+    sell(cy, ann.bull_id)
+    cy.send(Server.keeping.take_in(ann.bull_id))
+    expect herd_of(cy).bulls.is_empty()
   })
 }
 

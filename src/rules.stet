@@ -18,6 +18,20 @@ pub fn keepers_keep_bulls(before: State, after: State, user_id: Str, is_secretar
   })
 }
 
+// Whoever makes the change is the one who approves it.
+pub fn new_keepers_are_approved(
+  before: State,
+  after: State,
+  user_id: Str,
+  is_secretary: Bool,
+) -> Bool {
+  after.bulls.all_changes(before.bulls, (_, old_bull, new_bull) => {
+    (some(was), some(bull)) = (old_bull, new_bull) else return true
+    if bull.keeper_id == was.keeper_id or was.standing is not :away { return true }
+    user_id != bull.keeper_id and (user_id == was.keeper_id or is_secretary)
+  })
+}
+
 // Only a ranch itself puts its bull on the exchange.
 fn is_newly_offered(was: Bull, bull: Bull) -> Bool {
   bull.standing is :offered and was.standing is not :offered

@@ -251,6 +251,12 @@ pub State is saved_state.Stored {
     )
     proved require kept_from_theft
 
+    kept_approvals = tx.keeps_rule(
+      "a bull on no ranch only gets a new keeper if his keeper or another secretary approves",
+      rules.new_keepers_are_approved(before, after, tx.user_id, is_secretary),
+    )
+    proved require kept_approvals
+
     kept_apart = tx.keeps_rule(
       "no trade is proposed or made that would put a bull among close kin",
       trade_rules.kin_are_kept_apart(before, after),

@@ -2,7 +2,6 @@
 
 ## Open questions
 - **Should proposals from before this release all be ended?** A bull's history shows whether his pedigree changed while one was open, and then it can't be accepted. But older data has no trace of a new breed, so for up to 30 days such a proposal could still be accepted. We left them open, since nearly all are sound.
-- **Should taking in a bull need the secretary's approval?** Today any rancher can say that a bull who is on no member's ranch has come to theirs, as most past sires are, and so become his keeper. They can then rename him, or name a false father, which ends the unknown father's flag on every herd that he served. It's written in his history, and the secretary can strike the father out and take him off that ranch, but they stay his keeper until someone takes him in. A secretary who has a ranch can also record that any bull has left his, and then take him in.
 - **Should a correction move other ranches' years of service?** If it makes a bull younger than they allow, the earlier years become his year of birth, since any ranch could otherwise block it. His history says that years were moved, but correcting him back doesn't restore them.
 
 ## Rules that always hold
@@ -21,7 +20,8 @@ Trades
 - A trade is only proposed or made while both bulls are on offer.
 - No trade is made for a bull whose number, year of birth, father or breed has changed since it was proposed.
 - A live proposal falls through exactly when one of its bulls leaves, is taken off the exchange, or has one of those four changed. Naming an unknown father counts.
-- Nobody takes a bull from another ranch, except by a trade that one of them proposed and the other accepted, or once his keeper or the secretary has recorded that he has left.
+- Nobody takes a bull from another ranch, except by a trade that one of them proposed and the other accepted.
+- A bull gets a new keeper only by a trade, or by the approval of his keeper or a secretary other than the new keeper.
 - Nobody can change the terms of a proposal, or reopen one that was accepted, declined or withdrawn, or fell through.
 - Only its two ranches can see a proposal and its messages. The secretary can't. Once a trade is made, each bull's history shows his move to every member.
 
@@ -36,8 +36,8 @@ Pedigrees
 
 Who may do what
 - A visitor sees only the sign-in page.
-- A rancher sees the herd book, each ranch's sires and every dispute. They keep their own ranch's records, offer its bulls, propose and answer its trades, and can dispute any pedigree.
-- The secretary also corrects pedigrees, rules on disputes, and invites and disables ranchers.
+- A rancher sees the herd book, each ranch's sires and every dispute. They keep their own ranch's records, offer its bulls, propose and answer its trades, answer requests for the bulls that they keep, and can dispute any pedigree.
+- The secretary also corrects pedigrees, rules on disputes, answers anyone else's request for a bull, and invites and disables ranchers.
 - An admin can do what the secretary can, and gives out the roles.
 
 ## Other rules that a user would notice
@@ -53,10 +53,18 @@ Ranches and bulls
 - A bull's keeper is his ranch. If he's on none, it's the last one that had him, or else whoever recorded him.
 - His keeper can name a father who was unknown, unless the secretary has struck one out.
 - His keeper or the secretary can edit his name, breed and notes, and say that he was sold or has died.
-- Any rancher can take in a bull who is on no member's ranch. That goes in his history, as a new name does.
+- His keeper can take back a bull who is on no member's ranch at once. That goes in his history, as a new name does.
+- Any ranch can list any bull among its sires, without asking.
 - A bull who comes by a trade or is taken in is listed among the herd's sires from that year. If he served there before, he's in use again and keeps his first year. When one leaves, his service ends that year, unless the ranch had already ended it.
 - His keeper can delete a bull until he has a son, a history, a dispute, a proposal or a place among another herd's sires.
 - A rancher is warned of a bull on their own ranch whose close kin has served there. The warning names up to five of them, and counts the rest.
+
+Requests
+- Any other rancher who takes in such a bull only makes a request, which changes nothing until it's approved. A ranch has one waiting for a bull at most, and can ask again once it has ended.
+- His keeper or a secretary approves or refuses it, and the asker can withdraw it. Nobody answers their own, even a secretary or an admin.
+- An approval moves him to the asker's ranch in that year, and his history says who approved.
+- His other requests end when he comes to a ranch or is deleted. A request doesn't stop his deletion, never expires, and stays if the asker is disabled.
+- His keeper and the secretaries see the waiting requests, and the asker sees how each of their own ended. Nobody else sees one, and no email is sent.
 
 Matches and trades
 - Only offered bulls are matched. Those with the fewest flags come first, then the same breed, and then the younger.

@@ -32,7 +32,8 @@ Of every mutation, including any that's added later (src/state.stet). These are 
 - Those bars go by the herds' lists of sires. Nothing shows that a ranch has listed them all, but every ranch that a bull leaves stays on record, and no other does.
 - A trade moves both bulls together, within 30 days of its proposal, and only if each is still on the ranch that offered him.
 - A trade takes no sire out of any herd's history, so a bull who was listed among his old herd's sires still is. A bull who comes by a trade or is taken in is listed as in use, and when one leaves, his service there is ended.
-- A bull who is on one ranch only passes to another by a trade that one of them proposed and the other accepted. But his keeper or the secretary can record that he has left, and any rancher can then take him in.
+- A bull who is on one ranch only passes to another by a trade that one of them proposed and the other accepted.
+- A bull who is on no ranch only gets a new keeper by a change that his keeper or a secretary makes, and never by one that the new keeper does.
 - A proposal's terms never change, and one that has ended is never reopened. Expiring isn't saved as an ending, so a clock that's set back can undo it.
 - A bull's live proposals all end as he leaves or is taken off the exchange.
 - No proposal stays open, even an expired one, once either bull's number, year of birth, father or breed has changed. So no trade is made for a bull who has changed since it was proposed.

@@ -4,7 +4,7 @@ import calls
 import server/backend { Tx, User }
 import server/private_rows { Private }
 import server/store
-import ./records { Bull, Dispute, Message, Ranch, Service, Trade }
+import ./records { Bull, Dispute, Message, Ranch, Request, Service, Trade }
 import ./roles { Role }
 import ./state { State }
 
@@ -67,12 +67,13 @@ pub fn bull_to_change(db: State, member: Member, id: Str, action: BullAction) ->
   saved
 }
 
-data Facts { has_ranch: Bool, is_deletable: Bool }
+data Facts { has_ranch: Bool, has_asked: Bool, is_deletable: Bool }
 
 // A bull's proposals are private, so they're only looked at for his keeper.
 fn facts_about(db: State, member: Member, id: Str, saved: Bull) -> Facts {
   Facts {
     has_ranch: db.ranches.has(member.id),
+    has_asked: db.is_asking_for(member.id, id),
     is_deletable: saved.keeper_id == member.id and not is_relied_on(db, id, saved),
   }
 }
@@ -88,13 +89,14 @@ fn bull_refusal(member: Member, saved: Bull, facts: Facts, action: BullAction) -
     :offer | :mark_gone if saved.standing is :away => "{saved.name} has already left the ranch."
     :take_in if saved.standing is not :away => "{saved.name} is already on a member's ranch."
     :take_in if not facts.has_ranch => "Set up your ranch first."
+    :take_in if facts.has_asked => "You've already asked to take in {saved.name}."
     :delete if not facts.is_deletable =>
       "Other records rely on {saved.name}, so he has to stay in the herd book."
     else => none
   }
 }
 
-// The first row that matches wins.
+// The first row that matches wins. For anyone but his keeper, taking a bull in is only a request.
 table may(action: BullAction, is_keeper: Bool, is_secretary: Bool) -> Bool {
   :take_in                | _    | _    => true
   _                       | true | _    => true
@@ -117,6 +119,42 @@ fn was_ever_proposed(db: State, bull_id: Str) -> Bool {
   claim result == (db.trades.count_by(it => it.bull, bull_id) > 0)
 
   db.trades.count_by(it => it.bull, bull_id) > 0
+}
+
+// ## Requests to take in a bull
+// The asker sees their own. His keeper and the secretaries see those that are waiting.
+
+// The newest comes first.
+pub fn own_requests(db: State, user_id: Str) -> List<(Text, Request)> {
+  db.requests.all_with_key(it => it.ranch, user_id).reversed().to_list()
+}
+
+// The oldest comes first.
+pub fn requests_to_answer(db: State, member: Member) -> List<(Text, Request)> {
+  waiting = if member.is_secretary {
+    db.requests.all_by(it => it.waiting).to_list()
+  } else {
+    db.bulls
+      .all_with_key(it => it.keeper_if_away, member.id)
+      .keys()
+      .flat_map(id => db.requests.all_with_key(it => it.waiting, id).to_list())
+  }
+
+  waiting.filter(((_, it)) => it.ranch_id != member.id).sorted_by(((id, _)) => copy id)
+}
+
+pub fn request_to_answer(db: State, member: Member, id: Str) -> Request {
+  if db.requests.get(id) is some(saved) {
+    if saved.ranch_id == member.id { fail calls.forbidden("Nobody can answer their own request.") }
+    if member.is_secretary or db.bulls.get(saved.bull_id)?.keeper_id == member.id { return saved }
+  }
+
+  fail calls.not_found("That request isn't waiting for your answer.")
+}
+
+pub fn request_to_withdraw(db: State, user_id: Str, id: Str) -> Request {
+  if db.requests.get(id) is some(saved) and saved.ranch_id == user_id { return saved }
+  fail calls.not_found("You've made no such request.")
 }
 
 // ## Disputes

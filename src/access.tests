@@ -10,6 +10,7 @@ import ./people { invitation_code, invited }
 import ./ranches { rancher }
 import ./bulls { NewBull, UnlistedFather, new_bull, outside_bull }
 import ./cards { Years }
+import ./requests { ask_for }
 import ./reset
 import ./rulings { Pedigree }
 import ./sires
@@ -32,7 +33,7 @@ test "each route keeps users apart" with scenarios {
     :shared("/_calls/bull_page/show"),
     :shared_reply("/_calls/matches/find"),
     :shared("/_calls/disputes/* except /_calls/disputes/withdraw"),
-    :shared("/_calls/keeping/take_in"),  // Any rancher may have bought a bull who is away.
+    :shared("/_calls/keeping/take_in"),  // Any rancher may ask for a bull who is away.
     :shared_input("/_calls/keeping/name_father", "listed"),
     :shared_reply("/_calls/keeping/name_father"),   // It names the bull who has a number already.
     :shared("/_calls/bulls/record"),                // Any bull in the herd book can be the father,
@@ -155,6 +156,7 @@ fn set_up_users(name: Str) -> Customer {
   keep_records(user, name)
   partner = rancher("partner-{name}")
   make_trades(user, partner, name)
+  make_requests(user, partner, name)
   Customer {
     people: [user, partner],
     staff: [copy admin, copy clerk],  // They may see every user's data.
@@ -194,4 +196,14 @@ fn make_trades(user: TestClient, partner: TestClient, name: Str) {
   third = Trader { client: user, bull_id: offered_bull(user, "{name}'s third") }
   fourth = Trader { client: partner, bull_id: offered_bull(partner, "{name}'s fourth") }
   user.send(Server.messages.send(fourth.propose_to(third), "Call {name} after dark."))
+}
+
+// Takes requests to each of their answers, and leaves one waiting each way.
+fn make_requests(user: TestClient, partner: TestClient, name: Str) {
+  (users, partners) =
+    (outside_bull(user, "{name}'s stray", 2015), outside_bull(partner, "{name}'s loan", 2015))
+  user.send(Server.requests.withdraw(ask_for(user, partners)))
+  user.send(Server.requests.refuse(ask_for(partner, users)))
+  user.send(Server.requests.approve(ask_for(partner, outside_bull(user, "{name}'s sale", 2015))))
+  _ = (ask_for(user, partners), ask_for(partner, users))
 }

@@ -16,6 +16,7 @@ import ./matches { Matches, swaps_in }
 import ./model { Action, Animal, Model, bull_count, ranch_count }
 import ./offers
 import ./ranches { rancher }
+import ./requests { RequestLists, latest_request }
 import ./rulings { Pedigree, pedigree_of }
 import ./sires
 import ./swaps { Swap }
@@ -31,7 +32,11 @@ test "the server agrees with a plain model of the exchange" (seed: u32) {
 
 test "a walk gets every kind of action both saved and refused" {
   set_time_limit(2m)
-  play(() => { expect walk(1, steps: 400).size == 2 * kinds.size })
+  play(() => {
+    tried = walk(1, steps: 400)
+    expect kinds.filter(it => not tried.has((Text(it), true)) or not tried.has((Text(it), false)))
+      == []
+  })
 }
 
 // Returns each kind of action that was tried, with whether it went through.
@@ -60,13 +65,14 @@ fn walk(seed: u32, steps: Int) -> Set<(Text, Bool)> {
 // ## Choosing what to try
 
 const kinds: List<Str> = [
-  "offer", "end_offer", "sell", "take_in", "describe", "name_father", "list_sire", "remove_sire",
-  "propose", "accept", "decline", "withdraw", "dispute", "uphold", "correct",
+  "offer", "end_offer", "sell", "take_in", "answer", "secretary_answers", "withdraw_request",
+  "describe", "name_father", "list_sire", "remove_sire", "propose", "accept", "decline", "withdraw",
+  "dispute", "uphold", "correct",
 ]
 
 const busiest_kinds: List<Str> = [
   "offer", "offer", "offer", "remove_sire", "propose", "propose", "propose", "propose", "accept",
-  "accept",
+  "accept", "accept", "decline", "offer", "propose", "propose", "take_in", "take_in",
 ]
 
 // A blind choice would nearly always be refused, so two times in three this looks for one that
@@ -84,11 +90,15 @@ fn choose(model: Model, kind: Str, edit rng: Rng) -> (Int, Action)? {
 fn any_action(model: Model, kind: Str, edit rng: Rng) -> Action? {
   (bull, other) = (rng.below(bull_count), rng.below(bull_count))
   proposal: Int? = if model.proposals.is_empty() { none } else { rng.below(model.proposals.size) }
+  request: Int? = if model.requests.is_empty() { none } else { rng.below(model.requests.size) }
   match kind {
     "offer" => :offer(bull)
     "end_offer" => :end_offer(bull)
     "sell" => :sell(bull)
     "take_in" => :take_in(bull)
+    "answer" => :answer(try request, rng.below(3) > 0)
+    "secretary_answers" => :secretary_answers(try request, rng.below(3) > 0)
+    "withdraw_request" => :withdraw_request(try request)
     "describe" => :describe(bull, rng.below(2) == 0)
     "name_father" => :name_father(bull, other)
     "list_sire" => :list_sire(bull)
@@ -113,6 +123,7 @@ data Exchange {
   bull_ids: List<Text> = [],
   screens: Map<(Int, Int), Swap> = Map(),
   proposals: List<(Text, Swap)> = [],
+  request_ids: List<Text> = [],
   dispute_ids: Map<(Int, Int), Text> = Map(),  // It's each rancher's latest about each bull.
 }
 
@@ -164,7 +175,13 @@ fn Exchange.send(edit self, ranch: Int, action: Action) {
     :offer(bull) => member.send(Server.offers.set_offered(ids[bull], true))
     :end_offer(bull) => member.send(Server.offers.set_offered(ids[bull], false))
     :sell(bull) => sell(member, ids[bull])
-    :take_in(bull) => member.send(Server.keeping.take_in(ids[bull]))
+    :take_in(bull) => {
+      member.send(Server.keeping.take_in(ids[bull]))
+      if page_of(member, ids[bull]).ranch is none { @request_ids.push(latest_request(member)) }
+    }
+    :answer(i, is_approved) => answer(member, @request_ids[i], is_approved)
+    :secretary_answers(i, is_approved) => answer(@secretary, @request_ids[i], is_approved)
+    :withdraw_request(i) => member.send(Server.requests.withdraw(@request_ids[i]))
     :describe(bull, is_hereford) => redescribe(member, ids[bull], it => {
       it.breed = if is_hereford { "Hereford" } else { "Angus" }
       it.notes = if it.notes.is_empty() { "Calm" } else { "" }
@@ -213,6 +230,10 @@ fn Exchange.send(edit self, ranch: Int, action: Action) {
   }
 }
 
+fn answer(member: TestClient, id: Str, is_approved: Bool) {
+  member.send(if is_approved { Server.requests.approve(id) } else { Server.requests.refuse(id) })
+}
+
 // Each swap that's shown is kept, so that it can be proposed later from an old screen.
 fn Exchange.look_at_matches(edit self, ranch: Int, bull: Int) -> Matches {
   found = @ranchers[ranch].send(Server.matches.find(@bull_ids[bull]))
@@ -231,6 +252,14 @@ fn Exchange.compare(edit self, model: Model, ranch: Int) {
     == all.filter(it => model.sires.has((ranch, it)))
   expect member.send(Server.trades.list()).map(it => Text(it.phase.name)) == model.phases(ranch)
   expect member.send(Server.disputes.docket()).open.size == model.disputes.size
+
+  RequestLists { to_answer, own: asked } = member.send(Server.requests.list())
+  expect to_answer.map(it => number(it.bull))
+    == model.requests
+      .filter(it => it.is_waiting and model.bulls[it.bull].keeper == ranch)
+      .map(it => it.bull)
+  expect asked.reversed().map(it => (number_in(it.bull_name), it.ending is none))
+    == model.requests.filter(it => it.ranch == ranch).map(it => (it.bull, it.is_waiting))
 
   for mine in own.filter(bull => model.bulls[bull].is_offered) {
     found = @look_at_matches(ranch, mine)

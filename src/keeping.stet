@@ -5,7 +5,7 @@ import ./access
 import ./bulls { Father }
 import ./cards { BullCard }
 import ./moves
-import ./records { Breed, Bull, BullName, Notes }
+import ./records { Breed, Bull, BullName, Notes, Request }
 import ./state { State }
 
 pub data Description { name: BullName, breed: Breed, notes: Notes }
@@ -52,10 +52,17 @@ export mutation mark_gone(edit db: State, edit tx: Tx, id: Text, ranch_id: Seen<
   db.add_event(edit tx, id, "Left {db.ranch(bull.keeper_id).name}.")
 }
 
-// He's in the herd book already, and has come to this rancher from outside the exchange.
+// He's in the herd book already, and has come to this rancher from outside the exchange. Unless
+// they're his keeper, this only asks for him, and requests.stet has the answers.
 export mutation take_in(edit db: State, edit tx: Tx, id: Text) {
-  _ = access.bull_to_change(db, access.writer(tx), id, :take_in)
-  moves.arrive(edit db, tx, id, tx.user_id)
+  bull = access.bull_to_change(db, access.writer(tx), id, :take_in)
+  if bull.keeper_id != tx.user_id {
+    request = Request { bull_id: id, bull_name: bull.name, ranch_id: tx.user_id, at: tx.now }
+    db.requests.insert(tx.new_id(), request)
+    return
+  }
+
+  moves.take_in(edit db, tx, id, tx.user_id)
   db.add_event(edit tx, id, "Came to {db.ranch(tx.user_id).name}.")
 }
 
@@ -66,4 +73,5 @@ export mutation delete(edit db: State, edit tx: Tx, seen: Seen<BullCard>) {
   seen.check_unchanged(cards.bull_card(db, id))
   db.services.remove((tx.user_id, id))
   db.bulls.remove(id)
+  moves.end_requests(edit db.requests, id, :bull_deleted)
 }

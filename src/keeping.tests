@@ -10,6 +10,7 @@ import ./main { play }
 import ./ranches { rancher }
 import ./offers
 import ./people
+import ./requests { latest_request }
 
 with scenarios
 
@@ -48,10 +49,12 @@ test "a bull is renamed, given a father, sold, and taken in by his buyer" with t
     buyer.click("More")
     buyer.click("He's on my ranch now")
     buyer.click("He is")
+    ann.send(Server.requests.approve(latest_request(bo)))
+    buyer.reload()
     expect buyer.texts(css(".herds-served li"))
       == ["ann's ranch 2024–2027", "bo's ranch since 2027"]
     expect buyer.texts(css(".history p")) == [
-      "Came to bo's ranch.",
+      "Came to bo's ranch, with the approval of ann.",
       "Left ann's ranch.",
       "His father was named as Atlas.",
       "Renamed from Boon to Boone.",

@@ -23,21 +23,27 @@ pub data Proposal {
   ending: Text? = none,
 }
 
+pub data Asking { ranch: Int, bull: Int, is_waiting: Bool = true }
+
 pub data Model {
   bulls: List<Animal> = [],
   sires: Set<(Int, Int)> = Set(),  // The ranch, and then the bull.
   stood: Set<(Int, Int)> = Set(),  // Likewise, for every ranch that a bull has been on.
   proposals: List<Proposal> = [],
+  requests: List<Asking> = [],
   disputes: Set<(Int, Int)> = Set(),  // These are the open ones: the author, and then the bull.
   day: Int = 0,
 }
 
-// What a rancher tries to do. The secretary does the last two, about that rancher's dispute.
+// What a rancher tries to do. The secretary, who has no ranch, does the last three. The last two are
+// about that rancher's dispute.
 pub type Action =
   | offer(bull: Int)
   | end_offer(bull: Int)
   | sell(bull: Int)
   | take_in(bull: Int)
+  | answer(request: Int, is_approved: Bool)
+  | withdraw_request(request: Int)
   | describe(bull: Int, is_hereford: Bool)  // This always changes his notes.
   | name_father(bull: Int, father: Int)
   | list_sire(bull: Int)
@@ -47,6 +53,7 @@ pub type Action =
   | decline(proposal: Int)
   | withdraw(proposal: Int)
   | dispute(bull: Int)
+  | secretary_answers(request: Int, is_approved: Bool)
   | uphold(bull: Int)
   | correct(bull: Int, father: Int?)
 
@@ -54,6 +61,10 @@ pub fn Model.allows(self, ranch: Int, action: Action) -> Bool {
   match action {
     :offer(bull) | :end_offer(bull) | :sell(bull) => @bulls[bull].ranch == ranch
     :take_in(bull) => @bulls[bull].ranch is none
+      and not @requests.any(it => it.is_waiting and it.ranch == ranch and it.bull == bull)
+    :answer(i, _) => @requests[i].is_waiting and @bulls[@requests[i].bull].keeper == ranch
+    :secretary_answers(i, _) => @requests[i].is_waiting
+    :withdraw_request(i) => @requests[i].is_waiting and @requests[i].ranch == ranch
     :describe(bull, _) => @bulls[bull].keeper == ranch
     :name_father(bull, father) => @bulls[bull].keeper == ranch
       and @bulls[bull].father is none
@@ -83,7 +94,14 @@ pub fn Model.apply(edit self, ranch: Int, action: Action) {
     :offer(bull) => @bulls[bull].is_offered = true
     :end_offer(bull) => @end_offer(bull)
     :sell(bull) => @move(bull, none)
-    :take_in(bull) => @move(bull, ranch)
+    :take_in(bull) if @bulls[bull].keeper == ranch => @move(bull, ranch)
+    :take_in(bull) => @requests.push(Asking { ranch, bull })
+    :answer(i, is_approved) | :secretary_answers(i, is_approved) => {
+      asked = copy @requests[i]
+      @requests[i].is_waiting = false
+      if is_approved { @move(asked.bull, asked.ranch) }
+    }
+    :withdraw_request(i) => @requests[i].is_waiting = false
     :describe(bull, is_hereford) => {
       if is_hereford != @bulls[bull].is_hereford { @end_proposals(bull) }
       @bulls[bull].is_hereford = is_hereford
@@ -124,6 +142,9 @@ fn Model.move(edit self, bull: Int, to: Int?) {
   @bulls[bull].keeper = ranch
   _ = @stood.add((ranch, bull))
   _ = @sires.add((ranch, bull))
+  for edit request in @requests {
+    if request.bull == bull { request.is_waiting = false }
+  }
 }
 
 fn Model.end_offer(edit self, bull: Int) {

@@ -1,8 +1,8 @@
 // A bull's leaving a ranch and arriving at one, with the records that have to follow him.
 import calls
 import server/backend { Tx }
-import ./records { Service, Trade, TradeStatus }
-import ./state { State, Trades }
+import ./records { Request, RequestStatus, Service, Trade, TradeStatus }
+import ./state { Requests, State, Trades }
 
 // His service there ends this year, and stays in that herd's history. That he stood there stays on
 // record even if he isn't among its sires.
@@ -75,4 +75,17 @@ pub fn arrive(edit db: State, tx: Tx, bull_id: Str, ranch_id: Str) {
   db.bulls.put(bull_id, bull)
   first = db.services.get((ranch_id, bull_id))?.first else this_year
   db.services.put((ranch_id, bull_id), Service { first, last: none })
+}
+
+// He has come from outside the exchange.
+pub fn take_in(edit db: State, tx: Tx, bull_id: Str, ranch_id: Str) {
+  if db.bull(bull_id).standing is not :away { panic("a bull on a ranch can't be asked for") }
+  arrive(edit db, tx, bull_id, ranch_id)
+  end_requests(edit db.requests, bull_id, :bull_taken_in)
+}
+
+pub fn end_requests(edit requests: Requests, bull_id: Str, status: RequestStatus) {
+  for (id, request) in requests.all_with_key(it => it.waiting, bull_id).to_list() {
+    requests.put(id, Request { ..request, status })
+  }
 }

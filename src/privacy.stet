@@ -12,6 +12,7 @@ import ./matches
 import ./messages
 import ./ranches
 import ./records { MessageText, Trade }
+import ./requests
 import ./state { State }
 import ./swaps { Swap }
 import ./trades
@@ -37,6 +38,8 @@ pub type Query =
   | docket
   | disputes_about(bull_id: Text)
   | disputes_waiting
+  | requests
+  | requests_waiting
   | trades
   | trade(id: Text)
   | trades_waiting
@@ -71,6 +74,8 @@ pub fn hidden_trade_changes_no_reply(
     :docket => is_kept(edit db, secret, it => disputes.docket(user, it))
     :disputes_about(id) => is_kept(edit db, secret, it => disputes.about(user, it, id))
     :disputes_waiting => is_kept(edit db, secret, it => disputes.waiting(user, it))
+    :requests => is_kept(edit db, secret, it => requests.list(user, it))
+    :requests_waiting => is_kept(edit db, secret, it => requests.waiting(user, it))
     :trades => is_kept(edit db, secret, it => trades.list(user, it, now))
     :trade(id) => is_kept(edit db, secret, it => trades.show(user, it, now, id))
     :trades_waiting => is_kept(edit db, secret, it => trades.waiting(user, it, now))

@@ -72,6 +72,26 @@ expect number_key(" AAA 1234-5") == "aaa12345"
 // A line in a bull's history. It has people's and bulls' names as they were at the time.
 pub data Event { at: Moment, author_id: Text, summary: Text }
 
+// ## Requests to take in a bull
+
+// An answer has the id of whoever gave it.
+pub type RequestStatus =
+  | waiting
+  | approved(Text)
+  | refused(Text)
+  | withdrawn
+  | bull_taken_in
+  | bull_deleted
+
+// It has his name as it was at the time, since his keeper can still delete him.
+pub data Request {
+  bull_id: Text,
+  bull_name: BullName,
+  ranch_id: Text,
+  at: Moment,
+  status: RequestStatus = :waiting,
+}
+
 // ## Disputes
 
 pub type Reason = Text

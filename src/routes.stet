@@ -21,6 +21,7 @@ import ./trades
 import ./messages
 import ./disputes
 import ./rulings
+import ./requests
 
 // To keep one user from filling the server, add `calls_per_tenant` (`stet doc OVERLOAD`).
 pub fn config() -> http.Config {
@@ -48,6 +49,7 @@ pub fn add(edit router: backend.Router) {
   messages.add_routes(edit router)
   disputes.add_routes(edit router)
   rulings.add_routes(edit router)
+  requests.add_routes(edit router)
   backend.add_sign_out(edit router, database)
   router.background(() => account_mail.send_codes(database))
   router.background(() => account_mail.send_links(database))

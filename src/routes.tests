@@ -29,11 +29,13 @@ test "each further bull in another's herd adds no more to any reply than the las
       :readers_nephews => outside_bull(eve, "Atlas", 2018, old_boone)
     }
 
-    // Eve adds six sires three times over, and proposes to trade each of them.
+    // Eve adds six sires three times over, and proposes to trade each of them. She asks for as
+    // many of Ann's past bulls.
     var queries = List<Query>(), sizes = List<List<Int>>()
     for number in 11..=28 {
       id = working_bull(eve, "Bull {number}", 2024, father_id)
       eve.send(Server.offers.set_offered(id, true))
+      eve.send(Server.keeping.take_in(outside_bull(ann.client, "Past {number}", 2015)))
       if is_disputed { _ = dispute(eve, id) }
       trade_id = Trader { client: copy eve, bull_id: id }.propose_to(ann)
       if queries.is_empty() { queries = every_query(herd_of(eve).ranch.id, id, trade_id) }
@@ -50,9 +52,23 @@ test "each further bull in another's herd adds no more to any reply than the las
 
 fn every_query(ranch_id: Str, bull_id: Str, trade_id: Str) -> List<Query> {
   [
-    :my_name, :my_ranch, :my_herd, :herd(ranch_id), :herd_book(data_table.Query {}),
-    :suggestions(""), :bull(bull_id), :matches(none), :docket, :disputes_about(bull_id),
-    :disputes_waiting, :trades, :trade(trade_id), :trades_waiting, :thread(trade_id),
+    :my_name,
+    :my_ranch,
+    :my_herd,
+    :herd(ranch_id),
+    :herd_book(data_table.Query {}),
+    :suggestions(""),
+    :bull(bull_id),
+    :matches(none),
+    :docket,
+    :disputes_about(bull_id),
+    :disputes_waiting,
+    :requests,
+    :requests_waiting,
+    :trades,
+    :trade(trade_id),
+    :trades_waiting,
+    :thread(trade_id),
   ]
 }
 
@@ -70,6 +86,8 @@ fn reply_size(member: TestClient, query: Query) -> Int {
     :docket => member.post_call(Server.disputes.docket())
     :disputes_about(id) => member.post_call(Server.disputes.about(id))
     :disputes_waiting => member.post_call(Server.disputes.waiting())
+    :requests => member.post_call(Server.requests.list())
+    :requests_waiting => member.post_call(Server.requests.waiting())
     :trades => member.post_call(Server.trades.list())
     :trade(id) => member.post_call(Server.trades.show(id))
     :trades_waiting => member.post_call(Server.trades.waiting())

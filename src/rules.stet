@@ -4,14 +4,14 @@ import ./state { State }
 
 // ## Bulls
 
-// A bull who is on no ranch may also be taken in, by the rancher who then keeps him. Any other
-// change of keeper is a trade, which trade_rules.stet covers.
+// Who may give him a new keeper is up to `new_keepers_are_approved`, or for a bull who is on a
+// ranch, to trade_rules.stet.
 pub fn keepers_keep_bulls(before: State, after: State, user_id: Str, is_secretary: Bool) -> Bool {
   after.bulls.all_changes(before.bulls, (_, old_bull, new_bull) => match (old_bull, new_bull) {
     (some(was), some(bull)) => if bull.keeper_id == was.keeper_id {
       was.keeper_id == user_id or (is_secretary and not is_newly_offered(was, bull))
     } else {
-      has_only_moved(was, bull) and (was.standing is not :away or bull.keeper_id == user_id)
+      has_only_moved(was, bull)
     }
     (some(bull), none) | (none, some(bull)) => bull.keeper_id == user_id
     (none, none) => true

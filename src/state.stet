@@ -4,7 +4,7 @@ import server/members
 import server/private_rows { Private }
 import server/saved_state
 import server/store
-import ./records { Bull, Dispute, Event, Message, Ranch, Service, Side, Standing, Trade }
+import ./records { Bull, Dispute, Event, Message, Ranch, Request, Service, Side, Standing, Trade }
 import ./rules
 import ./trade_rules
 import ./roles { Role }
@@ -32,6 +32,7 @@ pub type State {
   // The key is the bull and then an id, so that his history is in order.
   pub history: store.Table<(Text, Text), Event> = store.Table(),
 
+  pub requests: Requests = store.Table(),
   pub disputes: store.Table<Text, Dispute, store.InMemory, DisputeIndexes> = store.Table(),
   pub trades: Trades = store.Table(),
 
@@ -44,13 +45,19 @@ pub data BullIndexes {
   father: store.Index<Text>,
   ranch: store.Index<Text>,
   standing: store.Index<Int>,
+  keeper_if_away: store.Index<Text>,
 }
 
 pub BullIndexes is store.Indexes<Text, Bull> {
   fn add_keys(edit self, _id: Text, bull: Bull) {
     @number.add_unique(records.number_key(bull.number))
     if bull.father_id is some(father_id) { @father.add(father_id) }
-    if bull.standing is not :away { @ranch.add(bull.keeper_id) }
+    if bull.standing is :away {
+      @keeper_if_away.add(bull.keeper_id)
+    } else {
+      @ranch.add(bull.keeper_id)
+    }
+
     @standing.add(Int(bull.standing))
   }
 }
@@ -59,6 +66,24 @@ pub data ServiceIndexes { bull: store.Index<Text> }
 
 pub ServiceIndexes is store.Indexes<(Text, Text), Service> {
   fn add_keys(edit self, key: (Text, Text), _service: Service) { @bull.add(key.1) }
+}
+
+pub type Requests = store.Table<Text, Request, store.InMemory, RequestIndexes>
+
+// The last two have only the waiting requests: by the bull, and by the ranch and then the bull.
+pub data RequestIndexes {
+  ranch: store.Index<Text>,
+  waiting: store.Index<Text>,
+  waiting_from: store.Index<(Text, Text)>,
+}
+
+pub RequestIndexes is store.Indexes<Text, Request> {
+  fn add_keys(edit self, _id: Text, request: Request) {
+    @ranch.add(request.ranch_id)
+    if request.status is not :waiting { return }
+    @waiting.add(request.bull_id)
+    @waiting_from.add_unique((request.ranch_id, request.bull_id))
+  }
 }
 
 // `open` has only the open disputes, by their bulls.
@@ -128,6 +153,10 @@ pub fn State.live_trades_of(self, bull_id: Str, now: Moment) -> List<(Text, Trad
   @trades.all_with_key(it => it.bull, bull_id).to_list().filter(((_, trade)) => trade.is_live(now))
 }
 
+pub fn State.is_asking_for(self, ranch_id: Str, bull_id: Str) -> Bool {
+  @requests.count_by(it => it.waiting_from, (ranch_id, bull_id)) > 0
+}
+
 pub fn State.is_disputed(self, bull_id: Str) -> Bool {
   claim result == @has_open_dispute(bull_id)
 
@@ -179,6 +208,7 @@ pub State is saved_state.Stored {
       services: _,
       departures: _,
       history,
+      requests: _,
       disputes: _,
       trades: _,
       messages: _,

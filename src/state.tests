@@ -151,10 +151,14 @@ test "only his own ranch offers a bull, and a move changes nothing else about hi
   }).contains(rule)
 }
 
-test "a bull is only taken in if he's on no ranch, and by the one who gets him" {
-  rule = "changes a bull's record"
-  expect refusal("cy", db => move(edit db, "sire", "cy")) == ""
-  expect refusal("cy", db => move(edit db, "sire", "bo")).contains(rule)
+test "a bull on no ranch only gets a new keeper if his keeper or another secretary approves" {
+  expect refusal("ann", db => move(edit db, "sire", "cy")) == ""
+  expect refusal("bo", secretary, db => move(edit db, "sire", "cy")) == ""
+  (user_id, role) = each(("bo", 0), ("cy", 0), ("cy", secretary), ("cy", Role.admin.rank()))
+  expect refusal(user_id, role, db => move(edit db, "sire", "cy")).contains("gets a new keeper")
+}
+
+test "a bull is only taken in if he's on no ranch" {
   expect refusal("cy", each(0, secretary), db => change_bull(edit db, "bos", bull => {
     bull.keeper_id = "cy"
     bull.standing = :on_ranch
@@ -431,9 +435,9 @@ test "a bull's service begins as he comes, and ends but stays on record as he le
     expect refusal("ann", db => sell(edit db, years)).contains(rule)
   }
 
-  expect refusal("cy", db => take_in(edit db, Service { first: 2027, last: none })) == ""
+  expect refusal("ann", db => take_in(edit db, Service { first: 2027, last: none })) == ""
   for years in [none, some(since_2022), Service { first: 2027, last: 2027 }] {
-    expect refusal("cy", db => take_in(edit db, years)).contains(rule)
+    expect refusal("ann", db => take_in(edit db, years)).contains(rule)
   }
 }
 

@@ -1,0 +1,160 @@
+import calls { Seen }
+import tasks
+import server/scenarios { TestClient, checkpoint, kill, start, wait }
+import ./account { joined, signed_in }
+import ./association { Association, association, old_tom }
+import ./bulls { outside_bull }
+import ./cards { Years }
+import ./herds { herd_of }
+import ./keeping { page_of, sell }
+import ./main { play }
+import ./people
+import ./roles { Role }
+import ./sires
+
+with scenarios
+
+pub fn latest_request(member: TestClient) -> Text { member.send(Server.requests.list()).own[0].id }
+
+// Asks to take in another's bull, and returns the request's id.
+pub fn ask_for(member: TestClient, bull_id: Str) -> Text {
+  member.send(Server.keeping.take_in(bull_id))
+  latest_request(member)
+}
+
+fn endings(member: TestClient) -> List<Text> {
+  member.send(Server.requests.list()).own.map(it => "{it.bull_name}: {it.ending else "Waiting."}")
+}
+
+fn to_answer(member: TestClient) -> List<Text> {
+  listed = member.send(Server.requests.list()).to_answer
+  expect member.send(Server.requests.waiting()) == listed.size
+  listed.map(it => "{it.asker} for {it.bull.name}")
+}
+
+test "a ranch asks once, only the keeper or a secretary answers, and the asker sees how" {
+  play(() => {
+    Association { ann, bo, cy, sue, .. } = association()
+    (tom, since) = (old_tom(ann), checkpoint())
+    id = ask_for(cy, tom)
+    expect ask_for(cy, tom) fails e and e.message == "You've already asked to take in Old Tom."
+    expect to_answer(ann.client) == ["cy for Old Tom"] and to_answer(sue) == ["cy for Old Tom"]
+    expect to_answer(cy).is_empty() and to_answer(bo.client).is_empty()
+    for answer in [Server.requests.approve(id), Server.requests.refuse(id)] {
+      expect cy.send(answer) fails e and e.kind is :forbidden
+      expect bo.client.send(answer) fails e and e.kind is :not_found
+    }
+
+    for other in [ann.client, bo.client, sue] {
+      expect other.send(Server.requests.withdraw(id)) fails e and e.kind is :not_found
+    }
+
+    ann.client.send(Server.requests.refuse(id))
+    expect sue.send(Server.requests.approve(id)) fails e and e.kind is :invalid
+    cy.send(Server.requests.withdraw(ask_for(cy, tom)))
+    expect endings(cy)
+      == ["Old Tom: This request was withdrawn.", "Old Tom: This request was refused by ann."]
+    expect to_answer(ann.client).is_empty() and page_of(cy, tom).history.is_empty()
+    wait(1m)
+    expect ["ann", "cy", "sue"].all(
+      name => since.outgoing_calls("MAIL {name}@example.com").is_empty()
+    )
+  })
+}
+
+test "the secretary approves one of two requests, which ends the other" {
+  play(() => {
+    Association { ann, bo, cy, sue, .. } = association()
+    tom = old_tom(ann)
+    (bos, cys) = (ask_for(bo.client, tom), ask_for(cy, tom))
+    kill()
+    start([])
+    expect to_answer(sue) == ["bo for Old Tom", "cy for Old Tom"]
+    sue.send(Server.requests.approve(bos))
+
+    page = page_of(cy, tom)
+    expect page.ranch?.name == "bo's ranch"
+    expect page.herds.map(it => (it.ranch.name, it.years.first_year, it.years.last_year))
+      == [("ann's ranch", 2014, some(2017)), ("bo's ranch", 2027, none)]
+    expect page.history.map(it => it.summary) == ["Came to bo's ranch, with the approval of sue."]
+    expect endings(bo.client) == ["Old Tom: This request was approved by sue."]
+    expect endings(cy) == ["Old Tom: This request ended, because he came to another ranch."]
+
+    // It stays ended once he's on no ranch again.
+    sell(bo.client, tom)
+    for member in [sue, bo.client] {
+      expect member.send(Server.requests.approve(cys)) fails e and e.message.contains("ended")
+    }
+  })
+}
+
+test "not even a secretary or an admin approves their own, and a keeper needs no request" {
+  role = each(Role.secretary, :admin)
+  play(() => {
+    Association { ann, cy, .. } = association()
+    signed_in("admin").send(Server.people.set_role(herd_of(cy).ranch.id, role))
+    sell(cy, ann.bull_id)
+    id = ask_for(cy, ann.bull_id)
+    expect to_answer(cy).is_empty()
+    expect cy.send(Server.requests.approve(id)) fails e
+      and e.message == "Nobody can answer their own request."
+
+    ann.client.send(Server.keeping.take_in(ann.bull_id))
+    expect ann.bulls() == ["Boone"] and endings(ann.client).is_empty()
+    expect endings(cy) == ["Boone: This request ended, because he came to another ranch."]
+  })
+}
+
+test "a request doesn't stop a bull from being deleted, and says that he was" {
+  play(() => {
+    Association { ann, bo, cy, sue, .. } = association()
+    tom = old_tom(ann)
+    ann.client.send(Server.requests.refuse(ask_for(bo.client, tom)))
+    id = ask_for(cy, tom)
+    ann.client.send(Server.keeping.delete(Seen.of(page_of(cy, tom).bull)))
+    expect endings(bo.client) == ["Old Tom: This request was refused by ann."]
+    expect endings(cy) == ["Old Tom: This request ended, because his record was deleted."]
+    expect to_answer(sue).is_empty()
+    expect sue.send(Server.requests.approve(id)) fails e and e.kind is :invalid
+  })
+}
+
+test "a keeper who has no ranch answers for just their own bulls, and any ranch lists one unasked" {
+  play(() => {
+    Association { cy, atlas, .. } = association()
+    di = joined("di")
+    stray = outside_bull(di, "Stray", 2015)
+    cy.send(Server.sires.add(stray, Years { first_year: 2018, last_year: 2019 }))
+    (_, id) = (ask_for(cy, atlas), ask_for(cy, stray))
+    expect to_answer(di) == ["cy for Stray"]
+    di.send(Server.requests.approve(id))
+    expect herd_of(cy).sires.map(it => (it.years.first_year, it.years.last_year)) == [(2018, none)]
+    expect endings(cy) == ["Stray: This request was approved by di.", "Atlas: Waiting."]
+  })
+}
+
+test "in whatever order two approvals and his keeper's own call arrive, he goes just one way" {
+  var waiting: List<Int> = [0, 1, 2], order = List<Int>()
+  for left in [3, 2, 1] { order.push(waiting.remove(each(0..left))) }
+  gap = each(1ms, 50ms)
+  play(() => {
+    Association { ann, bo, cy, sue, .. } = association()
+    tom = old_tom(ann)
+    race = [
+      (ann.client, Server.requests.approve(ask_for(bo.client, tom))),
+      (sue, Server.requests.approve(ask_for(cy, tom))),
+      (ann.client, Server.keeping.take_in(tom)),
+    ]
+
+    statuses = tasks.map_index(3, i => {
+      wait(gap * order[i])
+      race[i].0.post_call(race[i].1).status()
+    })
+
+    expect statuses.count(it => it == 200) == 1 and statuses.all(it => it is 200 | 400 | 403 | 404)
+    winner = statuses.find(200) else panic("one has won")
+    page = page_of(sue, tom)
+    expect page.ranch?.name == ["bo's ranch", "cy's ranch", "ann's ranch"][winner]
+    expect page.history.size == 1 and to_answer(sue).is_empty()
+  })
+}

@@ -33,7 +33,9 @@ Of every mutation, including any that's added later (src/state.stet). These are 
 - A trade moves both bulls together, within 30 days of its proposal, and only if each is still on the ranch that offered him.
 - A trade takes no sire out of any herd's history, so a bull who was listed among his old herd's sires still is. A bull who comes by a trade or is taken in is listed as in use, and when one leaves, his service there is ended.
 - A bull who is on one ranch only passes to another by a trade that one of them proposed and the other accepted.
-- A bull who is on no ranch only gets a new keeper by a change that his keeper or a secretary makes, and never by one that the new keeper does.
+- A bull who is on no ranch only gets a new keeper by a change that his keeper or a secretary makes, and never by one that the new keeper does. The new keeper has to have a request waiting for him.
+- A ranch only makes requests for itself, and only it withdraws them. Only his keeper or a secretary approves or refuses one, under their own name, and never the asker. An approved request has put him on that ranch, and one that has ended is never changed.
+- A bull's waiting requests all end as he comes to a ranch or is deleted. Making one changes no other record (src/keeping.stet).
 - A proposal's terms never change, and one that has ended is never reopened. Expiring isn't saved as an ending, so a clock that's set back can undo it.
 - A bull's live proposals all end as he leaves or is taken off the exchange.
 - No proposal stays open, even an expired one, once either bull's number, year of birth, father or breed has changed. So no trade is made for a bull who has changed since it was proposed.
@@ -62,12 +64,13 @@ That a proposal is private (src/privacy.stet):
 - That no other mutation's reply gives a proposal or a message away is only tested. Nothing covers how long a reply takes.
 
 ## What's only checked as the server runs
-No two bulls have the same number. The store's index refuses a second, and how numbers are compared is only tested.
+No two bulls have the same number. The store's index refuses a second, and how numbers are compared is only tested. Another index refuses a ranch's second waiting request for one bull.
 
 ## What's only tested
-Everything on the page, the wording of refusals, the order of matches, when a bull is due to go, the email, accounts and roles, and that the other mutations take a valid request.
-- src/exchange.tests takes random walks through the real server and a plain model of it, with offers, sales, proposals, acceptances, disputes, rulings and restarts. They have to agree on what goes through and on what each rancher sees.
-- src/trading.tests races four calls for one bull in all 24 orders, and three acceptances in a few orders of the server's own tasks. It also has stale screens, crashes and a failing disk.
+Everything on the page, the wording of refusals, the order of matches, when a bull is due to go, who sees a request, the email, accounts and roles, and that the other mutations take a valid request.
+- src/exchange.tests takes random walks through the real server and a plain model of it, with offers, sales, requests, changed records, proposals, acceptances, disputes, rulings and restarts. They have to agree on what goes through and on what each rancher sees.
+- src/trading.tests races four calls for one bull in all 24 orders, and three acceptances in a few orders of the server's own tasks. It also has a change of breed racing an acceptance, stale screens, crashes and a failing disk.
+- src/requests.tests races two approvals and a keeper who takes his bull back, in all six orders.
 - src/access.tests plays a scene with and without a secret, and compares what outsiders get from every read and write. The secrets are a proposal, a message and an email address.
 - src/routes.tests checks that no query's reply grows faster than another member's herd does, and test/large.mjs finds matches and tries the longest searches on the built server, with a herd of 1,500.
 

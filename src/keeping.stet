@@ -55,6 +55,11 @@ export mutation mark_gone(edit db: State, edit tx: Tx, id: Text, ranch_id: Seen<
 // He's in the herd book already, and has come to this rancher from outside the exchange. Unless
 // they're his keeper, this only asks for him, and requests.stet has the answers.
 export mutation take_in(edit db: State, edit tx: Tx, id: Text) {
+  // A request changes nothing else.
+  claim if (old db).bulls.row(id)?.keeper_id != (old tx).user_id {
+    identical(db, State { ..old db, requests: db.requests })
+  }
+
   bull = access.bull_to_change(db, access.writer(tx), id, :take_in)
   if bull.keeper_id != tx.user_id {
     request = Request { bull_id: id, bull_name: bull.name, ranch_id: tx.user_id, at: tx.now }

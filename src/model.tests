@@ -35,8 +35,8 @@ pub data Model {
   day: Int = 0,
 }
 
-// What a rancher tries to do. The secretary, who has no ranch, does the last three. The last two are
-// about that rancher's dispute.
+// What a rancher tries to do. The secretary, who has no ranch, does the last three. The last two
+// are about that rancher's dispute.
 pub type Action =
   | offer(bull: Int)
   | end_offer(bull: Int)

@@ -85,7 +85,31 @@ pub fn take_in(edit db: State, tx: Tx, bull_id: Str, ranch_id: Str) {
 }
 
 pub fn end_requests(edit requests: Requests, bull_id: Str, status: RequestStatus) {
-  for (id, request) in requests.all_with_key(it => it.waiting, bull_id).to_list() {
-    requests.put(id, Request { ..request, status })
+  claim every id: Text {
+    requests.row(id) == if_closed((old requests).row(id), bull_id, status)
+  }
+
+  ids = requests.all_with_key(it => it.waiting, bull_id).keys()
+  for done, id in ids {
+    invariant every other: Text {
+      requests.row(other)
+        == if ids[..done].has(other) {
+          if_closed((old requests).row(other), bull_id, status)
+        } else {
+          (old requests).row(other)
+        }
+    }
+
+    _ = requests.update(id, request => { request.status = status })
+  }
+}
+
+// What a row becomes when that bull's waiting requests are ended.
+spec fn if_closed(row: Request?, bull_id: Str, status: RequestStatus) -> Request? {
+  request = try row
+  if request.bull_id == bull_id and request.status is :waiting {
+    Request { ..request, status }
+  } else {
+    request
   }
 }

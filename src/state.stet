@@ -5,6 +5,7 @@ import server/private_rows { Private }
 import server/saved_state
 import server/store
 import ./records { Bull, Dispute, Event, Message, Ranch, Request, Service, Side, Standing, Trade }
+import ./request_rules
 import ./rules
 import ./trade_rules
 import ./roles { Role }
@@ -358,6 +359,24 @@ pub State is saved_state.Stored {
       rules.no_year_is_to_come(before, after, records.year_of(tx.now)),
     )
     proved require kept_years
+
+    kept_requests = tx.keeps_rule(
+      "a ranch makes its own request, which ends once, and as its ending says",
+      request_rules.requests_are_true(before, after, tx.user_id, is_secretary),
+    )
+    proved require kept_requests
+
+    kept_asking = tx.keeps_rule(
+      "a bull on no ranch only goes to a new keeper who has asked for him",
+      request_rules.new_keepers_have_asked(before, after),
+    )
+    proved require kept_asking
+
+    kept_waiting = tx.keeps_rule(
+      "a bull's requests all end as he comes to a ranch or is deleted",
+      request_rules.requests_end_with_bulls(before, after),
+    )
+    proved require kept_waiting
 
     kept_messages = tx.keeps_rule(
       "only a trade's two ranches write about it, and no message is changed",

@@ -1,7 +1,7 @@
 // These tests break each rule on purpose. The mutations never do, so nothing else would notice if a
 // rule were weakened or removed.
 import time
-import ./records { BullNumber, Ruling, TradeStatus, Year }
+import ./records { BullNumber, RequestStatus, Ruling, TradeStatus, Year }
 
 const today = time.parse("2027-03-01T09:00:00Z") else panic("it's a time")
 const secretary = Role.secretary.rank()
@@ -15,6 +15,8 @@ const a_trade = Trade {
   proposed_at: today,
 }
 
+const a_request = Request { bull_id: "sire", bull_name: "Bull", ranch_id: "cy", at: today }
+
 fn sample_state() -> State {
   var sample = State {}
   for id in ["ann", "bo", "cy"] { sample.ranches.insert(id, a_ranch) }
@@ -24,6 +26,7 @@ fn sample_state() -> State {
   sample.services.insert(("ann", "anns"), since_2022)
   sample.history.insert(("anns", "1"), an_event)
   sample.trades.insert("deal", a_trade)
+  sample.requests.insert("plea", a_request)
   sample
 }
 
@@ -78,7 +81,10 @@ test "a father is in the herd book, and was born before his son" {
   rule = "born before his son"
   orphan = Bull { ..a_bull("4", "ann"), father_id: each("nobody", "bos", "new") }
   expect refusal("ann", db => db.bulls.put("new", orphan)).contains(rule)
-  expect refusal("ann", db => db.bulls.remove("sire")).contains(rule)
+  expect refusal("ann", db => {
+    db.bulls.remove("sire")
+    end_request(edit db, :bull_deleted)
+  }).contains(rule)
 }
 
 test "only a ranch itself rewrites its herd's history" {
@@ -151,11 +157,20 @@ test "only his own ranch offers a bull, and a move changes nothing else about hi
   }).contains(rule)
 }
 
+fn end_request(edit db: State, status: RequestStatus) {
+  db.requests.put("plea", Request { ..a_request, status })
+}
+
+fn approve(edit db: State, user_id: Str) {
+  end_request(edit db, :approved(user_id))
+  move(edit db, "sire", "cy")
+}
+
 test "a bull on no ranch only gets a new keeper if his keeper or another secretary approves" {
-  expect refusal("ann", db => move(edit db, "sire", "cy")) == ""
-  expect refusal("bo", secretary, db => move(edit db, "sire", "cy")) == ""
+  expect refusal("ann", db => approve(edit db, "ann")) == ""
+  expect refusal("bo", secretary, db => approve(edit db, "bo")) == ""
   (user_id, role) = each(("bo", 0), ("cy", 0), ("cy", secretary), ("cy", Role.admin.rank()))
-  expect refusal(user_id, role, db => move(edit db, "sire", "cy")).contains("gets a new keeper")
+  expect refusal(user_id, role, db => approve(edit db, user_id)).contains("gets a new keeper")
 }
 
 test "a bull is only taken in if he's on no ranch" {
@@ -420,6 +435,7 @@ fn take_in(edit db: State, years: Service?) {
   })
 
   db.history.insert(("sire", "moved"), an_event)
+  end_request(edit db, :approved("ann"))
   if years is some(service) { db.services.insert(("cy", "sire"), service) }
 }
 
@@ -535,4 +551,56 @@ test "only the secretary rules on a dispute, and only its author raises or withd
   expect refusal_from(disputed, as_rancher, db => db.disputes.put("1", ruled)).contains(rule)
   expect refusal_from(disputed, saved_state.fake_tx("ann", today), db => db.disputes.remove("1"))
     .contains(rule)
+}
+
+test "a ranch only asks for itself, and for another's bull who is on no ranch" {
+  rule = "makes its own request"
+  bos = Request { ..a_request, ranch_id: "bo" }
+  expect refusal("bo", db => db.requests.put("new", bos)) == ""
+  (user_id, request) = each(
+    ("cy", bos),
+    ("bo", Request { ..bos, bull_id: "anns" }),
+    ("bo", Request { ..bos, status: :approved("ann") }),
+    ("ann", Request { ..bos, ranch_id: "ann" }),
+  )
+  expect refusal(user_id, db => db.requests.put("new", request)).contains(rule)
+}
+
+test "a request ends once, and as its ending says" {
+  rule = "as its ending says"
+  expect refusal("ann", db => end_request(edit db, :refused("ann"))) == ""
+  expect refusal("cy", db => end_request(edit db, :withdrawn)) == ""
+  expect refusal("cy", secretary, db => end_request(edit db, :refused("cy"))).contains(rule)
+  expect refusal("bo", db => end_request(edit db, :refused("bo"))).contains(rule)
+  expect refusal("ann", db => approve(edit db, "bo")).contains(rule)
+  expect refusal("cy", db => db.requests.remove("plea")).contains(rule)
+  moved = Request { ..a_request, bull_id: "bos", status: :withdrawn }
+  expect refusal("cy", db => db.requests.put("plea", moved)).contains(rule)
+
+  status =
+    each(RequestStatus.approved("ann"), :refused("bo"), :withdrawn, :bull_taken_in, :bull_deleted)
+  expect refusal("ann", db => end_request(edit db, status)).contains(rule)
+
+  var withdrawn = sample_state()
+  end_request(edit withdrawn, :withdrawn)
+  for later in [RequestStatus.waiting, :refused("ann")] {
+    expect refusal_from(
+      withdrawn,
+      saved_state.fake_tx("ann", today),
+      db => end_request(edit db, later),
+    ).contains(rule)
+  }
+}
+
+test "a bull on no ranch only goes to a new keeper who has asked for him" {
+  expect refusal("ann", db => {
+    move(edit db, "sire", "bo")
+    end_request(edit db, :bull_taken_in)
+  }).contains("has asked for him")
+}
+
+test "a bull's requests all end as he comes to a ranch or is deleted" {
+  expect refusal("ann", db => {
+    if each(true, false) { move(edit db, "sire", "ann") } else { db.bulls.remove("sire") }
+  }).contains("requests all end")
 }

@@ -139,12 +139,20 @@ a.node:hover { background: var(--muted) }
 .dispute blockquote { margin: 0; padding-inline-start: .9rem; border-inline-start: 3px solid var(--daughters); color: inherit }
 .complaint, .ruling { white-space: pre-line; overflow-wrap: anywhere }
 
+/* Requests */
+.asking, .own-requests div { overflow-wrap: anywhere }
+.own-requests p { margin-block: 0 }
+
 /* The herd book */
 .row-link { font-weight: 600 }
 
 /* A tablet's bar only has room for the links. */
-@media (48rem < width < 66rem) {
+@media (48rem < width < 78rem) {
   .brand span, .account .wide-only { display: none }
+}
+
+@media (48rem < width < 60rem) {
+  .shell > header nav svg { display: none }
 }
 
 /* Phones */

@@ -20,6 +20,8 @@ pub data BullPage {
   history: List<HistoryLine>,  // The newest comes first.
   actions: List<BullAction>,
   may_correct: Bool,
+  is_keeper: Bool,
+  is_asking: Bool,  // Whether the reader has a request waiting for him.
 }
 
 pub data HistoryLine { key id: Text, at: Moment, author: Text, summary: Text }
@@ -44,6 +46,8 @@ export query show(user: User, db: State, id: Text) -> BullPage {
     history: history(db, id),
     actions: access.bull_actions(db, access.reader(user), id),
     may_correct: access.reader(user).is_secretary,
+    is_keeper: bull.keeper_id == user.id,
+    is_asking: db.is_asking_for(user.id, id),
   }
 }
 

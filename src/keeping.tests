@@ -10,7 +10,6 @@ import ./main { play }
 import ./ranches { rancher }
 import ./offers
 import ./people
-import ./requests { latest_request }
 
 with scenarios
 
@@ -48,8 +47,11 @@ test "a bull is renamed, given a father, sold, and taken in by his buyer" with t
     buyer = bo.open_tab("/bulls/{boone}")
     buyer.click("More")
     buyer.click("He's on my ranch now")
-    buyer.click("He is")
-    ann.send(Server.requests.approve(latest_request(bo)))
+    buyer.click("Ask for approval")
+    expect buyer.is_visible("You've asked to take him in.")
+    tab.visit("/requests")
+    tab.click("Approve bo's ranch's request for Boone")
+    tab.click(css("dialog button", text: "Approve"))
     buyer.reload()
     expect buyer.texts(css(".herds-served li"))
       == ["ann's ranch 2024–2027", "bo's ranch since 2027"]

@@ -1,6 +1,7 @@
 import calls { Seen }
 import tasks
-import server/scenarios { TestClient, checkpoint, kill, start, wait }
+import test_tabs { css }
+import server/scenarios { TestClient, becomes_true, checkpoint, kill, start, wait }
 import ./account { joined, signed_in }
 import ./association { Association, association, old_tom }
 import ./bulls { outside_bull }
@@ -130,6 +131,42 @@ test "a keeper who has no ranch answers for just their own bulls, and any ranch 
     di.send(Server.requests.approve(id))
     expect herd_of(cy).sires.map(it => (it.years.first_year, it.years.last_year)) == [(2018, none)]
     expect endings(cy) == ["Stray: This request was approved by di.", "Atlas: Waiting."]
+  })
+}
+
+test "the page lists and counts the waiting requests, and tells the asker how each ended"
+    with test_tabs {
+  play(() => {
+    Association { ann, bo, cy, sue, zeus, .. } = association()
+    (tom, anns) = (old_tom(ann), ann.client.open_tab("/requests"))
+    expect anns.is_visible("No request is waiting for your answer.")
+    _ = (ask_for(bo.client, tom), ask_for(cy, zeus), ask_for(cy, tom))
+    expect becomes_true(15s, () => anns.texts(css(".count")) == ["2"])
+    expect anns.texts(css(".request h3, .asking")) == [
+      "Old Tom",
+      "bo's ranch in Ely, Nevada asks to take him in.",
+      "Old Tom",
+      "cy's ranch in Ely, Nevada asks to take him in.",
+    ]
+    expect sue.open_tab("/requests").texts(css(".count, .request h3"))
+      == ["3", "Old Tom", "Zeus", "Old Tom"]
+
+    anns.click("Refuse cy's ranch's request for Old Tom")
+    cys = cy.open_tab("/requests")
+    expect cys.texts(css(".count, .own-requests :is(a, p)")) == [
+      "Old Tom",
+      "This request was refused by ann.",
+      "Zeus",
+      "Waiting for his keeper or a secretary.",
+    ]
+    cys.click("Withdraw your request for Zeus")
+    expect cys.texts(css(".own-requests p"))[1] == "This request was withdrawn."
+
+    anns.visit("/bulls/{tom}")
+    anns.click("More")
+    anns.click("He's on my ranch now")
+    anns.click("He is")
+    expect anns.texts(css(".count, .history p")) == ["Came to ann's ranch."]
   })
 }
 

@@ -12,6 +12,7 @@ import ./matches_screen
 import ./new_bull_screen
 import ./ranch_screen
 import ./people_screen
+import ./requests_screen
 import ./reset_screens
 import ./trade_screen
 import ./trades_screen

@@ -35,8 +35,16 @@ pub view BullButtons(page: BullPage) {
   action take_in() {
     skip if running
 
-    detail = "He'll be listed among your herd's sires from this year. You can change the years."
-    if await dialog.confirm("Is {@name} on your ranch now?", detail, accept: "He is") {
+    (detail, accept) = if page.is_keeper {
+      ("He'll be listed among your herd's sires from this year. You can change the years.", "He is")
+    } else {
+      (
+        "His keeper or a secretary has to approve that. Nothing changes until then.",
+        "Ask for approval",
+      )
+    }
+
+    if await dialog.confirm("Is {@name} on your ranch now?", detail, accept: accept) {
       await Server.keeping.take_in(page.bull.id)
     }
   }

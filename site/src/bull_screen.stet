@@ -27,6 +27,7 @@ view BullScreen(id: Text) at "/bulls/{id}" in Shell {
     if @its_disputes.any(it => it.ruling is none) {
       <span class="badge warning">"Pedigree in dispute"</span>
     }
+    if @page.is_asking { <a href="/requests">"You've asked to take him in."</a> }
     if @page.ranch is some(ranch) { <span><RanchName ranch={ranch}/> " · {ranch.place}"</span> }
   </p>
   if not @page.description.notes.is_blank() { <p class="notes">{@page.description.notes}</p> }

@@ -33,6 +33,8 @@ view MyHerd() at "/" in Shell {
         <span>
           "You needn't have a ranch to "
           <a href="/disputes">"rule on disputes"</a>
+          ", "
+          <a href="/requests">"answer requests"</a>
           " or "
           <a href="/people">"look after the members"</a> "."
         </span>

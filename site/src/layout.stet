@@ -6,6 +6,7 @@ import widgets/dialog
 import widgets/toasts
 import ../../src/account
 import ../../src/disputes
+import ../../src/requests
 import ../../src/trades
 import ./sign_in { SignInAgain }
 
@@ -33,6 +34,7 @@ pub view Shell(children: view()) in Layout {
   live name = await Server.account.my_name()
   live waiting = await Server.trades.waiting()
   live to_rule_on = await Server.disputes.waiting()
+  live to_answer = await Server.requests.waiting()
   live section = router.segments().first() else ""
 
   // Shows what other ranches have done meanwhile.
@@ -56,6 +58,9 @@ pub view Shell(children: view()) in Layout {
         </NavLink>
         <NavLink to="/disputes" is_current={@section == "disputes"}>
           <Icon name={icons.gavel}/>"Disputes" <Count count={@to_rule_on}/>
+        </NavLink>
+        <NavLink to="/requests" is_current={@section == "requests"}>
+          <Icon name={icons.inbox}/>"Requests" <Count count={@to_answer}/>
         </NavLink>
       </nav>
       <a class="account" href="/account" aria-label="Your account">

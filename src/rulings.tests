@@ -1,6 +1,8 @@
 import test_tabs { css }
 import server/scenarios { TestClient }
+import ./association { old_tom }
 import ./bulls { outside_bull, pick }
+import ./cards { Years }
 import ./disputes { dispute }
 import ./herds { herd_of, served }
 import ./keeping { page_of }
@@ -126,6 +128,40 @@ test "no ranch's list of sires stops the secretary from recording a bull's true 
     expect page.history[0].summary.ends_with(
       "from 2023 to 2025. Earlier years of service were moved to 2025. DNA."
     )
+  })
+}
+
+pub fn years_of(member: TestClient, bull_id: Str) -> Years {
+  herd_of(member).sires.first_where(it => it.bull.id == bull_id)?.years else panic("he's a sire")
+}
+
+pub fn set_years(member: TestClient, bull_id: Str, years: Years) {
+  _ = member.send(Server.sires.change_years(bull_id, Edit.of(years_of(member, bull_id), years)))
+}
+
+test "a correction that makes a bull older again puts back the years that were moved" {
+  play(() => {
+    (ann, sue) = (trader("ann", "Boone"), secretary())
+    tom = old_tom(ann)
+    for (born, first, last) in [(2021, 2021, 2021), (2016, 2016, 2017), (2012, 2014, 2017)] {
+      amend(sue, tom, it => { it.born = Year(born) })
+      expect years_of(ann.client, tom) == Years { first_year: Year(first), last_year: Year(last) }
+    }
+  })
+}
+
+test "a year that the ranch has changed since it was moved stays" {
+  (first, expected_first) = each((Year(2022), Year(2022)), (Year(2021), Year(2014)))
+  play(() => {
+    (ann, sue) = (trader("ann", "Boone"), secretary())
+    tom = old_tom(ann)
+    amend(sue, tom, it => { it.born = 2021 })
+    set_years(ann.client, tom, Years { first_year: first, last_year: 2023 })
+    for born in [2016, 2012] {
+      amend(sue, tom, it => { it.born = Year(born) })
+    }
+
+    expect years_of(ann.client, tom) == Years { first_year: expected_first, last_year: 2023 }
   })
 }
 

@@ -2,7 +2,6 @@
 
 ## Open questions
 - **Should proposals from before this release all be ended?** A bull's history shows whether his pedigree changed while one was open, and then it can't be accepted. But older data has no trace of a new breed, so for up to 30 days such a proposal could still be accepted. We left them open, since nearly all are sound.
-- **Should a correction move other ranches' years of service?** If it makes a bull younger than they allow, the earlier years become his year of birth, since any ranch could otherwise block it. His history says that years were moved, but correcting him back doesn't restore them.
 
 ## Rules that always hold
 Kin
@@ -85,4 +84,6 @@ Disputes
 - A ruling needs a reason, and settles just that dispute. The secretary can also correct a pedigree that nobody has disputed.
 - A secretary may rule on their own ranch's bulls, and the ruling is shown under their name.
 - A correction has to fit the other pedigrees, and no herd's years of service can block it.
+- If a correction makes a bull younger than a herd's years allow, the earlier ones become his year of birth. When a later one makes him older, each moved year returns to what it was, or to his year of birth if that's later. His history says so both times.
+- A moved year that has otherwise changed since stays, even if it's changed back. The first and last years count separately. One also stays moved if the clock has been set back to before what it was.
 - A correction never undoes a trade that has been made.

@@ -46,7 +46,8 @@ Of every mutation, including any that's added later (src/state.stet). These are 
 - Every father and every sire is in the herd book, a father was born before his son, and no bull serves before the year of his birth. A new release also checks this of the rows that it starts on.
 - No year of birth or of service is saved before it has come. A last year may always repeat the first, so that a bull can still leave if the clock has been set back.
 - A bull who has a history, a dispute or a proposal is never deleted.
-- Only a ranch itself takes a sire out of its herd's history. Nobody else changes his years there, except as he comes or goes, or as a correction moves them up to his year of birth.
+- Only a ranch itself takes a sire out of its herd's history. Nobody else changes his years there, except as he comes or goes, or as a correction changes his year of birth.
+- A correction never loses a herd's own years. What a moved year was stays on record until that year is otherwise changed, and the new one is then the herd's own.
 - Only a trade's two ranches add messages to it.
 
 That a fair trade does go through (src/trading.stet):
@@ -56,6 +57,7 @@ That a fair trade does go through (src/trading.stet):
 
 That the secretary can correct a pedigree (src/rulings.stet):
 - A correction goes through exactly when it changes something, their screen is up to date, any dispute that it settles is open and about that bull, his number is no other bull's, and his year of birth has come, is after his father's and is before his sons'. No herd's records can block it, and it's saved as it was asked for. How numbers are compared is only tested.
+- After a new year of birth, each of his years in every herd is the herd's own, or his year of birth if that's later. So a slip leaves no trace in them once it's put right. The exception is a year that hasn't come, by a clock that has been set back, which isn't restored.
 
 That a proposal is private (src/privacy.stet):
 - Adding, changing or removing a proposal makes no difference to any query's reply or refusal, for anyone but its two ranches. That covers the queries that are listed there, which today is all that read the herds' data. It leaves out one case that the rules above keep from arising: a bull who has passed to a third ranch and has no history.
@@ -70,6 +72,7 @@ No two bulls have the same number. The store's index refuses a second, and how n
 Everything on the page, the wording of refusals, the order of matches, when a bull is due to go, who sees a request, the email, accounts and roles, and that the other mutations take a valid request.
 - src/exchange.tests takes random walks through the real server and a plain model of it, with offers, sales, requests, changed records, proposals, acceptances, disputes, rulings and restarts. They have to agree on what goes through and on what each rancher sees.
 - src/trading.tests races four calls for one bull in all 24 orders, and three acceptances in a few orders of the server's own tasks. It also has a change of breed racing an acceptance, stale screens, crashes and a failing disk.
+- src/sires.tests takes random walks through corrections, edits and moves of one bull, and compares two herds' years with what each last said.
 - src/requests.tests races two approvals and a keeper who takes his bull back, in all six orders.
 - src/access.tests plays a scene with and without a secret, and compares what outsiders get from every read and write. The secrets are a proposal, a message and an email address.
 - src/routes.tests checks that no query's reply grows faster than another member's herd does, and test/large.mjs finds matches and tries the longest searches on the built server, with a herd of 1,500.
@@ -95,5 +98,8 @@ For a hosting service, run `stet release --verify --target x86_64-linux-gnu` and
 Data from earlier releases opens as it is, with these gaps:
 - A proposal that was already open doesn't notice a breed that was changed before the upgrade. If a pedigree was, it's still shown as open, but can't be accepted.
 - Only where each bull stands at the upgrade is known, and not the ranches that he had left. One who had left and isn't among that ranch's sires flags no match there.
+- Years that a correction moved before the upgrade aren't moved back, since what they were wasn't saved. The ranch can mend them.
+
+An earlier release won't start on data that uses anything new, such as a request or a departure, so take a backup first.
 
 A release won't start on rows that break its invariants, such as a year of service before the bull's birth. Its log names the row, and a line that starts it anyway, so that the rancher can mend the years.

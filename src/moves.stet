@@ -10,7 +10,7 @@ pub fn leave(edit db: State, tx: Tx, bull_id: Str) {
   var bull = db.bull(bull_id)
   if db.services.get((bull.keeper_id, bull_id)) is some(service) and service.last is none {
     last = max(service.first, records.year_of(tx.now))
-    db.services.put((bull.keeper_id, bull_id), Service { ..service, last })
+    db.services.put((bull.keeper_id, bull_id), service.with_years(service.first, last))
   }
 
   db.departures.put((bull.keeper_id, bull_id), tx.now)
@@ -73,8 +73,8 @@ pub fn arrive(edit db: State, tx: Tx, bull_id: Str, ranch_id: Str) {
   bull.keeper_id = ranch_id
   bull.standing = :on_ranch
   db.bulls.put(bull_id, bull)
-  first = db.services.get((ranch_id, bull_id))?.first else this_year
-  db.services.put((ranch_id, bull_id), Service { first, last: none })
+  service = db.services.get((ranch_id, bull_id)) else Service { first: this_year, last: none }
+  db.services.put((ranch_id, bull_id), service.with_years(service.first, none))
 }
 
 // He has come from outside the exchange.

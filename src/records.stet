@@ -111,7 +111,48 @@ pub data Ruling { secretary_id: Text, at: Moment, is_corrected: Bool, reason: Re
 // ## Herds
 
 // The years that a bull served in one herd. `last` is none while he's still in use.
-pub data Service { first: Year, last: Year? } where first <= (last else first)
+pub data Service {
+  first: Year,
+  last: Year?,
+
+  // What each year was, if a correction has moved it up to his year of birth.
+  first_was: Year? = none,
+  last_was: Year? = none,
+} where first <= (last else first)
+
+// For any change but a correction. A year that's changed this way won't be moved back.
+pub fn Service.with_years(self, first: Year, last: Year?) -> Service {
+  Service {
+    first,
+    last,
+    first_was: if first == @first { @first_was } else { none },
+    last_was: if last == @last { @last_was } else { none },
+  }
+}
+
+// Each year becomes what the herd had, or his year of birth if that's later.
+pub fn Service.for_birth(self, born: Year, this_year: Year) -> Service {
+  (first, first_was) = moved(@first, @first_was, born, this_year)
+  old_last = @last else return Service { first, last: none, first_was }
+  (last, last_was) = moved(old_last, @last_was, first, this_year)
+  Service { first, last, first_was, last_was }
+}
+
+// A slip leaves no trace once it's put right.
+pub proof fn only_the_last_birth_counts(service: Service, slip: Year, born: Year, this_year: Year) {
+  require max(service.first_was else service.first, service.last_was else service.last else 1900)
+    <= this_year
+  claim service.for_birth(slip, this_year).for_birth(born, this_year)
+    == service.for_birth(born, this_year)
+}
+
+// Returns the new year, and what it was. It can't go back to a year that hasn't come, as one may
+// not have if the clock has been set back.
+fn moved(year: Year, was: Year?, earliest: Year, this_year: Year) -> (Year, Year?) {
+  own = was else year
+  new = max(earliest, if own <= this_year { own } else { year })
+  (new, if new == own { none } else { own })
+}
 
 // ## Trades
 

@@ -143,25 +143,60 @@ pub fn secretary_settles_disputes(
 
 // Someone else's change may begin or end a bull's service as he arrives or leaves, or move its
 // years as his year of birth is corrected.
-pub fn ranches_keep_histories(before: State, after: State, user_id: Str) -> Bool {
+pub fn ranches_keep_histories(before: State, after: State, user_id: Str, this_year: Year) -> Bool {
   after.services.all_changes(before.services, ((ranch_id, bull_id), old_service, new_service) => {
     if ranch_id == user_id { return true }
     service = new_service else return false
-    if old_service is some(was) and was.first != service.first {
-      return follows_new_birth(before, after, bull_id, was, service)
+    if old_service is some(was) {
+      if new_birth(before, after, bull_id) is some(born) {
+        return follows_birth(was, service, born, this_year)
+      }
+
+      if was.first != service.first { return false }
     }
 
     is_on(before, bull_id, ranch_id) != is_on(after, bull_id, ranch_id)
   })
 }
 
-// Only the years before his birth have changed, and they've become that year.
-fn follows_new_birth(before: State, after: State, id: Str, was: Service, service: Service) -> Bool {
-  born = after.bulls.get(id)?.born else return false
-  before.bulls.get(id)?.born != born
-    and was.first < born
-    and service.first == born
-    and service.last == if was.last is some(last) and last < born { some(born) } else { was.last }
+fn new_birth(before: State, after: State, id: Str) -> Year? {
+  born = try after.bulls.get(id)?.born
+  if before.bulls.get(id)?.born == born { none } else { born }
+}
+
+// Each year is the herd's own, or his year of birth if that's later. A last year is also never
+// before the first.
+pub fn follows_birth(was: Service, service: Service, born: Year, this_year: Year) -> Bool {
+  (own_first, own_last) = own_years(was)
+  is_own_or(born, service.first, own_first, was.first, this_year)
+    and match (service.last, own_last, was.last) {
+      (some(last), some(own), some(shown)) => is_own_or(service.first, last, own, shown, this_year)
+      else => service.last is none and was.last is none
+    }
+}
+
+// If the herd's own year hasn't come, the one that was shown stands in for it.
+fn is_own_or(earliest: Year, year: Year, own: Year, shown: Year, this_year: Year) -> Bool {
+  year == if own <= this_year { max(own, earliest) } else { max(shown, earliest) }
+}
+
+// The years as they were before any correction moved them.
+fn own_years(service: Service) -> (Year, Year?) {
+  (service.first_was else service.first, service.last.map(last => service.last_was else last))
+}
+
+// A correction never changes a herd's own years. Any other change to a year makes it the herd's
+// own.
+pub fn own_years_are_kept(before: State, after: State) -> Bool {
+  after.services.all_changes(before.services, ((_, bull_id), old_service, new_service) => {
+    service = new_service else return true
+    (first, last) = own_years(service)
+    was = old_service else return first == service.first and last == service.last
+    (old_first, old_last) = own_years(was)
+    is_correction = new_birth(before, after, bull_id) is not none
+    first == (if is_correction or service.first == was.first { old_first } else { service.first })
+      and last == (if is_correction or service.last == was.last { old_last } else { service.last })
+  })
 }
 
 // Otherwise a bull could be suggested to the daughters that he has just left behind.

@@ -6,6 +6,7 @@ import ./cards { BullCard }
 import ./moves
 import ./pedigrees
 import ./records { Bull, BullNumber, Dispute, Reason, Ruling, Year }
+import ./rules
 import ./sires
 import ./state { State }
 
@@ -33,6 +34,16 @@ export mutation correct(
     result == asked_for(old db, bull_id, change) and result == saved_pedigree(db, bull_id)
   }
 
+  // Every herd's years follow his new year of birth, whichever way it went.
+  claim if succeeds and (old db).bulls.row(bull_id)?.born != result.born {
+    every ranch_id: Text {
+      if (old db).services.row((ranch_id, bull_id)) is some(had) {
+        db.services.row((ranch_id, bull_id)) is some(service)
+          and rules.follows_birth(had, service, result.born, records.year_of((old tx).now))
+      }
+    }
+  }
+
   bull = access.bull(db, bull_id)
   if dispute_id is some(id) { settle(edit db, tx, id, bull_id, reason, is_corrected: true) }
 
@@ -53,12 +64,14 @@ export mutation correct(
   })
 
   moves.end_proposals(edit db.trades, tx.now, bull_id, :record_changed(bull_id))
-  has_moved_years =
-    new.born != was.born and sires.move_years_up(edit db.services, bull_id, new.born)
-  years: Text = if has_moved_years {
+  has_moved_years = new.born != was.born
+    and sires.follow_birth(edit db.services, bull_id, new.born, records.year_of(tx.now))
+  years: Text = if not has_moved_years {
+    ""
+  } else if new.born > was.born {
     " Earlier years of service were moved to {new.born}."
   } else {
-    ""
+    " Years of service that had been moved up were moved back."
   }
 
   db.add_event(

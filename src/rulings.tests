@@ -1,5 +1,6 @@
 import test_tabs { css }
-import server/scenarios { TestClient }
+import server/scenarios { TestClient, move_clock }
+import ./account { signed_in }
 import ./association { old_tom }
 import ./bulls { outside_bull, pick }
 import ./cards { Years }
@@ -9,6 +10,7 @@ import ./keeping { page_of }
 import ./main { play }
 import ./matches { suggested_to }
 import ./people { invited }
+import ./ranches { rancher }
 import ./trading { trader }
 
 with scenarios
@@ -147,6 +149,24 @@ test "a correction that makes a bull older again puts back the years that were m
       amend(sue, tom, it => { it.born = Year(born) })
       expect years_of(ann.client, tom) == Years { first_year: Year(first), last_year: Year(last) }
     }
+
+    expect page_of(sue, tom).history[0].summary
+      == "The secretary changed his year of birth from 2016 to 2012. Years of service that had been moved up were moved back. DNA."
+  })
+}
+
+test "a clock that's set back blocks no correction, and no year goes back to one that hasn't come" {
+  play(() => {
+    ann = rancher("ann")
+    tom = outside_bull(ann, "Tom", 2012)
+    served(ann, tom, 2026)
+    amend(signed_in("admin"), tom, it => { it.born = 2027 })
+    move_clock(-24h * 500)
+    amend(signed_in("admin"), tom, it => { it.born = 2013 })
+    expect years_of(signed_in("ann"), tom) == Years { first_year: 2027, last_year: 2027 }
+    move_clock(24h * 500)
+    amend(signed_in("admin"), tom, it => { it.born = 2012 })
+    expect years_of(signed_in("ann"), tom) == Years { first_year: 2026, last_year: 2026 }
   })
 }
 

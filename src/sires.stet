@@ -21,8 +21,10 @@ export mutation change_years(
   bull_id: Text,
   change: Edit<Years>,
 ) -> Years {
-  years = change.over(cards.years_of(access.own_service(db, tx.user_id, bull_id)))
-  db.services.put((tx.user_id, bull_id), checked(years, db.bull(bull_id), tx.now))
+  saved = access.own_service(db, tx.user_id, bull_id)
+  years = change.over(cards.years_of(saved))
+  new = checked(years, db.bull(bull_id), tx.now)
+  db.services.put((tx.user_id, bull_id), saved.with_years(new.first, new.last))
   years
 }
 
@@ -42,11 +44,12 @@ pub fn start_record(edit db: State, tx: Tx, bull_id: Str, years: Years) {
   db.services.insert((tx.user_id, bull_id), checked(years, bull, tx.now))
 }
 
-// For a bull who has turned out to be younger than some herd's years for him allow. He stays among
-// its sires, so his kin are still kept from it. Returns whether any year was moved.
-pub fn move_years_up(edit services: Services, bull_id: Str, born: Year) -> Bool {
+// For a bull whose year of birth has been corrected. If he's now younger than some herd's years for
+// him allow, he stays among its sires, so his kin are still kept from it. Returns whether any year
+// was moved.
+pub fn follow_birth(edit services: Services, bull_id: Str, born: Year, this_year: Year) -> Bool {
   claim every key: (Text, Text) {
-    services.row(key) == if_moved_up(key, (old services).row(key), bull_id, born)
+    services.row(key) == if_followed(key, (old services).row(key), bull_id, born, this_year)
   }
 
   keys = services.all_with_key(it => it.bull, bull_id).keys()
@@ -55,14 +58,16 @@ pub fn move_years_up(edit services: Services, bull_id: Str, born: Year) -> Bool 
     invariant every other: (Text, Text) {
       services.row(other)
         == if keys[..done].has(other) {
-          if_moved_up(other, (old services).row(other), bull_id, born)
+          if_followed(other, (old services).row(other), bull_id, born, this_year)
         } else {
           (old services).row(other)
         }
     }
 
-    if services.get(key) is some(service) and service.first < born {
-      services.put(key, Service { first: born, last: service.last.map(last => max(last, born)) })
+    service = services.get(key) else panic("an index has just listed it")
+    new = service.for_birth(born, this_year)
+    if new != service {
+      services.put(key, new)
       has_moved = true
     }
   }
@@ -70,11 +75,16 @@ pub fn move_years_up(edit services: Services, bull_id: Str, born: Year) -> Bool 
   has_moved
 }
 
-// What a row becomes when that bull's years are moved up.
-spec fn if_moved_up(key: (Text, Text), row: Service?, bull_id: Str, born: Year) -> Service? {
+// What a row becomes when that bull's years follow his birth.
+spec fn if_followed(
+  key: (Text, Text),
+  row: Service?,
+  bull_id: Str,
+  born: Year,
+  this_year: Year,
+) -> Service? {
   service = try row
-  if key.1 != bull_id { return service }
-  Service { first: max(service.first, born), last: service.last.map(last => max(last, born)) }
+  if key.1 == bull_id { service.for_birth(born, this_year) } else { service }
 }
 
 fn checked(years: Years, bull: Bull, now: Moment) -> Service {

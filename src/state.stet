@@ -236,7 +236,7 @@ pub State is saved_state.Stored {
 
     kept_herds = tx.keeps_rule(
       "only a ranch itself rewrites its herd's history",
-      rules.ranches_keep_histories(before, after, tx.user_id),
+      rules.ranches_keep_histories(before, after, tx.user_id, records.year_of(tx.now)),
     )
     proved require kept_herds
 
@@ -353,6 +353,12 @@ pub State is saved_state.Stored {
       rules.bulls_on_record_stay(before, after),
     )
     proved require kept_bulls
+
+    kept_own_years = tx.keeps_rule(
+      "what a moved year was is remembered, until that year is otherwise changed",
+      rules.own_years_are_kept(before, after),
+    )
+    proved require kept_own_years
 
     kept_years = tx.keeps_rule(
       "no year of birth or of service is saved before it has come",

@@ -7,6 +7,7 @@ const today = time.parse("2027-03-01T09:00:00Z") else panic("it's a time")
 const secretary = Role.secretary.rank()
 const a_ranch = Ranch { name: "Bar K", place: "Ely", heifer_age: :yearling }
 const since_2022 = Service { first: 2022, last: none }
+const moved_up = Service { first: 2024, last: none, first_was: 2022 }
 const an_event = Event { at: today, author_id: "ann", summary: "It happened." }
 
 const a_trade = Trade {
@@ -101,8 +102,7 @@ fn redate(edit db: State, born: Year, years: Service) {
 }
 
 test "a new year of birth moves just the years of service that came before it" {
-  expect refusal("di", secretary, db => redate(edit db, 2024, Service { first: 2024, last: none }))
-    == ""
+  expect refusal("di", secretary, db => redate(edit db, 2024, moved_up)) == ""
   (born, years) = each(
     (2024, Service { first: 2025, last: none }),
     (2024, Service { first: 2024, last: 2024 }),
@@ -111,6 +111,49 @@ test "a new year of birth moves just the years of service that came before it" {
   )
   expect refusal("di", secretary, db => redate(edit db, Year(born), years))
     .contains("its herd's history")
+}
+
+// Ann's bull has been corrected to 2024, which moved his first year up from 2022.
+fn corrected_state() -> State {
+  var corrected = sample_state()
+  change_bull(edit corrected, "anns", bull => { bull.born = 2024 })
+  corrected.services.put(("ann", "anns"), moved_up)
+  corrected
+}
+
+test "a moved year goes back to what it was, or to the year of birth if that's later" {
+  (born, years, is_right) = each(
+    (2020, since_2022, true),
+    (2023, Service { ..moved_up, first: 2023 }, true),
+    (2020, Service { ..moved_up, first: 2020 }, false),
+    (2020, Service { ..moved_up, first: 2023 }, false),
+  )
+  reason = refusal_from(
+    corrected_state(),
+    saved_state.fake_tx("di", today, secretary),
+    db => redate(edit db, Year(born), years),
+  )
+  expect if is_right { reason == "" } else { reason.contains("its herd's history") }
+}
+
+test "what a moved year was is remembered, until that year is otherwise changed" {
+  rule = "is remembered"
+  expect refusal("di", secretary, db => redate(edit db, 2024, Service { first: 2024, last: none }))
+    .contains(rule)
+  expect refusal("bo", db => db.services.put(("bo", "bos"), moved_up)).contains(rule)
+  (years, is_right) = each(
+    (Service { ..moved_up, last: 2026 }, true),
+    (Service { first: 2025, last: none }, true),
+    (Service { first: 2024, last: 2026 }, false),
+    (Service { ..moved_up, first: 2025 }, false),
+    (Service { ..moved_up, last: 2026, last_was: 2023 }, false),
+  )
+  reason = refusal_from(
+    corrected_state(),
+    saved_state.fake_tx("ann", today),
+    db => db.services.put(("ann", "anns"), years),
+  )
+  expect if is_right { reason == "" } else { reason.contains(rule) }
 }
 
 test "each of a herd's sires is in the herd book" {

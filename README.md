@@ -2,7 +2,7 @@
 
 A ranch has to replace a bull once his daughters join the breeding herd. This is an exchange where two ranches can swap such bulls, without either one meeting his own daughters or other close kin.
 
-Ranchers record their bulls in a shared herd book, with each one's father and the years that he served. The app says when each is due to go, pairs an offered bull with every other on offer, and explains each pairing that it rules out. Ranchers propose a trade, talk it over in private and accept it, and the association's secretary rules on disputed pedigrees. NOTES.md has the rules, and the questions that are still open.
+Ranchers record their bulls in a shared herd book, with each one's father and the years that he served. The app says when each is due to go, pairs an offered bull with every other on offer, and explains each pairing that it rules out. Ranchers propose a trade, talk it over in private and accept it, and the association's secretary rules on disputed pedigrees. A rancher who gets a bull from outside the exchange asks his keeper or the secretary before taking over his record. NOTES.md has the rules, and the questions that are still open.
 
 ## Starting it
 It's written in Stet. Its tests and `stet run --watch` need Node 22.15 or later.
@@ -24,7 +24,7 @@ Of the matches that a rancher is sent (src/matches.stet, src/fit.stet):
 - Each match pairs a bull that the rancher offers with one that another ranch offers. The rancher's bull is the same in each, and is the one that they asked about, if they offer him.
 - Once they offer a bull, every bull that another ranch offers is either suggested or ruled out. A pairing is only ruled out for such kin, in one herd or the other.
 - Each sire who bars a bull is named as the cause, and no other is. Each relative who is named did serve that herd in the years given, and is what he's called: a father, an uncle or whatever it may be. The sentence that the page makes of that is only tested.
-- Each unknown father is flagged, whether it's a bull's own or that of one of the herd's sires. So are a grandfather, grandson, uncle, nephew or cousin among the sires, a pedigree in dispute and a herd with no sires. Nothing else is, and a match is clear exactly when it has no bar and no flag.
+- Each unknown father is flagged, whether it's a bull's own or that of one of the herd's sires. So are a grandfather, grandson, uncle, nephew or cousin among the sires, a pedigree in dispute and a herd with no sires. Nothing else is, apart from the close kin above, and a match is clear exactly when it has no bar and no flag.
 - How the rancher's bull would suit a herd is sent once for that ranch. That the page shows it beside each of that ranch's bulls is only tested.
 
 Of every mutation, including any that's added later (src/state.stet). These are also checked as each change is saved.
@@ -38,7 +38,7 @@ Of every mutation, including any that's added later (src/state.stet). These are 
 - A bull's waiting requests all end as he comes to a ranch or is deleted. Making one changes no other record (src/keeping.stet).
 - A proposal's terms never change, and one that has ended is never reopened. Expiring isn't saved as an ending, so a clock that's set back can undo it.
 - A bull's live proposals all end as he leaves or is taken off the exchange.
-- No proposal stays open, even an expired one, once either bull's number, year of birth, father or breed has changed. So no trade is made for a bull who has changed since it was proposed.
+- No proposal stays open, even an expired one, once either bull's number, year of birth, father or breed has changed. So no trade is made for a bull who has changed since it was proposed, unless he changed under an earlier release (see the last section).
 - No proposal falls through for any other cause, and the cause that's saved names the right bull.
 - Only his keeper or the secretary changes a bull's record. A trade, or taking in a bull who is on no ranch, changes only where he is.
 - Only the secretary changes a bull's number, his year of birth or a father on record, or rules on a dispute.
@@ -69,7 +69,7 @@ That a proposal is private (src/privacy.stet):
 No two bulls have the same number. The store's index refuses a second, and how numbers are compared is only tested. Another index refuses a ranch's second waiting request for one bull.
 
 ## What's only tested
-Everything on the page, the wording of refusals, the order of matches, when a bull is due to go, who sees a request, the email, accounts and roles, and that the other mutations take a valid request.
+Everything on the page, the wording of refusals, the order of matches, when a bull is due to go, who sees a request, the email, accounts and roles, and that the other mutations take a valid call.
 - src/exchange.tests takes random walks through the real server and a plain model of it, with offers, sales, requests, changed records, proposals, acceptances, disputes, rulings and restarts. They have to agree on what goes through and on what each rancher sees.
 - src/trading.tests races four calls for one bull in all 24 orders, and three acceptances in a few orders of the server's own tasks. It also has a change of breed racing an acceptance, stale screens, crashes and a failing disk.
 - src/sires.tests takes random walks through corrections, edits and moves of one bull, and compares two herds' years with what each last said.
@@ -77,7 +77,7 @@ Everything on the page, the wording of refusals, the order of matches, when a bu
 - src/access.tests plays a scene with and without a secret, and compares what outsiders get from every read and write. The secrets are a proposal, a message and an email address.
 - src/routes.tests checks that no query's reply grows faster than another member's herd does, and test/large.mjs finds matches and tries the longest searches on the built server, with a herd of 1,500.
 
-By hand, with 30 sires of unknown fathers in a rancher's herd and 1,000 bulls on offer, finding a bull's matches took 0.07 s. They're all sent at once, which came to 3 MB before compression. That grows in step with the bulls on offer: 16,000 took 1.1 s, and 32,000 were too many to send. A ranch's page takes time with the square of its herd, and 0.5 s for 1,000 bulls.
+By hand, with 30 sires of unknown fathers in a rancher's herd and 1,000 bulls on offer, finding a bull's matches took 0.07 s. They're all sent at once, which came to 3 MB before compression. That grows in step with the bulls on offer: 16,000 took 1.1 s, and 32,000 were too many to send. Each is also compared with the rancher's own bulls who aren't sires, and 1,500 of those made the 0.07 s into 0.6 s. A list of 10,000 waiting requests took 0.04 s. A ranch's page takes time with the square of its herd, and 0.5 s for 1,000 bulls.
 
 ## Finding your way
 - src/ is the server. Begin with records.stet for the data, state.stet for the rules, kinship.stet for who is kin, and access.stet for who may do what.
@@ -98,6 +98,7 @@ For a hosting service, run `stet release --verify --target x86_64-linux-gnu` and
 Data from earlier releases opens as it is, with these gaps:
 - A proposal that was already open doesn't notice a breed that was changed before the upgrade. If a pedigree was, it's still shown as open, but can't be accepted.
 - Only where each bull stands at the upgrade is known, and not the ranches that he had left. One who had left and isn't among that ranch's sires flags no match there.
+- Someone who had already taken over another's bull is still his keeper. The secretary can record that he has left, and then approve his old keeper's request.
 - Years that a correction moved before the upgrade aren't moved back, since what they were wasn't saved. The ranch can mend them.
 
 An earlier release won't start on data that uses anything new, such as a request or a departure, so take a backup first.

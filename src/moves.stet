@@ -43,8 +43,9 @@ pub fn end_proposals(edit trades: Trades, now: Moment, bull_id: Str, status: Tra
   }
 }
 
-// A changed record also ends a proposal that has expired. A clock that's set back would revive it,
-// and accepting it wouldn't show that he has changed, as it would that he has gone.
+// A changed record also ends a proposal that has expired, since a clock that's set back would
+// revive it. An acceptance checks that both bulls are still on offer, but can't tell that one has
+// changed.
 fn is_ended_by(trade: Trade, status: TradeStatus, now: Moment) -> Bool {
   if status is :record_changed(_) { trade.status is :open } else { trade.is_live(now) }
 }
@@ -77,9 +78,10 @@ pub fn arrive(edit db: State, tx: Tx, bull_id: Str, ranch_id: Str) {
   db.services.put((ranch_id, bull_id), service.with_years(service.first, none))
 }
 
-// He has come from outside the exchange.
+// He has come from outside the exchange. A request only waits while he's away, as `State.rules`
+// says.
 pub fn take_in(edit db: State, tx: Tx, bull_id: Str, ranch_id: Str) {
-  if db.bull(bull_id).standing is not :away { panic("a bull on a ranch can't be asked for") }
+  if db.bull(bull_id).standing is not :away { panic("only a bull who is away is taken in") }
   arrive(edit db, tx, bull_id, ranch_id)
   end_requests(edit db.requests, bull_id, :bull_taken_in)
 }

@@ -76,7 +76,10 @@ export mutation delete(edit db: State, edit tx: Tx, seen: Seen<BullCard>) {
   id = seen.value.id
   _ = access.bull_to_change(db, access.writer(tx), id, :delete)
   seen.check_unchanged(cards.bull_card(db, id))
+  moves.end_requests(edit db.requests, id, :bull_deleted)
   db.services.remove((tx.user_id, id))
   db.bulls.remove(id)
-  moves.end_requests(edit db.requests, id, :bull_deleted)
+
+  // So no pedigree is left without its father.
+  prove every son_id: Text { db.bulls.row(son_id)?.father_id != id }
 }

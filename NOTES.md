@@ -1,28 +1,37 @@
 # Notes
 
 ## Open questions
-- **Should proposals from before this release all be ended?** A bull's history shows whether his pedigree changed while one was open, and then it can't be accepted. But older data has no trace of a new breed, so for up to 30 days such a proposal could still be accepted. We left them open, since nearly all are sound.
+- **Should a secretary be able to strike out a test of a bull that their own ranch is trading for, or one that they recorded before he moved?** The ticket only stops his keeper, so today they can, under their own name.
 
 ## Rules that always hold
 Kin
 - No bull is suggested for a herd that he, his father, his son or a half brother has served.
-- No such trade is proposed or accepted either, going by the records as they are at that moment.
+- No such trade is proposed, accepted or confirmed either, going by the records as they are at that moment.
 - No match is clear if the bull, his father, his son or a half brother is known to have stood on that ranch.
 - Every pairing that's ruled out says why.
 - An unknown father is always flagged, whether it's the bull's or one of the herd's sires'. Two bulls whose fathers are unknown aren't taken for brothers.
 
 Trades
 - A trade moves both bulls together, or neither.
+- A trade moves its bulls only when both ranches have confirmed, and at that moment both bulls' papers are in order and neither is barred.
+- A bull is in one agreed trade at most. While he is, he stays on his ranch and can't be offered.
 - A trade takes no sire out of any herd's history, so each bull stays among his old herd's sires.
 - A trade fails if either bull has already gone elsewhere.
 - Only his own ranch offers a bull.
-- A trade is only proposed or made while both bulls are on offer.
+- A trade is only proposed or agreed while both bulls are on offer.
 - No trade is made for a bull whose number, year of birth, father or breed has changed since it was proposed.
 - A live proposal falls through exactly when one of its bulls leaves, is taken off the exchange, or has one of those four changed. Naming an unknown father counts.
-- Nobody takes a bull from another ranch, except by a trade that one of them proposed and the other accepted.
+- An agreed trade falls through exactly when one of its bulls leaves, fails a trich test or has one of those four changed, or one of its ranchers is disabled.
+- Nobody takes a bull from another ranch, except by a trade that one of them proposed, the other accepted and both confirmed.
 - A bull gets a new keeper only by a trade, or by the approval of his keeper or a secretary other than the new keeper.
-- Nobody can change the terms of a proposal, or reopen one that was accepted, declined or withdrawn, or fell through.
-- Only its two ranches can see a proposal and its messages. The secretary can't. Once a trade is made, each bull's history shows his move to every member.
+- Nobody can change the terms of a proposal, or reopen one that was accepted, declined, withdrawn or called off, or fell through.
+- Only its two ranches can see a proposal or an agreed trade, and its messages. The secretary can't. Others see only that a promised bull isn't on offer. Once a trade is made, each bull's history shows his move to every member.
+
+Health
+- A bull with a failed trich test that stands is never on offer, or in a live proposal or an agreed trade.
+- Only the ranch where a bull stands records his tests. No test is dated in the future or before his year of birth when it's recorded.
+- A test is never edited or deleted, and a bull who has one is never deleted.
+- Only a secretary who isn't his keeper strikes a test out. It stays shown, and counts for nothing.
 
 Pedigrees
 - Once a bull is in the herd book, only the secretary can change his number, his year of birth or a father who is on record.
@@ -35,8 +44,8 @@ Pedigrees
 
 Who may do what
 - A visitor sees only the sign-in page.
-- A rancher sees the herd book, each ranch's sires and every dispute. They keep their own ranch's records, offer its bulls, propose and answer its trades, answer requests for the bulls that they keep, and can dispute any pedigree.
-- The secretary also corrects pedigrees, rules on disputes, answers anyone else's request for a bull, and invites and disables ranchers.
+- A rancher sees the herd book, each ranch's sires, every test and every dispute. They keep their own ranch's records, record its bulls' tests, offer its bulls, propose, answer, confirm and call off its trades, answer requests for the bulls that they keep, and can dispute any pedigree.
+- The secretary also corrects pedigrees, rules on disputes, strikes out tests, answers anyone else's request for a bull, and invites and disables ranchers.
 - An admin can do what the secretary can, and gives out the roles.
 
 ## Other rules that a user would notice
@@ -55,8 +64,18 @@ Ranches and bulls
 - His keeper can take back a bull who is on no member's ranch at once. That goes in his history, as a new name does.
 - Any ranch can list any bull among its sires, without asking.
 - A bull who comes by a trade or is taken in is listed among the herd's sires from that year. If he served there before, he's in use again and keeps his first year. When one leaves, his service ends that year, unless the ranch had already ended it.
-- His keeper can delete a bull until he has a son, a history, a dispute, a proposal or a place among another herd's sires.
+- His keeper can delete a bull until he has a son, a history, a dispute, a proposal, a test or a place among another herd's sires.
 - A rancher is warned of a bull on their own ranch whose close kin has served there. The warning names up to five of them, and counts the rest.
+
+Health papers
+- A test is for trich or breeding soundness, and has a date, a pass or a fail, and the vet's name. Days are UTC. The name has the same limit as a member's, and a reason for striking out or calling off has the same as a dispute's.
+- A bull's papers are in order when he has a trich pass at most 60 days old and a soundness pass at most 180 days old, both recorded since he last came to his ranch, no failed soundness test dated on or after that soundness pass, and no failed trich test at all.
+- His passes stop counting as he leaves a ranch, so a bull who is on none has no papers in order, and one who comes back needs new tests. A failure counts wherever it was recorded.
+- My herd, his page, matches, and live or agreed trades show until when his papers are in order, or everything that's wrong with them. Papers change no verdict or order, and aren't needed to offer, propose or accept.
+- A failed trich test takes him off the exchange, whatever its date, and is given as the cause that his proposals fell through.
+- Striking out needs a reason, and can't be undone. It doesn't offer him again, or reopen a trade.
+- Tests never block a correction. One that a correction leaves dated before his birth still counts.
+- Recording or striking out a test adds nothing to his history, and sends no email.
 
 Requests
 - Any other rancher who takes in such a bull only makes a request, which changes nothing until it's approved. A ranch has one waiting for a bull at most, and can ask again once it has ended.
@@ -72,12 +91,21 @@ Matches and trades
 - A bull who stands on a ranch, or ever has, and isn't among its sires is one flag if he's the incoming bull, or that bull's father, son or half brother. It names him, and is never a bar. His own unknown father or dispute adds no flag. One who was only recorded as off the ranch, or has been deleted, doesn't count.
 - A match is also flagged if a herd has listed no sires, or if the pedigree of either bull or of a sire is in dispute. A flag never bars a trade.
 - A bull can be in several proposals at once, but the same two bulls only in one. A ranch can make 20 proposals in a day.
-- A proposal expires after 30 days by the server's clock, so setting that back can revive it, unless a bull's record has changed meanwhile.
+- A proposal expires after 30 days by the server's clock, so setting that back can revive it, unless a bull's record has changed or he has failed a trich test meanwhile.
 - A proposal that has fallen through stays ended, even if the bull is offered again or his record is changed back. Both ranches see which bull it fell through for, and a changed record leaves both on offer.
-- A proposal or an acceptance is stopped if the bulls' records or flags have changed since the rancher who sends it looked.
-- Messages can be sent while a proposal is open, and after the trade is made.
-- A rancher is emailed when the other ranch proposes, accepts or declines, and at the first of a run of messages.
+- A proposal, an acceptance or a confirmation is stopped if the bulls' records or flags have changed since the rancher who sends it looked. A new test or the other ranch's confirmation isn't such a change.
+- Messages can be sent while a proposal is open or agreed, and after the trade is made.
+- A rancher is emailed when the other ranch proposes, accepts, declines, confirms or calls off, and at the first of a run of messages. No email quotes a message or a reason.
 - Disabling a member takes their bulls off the exchange.
+
+Agreed trades
+- Accepting only makes a trade agreed. Nothing moves, but both bulls come off the exchange, so their other proposals fall through. An agreed trade never expires.
+- Each ranch confirms the handover, in either order, and only while both bulls' papers are in order and neither is barred. The second confirmation moves both bulls, in that year.
+- A confirmation stands until the trade ends, even if papers lapse or a bar appears meanwhile. Confirming again changes nothing, and sends no email.
+- Until the bulls move, either ranch can call it off, even one that has confirmed. Both see the reason, or why it fell through.
+- The bulls of an ended trade stay off the exchange until they're offered again.
+- My herd shows which of the rancher's bulls are promised. The count beside Trades is the proposals to answer, and the agreed trades that they could confirm now and haven't.
+- Trades that were made under an earlier release stay made. Its open proposals stay open, and take these steps.
 
 Disputes
 - A member can have one open dispute about each bull, and can withdraw it until it's ruled on.

@@ -103,6 +103,10 @@ a.node:hover { background: var(--muted) }
 .bull-heading h3 a, .sire > p:first-child a { color: inherit; font-weight: 600; text-decoration: none }
 .bull-heading h3 a:hover, .sire a:hover { text-decoration: underline }
 
+/* Health papers */
+.tests p { margin-block: 0 }
+.tests div { overflow-wrap: anywhere }
+
 /* Matches */
 .tile > .tile-buttons { margin-top: auto }
 .chooser [aria-current] { background: var(--foreground); color: var(--background) }

@@ -48,7 +48,7 @@ pub fn writer(tx: Tx) -> Member {
   Member { id: tx.user_id, is_secretary: tx.role >= Role.secretary.rank() }
 }
 
-pub type BullAction = describe | offer | name_father | mark_gone | take_in | delete
+pub type BullAction = describe | offer | record_test | name_father | mark_gone | take_in | delete
 
 // The page asks this, so that it only offers what the server would allow.
 pub fn bull_actions(db: State, member: Member, id: Str) -> List<BullAction> {
@@ -86,7 +86,7 @@ fn bull_refusal(member: Member, saved: Bull, facts: Facts, action: BullAction) -
   match action {
     :name_father if saved.father_id is not none or saved.is_father_ruled_on =>
       "Only the secretary can change {saved.name}'s father now. Dispute his pedigree if it's wrong."
-    :offer | :mark_gone if saved.standing is :away => "{saved.name} has already left the ranch."
+    :offer | :record_test | :mark_gone if saved.standing is :away => "{saved.name} has already left the ranch."
     :take_in if saved.standing is not :away => "{saved.name} is already on a member's ranch."
     :take_in if not facts.has_ranch => "Set up your ranch first."
     :take_in if facts.has_asked => "You've already asked to take in {saved.name}."
@@ -110,6 +110,7 @@ fn is_relied_on(db: State, id: Str, saved: Bull) -> Bool {
   not db.sons_of(id).is_empty()
     or db.services.count_by(it => it.bull, id) > own_services
     or db.history.count_under(id) > 0
+    or db.tests.count_under(id) > 0
     or db.disputes.count_by(it => it.bull, id) > 0
     or was_ever_proposed(db, id)
 }

@@ -15,6 +15,7 @@ import ./reset
 import ./rulings { Pedigree }
 import ./sires
 import ./disputes { dispute }
+import ./health { record_test }
 import ./herds { served, working_bull }
 import ./bull_page { BullPage }
 import ./keeping { Description, page_of }
@@ -181,6 +182,7 @@ fn keep_records(user: TestClient, name: Str) {
   user.send(Server.keeping.name_father(old_bull, :unlisted(father)))
   user.send(Server.disputes.withdraw(dispute(user, bull)))
   _ = dispute(user, bull)
+  _ = record_test(user, bull, :soundness, :failed)
   mistake = outside_bull(user, "{name}'s mistake", 2015)
   user.send(Server.keeping.delete(Seen.of(page_of(user, mistake).bull)))
 }

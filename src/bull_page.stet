@@ -1,11 +1,12 @@
 // All that the herd book says about one bull.
+import time
 import server/backend { User }
 import ./access
 import ./access { BullAction }
 import ./account
 import ./cards { BullCard, BullLink, RanchLink, Years }
 import ./fit { Fit, Verdict }
-import ./records { Standing }
+import ./records { Outcome, Standing, TestKind }
 import ./state { State }
 import ./keeping { Description }
 
@@ -18,6 +19,7 @@ pub data BullPage {
   herds: List<HerdServed>,
   prospect: Prospect?,         // It's none if he's on the reader's ranch, or they have none.
   history: List<HistoryLine>,  // The newest comes first.
+  tests: List<ShownTest>,      // The latest date comes first.
   actions: List<BullAction>,
   may_correct: Bool,
   is_keeper: Bool,
@@ -25,6 +27,15 @@ pub data BullPage {
 }
 
 pub data HistoryLine { key id: Text, at: Moment, author: Text, summary: Text }
+
+pub data ShownTest {
+  key id: Text,
+  kind: TestKind,
+  date: time.Date,
+  outcome: Outcome,
+  vet: Text,
+  author: Text,
+}
 
 // Each list is in order of birth.
 pub data Family { grandfather: BullLink?, half_brothers: List<BullLink>, sons: List<BullLink> }
@@ -44,6 +55,7 @@ export query show(user: User, db: State, id: Text) -> BullPage {
     herds: herds_served(db, id),
     prospect: prospect(db, id, user.id),
     history: history(db, id),
+    tests: tests(db, id),
     actions: access.bull_actions(db, access.reader(user), id),
     may_correct: access.reader(user).is_secretary,
     is_keeper: bull.keeper_id == user.id,
@@ -58,6 +70,19 @@ fn history(db: State, id: Str) -> List<HistoryLine> {
     author: account.name_of(db, row.value().author_id),
     summary: row.value().summary,
   })
+}
+
+fn tests(db: State, bull_id: Str) -> List<ShownTest> {
+  shown = db.tests.all().under(bull_id).to_list().map(((key, test)) => ShownTest {
+    id: key.1,
+    kind: test.kind,
+    date: test.date,
+    outcome: test.outcome,
+    vet: test.vet,
+    author: account.name_of(db, test.author_id),
+  })
+
+  shown.sorted_by(test => test.date).reversed()
 }
 
 fn family(db: State, id: Str) -> Family {

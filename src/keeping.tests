@@ -5,6 +5,7 @@ import ./account { joined, signed_in }
 import ./association { Association, association, old_tom }
 import ./bull_page { BullPage }
 import ./bulls { new_bull, outside_bull, pick }
+import ./health { record_test }
 import ./herds { herd_of, served, working_bull }
 import ./main { play }
 import ./ranches { rancher }
@@ -159,6 +160,7 @@ fn attempt(member: TestClient, action: BullAction, id: Str, father_id: Str) {
       notes: "Calm",
     })))
     :offer => member.send(Server.offers.set_offered(id, true))
+    :record_test => _ = record_test(member, id, :trich, :passed)
     :name_father => member.send(Server.keeping.name_father(id, :listed(father_id)))
     :mark_gone => sell(member, id)
     :take_in => member.send(Server.keeping.take_in(id))
@@ -176,7 +178,7 @@ test "each person is offered just what they may do to a bull, and the server ref
       (bo, atlas, [:take_in]),
       (joined("cy"), atlas, []),
       (secretary, boone, [:describe, :mark_gone]),
-      (ann, cash, [:describe, :offer, :mark_gone, :delete]),
+      (ann, cash, [:describe, :offer, :record_test, :mark_gone, :delete]),
       (ann, atlas, [:describe, :name_father, :take_in]),
     ]
 

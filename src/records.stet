@@ -72,6 +72,22 @@ expect number_key(" AAA 1234-5") == "aaa12345"
 // A line in a bull's history. It has people's and bulls' names as they were at the time.
 pub data Event { at: Moment, author_id: Text, summary: Text }
 
+// ## Health tests
+
+pub type TestKind = trich | soundness
+pub type Outcome = passed | failed
+
+pub type VetName = Text
+  where not it.is_blank() and it.char_count() <= 100, "Enter a name of up to 100 characters."
+
+pub data HealthTest {
+  kind: TestKind,
+  date: time.Date,
+  outcome: Outcome,
+  vet: VetName,
+  author_id: Text,
+}
+
 // ## Requests to take in a bull
 
 // An answer has the id of whoever gave it.

@@ -22,6 +22,7 @@ import ./messages
 import ./disputes
 import ./rulings
 import ./requests
+import ./health
 
 // To keep one user from filling the server, add `calls_per_tenant` (`stet doc OVERLOAD`).
 pub fn config() -> http.Config {
@@ -50,6 +51,7 @@ pub fn add(edit router: backend.Router) {
   disputes.add_routes(edit router)
   rulings.add_routes(edit router)
   requests.add_routes(edit router)
+  health.add_routes(edit router)
   backend.add_sign_out(edit router, database)
   router.background(() => account_mail.send_codes(database))
   router.background(() => account_mail.send_links(database))

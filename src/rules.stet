@@ -51,6 +51,7 @@ pub fn bulls_on_record_stay(before: State, after: State) -> Bool {
   after.bulls.all_changes(before.bulls, (id, _, bull) => {
     bull is not none
       or (before.history.count_under(id) == 0
+        and before.tests.count_under(id) == 0
         and before.disputes.count_by(it => it.bull, id) == 0
         and before.trades.count_by(it => it.bull, id) == 0)
   })

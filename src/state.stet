@@ -4,7 +4,10 @@ import server/members
 import server/private_rows { Private }
 import server/saved_state
 import server/store
-import ./records { Bull, Dispute, Event, Message, Ranch, Request, Service, Side, Standing, Trade }
+import ./records {
+  Bull, Dispute, Event, HealthTest, Message, Ranch, Request, Service, Side, Standing, Trade,
+}
+import ./health_rules
 import ./request_rules
 import ./rules
 import ./trade_rules
@@ -32,6 +35,9 @@ pub type State {
 
   // The key is the bull and then an id, so that his history is in order.
   pub history: store.Table<(Text, Text), Event> = store.Table(),
+
+  // The key is the bull and then an id, as for his history.
+  pub tests: store.Table<(Text, Text), HealthTest> = store.Table(),
 
   pub requests: Requests = store.Table(),
   pub disputes: store.Table<Text, Dispute, store.InMemory, DisputeIndexes> = store.Table(),
@@ -209,6 +215,7 @@ pub State is saved_state.Stored {
       services: _,
       departures: _,
       history,
+      tests: _,
       requests: _,
       disputes: _,
       trades: _,
@@ -349,7 +356,7 @@ pub State is saved_state.Stored {
     proved require kept_departures
 
     kept_bulls = tx.keeps_rule(
-      "a bull who has a history, a dispute or a proposal is never deleted",
+      "a bull who has a history, a dispute, a proposal or a test is never deleted",
       rules.bulls_on_record_stay(before, after),
     )
     proved require kept_bulls
@@ -389,6 +396,18 @@ pub State is saved_state.Stored {
       trade_rules.only_parties_write(before, after, tx.user_id),
     )
     proved require kept_messages
+
+    kept_tests = tx.keeps_rule(
+      "only the ranch where a bull stands records a test, and it's never edited or deleted",
+      health_rules.tests_are_kept(before, after, tx.user_id),
+    )
+    proved require kept_tests
+
+    kept_test_dates = tx.keeps_rule(
+      "no test is dated in the future, or before the bull's year of birth",
+      health_rules.tests_are_dated(before, after, tx.now),
+    )
+    proved require kept_test_dates
   }
 
   // This runs after every change too, and on all the rows when a new release starts.

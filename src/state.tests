@@ -18,6 +18,14 @@ const a_trade = Trade {
 
 const a_request = Request { bull_id: "sire", bull_name: "Bull", ranch_id: "cy", at: today }
 
+const a_test = HealthTest {
+  kind: :trich,
+  date: time.date(today),
+  outcome: :passed,
+  vet: "Dr. Lee",
+  author_id: "ann",
+}
+
 fn sample_state() -> State {
   var sample = State {}
   for id in ["ann", "bo", "cy"] { sample.ranches.insert(id, a_ranch) }
@@ -168,11 +176,12 @@ test "each of a herd's sires is in the herd book" {
     .contains(rule)
 }
 
-test "a bull who has a history, a dispute or a proposal is never deleted" {
+test "a bull who has a history, a dispute, a proposal or a test is never deleted" {
   var before = sample_state()
   before.trades.remove("deal")
   expect refusal_from(before, saved_state.fake_tx("bo", today), db => db.bulls.remove("bos")) == ""
-  match each("history", "dispute", "proposal") {
+  match each("history", "dispute", "proposal", "test") {
+    "test" => before.tests.insert(("bos", "1"), a_test)
     "history" => before.history.insert(("bos", "1"), an_event)
     "dispute" => before.disputes.insert("1", Dispute {
       bull_id: "bos",
@@ -646,4 +655,28 @@ test "a bull's requests all end as he comes to a ranch or is deleted" {
   expect refusal("ann", db => {
     if each(true, false) { move(edit db, "sire", "ann") } else { db.bulls.remove("sire") }
   }).contains("requests all end")
+}
+
+test "only the ranch where a bull stands records a test, and it's never edited or deleted" {
+  rule = "never edited or deleted"
+  expect refusal("ann", db => db.tests.put(("anns", "1"), a_test)) == ""
+  (user_id, bull_id) = each(("ann", "bos"), ("ann", "sire"), ("bo", "bos"))
+  expect refusal(user_id, secretary, db => db.tests.put((bull_id, "1"), a_test)).contains(rule)
+
+  var before = sample_state()
+  before.tests.insert(("anns", "1"), a_test)
+  expect refusal_from(before, saved_state.fake_tx(user_id, today, secretary), db => {
+    db.tests.remove(("anns", "1"))
+    if each(true, false) {
+      db.tests.put(("anns", "1"), HealthTest { ..a_test, vet: "Dr. No" })
+    }
+  }).contains(rule)
+}
+
+test "no test is dated in the future, or before the bull's year of birth" {
+  (text, is_right) =
+    each(("2019-12-31", false), ("2020-01-01", true), ("2027-03-01", true), ("2027-03-02", false))
+  dated = HealthTest { ..a_test, date: time.Date.parse(text) else panic("it's a date") }
+  reason = refusal("ann", db => db.tests.put(("anns", "1"), dated))
+  expect if is_right { reason == "" } else { reason.contains("no test is dated") }
 }

@@ -7,6 +7,7 @@ import ./bull_parts { RanchName, StandingBadge, years_text }
 import ./dispute_card { DisputeCard }
 import ./family_tree { FamilyTree }
 import ./fit_view { Findings, VerdictBadge }
+import ./health_view { HealthPapers }
 import ./layout { Shell }
 
 view BullScreen(id: Text) at "/bulls/{id}" in Shell {
@@ -40,6 +41,7 @@ view BullScreen(id: Text) at "/bulls/{id}" in Shell {
     </div>
     <div class="stack">
       if @page.prospect is some(prospect) { <ProspectCard prospect={prospect}/> }
+      <HealthPapers page={@page}/>
       <HerdsServed herds={@page.herds}/>
       if not @page.history.is_empty() { <History lines={@page.history}/> }
     </div>

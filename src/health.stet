@@ -1,0 +1,26 @@
+// Recording a bull's health tests.
+import calls
+import time
+import server/backend { Tx }
+import ./access
+import ./records { HealthTest, Outcome, TestKind, VetName }
+import ./state { State }
+
+pub data NewTest { kind: TestKind, date: time.Date, outcome: Outcome, vet: VetName }
+
+// Returns the test's id.
+export mutation record(edit db: State, edit tx: Tx, bull_id: Text, new: NewTest) -> Text {
+  bull = access.bull_to_change(db, access.writer(tx), bull_id, :record_test)
+  NewTest { kind, date, outcome, vet } = new
+  if date > time.date(tx.now) {
+    fail calls.invalid("That day hasn't come yet, in UTC.", field: "date")
+  }
+
+  if date.year < bull.born {
+    fail calls.invalid("{bull.name} wasn't born until {bull.born}.", field: "date")
+  }
+
+  id = tx.new_id()
+  db.tests.insert((bull_id, id), HealthTest { kind, date, outcome, vet, author_id: tx.user_id })
+  id
+}

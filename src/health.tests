@@ -1,0 +1,96 @@
+import calls { Seen }
+import test_tabs { css }
+import server/scenarios { TestClient }
+import ./association { Association, association }
+import ./herds { working_bull }
+import ./keeping { page_of, sell }
+import ./main { play }
+import ./rulings { amend }
+import ./offers
+
+with scenarios
+
+// Day 0 is March 1, 2027, on which a scene starts.
+pub fn day(number: Int) -> time.Date {
+  time.Date.of(2027, 3, 1)?.plus_days(number) else panic("it's a date")
+}
+
+// Returns the test's id.
+pub fn record_test(
+  member: TestClient,
+  bull_id: Str,
+  kind: TestKind,
+  outcome: Outcome,
+  on: Int = 0,
+) -> Text {
+  member.send(Server.health.record(bull_id, NewTest {
+    kind,
+    date: day(on),
+    outcome,
+    vet: "Dr. Lee",
+  }))
+}
+
+test "a rancher records a test, and every member sees it" with test_tabs {
+  play(() => {
+    Association { ann, cy, .. } = association()
+    tab = ann.client.open_tab("/bulls/{ann.bull_id}")
+    expect tab.is_visible("No tests are on record.")
+    tab.click("Record a test")
+    tab.click("Breeding soundness")
+    tab.click("Failed")
+    tab.type("Date of the test", "2027-03-02")
+    tab.type("Vet's name", "Dr. Ortiz")
+    tab.click("Save the test")
+    expect tab.is_visible("That day hasn't come yet, in UTC.")
+    tab.type("Date of the test", "2027-03-01")
+    tab.click("Save the test")
+    _ = record_test(ann.client, ann.bull_id, :trich, :passed, on: -3)
+
+    neighbor = cy.open_tab("/bulls/{ann.bull_id}")
+    expect neighbor.texts(css(".tests p, .tests small")) == [
+      "Breeding soundness: Failed on Mar 1, 2027",
+      "Vet: Dr. Ortiz · recorded by ann",
+      "Trich: Passed on Feb 26, 2027",
+      "Vet: Dr. Lee · recorded by ann",
+    ]
+    expect not neighbor.is_visible("Record a test")
+  })
+}
+
+test "only the ranch where a bull stands records his tests" {
+  play(() => {
+    Association { ann, bo, sue, .. } = association()
+    for other in [ann.client, sue] {
+      expect record_test(other, bo.bull_id, :trich, :passed) fails e and e.kind is :forbidden
+    }
+
+    sell(bo.client, bo.bull_id)
+    expect record_test(bo.client, bo.bull_id, :trich, :passed) fails e and e.kind is :forbidden
+  })
+}
+
+test "a test can't be dated before his year of birth, but never blocks a correction" {
+  play(() => {
+    Association { ann, sue, .. } = association()
+    expect "{day(-1885)}" == "2022-01-01"
+    expect record_test(ann.client, ann.bull_id, :trich, :passed, on: -1886) fails e
+      and e.message == "Boone wasn't born until 2022."
+    _ = record_test(ann.client, ann.bull_id, :trich, :passed, on: -1885)
+    amend(sue, ann.bull_id, it => { it.born = 2023 })
+    expect page_of(sue, ann.bull_id).tests.map(it => it.date) == [day(-1885)]
+  })
+}
+
+test "a bull who fails a soundness test stays on offer, and can no longer be deleted" {
+  play(() => {
+    cy = association().cy
+    colt = working_bull(cy, "Colt", 2024)
+    cy.send(Server.offers.set_offered(colt, true))
+    expect page_of(cy, colt).actions.has(:delete)
+    _ = record_test(cy, colt, :soundness, :failed)
+    page = page_of(cy, colt)
+    expect page.standing is :offered and not page.actions.has(:delete)
+    expect cy.send(Server.keeping.delete(Seen.of(page.bull))) fails e and e.kind is :forbidden
+  })
+}

@@ -1,0 +1,19 @@
+// What's behind the rules about health tests in state.stet.
+import time
+import ./rules
+import ./state { State }
+
+pub fn tests_are_kept(before: State, after: State, user_id: Str) -> Bool {
+  after.tests.all_changes(before.tests, ((bull_id, _), old_test, new_test) => {
+    test = new_test else return false
+    old_test is none and test.author_id == user_id and rules.is_on(before, bull_id, user_id)
+  })
+}
+
+// This only looks at new tests, so that an old one never blocks a correction.
+pub fn tests_are_dated(before: State, after: State, now: Moment) -> Bool {
+  after.tests.all_changes(before.tests, ((bull_id, _), old_test, new_test) => {
+    (none, some(test)) = (old_test, new_test) else return true
+    test.date <= time.date(now) and after.bulls.get(bull_id) is some(bull) and bull.born <= test.date.year
+  })
+}

@@ -4,7 +4,7 @@ import calls
 import server/backend { Tx, User }
 import server/private_rows { Private }
 import server/store
-import ./records { Bull, Dispute, Message, Ranch, Request, Service, Trade }
+import ./records { Bull, Dispute, HealthTest, Message, Ranch, Request, Service, Trade }
 import ./roles { Role }
 import ./state { State }
 
@@ -86,7 +86,8 @@ fn bull_refusal(member: Member, saved: Bull, facts: Facts, action: BullAction) -
   match action {
     :name_father if saved.father_id is not none or saved.is_father_ruled_on =>
       "Only the secretary can change {saved.name}'s father now. Dispute his pedigree if it's wrong."
-    :offer | :record_test | :mark_gone if saved.standing is :away => "{saved.name} has already left the ranch."
+    :offer | :record_test | :mark_gone if saved.standing is :away =>
+      "{saved.name} has already left the ranch."
     :take_in if saved.standing is not :away => "{saved.name} is already on a member's ranch."
     :take_in if not facts.has_ranch => "Set up your ranch first."
     :take_in if facts.has_asked => "You've already asked to take in {saved.name}."
@@ -120,6 +121,23 @@ fn was_ever_proposed(db: State, bull_id: Str) -> Bool {
   claim result == (db.trades.count_by(it => it.bull, bull_id) > 0)
 
   db.trades.count_by(it => it.bull, bull_id) > 0
+}
+
+// ## Health tests
+// Every member may read them all.
+
+pub fn may_strike_tests(member: Member, tested: Bull) -> Bool {
+  member.is_secretary and tested.keeper_id != member.id
+}
+
+pub fn test_to_strike(db: State, member: Member, bull_id: Str, id: Str) -> HealthTest {
+  if not may_strike_tests(member, bull(db, bull_id)) {
+    fail calls.forbidden("Only a secretary who isn't his keeper can strike out a test.")
+  }
+
+  saved = db.tests.get((bull_id, id)) else fail calls.not_found("He has no such test.")
+  if saved.strike is not none { fail calls.invalid("That test has already been struck out.") }
+  saved
 }
 
 // ## Requests to take in a bull

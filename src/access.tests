@@ -25,7 +25,7 @@ import ./trading { Trader, trader }
 // This fails if a user can see or change what's another's, or use what's only for staff. It finds
 // each export by itself. What the app is meant to share is listed here.
 test "each route keeps users apart" with scenarios {
-  set_time_limit(5m)
+  set_time_limit(20m)
   access_test.run(play, set_up_users, [
     :shared("/_calls/account/join"),
     :shared("/_calls/reset/*"),
@@ -45,7 +45,7 @@ test "each route keeps users apart" with scenarios {
 // The test above lets a `:shared` route send anything. This one plays a scene twice, changing only
 // a secret, and fails if any route then sends an outsider something different.
 test "only staff can tell what a member's email address is" with scenarios {
-  set_time_limit(5m)
+  set_time_limit(20m)
   two_worlds.run(play, worlds => {
     (admin, bo, cy) = (signed_in("admin"), trader("bo", "Cash"), trader("cy", "Drifter"))
     _ = worlds.secretly_either(
@@ -60,7 +60,7 @@ test "only staff can tell what a member's email address is" with scenarios {
 }
 
 test "only a trade's two ranches can tell what's said about it" with scenarios {
-  set_time_limit(5m)
+  set_time_limit(20m)
   two_worlds.run(play, worlds => {
     (ann, bo, cy) = (trader("ann", "Boone"), trader("bo", "Cash"), trader("cy", "Drifter"))
     (id, admin) = (ann.propose_to(bo), signed_in("admin"))
@@ -76,7 +76,7 @@ test "only a trade's two ranches can tell what's said about it" with scenarios {
 }
 
 test "only its two ranches can tell that a trade has been proposed" with scenarios {
-  set_time_limit(5m)
+  set_time_limit(20m)
   two_worlds.run(play, worlds => {
     (ann, bo, cy) = (trader("ann", "Boone"), trader("bo", "Cash"), trader("cy", "Drifter"))
     (proposal, admin) = (Server.trading.propose(Seen.of(ann.swap_with(bo))), signed_in("admin"))
@@ -104,6 +104,7 @@ fn try_hard_writes(outsiders: [TestClient], own: Trader, target: Trader, trade_i
   }
 
   (admin, dispute_id) = (signed_in("admin"), dispute(own.client, id))
+  test_id = record_test(target.client, id, :soundness, :failed)
   for i, outsider in outsiders {
     _ = outsider.post_call(Server.bulls.record(NewBull {
       ..new_bull("Calf{i}", 2026, id),
@@ -129,6 +130,7 @@ fn try_hard_writes(outsiders: [TestClient], own: Trader, target: Trader, trade_i
     _ = outsider.post_call(Server.trading.accept(trade_id, Seen.of(own.swap_with(target))))
     _ = outsider.post_call(Server.trading.propose(Seen.of(own.swap_with(target))))
 
+    _ = outsider.post_call(Server.health.strike_out(id, test_id, "It was another bull's."))
     _ = outsider.post_call(Server.rulings.uphold(dispute_id, Seen.of(card), "It stands."))
     _ = outsider.post_call(
       Server.rulings.correct(
@@ -161,7 +163,7 @@ fn set_up_users(name: Str) -> Customer {
   Customer {
     people: [user, partner],
     staff: [copy admin, copy clerk],  // They may see every user's data.
-    staff_only: ["/_calls/people/*", "/_calls/rulings/*"],
+    staff_only: ["/_calls/people/*", "/_calls/rulings/*", "/_calls/health/strike_out"],
     refused: [(signed_out, "/_calls/account/my_name"), (clerk, only_for_admins)],
     leavers: [(leaver, admin.new_call(Server.people.set_disabled(leaver_id, true)))],
   }

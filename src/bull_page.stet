@@ -22,6 +22,7 @@ pub data BullPage {
   tests: List<ShownTest>,      // The latest date comes first.
   actions: List<BullAction>,
   may_correct: Bool,
+  may_strike_tests: Bool,
   is_keeper: Bool,
   is_asking: Bool,  // Whether the reader has a request waiting for him.
 }
@@ -35,7 +36,10 @@ pub data ShownTest {
   outcome: Outcome,
   vet: Text,
   author: Text,
+  strike: ShownStrike?,
 }
+
+pub data ShownStrike { secretary: Text, reason: Text }
 
 // Each list is in order of birth.
 pub data Family { grandfather: BullLink?, half_brothers: List<BullLink>, sons: List<BullLink> }
@@ -58,6 +62,7 @@ export query show(user: User, db: State, id: Text) -> BullPage {
     tests: tests(db, id),
     actions: access.bull_actions(db, access.reader(user), id),
     may_correct: access.reader(user).is_secretary,
+    may_strike_tests: access.may_strike_tests(access.reader(user), bull),
     is_keeper: bull.keeper_id == user.id,
     is_asking: db.is_asking_for(user.id, id),
   }
@@ -80,6 +85,7 @@ fn tests(db: State, bull_id: Str) -> List<ShownTest> {
     outcome: test.outcome,
     vet: test.vet,
     author: account.name_of(db, test.author_id),
+    strike: test.strike.map(it => ShownStrike { secretary: account.name_of(db, it.secretary_id), reason: it.reason }),
   })
 
   shown.sorted_by(test => test.date).reversed()

@@ -1,9 +1,9 @@
-// Recording a bull's health tests.
+// Recording a bull's health tests, and striking one out.
 import calls
 import time
-import server/backend { Tx }
+import server/backend { Staff, Tx }
 import ./access
-import ./records { HealthTest, Outcome, TestKind, VetName }
+import ./records { HealthTest, Outcome, Reason, Strike, TestKind, VetName }
 import ./state { State }
 
 pub data NewTest { kind: TestKind, date: time.Date, outcome: Outcome, vet: VetName }
@@ -23,4 +23,19 @@ export mutation record(edit db: State, edit tx: Tx, bull_id: Text, new: NewTest)
   id = tx.new_id()
   db.tests.insert((bull_id, id), HealthTest { kind, date, outcome, vet, author_id: tx.user_id })
   id
+}
+
+export mutation strike_out(
+  _: Staff,
+  edit db: State,
+  edit tx: Tx,
+  bull_id: Text,
+  id: Text,
+  reason: Reason,
+) {
+  test = access.test_to_strike(db, access.writer(tx), bull_id, id)
+  db.tests.put((bull_id, id), HealthTest {
+    ..test,
+    strike: Strike { secretary_id: tx.user_id, reason },
+  })
 }

@@ -1,12 +1,14 @@
 import calls { Seen }
 import test_tabs { css }
 import server/scenarios { TestClient }
+import ./account { signed_in }
 import ./association { Association, association }
-import ./herds { working_bull }
+import ./herds { herd_of, working_bull }
 import ./keeping { page_of, sell }
 import ./main { play }
 import ./rulings { amend }
 import ./offers
+import ./people
 
 with scenarios
 
@@ -29,6 +31,10 @@ pub fn record_test(
     outcome,
     vet: "Dr. Lee",
   }))
+}
+
+fn make_secretary(rancher: TestClient) {
+  signed_in("admin").send(Server.people.set_role(herd_of(rancher).ranch.id, :secretary))
 }
 
 test "a rancher records a test, and every member sees it" with test_tabs {
@@ -92,5 +98,27 @@ test "a bull who fails a soundness test stays on offer, and can no longer be del
     page = page_of(cy, colt)
     expect page.standing is :offered and not page.actions.has(:delete)
     expect cy.send(Server.keeping.delete(Seen.of(page.bull))) fails e and e.kind is :forbidden
+  })
+}
+
+test "a secretary who isn't his keeper strikes out a test, once, and it stays shown"
+    with test_tabs {
+  play(() => {
+    Association { ann, cy, sue, .. } = association()
+    id = record_test(ann.client, ann.bull_id, :soundness, :failed)
+    striking = Server.health.strike_out(ann.bull_id, id, "No.")
+    make_secretary(ann.client)
+    for other in [ann.client, cy] {
+      expect other.send(striking) fails e and e.kind is :forbidden
+      expect other.open_tab("/bulls/{ann.bull_id}").count(css(".tests button")) == 0
+    }
+
+    tab = sue.open_tab("/bulls/{ann.bull_id}")
+    tab.click("Strike out Breeding soundness: Failed on Mar 1, 2027")
+    tab.type("Your reason", "It was another bull's.")
+    tab.click("Strike it out")
+    expect tab.texts(css(".tests s, .tests .ruling, .tests button"))
+      == ["Breeding soundness: Failed on Mar 1, 2027", "Struck out by sue: It was another bull's."]
+    expect sue.send(striking) fails e and e.message == "That test has already been struck out."
   })
 }

@@ -1,12 +1,22 @@
 // What's behind the rules about health tests in state.stet.
 import time
+import ./records { HealthTest }
 import ./rules
 import ./state { State }
 
 pub fn tests_are_kept(before: State, after: State, user_id: Str) -> Bool {
   after.tests.all_changes(before.tests, ((bull_id, _), old_test, new_test) => {
     test = new_test else return false
-    old_test is none and test.author_id == user_id and rules.is_on(before, bull_id, user_id)
+    if old_test is some(was) { return test == HealthTest { ..was, strike: test.strike } }
+    test.author_id == user_id and rules.is_on(before, bull_id, user_id)
+  })
+}
+
+pub fn secretaries_strike_out(before: State, after: State, user_id: Str, is_secretary: Bool) -> Bool {
+  after.tests.all_changes(before.tests, ((bull_id, _), old_test, new_test) => {
+    if old_test?.strike is not none { return false }
+    strike = new_test?.strike else return true
+    is_secretary and strike.secretary_id == user_id and before.bulls.get(bull_id)?.keeper_id != user_id
   })
 }
 

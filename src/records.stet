@@ -86,7 +86,10 @@ pub data HealthTest {
   outcome: Outcome,
   vet: VetName,
   author_id: Text,
+  strike: Strike? = none,  // One that's struck out counts for nothing.
 }
+
+pub data Strike { secretary_id: Text, reason: Reason }
 
 // ## Requests to take in a bull
 

@@ -403,6 +403,12 @@ pub State is saved_state.Stored {
     )
     proved require kept_tests
 
+    kept_strikes = tx.keeps_rule(
+      "only a secretary who isn't his keeper strikes out a test, and that's never undone",
+      health_rules.secretaries_strike_out(before, after, tx.user_id, is_secretary),
+    )
+    proved require kept_strikes
+
     kept_test_dates = tx.keeps_rule(
       "no test is dated in the future, or before the bull's year of birth",
       health_rules.tests_are_dated(before, after, tx.now),

@@ -1,7 +1,7 @@
 // These tests break each rule on purpose. The mutations never do, so nothing else would notice if a
 // rule were weakened or removed.
 import time
-import ./records { BullNumber, RequestStatus, Ruling, TradeStatus, Year }
+import ./records { BullNumber, RequestStatus, Ruling, Strike, TradeStatus, Year }
 
 const today = time.parse("2027-03-01T09:00:00Z") else panic("it's a time")
 const secretary = Role.secretary.rank()
@@ -679,4 +679,27 @@ test "no test is dated in the future, or before the bull's year of birth" {
   dated = HealthTest { ..a_test, date: time.Date.parse(text) else panic("it's a date") }
   reason = refusal("ann", db => db.tests.put(("anns", "1"), dated))
   expect if is_right { reason == "" } else { reason.contains("no test is dated") }
+}
+
+test "only a secretary who isn't his keeper strikes out a test, and that's never undone" {
+  rule = "strikes out a test"
+  var before = sample_state()
+  before.tests.insert(("anns", "1"), a_test)
+  (user_id, role, signer, is_right) = each(
+    ("di", secretary, "di", true),
+    ("di", 0, "di", false),
+    ("di", secretary, "cy", false),
+    ("ann", secretary, "ann", false),
+  )
+  tx = saved_state.fake_tx(user_id, today, role)
+  struck = HealthTest { ..a_test, strike: Strike { secretary_id: signer, reason: "No" } }
+  reason = refusal_from(before, tx, db => db.tests.put(("anns", "1"), struck))
+  expect if is_right { reason == "" } else { reason.contains(rule) }
+
+  before.tests.put(("anns", "1"), struck)
+  expect refusal_from(
+    before,
+    saved_state.fake_tx(user_id, today, role),
+    db => db.tests.put(("anns", "1"), a_test),
+  ).contains(rule)
 }

@@ -6,6 +6,7 @@ import ../../src/cards { BullCard }
 import ../../src/health
 import ../../src/records { Outcome, TestKind }
 import ./layout { Field, FormButtons, FormDialog }
+import ./ruling_forms { ReasonField }
 
 pub view HealthPapers(page: BullPage) {
   var is_recording = false
@@ -15,7 +16,7 @@ pub view HealthPapers(page: BullPage) {
     <p class="muted">"No tests are on record."</p>
   } else {
     <ul class="list tests">
-      for test in page.tests { <TestRow test={test}/> }
+      for test in page.tests { <TestRow bull={page.bull} test={test} may_strike={page.may_strike_tests}/> }
     </ul>
   }
   if page.actions.has(:record_test) {
@@ -24,17 +25,36 @@ pub view HealthPapers(page: BullPage) {
   if @is_recording { <TestRecorder bull={page.bull} on.close={@is_recording = false}/> }
 }
 
-view TestRow(test: ShownTest) {
+view TestRow(bull: BullCard, test: ShownTest, may_strike: Bool) {
+  var is_striking = false
+
   <li>
     <div>
-      <p>
-        "{kind_label(test.kind)}: "
-        <strong class.danger={test.outcome is :failed}>{outcome_label(test.outcome)}</strong>
-        " on {locale.date(test.date)}"
-      </p>
+      if test.strike is none {
+        <p class.danger={test.outcome is :failed}>{summary(test)}</p>
+      } else {
+        <p class="muted"><s>{summary(test)}</s></p>
+      }
       <small>"Vet: {test.vet} · recorded by {test.author}"</small>
+      if test.strike is some(strike) {
+        <p class="ruling">"Struck out by {strike.secretary}: {strike.reason}"</p>
+      }
     </div>
+    if may_strike and test.strike is none {
+      <button class="ghost" aria-label="Strike out {summary(test)}" on.click={@is_striking = true}>"Strike out"</button>
+      if @is_striking { <TestStriker bull={bull} test={test} on.close={@is_striking = false}/> }
+    }
   </li>
+}
+
+view TestStriker(bull: BullCard, test: ShownTest, on.close) {
+  <FormDialog title="Strike out a test of {bull.name}" on.close={on.close()}>
+    <form on.submit={await Server.health.strike_out(bull.id, test.id, form)}>
+      <p>"{summary(test)}. It will stay shown, and count for nothing. This can't be undone."</p>
+      <ReasonField/>
+      <FormButtons accept="Strike it out" on.cancel={on.close()}/>
+    </form>
+  </FormDialog>
 }
 
 // No field has a default, since a test that's saved by mistake can't be taken back.
@@ -64,6 +84,10 @@ view TestRecorder(bull: BullCard, on.close) {
       <FormButtons accept="Save the test" on.cancel={on.close()}/>
     </form>
   </FormDialog>
+}
+
+fn summary(test: ShownTest) -> Text {
+  "{kind_label(test.kind)}: {outcome_label(test.outcome)} on {locale.date(test.date)}"
 }
 
 table kind_label(kind: TestKind) -> Str {

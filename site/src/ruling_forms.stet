@@ -69,7 +69,7 @@ pub view PedigreeCorrector(bull: BullCard, dispute_id: Text?, on.close) {
   </FormDialog>
 }
 
-view ReasonField() {
+pub view ReasonField() {
   <label>
     "Your reason"
     <textarea name="reason" placeholder="Every member can read this." required></textarea>

@@ -104,6 +104,9 @@ a.node:hover { background: var(--muted) }
 .bull-heading h3 a:hover, .sire a:hover { text-decoration: underline }
 
 /* Health papers */
+.papers { display: grid; gap: .4rem; font-size: .9rem }
+.papers p { display: flex; gap: .5rem }
+.papers svg { flex: none; margin-top: .15rem }
 .tests p { margin-block: 0 }
 .tests div { overflow-wrap: anywhere }
 

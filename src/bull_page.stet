@@ -1,11 +1,12 @@
 // All that the herd book says about one bull.
 import time
-import server/backend { User }
+import server/backend { Now, User }
 import ./access
 import ./access { BullAction }
 import ./account
 import ./cards { BullCard, BullLink, RanchLink, Years }
 import ./fit { Fit, Verdict }
+import ./papers { Papers }
 import ./records { Outcome, Standing, TestKind }
 import ./state { State }
 import ./keeping { Description }
@@ -20,6 +21,7 @@ pub data BullPage {
   prospect: Prospect?,         // It's none if he's on the reader's ranch, or they have none.
   history: List<HistoryLine>,  // The newest comes first.
   tests: List<ShownTest>,      // The latest date comes first.
+  papers: Papers,
   actions: List<BullAction>,
   may_correct: Bool,
   may_strike_tests: Bool,
@@ -48,7 +50,7 @@ pub data HerdServed { ranch: RanchLink, years: Years }
 // How he would suit the reader's own herd.
 pub data Prospect { verdict: Verdict, fit: Fit }
 
-export query show(user: User, db: State, id: Text) -> BullPage {
+export query show(user: User, db: State, now: Now, id: Text) -> BullPage {
   bull = access.bull(db, id)
   BullPage {
     bull: cards.bull_card(db, id),
@@ -60,6 +62,7 @@ export query show(user: User, db: State, id: Text) -> BullPage {
     prospect: prospect(db, id, user.id),
     history: history(db, id),
     tests: tests(db, id),
+    papers: papers.assess(db, id, now),
     actions: access.bull_actions(db, access.reader(user), id),
     may_correct: access.reader(user).is_secretary,
     may_strike_tests: access.may_strike_tests(access.reader(user), bull),
@@ -85,7 +88,10 @@ fn tests(db: State, bull_id: Str) -> List<ShownTest> {
     outcome: test.outcome,
     vet: test.vet,
     author: account.name_of(db, test.author_id),
-    strike: test.strike.map(it => ShownStrike { secretary: account.name_of(db, it.secretary_id), reason: it.reason }),
+    strike: test.strike.map(it => ShownStrike {
+      secretary: account.name_of(db, it.secretary_id),
+      reason: it.reason,
+    }),
   })
 
   shown.sorted_by(test => test.date).reversed()

@@ -21,7 +21,15 @@ export mutation record(edit db: State, edit tx: Tx, bull_id: Text, new: NewTest)
   }
 
   id = tx.new_id()
-  db.tests.insert((bull_id, id), HealthTest { kind, date, outcome, vet, author_id: tx.user_id })
+  db.tests.insert((bull_id, id), HealthTest {
+    kind,
+    date,
+    outcome,
+    vet,
+    author_id: tx.user_id,
+    stay: bull.stay,
+  })
+
   id
 }
 

@@ -1,6 +1,6 @@
 import calls { Seen }
 import test_tabs { css }
-import server/scenarios { TestClient }
+import server/scenarios { TestClient, move_clock }
 import ./account { signed_in }
 import ./association { Association, association }
 import ./herds { herd_of, working_bull }
@@ -31,6 +31,11 @@ pub fn record_test(
     outcome,
     vet: "Dr. Lee",
   }))
+}
+
+// Records a pass of each kind.
+pub fn pass_both(member: TestClient, bull_id: Str, on: Int = 0) {
+  for kind in TestKind.all { _ = record_test(member, bull_id, kind, :passed, on: on) }
 }
 
 fn make_secretary(rancher: TestClient) {
@@ -120,5 +125,26 @@ test "a secretary who isn't his keeper strikes out a test, once, and it stays sh
     expect tab.texts(css(".tests s, .tests .ruling, .tests button"))
       == ["Breeding soundness: Failed on Mar 1, 2027", "Struck out by sue: It was another bull's."]
     expect sue.send(striking) fails e and e.message == "That test has already been struck out."
+  })
+}
+
+test "a bull who leaves and comes back needs new tests, whatever the clock says" with test_tabs {
+  play(() => {
+    ann = association().ann
+    pass_both(ann.client, ann.bull_id)
+    tab = ann.client.open_tab("/bulls/{ann.bull_id}")
+    expect tab.texts(css(".papers p")) == ["Papers in order until Apr 30, 2027."]
+
+    move_clock(-1h)
+    sell(ann.client, ann.bull_id)
+    ann.client.send(Server.keeping.take_in(ann.bull_id))
+    tab.reload()
+    expect tab.texts(css(".papers p")) == [
+      "His trich pass was recorded before he last moved.",
+      "His soundness pass was recorded before he last moved.",
+    ]
+
+    pass_both(ann.client, ann.bull_id, on: -10)
+    expect page_of(ann.client, ann.bull_id).papers == :in_order(day(50))
   })
 }

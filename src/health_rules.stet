@@ -27,3 +27,13 @@ pub fn tests_are_dated(before: State, after: State, now: Moment) -> Bool {
     test.date <= time.date(now) and after.bulls.get(bull_id) is some(bull) and bull.born <= test.date.year
   })
 }
+
+pub fn stays_are_counted(before: State, after: State) -> Bool {
+  after.bulls.all_changes(before.bulls, (id, old_bull, new_bull) => {
+    (some(was), some(bull)) = (old_bull, new_bull) else return true
+    if rules.has_left(before, after, id, was.keeper_id) { bull.stay > was.stay } else { bull.stay == was.stay }
+  })
+    and after.tests.all_changes(before.tests, ((bull_id, _), old_test, new_test) => {
+      old_test is not none or new_test?.stay == before.bulls.get(bull_id)?.stay
+    })
+}

@@ -15,6 +15,7 @@ pub fn leave(edit db: State, tx: Tx, bull_id: Str) {
 
   db.departures.put((bull.keeper_id, bull_id), tx.now)
   bull.standing = :away
+  bull.stay += 1
   db.bulls.put(bull_id, bull)
   end_proposals(edit db.trades, tx.now, bull_id, :bull_gone(bull_id))
 }

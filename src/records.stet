@@ -52,6 +52,10 @@ pub data Bull {
 
   // The last trade that moved him, by which the rules can tell that a move was agreed.
   last_trade_id: Text? = none,
+
+  // This goes up each time that he leaves a ranch. It shows which tests were recorded since he last
+  // came to one, whatever the clock has done.
+  stay: Int = 0,
 }
 
 pub fn Bull.is_on(self, ranch_id: Str) -> Bool { @keeper_id == ranch_id and @standing is not :away }
@@ -86,6 +90,7 @@ pub data HealthTest {
   outcome: Outcome,
   vet: VetName,
   author_id: Text,
+  stay: Int,  // It's the bull's when this was recorded.
   strike: Strike? = none,  // One that's struck out counts for nothing.
 }
 

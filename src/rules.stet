@@ -43,6 +43,7 @@ fn has_only_moved(was: Bull, bull: Bull) -> Bool {
     keeper_id: bull.keeper_id,
     standing: :on_ranch,
     last_trade_id: bull.last_trade_id,
+    stay: bull.stay,
   }
 }
 

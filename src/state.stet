@@ -414,6 +414,12 @@ pub State is saved_state.Stored {
       health_rules.tests_are_dated(before, after, tx.now),
     )
     proved require kept_test_dates
+
+    kept_stays = tx.keeps_rule(
+      "a test belongs to the stay that it was recorded in, which ends just as the bull leaves",
+      health_rules.stays_are_counted(before, after),
+    )
+    proved require kept_stays
   }
 
   // This runs after every change too, and on all the rows when a new release starts.

@@ -24,6 +24,7 @@ const a_test = HealthTest {
   outcome: :passed,
   vet: "Dr. Lee",
   author_id: "ann",
+  stay: 0,
 }
 
 fn sample_state() -> State {
@@ -270,7 +271,9 @@ fn end_deal(edit db: State, status: TradeStatus) {
 
 fn depart(edit db: State, bull_id: Str) {
   bull = db.bull(bull_id)
-  if bull.standing is not :away { db.departures.put((bull.keeper_id, bull_id), today) }
+  if bull.standing is :away { return }
+  db.departures.put((bull.keeper_id, bull_id), today)
+  change_bull(edit db, bull_id, it => { it.stay += 1 })
 }
 
 fn move(edit db: State, bull_id: Str, ranch_id: Str) {
@@ -702,4 +705,16 @@ test "only a secretary who isn't his keeper strikes out a test, and that's never
     saved_state.fake_tx(user_id, today, role),
     db => db.tests.put(("anns", "1"), a_test),
   ).contains(rule)
+}
+
+test "a test belongs to the stay that it was recorded in, which ends just as the bull leaves" {
+  rule = "belongs to the stay"
+  expect refusal("ann", db => db.tests.put(("anns", "1"), HealthTest { ..a_test, stay: 1 }))
+    .contains(rule)
+  expect refusal("ann", db => change_bull(edit db, "anns", bull => { bull.stay = 1 }))
+    .contains(rule)
+  expect refusal("ann", db => {
+    sell(edit db, Service { first: 2022, last: 2027 })
+    change_bull(edit db, "anns", bull => { bull.stay = 0 })
+  }).contains(rule)
 }

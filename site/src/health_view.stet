@@ -6,12 +6,14 @@ import ../../src/cards { BullCard }
 import ../../src/health
 import ../../src/records { Outcome, TestKind }
 import ./layout { Field, FormButtons, FormDialog }
+import ./papers_view { PapersStatus }
 import ./ruling_forms { ReasonField }
 
 pub view HealthPapers(page: BullPage) {
   var is_recording = false
 
   <h2>"Health papers"</h2>
+  <div class="card"><PapersStatus papers={page.papers}/></div>
   if page.tests.is_empty() {
     <p class="muted">"No tests are on record."</p>
   } else {

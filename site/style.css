@@ -126,9 +126,10 @@ a.node:hover { background: var(--muted) }
 /* Trades */
 .count { min-width: 1.25rem; padding-inline: .3rem; border-radius: 1rem; background: var(--primary); color: var(--primary-foreground); font-size: .75rem; line-height: 1.25rem; text-align: center }
 .trade-list { display: grid; gap: .6rem }
-.trade-row { display: flex; align-items: center; justify-content: space-between; gap: 1rem; padding-block: .9rem; color: inherit; text-decoration: none }
+.trade-row { display: grid; grid-template-columns: minmax(0, 1fr) auto; align-items: center; gap: 1rem; padding-block: .9rem; color: inherit; text-decoration: none }
 .trade-row:hover { border-color: var(--primary) }
 .trade-row h3 { font-size: 1.15rem }
+.trade-row .directions { grid-column: 1 / -1 }
 .deal { display: grid; gap: 1.25rem }
 .pair { display: grid; grid-template-columns: 1fr 2rem 1fr; align-items: start }
 .swap-mark { display: grid; place-items: center; align-self: center; justify-self: end; width: 2.75rem; height: 2.75rem; margin-inline-end: 2rem; border-radius: 50%; background: var(--muted); color: var(--primary-text) }

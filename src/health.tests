@@ -6,9 +6,11 @@ import ./association { Association, association }
 import ./herds { herd_of, working_bull }
 import ./keeping { page_of, sell }
 import ./main { play }
+import ./matches { offered_bull }
 import ./rulings { amend }
 import ./offers
 import ./people
+import ./trading
 
 with scenarios
 
@@ -146,5 +148,39 @@ test "a bull who leaves and comes back needs new tests, whatever the clock says"
 
     pass_both(ann.client, ann.bull_id, on: -10)
     expect page_of(ann.client, ann.bull_id).papers == :in_order(day(50))
+  })
+}
+
+test "my herd, matches and trades show papers, which change no verdict or order" with test_tabs {
+  play(() => {
+    Association { ann, bo, cy, .. } = association()
+    colt = offered_bull(cy, "Colt")
+    proposal = Server.trading.propose(Seen.of(ann.swap_with(bo)))
+    _ = record_test(cy, colt, :soundness, :failed)
+    _ = record_test(ann.client, ann.bull_id, :trich, :passed, on: -61)
+    pass_both(bo.client, bo.bull_id)
+    boones: List<Text> = ["His trich pass of Dec 30, 2026 is too old.", "He has no soundness pass."]
+
+    tab = ann.client.open_tab("/")
+    expect tab.texts(css(".tile .papers p")) == boones
+    tab.visit("/matches")
+    expect tab.texts(css(".match h3, .match .badge, .their-papers p")) == [
+      "Colt",
+      "No kin on record",
+      "He has no trich pass.",
+      "He has no soundness pass.",
+      "He failed a soundness test on Mar 1, 2027, and needs a later pass.",
+      "Cash",
+      "No kin on record",
+      "Papers in order until Apr 30, 2027.",
+    ]
+    expect tab.texts(css(".match:first-child .my-papers p")) == boones
+
+    id = ann.client.send(proposal)
+    for shown in [ann.client.open_tab("/trades"), ann.client.open_tab("/trades/{id}")] {
+      expect shown.texts(css(".my-papers p")) == boones
+      expect shown.texts(css(".their-papers h4, .their-papers p"))
+        == ["Cash's papers", "Papers in order until Apr 30, 2027."]
+    }
   })
 }

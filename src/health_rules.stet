@@ -12,11 +12,18 @@ pub fn tests_are_kept(before: State, after: State, user_id: Str) -> Bool {
   })
 }
 
-pub fn secretaries_strike_out(before: State, after: State, user_id: Str, is_secretary: Bool) -> Bool {
+pub fn secretaries_strike_out(
+  before: State,
+  after: State,
+  user_id: Str,
+  is_secretary: Bool,
+) -> Bool {
   after.tests.all_changes(before.tests, ((bull_id, _), old_test, new_test) => {
     if old_test?.strike is not none { return false }
     strike = new_test?.strike else return true
-    is_secretary and strike.secretary_id == user_id and before.bulls.get(bull_id)?.keeper_id != user_id
+    is_secretary
+      and strike.secretary_id == user_id
+      and before.bulls.get(bull_id)?.keeper_id != user_id
   })
 }
 
@@ -24,14 +31,20 @@ pub fn secretaries_strike_out(before: State, after: State, user_id: Str, is_secr
 pub fn tests_are_dated(before: State, after: State, now: Moment) -> Bool {
   after.tests.all_changes(before.tests, ((bull_id, _), old_test, new_test) => {
     (none, some(test)) = (old_test, new_test) else return true
-    test.date <= time.date(now) and after.bulls.get(bull_id) is some(bull) and bull.born <= test.date.year
+    test.date <= time.date(now)
+      and after.bulls.get(bull_id) is some(bull)
+      and bull.born <= test.date.year
   })
 }
 
 pub fn stays_are_counted(before: State, after: State) -> Bool {
   after.bulls.all_changes(before.bulls, (id, old_bull, new_bull) => {
     (some(was), some(bull)) = (old_bull, new_bull) else return true
-    if rules.has_left(before, after, id, was.keeper_id) { bull.stay > was.stay } else { bull.stay == was.stay }
+    if rules.has_left(before, after, id, was.keeper_id) {
+      bull.stay > was.stay
+    } else {
+      bull.stay == was.stay
+    }
   })
     and after.tests.all_changes(before.tests, ((bull_id, _), old_test, new_test) => {
       old_test is not none or new_test?.stay == before.bulls.get(bull_id)?.stay

@@ -4,6 +4,7 @@ import ./access
 import ./account
 import ./cards { BullCard, RanchLink, Years }
 import ./kinship
+import ./papers { Papers }
 import ./records { HeiferAge, Service, Standing }
 import ./state { State }
 import ./fit { Relative }
@@ -21,6 +22,7 @@ pub data Herd {
 pub data KeptBull {
   bull: BullCard,
   standing: Standing,
+  papers: Papers,
   daughters_join: Int?,
   close_kin: List<Relative>,
   more_close_kin: Int,  // How many that list leaves out.
@@ -47,6 +49,7 @@ fn herd(db: State, ranch_id: Str, now: Moment) -> Herd {
     KeptBull {
       bull: cards.bull_card(db, id),
       standing: bull.standing,
+      papers: papers.assess(db, id, now),
       daughters_join: db.services.get((ranch_id, id)).map(it => daughters_join(it, heifer_age)),
       close_kin: kin_ids[..named].map(sire_id => fit.relative(db, id, ranch_id, sire_id)),
       more_close_kin: kin_ids.size - named,

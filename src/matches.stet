@@ -1,14 +1,16 @@
 // Pairs one of a rancher's offered bulls with every bull that the other ranches offer.
-import server/backend { User }
+import server/backend { Now, User }
 import ./cards { BullCard, RanchLink }
 import ./fit { Fit, Verdict }
 import ./kinship
+import ./papers { Papers }
 import ./state { State }
 import ./swaps { Swap }
 
 pub data Matches {
   my_bulls: List<BullCard>,  // These are the rancher's offered bulls.
   chosen: BullCard?,         // It's none if there aren't any.
+  my_papers: Papers?,        // They're the chosen bull's.
   suggested: List<Match>,
   ruled_out: List<Match>,
 
@@ -18,7 +20,13 @@ pub data Matches {
 }
 
 // Another ranch's bull. `incoming` is how he would suit my herd, and `verdict` is for both herds.
-pub data Match { theirs: BullCard, their_ranch: RanchLink, incoming: Fit, verdict: Verdict }
+pub data Match {
+  theirs: BullCard,
+  their_ranch: RanchLink,
+  incoming: Fit,
+  verdict: Verdict,
+  papers: Papers,
+}
 
 // All that the rancher decides on, for the claims and tests. The page puts it together in the same
 // way, and `propose` refuses it unless it's what the server would make.
@@ -37,7 +45,7 @@ fn Match.as_swap(self, mine: BullCard, outgoing: Map<Text, Fit>) -> Swap? {
 
 // If `bull_id` isn't one of the rancher's offered bulls, as when he has just been traded, this
 // chooses the first of those.
-export query find(user: User, db: State, bull_id: Text?) -> Matches {
+export query find(user: User, db: State, now: Now, bull_id: Text?) -> Matches {
   // No bull is suggested for a herd that his close kin has served.
   claim succeeds and every it in result.suggested {
     result.swap(it) is some(swap)
@@ -98,15 +106,17 @@ export query find(user: User, db: State, bull_id: Text?) -> Matches {
     else return Matches {
       my_bulls: [],
       chosen: none,
+      my_papers: none,
       suggested: [],
       ruled_out: [],
       outgoing: Map(),
     }
 
   outgoing = fits_by_ranch(db, chosen.id, on_offer_to(db, user.id))
-  all = pair_with_others(db, chosen, user.id, outgoing)
+  all = pair_with_others(db, chosen, user.id, outgoing, now)
   Matches {
     chosen: copy chosen,
+    my_papers: papers.assess(db, chosen.id, now),
     my_bulls,
     suggested: all.filter(it => it.verdict is not :ruled_out),
     ruled_out: all.filter(it => it.verdict is :ruled_out),
@@ -143,6 +153,7 @@ fn pair_with_others(
   mine: BullCard,
   ranch_id: Str,
   outgoing: Map<Text, Fit>,
+  now: Moment,
 ) -> List<Match> {
   proved require every id, found in outgoing { found.explains(db, mine.id, id) }
   claim every it in result {
@@ -157,12 +168,12 @@ fn pair_with_others(
   }
 
   ids = on_offer_to(db, ranch_id)
-  all = ids.map(id => pair_with(db, id, ranch_id, outgoing))
+  all = ids.map(id => pair_with(db, id, ranch_id, outgoing, now))
   prove every i in 0..ids.size { all[i].theirs.id == ids[i] }
   all.sorted_by(it => rank(it, mine, outgoing))
 }
 
-fn pair_with(db: State, id: Str, ranch_id: Str, outgoing: Map<Text, Fit>) -> Match {
+fn pair_with(db: State, id: Str, ranch_id: Str, outgoing: Map<Text, Fit>, now: Moment) -> Match {
   claim result.theirs.id == id and result.their_ranch.id == db.bulls.row(id)?.keeper_id
   claim result.incoming.explains(db, id, ranch_id)
   claim outgoing.get(result.their_ranch.id) is some(found)
@@ -171,7 +182,13 @@ fn pair_with(db: State, id: Str, ranch_id: Str, outgoing: Map<Text, Fit>) -> Mat
   their_ranch = cards.ranch_link(db, db.bull(id).keeper_id)
   incoming = fit.assess(db, id, ranch_id)
   verdict = swaps.worse(incoming.verdict(), fit_for(their_ranch, outgoing).verdict())
-  Match { theirs: cards.bull_card(db, id), their_ranch, incoming, verdict }
+  Match {
+    theirs: cards.bull_card(db, id),
+    their_ranch,
+    incoming,
+    verdict,
+    papers: papers.assess(db, id, now),
+  }
 }
 
 fn fit_for(ranch: RanchLink, outgoing: Map<Text, Fit>) -> read Fit {

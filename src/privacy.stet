@@ -70,7 +70,7 @@ pub fn hidden_trade_changes_no_reply(
       if is_impossible(db, user.id, id, was) or is_impossible(db, user.id, id, secret.row) =>
         proof_only(true)
     :bull(id) => is_kept(edit db, secret, it => bull_page.show(user, it, now, id))
-    :matches(id) => is_kept(edit db, secret, it => matches.find(user, it, id))
+    :matches(id) => is_kept(edit db, secret, it => matches.find(user, it, now, id))
     :docket => is_kept(edit db, secret, it => disputes.docket(user, it))
     :disputes_about(id) => is_kept(edit db, secret, it => disputes.about(user, it, id))
     :disputes_waiting => is_kept(edit db, secret, it => disputes.waiting(user, it))

@@ -90,7 +90,7 @@ pub data HealthTest {
   outcome: Outcome,
   vet: VetName,
   author_id: Text,
-  stay: Int,  // It's the bull's when this was recorded.
+  stay: Int,               // It's the bull's when this was recorded.
   strike: Strike? = none,  // One that's struck out counts for nothing.
 }
 

@@ -3,7 +3,8 @@ import server/backend { Now, User }
 import ./access
 import ./cards { BullCard, RanchLink }
 import ./fit { Verdict }
-import ./records { Trade, TradeStatus }
+import ./papers { Papers }
+import ./records { Side, Trade, TradeStatus }
 import ./state { State }
 import ./swaps { Swap }
 
@@ -17,9 +18,12 @@ pub data TradeView {
   their_ranch: RanchLink,
   proposed_at: Moment,
   expires_at: Moment,
-  swap: Swap?,    // While it's live, this is how the bulls would suit the herds today.
-  ending: Text?,  // Once it isn't, this says why.
+  swap: Swap?,          // While it's live, this is how the bulls would suit the herds today.
+  papers: BothPapers?,  // These are today's too.
+  ending: Text?,        // Once it isn't, this says why.
 }
+
+pub data BothPapers { mine: Papers, theirs: Papers }
 
 // A list leaves out the findings, since each trade's can name all of a herd's sires.
 pub data TradeRow {
@@ -29,15 +33,27 @@ pub data TradeRow {
   theirs: BullCard,
   their_ranch: RanchLink,
   proposed_at: Moment,
-  verdict: Verdict?,  // It's none once the trade is no longer live.
+
+  // These are none once the trade has ended.
+  verdict: Verdict?,
+  papers: BothPapers?,
 }
 
 // The newest comes first.
 export query list(user: User, db: State, now: Now) -> List<TradeRow> {
   access.trades_of(db, user.id).map(((id, trade)) => {
-    TradeView { phase, mine, theirs, their_ranch, proposed_at, swap, .. } =
+    TradeView { phase, mine, theirs, their_ranch, proposed_at, swap, papers: both, .. } =
       view_of(db, user.id, id, trade, now)
-    TradeRow { id, phase, mine, theirs, their_ranch, proposed_at, verdict: swap?.verdict }
+    TradeRow {
+      id,
+      phase,
+      mine,
+      theirs,
+      their_ranch,
+      proposed_at,
+      verdict: swap?.verdict,
+      papers: both,
+    }
   })
 }
 
@@ -62,7 +78,15 @@ fn view_of(db: State, ranch_id: Str, id: Str, trade: Trade, now: Moment) -> Trad
     proposed_at: trade.proposed_at,
     expires_at: trade.expires_at(),
     swap: if is_live { swaps.assess(db, mine, theirs) } else { none },
+    papers: if is_live { both_papers(db, mine, theirs, now) } else { none },
     ending: if is_live { none } else { ending(db, trade) },
+  }
+}
+
+fn both_papers(db: State, mine: Side, theirs: Side, now: Moment) -> BothPapers {
+  BothPapers {
+    mine: papers.assess(db, mine.bull_id, now),
+    theirs: papers.assess(db, theirs.bull_id, now),
   }
 }
 

@@ -18,13 +18,19 @@ pub view HealthPapers(page: BullPage) {
     <p class="muted">"No tests are on record."</p>
   } else {
     <ul class="list tests">
-      for test in page.tests { <TestRow bull={page.bull} test={test} may_strike={page.may_strike_tests}/> }
+      for test in page.tests {
+        <TestRow bull={page.bull} test={test} may_strike={page.may_strike_tests}/>
+      }
     </ul>
   }
   if page.actions.has(:record_test) {
-    <div><button on.click={@is_recording = true}><Icon name={icons.plus}/>"Record a test"</button></div>
+    <div>
+      <button on.click={@is_recording = true}><Icon name={icons.plus}/>"Record a test"</button>
+    </div>
   }
-  if @is_recording { <TestRecorder bull={page.bull} on.close={@is_recording = false}/> }
+  if @is_recording {
+    <TestRecorder bull={page.bull} on.close={@is_recording = false}/>
+  }
 }
 
 view TestRow(bull: BullCard, test: ShownTest, may_strike: Bool) {
@@ -43,8 +49,12 @@ view TestRow(bull: BullCard, test: ShownTest, may_strike: Bool) {
       }
     </div>
     if may_strike and test.strike is none {
-      <button class="ghost" aria-label="Strike out {summary(test)}" on.click={@is_striking = true}>"Strike out"</button>
-      if @is_striking { <TestStriker bull={bull} test={test} on.close={@is_striking = false}/> }
+      <button class="ghost" aria-label="Strike out {summary(test)}" on.click={@is_striking = true}>
+        "Strike out"
+      </button>
+      if @is_striking {
+        <TestStriker bull={bull} test={test} on.close={@is_striking = false}/>
+      }
     }
   </li>
 }
@@ -71,13 +81,18 @@ view TestRecorder(bull: BullCard, on.close) {
       <fieldset>
         <legend>"Kind"</legend>
         for kind in TestKind.all {
-          <label><input type="radio" name="kind" value={kind.name} required/>{kind_label(kind)}</label>
+          <label>
+            <input type="radio" name="kind" value={kind.name} required/>{kind_label(kind)}
+          </label>
         }
       </fieldset>
       <fieldset>
         <legend>"Result"</legend>
         for outcome in Outcome.all {
-          <label><input type="radio" name="outcome" value={outcome.name} required/>{outcome_label(outcome)}</label>
+          <label>
+            <input type="radio" name="outcome" value={outcome.name} required/>
+            {outcome_label(outcome)}
+          </label>
         }
       </fieldset>
       <Field label="Date of the test" name="date" type="date" required/>

@@ -3,6 +3,7 @@ import icons { Icon }
 import ../../src/herds { Herd, KeptBull, Sire }
 import ./bull_parts { BullHeading, FatherLine, years_text }
 import ./fit_view { KinFinding }
+import ./papers_view { PapersStatus }
 
 pub fn is_due(kept: KeptBull, this_year: Int) -> Bool {
   kept.daughters_join is some(year) and year <= this_year
@@ -29,6 +30,7 @@ pub view BullTile(kept: KeptBull, this_year: Int, children: view()) {
         }
       </ul>
     }
+    <PapersStatus papers={kept.papers}/>
     children()
   </article>
 }

@@ -7,11 +7,12 @@ import widgets/tabs
 import ../../src/cards { BullCard }
 import ../../src/matches { Match, Matches }
 import ../../src/swaps { Swap }
-import ../../src/trades { TradeRow }
+import ../../src/trades { BothPapers, TradeRow }
 import ../../src/trading
 import ./bull_parts { BullHeading, RanchName }
 import ./fit_view { VerdictBadge }
 import ./layout { Shell }
+import ./papers_view { SwapPapers }
 import ./swap_view { KinshipCaveat, SwapFindings }
 
 type Shown = suggested | ruled_out
@@ -93,7 +94,11 @@ view Results(found: Matches, my_trades: List<TradeRow>) {
     if @listed.is_empty() { <p class="empty">{why_empty(found, @shown, @search)}</p> }
     for it in @listed[..min(@limit, @listed.size)] key it.theirs.id {
       swap = swap_of(found, it)
-      <MatchCard swap={swap} trade_id={live_trade_for(swap, my_trades)}/>
+      papers = BothPapers {
+        mine: found.my_papers else panic("only a chosen bull has matches"),
+        theirs: it.papers,
+      }
+      <MatchCard swap={swap} papers={papers} trade_id={live_trade_for(swap, my_trades)}/>
     }
     if @listed.size > @limit {
       <button on.click={@limit += batch_size}>"Show more"</button>
@@ -141,7 +146,7 @@ fn live_trade_for(swap: Swap, my_trades: [TradeRow]) -> Text? {
   none
 }
 
-view MatchCard(swap: Swap, trade_id: Text?) {
+view MatchCard(swap: Swap, papers: BothPapers, trade_id: Text?) {
   live decision = calls.deciding_on(swap)
 
   <article class="card match {swap.verdict.name}">
@@ -171,5 +176,6 @@ view MatchCard(swap: Swap, trade_id: Text?) {
       </div>
     </div>
     <SwapFindings swap={swap}/>
+    <SwapPapers mine={swap.mine} theirs={swap.theirs} papers={papers}/>
   </article>
 }

@@ -10,6 +10,7 @@ import ../../src/trading
 import ./bull_parts { BullHeading, RanchName }
 import ./conversation { Conversation }
 import ./layout { Shell }
+import ./papers_view { SwapPapers }
 import ./swap_view { KinshipCaveat, SwapFindings }
 import ./trades_screen { PhaseBadge, trade_title }
 
@@ -45,8 +46,9 @@ view TradeScreen(id: Text) at "/trades/{id}" in Shell {
         <BullHeading bull={@trade.mine}/>
       </div>
     </div>
-    if @trade.swap is some(swap) {
+    if @trade.swap is some(swap) and @trade.papers is some(papers) {
       <SwapFindings swap={swap}/>
+      <SwapPapers mine={swap.mine} theirs={swap.theirs} papers={papers}/>
       <Answers trade={@trade} swap={swap}/>
     }
   </div>

@@ -5,6 +5,7 @@ import ../../src/cards { BullCard }
 import ../../src/fit { Verdict }
 import ../../src/trades { Phase, TradeRow }
 import ./layout { Shell }
+import ./papers_view { SwapPapers }
 
 view TradesScreen() at "/trades" in Shell {
   live all = await Server.trades.list()
@@ -42,6 +43,9 @@ view TradeList(title: Str, listed: List<TradeRow>) {
               </small>
             </div>
             <PhaseBadge phase={trade.phase} verdict={trade.verdict}/>
+            if trade.papers is some(papers) {
+              <SwapPapers mine={trade.mine} theirs={trade.theirs} papers={papers}/>
+            }
           </a>
         }
       </div>

@@ -3,7 +3,8 @@ import calls
 import time
 import server/backend { Staff, Tx }
 import ./access
-import ./records { HealthTest, Outcome, Reason, Strike, TestKind, VetName }
+import ./moves
+import ./records { Bull, HealthTest, Outcome, Reason, Strike, TestKind, VetName }
 import ./state { State }
 
 pub data NewTest { kind: TestKind, date: time.Date, outcome: Outcome, vet: VetName }
@@ -29,6 +30,11 @@ export mutation record(edit db: State, edit tx: Tx, bull_id: Text, new: NewTest)
     author_id: tx.user_id,
     stay: bull.stay,
   })
+
+  if kind is :trich and outcome is :failed {
+    db.bulls.put(bull_id, Bull { ..bull, standing: :on_ranch })
+    moves.end_proposals(edit db.trades, tx.now, bull_id, :failed_trich(bull_id))
+  }
 
   id
 }

@@ -11,6 +11,7 @@ import ./rulings { amend }
 import ./offers
 import ./people
 import ./trading
+import ./trades
 
 with scenarios
 
@@ -182,5 +183,38 @@ test "my herd, matches and trades show papers, which change no verdict or order"
       expect shown.texts(css(".their-papers h4, .their-papers p"))
         == ["Cash's papers", "Papers in order until Apr 30, 2027."]
     }
+  })
+}
+
+test "a failed trich test takes a bull off the exchange, until every such test is struck out"
+    with test_tabs {
+  play(() => {
+    Association { ann, bo, sue, .. } = association()
+    id = ann.propose_to(bo)
+    failures = [0, -300].map(on => record_test(bo.client, bo.bull_id, :trich, :failed, on: on))
+    offer = Server.offers.set_offered(bo.bull_id, true)
+    for failure in failures {
+      expect page_of(ann.client, bo.bull_id).standing is :on_ranch
+      expect bo.client.open_tab("/").count(css(".tile button")) == 0
+      expect bo.client.send(offer) fails e
+        and e.message == "Cash has failed a trich test, so he can't be offered."
+      sue.send(Server.health.strike_out(bo.bull_id, failure, "The lab mixed them up."))
+    }
+
+    bo.client.send(offer)
+    expect ann.client.send(Server.trades.show(id)).ending
+      == "This trade fell through, because Cash failed a trich test."
+  })
+}
+
+test "a clock that's set back doesn't revive an expired proposal for a bull with trich" {
+  play(() => {
+    Association { ann, bo, .. } = association()
+    id = ann.propose_to(bo)
+    move_clock(720h)
+    bo_again = signed_in("bo")
+    _ = record_test(bo_again, bo.bull_id, :trich, :failed)
+    move_clock(-48h)
+    expect bo_again.send(Server.trades.show(id)).phase is :expired
   })
 }

@@ -3,6 +3,7 @@ import time
 import ./records { HealthTest }
 import ./rules
 import ./state { State }
+import ./trade_rules
 
 pub fn tests_are_kept(before: State, after: State, user_id: Str) -> Bool {
   after.tests.all_changes(before.tests, ((bull_id, _), old_test, new_test) => {
@@ -48,5 +49,18 @@ pub fn stays_are_counted(before: State, after: State) -> Bool {
   })
     and after.tests.all_changes(before.tests, ((bull_id, _), old_test, new_test) => {
       old_test is not none or new_test?.stay == before.bulls.get(bull_id)?.stay
+    })
+}
+
+// Only a bull who is on offer gets a new proposal, as trade_rules.stet says.
+pub fn trich_stops_trading(before: State, after: State) -> Bool {
+  after.tests.all_changes(before.tests, ((bull_id, _), _, new_test) => {
+    test = new_test else return true
+    if test.kind is not :trich or test.outcome is :passed or test.strike is not none { return true }
+    after.bulls.get(bull_id)?.standing != :offered
+      and trade_rules.has_no_open_proposal(after, bull_id)
+  })
+    and after.bulls.all_changes(before.bulls, (id, old_bull, new_bull) => {
+      old_bull?.standing == :offered or new_bull?.standing != :offered or not after.has_trich(id)
     })
 }

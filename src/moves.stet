@@ -22,7 +22,7 @@ pub fn leave(edit db: State, tx: Tx, bull_id: Str) {
 
 // They stay ended even if he comes back, since the other rancher has been told so.
 pub fn end_proposals(edit trades: Trades, now: Moment, bull_id: Str, status: TradeStatus) {
-  require status is :bull_gone(_) | :offer_ended(_) | :record_changed(_)
+  require status is :bull_gone(_) | :offer_ended(_) | :record_changed(_) | :failed_trich(_)
   claim every id: Text {
     trades.row(id) == if_ended((old trades).row(id), now, bull_id, status)
   }
@@ -44,11 +44,15 @@ pub fn end_proposals(edit trades: Trades, now: Moment, bull_id: Str, status: Tra
   }
 }
 
-// A changed record also ends a proposal that has expired, since a clock that's set back would
-// revive it. An acceptance checks that both bulls are still on offer, but can't tell that one has
-// changed.
+// A changed record or trich also ends a proposal that has expired, since a clock that's set back
+// would revive it. An acceptance checks that both bulls are still on offer, but can't tell that one
+// has changed.
 fn is_ended_by(trade: Trade, status: TradeStatus, now: Moment) -> Bool {
-  if status is :record_changed(_) { trade.status is :open } else { trade.is_live(now) }
+  if status is :record_changed(_) | :failed_trich(_) {
+    trade.status is :open
+  } else {
+    trade.is_live(now)
+  }
 }
 
 // What a row becomes when that bull's proposals are ended.

@@ -1,4 +1,5 @@
 // Putting a bull on the exchange, and taking him off.
+import calls
 import server/backend { Tx }
 import ./access
 import ./moves
@@ -8,6 +9,10 @@ import ./state { State }
 export mutation set_offered(edit db: State, edit tx: Tx, id: Text, is_offered: Bool) {
   bull = access.bull_to_change(db, access.writer(tx), id, :offer)
   if is_offered {
+    if db.has_trich(id) {
+      fail calls.invalid("{bull.name} has failed a trich test, so he can't be offered.")
+    }
+
     db.bulls.put(id, Bull { ..bull, standing: :offered })
   } else {
     withdraw(edit db, tx, id)

@@ -183,7 +183,7 @@ fn moved(year: Year, was: Year?, earliest: Year, this_year: Year) -> (Year, Year
 // A bull, and the ranch that would give him up.
 pub data Side { ranch_id: Text, bull_id: Text }
 
-// The last three cases have the id of the bull that the trade fell through for.
+// The last four cases have the id of the bull that the trade fell through for.
 pub type TradeStatus =
   | open
   | completed
@@ -192,6 +192,7 @@ pub type TradeStatus =
   | bull_gone(Text)
   | offer_ended(Text)
   | record_changed(Text)
+  | failed_trich(Text)
 
 pub data Trade {
   proposer: Side,

@@ -176,6 +176,13 @@ pub spec fn State.has_open_dispute(self, bull_id: Str) -> Bool {
   }
 }
 
+pub fn State.has_trich(self, bull_id: Str) -> Bool {
+  @tests.all()
+    .under(bull_id)
+    .values()
+    .any(it => it.kind is :trich and it.outcome is :failed and it.strike is none)
+}
+
 pub fn State.sons_of(self, id: Str) -> List<(Text, Bull)> {
   @bulls.all_with_key(it => it.father, id).to_list()
 }
@@ -314,7 +321,7 @@ pub State is saved_state.Stored {
     proved require kept_dates
 
     kept_causes = tx.keeps_rule(
-      "a proposal only falls through as a bull leaves, his offer ends or his record changes",
+      "a trade only falls through for the cause that it gives",
       trade_rules.proposals_fall_through_for_cause(before, after),
     )
     proved require kept_causes
@@ -420,6 +427,12 @@ pub State is saved_state.Stored {
       health_rules.stays_are_counted(before, after),
     )
     proved require kept_stays
+
+    kept_clean = tx.keeps_rule(
+      "a failed trich test ends a bull's offer and his trades, and he isn't offered while it stands",
+      health_rules.trich_stops_trading(before, after),
+    )
+    proved require kept_clean
   }
 
   // This runs after every change too, and on all the rows when a new release starts.

@@ -383,13 +383,18 @@ test "a proposal is dated when it's made" {
   expect refusal("ann", db => db.trades.put("again", misdated)).contains("is dated")
 }
 
-test "a proposal only falls through as a bull leaves, his offer ends or his record changes" {
+test "a trade only falls through for the cause that it gives" {
   rule = "only falls through"
   expect refusal(
     each("bo", "cy"),
     db => end_deal(
       edit db,
-      each(:bull_gone("anns"), :offer_ended("anns"), :record_changed("anns")),
+      each(
+        :bull_gone("anns"),
+        :offer_ended("anns"),
+        :record_changed("anns"),
+        :failed_trich("anns"),
+      ),
     ),
   ).contains(rule)
 
@@ -717,4 +722,26 @@ test "a test belongs to the stay that it was recorded in, which ends just as the
     sell(edit db, Service { first: 2022, last: 2027 })
     change_bull(edit db, "anns", bull => { bull.stay = 0 })
   }).contains(rule)
+}
+
+test "a failed trich test ends a bull's offer and his trades, and he isn't offered while it stands" {
+  rule = "a failed trich test ends"
+  failure = HealthTest { ..a_test, outcome: :failed }
+  (ends_offer, ends_deal) = (each(false, true), each(false, true))
+  reason = refusal_from(sample_state(), saved_state.fake_tx("ann", today + 720h), db => {
+    db.tests.put(("anns", "1"), failure)
+    if ends_offer { set_standing(edit db, "anns", :on_ranch) }
+    if ends_deal { end_deal(edit db, :failed_trich("anns")) }
+  })
+
+  expect if ends_offer and ends_deal { reason == "" } else { reason.contains(rule) }
+
+  var before = sample_state()
+  before.tests.insert(("anns", "1"), failure)
+  set_standing(edit before, "anns", :on_ranch)
+  expect refusal_from(
+    before,
+    saved_state.fake_tx("ann", today),
+    db => set_standing(edit db, "anns", :offered),
+  ).contains(rule)
 }

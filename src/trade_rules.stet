@@ -21,7 +21,7 @@ fn may_end_it(trade: Trade, user_id: Str) -> Bool {
     :withdrawn => trade.proposer.ranch_id == user_id
     // Whoever may move a bull, end his offer or change his record also ends the proposals for him.
     // The next rule says that they really did.
-    :bull_gone(_) | :offer_ended(_) | :record_changed(_) => true
+    :bull_gone(_) | :offer_ended(_) | :record_changed(_) | :failed_trich(_) => true
   }
 }
 
@@ -32,6 +32,7 @@ pub fn proposals_fall_through_for_cause(before: State, after: State) -> Bool {
       :bull_gone(id) => trade.has_bull(id) and has_left(before, after, id)
       :offer_ended(id) => trade.has_bull(id) and is_off_the_exchange(before, after, id)
       :record_changed(id) => trade.has_bull(id) and has_record_changed(before, after, id)
+      :failed_trich(id) => trade.has_bull(id) and after.has_trich(id)
       else => true
     }
   })
@@ -79,7 +80,7 @@ fn has_record_changed(before: State, after: State, bull_id: Str) -> Bool {
     or bull.breed != was.breed
 }
 
-fn has_no_open_proposal(db: State, bull_id: Str) -> Bool {
+pub fn has_no_open_proposal(db: State, bull_id: Str) -> Bool {
   claim result == every id: Text {
     if db.trades.row(id) is some(trade) and trade.has_bull(bull_id) { trade.status is not :open }
   }

@@ -97,7 +97,7 @@ fn phase(trade: Trade, ranch_id: Str, now: Moment) -> Phase {
     :completed => :completed
     :declined => :declined
     :withdrawn => :withdrawn
-    :bull_gone(_) | :offer_ended(_) | :record_changed(_) => :fell_through
+    :bull_gone(_) | :offer_ended(_) | :record_changed(_) | :failed_trich(_) => :fell_through
   }
 }
 
@@ -113,6 +113,7 @@ pub fn ending(db: State, trade: Trade) -> Text {
       "This trade fell through, because {db.bull(id).name} was taken off the exchange."
     :record_changed(id) =>
       "This trade fell through, because {db.bull(id).name}'s record has changed."
+    :failed_trich(id) => "This trade fell through, because {db.bull(id).name} failed a trich test."
   }
 }
 

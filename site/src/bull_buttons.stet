@@ -61,7 +61,7 @@ pub view BullButtons(page: BullPage) {
   }
 
   if page.actions.has(:offer) {
-    <OfferButtons bull={page.bull} standing={page.standing}/>
+    <OfferButtons bull={page.bull} standing={page.standing} papers={page.papers}/>
   }
   if page.actions.has(:name_father) {
     <button on.click={@open = :father}><Icon name={icons.flag}/>"Name his father"</button>

@@ -97,7 +97,9 @@ view TestRecorder(bull: BullCard, on.close) {
       </fieldset>
       <Field label="Date of the test" name="date" type="date" required/>
       <Field label="Vet's name" name="vet" required/>
-      <p class="muted">"Every member can see this, and it can't be edited or deleted."</p>
+      <p class="muted">
+        "Every member can see this, and it can't be edited or deleted. A failed trich test ends his trades, and keeps him off the exchange for life."
+      </p>
       <FormButtons accept="Save the test" on.cancel={on.close()}/>
     </form>
   </FormDialog>

@@ -2,9 +2,10 @@
 import widgets/dialog
 import ../../src/cards { BullCard }
 import ../../src/offers
+import ../../src/papers { Papers }
 import ../../src/records { Standing }
 
-pub view OfferButtons(bull: BullCard, standing: Standing) {
+pub view OfferButtons(bull: BullCard, standing: Standing, papers: Papers) {
   if standing is :offered {
     <a class="button" href="/matches?bull={bull.id}" aria-label="See matches for {bull.name}">
       "See matches"
@@ -21,7 +22,7 @@ pub view OfferButtons(bull: BullCard, standing: Standing) {
     >
       "Stop offering"
     </button>
-  } else {
+  } else if not has_trich(papers) {
     <button
       aria-label="Offer {bull.name} for trade"
       on.click={await Server.offers.set_offered(bull.id, true)}
@@ -29,4 +30,8 @@ pub view OfferButtons(bull: BullCard, standing: Standing) {
       "Offer for trade"
     </button>
   }
+}
+
+fn has_trich(papers: Papers) -> Bool {
+  papers is :wanting(faults) and faults.any(fault => fault is :failed(:trich, _))
 }

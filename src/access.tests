@@ -21,6 +21,7 @@ import ./bull_page { BullPage }
 import ./keeping { Description, page_of }
 import ./matches { offered_bull }
 import ./trading { Trader, trader }
+import ./handover
 
 // This fails if a user can see or change what's another's, or use what's only for staff. It finds
 // each export by itself. What the app is meant to share is listed here.
@@ -128,6 +129,7 @@ fn try_hard_writes(outsiders: [TestClient], own: Trader, target: Trader, trade_i
     )
 
     _ = outsider.post_call(Server.trading.accept(trade_id, Seen.of(own.swap_with(target))))
+    _ = outsider.post_call(Server.handover.confirm(trade_id, Seen.of(own.swap_with(target))))
     _ = outsider.post_call(Server.trading.propose(Seen.of(own.swap_with(target))))
 
     _ = outsider.post_call(Server.health.strike_out(id, test_id, "It was another bull's."))
@@ -195,7 +197,7 @@ fn make_trades(user: TestClient, partner: TestClient, name: Str) {
   second = Trader { client: partner, bull_id: offered_bull(partner, "{name}'s second") }
   user.send(Server.trading.withdraw(first.propose_to(second)))
   user.send(Server.trading.decline(second.propose_to(first)))
-  user.send(first.acceptance(second.propose_to(first)))
+  second.trade_with(first)
 
   third = Trader { client: user, bull_id: offered_bull(user, "{name}'s third") }
   fourth = Trader { client: partner, bull_id: offered_bull(partner, "{name}'s fourth") }

@@ -9,11 +9,13 @@ import ./bulls { NewBull, new_bull }
 import ./cards { BullCard, Years }
 import ./disputes { dispute }
 import ./fit { Fit }
+import ./handover
+import ./health { record_test }
 import ./herds { herd_of, served }
 import ./keeping { page_of, redescribe, sell }
 import ./main { play }
 import ./matches { Matches, swaps_in }
-import ./model { Action, Animal, Model, bull_count, ranch_count }
+import ./model { Action, Animal, Exam, Model, bull_count, ranch_count }
 import ./offers
 import ./ranches { rancher }
 import ./requests { RequestLists, latest_request }
@@ -27,29 +29,31 @@ with scenarios
 
 test "the server agrees with a plain model of the exchange" (seed: u32) {
   set_time_limit(2m)
-  play(() => { _ = walk(seed, steps: 150) })
+  play(() => { _ = walk(seed, steps: 200) })
 }
 
-test "a walk gets every kind of action both saved and refused" {
+test "a walk gets every kind of action both saved and refused, and makes trades" {
   set_time_limit(2m)
   play(() => {
-    tried = walk(1, steps: 400)
+    (tried, model) = walk(1, steps: 1_000)
+    expect model.proposals.count(it => it.ending == "completed") >= 3
     expect kinds.filter(it => not tried.has((Text(it), true)) or not tried.has((Text(it), false)))
       == []
   })
 }
 
-// Returns each kind of action that was tried, with whether it went through.
-fn walk(seed: u32, steps: Int) -> Set<(Text, Bool)> {
+// Returns each kind of action that was tried, with whether it went through, and the model at the
+// end.
+fn walk(seed: u32, steps: Int) -> (Set<(Text, Bool)>, Model) {
   var rng = random.new(seed), model = Model {}, tried = Set<(Text, Bool)>()
   var exchange = set_up(edit model, edit rng)
   for step in 1..=steps {
-    kind = rng.choice(kinds + busiest_kinds) else panic("there are some")
-    (ranch, action) = choose(model, kind, edit rng) else continue
+    wanted = rng.choice(kinds + busiest_kinds) else panic("there are some")
+    (kind, ranch, action) = choose(model, wanted, edit rng) else continue
     is_saved = exchange.attempt(ranch, action)
     expect is_saved == model.allows(ranch, action)
     if is_saved { model.apply(ranch, action) }
-    _ = tried.add((Text(kind), is_saved))
+    _ = tried.add((kind, is_saved))
     exchange.compare(model, rng.below(ranch_count))
 
     if step % 40 == 0 {
@@ -59,7 +63,7 @@ fn walk(seed: u32, steps: Int) -> Set<(Text, Bool)> {
   }
 
   for ranch in 0..ranch_count { exchange.compare(model, ranch) }
-  tried
+  (tried, model)
 }
 
 // ## Choosing what to try
@@ -67,24 +71,33 @@ fn walk(seed: u32, steps: Int) -> Set<(Text, Bool)> {
 const kinds: List<Str> = [
   "offer", "end_offer", "sell", "take_in", "answer", "secretary_answers", "withdraw_request",
   "describe", "name_father", "list_sire", "remove_sire", "propose", "accept", "decline", "withdraw",
-  "dispute", "uphold", "correct",
+  "confirm", "pass_both", "examine", "strike_out", "dispute", "uphold", "correct",
 ]
 
 const busiest_kinds: List<Str> = [
-  "offer", "offer", "offer", "remove_sire", "propose", "propose", "propose", "propose", "accept",
-  "accept", "accept", "decline", "offer", "propose", "propose", "take_in", "take_in",
+  "offer", "offer", "remove_sire", "propose", "propose", "propose", "propose", "propose", "accept",
+  "accept", "accept", "decline", "withdraw", "take_in", "sell", "pass_both", "pass_both",
+  "pass_both", "pass_both", "confirm", "confirm", "confirm", "confirm", "confirm", "confirm",
 ]
 
 // A blind choice would nearly always be refused, so two times in three this looks for one that
-// isn't.
-fn choose(model: Model, kind: Str, edit rng: Rng) -> (Int, Action)? {
+// isn't. If there's none, it tries a kind of action that leads to one.
+fn choose(model: Model, kind: Str, edit rng: Rng) -> (Text, Int, Action)? {
   should_be_allowed = rng.below(3) > 0
   for _ in 0..200 {
-    (ranch, action) = (rng.below(ranch_count), try any_action(model, kind, edit rng))
-    if model.allows(ranch, action) == should_be_allowed { return (ranch, action) }
+    ranch = rng.below(ranch_count)
+    action = any_action(model, kind, edit rng) else break
+    if model.allows(ranch, action) == should_be_allowed { return (Text(kind), ranch, action) }
   }
 
-  none
+  match kind {
+    "answer" | "secretary_answers" | "withdraw_request" => choose(model, "take_in", edit rng)
+    "confirm" if model.proposals.any(it => it.is_awaited()) => choose(model, "pass_both", edit rng)
+    "confirm" => choose(model, "accept", edit rng)
+    "accept" | "decline" | "withdraw" => choose(model, "propose", edit rng)
+    "propose" => choose(model, "offer", edit rng)
+    else => none
+  }
 }
 
 fn any_action(model: Model, kind: Str, edit rng: Rng) -> Action? {
@@ -107,6 +120,39 @@ fn any_action(model: Model, kind: Str, edit rng: Rng) -> Action? {
     "accept" => :accept(try proposal)
     "decline" => :decline(try proposal)
     "withdraw" => :withdraw(try proposal)
+    "confirm" => :confirm(try proposal)
+    "pass_both" => {
+      // The vet goes first to a bull whose trade is waiting for that.
+      promised = model.proposals.filter(it => it.is_awaited()).flat_map(it => [it.given, it.asked])
+      tested = if rng.below(10) == 0 {
+        bull
+      } else {
+        promised.first_where(it => not model.has_papers(it)) else bull
+      }
+
+      :examine([true, false].map(is_trich => Exam {
+        bull: tested,
+        is_trich,
+        is_pass: true,
+        day: model.day,
+      }))
+    }
+    "examine" => {
+      age = try rng.choice([-1, 0, 15, 45, 60, 61, 165, 180, 181])
+      :examine([
+        Exam {
+          bull,
+          is_trich: rng.below(2) == 0,
+          is_pass: rng.below(2) == 0,
+          day: model.day - age,
+        },
+      ])
+    }
+    "strike_out" => if model.exams.is_empty() {
+      none
+    } else {
+      :strike_out(rng.below(model.exams.size))
+    }
     "dispute" => :dispute(bull)
     "uphold" => :uphold(bull)
     else => :correct(bull, if rng.below(3) == 0 { none } else { other })
@@ -124,6 +170,7 @@ data Exchange {
   screens: Map<(Int, Int), Swap> = Map(),
   proposals: List<(Text, Swap)> = [],
   request_ids: List<Text> = [],
+  test_keys: List<(Text, Text)> = [],          // The bull's id, and then the test's.
   dispute_ids: Map<(Int, Int), Text> = Map(),  // It's each rancher's latest about each bull.
 }
 
@@ -200,15 +247,20 @@ fn Exchange.send(edit self, ranch: Int, action: Action) {
       id = member.send(Server.trading.propose(Seen.of(swap)))
       @proposals.push((id, copy swap))
     }
-    :accept(i) => {
-      (id, first_seen) = @proposals[i]
-      shown = member.send(Server.trades.show(id)).swap catch e {
-        expect e.kind is :not_found
-        none
-      }
-
-      member.send(Server.trading.accept(id, Seen.of(shown else first_seen)))
+    :accept(i) => member.send(Server.trading.accept(@proposals[i].0, @seen_by(member, i)))
+    :confirm(i) => member.send(Server.handover.confirm(@proposals[i].0, @seen_by(member, i)))
+    :examine(exams) => for Exam { bull, is_trich, is_pass, day, .. } in exams {
+      id = record_test(
+        member,
+        ids[bull],
+        if is_trich { :trich } else { :soundness },
+        if is_pass { :passed } else { :failed },
+        on: day,
+      )
+      @test_keys.push((ids[bull], id))
     }
+    :strike_out(i) =>
+      @secretary.send(Server.health.strike_out(@test_keys[i].0, @test_keys[i].1, "A slip."))
     :decline(i) => member.send(Server.trading.decline(@proposals[i].0))
     :withdraw(i) => member.send(Server.trading.withdraw(@proposals[i].0))
     :dispute(bull) => @dispute_ids[(ranch, bull)] = dispute(member, ids[bull])
@@ -230,6 +282,17 @@ fn Exchange.send(edit self, ranch: Int, action: Action) {
   }
 }
 
+// The swap as the trade's page shows it to them, or else as it was proposed.
+fn Exchange.seen_by(self, member: TestClient, proposal: Int) -> Seen<Swap> {
+  (id, first_seen) = @proposals[proposal]
+  shown = member.send(Server.trades.show(id)).swap catch e {
+    expect e.kind is :not_found
+    none
+  }
+
+  Seen.of(shown else first_seen)
+}
+
 fn answer(member: TestClient, id: Str, is_approved: Bool) {
   member.send(if is_approved { Server.requests.approve(id) } else { Server.requests.refuse(id) })
 }
@@ -248,6 +311,8 @@ fn Exchange.compare(edit self, model: Model, ranch: Int) {
   own = all.filter(bull => model.bulls[bull].ranch == ranch)
   expect herd.bulls.map(it => (number(it.bull), it.standing is :offered)).sorted()
     == own.map(bull => (bull, model.bulls[bull].is_offered))
+  expect herd.bulls.filter(it => it.papers is :in_order(_)).map(it => number(it.bull)).sorted()
+    == own.filter(bull => model.has_papers(bull))
   expect herd.sires.map(it => number(it.bull)).sorted()
     == all.filter(it => model.sires.has((ranch, it)))
   expect member.send(Server.trades.list()).map(it => Text(it.phase.name)) == model.phases(ranch)

@@ -33,7 +33,7 @@ export mutation record(edit db: State, edit tx: Tx, bull_id: Text, new: NewTest)
 
   if kind is :trich and outcome is :failed {
     db.bulls.put(bull_id, Bull { ..bull, standing: :on_ranch })
-    moves.end_proposals(edit db.trades, tx.now, bull_id, :failed_trich(bull_id))
+    moves.end_trades(edit db.trades, tx.now, bull_id, :failed_trich(bull_id))
   }
 
   id

@@ -58,7 +58,7 @@ pub fn trich_stops_trading(before: State, after: State) -> Bool {
     test = new_test else return true
     if test.kind is not :trich or test.outcome is :passed or test.strike is not none { return true }
     after.bulls.get(bull_id)?.standing != :offered
-      and trade_rules.has_no_open_proposal(after, bull_id)
+      and trade_rules.has_only_ended_trades(after, bull_id)
   })
     and after.bulls.all_changes(before.bulls, (id, old_bull, new_bull) => {
       old_bull?.standing == :offered or new_bull?.standing != :offered or not after.has_trich(id)

@@ -20,7 +20,7 @@ export mutation describe(
   new = change.over(description_of(bull))
   db.bulls.put(id, Bull { ..bull, name: new.name, breed: new.breed, notes: new.notes })
   if new.breed != bull.breed {
-    moves.end_proposals(edit db.trades, tx.now, id, :record_changed(id))
+    moves.end_trades(edit db.trades, tx.now, id, :record_changed(id))
   }
 
   // People pick a father by his name, so a new one mustn't pass unseen.
@@ -39,7 +39,7 @@ export mutation name_father(edit db: State, edit tx: Tx, id: Text, father: Fathe
   bull = access.bull_to_change(db, access.writer(tx), id, :name_father)
   father_id = bulls.find_or_record(edit db, edit tx, father, bull.born) else return
   db.bulls.put(id, Bull { ..bull, father_id })
-  moves.end_proposals(edit db.trades, tx.now, id, :record_changed(id))
+  moves.end_trades(edit db.trades, tx.now, id, :record_changed(id))
   db.add_event(edit tx, id, "His father was named as {db.bull(father_id).name}.")
 }
 

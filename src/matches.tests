@@ -185,7 +185,7 @@ test "a bull who was traded away and taken off the list of sires is flagged on h
     with test_tabs {
   play(() => {
     Association { ann, bo, .. } = association()
-    bo.client.send(bo.acceptance(ann.propose_to(bo)))
+    ann.trade_with(bo)
     years = herd_of(ann.client).sires[0].years
     ann.client.send(Server.sires.remove(ann.bull_id, Seen.of(years)))
     bo.client.send(Server.offers.set_offered(ann.bull_id, true))

@@ -15,6 +15,8 @@ test "two ranches talk a trade over, and go on once it's made" with test_tabs {
     tab.type("Message", "Has he been tested?")
     tab.click("Send")
     bo.client.send(bo.acceptance(id))
+    ann.confirm_first(bo, id)
+    bo.confirm(id)
     bo.client.send(Server.messages.send(id, "Yes. I can haul on Friday."))
 
     expect becomes_true(

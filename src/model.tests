@@ -14,12 +14,24 @@ pub data Animal {
   was_father_corrected: Bool = false,
 }
 
+// `is_new` means that it was recorded since he last came to his ranch.
+pub data Exam {
+  bull: Int,
+  is_trich: Bool,
+  is_pass: Bool,
+  day: Int,
+  is_new: Bool = true,
+  is_struck: Bool = false,
+}
+
 pub data Proposal {
   proposer: Int,
   given: Int,
   recipient: Int,
   asked: Int,
   day: Int,
+  is_agreed: Bool = false,
+  confirmed_by: Set<Int> = Set(),
   ending: Text? = none,
 }
 
@@ -30,12 +42,13 @@ pub data Model {
   sires: Set<(Int, Int)> = Set(),  // The ranch, and then the bull.
   stood: Set<(Int, Int)> = Set(),  // Likewise, for every ranch that a bull has been on.
   proposals: List<Proposal> = [],
+  exams: List<Exam> = [],
   requests: List<Asking> = [],
   disputes: Set<(Int, Int)> = Set(),  // These are the open ones: the author, and then the bull.
   day: Int = 0,
 }
 
-// What a rancher tries to do. The secretary, who has no ranch, does the last three. The last two
+// What a rancher tries to do. The secretary, who has no ranch, does the last four. The last two
 // are about that rancher's dispute.
 pub type Action =
   | offer(bull: Int)
@@ -52,14 +65,20 @@ pub type Action =
   | accept(proposal: Int)
   | decline(proposal: Int)
   | withdraw(proposal: Int)
+  | confirm(proposal: Int)
+  | examine(List<Exam>)
   | dispute(bull: Int)
+  | strike_out(exam: Int)
   | secretary_answers(request: Int, is_approved: Bool)
   | uphold(bull: Int)
   | correct(bull: Int, father: Int?)
 
 pub fn Model.allows(self, ranch: Int, action: Action) -> Bool {
   match action {
-    :offer(bull) | :end_offer(bull) | :sell(bull) => @bulls[bull].ranch == ranch
+    :offer(bull) => @bulls[bull].ranch == ranch
+      and not @exams_of(bull).any(it => it.is_trich and not it.is_pass)
+      and not @proposals.any(it => it.is_awaited() and it.has(bull))
+    :end_offer(bull) | :sell(bull) => @bulls[bull].ranch == ranch
     :take_in(bull) => @bulls[bull].ranch is none
       and not @requests.any(it => it.is_waiting and it.ranch == ranch and it.bull == bull)
     :answer(i, _) => @requests[i].is_waiting and @bulls[@requests[i].bull].keeper == ranch
@@ -79,6 +98,9 @@ pub fn Model.allows(self, ranch: Int, action: Action) -> Bool {
     :accept(i) => @allows_answer(ranch, i) and @can_swap(@proposals[i].given, @proposals[i].asked)
     :decline(i) => @allows_answer(ranch, i)
     :withdraw(i) => @proposals[i].proposer == ranch and @is_live(@proposals[i])
+    :confirm(i) => @can_confirm(ranch, @proposals[i])
+    :examine(exams) => exams.all(it => @bulls[it.bull].ranch == ranch and it.day <= @day)
+    :strike_out(i) => not @exams[i].is_struck
     :dispute(bull) => not @disputes.has((ranch, bull))
     :uphold(bull) => @disputes.has((ranch, bull))
     :correct(bull, father) => father != @bulls[bull].father and (father else -1) < bull
@@ -87,6 +109,31 @@ pub fn Model.allows(self, ranch: Int, action: Action) -> Bool {
 
 fn Model.allows_answer(self, ranch: Int, proposal: Int) -> Bool {
   @proposals[proposal].recipient == ranch and @is_live(@proposals[proposal])
+}
+
+fn Model.can_confirm(self, ranch: Int, it: Proposal) -> Bool {
+  it.is_awaited()
+    and (it.proposer == ranch or it.recipient == ranch)
+    and @has_papers(it.given)
+    and @has_papers(it.asked)
+    and @may_join(it.given, it.recipient)
+    and @may_join(it.asked, it.proposer)
+}
+
+fn Model.exams_of(self, bull: Int) -> List<Exam> {
+  @exams.filter(it => it.bull == bull and not it.is_struck)
+}
+
+pub fn Model.has_papers(self, bull: Int) -> Bool {
+  passes = @exams_of(bull).filter(it => it.is_pass and it.is_new)
+  failures = @exams_of(bull).filter(it => not it.is_pass)
+  passes.any(it => it.is_trich and @day - it.day <= 60)
+    and passes.any(
+      it => not it.is_trich
+        and @day - it.day <= 180
+        and failures.all(failure => failure.day < it.day)
+    )
+    and not failures.any(it => it.is_trich)
 }
 
 pub fn Model.apply(edit self, ranch: Int, action: Action) {
@@ -103,12 +150,12 @@ pub fn Model.apply(edit self, ranch: Int, action: Action) {
     }
     :withdraw_request(i) => @requests[i].is_waiting = false
     :describe(bull, is_hereford) => {
-      if is_hereford != @bulls[bull].is_hereford { @end_proposals(bull) }
+      if is_hereford != @bulls[bull].is_hereford { @end_trades(bull) }
       @bulls[bull].is_hereford = is_hereford
     }
     :name_father(bull, father) => {
       @bulls[bull].father = father
-      @end_proposals(bull)
+      @end_trades(bull)
     }
     :list_sire(bull) => _ = @sires.add((ranch, bull))
     :remove_sire(bull) => _ = @sires.swap_remove((ranch, bull))
@@ -117,11 +164,27 @@ pub fn Model.apply(edit self, ranch: Int, action: Action) {
       @proposals.push(Proposal { proposer: ranch, given, recipient, asked, day: @day })
     }
     :accept(i) => {
+      Proposal { given, asked, .. } = copy @proposals[i]
+      @proposals[i].is_agreed = true
+      @end_offer(given)
+      @end_offer(asked)
+    }
+    :confirm(i) => {
+      _ = @proposals[i].confirmed_by.add(ranch)
+      if @proposals[i].confirmed_by.size < 2 { return }
       Proposal { proposer, given, recipient, asked, .. } = copy @proposals[i]
       @proposals[i].ending = "completed"
       @move(given, recipient)
       @move(asked, proposer)
     }
+    :examine(exams) => for exam in exams {
+      @exams.push(exam)
+      if exam.is_trich and not exam.is_pass {
+        @end_offer(exam.bull)
+        @end_trades(exam.bull)
+      }
+    }
+    :strike_out(i) => @exams[i].is_struck = true
     :decline(i) => @proposals[i].ending = "declined"
     :withdraw(i) => @proposals[i].ending = "withdrawn"
     :dispute(bull) => _ = @disputes.add((ranch, bull))
@@ -129,7 +192,7 @@ pub fn Model.apply(edit self, ranch: Int, action: Action) {
     :correct(bull, father) => {
       @bulls[bull].father = father
       @bulls[bull].was_father_corrected = true
-      @end_proposals(bull)
+      @end_trades(bull)
       _ = @disputes.swap_remove((ranch, bull))
     }
   }
@@ -137,11 +200,16 @@ pub fn Model.apply(edit self, ranch: Int, action: Action) {
 
 fn Model.move(edit self, bull: Int, to: Int?) {
   @end_offer(bull)
+  @end_trades(bull)
   @bulls[bull].ranch = to
   ranch = to else return
   @bulls[bull].keeper = ranch
   _ = @stood.add((ranch, bull))
   _ = @sires.add((ranch, bull))
+  for edit exam in @exams {
+    if exam.bull == bull { exam.is_new = false }
+  }
+
   for edit request in @requests {
     if request.bull == bull { request.is_waiting = false }
   }
@@ -149,19 +217,24 @@ fn Model.move(edit self, bull: Int, to: Int?) {
 
 fn Model.end_offer(edit self, bull: Int) {
   @bulls[bull].is_offered = false
-  @end_proposals(bull)
-}
-
-fn Model.end_proposals(edit self, bull: Int) {
   for i in 0..@proposals.size {
     if @proposals[i].has(bull) and @is_live(@proposals[i]) { @proposals[i].ending = "fell_through" }
   }
 }
 
+fn Model.end_trades(edit self, bull: Int) {
+  for i, it in copy @proposals {
+    if it.has(bull) and (@is_live(it) or it.is_awaited()) { @proposals[i].ending = "fell_through" }
+  }
+}
+
+// It's agreed, and hasn't ended.
+pub fn Proposal.is_awaited(self) -> Bool { @is_agreed and @ending is none }
+
 fn Proposal.has(self, bull: Int) -> Bool { @given == bull or @asked == bull }
 
 pub fn Model.is_live(self, proposal: Proposal) -> Bool {
-  proposal.ending is none and @day < proposal.day + 30
+  proposal.ending is none and not proposal.is_agreed and @day < proposal.day + 30
 }
 
 // Whether two different ranches offer them.
@@ -207,6 +280,7 @@ pub fn Model.phases(self, ranch: Int) -> List<Text> {
 
 fn Model.phase(self, proposal: Proposal, ranch: Int) -> Text {
   if proposal.ending is some(ending) { return ending }
+  if proposal.is_agreed { return "agreed" }
   if not @is_live(proposal) { return "expired" }
   if proposal.recipient == ranch { "your_turn" } else { "their_turn" }
 }

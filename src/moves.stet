@@ -17,11 +17,11 @@ pub fn leave(edit db: State, tx: Tx, bull_id: Str) {
   bull.standing = :away
   bull.stay += 1
   db.bulls.put(bull_id, bull)
-  end_proposals(edit db.trades, tx.now, bull_id, :bull_gone(bull_id))
+  end_trades(edit db.trades, tx.now, bull_id, :bull_gone(bull_id))
 }
 
 // They stay ended even if he comes back, since the other rancher has been told so.
-pub fn end_proposals(edit trades: Trades, now: Moment, bull_id: Str, status: TradeStatus) {
+pub fn end_trades(edit trades: Trades, now: Moment, bull_id: Str, status: TradeStatus) {
   require status is :bull_gone(_) | :offer_ended(_) | :record_changed(_) | :failed_trich(_)
   claim every id: Text {
     trades.row(id) == if_ended((old trades).row(id), now, bull_id, status)
@@ -48,14 +48,14 @@ pub fn end_proposals(edit trades: Trades, now: Moment, bull_id: Str, status: Tra
 // would revive it. An acceptance checks that both bulls are still on offer, but can't tell that one
 // has changed.
 fn is_ended_by(trade: Trade, status: TradeStatus, now: Moment) -> Bool {
-  if status is :record_changed(_) | :failed_trich(_) {
-    trade.status is :open
-  } else {
-    trade.is_live(now)
+  match status {
+    :record_changed(_) | :failed_trich(_) => trade.status is :open | :agreed
+    :bull_gone(_) => trade.is_live(now) or trade.status is :agreed
+    else => trade.is_live(now)
   }
 }
 
-// What a row becomes when that bull's proposals are ended.
+// What a row becomes when that bull's trades are ended.
 spec fn if_ended(row: Trade?, now: Moment, bull_id: Str, status: TradeStatus) -> Trade? {
   trade = try row
   if trade.has_bull(bull_id) and is_ended_by(trade, status, now) {

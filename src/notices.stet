@@ -11,6 +11,8 @@ pub table News | subject: Str                   | verb: Str {
   proposed     | "A ranch has proposed a trade" | "has proposed a trade"
   accepted     | "Your trade was accepted"      | "has accepted your trade"
   declined     | "Your trade was declined"      | "has declined your trade"
+  confirmed    | "A handover was confirmed"     | "has confirmed the handover"
+  completed    | "Your trade has been made"     | "has confirmed too, so the trade is made"
   wrote        | "A message about your trade"   | "has written about the trade"
 }
 

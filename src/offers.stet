@@ -13,6 +13,10 @@ export mutation set_offered(edit db: State, edit tx: Tx, id: Text, is_offered: B
       fail calls.invalid("{bull.name} has failed a trich test, so he can't be offered.")
     }
 
+    if db.is_promised(id) {
+      fail calls.invalid("{bull.name} is promised in an agreed trade, so he can't be offered.")
+    }
+
     db.bulls.put(id, Bull { ..bull, standing: :offered })
   } else {
     withdraw(edit db, tx, id)
@@ -57,9 +61,9 @@ spec fn has_changed(before: State, after: State, bull_id: Str) -> Bool {
   after.bulls.row(bull_id) != before.bulls.row(bull_id)
 }
 
-fn withdraw(edit db: State, tx: Tx, id: Str) {
+pub fn withdraw(edit db: State, tx: Tx, id: Str) {
   bull = db.bull(id)
   if bull.standing is not :offered { return }
   db.bulls.put(id, Bull { ..bull, standing: :on_ranch })
-  moves.end_proposals(edit db.trades, tx.now, id, :offer_ended(id))
+  moves.end_trades(edit db.trades, tx.now, id, :offer_ended(id))
 }

@@ -6,6 +6,7 @@ import server/backend { Now, Tx, User }
 import ./account
 import ./bull_page
 import ./disputes
+import ./handover
 import ./herd_book
 import ./herds
 import ./matches
@@ -120,7 +121,12 @@ fn outcome<T, E>(f: fn() -> T fails E) -> Outcome<T, E> {
 // ## Writing
 
 // Every mutation that takes a trade's id, with its other arguments.
-pub type Mutation = accept(Seen<Swap>) | decline | withdraw | send(MessageText)
+pub type Mutation =
+  | accept(Seen<Swap>)
+  | decline
+  | withdraw
+  | confirm(Seen<Swap>)
+  | send(MessageText)
 
 // An outsider gets the same refusal whether or not there is such a trade.
 pub fn outsider_finds_no_trade(edit db: State, edit tx: Tx, id: Text, mutation: Mutation) -> Bool
@@ -140,6 +146,7 @@ fn attempt(edit db: State, edit tx: Tx, id: Text, mutation: Mutation) {
     :accept(seen) => trading.accept(edit db, edit tx, id, seen)
     :decline => trading.decline(edit db, edit tx, id)
     :withdraw => trading.withdraw(edit db, edit tx, id)
+    :confirm(seen) => handover.confirm(edit db, edit tx, id, seen)
     :send(text) => messages.send(edit db, edit tx, id, text)
   }
 }

@@ -186,6 +186,7 @@ pub data Side { ranch_id: Text, bull_id: Text }
 // The last four cases have the id of the bull that the trade fell through for.
 pub type TradeStatus =
   | open
+  | agreed
   | completed
   | declined
   | withdrawn
@@ -200,6 +201,11 @@ pub data Trade {
   proposed_at: Moment,
   status: TradeStatus = :open,
   ended_at: Moment? = none,
+
+  // These stay set once it has ended. A trade that an earlier release made has none of them.
+  was_agreed: Bool = false,
+  has_proposer_confirmed: Bool = false,
+  has_recipient_confirmed: Bool = false,
 } where proposer.ranch_id != recipient.ranch_id
 
 // Thirty days. After that, the proposer may have made other plans.
@@ -218,8 +224,14 @@ pub fn Trade.is_live(self, now: Moment) -> Bool {
   @status is :open and now < @expires_at()
 }
 
-// Once it's made, they still have the hauling to arrange.
-pub fn Trade.takes_messages(self, now: Moment) -> Bool { @is_live(now) or @status is :completed }
+pub fn Trade.takes_messages(self, now: Moment) -> Bool {
+  @is_live(now) or @status is :agreed | :completed
+}
+
+// For one of its two ranches.
+pub fn Trade.is_confirmed_by(self, ranch_id: Str) -> Bool {
+  if @proposer.ranch_id == ranch_id { @has_proposer_confirmed } else { @has_recipient_confirmed }
+}
 
 pub fn Trade.has_bull(self, id: Str) -> Bool {
   claim result == [@proposer, @recipient].any(side => side.bull_id == id)

@@ -17,6 +17,7 @@ import ./keeping
 import ./matches
 import ./offers
 import ./trading
+import ./handover
 import ./trades
 import ./messages
 import ./disputes
@@ -46,6 +47,7 @@ pub fn add(edit router: backend.Router) {
   matches.add_routes(edit router)
   offers.add_routes(edit router)
   trading.add_routes(edit router)
+  handover.add_routes(edit router)
   trades.add_routes(edit router)
   messages.add_routes(edit router)
   disputes.add_routes(edit router)

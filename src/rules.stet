@@ -7,9 +7,11 @@ import ./state { State }
 // Who may give him a new keeper is up to `new_keepers_are_approved`, or for a bull who is on a
 // ranch, to trade_rules.stet.
 pub fn keepers_keep_bulls(before: State, after: State, user_id: Str, is_secretary: Bool) -> Bool {
-  after.bulls.all_changes(before.bulls, (_, old_bull, new_bull) => match (old_bull, new_bull) {
+  after.bulls.all_changes(before.bulls, (id, old_bull, new_bull) => match (old_bull, new_bull) {
     (some(was), some(bull)) => if bull.keeper_id == was.keeper_id {
-      was.keeper_id == user_id or (is_secretary and not is_newly_offered(was, bull))
+      was.keeper_id == user_id
+        or (is_secretary and not is_newly_offered(was, bull))
+        or (has_only_left_the_exchange(was, bull) and after.is_promised(id))
     } else {
       has_only_moved(was, bull)
     }
@@ -35,6 +37,11 @@ pub fn new_keepers_are_approved(
 // Only a ranch itself puts its bull on the exchange.
 fn is_newly_offered(was: Bull, bull: Bull) -> Bool {
   bull.standing is :offered and was.standing is not :offered
+}
+
+// Accepting a trade does this to the other ranch's bull.
+fn has_only_left_the_exchange(was: Bull, bull: Bull) -> Bool {
+  was.standing is :offered and bull == Bull { ..was, standing: :on_ranch }
 }
 
 fn has_only_moved(was: Bull, bull: Bull) -> Bool {

@@ -89,7 +89,7 @@ test "a father whom the secretary strikes out can't be named again by the keeper
 test "a rancher is warned if a correction shows that a bull they've traded for is kin" {
   play(() => {
     (ann, bo) = (trader("ann", "Boone"), trader("bo", "Cash"))
-    bo.client.send(bo.acceptance(ann.propose_to(bo)))
+    ann.trade_with(bo)
     amend(secretary(), bo.bull_id, it => {
       it.father_id = pedigree_of(ann.client, ann.bull_id).father_id
     })

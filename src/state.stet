@@ -109,7 +109,12 @@ pub DisputeIndexes is store.Indexes<Text, Dispute> {
 
 pub type Trades = store.Table<Text, Trade, store.InMemory, TradeIndexes>
 
-pub data TradeIndexes { ranch: store.Index<Text>, bull: store.Index<Text> }
+// `agreed` has only the agreed trades, by their bulls.
+pub data TradeIndexes {
+  ranch: store.Index<Text>,
+  bull: store.Index<Text>,
+  agreed: store.Index<Text>,
+}
 
 pub TradeIndexes is store.Indexes<Text, Trade> {
   fn add_keys(edit self, _id: Text, trade: Trade) {
@@ -117,6 +122,9 @@ pub TradeIndexes is store.Indexes<Text, Trade> {
     @ranch.add(trade.recipient.ranch_id)
     @bull.add(trade.proposer.bull_id)
     @bull.add(trade.recipient.bull_id)
+    if trade.status is not :agreed { return }
+    @agreed.add(trade.proposer.bull_id)
+    @agreed.add(trade.recipient.bull_id)
   }
 }
 
@@ -158,6 +166,14 @@ pub fn State.is_offering(self, side: Side) -> Bool {
 
 pub fn State.live_trades_of(self, bull_id: Str, now: Moment) -> List<(Text, Trade)> {
   @trades.all_with_key(it => it.bull, bull_id).to_list().filter(((_, trade)) => trade.is_live(now))
+}
+
+pub fn State.is_promised(self, bull_id: Str) -> Bool {
+  claim result == any id: Text {
+    @trades.row(id) is some(it) and it.has_bull(bull_id) and it.status is :agreed
+  }
+
+  @trades.count_by(it => it.agreed, bull_id) > 0
 }
 
 pub fn State.is_asking_for(self, ranch_id: Str, bull_id: Str) -> Bool {
@@ -285,10 +301,28 @@ pub State is saved_state.Stored {
     proved require kept_consent
 
     kept_together = tx.keeps_rule(
-      "a trade moves both bulls together, in time, and only if neither has gone elsewhere",
-      trade_rules.both_bulls_move(before, after, tx.now),
+      "a trade moves both bulls together, and only if neither has gone elsewhere",
+      trade_rules.both_bulls_move(before, after),
     )
     proved require kept_together
+
+    kept_agreements = tx.keeps_rule(
+      "a trade is only agreed in time, which takes both bulls off the exchange and moves neither",
+      trade_rules.agreeing_moves_nothing(before, after, tx.now),
+    )
+    proved require kept_agreements
+
+    kept_promises = tx.keeps_rule(
+      "no trade stays agreed once one of its bulls has left or is offered",
+      trade_rules.promised_bulls_stay(before, after),
+    )
+    proved require kept_promises
+
+    kept_confirmations = tx.keeps_rule(
+      "a trade is made just when both ranches have confirmed, each with both bulls' papers in order",
+      trade_rules.both_confirm_with_papers(before, after, tx.now),
+    )
+    proved require kept_confirmations
 
     kept_from_theft = tx.keeps_rule(
       "nobody takes a bull from another ranch except by a trade",
@@ -303,13 +337,13 @@ pub State is saved_state.Stored {
     proved require kept_approvals
 
     kept_apart = tx.keeps_rule(
-      "no trade is proposed or made that would put a bull among close kin",
+      "no trade is proposed, agreed or confirmed that would put a bull among close kin",
       trade_rules.kin_are_kept_apart(before, after),
     )
     proved require kept_apart
 
     kept_offers = tx.keeps_rule(
-      "a trade is only proposed or made while both bulls are on offer",
+      "a trade is only proposed or agreed while both bulls are on offer",
       trade_rules.both_bulls_are_offered(before, after),
     )
     proved require kept_offers
@@ -333,7 +367,7 @@ pub State is saved_state.Stored {
     proved require kept_endings
 
     kept_terms = tx.keeps_rule(
-      "no proposal stays open once a bull's number, year of birth, father or breed has changed",
+      "no trade stays open or agreed once a bull's number, birth, father or breed has changed",
       trade_rules.proposals_end_with_records(before, after),
     )
     proved require kept_terms

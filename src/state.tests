@@ -1,7 +1,7 @@
 // These tests break each rule on purpose. The mutations never do, so nothing else would notice if a
 // rule were weakened or removed.
 import time
-import ./records { BullNumber, RequestStatus, Ruling, Strike, TradeStatus, Year }
+import ./records { BullNumber, RequestStatus, Ruling, Strike, TestKind, TradeStatus, Year }
 
 const today = time.parse("2027-03-01T09:00:00Z") else panic("it's a time")
 const secretary = Role.secretary.rank()
@@ -85,6 +85,19 @@ test "only his keeper or the secretary changes a bull's record" {
     .contains(rule)
   expect refusal("cy", db => db.bulls.put("new", a_bull("4", "bo"))).contains(rule)
   expect refusal("cy", db => db.bulls.remove("bos")).contains(rule)
+}
+
+test "accepting a trade ends the offer of the other ranch's bull, and changes nothing else" {
+  var before = sample_state()
+  before.bulls.insert("cys", a_bull("4", "cy"))
+  expect refusal_from(before, saved_state.fake_tx("bo", today), db => {
+    agree(edit db)
+    if each(true, false) {
+      set_standing(edit db, "cys", :on_ranch)
+    } else {
+      change_bull(edit db, "anns", bull => { bull.name = "Rex" })
+    }
+  }).contains("changes a bull's record")
 }
 
 test "a father is in the herd book, and was born before his son" {
@@ -200,7 +213,7 @@ test "a bull who has a history, a dispute, a proposal or a test is never deleted
 test "only his own ranch offers a bull, and a move changes nothing else about him" {
   rule = "changes a bull's record"
   expect refusal("di", secretary, db => set_standing(edit db, "sire", :offered)).contains(rule)
-  expect refusal("bo", db => {
+  expect refusal_when_ready("bo", db => {
     make_deal(edit db)
     if each(true, false) {
       set_standing(edit db, "bos", :offered)
@@ -290,19 +303,53 @@ fn move(edit db: State, bull_id: Str, ranch_id: Str) {
   db.services.put((ranch_id, bull_id), Service { first, last: none })
 }
 
+const agreed_trade = Trade { ..a_trade, status: :agreed, was_agreed: true }
+const half_confirmed = Trade { ..agreed_trade, has_proposer_confirmed: true }
+const made_trade = Trade { ..half_confirmed, status: :completed, has_recipient_confirmed: true }
+
+fn agree(edit db: State) {
+  db.trades.put("deal", agreed_trade)
+  for id in ["anns", "bos"] { set_standing(edit db, id, :on_ranch) }
+}
+
+// The deal is agreed, both bulls are tested, and Ann has confirmed.
+fn ready_state() -> State {
+  var ready = sample_state()
+  agree(edit ready)
+  ready.trades.put("deal", half_confirmed)
+  for id in ["anns", "bos"] {
+    for kind in TestKind.all {
+      ready.tests.insert((id, kind.name), HealthTest { ..a_test, kind })
+    }
+  }
+
+  ready
+}
+
+fn refusal_when_ready(user_id: Str, make_edit: fn(edit State)) -> Text {
+  refusal_from(ready_state(), saved_state.fake_tx(user_id, today), make_edit)
+}
+
 fn make_deal(edit db: State) {
-  end_deal(edit db, :completed)
+  db.trades.put("deal", made_trade)
   move(edit db, "anns", "bo")
   move(edit db, "bos", "ann")
 }
 
 test "a proposal's terms never change, and each ranch only speaks for itself" {
   rule = "speaks for itself"
-  expect refusal("bo", make_deal) == ""
+  expect refusal("bo", agree) == ""
+  expect refusal_when_ready("bo", make_deal) == ""
   expect refusal("bo", db => db.trades.put("forged", a_trade)).contains(rule)
   expect refusal("bo", db => end_deal(edit db, :withdrawn)).contains(rule)
   expect refusal("ann", db => end_deal(edit db, :declined)).contains(rule)
-  expect refusal("ann", make_deal).contains(rule)
+  expect refusal("ann", agree).contains(rule)
+  expect refusal("bo", make_deal).contains(rule)
+  expect refusal_when_ready("ann", make_deal).contains(rule)
+  expect refusal_when_ready("ann", agree).contains(rule)
+  expect refusal("bo", db => db.trades.put("deal", half_confirmed)).contains(rule)
+  expect refusal("ann", db => db.trades.put("again", Trade { ..made_trade, status: :open }))
+    .contains(rule)
   expect refusal("ann", db => db.trades.remove("deal")).contains(rule)
   expect refusal("ann", db => db.trades.put("deal", Trade { ..a_trade, ended_at: today }))
     .contains(rule)
@@ -317,28 +364,61 @@ test "a proposal's terms never change, and each ranch only speaks for itself" {
 
   var declined = sample_state()
   end_deal(edit declined, :declined)
+  expect refusal_from(declined, saved_state.fake_tx("bo", today), agree).contains(rule)
   expect refusal_from(declined, saved_state.fake_tx("bo", today), make_deal).contains(rule)
 }
 
-test "a trade moves both bulls together, in time, and only if neither has gone elsewhere" {
+test "a trade moves both bulls together, and only if neither has gone elsewhere" {
   rule = "moves both bulls together"
-  expect refusal("bo", db => {
-    end_deal(edit db, :completed)
+  expect refusal_when_ready("bo", db => {
+    db.trades.put("deal", made_trade)
     if each(true, false) { move(edit db, "anns", "bo") } else { move(edit db, "bos", "ann") }
   }).contains(rule)
 
-  expect refusal_from(sample_state(), saved_state.fake_tx("bo", today + 720h), make_deal)
-    .contains(rule)
-
-  var moved_on = sample_state()
+  var moved_on = ready_state()
   change_bull(edit moved_on, "anns", bull => { bull.keeper_id = "cy" })
   expect refusal_from(moved_on, saved_state.fake_tx("bo", today), make_deal).contains(rule)
+}
+
+test "a trade is only agreed in time, which takes both bulls off the exchange and moves neither" {
+  rule = "only agreed in time"
+  expect refusal_from(sample_state(), saved_state.fake_tx("bo", today + 720h), agree).contains(rule)
+  expect refusal("bo", db => {
+    agree(edit db)
+    set_standing(edit db, each("anns", "bos"), :offered)
+  }).contains(rule)
+}
+
+test "no trade stays agreed once one of its bulls has left or is offered" {
+  expect refusal_when_ready("bo", db => set_standing(edit db, "bos", each(:offered, :away)))
+    .contains("no trade stays agreed")
+}
+
+test "a trade is made just when both ranches have confirmed, each with both bulls' papers in order" {
+  rule = "both ranches have confirmed"
+  expect refusal_when_ready("ann", db => {
+    make_deal(edit db)
+    db.trades.put("deal", Trade { ..half_confirmed, status: :completed })
+  }).contains(rule)
+
+  expect refusal_from(ready_state(), saved_state.fake_tx("bo", today + 24h * 61), make_deal)
+    .contains(rule)
+
+  var untested = ready_state()
+  untested.tests.remove((each("anns", "bos"), each("trich", "soundness")))
+  expect refusal_from(untested, saved_state.fake_tx("bo", today), make_deal).contains(rule)
+  agree(edit untested)
+  expect refusal_from(
+    untested,
+    saved_state.fake_tx("ann", today),
+    db => db.trades.put("deal", half_confirmed),
+  ).contains(rule)
 }
 
 test "a trade takes no bull but its own two, and only as it's completed" {
   expect refusal("bo", db => move(edit db, "anns", "bo")).contains("except by a trade")
 
-  var with_more = sample_state()
+  var with_more = ready_state()
   with_more.bulls.insert("cys", a_bull("4", "cy"))
   expect refusal_from(with_more, saved_state.fake_tx("bo", today), db => {
     make_deal(edit db)
@@ -346,10 +426,13 @@ test "a trade takes no bull but its own two, and only as it's completed" {
   }).contains("except by a trade")
 }
 
-test "no trade is proposed or made that would put a bull among close kin" {
-  var related = sample_state()
-  related.services.insert(each(("bo", "sire"), ("ann", "bos")), since_2022)
-  expect refusal_from(related, saved_state.fake_tx("bo", today), make_deal).contains("close kin")
+test "no trade is proposed, agreed or confirmed that would put a bull among close kin" {
+  var related = sample_state(), ready = ready_state()
+  key = each(("bo", "sire"), ("ann", "bos"))
+  related.services.insert(key, since_2022)
+  ready.services.insert(key, since_2022)
+  expect refusal_from(ready, saved_state.fake_tx("bo", today), make_deal).contains("close kin")
+  expect refusal_from(related, saved_state.fake_tx("bo", today), agree).contains("close kin")
   expect refusal_from(
     related,
     saved_state.fake_tx("ann", today),
@@ -361,13 +444,13 @@ fn set_standing(edit db: State, id: Str, standing: Standing) {
   change_bull(edit db, id, bull => { bull.standing = standing })
 }
 
-test "a trade is only proposed or made while both bulls are on offer" {
+test "a trade is only proposed or agreed while both bulls are on offer" {
   rule = "while both bulls are on offer"
   expect refusal("ann", db => db.trades.put("again", a_trade)) == ""
 
   var before = sample_state()
   set_standing(edit before, each("anns", "bos"), :on_ranch)
-  expect refusal_from(before, saved_state.fake_tx("bo", today), make_deal).contains(rule)
+  expect refusal_from(before, saved_state.fake_tx("bo", today), agree).contains(rule)
   expect refusal_from(
     before,
     saved_state.fake_tx("ann", today),
@@ -427,8 +510,13 @@ test "no proposal stays open once a bull's record has changed, even one that has
       if is_ended { end_deal(edit db, :record_changed("bos")) }
     })
 
-    expect if is_ended { reason == "" } else { reason.contains("no proposal stays open") }
+    expect if is_ended { reason == "" } else { reason.contains("no trade stays open") }
   }
+}
+
+test "nor does a trade stay agreed" {
+  expect refusal_when_ready("bo", db => change_bull(edit db, "bos", it => { it.breed = "Jersey" }))
+    .contains("no trade stays open or agreed")
 }
 
 test "a new name or another bull's correction is no cause to end a proposal" {
@@ -464,11 +552,11 @@ test "a bull's live proposals all end as he leaves or is taken off the exchange"
 
   var with_two = sample_state()
   with_two.trades.insert("again", a_trade)
-  expect refusal_from(with_two, saved_state.fake_tx("bo", today), make_deal).contains(rule)
+  expect refusal_from(with_two, saved_state.fake_tx("bo", today), agree).contains(rule)
 }
 
-test "a trade drops no sire, even from the herd of the ranch that accepts it" {
-  var before = sample_state()
+test "a trade drops no sire, even from the herd of the ranch that completes it" {
+  var before = ready_state()
   before.bulls.insert("older", Bull { ..a_bull("4", "bo"), standing: :away })
   for id in ["bos", "older"] { before.services.insert(("bo", id), since_2022) }
   expect refusal_from(before, saved_state.fake_tx("bo", today), make_deal) == ""
@@ -519,7 +607,7 @@ test "a bull's service begins as he comes, and ends but stays on record as he le
 
 test "each of a bull's moves is in his history" {
   rule = "moves is in his history"
-  expect refusal("bo", db => {
+  expect refusal_when_ready("bo", db => {
     make_deal(edit db)
     db.history.remove((each("anns", "bos"), "moved"))
   }).contains(rule)
@@ -532,7 +620,7 @@ test "each of a bull's moves is in his history" {
 
 test "every ranch that a bull has left stays on record, and no other does" {
   rule = "has left stays on record"
-  expect refusal("bo", db => {
+  expect refusal_when_ready("bo", db => {
     make_deal(edit db)
     db.departures.remove(each(("ann", "anns"), ("bo", "bos")))
   }).contains(rule)

@@ -1,5 +1,6 @@
 // The tests behind the rules about trades in state.stet.
 import ./kinship
+import ./papers
 import ./records { Side, Trade }
 import ./rules
 import ./state { State }
@@ -8,21 +9,42 @@ import ./state { State }
 pub fn each_speaks_for_itself(before: State, after: State, user_id: Str) -> Bool {
   after.trades.all_changes(before.trades, (_, old_trade, new_trade) => {
     trade = new_trade else return false
-    was = old_trade else return trade.status is :open and trade.proposer.ranch_id == user_id
-    has_same_terms = trade == Trade { ..was, status: trade.status, ended_at: trade.ended_at }
-    was.status is :open and has_same_terms and may_end_it(trade, user_id)
+    was = old_trade else return is_new(trade) and trade.proposer.ranch_id == user_id
+    has_same_terms = trade.proposer == was.proposer
+      and trade.recipient == was.recipient
+      and trade.proposed_at == was.proposed_at
+    has_same_terms
+      and may_take_step(was, trade, user_id)
+      and confirms_only_for_itself(was, trade, user_id)
   })
 }
 
-fn may_end_it(trade: Trade, user_id: Str) -> Bool {
-  match trade.status {
-    :open => false
-    :completed | :declined => trade.recipient.ranch_id == user_id
-    :withdrawn => trade.proposer.ranch_id == user_id
-    // Whoever may move a bull, end his offer or change his record also ends the proposals for him.
+fn is_new(trade: Trade) -> Bool {
+  trade.status is :open and not trade.has_proposer_confirmed and not trade.has_recipient_confirmed
+}
+
+fn may_take_step(was: Trade, trade: Trade, user_id: Str) -> Bool {
+  (is_proposer, is_recipient) =
+    (was.proposer.ranch_id == user_id, was.recipient.ranch_id == user_id)
+  match (was.status, trade.status) {
+    (:open, :agreed | :declined) => is_recipient
+    (:open, :withdrawn) => is_proposer
+    (:agreed, :agreed | :completed) => is_proposer or is_recipient
+    // Whoever may move a bull, end his offer, test him or change his record also ends his trades.
     // The next rule says that they really did.
-    :bull_gone(_) | :offer_ended(_) | :record_changed(_) | :failed_trich(_) => true
+    (:open, :offer_ended(_)) => true
+    (:open | :agreed, :bull_gone(_) | :record_changed(_) | :failed_trich(_)) => true
+    else => false
   }
+}
+
+// A ranch only confirms a trade that's agreed, and can't take that back.
+fn confirms_only_for_itself(was: Trade, trade: Trade, user_id: Str) -> Bool {
+  is_handover = was.status is :agreed and trade.status is :agreed | :completed
+  (trade.has_proposer_confirmed == was.has_proposer_confirmed
+      or (trade.has_proposer_confirmed and is_handover and was.proposer.ranch_id == user_id))
+    and (trade.has_recipient_confirmed == was.has_recipient_confirmed
+      or (trade.has_recipient_confirmed and is_handover and was.recipient.ranch_id == user_id))
 }
 
 pub fn proposals_fall_through_for_cause(before: State, after: State) -> Bool {
@@ -64,11 +86,10 @@ fn has_no_live_proposal(db: State, bull_id: Str, now: Moment) -> Bool {
   db.trades.all_with_key(it => it.bull, bull_id).values().all(trade => not trade.is_live(now))
 }
 
-// Only an open proposal can become a trade. One that has expired counts too, since a clock that's
-// set back would revive it.
+// A proposal that has expired counts too, since a clock that's set back would revive it.
 pub fn proposals_end_with_records(before: State, after: State) -> Bool {
   after.bulls.all_changes(before.bulls, (id, _, _) => {
-    not has_record_changed(before, after, id) or has_no_open_proposal(after, id)
+    not has_record_changed(before, after, id) or has_only_ended_trades(after, id)
   })
 }
 
@@ -80,20 +101,25 @@ fn has_record_changed(before: State, after: State, bull_id: Str) -> Bool {
     or bull.breed != was.breed
 }
 
-pub fn has_no_open_proposal(db: State, bull_id: Str) -> Bool {
+pub fn has_only_ended_trades(db: State, bull_id: Str) -> Bool {
   claim result == every id: Text {
-    if db.trades.row(id) is some(trade) and trade.has_bull(bull_id) { trade.status is not :open }
+    if db.trades.row(id) is some(trade) and trade.has_bull(bull_id) {
+      trade.status is not :open | :agreed
+    }
   }
 
-  db.trades.all_with_key(it => it.bull, bull_id).values().all(trade => trade.status is not :open)
+  db.trades
+    .all_with_key(it => it.bull, bull_id)
+    .values()
+    .all(trade => trade.status is not :open | :agreed)
 }
 
 pub fn both_bulls_are_offered(before: State, after: State) -> Bool {
-  after.trades.all_changes(before.trades, (_, _, new_trade) => {
+  after.trades.all_changes(before.trades, (_, old_trade, new_trade) => {
     trade = new_trade else return true
     match trade.status {
       :open => offers_both(before, trade) and offers_both(after, trade)
-      :completed => offers_both(before, trade)
+      :agreed => old_trade?.status == :agreed or offers_both(before, trade)
       else => true
     }
   })
@@ -115,12 +141,46 @@ pub fn proposals_are_dated(before: State, after: State, now: Moment) -> Bool {
   after.trades.all_new_values(before.trades, trade => trade.proposed_at, at => at == now)
 }
 
-pub fn both_bulls_move(before: State, after: State, now: Moment) -> Bool {
+pub fn agreeing_moves_nothing(before: State, after: State, now: Moment) -> Bool {
+  after.trades.all_changes(before.trades, (_, old_trade, new_trade) => {
+    trade = new_trade else return true
+    if trade.status is not :agreed or old_trade?.status == :agreed { return true }
+    now < trade.expires_at() and is_held(after, trade.proposer) and is_held(after, trade.recipient)
+  })
+}
+
+// He's on that ranch, and isn't on offer.
+fn is_held(db: State, side: Side) -> Bool {
+  db.bulls.get(side.bull_id) is some(bull)
+    and bull.standing is :on_ranch
+    and bull.keeper_id == side.ranch_id
+}
+
+pub fn promised_bulls_stay(before: State, after: State) -> Bool {
+  after.bulls.all_changes(before.bulls, (id, old_bull, _) => {
+    was = old_bull else return true
+    side = Side { ranch_id: was.keeper_id, bull_id: id }
+    not is_held(before, side) or is_held(after, side) or not after.is_promised(id)
+  })
+}
+
+// Any change that leaves an agreed trade agreed is a confirmation.
+pub fn both_confirm_with_papers(before: State, after: State, now: Moment) -> Bool {
+  after.trades.all_changes(before.trades, (_, old_trade, new_trade) => {
+    trade = new_trade else return true
+    is_made = trade.status is :completed
+    if not is_made and (trade.status is not :agreed or old_trade?.status != :agreed) { return true }
+    is_made == (trade.has_proposer_confirmed and trade.has_recipient_confirmed)
+      and papers.assess(before, trade.proposer.bull_id, now) is :in_order(_)
+      and papers.assess(before, trade.recipient.bull_id, now) is :in_order(_)
+  })
+}
+
+pub fn both_bulls_move(before: State, after: State) -> Bool {
   after.trades.all_changes(before.trades, (_, _, new_trade) => {
     trade = new_trade else return true
     trade.status is not :completed
-      or (now < trade.expires_at()
-        and has_moved(before, after, trade.proposer, trade.recipient.ranch_id)
+      or (has_moved(before, after, trade.proposer, trade.recipient.ranch_id)
         and has_moved(before, after, trade.recipient, trade.proposer.ranch_id))
   })
 }
@@ -137,18 +197,18 @@ pub fn only_trades_take_bulls(before: State, after: State) -> Bool {
     (some(was), some(bull)) = (old_bull, new_bull) else return true
     if bull.keeper_id == was.keeper_id or was.standing is :away { return true }
     trade_id = bull.last_trade_id else return false
-    before.trades.get(trade_id)?.status == :open
+    before.trades.get(trade_id)?.status == :agreed
       and after.trades.get(trade_id) is some(trade)
       and trade.status is :completed
       and trade.has_bull(id)
   })
 }
 
-// A proposal that a later correction shows to be unsafe stays open, but can't be completed.
+// A trade that later records show to be unsafe stays open or agreed, but can't go any further.
 pub fn kin_are_kept_apart(before: State, after: State) -> Bool {
   after.trades.all_changes(before.trades, (_, _, new_trade) => {
     trade = new_trade else return true
-    trade.status is not :open | :completed
+    trade.status is not :open | :agreed | :completed
       or (has_no_kin_in(before, trade.proposer.bull_id, trade.recipient.ranch_id)
         and has_no_kin_in(before, trade.recipient.bull_id, trade.proposer.ranch_id))
   })

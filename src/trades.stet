@@ -8,7 +8,15 @@ import ./records { Side, Trade, TradeStatus }
 import ./state { State }
 import ./swaps { Swap }
 
-pub type Phase = your_turn | their_turn | completed | declined | withdrawn | expired | fell_through
+pub type Phase =
+  | your_turn
+  | their_turn
+  | agreed
+  | completed
+  | declined
+  | withdrawn
+  | expired
+  | fell_through
 
 pub data TradeView {
   key id: Text,
@@ -18,9 +26,15 @@ pub data TradeView {
   their_ranch: RanchLink,
   proposed_at: Moment,
   expires_at: Moment,
-  swap: Swap?,          // While it's live, this is how the bulls would suit the herds today.
-  papers: BothPapers?,  // These are today's too.
-  ending: Text?,        // Once it isn't, this says why.
+  have_i_confirmed: Bool,
+  have_they_confirmed: Bool,
+  can_confirm: Bool,  // The reader could confirm it now, and hasn't.
+
+  // Until it has ended, these are how the bulls would suit the herds, and their papers, as of
+  // today.
+  swap: Swap?,
+  papers: BothPapers?,
+  ending: Text?,  // Once it has, this says why.
 }
 
 pub data BothPapers { mine: Papers, theirs: Papers }
@@ -68,7 +82,7 @@ export query waiting(user: User, db: State, now: Now) -> Int {
 
 fn view_of(db: State, ranch_id: Str, id: Str, trade: Trade, now: Moment) -> TradeView {
   (mine, theirs) = trade.sides_for(ranch_id)
-  is_live = trade.is_live(now)
+  is_pending = trade.is_live(now) or trade.status is :agreed
   TradeView {
     id,
     phase: phase(trade, ranch_id, now),
@@ -77,10 +91,21 @@ fn view_of(db: State, ranch_id: Str, id: Str, trade: Trade, now: Moment) -> Trad
     their_ranch: cards.ranch_link(db, theirs.ranch_id),
     proposed_at: trade.proposed_at,
     expires_at: trade.expires_at(),
-    swap: if is_live { swaps.assess(db, mine, theirs) } else { none },
-    papers: if is_live { both_papers(db, mine, theirs, now) } else { none },
-    ending: if is_live { none } else { ending(db, trade) },
+    have_i_confirmed: trade.is_confirmed_by(mine.ranch_id),
+    have_they_confirmed: trade.is_confirmed_by(theirs.ranch_id),
+    can_confirm: can_confirm(db, trade, ranch_id, now),
+    swap: if is_pending { swaps.assess(db, mine, theirs) } else { none },
+    papers: if is_pending { both_papers(db, mine, theirs, now) } else { none },
+    ending: if is_pending { none } else { ending(db, trade) },
   }
+}
+
+fn can_confirm(db: State, trade: Trade, ranch_id: Str, now: Moment) -> Bool {
+  trade.status is :agreed
+    and not trade.is_confirmed_by(ranch_id)
+    and papers.assess(db, trade.proposer.bull_id, now) is :in_order(_)
+    and papers.assess(db, trade.recipient.bull_id, now) is :in_order(_)
+    and swaps.assess(db, trade.proposer, trade.recipient).verdict is not :ruled_out
 }
 
 fn both_papers(db: State, mine: Side, theirs: Side, now: Moment) -> BothPapers {
@@ -94,6 +119,7 @@ fn phase(trade: Trade, ranch_id: Str, now: Moment) -> Phase {
   match status_in_time(trade) {
     :open if not trade.is_live(now) => :expired
     :open => if trade.recipient.ranch_id == ranch_id { :your_turn } else { :their_turn }
+    :agreed => :agreed
     :completed => :completed
     :declined => :declined
     :withdrawn => :withdrawn
@@ -105,6 +131,7 @@ fn phase(trade: Trade, ranch_id: Str, now: Moment) -> Phase {
 pub fn ending(db: State, trade: Trade) -> Text {
   match status_in_time(trade) {
     :open => "This proposal expired, with no answer in 30 days."
+    :agreed => "This trade has already been agreed."
     :completed => "This trade has been made, and both bulls have changed hands."
     :declined => "{db.ranch(trade.recipient.ranch_id).name} declined this proposal."
     :withdrawn => "{db.ranch(trade.proposer.ranch_id).name} withdrew this proposal."
@@ -117,7 +144,9 @@ pub fn ending(db: State, trade: Trade) -> Text {
   }
 }
 
-// A proposal that had expired before a bull's record changed is still shown as expired.
+// A proposal that had expired before a bull's record changed is still shown as expired. A trade
+// that was agreed never expires.
 fn status_in_time(trade: Trade) -> TradeStatus {
+  if trade.was_agreed { return trade.status }
   if trade.ended_at is some(at) and at >= trade.expires_at() { :open } else { trade.status }
 }

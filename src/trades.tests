@@ -1,6 +1,7 @@
 import test_tabs { css }
 import server/scenarios { becomes_true, wait }
 import ./bulls { outside_bull }
+import ./health { pass_both }
 import ./herds { served }
 import ./keeping { page_of, sell }
 import ./main { play }
@@ -8,7 +9,7 @@ import ./trading { trader }
 
 with scenarios, test_tabs
 
-test "one rancher proposes from their matches, and the other accepts" {
+test "one rancher proposes from their matches, the other accepts, and both confirm" {
   play(() => {
     (ann, bo) = (trader("ann", "Boone"), trader("bo", "Cash"))
     (anns, bos) = (ann.client.open_tab("/matches"), bo.client.open_tab("/trades"))
@@ -23,7 +24,15 @@ test "one rancher proposes from their matches, and the other accepts" {
     expect bos.texts(css(".eyebrow, .pair h3"))
       == ["You would get", "Boone", "You would give", "Cash"]
     bos.click("Accept")
-    bos.click("Make the trade")
+    bos.click("Agree to the trade")
+    expect bos.texts(css(".badge, .confirmed li")) == ["Agreed", "Neither ranch yet"]
+    for party in [ann, bo] { pass_both(party.client, party.bull_id) }
+    for tab in [anns, bos] {
+      expect becomes_true(15s, () => tab.is_visible("Confirm the handover"))
+      tab.click("Confirm the handover")
+      tab.click("Confirm")
+    }
+
     expect bos.is_visible("This trade has been made, and both bulls have changed hands.")
     expect becomes_true(15s, () => anns.is_visible("Traded"))
     anns.visit("/")
@@ -56,18 +65,18 @@ test "the list puts each trade under whose turn it is, and says how each has end
   })
 }
 
-test "a rancher whose Accept is overtaken is told that the bull has gone" {
+test "a rancher whose Accept is overtaken is told that the bull is off the exchange" {
   play(() => {
     (ann, bo, cy) = (trader("ann", "Boone"), trader("bo", "Cash"), trader("cy", "Drifter"))
     tab = bo.client.open_tab("/trades/{ann.propose_to(bo)}")
     faster = cy.acceptance(ann.propose_to(cy))
     tab.click("Accept")
     tab.set_network(:late_request(2s))
-    tab.click("Make the trade")
+    tab.click("Agree to the trade")
     cy.client.send(faster)
     wait(15s)
     expect tab.texts(css(".alert"))
-      == ["This trade fell through, because Boone has gone elsewhere."]
+      == ["This trade fell through, because Boone was taken off the exchange."]
     expect bo.bulls() == ["Cash"]
   })
 }
@@ -115,7 +124,7 @@ test "a rancher who changes a bull's breed ends the proposals for him, and both 
     tab = bo.client.open_tab("/bulls/{bo.bull_id}")
     tab.click("More")
     tab.click("Edit his details")
-    expect tab.is_visible("Changing his breed ends any proposals for him.")
+    expect tab.is_visible("Changing his breed ends any proposals or agreed trade for him.")
     tab.type("Breed", "Hereford")
     tab.click("Save")
     for party in [ann, bo] {

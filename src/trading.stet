@@ -1,10 +1,10 @@
-// Proposing a trade, and answering one.
+// Proposing a trade, and answering one. handover.stet has what follows an acceptance.
 import calls { Seen }
 import server/backend { Tx }
 import ./access
 import ./kinship
-import ./moves
 import ./notices
+import ./offers
 import ./records { Side, Trade, TradeStatus }
 import ./state { State }
 import ./swaps { Swap }
@@ -39,19 +39,19 @@ export mutation propose(edit db: State, edit tx: Tx, seen: Seen<Swap>) -> Text {
   id
 }
 
-// A mutation is one transaction, so both bulls move or neither does.
 export mutation accept(edit db: State, edit tx: Tx, id: Text, seen: Seen<Swap>) {
-  // A fair acceptance always makes the trade, and no other does.
+  // A fair acceptance always makes the trade agreed, and no other does.
   claim succeeds
     == ((old db).trades.row(id) is some(was)
       and was.recipient.ranch_id == (old tx).user_id
       and was.is_live((old tx).now)
       and not has_newer_pedigree(old db, was.proposer.bull_id, id)
       and not has_newer_pedigree(old db, was.recipient.bull_id, id)
-      and is_fair(old db, was.recipient, was.proposer, seen.value)
-      and is_born(old db, was.proposer, (old tx).now)
-      and is_born(old db, was.recipient, (old tx).now))
-  claim if succeeds { db.trades.row(id)?.status == :completed }
+      and is_fair(old db, was.recipient, was.proposer, seen.value))
+  claim if succeeds { db.trades.row(id)?.status == :agreed }
+
+  // No history or list of sires changes.
+  claim identical(db, State { ..old db, bulls: db.bulls, trades: db.trades })
 
   trade = access.trade_to_answer(db, tx.user_id, id)
   check_live(db, trade, tx.now)
@@ -59,9 +59,9 @@ export mutation accept(edit db: State, edit tx: Tx, id: Text, seen: Seen<Swap>) 
   check_pedigree_stands(db, trade.recipient.bull_id, id)
   check_swap(db, trade.recipient, trade.proposer, seen)
 
-  end(edit db, tx, id, trade, :completed)
-  hand_over(edit db, edit tx, id, trade.proposer, trade.recipient.ranch_id)
-  hand_over(edit db, edit tx, id, trade.recipient, trade.proposer.ranch_id)
+  db.trades.put(id, Trade { ..trade, status: :agreed, was_agreed: true })
+  offers.withdraw(edit db, tx, trade.proposer.bull_id)
+  offers.withdraw(edit db, tx, trade.recipient.bull_id)
   notices.tell(db, edit tx, trade.proposer.ranch_id, id, :accepted)
 }
 
@@ -126,6 +126,12 @@ fn check_swap(db: State, mine: Side, theirs: Side, seen: Seen<Swap>) {
 
   check_offering(db, mine)
   check_offering(db, theirs)
+  check_kin_and_screen(db, mine, theirs, seen)
+}
+
+pub fn check_kin_and_screen(db: State, mine: Side, theirs: Side, seen: Seen<Swap>) {
+  claim succeeds == is_safe_as_seen(db, mine, theirs, seen.value)
+
   swap = swaps.assess(db, mine, theirs)
   if swap.verdict is :ruled_out { fail calls.invalid(swap.why_ruled_out()) }
   seen.check_unchanged(
@@ -146,16 +152,8 @@ fn check_offering(db: State, side: Side) {
   )
 }
 
-fn end(edit db: State, tx: Tx, id: Str, trade: Trade, status: TradeStatus) {
+pub fn end(edit db: State, tx: Tx, id: Str, trade: Trade, status: TradeStatus) {
   db.trades.put(id, Trade { ..trade, status, ended_at: tx.now })
-}
-
-fn hand_over(edit db: State, edit tx: Tx, trade_id: Str, from: Side, to_ranch_id: Str) {
-  moves.leave(edit db, tx, from.bull_id)
-  moves.arrive(edit db, tx, from.bull_id, to_ranch_id)
-  _ = db.bulls.update(from.bull_id, bull => { bull.last_trade_id = Text(trade_id) })
-  summary: Text = "Traded from {db.ranch(from.ranch_id).name} to {db.ranch(to_ranch_id).name}."
-  db.add_event(edit tx, from.bull_id, summary)
 }
 
 // ## What it takes for a trade to go through
@@ -166,7 +164,11 @@ spec fn is_fair(db: State, mine: Side, theirs: Side, seen: Swap) -> Bool {
   mine.ranch_id != theirs.ranch_id
     and is_offered(db, mine)
     and is_offered(db, theirs)
-    and kinship.may_join(db, mine.bull_id, theirs.ranch_id)
+    and is_safe_as_seen(db, mine, theirs, seen)
+}
+
+pub spec fn is_safe_as_seen(db: State, mine: Side, theirs: Side, seen: Swap) -> Bool {
+  kinship.may_join(db, mine.bull_id, theirs.ranch_id)
     and kinship.may_join(db, theirs.bull_id, mine.ranch_id)
     and seen == swaps.assess(db, mine, theirs)
 }
@@ -184,9 +186,4 @@ spec fn is_already_proposed(db: State, mine: Side, theirs: Side, now: Moment) ->
       and trade.has_bull(mine.bull_id)
       and trade.has_bull(theirs.bull_id)
   }
-}
-
-// Only a clock that has been set back makes this false.
-spec fn is_born(db: State, side: Side, now: Moment) -> Bool {
-  db.bulls.row(side.bull_id) is some(bull) and bull.born <= records.year_of(now)
 }

@@ -5,6 +5,8 @@ import ./account { signed_in }
 import ./association { Association, association }
 import ./bulls { new_bull, outside_bull }
 import ./disputes { dispute }
+import ./handover
+import ./health { pass_both }
 import ./herds { herd_of, served }
 import ./keeping { Description, page_of, redescribe, sell }
 import ./main { play }
@@ -43,8 +45,38 @@ pub fn Trader.acceptance(self, id: Str) -> calls.ExportCall<()> {
   )
 }
 
+// Likewise for the Confirm button.
+pub fn Trader.confirmation(self, id: Str) -> calls.ExportCall<()> {
+  Server.handover.confirm(
+    id,
+    Seen.of(@client.send(Server.trades.show(id)).swap else panic("it has ended")),
+  )
+}
+
+pub fn Trader.confirm(self, id: Str) { @client.send(@confirmation(id)) }
+
+// Proposes a trade, which the other accepts.
+pub fn Trader.agree_with(self, other: Trader) -> Text {
+  id = @propose_to(other)
+  other.client.send(other.acceptance(id))
+  id
+}
+
+// Has both bulls of an agreed trade tested, and confirms. Only the other's confirmation is left.
+pub fn Trader.confirm_first(self, other: Trader, id: Str) {
+  pass_both(@client, @bull_id)
+  pass_both(other.client, other.bull_id)
+  @confirm(id)
+}
+
+pub fn Trader.trade_with(self, other: Trader) {
+  id = @agree_with(other)
+  @confirm_first(other, id)
+  other.confirm(id)
+}
+
 pub fn Trader.bulls(self) -> List<Text> { herd_of(@client).bulls.map(it => it.bull.name) }
-fn Trader.phase(self, id: Str) -> Phase { @client.send(Server.trades.show(id)).phase }
+pub fn Trader.phase(self, id: Str) -> Phase { @client.send(Server.trades.show(id)).phase }
 
 test "a trade moves both bulls, and each old herd remembers its sire" {
   play(() => {
@@ -52,6 +84,8 @@ test "a trade moves both bulls, and each old herd remembers its sire" {
     id = ann.propose_to(bo)
     expect ann.bulls() == ["Boone"] and ann.phase(id) is :their_turn and bo.phase(id) is :your_turn
     bo.client.send(bo.acceptance(id))
+    ann.confirm_first(bo, id)
+    bo.confirm(id)
     expect ann.bulls() == ["Cash"] and bo.bulls() == ["Boone"]
     expect herd_of(ann.client).sires
         .map(it => (it.bull.name, it.years.first_year, it.years.last_year))
@@ -71,10 +105,10 @@ test "a trade fails, and moves nothing, if either bull has been traded elsewhere
     too_late = bo.acceptance(id)
     (faster, gone, left_waiting, kept) =
       each((ann, "Boone", bo, "Cash"), (bo, "Cash", ann, "Boone"))
-    cy.client.send(cy.acceptance(faster.propose_to(cy)))
+    faster.trade_with(cy)
 
     expect bo.client.send(too_late) fails e
-      and e.message == "This trade fell through, because {gone} has gone elsewhere."
+      and e.message == "This trade fell through, because {gone} was taken off the exchange."
     expect faster.bulls() == ["Drifter"] and left_waiting.bulls() == [kept] and cy.bulls() == [gone]
   })
 }
@@ -121,7 +155,7 @@ test "a proposal falls through when a bull's record changes, even if it's change
     }
 
     expect bo.client.send(too_late) fails e and e.message == ending
-    bo.client.send(bo.acceptance(ann.propose_to(bo)))
+    ann.trade_with(bo)
     expect ann.bulls() == ["Cash"] and bo.bulls() == ["Boone"]
   })
 }
@@ -184,6 +218,8 @@ test "a new name, new notes, a dispute and another bull's correction end no prop
     amend(sue, zeus, it => { it.number = "Zeus-2" })
     expect ann.phase(id) is :their_turn
     bo.client.send(bo.acceptance(id))
+    ann.confirm_first(bo, id)
+    bo.confirm(id)
     expect ann.bulls() == ["Big Cash"] and bo.bulls() == ["Boone"]
   })
 }
@@ -198,7 +234,7 @@ test "a bull who has gone can't be proposed from an old screen" {
   })
 }
 
-test "three ranches accept one bull at once, and exactly one gets him" {
+test "three ranches accept one bull at once, and exactly one is promised him" {
   play(() => {
     ann = trader("ann", "Boone")
     rivals = [trader("bo", "Cash"), trader("cy", "Drifter"), trader("di", "Ember")]
@@ -208,8 +244,9 @@ test "three ranches accept one bull at once, and exactly one gets him" {
       expect replies.count(reply => reply.status() == 200) == 1
       for i, name in ["Cash", "Drifter", "Ember"] {
         has_won = replies[i].status() == 200
-        expect rivals[i].bulls() == [if has_won { "Boone" } else { name }]
-        expect (ann.bulls() == [name]) == has_won
+        expect rivals[i].client.send(Server.trades.list()).map(it => it.phase)
+          == [if has_won { :agreed } else { :fell_through }]
+        expect rivals[i].bulls() == [name] and ann.bulls() == ["Boone"]
       }
     })
   })
@@ -217,7 +254,7 @@ test "three ranches accept one bull at once, and exactly one gets him" {
 
 // The store makes one change at a time, so a race comes down to the order that its calls arrive in.
 // This tries all 24, both while the earlier calls are still being saved and just after.
-test "in whatever order four calls for one bull arrive, he goes just one way" {
+test "in whatever order four calls for one bull arrive, he's promised once at most" {
   set_time_limit(2m)
   var waiting: List<Int> = [0, 1, 2, 3], order = List<Int>()
   for left in [4, 3, 2, 1] { order.push(waiting.remove(each(0..left))) }
@@ -238,35 +275,44 @@ test "in whatever order four calls for one bull arrive, he goes just one way" {
       race[i].0.post_call(race[i].1).status()
     })
 
-    expect statuses.count(it => it == 200) == 1 and statuses.all(it => it is 200 | 400 | 403)
-    winner = statuses.find(200) else panic("one has won")
-    if gap == 50ms { expect order[winner] == 0 }
+    // An acceptance leaves him on Ann's ranch, so she can still sell him after it.
+    expect statuses[3] == 200 and statuses.all(it => it is 200 | 400)
+    accepted = statuses[..3].count(it => it == 200)
+    expect accepted <= 1
+    if gap == 50ms {
+      expect statuses[..3].map(it => it == 200) == order[..3].map(it => it == 0)
+    }
 
     herds = [ann, bo, cy, di].map(it => "[{it.bulls().join(" ")}]").join(" ")
-    expect herds
-      == [
-        "[Cash] [Boone] [Drifter] [Ember]",
-        "[Drifter] [Cash] [Boone] [Ember]",
-        "[Ember] [Cash] [Drifter] [Boone]",
-        "[] [Cash] [Drifter] [Ember]",
-      ][winner]
-    expect ann.client.send(Server.trades.list()).count(it => it.phase is :fell_through)
-      == if winner == 3 { 3 } else { 2 }
+    expect herds == "[] [Cash] [Drifter] [Ember]"
+    for i, rival in [bo, cy, di] {
+      id = rival.client.send(Server.trades.list())[0].id
+      cause = if accepted == 1 and statuses[i] == 400 {
+        "was taken off the exchange"
+      } else {
+        "has gone elsewhere"
+      }
+
+      expect rival.client.send(Server.trades.show(id)).ending
+        == "This trade fell through, because Boone {cause}."
+    }
   })
 }
 
-test "a proposer who changes their bull's breed as the other accepts trades no changed bull" {
+test "a proposer who changes their bull's breed as the other confirms trades no changed bull" {
   (change_delay, gap) = (each(0, 2), each(1ms, 50ms))
   play(() => {
     (ann, bo) = (trader("ann", "Boone"), trader("bo", "Cash"))
-    acceptance = bo.acceptance(ann.propose_to(bo))
+    id = ann.agree_with(bo)
+    ann.confirm_first(bo, id)
+    confirmation = bo.confirmation(id)
     was = page_of(ann.client, ann.bull_id).description
     change =
       Server.keeping.describe(ann.bull_id, Edit.of(was, Description { ..was, breed: "Jersey" }))
     statuses = tasks.map_index(2, i => {
       wait(gap * [1, change_delay][i])
       if i == 0 {
-        bo.client.post_call(acceptance).status()
+        bo.client.post_call(confirmation).status()
       } else {
         ann.client.post_call(change).status()
       }
@@ -284,12 +330,14 @@ test "a proposer who changes their bull's breed as the other accepts trades no c
 test "a crash or a failing disk never moves just one bull, and a retry trades them once" {
   play(() => {
     (ann, bo) = (trader("ann", "Boone"), trader("bo", "Cash"))
-    acceptance = bo.acceptance(ann.propose_to(bo))
+    id = ann.agree_with(bo)
+    ann.confirm_first(bo, id)
+    confirmation = bo.confirmation(id)
     same_call = bo.client.with_header("idempotency-key", "handshake")
-    _ = simulate(() => same_call.post_call(acceptance))
+    _ = simulate(() => same_call.post_call(confirmation))
     expect (ann.bulls() + bo.bulls()).sorted() == ["Boone", "Cash"] and ann.bulls().size == 1
 
-    same_call.send(acceptance)
+    same_call.send(confirmation)
     kill()
     start([])
     expect ann.bulls() == ["Cash"] and bo.bulls() == ["Boone"]

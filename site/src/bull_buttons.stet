@@ -26,7 +26,7 @@ pub view BullButtons(page: BullPage) {
   action mark_gone() {
     skip if running
 
-    detail = "He stays in the herd book and among the herd's sires. Any proposals for him will end."
+    detail = "He stays in the herd book and among the herd's sires. Any proposals or agreed trade for him will end."
     if await dialog.confirm("Has {@name} left the ranch?", detail, accept: "He has left") {
       await Server.keeping.mark_gone(page.bull.id, @on_ranch.seen)
     }
@@ -121,7 +121,7 @@ view DescriptionEditor(id: Text, description: Description, on.close) {
       <Field label="Breed" value={edit @draft.breed} list="breeds" required/>
       <BreedList/>
       <label>"Notes" <textarea value={edit @draft.notes}></textarea></label>
-      <p class="muted">"Changing his breed ends any proposals for him."</p>
+      <p class="muted">"Changing his breed ends any proposals or agreed trade for him."</p>
       <FormButtons accept="Save" on.cancel={on.close()}/>
     </form>
   </FormDialog>
@@ -138,7 +138,7 @@ view FatherNamer(bull: BullCard, on.close) {
       <FatherFields may_be_unknown={false}/>
       <BreedList/>
       <p class="muted">
-        "Once he's named, only the secretary can change him. Any proposals for {bull.name} will end."
+        "Once he's named, only the secretary can change him. Any proposals or agreed trade for {bull.name} will end."
       </p>
       <FormButtons accept="Save" on.cancel={on.close()}/>
     </form>

@@ -28,3 +28,12 @@ pub view KinshipCaveat() {
     "These checks go by what members have recorded, and only by fathers. They can't see two bulls out of the same cow."
   </p>
 }
+
+// The start of a dialog's text, before a rancher commits to a swap.
+pub fn flag_warning(swap: Swap) -> Text {
+  if swap.verdict is :flagged {
+    "This match is flagged, so the bulls may be related to the herds. "
+  } else {
+    ""
+  }
+}

@@ -9,9 +9,10 @@ import ../../src/trades { TradeView }
 import ../../src/trading
 import ./bull_parts { BullHeading, RanchName }
 import ./conversation { Conversation }
+import ./handover_view { Handover }
 import ./layout { Shell }
 import ./papers_view { SwapPapers }
-import ./swap_view { KinshipCaveat, SwapFindings }
+import ./swap_view { KinshipCaveat, SwapFindings, flag_warning }
 import ./trades_screen { PhaseBadge, trade_title }
 
 view TradeScreen(id: Text) at "/trades/{id}" in Shell {
@@ -49,7 +50,11 @@ view TradeScreen(id: Text) at "/trades/{id}" in Shell {
     if @trade.swap is some(swap) and @trade.papers is some(papers) {
       <SwapFindings swap={swap}/>
       <SwapPapers mine={swap.mine} theirs={swap.theirs} papers={papers}/>
-      <Answers trade={@trade} swap={swap}/>
+      if @trade.phase is :agreed {
+        <Handover trade={@trade} swap={swap} papers={papers}/>
+      } else {
+        <Answers trade={@trade} swap={swap}/>
+      }
     }
   </div>
   if @trade.swap is not none { <KinshipCaveat/> }
@@ -76,7 +81,7 @@ view Answers(trade: TradeView, swap: Swap) {
         <button
           class="primary"
           on.click={
-            if await dialog.confirm(@question, warning(swap), accept: "Make the trade") {
+            if await dialog.confirm(@question, warning(swap), accept: "Agree to the trade") {
               await Server.trading.accept(trade.id, @decision.seen)
             }
           }
@@ -89,11 +94,5 @@ view Answers(trade: TradeView, swap: Swap) {
 }
 
 fn warning(swap: Swap) -> Text {
-  flags = if swap.verdict is :flagged {
-    "This match is flagged, so the bulls may be related to the herds. "
-  } else {
-    ""
-  }
-
-  "{flags}Both bulls change hands at once, and it can't be undone."
+  "{flag_warning(swap)}Both bulls come off the exchange. They change hands once their papers are in order and both ranches have confirmed."
 }

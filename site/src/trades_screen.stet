@@ -21,6 +21,7 @@ view TradesScreen() at "/trades" in Shell {
   }
   <TradeList title="Waiting for your answer" listed={@all.filter(it => it.phase is :your_turn)}/>
   <TradeList title="Waiting for theirs" listed={@all.filter(it => it.phase is :their_turn)}/>
+  <TradeList title="Agreed" listed={@all.filter(it => it.phase is :agreed)}/>
   <TradeList title="Ended" listed={@all.filter(it => it.verdict is none)}/>
 }
 
@@ -57,7 +58,9 @@ pub fn trade_title(mine: BullCard, theirs: BullCard) -> Text { "{mine.name} for 
 
 pub view PhaseBadge(phase: Phase, verdict: Verdict?) {
   if verdict == :ruled_out {
-    <span class="badge danger">"Now ruled out"</span>
+    <span class="badge danger">
+      if phase is :agreed { "Agreed, but barred" } else { "Now ruled out" }
+    </span>
   } else {
     <span class="badge" class.primary={phase is :your_turn} class.success={phase is :completed}>
       {phase_label(phase)}
@@ -68,6 +71,7 @@ pub view PhaseBadge(phase: Phase, verdict: Verdict?) {
 table phase_label(phase: Phase) -> Str {
   :your_turn    => "Your turn"
   :their_turn   => "Their turn"
+  :agreed       => "Agreed"
   :completed    => "Traded"
   :declined     => "Declined"
   :withdrawn    => "Withdrawn"

@@ -1,0 +1,76 @@
+// Where an agreed trade stands, and what's left to do.
+import calls
+import icons { Icon }
+import widgets/dialog
+import ../../src/handover
+import ../../src/swaps { Swap }
+import ../../src/trades { BothPapers, TradeView }
+import ./swap_view { flag_warning }
+
+pub view Handover(trade: TradeView, swap: Swap, papers: BothPapers) {
+  live decision = calls.deciding_on(swap)
+
+  <div class="directions">
+    <div class="confirmed">
+      <h4>"Confirmed by"</h4>
+      <ul class="findings">
+        if trade.have_i_confirmed {
+          <li><Icon name={icons.circle_check} class="success"/>"You"</li>
+        }
+        if trade.have_they_confirmed {
+          <li><Icon name={icons.circle_check} class="success"/>{trade.their_ranch.name}</li>
+        } else if not trade.have_i_confirmed {
+          <li>"Neither ranch yet"</li>
+        }
+      </ul>
+    </div>
+    <div class="needed">
+      <h4>"Still needed"</h4>
+      <ul class="findings">
+        for i, need in needs(trade, swap, papers) key i {
+          <li><Icon name={icons.circle}/>{need}</li>
+        }
+      </ul>
+    </div>
+  </div>
+  <div class="row answers">
+    <p class="muted">
+      "A ranch can confirm while both bulls' papers are in order and neither is barred."
+    </p>
+    if trade.can_confirm {
+      <button
+        class="primary"
+        on.click={
+          question = "Hand over {swap.mine.name} for {swap.theirs.name}?"
+          if await dialog.confirm(question, warning(swap), accept: "Confirm") {
+            await Server.handover.confirm(trade.id, @decision.seen)
+          }
+        }
+      >
+        <Icon name={icons.truck}/>"Confirm the handover"
+      </button>
+    }
+  </div>
+}
+
+// The findings and the papers above this list have the details.
+fn needs(trade: TradeView, swap: Swap, papers: BothPapers) -> List<Text> {
+  var found = List<Text>()
+  for (name, its_papers, fit) in [
+    (swap.theirs.name, papers.theirs, swap.incoming),
+    (swap.mine.name, papers.mine, swap.outgoing),
+  ] {
+    if its_papers is :wanting(_) { found.push("{name}'s papers have to be put in order.") }
+    if not fit.close_kin.is_empty() {
+      found.push("{name} has to be clear of close kin in his new herd.")
+    }
+  }
+
+  if not trade.have_i_confirmed { found.push("You have to confirm.") }
+  if not trade.have_they_confirmed { found.push("{trade.their_ranch.name} has to confirm.") }
+  found
+}
+
+fn warning(swap: Swap) -> Text {
+  "{flag_warning(swap)}As soon as both ranches have confirmed, both bulls change hands, and it can't be undone."
+}

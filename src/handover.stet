@@ -1,0 +1,66 @@
+// What the two ranches do about a trade that they've agreed.
+import calls { Seen }
+import server/backend { Tx }
+import ./access
+import ./moves
+import ./notices
+import ./papers
+import ./records { Side, Trade }
+import ./state { State }
+import ./swaps { Swap }
+import ./trades
+import ./trading
+
+// A mutation is one transaction, so both bulls move or neither does.
+export mutation confirm(edit db: State, edit tx: Tx, id: Text, seen: Seen<Swap>) {
+  var trade = access.trade(db, tx.user_id, id)
+  check_agreed(db, trade, tx.now)
+  (mine, theirs) = trade.sides_for(tx.user_id)
+  check_ready(db, mine, tx.now)
+  check_ready(db, theirs, tx.now)
+  trading.check_kin_and_screen(db, mine, theirs, seen)
+  if trade.is_confirmed_by(mine.ranch_id) { return }
+
+  if mine == trade.proposer {
+    trade.has_proposer_confirmed = true
+  } else {
+    trade.has_recipient_confirmed = true
+  }
+
+  if trade.is_confirmed_by(theirs.ranch_id) {
+    trading.end(edit db, tx, id, trade, :completed)
+    hand_over(edit db, edit tx, id, trade.proposer, trade.recipient.ranch_id)
+    hand_over(edit db, edit tx, id, trade.recipient, trade.proposer.ranch_id)
+    notices.tell(db, edit tx, theirs.ranch_id, id, :completed)
+  } else {
+    db.trades.put(id, trade)
+    notices.tell(db, edit tx, theirs.ranch_id, id, :confirmed)
+  }
+}
+
+fn check_agreed(db: State, trade: Trade, now: Moment) {
+  if trade.is_live(now) {
+    fail calls.invalid("This proposal hasn't been accepted yet.")
+  }
+
+  if trade.status is not :agreed { fail calls.invalid(trades.ending(db, trade)) }
+}
+
+fn check_ready(db: State, side: Side, now: Moment) {
+  bull = db.bull(side.bull_id)
+  if not bull.is_on(side.ranch_id) {
+    fail calls.invalid("{bull.name} has already gone elsewhere.")
+  }
+
+  if papers.assess(db, side.bull_id, now) is not :in_order(_) {
+    fail calls.invalid("{bull.name}'s papers aren't in order.")
+  }
+}
+
+fn hand_over(edit db: State, edit tx: Tx, trade_id: Str, from: Side, to_ranch_id: Str) {
+  moves.leave(edit db, tx, from.bull_id)
+  moves.arrive(edit db, tx, from.bull_id, to_ranch_id)
+  _ = db.bulls.update(from.bull_id, bull => { bull.last_trade_id = Text(trade_id) })
+  summary: Text = "Traded from {db.ranch(from.ranch_id).name} to {db.ranch(to_ranch_id).name}."
+  db.add_event(edit tx, from.bull_id, summary)
+}

@@ -130,6 +130,7 @@ a.node:hover { background: var(--muted) }
 .trade-row:hover { border-color: var(--primary) }
 .trade-row h3 { font-size: 1.15rem }
 .trade-row .directions { grid-column: 1 / -1 }
+.ending { white-space: pre-line; overflow-wrap: anywhere }
 .deal { display: grid; gap: 1.25rem }
 .pair { display: grid; grid-template-columns: 1fr 2rem 1fr; align-items: start }
 .swap-mark { display: grid; place-items: center; align-self: center; justify-self: end; width: 2.75rem; height: 2.75rem; margin-inline-end: 2rem; border-radius: 50%; background: var(--muted); color: var(--primary-text) }

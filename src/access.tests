@@ -199,6 +199,10 @@ fn make_trades(user: TestClient, partner: TestClient, name: Str) {
   user.send(Server.trading.decline(second.propose_to(first)))
   second.trade_with(first)
 
+  fifth = Trader { client: user, bull_id: offered_bull(user, "{name}'s fifth") }
+  sixth = Trader { client: partner, bull_id: offered_bull(partner, "{name}'s sixth") }
+  user.send(Server.handover.call_off(sixth.agree_with(fifth), "{name}'s trailer broke."))
+
   third = Trader { client: user, bull_id: offered_bull(user, "{name}'s third") }
   fourth = Trader { client: partner, bull_id: offered_bull(partner, "{name}'s fourth") }
   user.send(Server.messages.send(fourth.propose_to(third), "Call {name} after dark."))

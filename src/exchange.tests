@@ -71,7 +71,7 @@ fn walk(seed: u32, steps: Int) -> (Set<(Text, Bool)>, Model) {
 const kinds: List<Str> = [
   "offer", "end_offer", "sell", "take_in", "answer", "secretary_answers", "withdraw_request",
   "describe", "name_father", "list_sire", "remove_sire", "propose", "accept", "decline", "withdraw",
-  "confirm", "pass_both", "examine", "strike_out", "dispute", "uphold", "correct",
+  "confirm", "call_off", "pass_both", "examine", "strike_out", "dispute", "uphold", "correct",
 ]
 
 const busiest_kinds: List<Str> = [
@@ -93,7 +93,7 @@ fn choose(model: Model, kind: Str, edit rng: Rng) -> (Text, Int, Action)? {
   match kind {
     "answer" | "secretary_answers" | "withdraw_request" => choose(model, "take_in", edit rng)
     "confirm" if model.proposals.any(it => it.is_awaited()) => choose(model, "pass_both", edit rng)
-    "confirm" => choose(model, "accept", edit rng)
+    "confirm" | "call_off" => choose(model, "accept", edit rng)
     "accept" | "decline" | "withdraw" => choose(model, "propose", edit rng)
     "propose" => choose(model, "offer", edit rng)
     else => none
@@ -121,6 +121,7 @@ fn any_action(model: Model, kind: Str, edit rng: Rng) -> Action? {
     "decline" => :decline(try proposal)
     "withdraw" => :withdraw(try proposal)
     "confirm" => :confirm(try proposal)
+    "call_off" => :call_off(try proposal)
     "pass_both" => {
       // The vet goes first to a bull whose trade is waiting for that.
       promised = model.proposals.filter(it => it.is_awaited()).flat_map(it => [it.given, it.asked])
@@ -249,6 +250,7 @@ fn Exchange.send(edit self, ranch: Int, action: Action) {
     }
     :accept(i) => member.send(Server.trading.accept(@proposals[i].0, @seen_by(member, i)))
     :confirm(i) => member.send(Server.handover.confirm(@proposals[i].0, @seen_by(member, i)))
+    :call_off(i) => member.send(Server.handover.call_off(@proposals[i].0, "He is lame."))
     :examine(exams) => for Exam { bull, is_trich, is_pass, day, .. } in exams {
       id = record_test(
         member,

@@ -5,7 +5,7 @@ import ./access
 import ./moves
 import ./notices
 import ./papers
-import ./records { Side, Trade }
+import ./records { Reason, Side, Trade }
 import ./state { State }
 import ./swaps { Swap }
 import ./trades
@@ -36,6 +36,13 @@ export mutation confirm(edit db: State, edit tx: Tx, id: Text, seen: Seen<Swap>)
     db.trades.put(id, trade)
     notices.tell(db, edit tx, theirs.ranch_id, id, :confirmed)
   }
+}
+
+export mutation call_off(edit db: State, edit tx: Tx, id: Text, reason: Reason) {
+  trade = access.trade(db, tx.user_id, id)
+  check_agreed(db, trade, tx.now)
+  trading.end(edit db, tx, id, trade, :called_off(tx.user_id, reason))
+  notices.tell(db, edit tx, trade.sides_for(tx.user_id).1.ranch_id, id, :called_off)
 }
 
 fn check_agreed(db: State, trade: Trade, now: Moment) {

@@ -66,6 +66,7 @@ pub type Action =
   | decline(proposal: Int)
   | withdraw(proposal: Int)
   | confirm(proposal: Int)
+  | call_off(proposal: Int)
   | examine(List<Exam>)
   | dispute(bull: Int)
   | strike_out(exam: Int)
@@ -99,6 +100,7 @@ pub fn Model.allows(self, ranch: Int, action: Action) -> Bool {
     :decline(i) => @allows_answer(ranch, i)
     :withdraw(i) => @proposals[i].proposer == ranch and @is_live(@proposals[i])
     :confirm(i) => @can_confirm(ranch, @proposals[i])
+    :call_off(i) => @proposals[i].is_awaited() and @proposals[i].is_with(ranch)
     :examine(exams) => exams.all(it => @bulls[it.bull].ranch == ranch and it.day <= @day)
     :strike_out(i) => not @exams[i].is_struck
     :dispute(bull) => not @disputes.has((ranch, bull))
@@ -113,7 +115,7 @@ fn Model.allows_answer(self, ranch: Int, proposal: Int) -> Bool {
 
 fn Model.can_confirm(self, ranch: Int, it: Proposal) -> Bool {
   it.is_awaited()
-    and (it.proposer == ranch or it.recipient == ranch)
+    and it.is_with(ranch)
     and @has_papers(it.given)
     and @has_papers(it.asked)
     and @may_join(it.given, it.recipient)
@@ -177,6 +179,7 @@ pub fn Model.apply(edit self, ranch: Int, action: Action) {
       @move(given, recipient)
       @move(asked, proposer)
     }
+    :call_off(i) => @proposals[i].ending = "called_off"
     :examine(exams) => for exam in exams {
       @exams.push(exam)
       if exam.is_trich and not exam.is_pass {
@@ -231,6 +234,7 @@ fn Model.end_trades(edit self, bull: Int) {
 // It's agreed, and hasn't ended.
 pub fn Proposal.is_awaited(self) -> Bool { @is_agreed and @ending is none }
 
+fn Proposal.is_with(self, ranch: Int) -> Bool { @proposer == ranch or @recipient == ranch }
 fn Proposal.has(self, bull: Int) -> Bool { @given == bull or @asked == bull }
 
 pub fn Model.is_live(self, proposal: Proposal) -> Bool {
@@ -274,7 +278,7 @@ fn Model.are_close(self, bull: Int, other: Int) -> Bool {
 
 // The ranch's trades, newest first.
 pub fn Model.phases(self, ranch: Int) -> List<Text> {
-  own = @proposals.filter(it => it.proposer == ranch or it.recipient == ranch)
+  own = @proposals.filter(it => it.is_with(ranch))
   own.reversed().map(it => @phase(it, ranch))
 }
 

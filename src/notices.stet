@@ -13,10 +13,11 @@ pub table News | subject: Str                   | verb: Str {
   declined     | "Your trade was declined"      | "has declined your trade"
   confirmed    | "A handover was confirmed"     | "has confirmed the handover"
   completed    | "Your trade has been made"     | "has confirmed too, so the trade is made"
+  called_off   | "Your trade was called off"    | "has called off the trade"
   wrote        | "A message about your trade"   | "has written about the trade"
 }
 
-// It never quotes a message, since those are private to the app.
+// It never quotes a message or a reason, since those are private to the app.
 data Notice { rancher_id: Text, trade_id: Text, subject: Text, sentence: Text }
 Notice is Json { is_saved = true }
 

@@ -5,12 +5,12 @@ import ./trading { trader }
 
 with scenarios
 
-fn count_to(name: Str, since: Checkpoint) -> Int {
+pub fn count_to(name: Str, since: Checkpoint) -> Int {
   wait(20s)
   since.outgoing_calls("MAIL {name}@example.com").size
 }
 
-fn last_to(name: Str, since: Checkpoint) -> List<Text> {
+pub fn last_to(name: Str, since: Checkpoint) -> List<Text> {
   wait(20s)
   last_as_reply(since.outgoing_calls("MAIL {name}@example.com")).body.lines().map(it => Text(it))
 }

@@ -12,7 +12,7 @@ import ./herds
 import ./matches
 import ./messages
 import ./ranches
-import ./records { MessageText, Trade }
+import ./records { MessageText, Reason, Trade }
 import ./requests
 import ./state { State }
 import ./swaps { Swap }
@@ -126,6 +126,7 @@ pub type Mutation =
   | decline
   | withdraw
   | confirm(Seen<Swap>)
+  | call_off(Reason)
   | send(MessageText)
 
 // An outsider gets the same refusal whether or not there is such a trade.
@@ -147,6 +148,7 @@ fn attempt(edit db: State, edit tx: Tx, id: Text, mutation: Mutation) {
     :decline => trading.decline(edit db, edit tx, id)
     :withdraw => trading.withdraw(edit db, edit tx, id)
     :confirm(seen) => handover.confirm(edit db, edit tx, id, seen)
+    :call_off(reason) => handover.call_off(edit db, edit tx, id, reason)
     :send(text) => messages.send(edit db, edit tx, id, text)
   }
 }

@@ -190,6 +190,7 @@ pub type TradeStatus =
   | completed
   | declined
   | withdrawn
+  | called_off(ranch_id: Text, reason: Reason)
   | bull_gone(Text)
   | offer_ended(Text)
   | record_changed(Text)

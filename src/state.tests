@@ -415,6 +415,17 @@ test "a trade is made just when both ranches have confirmed, each with both bull
   ).contains(rule)
 }
 
+test "only its two ranches call off a trade, under their own names, and only while it's agreed" {
+  rule = "speaks for itself"
+  (user_id, signer, is_right) =
+    each(("ann", "ann", true), ("bo", "bo", true), ("bo", "ann", false), ("cy", "cy", false))
+  status = TradeStatus.called_off(signer, "Lame")
+  reason =
+    refusal_when_ready(user_id, db => db.trades.put("deal", Trade { ..half_confirmed, status }))
+  expect if is_right { reason == "" } else { reason.contains(rule) }
+  expect refusal(user_id, db => end_deal(edit db, status)).contains(rule)
+}
+
 test "a trade takes no bull but its own two, and only as it's completed" {
   expect refusal("bo", db => move(edit db, "anns", "bo")).contains("except by a trade")
 

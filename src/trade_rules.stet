@@ -30,6 +30,7 @@ fn may_take_step(was: Trade, trade: Trade, user_id: Str) -> Bool {
     (:open, :agreed | :declined) => is_recipient
     (:open, :withdrawn) => is_proposer
     (:agreed, :agreed | :completed) => is_proposer or is_recipient
+    (:agreed, :called_off(ranch_id, _)) => ranch_id == user_id and (is_proposer or is_recipient)
     // Whoever may move a bull, end his offer, test him or change his record also ends his trades.
     // The next rule says that they really did.
     (:open, :offer_ended(_)) => true

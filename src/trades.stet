@@ -15,6 +15,7 @@ pub type Phase =
   | completed
   | declined
   | withdrawn
+  | called_off
   | expired
   | fell_through
 
@@ -123,6 +124,7 @@ fn phase(trade: Trade, ranch_id: Str, now: Moment) -> Phase {
     :completed => :completed
     :declined => :declined
     :withdrawn => :withdrawn
+    :called_off(_, _) => :called_off
     :bull_gone(_) | :offer_ended(_) | :record_changed(_) | :failed_trich(_) => :fell_through
   }
 }
@@ -135,6 +137,7 @@ pub fn ending(db: State, trade: Trade) -> Text {
     :completed => "This trade has been made, and both bulls have changed hands."
     :declined => "{db.ranch(trade.recipient.ranch_id).name} declined this proposal."
     :withdrawn => "{db.ranch(trade.proposer.ranch_id).name} withdrew this proposal."
+    :called_off(id, reason) => "{db.ranch(id).name} called off this trade: {reason}"
     :bull_gone(id) => "This trade fell through, because {db.bull(id).name} has gone elsewhere."
     :offer_ended(id) =>
       "This trade fell through, because {db.bull(id).name} was taken off the exchange."

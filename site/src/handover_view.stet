@@ -5,9 +5,11 @@ import widgets/dialog
 import ../../src/handover
 import ../../src/swaps { Swap }
 import ../../src/trades { BothPapers, TradeView }
+import ./layout { FormButtons, FormDialog }
 import ./swap_view { flag_warning }
 
 pub view Handover(trade: TradeView, swap: Swap, papers: BothPapers) {
+  var is_calling_off = false
   live decision = calls.deciding_on(swap)
 
   <div class="directions">
@@ -37,6 +39,7 @@ pub view Handover(trade: TradeView, swap: Swap, papers: BothPapers) {
     <p class="muted">
       "A ranch can confirm while both bulls' papers are in order and neither is barred."
     </p>
+    <button on.click={@is_calling_off = true}>"Call it off"</button>
     if trade.can_confirm {
       <button
         class="primary"
@@ -51,6 +54,21 @@ pub view Handover(trade: TradeView, swap: Swap, papers: BothPapers) {
       </button>
     }
   </div>
+  if @is_calling_off {
+    <CallingOff trade={trade} on.close={@is_calling_off = false}/>
+  }
+}
+
+view CallingOff(trade: TradeView, on.close) {
+  <FormDialog title="Call off this trade?" on.close={on.close()}>
+    <form on.submit={await Server.handover.call_off(trade.id, form)}>
+      <label>"Your reason" <textarea name="reason" required></textarea></label>
+      <p class="muted">
+        "{trade.their_ranch.name} will see it. Both bulls stay off the exchange until they're offered again."
+      </p>
+      <FormButtons accept="Call off the trade" on.cancel={on.close()}/>
+    </form>
+  </FormDialog>
 }
 
 // The findings and the papers above this list have the details.

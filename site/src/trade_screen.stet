@@ -29,7 +29,7 @@ view TradeScreen(id: Text) at "/trades/{id}" in Shell {
     <PhaseBadge phase={@trade.phase} verdict={@trade.swap?.verdict}/>
   </header>
   if @trade.ending is some(ending) {
-    <p class="alert" class.success={@is_made} role="status">{ending}</p>
+    <p class="alert ending" class.success={@is_made} role="status">{ending}</p>
   }
   <div class="card deal">
     <div class="pair">

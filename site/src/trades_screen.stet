@@ -75,6 +75,7 @@ table phase_label(phase: Phase) -> Str {
   :completed    => "Traded"
   :declined     => "Declined"
   :withdrawn    => "Withdrawn"
+  :called_off   => "Called off"
   :expired      => "Expired"
   :fell_through => "Fell through"
 }

@@ -1,0 +1,93 @@
+import tasks
+import test_tabs { css }
+import server/scenarios { checkpoint, wait }
+import ./association { Association, association }
+import ./health { day, pass_both }
+import ./keeping { page_of }
+import ./main { play }
+import ./matches
+import ./notices { last_to }
+import ./offers
+import ./trading { Trader }
+
+with scenarios
+
+fn Trader.offer(self) { @client.send(Server.offers.set_offered(@bull_id, true)) }
+
+test "either ranch calls a trade off with a reason, and one that's agreed anew starts afresh"
+    with test_tabs {
+  play(() => {
+    Association { ann, bo, .. } = association()
+    id = ann.agree_with(bo)
+    ann.confirm_first(bo, id)
+    too_late = [ann, bo].map(it => (it.client, it.confirmation(id)))
+    since = checkpoint()
+    tab = bo.client.open_tab("/trades/{id}")
+    tab.click("Call it off")
+    tab.type("Your reason", "Cash is lame")
+    tab.click("Call off the trade")
+
+    expect last_to("ann", since)[0] == "bo's ranch has called off the trade: Boone for Cash."
+    for shown in [tab, ann.client.open_tab("/trades/{id}")] {
+      expect shown.texts(css(".badge, .alert, .answers button"))
+        == ["Called off", "bo's ranch called off this trade: Cash is lame"]
+    }
+
+    for (client, confirmation) in too_late {
+      expect client.send(confirmation) fails e and e.message.contains("Cash is lame")
+    }
+
+    for party in [ann, bo] {
+      page = page_of(party.client, party.bull_id)
+      expect page.history.is_empty() and page.standing is :on_ranch
+      party.offer()
+    }
+
+    found = ann.client.send(Server.matches.find(none))
+    expect found.suggested.map(it => it.verdict) == [:clear]
+    expect found.my_papers == :in_order(day(60)) and found.suggested[0].papers == :in_order(day(60))
+
+    anew = ann.agree_with(bo)
+    bo.confirm(anew)
+    expect ann.phase(anew) is :agreed and ann.phase(id) is :called_off and ann.bulls() == ["Boone"]
+  })
+}
+
+test "if the last confirmation and a calling off are sent at once, exactly one goes through" {
+  (delay, gap) = (each(0, 1, 2), each(1ms, 50ms))
+  play(() => {
+    Association { ann, bo, .. } = association()
+    id = ann.agree_with(bo)
+    ann.confirm_first(bo, id)
+    race = [
+      (bo.client, bo.confirmation(id)),
+      (ann.client, Server.handover.call_off(id, "No trailer.")),
+    ]
+    statuses = tasks.map_index(2, i => {
+      wait(gap * [1, delay][i])
+      race[i].0.post_call(race[i].1).status()
+    })
+
+    if statuses[0] == 200 {
+      expect statuses[1] == 400
+        and ann.phase(id) is :completed
+        and ann.bulls() + bo.bulls() == ["Cash", "Boone"]
+    } else {
+      expect statuses == [400, 200]
+        and ann.phase(id) is :called_off
+        and ann.bulls() + bo.bulls() == ["Boone", "Cash"]
+    }
+  })
+}
+
+test "two confirmations that are sent at once both go through, and move each bull once" {
+  play(() => {
+    Association { ann, bo, .. } = association()
+    (id, parties) = (ann.agree_with(bo), [ann, bo])
+    for party in parties { pass_both(party.client, party.bull_id) }
+    confirmations = parties.map(it => it.confirmation(id))
+    statuses = tasks.map_index(2, i => parties[i].client.post_call(confirmations[i]).status())
+    expect statuses == [200, 200] and ann.bulls() + bo.bulls() == ["Cash", "Boone"]
+    expect parties.all(it => page_of(it.client, it.bull_id).history.size == 1)
+  })
+}

@@ -6,7 +6,7 @@ import ./moves
 import ./notices
 import ./papers
 import ./records { Reason, Side, Trade }
-import ./state { State }
+import ./state { State, Trades }
 import ./swaps { Swap }
 import ./trades
 import ./trading
@@ -43,6 +43,40 @@ export mutation call_off(edit db: State, edit tx: Tx, id: Text, reason: Reason) 
   check_agreed(db, trade, tx.now)
   trading.end(edit db, tx, id, trade, :called_off(tx.user_id, reason))
   notices.tell(db, edit tx, trade.sides_for(tx.user_id).1.ranch_id, id, :called_off)
+}
+
+// Ends the agreed trades of a rancher who has been disabled.
+pub fn end_all(edit saved: Trades, now: Moment, ranch_id: Str) {
+  claim every id: Text {
+    saved.row(id) == if_disabled((old saved).row(id), now, ranch_id)
+  }
+
+  ids = saved.all_with_key(it => it.ranch, ranch_id).keys()
+  for done, id in ids {
+    invariant every other: Text {
+      saved.row(other)
+        == if ids[..done].has(other) {
+          if_disabled((old saved).row(other), now, ranch_id)
+        } else {
+          (old saved).row(other)
+        }
+    }
+
+    if saved.get(id) is some(trade) and trade.status is :agreed {
+      saved.put(id, Trade { ..trade, status: :rancher_disabled(ranch_id), ended_at: now })
+    }
+  }
+}
+
+// What a row becomes when that rancher is disabled.
+spec fn if_disabled(row: Trade?, now: Moment, ranch_id: Str) -> Trade? {
+  trade = try row
+  if trade.status is :agreed
+      and (trade.proposer.ranch_id == ranch_id or trade.recipient.ranch_id == ranch_id) {
+    Trade { ..trade, status: :rancher_disabled(ranch_id), ended_at: now }
+  } else {
+    trade
+  }
 }
 
 fn check_agreed(db: State, trade: Trade, now: Moment) {

@@ -1,18 +1,36 @@
 import tasks
 import test_tabs { css }
-import server/scenarios { checkpoint, wait }
+import server/scenarios { checkpoint, move_clock, wait }
+import ./account { signed_in }
 import ./association { Association, association }
 import ./health { day, pass_both }
-import ./keeping { page_of }
+import ./herds { herd_of }
+import ./keeping { page_of, redescribe, sell }
 import ./main { play }
 import ./matches
 import ./notices { last_to }
 import ./offers
+import ./people
+import ./rulings { amend }
 import ./trading { Trader }
 
 with scenarios
 
 fn Trader.offer(self) { @client.send(Server.offers.set_offered(@bull_id, true)) }
+
+fn Trader.ending(self, id: Str) -> Text? { @client.send(Server.trades.show(id)).ending }
+
+// Sessions don't last, so everyone signs in again.
+fn Association.days_later(self, days: Int) -> Association {
+  move_clock(24h * days)
+  Association {
+    ..self,
+    ann: Trader { ..@ann, client: signed_in("ann") },
+    bo: Trader { ..@bo, client: signed_in("bo") },
+    cy: signed_in("cy"),
+    sue: signed_in("sue"),
+  }
+}
 
 test "either ranch calls a trade off with a reason, and one that's agreed anew starts afresh"
     with test_tabs {
@@ -89,5 +107,45 @@ test "two confirmations that are sent at once both go through, and move each bul
     statuses = tasks.map_index(2, i => parties[i].client.post_call(confirmations[i]).status())
     expect statuses == [200, 200] and ann.bulls() + bo.bulls() == ["Cash", "Boone"]
     expect parties.all(it => page_of(it.client, it.bull_id).history.size == 1)
+  })
+}
+
+test "an agreed trade of any age falls through if a bull changes or leaves, or a rancher is disabled" {
+  (cause, why) = each(
+    ("breed", "Big Cash's record has changed"),
+    ("birth", "Boone's record has changed"),
+    ("sale", "Big Cash has gone elsewhere"),
+    ("bo", "the account for bo's ranch was disabled"),
+    ("ann", "the account for ann's ranch was disabled"),
+  )
+  days = each(0, 40)
+  play(() => {
+    first = association()
+    id = first.ann.agree_with(first.bo)
+    Association { ann, bo, sue, .. } = first.days_later(days)
+    redescribe(bo.client, bo.bull_id, it => { it.name = "Big Cash" })
+    bo.client.send(Server.offers.set_offered(bo.bull_id, false))
+    expect ann.phase(id) is :agreed
+    match cause {
+      "breed" => redescribe(bo.client, bo.bull_id, it => { it.breed = "Hereford" })
+      "birth" => amend(sue, ann.bull_id, it => { it.born = 2021 })
+      "sale" => sell(bo.client, bo.bull_id)
+      else => {
+        ranch = herd_of(signed_in(cause)).ranch
+        for is_disabled in [true, false] {
+          sue.send(Server.people.set_disabled(ranch.id, is_disabled))
+        }
+      }
+    }
+
+    last = first.days_later(0)
+    for party in [last.ann, last.bo] {
+      expect party.phase(id) is :fell_through
+        and party.ending(id) == "This trade fell through, because {why}."
+    }
+
+    expect last.ann.bulls() == ["Boone"] and not last.bo.bulls().has("Boone")
+    expect page_of(sue, ann.bull_id).standing is :on_ranch
+    last.ann.offer()
   })
 }

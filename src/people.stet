@@ -10,6 +10,7 @@ import server/password_reset
 import ./account
 import ./account { UserName }
 import ./account_mail
+import ./handover
 import ./offers
 import ./roles
 import ./roles { Role }
@@ -81,7 +82,7 @@ export mutation set_role(staff: Staff, edit _db: State, edit tx: Tx, id: Text, r
 }
 
 // For someone who has left. They're signed out and can't sign in, and their rows stay. Their bulls
-// come off the exchange, since nobody would answer for them.
+// come off the exchange and their agreed trades end, since nobody would answer for them.
 export mutation set_disabled(
   staff: Staff,
   edit db: State,
@@ -92,6 +93,7 @@ export mutation set_disabled(
   if is_disabled {
     members.disable(edit tx, id, members.as_staff(staff), database)
     offers.withdraw_all(edit db, tx, id)
+    handover.end_all(edit db.trades, tx.now, id)
   } else {
     members.enable(edit tx, id, members.as_staff(staff), database)
   }

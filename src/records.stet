@@ -191,6 +191,7 @@ pub type TradeStatus =
   | declined
   | withdrawn
   | called_off(ranch_id: Text, reason: Reason)
+  | rancher_disabled(ranch_id: Text)
   | bull_gone(Text)
   | offer_ended(Text)
   | record_changed(Text)

@@ -356,7 +356,7 @@ pub State is saved_state.Stored {
 
     kept_causes = tx.keeps_rule(
       "a trade only falls through for the cause that it gives",
-      trade_rules.proposals_fall_through_for_cause(before, after),
+      trade_rules.proposals_fall_through_for_cause(before, after, tx.members),
     )
     proved require kept_causes
 

@@ -426,6 +426,20 @@ test "only its two ranches call off a trade, under their own names, and only whi
   expect refusal(user_id, db => end_deal(edit db, status)).contains(rule)
 }
 
+test "an agreed trade doesn't fall through without its cause" {
+  status = each(
+    TradeStatus.rancher_disabled("bo"),
+    :bull_gone("bos"),
+    :record_changed("bos"),
+    :failed_trich("bos"),
+  )
+  expect refusal_from(
+    ready_state(),
+    saved_state.fake_tx("di", today, secretary),
+    db => db.trades.put("deal", Trade { ..half_confirmed, status }),
+  ).contains("only falls through")
+}
+
 test "a trade takes no bull but its own two, and only as it's completed" {
   expect refusal("bo", db => move(edit db, "anns", "bo")).contains("except by a trade")
 

@@ -1,4 +1,5 @@
 // The tests behind the rules about trades in state.stet.
+import server/members { Members }
 import ./kinship
 import ./papers
 import ./records { Side, Trade }
@@ -31,9 +32,9 @@ fn may_take_step(was: Trade, trade: Trade, user_id: Str) -> Bool {
     (:open, :withdrawn) => is_proposer
     (:agreed, :agreed | :completed) => is_proposer or is_recipient
     (:agreed, :called_off(ranch_id, _)) => ranch_id == user_id and (is_proposer or is_recipient)
-    // Whoever may move a bull, end his offer, test him or change his record also ends his trades.
-    // The next rule says that they really did.
-    (:open, :offer_ended(_)) => true
+    // Whoever may move a bull, end his offer, test him, change his record or disable his rancher
+    // also ends his trades. The next rule says that they really did.
+    (:open, :offer_ended(_)) | (:agreed, :rancher_disabled(_)) => true
     (:open | :agreed, :bull_gone(_) | :record_changed(_) | :failed_trich(_)) => true
     else => false
   }
@@ -48,7 +49,7 @@ fn confirms_only_for_itself(was: Trade, trade: Trade, user_id: Str) -> Bool {
       or (trade.has_recipient_confirmed and is_handover and was.recipient.ranch_id == user_id))
 }
 
-pub fn proposals_fall_through_for_cause(before: State, after: State) -> Bool {
+pub fn proposals_fall_through_for_cause(before: State, after: State, accounts: Members) -> Bool {
   after.trades.all_changes(before.trades, (_, _, new_trade) => {
     trade = new_trade else return true
     match trade.status {
@@ -56,6 +57,8 @@ pub fn proposals_fall_through_for_cause(before: State, after: State) -> Bool {
       :offer_ended(id) => trade.has_bull(id) and is_off_the_exchange(before, after, id)
       :record_changed(id) => trade.has_bull(id) and has_record_changed(before, after, id)
       :failed_trich(id) => trade.has_bull(id) and after.has_trich(id)
+      :rancher_disabled(id) => (trade.proposer.ranch_id == id or trade.recipient.ranch_id == id)
+        and accounts.get(id)?.disabled == true
       else => true
     }
   })

@@ -125,6 +125,7 @@ fn phase(trade: Trade, ranch_id: Str, now: Moment) -> Phase {
     :declined => :declined
     :withdrawn => :withdrawn
     :called_off(_, _) => :called_off
+    :rancher_disabled(_) => :fell_through
     :bull_gone(_) | :offer_ended(_) | :record_changed(_) | :failed_trich(_) => :fell_through
   }
 }
@@ -138,6 +139,8 @@ pub fn ending(db: State, trade: Trade) -> Text {
     :declined => "{db.ranch(trade.recipient.ranch_id).name} declined this proposal."
     :withdrawn => "{db.ranch(trade.proposer.ranch_id).name} withdrew this proposal."
     :called_off(id, reason) => "{db.ranch(id).name} called off this trade: {reason}"
+    :rancher_disabled(id) =>
+      "This trade fell through, because the account for {db.ranch(id).name} was disabled."
     :bull_gone(id) => "This trade fell through, because {db.bull(id).name} has gone elsewhere."
     :offer_ended(id) =>
       "This trade fell through, because {db.bull(id).name} was taken off the exchange."

@@ -149,3 +149,40 @@ test "an agreed trade of any age falls through if a bull changes or leaves, or a
     last.ann.offer()
   })
 }
+
+test "only My herd shows a bull as promised, and Trades counts what the rancher could confirm"
+    with test_tabs {
+  play(() => {
+    Association { ann, bo, cy, .. } = association()
+    id = ann.agree_with(bo)
+    neighbor = cy.open_tab("/ranches/{herd_of(ann.client).ranch.id}")
+    expect neighbor.texts(css(".tile h3, .tile .badge")) == ["Boone"]
+    expect page_of(cy, ann.bull_id).promised_in is none
+      and page_of(ann.client, ann.bull_id).promised_in == id
+
+    tab = ann.client.open_tab("/")
+    expect tab.texts(css(".count, .tile .badge, .tile button, .tile .button"))
+      == ["Promised", "See the trade"]
+    tab.click("See the trade for Boone")
+    expect tab.texts(css(".needed li, .answers button")) == [
+      "Cash's papers have to be put in order.",
+      "Boone's papers have to be put in order.",
+      "You have to confirm.",
+      "bo's ranch has to confirm.",
+      "Call it off",
+    ]
+
+    bo.confirm_first(ann, id)
+    tab.reload()
+    expect tab.texts(css(".count, .confirmed li, .needed li"))
+      == ["1", "bo's ranch", "You have to confirm."]
+    tab.visit("/trades")
+    expect tab.texts(css("h2")) == ["Waiting for your confirmation"]
+
+    bos = bo.client.open_tab("/trades")
+    expect bos.texts(css(".count, h2")) == ["Agreed"]
+    bos.click("Cash for Boone")
+    expect bos.texts(css(".confirmed li, .needed li, .answers button"))
+      == ["You", "ann's ranch has to confirm.", "Call it off"]
+  })
+}

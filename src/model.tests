@@ -78,7 +78,7 @@ pub fn Model.allows(self, ranch: Int, action: Action) -> Bool {
   match action {
     :offer(bull) => @bulls[bull].ranch == ranch
       and not @exams_of(bull).any(it => it.is_trich and not it.is_pass)
-      and not @proposals.any(it => it.is_awaited() and it.has(bull))
+      and not @is_promised(bull)
     :end_offer(bull) | :sell(bull) => @bulls[bull].ranch == ranch
     :take_in(bull) => @bulls[bull].ranch is none
       and not @requests.any(it => it.is_waiting and it.ranch == ranch and it.bull == bull)
@@ -287,4 +287,16 @@ fn Model.phase(self, proposal: Proposal, ranch: Int) -> Text {
   if proposal.is_agreed { return "agreed" }
   if not @is_live(proposal) { return "expired" }
   if proposal.recipient == ranch { "your_turn" } else { "their_turn" }
+}
+
+// The count beside Trades.
+pub fn Model.waiting(self, ranch: Int) -> Int {
+  @proposals.count(it => {
+    (@is_live(it) and it.recipient == ranch)
+      or (@can_confirm(ranch, it) and not it.confirmed_by.has(ranch))
+  })
+}
+
+pub fn Model.is_promised(self, bull: Int) -> Bool {
+  @proposals.any(it => it.is_awaited() and it.has(bull))
 }

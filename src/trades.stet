@@ -48,6 +48,7 @@ pub data TradeRow {
   theirs: BullCard,
   their_ranch: RanchLink,
   proposed_at: Moment,
+  can_confirm: Bool,
 
   // These are none once the trade has ended.
   verdict: Verdict?,
@@ -57,17 +58,17 @@ pub data TradeRow {
 // The newest comes first.
 export query list(user: User, db: State, now: Now) -> List<TradeRow> {
   access.trades_of(db, user.id).map(((id, trade)) => {
-    TradeView { phase, mine, theirs, their_ranch, proposed_at, swap, papers: both, .. } =
-      view_of(db, user.id, id, trade, now)
+    shown = view_of(db, user.id, id, trade, now)
     TradeRow {
       id,
-      phase,
-      mine,
-      theirs,
-      their_ranch,
-      proposed_at,
-      verdict: swap?.verdict,
-      papers: both,
+      phase: shown.phase,
+      mine: shown.mine,
+      theirs: shown.theirs,
+      their_ranch: shown.their_ranch,
+      proposed_at: shown.proposed_at,
+      can_confirm: shown.can_confirm,
+      verdict: shown.swap?.verdict,
+      papers: shown.papers,
     }
   })
 }
@@ -76,9 +77,11 @@ export query show(user: User, db: State, now: Now, id: Text) -> TradeView {
   view_of(db, user.id, id, access.trade(db, user.id, id), now)
 }
 
-// How many proposals are waiting for the reader's answer.
+// How many trades the reader has to answer, or could confirm now and hasn't.
 export query waiting(user: User, db: State, now: Now) -> Int {
-  access.trades_of(db, user.id).count(((_, trade)) => phase(trade, user.id, now) is :your_turn)
+  access.trades_of(db, user.id).count(((_, trade)) => {
+    phase(trade, user.id, now) is :your_turn or can_confirm(db, trade, user.id, now)
+  })
 }
 
 fn view_of(db: State, ranch_id: Str, id: Str, trade: Trade, now: Moment) -> TradeView {

@@ -61,7 +61,12 @@ pub view BullButtons(page: BullPage) {
   }
 
   if page.actions.has(:offer) {
-    <OfferButtons bull={page.bull} standing={page.standing} papers={page.papers}/>
+    <OfferButtons
+      bull={page.bull}
+      standing={page.standing}
+      papers={page.papers}
+      promised_in={page.promised_in}
+    />
   }
   if page.actions.has(:name_father) {
     <button on.click={@open = :father}><Icon name={icons.flag}/>"Name his father"</button>

@@ -15,6 +15,7 @@ pub view BullTile(kept: KeptBull, this_year: Int, children: view()) {
     <div class="tile-top">
       <BullHeading bull={kept.bull}/>
       if kept.standing is :offered { <span class="badge success">"Offered"</span> }
+      if kept.promised_in is not none { <span class="badge primary">"Promised"</span> }
     </div>
     <p class="timing">
       <Icon name={if is_due(kept, this_year) { icons.alarm_clock } else { icons.calendar }}/>

@@ -63,7 +63,12 @@ view KeptBulls(herd: Herd) {
       for kept in herd.bulls key kept.bull.id {
         <BullTile kept={kept} this_year={herd.this_year}>
           <div class="row tile-buttons">
-            <OfferButtons bull={kept.bull} standing={kept.standing} papers={kept.papers}/>
+            <OfferButtons
+              bull={kept.bull}
+              standing={kept.standing}
+              papers={kept.papers}
+              promised_in={kept.promised_in}
+            />
           </div>
         </BullTile>
       }

@@ -5,7 +5,7 @@ import ../../src/offers
 import ../../src/papers { Papers }
 import ../../src/records { Standing }
 
-pub view OfferButtons(bull: BullCard, standing: Standing, papers: Papers) {
+pub view OfferButtons(bull: BullCard, standing: Standing, papers: Papers, promised_in: Text?) {
   if standing is :offered {
     <a class="button" href="/matches?bull={bull.id}" aria-label="See matches for {bull.name}">
       "See matches"
@@ -22,6 +22,10 @@ pub view OfferButtons(bull: BullCard, standing: Standing, papers: Papers) {
     >
       "Stop offering"
     </button>
+  } else if promised_in is some(id) {
+    <a class="button" href="/trades/{id}" aria-label="See the trade for {bull.name}">
+      "See the trade"
+    </a>
   } else if not has_trich(papers) {
     <button
       aria-label="Offer {bull.name} for trade"

@@ -20,8 +20,9 @@ view TradesScreen() at "/trades" in Shell {
     </div>
   }
   <TradeList title="Waiting for your answer" listed={@all.filter(it => it.phase is :your_turn)}/>
+  <TradeList title="Waiting for your confirmation" listed={@all.filter(it => it.can_confirm)}/>
   <TradeList title="Waiting for theirs" listed={@all.filter(it => it.phase is :their_turn)}/>
-  <TradeList title="Agreed" listed={@all.filter(it => it.phase is :agreed)}/>
+  <TradeList title="Agreed" listed={@all.filter(it => it.phase is :agreed and not it.can_confirm)}/>
   <TradeList title="Ended" listed={@all.filter(it => it.verdict is none)}/>
 }
 

@@ -20,6 +20,8 @@ import ./herds { served, working_bull }
 import ./bull_page { BullPage }
 import ./keeping { Description, page_of }
 import ./matches { offered_bull }
+import ./offers
+import ./swaps { Swap }
 import ./trading { Trader, trader }
 import ./handover
 
@@ -90,10 +92,37 @@ test "only its two ranches can tell that a trade has been proposed" with scenari
   })
 }
 
+test "others can't tell an agreed trade from two offers that have ended" with scenarios {
+  set_time_limit(20m)
+  two_worlds.run(play, worlds => {
+    (ann, bo, cy) = (trader("ann", "Boone"), trader("bo", "Cash"), trader("cy", "Drifter"))
+    (id, admin, old_screen) = (ann.propose_to(bo), signed_in("admin"), cy.swap_with(ann))
+    acceptance = bo.acceptance(id)
+    _ = worlds.secretly_either(
+      owner: bo.client,
+      outsiders: [cy.client, admin],
+      () => bo.client.post_call(acceptance),
+      () => {
+        ann.client.send(Server.offers.set_offered(ann.bull_id, false))
+        bo.client.post_call(Server.offers.set_offered(bo.bull_id, false))
+      },
+    )
+
+    try_hard_writes([admin, cy.client], cy, ann, id, old_screen)
+  })
+}
+
 // two_worlds can't make up these writes, whose arguments have to agree with one another. So each
 // outsider sends them here, aimed at the bull of `target`, and at the trade that has the secret.
-// `own` is the outsider who has a ranch, and so can propose a trade for that bull.
-fn try_hard_writes(outsiders: [TestClient], own: Trader, target: Trader, trade_id: Str = "none") {
+// `own` is the outsider who has a ranch, and so can propose a trade for that bull. If he's not on
+// offer, that takes an old screen.
+fn try_hard_writes(
+  outsiders: [TestClient],
+  own: Trader,
+  target: Trader,
+  trade_id: Str = "none",
+  old_screen: Swap? = none,
+) {
   id = target.bull_id
   BullPage { bull: card, description, .. } = page_of(own.client, id)
   (years, longer) =
@@ -128,9 +157,10 @@ fn try_hard_writes(outsiders: [TestClient], own: Trader, target: Trader, trade_i
       Server.reset.set_password(invitation_code(admin, "guest{i}"), "a-password")
     )
 
-    _ = outsider.post_call(Server.trading.accept(trade_id, Seen.of(own.swap_with(target))))
-    _ = outsider.post_call(Server.handover.confirm(trade_id, Seen.of(own.swap_with(target))))
-    _ = outsider.post_call(Server.trading.propose(Seen.of(own.swap_with(target))))
+    seen = Seen.of(old_screen else own.swap_with(target))
+    _ = outsider.post_call(Server.trading.accept(trade_id, seen))
+    _ = outsider.post_call(Server.handover.confirm(trade_id, seen))
+    _ = outsider.post_call(Server.trading.propose(seen))
 
     _ = outsider.post_call(Server.health.strike_out(id, test_id, "It was another bull's."))
     _ = outsider.post_call(Server.rulings.uphold(dispute_id, Seen.of(card), "It stands."))

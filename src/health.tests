@@ -41,7 +41,7 @@ pub fn pass_both(member: TestClient, bull_id: Str, on: Int = 0) {
   for kind in TestKind.all { _ = record_test(member, bull_id, kind, :passed, on: on) }
 }
 
-fn make_secretary(rancher: TestClient) {
+pub fn make_secretary(rancher: TestClient) {
   signed_in("admin").send(Server.people.set_role(herd_of(rancher).ranch.id, :secretary))
 }
 

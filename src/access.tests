@@ -108,6 +108,11 @@ test "others can't tell an agreed trade from two offers that have ended" with sc
       },
     )
 
+    for outsider in [admin, cy.client] {
+      _ = outsider.post_call(Server.trading.decline(id))
+      _ = outsider.post_call(Server.messages.send(id, "Hello"))
+    }
+
     try_hard_writes([admin, cy.client], cy, ann, id, old_screen)
   })
 }

@@ -30,7 +30,7 @@ pub view Handover(trade: TradeView, swap: Swap, papers: BothPapers) {
       <h4>"Still needed"</h4>
       <ul class="findings">
         for i, need in needs(trade, swap, papers) key i {
-          <li><Icon name={icons.circle}/>{need}</li>
+          <li><Icon name={icons.hourglass}/>{need}</li>
         }
       </ul>
     </div>

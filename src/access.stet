@@ -234,12 +234,6 @@ pub fn trades_of(db: State, user_id: Str) -> List<(Text, Trade)> {
   found.reversed()
 }
 
-// The id of the agreed trade for each of the rancher's own bulls who is in one, by the bull's id.
-pub fn promises_of(db: State, user_id: Str) -> Map<Text, Text> {
-  agreed = trades_of(db, user_id).filter(((_, it)) => it.status is :agreed)
-  Map.of(agreed, ((id, it)) => (it.sides_for(user_id).0.bull_id, copy id))
-}
-
 pub fn trade(db: State, user_id: Str, id: Str) -> Trade {
   claim if succeeds {
     user_id == result.proposer.ranch_id or user_id == result.recipient.ranch_id

@@ -15,8 +15,7 @@ pub data BullPage {
   bull: BullCard,
   description: Description,
   standing: Standing,
-  promised_in: Text?,  // His agreed trade, if he's the reader's.
-  ranch: RanchLink?,   // It's none if he's away.
+  ranch: RanchLink?,  // It's none if he's away.
   family: Family,
   herds: List<HerdServed>,
   prospect: Prospect?,         // It's none if he's on the reader's ranch, or they have none.
@@ -57,7 +56,6 @@ export query show(user: User, db: State, now: Now, id: Text) -> BullPage {
     bull: cards.bull_card(db, id),
     description: keeping.description_of(bull),
     standing: bull.standing,
-    promised_in: access.promises_of(db, user.id).get(id),
     ranch: if bull.standing is :away { none } else { cards.ranch_link(db, bull.keeper_id) },
     family: family(db, id),
     herds: herds_served(db, id),

@@ -319,7 +319,8 @@ fn Exchange.compare(edit self, model: Model, ranch: Int) {
     == all.filter(it => model.sires.has((ranch, it)))
   expect member.send(Server.trades.list()).map(it => Text(it.phase.name)) == model.phases(ranch)
   expect member.send(Server.trades.waiting()) == model.waiting(ranch)
-  expect herd.bulls.all(it => (it.promised_in is not none) == model.is_promised(number(it.bull)))
+  expect member.send(Server.trades.promises()).map(it => copy it.bull_id).sorted()
+    == own.filter(bull => model.is_promised(bull)).map(bull => copy @bull_ids[bull])
   expect member.send(Server.disputes.docket()).open.size == model.disputes.size
 
   RequestLists { to_answer, own: asked } = member.send(Server.requests.list())

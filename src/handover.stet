@@ -1,5 +1,6 @@
 // What the two ranches do about a trade that they've agreed.
 import calls { Seen }
+import time
 import server/backend { Tx }
 import ./access
 import ./moves
@@ -13,6 +14,33 @@ import ./trading
 
 // A mutation is one transaction, so both bulls move or neither does.
 export mutation confirm(edit db: State, edit tx: Tx, id: Text, seen: Seen<Swap>) {
+  // A fair confirmation is always taken, and no other is.
+  spec user_id = (old tx).user_id
+  claim succeeds
+    == ((old db).trades.row(id) is some(was)
+      and was.status is :agreed
+      and (if was.proposer.ranch_id == user_id {
+        is_fair(old db, was.proposer, was.recipient, seen.value, (old tx).now)
+      } else {
+        was.recipient.ranch_id == user_id
+          and is_fair(old db, was.recipient, was.proposer, seen.value, (old tx).now)
+      })
+      and (if is_last_to_confirm(was, user_id) {
+        is_born(old db, was.proposer, (old tx).now) and is_born(old db, was.recipient, (old tx).now)
+      }))
+
+  // It's saved, and the second ranch's makes the trade.
+  claim if succeeds {
+    (old db).trades.row(id) is some(was)
+      and db.trades.row(id) is some(saved)
+      and (if was.proposer.ranch_id == user_id {
+        saved.has_proposer_confirmed
+      } else {
+        saved.has_recipient_confirmed
+      })
+      and saved.status == (if is_last_to_confirm(was, user_id) { :completed } else { :agreed })
+  }
+
   var trade = access.trade(db, tx.user_id, id)
   check_agreed(db, trade, tx.now)
   (mine, theirs) = trade.sides_for(tx.user_id)
@@ -88,6 +116,8 @@ fn check_agreed(db: State, trade: Trade, now: Moment) {
 }
 
 fn check_ready(db: State, side: Side, now: Moment) {
+  claim succeeds == is_ready(db, side, now)
+
   bull = db.bull(side.bull_id)
   if not bull.is_on(side.ranch_id) {
     fail calls.invalid("{bull.name} has already gone elsewhere.")
@@ -104,4 +134,29 @@ fn hand_over(edit db: State, edit tx: Tx, trade_id: Str, from: Side, to_ranch_id
   _ = db.bulls.update(from.bull_id, bull => { bull.last_trade_id = Text(trade_id) })
   summary: Text = "Traded from {db.ranch(from.ranch_id).name} to {db.ranch(to_ranch_id).name}."
   db.add_event(edit tx, from.bull_id, summary)
+}
+
+// ## What it takes for a confirmation to go through
+
+spec fn is_fair(db: State, mine: Side, theirs: Side, seen: Swap, now: Moment) -> Bool {
+  is_ready(db, mine, now)
+    and is_ready(db, theirs, now)
+    and trading.is_safe_as_seen(db, mine, theirs, seen)
+}
+
+spec fn is_ready(db: State, side: Side, now: Moment) -> Bool {
+  db.bulls.row(side.bull_id) is some(bull)
+    and bull.keeper_id == side.ranch_id
+    and bull.standing is not :away
+    and papers.are_in_order(db, side.bull_id, time.date(now).day_number())
+}
+
+spec fn is_last_to_confirm(trade: Trade, ranch_id: Str) -> Bool {
+  trade.has_proposer_confirmed == (trade.proposer.ranch_id != ranch_id)
+    and trade.has_recipient_confirmed == (trade.recipient.ranch_id != ranch_id)
+}
+
+// Only a clock that has been set back makes this false.
+spec fn is_born(db: State, side: Side, now: Moment) -> Bool {
+  db.bulls.row(side.bull_id) is some(bull) and bull.born <= records.year_of(now)
 }

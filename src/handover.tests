@@ -344,8 +344,10 @@ test "only My herd shows a bull as promised, and Trades counts what the rancher 
     id = ann.agree_with(bo)
     neighbor = cy.open_tab("/ranches/{herd_of(ann.client).ranch.id}")
     expect neighbor.texts(css(".tile h3, .tile .badge")) == ["Boone"]
-    expect page_of(cy, ann.bull_id).promised_in is none
-      and page_of(ann.client, ann.bull_id).promised_in == id
+    for (member, is_keeper) in [(ann.client, true), (bo.client, false), (cy, false)] {
+      expect member.open_tab("/bulls/{ann.bull_id}").is_visible("See the trade for Boone")
+        == is_keeper
+    }
 
     tab = ann.client.open_tab("/")
     expect tab.texts(css(".count, .tile .badge, .tile button, .tile .button"))

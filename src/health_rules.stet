@@ -64,3 +64,24 @@ pub fn trich_stops_trading(before: State, after: State) -> Bool {
       old_bull?.standing == :offered or new_bull?.standing != :offered or not after.has_trich(id)
     })
 }
+
+// ## What the rules add up to
+
+// An open proposal counts even if it has expired.
+pub spec fn is_trich_kept_out(db: State) -> Bool {
+  (every id: Text {
+    if db.bulls.row(id)?.standing == :offered { not db.has_trich_failure(id) }
+  })
+    and (every id: Text {
+      if db.trades.row(id) is some(it) and it.status is :open | :agreed {
+        not db.has_trich_failure(it.proposer.bull_id)
+          and not db.has_trich_failure(it.recipient.bull_id)
+      }
+    })
+}
+
+// That's true of a new server, and of an earlier release's data.
+pub proof fn trich_starts_out(db: State) {
+  require every key: (Text, Text) { db.tests.row(key) is none }
+  claim is_trich_kept_out(db)
+}

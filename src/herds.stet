@@ -23,7 +23,6 @@ pub data KeptBull {
   bull: BullCard,
   standing: Standing,
   papers: Papers,
-  promised_in: Text?,  // His agreed trade, which only My herd shows.
   daughters_join: Int?,
   close_kin: List<Relative>,
   more_close_kin: Int,  // How many that list leaves out.
@@ -36,15 +35,12 @@ pub data Sire { bull: BullCard, years: Years, daughters_join: Int }
 
 // It's none until they've set up their ranch.
 export query mine(user: User, db: State, now: Now) -> Herd? {
-  if access.own_ranch(db, user.id) is none { return none }
-  herd(db, user.id, now, access.promises_of(db, user.id))
+  if access.own_ranch(db, user.id) is none { none } else { herd(db, user.id, now) }
 }
 
-export query show(_: User, db: State, now: Now, ranch_id: Text) -> Herd {
-  herd(db, ranch_id, now, Map())
-}
+export query show(_: User, db: State, now: Now, ranch_id: Text) -> Herd { herd(db, ranch_id, now) }
 
-fn herd(db: State, ranch_id: Str, now: Moment, promises: Map<Text, Text>) -> Herd {
+fn herd(db: State, ranch_id: Str, now: Moment) -> Herd {
   heifer_age = access.ranch(db, ranch_id).heifer_age
   sire_ids = kinship.sires_of(db, ranch_id)
   bulls = db.bulls.all_with_key(it => it.ranch, ranch_id).to_list().map(((id, bull)) => {
@@ -54,7 +50,6 @@ fn herd(db: State, ranch_id: Str, now: Moment, promises: Map<Text, Text>) -> Her
       bull: cards.bull_card(db, id),
       standing: bull.standing,
       papers: papers.assess(db, id, now),
-      promised_in: promises.get(id),
       daughters_join: db.services.get((ranch_id, id)).map(it => daughters_join(it, heifer_age)),
       close_kin: kin_ids[..named].map(sire_id => fit.relative(db, id, ranch_id, sire_id)),
       more_close_kin: kin_ids.size - named,

@@ -18,7 +18,10 @@ table days_good(kind: TestKind) -> Int {
 }
 
 pub fn assess(db: State, bull_id: Str, now: Moment) -> Papers {
-  tests = db.tests.all().under(bull_id).values()
+  spec first_day = time.date(now).day_number()
+  claim (result is :in_order(_)) == are_in_order(db, bull_id, first_day)
+
+  tests = db.tests_of(bull_id)
   (stay, today) = (db.bull(bull_id).stay, time.date(now))
   faults = faults_of(tests, :trich, stay, today) + faults_of(tests, :soundness, stay, today)
   if not faults.is_empty() { return :wanting(faults) }
@@ -56,11 +59,57 @@ fn good_until(tests: [HealthTest], kind: TestKind, stay: Int) -> Date {
 
 // The latest date of such a test that stands. If `stay` is none, any will do.
 fn latest(tests: [HealthTest], kind: TestKind, outcome: Outcome, stay: Int?) -> Date? {
-  found = tests.filter(
-    it => it.strike is none
-      and it.kind == kind
-      and it.outcome == outcome
-      and it.stay == (stay else it.stay)
-  )
-  found.max_by(it => it.date.day_number())?.date
+  claim every it in tests {
+    if is_such(it, kind, outcome, stay) {
+      result is some(date) and it.date.day_number() <= date.day_number()
+    }
+  }
+
+  claim if result is some(date) {
+    any it in tests { is_such(it, kind, outcome, stay) and it.date == date }
+  }
+
+  tests.filter(it => is_such(it, kind, outcome, stay)).max_by(it => it.date.day_number())?.date
+}
+
+fn is_such(test: HealthTest, kind: TestKind, outcome: Outcome, stay: Int?) -> Bool {
+  test.strike is none
+    and test.kind == kind
+    and test.outcome == outcome
+    and test.stay == (stay else test.stay)
+}
+
+// ## The rule, as NOTES.md words it
+// This reads the saved rows, and shares nothing with the code above.
+
+pub spec fn are_in_order(db: State, bull_id: Str, day: Int) -> Bool {
+  (any id: Text {
+    db.tests.row((bull_id, id)) is some(pass)
+      and pass.kind is :trich
+      and is_good_pass(db, bull_id, pass, day - 60)
+  })
+    and (any id: Text {
+      db.tests.row((bull_id, id)) is some(pass)
+        and pass.kind is :soundness
+        and is_good_pass(db, bull_id, pass, day - 180)
+        and not has_failed_soundness_from(db, bull_id, pass.date)
+    })
+    and not db.has_trich_failure(bull_id)
+}
+
+spec fn is_good_pass(db: State, bull_id: Str, test: HealthTest, earliest_day: Int) -> Bool {
+  test.outcome is :passed
+    and test.strike is none
+    and test.date.day_number() >= earliest_day
+    and db.bulls.row(bull_id)?.stay == test.stay
+}
+
+spec fn has_failed_soundness_from(db: State, bull_id: Str, date: Date) -> Bool {
+  any id: Text {
+    db.tests.row((bull_id, id)) is some(it)
+      and it.kind is :soundness
+      and it.outcome is :failed
+      and it.strike is none
+      and it.date.day_number() >= date.day_number()
+  }
 }

@@ -44,6 +44,7 @@ pub type Query =
   | trades
   | trade(id: Text)
   | trades_waiting
+  | promises
   | thread(trade_id: Text)
 
 // The trade `id` is added, changed or removed, so that its row becomes `row`.
@@ -80,6 +81,7 @@ pub fn hidden_trade_changes_no_reply(
     :trades => is_kept(edit db, secret, it => trades.list(user, it, now))
     :trade(id) => is_kept(edit db, secret, it => trades.show(user, it, now, id))
     :trades_waiting => is_kept(edit db, secret, it => trades.waiting(user, it, now))
+    :promises => is_kept(edit db, secret, it => trades.promises(user, it))
     :thread(id) => is_kept(edit db, secret, it => messages.thread(user, it, now, id))
   }
 }

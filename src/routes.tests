@@ -68,6 +68,7 @@ fn every_query(ranch_id: Str, bull_id: Str, trade_id: Str) -> List<Query> {
     :trades,
     :trade(trade_id),
     :trades_waiting,
+    :promises,
     :thread(trade_id),
   ]
 }
@@ -91,6 +92,7 @@ fn reply_size(member: TestClient, query: Query) -> Int {
     :trades => member.post_call(Server.trades.list())
     :trade(id) => member.post_call(Server.trades.show(id))
     :trades_waiting => member.post_call(Server.trades.waiting())
+    :promises => member.post_call(Server.trades.promises())
     :thread(id) => member.post_call(Server.messages.thread(id))
   }
 

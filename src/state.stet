@@ -192,11 +192,34 @@ pub spec fn State.has_open_dispute(self, bull_id: Str) -> Bool {
   }
 }
 
+pub fn State.tests_of(self, bull_id: Str) -> List<HealthTest> {
+  claim every id: Text {
+    if @tests.row((bull_id, id)) is some(it) { result.has(it) }
+  }
+
+  claim every it in result {
+    any id: Text { @tests.row((bull_id, id)) == it }
+  }
+
+  keys = @tests.all().under(bull_id).keys()
+  found = keys.map(key => @tests.get(key) else panic("a walk has just listed it"))
+  prove every i in 0..keys.size { @tests.row((bull_id, keys[i].1)) == found[i] }
+  found
+}
+
 pub fn State.has_trich(self, bull_id: Str) -> Bool {
-  @tests.all()
-    .under(bull_id)
-    .values()
-    .any(it => it.kind is :trich and it.outcome is :failed and it.strike is none)
+  claim result == @has_trich_failure(bull_id)
+
+  @tests_of(bull_id).any(it => it.kind is :trich and it.outcome is :failed and it.strike is none)
+}
+
+pub spec fn State.has_trich_failure(self, bull_id: Str) -> Bool {
+  any id: Text {
+    @tests.row((bull_id, id)) is some(it)
+      and it.kind is :trich
+      and it.outcome is :failed
+      and it.strike is none
+  }
 }
 
 pub fn State.sons_of(self, id: Str) -> List<(Text, Bull)> {
@@ -356,9 +379,15 @@ pub State is saved_state.Stored {
 
     kept_causes = tx.keeps_rule(
       "a trade only falls through for the cause that it gives",
-      trade_rules.proposals_fall_through_for_cause(before, after, tx.members),
+      trade_rules.proposals_fall_through_for_cause(before, after, is_secretary),
     )
     proved require kept_causes
+
+    // A proof can't tell what Stet's sign-in does to an account, so this is only checked.
+    tx.guard_rule(
+      "a trade only falls through for a disabled rancher if their account is disabled",
+      trade_rules.named_accounts_are_disabled(before, after, tx.members),
+    )
 
     kept_endings = tx.keeps_rule(
       "a bull's live proposals all end as he leaves or is taken off the exchange",
@@ -467,6 +496,17 @@ pub State is saved_state.Stored {
       health_rules.trich_stops_trading(before, after),
     )
     proved require kept_clean
+
+    // Those tests look only at what has changed. These say what stays true of all the rows.
+    if not tx.skips_proof {
+      proved require if trade_rules.are_promises_sound(before) {
+        trade_rules.are_promises_sound(after)
+      }
+
+      proved require if health_rules.is_trich_kept_out(before) {
+        health_rules.is_trich_kept_out(after)
+      }
+    }
   }
 
   // This runs after every change too, and on all the rows when a new release starts.

@@ -49,7 +49,7 @@ fn confirms_only_for_itself(was: Trade, trade: Trade, user_id: Str) -> Bool {
       or (trade.has_recipient_confirmed and is_handover and was.recipient.ranch_id == user_id))
 }
 
-pub fn proposals_fall_through_for_cause(before: State, after: State, accounts: Members) -> Bool {
+pub fn proposals_fall_through_for_cause(before: State, after: State, is_secretary: Bool) -> Bool {
   after.trades.all_changes(before.trades, (_, _, new_trade) => {
     trade = new_trade else return true
     match trade.status {
@@ -57,10 +57,17 @@ pub fn proposals_fall_through_for_cause(before: State, after: State, accounts: M
       :offer_ended(id) => trade.has_bull(id) and is_off_the_exchange(before, after, id)
       :record_changed(id) => trade.has_bull(id) and has_record_changed(before, after, id)
       :failed_trich(id) => trade.has_bull(id) and after.has_trich(id)
-      :rancher_disabled(id) => (trade.proposer.ranch_id == id or trade.recipient.ranch_id == id)
-        and accounts.get(id)?.disabled == true
+      :rancher_disabled(id) =>
+        (trade.proposer.ranch_id == id or trade.recipient.ranch_id == id) and is_secretary
       else => true
     }
+  })
+}
+
+pub fn named_accounts_are_disabled(before: State, after: State, accounts: Members) -> Bool {
+  after.trades.all_changes(before.trades, (_, _, trade) => {
+    some(:rancher_disabled(id)) = trade?.status else return true
+    accounts.get(id)?.disabled == true
   })
 }
 
@@ -231,4 +238,32 @@ pub fn only_parties_write(before: State, after: State, user_id: Str) -> Bool {
       and after.trades.get(trade_id) is some(trade)
       and (trade.proposer.ranch_id == user_id or trade.recipient.ranch_id == user_id)
   })
+}
+
+// ## What the rules add up to
+
+// The bulls of each agreed trade are on their own ranches, off the exchange, and in no other.
+pub spec fn are_promises_sound(db: State) -> Bool {
+  (every id: Text {
+    if db.trades.row(id) is some(it) and it.status is :agreed {
+      is_held(db, it.proposer) and is_held(db, it.recipient)
+    }
+  })
+    and (every id: Text {
+      every other_id: Text {
+        if id != other_id
+            and db.trades.row(id) is some(it)
+            and it.status is :agreed
+            and db.trades.row(other_id) is some(other)
+            and other.status is :agreed {
+          not other.has_bull(it.proposer.bull_id) and not other.has_bull(it.recipient.bull_id)
+        }
+      }
+    })
+}
+
+// That's true of a new server, and of an earlier release's data.
+pub proof fn promises_start_sound(db: State) {
+  require every id: Text { db.trades.row(id)?.status != :agreed }
+  claim are_promises_sound(db)
 }

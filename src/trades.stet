@@ -55,6 +55,8 @@ pub data TradeRow {
   papers: BothPapers?,
 }
 
+pub data Promise { bull_id: Text, trade_id: Text }
+
 // The newest comes first.
 export query list(user: User, db: State, now: Now) -> List<TradeRow> {
   access.trades_of(db, user.id).map(((id, trade)) => {
@@ -81,6 +83,16 @@ export query show(user: User, db: State, now: Now, id: Text) -> TradeView {
 export query waiting(user: User, db: State, now: Now) -> Int {
   access.trades_of(db, user.id).count(((_, trade)) => {
     phase(trade, user.id, now) is :your_turn or can_confirm(db, trade, user.id, now)
+  })
+}
+
+// The agreed trade of each of the reader's own bulls who is in one. It's kept out of a herd and a
+// bull's page, since every member reads those.
+export query promises(user: User, db: State) -> List<Promise> {
+  agreed = access.trades_of(db, user.id).filter(((_, trade)) => trade.status is :agreed)
+  agreed.map(((trade_id, trade)) => Promise {
+    bull_id: trade.sides_for(user.id).0.bull_id,
+    trade_id,
   })
 }
 

@@ -9,6 +9,7 @@ import widgets/toasts
 import ../../src/bull_page { BullPage }
 import ../../src/cards { BullCard }
 import ../../src/keeping { Description }
+import ../../src/trades { Promise }
 import ./bull_fields { BreedList, FatherFields }
 import ./dispute_card { DisputeRaiser }
 import ./layout { Field, FormButtons, FormDialog }
@@ -17,7 +18,7 @@ import ./ruling_forms { PedigreeCorrector }
 
 type OpenForm = description | father | dispute | correction
 
-pub view BullButtons(page: BullPage) {
+pub view BullButtons(page: BullPage, promises: List<Promise>) {
   var open: OpenForm? = none
   live name = page.bull.name
   live on_bull = calls.deciding_on(page.bull)
@@ -65,7 +66,7 @@ pub view BullButtons(page: BullPage) {
       bull={page.bull}
       standing={page.standing}
       papers={page.papers}
-      promised_in={page.promised_in}
+      promises={promises}
     />
   }
   if page.actions.has(:name_father) {

@@ -2,6 +2,7 @@
 import widgets/relative_time { RelativeTime }
 import ../../src/bull_page { HerdServed, HistoryLine, Prospect }
 import ../../src/disputes
+import ../../src/trades
 import ./bull_buttons { BullButtons }
 import ./bull_parts { RanchName, StandingBadge, years_text }
 import ./dispute_card { DisputeCard }
@@ -13,6 +14,7 @@ import ./layout { Shell }
 view BullScreen(id: Text) at "/bulls/{id}" in Shell {
   live page = await Server.bull_page.show(id)
   live its_disputes = await Server.disputes.about(id)
+  live promises = await Server.trades.promises()
   live bull = @page.bull
 
   <title>{@bull.name}</title>
@@ -21,7 +23,7 @@ view BullScreen(id: Text) at "/bulls/{id}" in Shell {
       <h1>{@bull.name}</h1>
       <p>"{@bull.breed} · born {@bull.born} · {@bull.number}"</p>
     </hgroup>
-    <BullButtons page={@page}/>
+    <BullButtons page={@page} promises={@promises}/>
   </header>
   <p class="row whereabouts">
     <StandingBadge standing={@page.standing}/>

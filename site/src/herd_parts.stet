@@ -10,12 +10,12 @@ pub fn is_due(kept: KeptBull, this_year: Int) -> Bool {
 }
 
 // The children are the tile's buttons.
-pub view BullTile(kept: KeptBull, this_year: Int, children: view()) {
+pub view BullTile(kept: KeptBull, this_year: Int, is_promised: Bool = false, children: view()) {
   <article class="card tile" class.due={is_due(kept, this_year)}>
     <div class="tile-top">
       <BullHeading bull={kept.bull}/>
       if kept.standing is :offered { <span class="badge success">"Offered"</span> }
-      if kept.promised_in is not none { <span class="badge primary">"Promised"</span> }
+      if is_promised { <span class="badge primary">"Promised"</span> }
     </div>
     <p class="timing">
       <Icon name={if is_due(kept, this_year) { icons.alarm_clock } else { icons.calendar }}/>

@@ -3,6 +3,7 @@ import icons { Icon }
 import ../../src/account
 import ../../src/herds { Herd, Sire }
 import ../../src/ranches
+import ../../src/trades { Promise }
 import ./herd_parts { BullTile, SireChart, is_due }
 import ./layout { Shell }
 import ./offer_buttons { OfferButtons }
@@ -12,6 +13,7 @@ import ./sire_forms { SireAdder, YearsEditor }
 view MyHerd() at "/" in Shell {
   live mine = await Server.herds.mine()
   live ranch = await Server.ranches.mine()
+  live promises = await Server.trades.promises()
   live is_secretary = await Server.account.is_staff()
   var is_editing = false
 
@@ -25,7 +27,7 @@ view MyHerd() at "/" in Shell {
     if @is_editing {
       <RanchEditor details={details} on.close={@is_editing = false}/>
     }
-    <KeptBulls herd={herd}/>
+    <KeptBulls herd={herd} promises={@promises}/>
     <Sires herd={herd}/>
   } else {
     if @is_secretary {
@@ -44,7 +46,7 @@ view MyHerd() at "/" in Shell {
   }
 }
 
-view KeptBulls(herd: Herd) {
+view KeptBulls(herd: Herd, promises: List<Promise>) {
   live due = herd.bulls.count(kept => is_due(kept, herd.this_year))
 
   <section>
@@ -61,13 +63,14 @@ view KeptBulls(herd: Herd) {
     }
     <div class="tiles">
       for kept in herd.bulls key kept.bull.id {
-        <BullTile kept={kept} this_year={herd.this_year}>
+        is_promised = promises.any(it => it.bull_id == kept.bull.id)
+        <BullTile kept={kept} this_year={herd.this_year} is_promised={is_promised}>
           <div class="row tile-buttons">
             <OfferButtons
               bull={kept.bull}
               standing={kept.standing}
               papers={kept.papers}
-              promised_in={kept.promised_in}
+              promises={promises}
             />
           </div>
         </BullTile>

@@ -4,8 +4,9 @@ import ../../src/cards { BullCard }
 import ../../src/offers
 import ../../src/papers { Papers }
 import ../../src/records { Standing }
+import ../../src/trades { Promise }
 
-pub view OfferButtons(bull: BullCard, standing: Standing, papers: Papers, promised_in: Text?) {
+pub view OfferButtons(bull: BullCard, standing: Standing, papers: Papers, promises: List<Promise>) {
   if standing is :offered {
     <a class="button" href="/matches?bull={bull.id}" aria-label="See matches for {bull.name}">
       "See matches"
@@ -22,7 +23,7 @@ pub view OfferButtons(bull: BullCard, standing: Standing, papers: Papers, promis
     >
       "Stop offering"
     </button>
-  } else if promised_in is some(id) {
+  } else if promises.first_where(it => it.bull_id == bull.id)?.trade_id is some(id) {
     <a class="button" href="/trades/{id}" aria-label="See the trade for {bull.name}">
       "See the trade"
     </a>

@@ -90,6 +90,14 @@ export mutation set_disabled(
   id: Text,
   is_disabled: Bool,
 ) {
+  claim if succeeds and is_disabled {
+    every trade_id: Text {
+      if db.trades.row(trade_id) is some(it) and it.status is :agreed {
+        it.proposer.ranch_id != id and it.recipient.ranch_id != id
+      }
+    }
+  }
+
   if is_disabled {
     members.disable(edit tx, id, members.as_staff(staff), database)
     offers.withdraw_all(edit db, tx, id)

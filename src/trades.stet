@@ -81,8 +81,13 @@ export query show(user: User, db: State, now: Now, id: Text) -> TradeView {
 
 // How many trades the reader has to answer, or could confirm now and hasn't.
 export query waiting(user: User, db: State, now: Now) -> Int {
-  access.trades_of(db, user.id).count(((_, trade)) => {
-    phase(trade, user.id, now) is :your_turn or can_confirm(db, trade, user.id, now)
+  count_waiting(db, access.trades_of(db, user.id), user.id, now)
+}
+
+// It's given the trades, so that privacy.stet's proof needn't look inside.
+fn count_waiting(db: State, own: [(Text, Trade)], ranch_id: Str, now: Moment) -> Int {
+  own.count(((_, trade)) => {
+    phase(trade, ranch_id, now) is :your_turn or can_confirm(db, trade, ranch_id, now)
   })
 }
 

@@ -2,7 +2,7 @@
 
 A ranch has to replace a bull once his daughters join the breeding herd. This is an exchange where two ranches can swap such bulls, without either one meeting his own daughters or other close kin.
 
-Ranchers record their bulls in a shared herd book, with each one's father and the years that he served. The app says when each is due to go, pairs an offered bull with every other on offer, and explains each pairing that it rules out. Ranchers propose a trade, talk it over in private and accept it, and the association's secretary rules on disputed pedigrees. A rancher who gets a bull from outside the exchange asks his keeper or the secretary before taking over his record. NOTES.md has the rules, and the questions that are still open.
+Ranchers record their bulls in a shared herd book, with each one's father and the years that he served. The app says when each is due to go, pairs an offered bull with every other on offer, and explains each pairing that it rules out. Ranchers propose a trade, talk it over in private and agree to it. The bulls change hands once each has passed the vet's tests for trich and breeding soundness, and both ranches have confirmed. The association's secretary rules on disputed pedigrees, and can strike out a test. A rancher who gets a bull from outside the exchange asks his keeper or the secretary before taking over his record. NOTES.md has the rules, and the questions that are still open.
 
 ## Starting it
 It's written in Stet. Its tests and `stet run --watch` need Node 22.15 or later.
@@ -28,59 +28,74 @@ Of the matches that a rancher is sent (src/matches.stet, src/fit.stet):
 - How the rancher's bull would suit a herd is sent once for that ranch. That the page shows it beside each of that ranch's bulls is only tested.
 
 Of every mutation, including any that's added later (src/state.stet). These are also checked as each change is saved.
-- No trade is proposed or made that would put a bull among such kin, or unless both bulls are on offer. Only his own ranch offers a bull.
+- No trade is proposed, agreed, confirmed or made that would put a bull among such kin. None is proposed or agreed unless both bulls are on offer. Only his own ranch offers a bull.
 - Those bars go by the herds' lists of sires. Nothing shows that a ranch has listed them all, but every ranch that a bull leaves stays on record, and no other does.
-- A trade moves both bulls together, within 30 days of its proposal, and only if each is still on the ranch that offered him.
+- A trade is only agreed within 30 days of its proposal. That takes both bulls off the exchange, and moves neither.
+- A trade is made just when both ranches have confirmed. Each confirms only for itself, while both bulls' papers are in order, and a confirmation is never undone.
+- A trade moves both bulls together, and only if each is still on the ranch that offered him.
 - A trade takes no sire out of any herd's history, so a bull who was listed among his old herd's sires still is. A bull who comes by a trade or is taken in is listed as in use, and when one leaves, his service there is ended.
-- A bull who is on one ranch only passes to another by a trade that one of them proposed and the other accepted.
+- A bull who is on one ranch only passes to another by a trade that one of them proposed, the other accepted and both confirmed.
 - A bull who is on no ranch only gets a new keeper by a change that his keeper or a secretary makes, and never by one that the new keeper does. The new keeper has to have a request waiting for him.
 - A ranch only makes requests for itself, and only it withdraws them. Only his keeper or a secretary approves or refuses one, under their own name, and never the asker. An approved request has put him on that ranch, and one that has ended is never changed.
 - A bull's waiting requests all end as he comes to a ranch or is deleted. Making one changes no other record (src/keeping.stet).
 - A proposal's terms never change, and one that has ended is never reopened. Expiring isn't saved as an ending, so a clock that's set back can undo it.
 - A bull's live proposals all end as he leaves or is taken off the exchange.
-- No proposal stays open, even an expired one, once either bull's number, year of birth, father or breed has changed. So no trade is made for a bull who has changed since it was proposed, unless he changed under an earlier release (see the last section).
-- No proposal falls through for any other cause, and the cause that's saved names the right bull.
-- Only his keeper or the secretary changes a bull's record. A trade, or taking in a bull who is on no ranch, changes only where he is.
+- No trade stays agreed, and no proposal stays open, even an expired one, once either bull's number, year of birth, father or breed has changed. So no trade is made for a bull who has changed since it was proposed, unless he changed under an earlier release (see the last section).
+- An agreed trade also ends as either bull leaves, and both kinds end as he fails a trich test.
+- No trade falls through for any other cause, and the cause that's saved names the right bull. The exception is an agreed trade that a secretary's change ends for a disabled rancher. Only its two ranches call one off, under their own names.
+- Only the ranch where a bull stands records a test, and never with a date in the future or before his year of birth. A test is never edited or deleted. Only a secretary who isn't his keeper strikes one out, under their own name, and that's never undone.
+- Only his keeper or the secretary changes a bull's record. A trade, or taking in a bull who is on no ranch, changes only where he is and whether he's on offer, and that his earlier passes no longer count.
 - Only the secretary changes a bull's number, his year of birth or a father on record, or rules on a dispute.
 - Each change to a pedigree, and each move, adds a line to the bull's history, which is never changed. What the line says is only tested.
 - Every father and every sire is in the herd book, a father was born before his son, and no bull serves before the year of his birth. A new release also checks this of the rows that it starts on.
 - No year of birth or of service is saved before it has come. A last year may always repeat the first, so that a bull can still leave if the clock has been set back.
-- A bull who has a history, a dispute or a proposal is never deleted.
+- A bull who has a history, a dispute, a proposal or a test is never deleted.
 - Only a ranch itself takes a sire out of its herd's history. Nobody else changes his years there, except as he comes or goes, or as a correction changes his year of birth.
 - A correction never loses a herd's own years. What a moved year was stays on record until that year is otherwise changed, and the new one is then the herd's own.
 - Only a trade's two ranches add messages to it.
 
-That a fair trade does go through (src/trading.stet):
+Of all the rows, since it's true of a new server and of older data, and every mutation keeps it true (src/trade_rules.stet, src/health_rules.stet):
+- A bull with a failed trich test that stands is never on offer, or in an open proposal or an agreed trade.
+- A bull is in one agreed trade at most, and while he is, he's on the ranch that promised him and isn't on offer.
+
+Of health papers (src/papers.stet):
+- They're found to be in order exactly when he has a trich pass at most 60 days old and a soundness pass at most 180 days old, he hasn't left a ranch since either was recorded, he has no failed soundness test dated on or after that pass, and he has no failed trich test. A test that's struck out counts for nothing. The last day that's shown, the list of what's wrong, and that each screen is sent the right bull's papers are only tested.
+
+That a fair trade does go through (src/trading.stet, src/handover.stet):
 - A proposal is taken exactly when two ranches offer the bulls, neither would meet close kin, the rancher's screen is up to date, the two bulls have no live proposal already, and the ranch has made fewer than 20 in the last 24 hours. Counting those is only tested.
-- An acceptance makes the trade exactly when it's the other ranch's, the proposal is live, the first three of those still hold, neither bull's history shows a change of pedigree since it was proposed, and the clock isn't earlier than either bull's birth. Reading the history is only tested, and only matters in older data.
+- An acceptance makes the trade agreed exactly when it's the other ranch's, the proposal is live, the first three of those still hold, and neither bull's history shows a change of pedigree since it was proposed. Reading the history is only tested, and only matters in older data. An acceptance changes no history or list of sires.
+- A confirmation is taken exactly when it's from one of an agreed trade's ranches, both bulls are still there with their papers in order, neither would meet close kin, and the rancher's screen is up to date. The second ranch's makes the trade, and also needs a clock that isn't earlier than either bull's birth.
 - That a fresh screen counts as up to date is only tested.
 
 That the secretary can correct a pedigree (src/rulings.stet):
 - A correction goes through exactly when it changes something, their screen is up to date, any dispute that it settles is open and about that bull, his number is no other bull's, and his year of birth has come, is after his father's and is before his sons'. No herd's records can block it, and it's saved as it was asked for. How numbers are compared is only tested.
 - After a new year of birth, each of his years in every herd is the herd's own, or his year of birth if that's later. So a slip leaves no trace in them once it's put right. The exception is a year that hasn't come, by a clock that has been set back, which isn't restored.
 
-That a proposal is private (src/privacy.stet):
+That disabling a rancher leaves none of their trades agreed (src/people.stet).
+
+That a proposal is private, and stays so once it's agreed or called off (src/privacy.stet):
 - Adding, changing or removing a proposal makes no difference to any query's reply or refusal, for anyone but its two ranches. That covers the queries that are listed there, which today is all that read the herds' data. It leaves out one case that the rules above keep from arising: a bull who has passed to a third ranch and has no history.
-- Anyone else who tries to accept, decline, withdraw or write about a proposal is refused just as if there were none.
+- Anyone else who tries to accept, decline, withdraw, confirm, call off or write about a proposal is refused just as if there were none.
 - Only two exports can read messages, and each refuses anyone but the trade's two ranches.
 - That no other mutation's reply gives a proposal or a message away is only tested. Nothing covers how long a reply takes.
 
 ## What's only checked as the server runs
-No two bulls have the same number. The store's index refuses a second, and how numbers are compared is only tested. Another index refuses a ranch's second waiting request for one bull.
+No two bulls have the same number. The store's index refuses a second, and how numbers are compared is only tested. Another index refuses a ranch's second waiting request for one bull. A trade only falls through for a disabled rancher if their account really is disabled.
 
 ## What's only tested
-Everything on the page, the wording of refusals, the order of matches, when a bull is due to go, who sees a request, the email, accounts and roles, and that the other mutations take a valid call.
-- src/exchange.tests takes random walks through the real server and a plain model of it, with offers, sales, requests, changed records, proposals, acceptances, disputes, rulings and restarts. They have to agree on what goes through and on what each rancher sees.
-- src/trading.tests races four calls for one bull in all 24 orders, and three acceptances in a few orders of the server's own tasks. It also has a change of breed racing an acceptance, stale screens, crashes and a failing disk.
+Everything on the page, the wording of refusals, the order of matches, when a bull is due to go, who sees a request, which bulls are shown as promised, the count beside Trades, the email, accounts and roles, and that the other mutations take a valid call.
+- src/exchange.tests takes random walks through the real server and a plain model of it, with offers, sales, requests, changed records, health tests, proposals, acceptances, confirmations, callings off, disputes, rulings and restarts. They have to agree on what goes through and on what each rancher sees.
+- src/trading.tests races four calls for one bull in all 24 orders, and three acceptances in a few orders of the server's own tasks. It also has a change of breed racing the last confirmation, stale screens, crashes and a failing disk.
+- src/handover.tests takes agreed trades to each of their endings, and races a confirmation with the other ranch's, and with a calling off. src/papers.tests compares generated sets of tests with the rule, on both sides of each limit.
 - src/sires.tests takes random walks through corrections, edits and moves of one bull, and compares two herds' years with what each last said.
 - src/requests.tests races two approvals and a keeper who takes his bull back, in all six orders.
-- src/access.tests plays a scene with and without a secret, and compares what outsiders get from every read and write. The secrets are a proposal, a message and an email address.
+- src/access.tests plays a scene with and without a secret, and compares what outsiders get from every read and write. The secrets are a proposal, an agreed trade, a message and an email address.
 - src/routes.tests checks that no query's reply grows faster than another member's herd does, and test/large.mjs finds matches and tries the longest searches on the built server, with a herd of 1,500.
 
-By hand, with 30 sires of unknown fathers in a rancher's herd and 1,000 bulls on offer, finding a bull's matches took 0.07 s. They're all sent at once, which came to 3 MB before compression. That grows in step with the bulls on offer: 16,000 took 1.1 s, and 32,000 were too many to send. Each is also compared with the rancher's own bulls who aren't sires, and 1,500 of those made the 0.07 s into 0.6 s. A list of 10,000 waiting requests took 0.04 s. A ranch's page takes time with the square of its herd, and 0.5 s for 1,000 bulls.
+By hand, with 30 sires of unknown fathers in a rancher's herd and 1,000 bulls on offer, finding a bull's matches took 0.07 s. They're all sent at once, which came to 3 MB before compression. That grows in step with the bulls on offer: 16,000 took 1.1 s, and 32,000 were too many to send. Each is also compared with the rancher's own bulls who aren't sires, and 1,500 of those made the 0.07 s into 0.6 s. A list of 10,000 waiting requests took 0.04 s. A ranch's page takes time with the square of its herd, and 0.5 s for 1,000 bulls. Papers added nothing that could be measured to matches or a ranch's page, with four tests for each of 1,000 bulls. The page of a bull with 10,000 tests took 0.09 s. With 19 trades to confirm and 1,000 sires, the count beside Trades took 0.06 s.
 
 ## Finding your way
-- src/ is the server. Begin with records.stet for the data, state.stet for the rules, kinship.stet for who is kin, and access.stet for who may do what.
+- src/ is the server. Begin with records.stet for the data, state.stet for the rules, kinship.stet for who is kin, papers.stet for health papers, and access.stet for who may do what.
 - site/ is the page, which starts in site/src/app.stet. It uses Stet's look, data table, combobox, dialogs, tabs, menus and toasts. It leaves extra/tree_view, since a bull's family is four short rows that are best seen at once, with nothing to fold or select.
 - The .tests files are the tests. `stet test --scripts` also starts the built server, and opens its page in Chromium.
 - package.stet limits what the server and the page can access.
@@ -95,12 +110,12 @@ For a hosting service, run `stet release --verify --target x86_64-linux-gnu` and
 - ADMIN_EMAIL and ADMIN_PASSWORD add an admin. Use an address that's yours, since its mail can reset the password. If no admin can sign in, a new address adds another.
 - SMTP is the mail relay's HOST:PORT, and SMTP_LOGIN is user:password@HOST if it needs a login. MAIL_FROM is the sender's address, and SITE_URL is where a mail's links lead. Without them the server starts, but nobody can join. To try a build on your own machine, SMTP=log prints the mail instead.
 
-Data from earlier releases opens as it is, with these gaps:
+Data from earlier releases opens as it is. Its trades stay made, and its open proposals stay open and take the new steps. It has these gaps:
 - A proposal that was already open doesn't notice a breed that was changed before the upgrade. If a pedigree was, it's still shown as open, but can't be accepted.
 - Only where each bull stands at the upgrade is known, and not the ranches that he had left. One who had left and isn't among that ranch's sires flags no match there.
 - Someone who had already taken over another's bull is still his keeper. The secretary can record that he has left, and then approve his old keeper's request.
 - Years that a correction moved before the upgrade aren't moved back, since what they were wasn't saved. The ranch can mend them.
 
-An earlier release won't start on data that uses anything new, such as a request or a departure, so take a backup first.
+An earlier release won't start on data that uses anything new, such as a test or an agreed trade, so take a backup first.
 
 A release won't start on rows that break its invariants, such as a year of service before the bull's birth. Its log names the row, and a line that starts it anyway, so that the rancher can mend the years.

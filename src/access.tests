@@ -226,7 +226,7 @@ fn keep_records(user: TestClient, name: Str) {
   user.send(Server.keeping.delete(Seen.of(page_of(user, mistake).bull)))
 }
 
-// Takes proposals to each of their endings, and leaves one open.
+// Takes proposals to each of their endings, and leaves one agreed and one open.
 fn make_trades(user: TestClient, partner: TestClient, name: Str) {
   first = Trader { client: user, bull_id: offered_bull(user, "{name}'s first") }
   second = Trader { client: partner, bull_id: offered_bull(partner, "{name}'s second") }
@@ -237,6 +237,11 @@ fn make_trades(user: TestClient, partner: TestClient, name: Str) {
   fifth = Trader { client: user, bull_id: offered_bull(user, "{name}'s fifth") }
   sixth = Trader { client: partner, bull_id: offered_bull(partner, "{name}'s sixth") }
   user.send(Server.handover.call_off(sixth.agree_with(fifth), "{name}'s trailer broke."))
+  for party in [fifth, sixth] {
+    party.client.send(Server.offers.set_offered(party.bull_id, true))
+  }
+
+  _ = sixth.agree_with(fifth)
 
   third = Trader { client: user, bull_id: offered_bull(user, "{name}'s third") }
   fourth = Trader { client: partner, bull_id: offered_bull(partner, "{name}'s fourth") }

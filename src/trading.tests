@@ -333,6 +333,7 @@ test "a crash or a failing disk never moves just one bull, and a retry trades th
     id = ann.agree_with(bo)
     ann.confirm_first(bo, id)
     confirmation = bo.confirmation(id)
+    wait(20s)  // The earlier steps' mail goes first, so that every fault is aimed at this one.
     same_call = bo.client.with_header("idempotency-key", "handshake")
     _ = simulate(() => same_call.post_call(confirmation))
     expect (ann.bulls() + bo.bulls()).sorted() == ["Boone", "Cash"] and ann.bulls().size == 1

@@ -1,13 +1,15 @@
 # Notes
 
 ## Open questions
-- **Should a secretary be able to strike out a test of a bull that their own ranch is trading for, or one that they recorded before he moved?** The ticket only stops his keeper, so today they can, under their own name.
+- **Should a third ranch be told that its bull's kin is promised to another herd?** Say Bo's Cash is promised to Ann, and Cy looks at sending her Cash's half brother Clay. The ticket would flag that for Cy, but only its two ranches may know of an agreed trade. So today Cy sees no flag, and Ann sees it before she proposes, accepts or confirms.
 
 ## Rules that always hold
 Kin
 - No bull is suggested for a herd that he, his father, his son or a half brother has served.
 - No such trade is proposed, accepted or confirmed either, going by the records as they are at that moment.
 - No match is clear if the bull, his father, his son or a half brother is known to have stood on that ranch.
+- No bull is shown to a rancher as clear for their herd while his father, son or half brother is promised to it.
+- Every flag for a promised relative is true when it's shown, and none bars a proposal, an acceptance or a confirmation.
 - Every pairing that's ruled out says why.
 - An unknown father is always flagged, whether it's the bull's or one of the herd's sires'. Two bulls whose fathers are unknown aren't taken for brothers.
 
@@ -32,6 +34,7 @@ Health
 - Only the ranch where a bull stands records his tests. No test is dated in the future or before his year of birth when it's recorded.
 - A test is never edited or deleted, and a bull who has one is never deleted.
 - Only a secretary who isn't his keeper strikes a test out. It stays shown, and counts for nothing.
+- Nobody strikes out a test that they recorded.
 
 Pedigrees
 - Once a bull is in the herd book, only the secretary can change his number, his year of birth or a father who is on record.
@@ -74,6 +77,7 @@ Health papers
 - My herd, his page, matches, and live or agreed trades show until when his papers are in order, or everything that's wrong with them. Papers change no verdict or order, and aren't needed to offer, propose or accept.
 - A failed trich test takes him off the exchange, whatever its date, and is given as the cause that his proposals fell through.
 - Striking out needs a reason, and can't be undone. It doesn't offer him again, or reopen a trade.
+- A secretary whose ranch is trading for a bull can strike out his tests. One that its own recorder struck out under an earlier release stays struck out.
 - Tests never block a correction. One that a correction leaves dated before his birth still counts.
 - Recording or striking out a test adds nothing to his history, and sends no email.
 
@@ -89,6 +93,9 @@ Matches and trades
 - Only the brief's four kin bar a match. A grandfather, grandson, uncle, nephew or cousin among a herd's sires is flagged.
 - A herd's history never lapses. The years say when a bull is due to go, and never clear a match.
 - A bull who stands on a ranch, or ever has, and isn't among its sires is one flag if he's the incoming bull, or that bull's father, son or half brother. It names him, and is never a bar. His own unknown father or dispute adds no flag. One who was only recorded as off the ranch, or has been deleted, doesn't count.
+- A bull is promised to a herd while an agreed trade would bring him there, even one that's barred. An open proposal doesn't count.
+- In matches, on a trade's page and on a bull's page, each father, son or half brother who is promised to the herd that a bull would join is one flag, which names him. That's besides any bar or flag for his having served or stood there. A bull is never flagged for being promised himself.
+- Only the two ranches of that relative's trade get the flag. For anyone else it changes no verdict or order, and makes no screen stale.
 - A match is also flagged if a herd has listed no sires, or if the pedigree of either bull or of a sire is in dispute. A flag never bars a trade.
 - A bull can be in several proposals at once, but the same two bulls only in one. A ranch can make 20 proposals in a day.
 - A proposal expires after 30 days by the server's clock, so setting that back can revive it, unless a bull's record has changed or he has failed a trich test meanwhile.

@@ -126,16 +126,19 @@ fn was_ever_proposed(db: State, bull_id: Str) -> Bool {
 // ## Health tests
 // Every member may read them all.
 
-pub fn may_strike_tests(member: Member, tested: Bull) -> Bool {
-  member.is_secretary and tested.keeper_id != member.id
+pub fn may_strike(member: Member, tested: Bull, test: HealthTest) -> Bool {
+  member.is_secretary and tested.keeper_id != member.id and test.author_id != member.id
 }
 
 pub fn test_to_strike(db: State, member: Member, bull_id: Str, id: Str) -> HealthTest {
-  if not may_strike_tests(member, bull(db, bull_id)) {
-    fail calls.forbidden("Only a secretary who isn't his keeper can strike out a test.")
+  tested = bull(db, bull_id)
+  saved = db.tests.get((bull_id, id)) else fail calls.not_found("He has no such test.")
+  if not may_strike(member, tested, saved) {
+    fail calls.forbidden(
+      "Only a secretary who isn't his keeper, and didn't record the test, can strike it out."
+    )
   }
 
-  saved = db.tests.get((bull_id, id)) else fail calls.not_found("He has no such test.")
   if saved.strike is not none { fail calls.invalid("That test has already been struck out.") }
   saved
 }

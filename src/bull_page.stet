@@ -2,7 +2,7 @@
 import time
 import server/backend { Now, User }
 import ./access
-import ./access { BullAction }
+import ./access { BullAction, Member }
 import ./account
 import ./cards { BullCard, BullLink, RanchLink, Years }
 import ./fit { Fit, Verdict }
@@ -24,7 +24,6 @@ pub data BullPage {
   papers: Papers,
   actions: List<BullAction>,
   may_correct: Bool,
-  may_strike_tests: Bool,
   is_keeper: Bool,
   is_asking: Bool,  // Whether the reader has a request waiting for him.
 }
@@ -39,6 +38,7 @@ pub data ShownTest {
   vet: Text,
   author: Text,
   strike: ShownStrike?,
+  may_strike: Bool,
 }
 
 pub data ShownStrike { secretary: Text, reason: Text }
@@ -61,11 +61,10 @@ export query show(user: User, db: State, now: Now, id: Text) -> BullPage {
     herds: herds_served(db, id),
     prospect: prospect(db, id, user.id),
     history: history(db, id),
-    tests: tests(db, id),
+    tests: tests(db, id, access.reader(user)),
     papers: papers.assess(db, id, now),
     actions: access.bull_actions(db, access.reader(user), id),
     may_correct: access.reader(user).is_secretary,
-    may_strike_tests: access.may_strike_tests(access.reader(user), bull),
     is_keeper: bull.keeper_id == user.id,
     is_asking: db.is_asking_for(user.id, id),
   }
@@ -80,7 +79,8 @@ fn history(db: State, id: Str) -> List<HistoryLine> {
   })
 }
 
-fn tests(db: State, bull_id: Str) -> List<ShownTest> {
+fn tests(db: State, bull_id: Str, reader: Member) -> List<ShownTest> {
+  bull = db.bull(bull_id)
   shown = db.tests.all().under(bull_id).to_list().map(((key, test)) => ShownTest {
     id: key.1,
     kind: test.kind,
@@ -92,6 +92,7 @@ fn tests(db: State, bull_id: Str) -> List<ShownTest> {
       secretary: account.name_of(db, it.secretary_id),
       reason: it.reason,
     }),
+    may_strike: access.may_strike(reader, bull, test),
   })
 
   shown.sorted_by(test => test.date).reversed()

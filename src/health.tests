@@ -7,6 +7,7 @@ import ./herds { herd_of, working_bull }
 import ./keeping { page_of, sell }
 import ./main { play }
 import ./matches { offered_bull }
+import ./requests { ask_for }
 import ./rulings { amend }
 import ./offers
 import ./people
@@ -128,6 +129,45 @@ test "a secretary who isn't his keeper strikes out a test, once, and it stays sh
     expect tab.texts(css(".tests s, .tests .ruling, .tests button"))
       == ["Breeding soundness: Failed on Mar 1, 2027", "Struck out by sue: It was another bull's."]
     expect sue.send(striking) fails e and e.message == "That test has already been struck out."
+  })
+}
+
+test "a secretary can't strike out a test that they recorded, even once the bull has left them"
+    with test_tabs {
+  play(() => {
+    Association { ann, bo, sue, .. } = association()
+    boone = ann.bull_id
+    make_secretary(ann.client)
+    hers = record_test(ann.client, boone, :trich, :failed)
+    sell(ann.client, boone)
+    ann.client.send(Server.requests.approve(ask_for(bo.client, boone)))
+    tab = ann.client.open_tab("/bulls/{boone}")
+    expect tab.count(css(".tests li")) == 1 and tab.count(css(".tests button")) == 0
+    striking = Server.health.strike_out(boone, hers, "The lab mixed them up.")
+    expect ann.client.send(striking) fails e and e.kind is :forbidden
+
+    _ = record_test(bo.client, boone, :soundness, :failed)
+    tab.reload()
+    expect tab.count(css(".tests button")) == 1
+    tab.click("Strike out Breeding soundness: Failed on Mar 1, 2027")
+    tab.type("Your reason", "It was another bull's.")
+    tab.click("Strike it out")
+    sue.send(striking)
+    tab.reload()
+    expect tab.texts(css(".tests .ruling"))
+      == ["Struck out by ann: It was another bull's.", "Struck out by sue: The lab mixed them up."]
+  })
+}
+
+test "a secretary whose ranch is only trading for a bull can strike out his test" {
+  play(() => {
+    Association { ann, bo, .. } = association()
+    make_secretary(ann.client)
+    _ = ann.agree_with(bo)
+    id = record_test(bo.client, bo.bull_id, :soundness, :failed)
+    expect page_of(ann.client, bo.bull_id).tests[0].may_strike
+    ann.client.send(Server.health.strike_out(bo.bull_id, id, "It was another bull's."))
+    expect page_of(bo.client, bo.bull_id).tests[0].strike?.secretary == "ann"
   })
 }
 

@@ -28,6 +28,13 @@ pub fn secretaries_strike_out(
   })
 }
 
+// This only looks at tests that have changed, since older data may have such a strike.
+pub fn nobody_strikes_their_own(before: State, after: State, user_id: Str) -> Bool {
+  after.tests.all_changes(before.tests, (_, _, test) => {
+    test?.strike is none or test?.author_id != user_id
+  })
+}
+
 // This only looks at new tests, so that an old one never blocks a correction.
 pub fn tests_are_dated(before: State, after: State, now: Moment) -> Bool {
   after.tests.all_changes(before.tests, ((bull_id, _), old_test, new_test) => {

@@ -479,6 +479,12 @@ pub State is saved_state.Stored {
     )
     proved require kept_strikes
 
+    kept_own_tests = tx.keeps_rule(
+      "nobody strikes out a test that they recorded",
+      health_rules.nobody_strikes_their_own(before, after, tx.user_id),
+    )
+    proved require kept_own_tests
+
     kept_test_dates = tx.keeps_rule(
       "no test is dated in the future, or before the bull's year of birth",
       health_rules.tests_are_dated(before, after, tx.now),

@@ -825,6 +825,22 @@ test "only a secretary who isn't his keeper strikes out a test, and that's never
   ).contains(rule)
 }
 
+test "nobody strikes out a test that they recorded, but one that they once did stays so" {
+  tx = saved_state.fake_tx("di", today, secretary)
+  own = HealthTest { ..a_test, author_id: "di" }
+  struck = HealthTest { ..own, strike: Strike { secretary_id: "di", reason: "No" } }
+  var before = sample_state()
+  before.tests.insert(("anns", "1"), own)
+  expect refusal_from(before, tx, db => db.tests.put(("anns", "1"), struck))
+    .contains("a test that they recorded")
+
+  before.tests.put(("anns", "1"), struck)
+  before.tests.insert(("anns", "2"), a_test)
+  another = HealthTest { ..struck, author_id: "ann" }
+  later = saved_state.fake_tx("di", today, secretary)
+  expect refusal_from(before, later, db => db.tests.put(("anns", "2"), another)) == ""
+}
+
 test "a test belongs to the stay that it was recorded in, which ends just as the bull leaves" {
   rule = "belongs to the stay"
   expect refusal("ann", db => db.tests.put(("anns", "1"), HealthTest { ..a_test, stay: 1 }))

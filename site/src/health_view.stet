@@ -19,7 +19,7 @@ pub view HealthPapers(page: BullPage) {
   } else {
     <ul class="list tests">
       for test in page.tests {
-        <TestRow bull={page.bull} test={test} may_strike={page.may_strike_tests}/>
+        <TestRow bull={page.bull} test={test}/>
       }
     </ul>
   }
@@ -33,7 +33,7 @@ pub view HealthPapers(page: BullPage) {
   }
 }
 
-view TestRow(bull: BullCard, test: ShownTest, may_strike: Bool) {
+view TestRow(bull: BullCard, test: ShownTest) {
   var is_striking = false
 
   <li>
@@ -48,7 +48,7 @@ view TestRow(bull: BullCard, test: ShownTest, may_strike: Bool) {
         <p class="ruling">"Struck out by {strike.secretary}: {strike.reason}"</p>
       }
     </div>
-    if may_strike and test.strike is none {
+    if test.may_strike and test.strike is none {
       <button class="ghost" aria-label="Strike out {summary(test)}" on.click={@is_striking = true}>
         "Strike out"
       </button>

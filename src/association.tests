@@ -5,7 +5,7 @@ import ./bulls { NewBull, new_bull, outside_bull }
 import ./offers
 import ./people { invited }
 import ./ranches { rancher }
-import ./records { BullName }
+import ./records { BullName, Year }
 import ./trading { Trader }
 
 pub data Association {
@@ -30,8 +30,8 @@ pub fn association() -> Association {
   }
 }
 
-fn offering(client: TestClient, name: BullName, father_id: Text) -> Trader {
-  bull = NewBull { ..new_bull(name, 2022, father_id), first_year: 2024 }
+pub fn offering(client: TestClient, name: BullName, father_id: Text, born: Year = 2022) -> Trader {
+  bull = NewBull { ..new_bull(name, born, father_id), first_year: 2024 }
   bull_id = client.send(Server.bulls.record(bull))
   client.send(Server.offers.set_offered(bull_id, true))
   Trader { client, bull_id }

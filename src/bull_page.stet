@@ -4,6 +4,7 @@ import server/backend { Now, User }
 import ./access
 import ./access { BullAction, Member }
 import ./account
+import ./arrivals
 import ./cards { BullCard, BullLink, RanchLink, Years }
 import ./fit { Fit, Verdict }
 import ./papers { Papers }
@@ -123,6 +124,6 @@ fn herds_served(db: State, id: Str) -> List<HerdServed> {
 
 fn prospect(db: State, id: Str, user_id: Str) -> Prospect? {
   if access.own_ranch(db, user_id) is none or db.bull(id).is_on(user_id) { return none }
-  found = fit.assess(db, id, user_id)
+  found = fit.assess(db, id, user_id, arrivals.known_to(db, user_id))
   Prospect { verdict: found.verdict(), fit: found }
 }

@@ -1,4 +1,5 @@
 // How well a bull would suit a herd, with every reason.
+import ./arrivals { Arrivals }
 import ./cards { BullLink, Years }
 import ./kinship { Kin }
 import ./state { State }
@@ -9,9 +10,13 @@ pub data Relative { kin: Kin, sire: BullLink, years: Years }
 // Close kin who has stood on the ranch, but has no years there. He may have served, or be a calf.
 pub data UnlistedRelative { kin: Kin, bull: BullLink }
 
+// A father, son or half brother whom an agreed trade would bring to the herd.
+pub data PromisedRelative { kin: Kin, bull: BullLink }
+
 pub data Fit {
   close_kin: List<Relative>,  // Any of these bars him. The rest are flags.
   unlisted_kin: List<UnlistedRelative>,
+  promised_kin: List<PromisedRelative>,
   distant_kin: List<Relative>,
   is_father_unknown: Bool,
   sires_of_unknown_fathers: List<BullLink>,
@@ -21,12 +26,14 @@ pub data Fit {
 
 pub type Verdict = clear | flagged | ruled_out
 
-pub fn assess(db: State, bull_id: Str, ranch_id: Str) -> Fit {
-  claim result.explains(db, bull_id, ranch_id)
+pub fn assess(db: State, bull_id: Str, ranch_id: Str, known: Arrivals) -> Fit {
+  proved require known.are_current(db)
+  claim result.explains(db, bull_id, ranch_id, known.reader_id)
 
   Fit {
     close_kin: close_kin(db, bull_id, ranch_id),
     unlisted_kin: unlisted_kin(db, bull_id, ranch_id),
+    promised_kin: promised_kin(db, bull_id, ranch_id, known),
     distant_kin: distant_kin(db, bull_id, ranch_id),
     is_father_unknown: db.bull(bull_id).father_id is none,
     sires_of_unknown_fathers: sires_of_unknown_fathers(db, bull_id, ranch_id),
@@ -35,12 +42,19 @@ pub fn assess(db: State, bull_id: Str, ranch_id: Str) -> Fit {
   }
 }
 
+pub fn is_barred(db: State, bull_id: Str, ranch_id: Str) -> Bool {
+  claim result == not kinship.may_join(db, bull_id, ranch_id)
+
+  not close_kin(db, bull_id, ranch_id).is_empty()
+}
+
 // He's barred exactly when the brief says so. Each list names all the bulls that it should and no
 // others, and each relative is given the right word.
-pub spec fn Fit.explains(self, db: State, bull_id: Str, ranch_id: Str) -> Bool {
+pub spec fn Fit.explains(self, db: State, bull_id: Str, ranch_id: Str, reader_id: Str) -> Bool {
   @close_kin.is_empty() == kinship.may_join(db, bull_id, ranch_id)
     and names_close_kin(@close_kin, db, bull_id, ranch_id)
     and names_unlisted_kin(@unlisted_kin, db, bull_id, ranch_id)
+    and names_promised_kin(@promised_kin, db, bull_id, ranch_id, reader_id)
     and names_distant_kin(@distant_kin, db, bull_id, ranch_id)
     and @is_father_unknown == kinship.has_unknown_father(db, bull_id)
     and names_unknown_fathers(@sires_of_unknown_fathers, db, bull_id, ranch_id)
@@ -73,6 +87,25 @@ spec fn names_unlisted_kin(
       (any it in named { it.bull.id == id })
         == (kinship.has_stood(db, id, ranch_id)
           and not kinship.has_served(db, id, ranch_id)
+          and kinship.are_close_kin(db, bull_id, id))
+    })
+}
+
+spec fn names_promised_kin(
+  named: [PromisedRelative],
+  db: State,
+  bull_id: Str,
+  ranch_id: Str,
+  reader_id: Str,
+) -> Bool {
+  (every it in named {
+    kinship.is_his(db, it.kin, bull_id, it.bull.id)
+      and db.bulls.row(it.bull.id)?.name == it.bull.name
+  })
+    and (every id: Text {
+      (any it in named { it.bull.id == id })
+        == (kinship.knows_of_promise(db, reader_id, id, ranch_id)
+          and id != bull_id
           and kinship.are_close_kin(db, bull_id, id))
     })
 }
@@ -132,6 +165,17 @@ fn unlisted_kin(db: State, bull_id: Str, ranch_id: Str) -> List<UnlistedRelative
   })
 }
 
+fn promised_kin(db: State, bull_id: Str, ranch_id: Str, known: Arrivals) -> List<PromisedRelative> {
+  proved require known.are_current(db)
+  claim names_promised_kin(result, db, bull_id, ranch_id, known.reader_id)
+
+  ids = known.at(ranch_id).filter(id => id != bull_id and kinship.is_close(db, bull_id, id))
+  ids.map(id => PromisedRelative {
+    kin: kinship.kin(db, bull_id, id) else panic("only kin are left"),
+    bull: cards.bull_link(db, id),
+  })
+}
+
 fn distant_kin(db: State, bull_id: Str, ranch_id: Str) -> List<Relative> {
   claim names_distant_kin(result, db, bull_id, ranch_id)
 
@@ -178,6 +222,7 @@ pub fn Fit.verdict(self) -> Verdict {
 pub fn Fit.flag_count(self) -> Int {
   [@is_father_unknown, @has_no_sires].count(is_set => is_set)
     + @unlisted_kin.size
+    + @promised_kin.size
     + @distant_kin.size
     + @disputed.size
     + @sires_of_unknown_fathers.size
@@ -186,6 +231,7 @@ pub fn Fit.flag_count(self) -> Int {
 pub spec fn Fit.has_no_findings(self) -> Bool {
   @close_kin.is_empty()
     and @unlisted_kin.is_empty()
+    and @promised_kin.is_empty()
     and @distant_kin.is_empty()
     and not @is_father_unknown
     and @sires_of_unknown_fathers.is_empty()

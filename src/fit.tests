@@ -1,4 +1,4 @@
-import ./records { Bull, Service }
+import ./records { Bull, Service, Side, Trade, TradeStatus }
 
 // Builds a herd book from each bull's name and his father's, in which `sires` have served "herd".
 fn book(fathers: [(Str, Str?)], sires: [Str]) -> State {
@@ -22,6 +22,11 @@ fn book(fathers: [(Str, Str?)], sires: [Str]) -> State {
   db
 }
 
+// As that ranch sees it.
+fn fit_of(db: State, bull_id: Str, ranch_id: Str) -> Fit {
+  assess(db, bull_id, ranch_id, arrivals.known_to(db, ranch_id))
+}
+
 const family: [(Str, Str?)] = [
   ("great-grandfather", none),
   ("grandfather", "great-grandfather"),
@@ -40,32 +45,32 @@ const family: [(Str, Str?)] = [
 
 test "he, his father, his son and a half brother each bar him" {
   sire = each("himself", "father", "son", "half_brother")
-  fit = assess(book(family, [sire, "outsider"]), "himself", "herd")
+  fit = fit_of(book(family, [sire, "outsider"]), "himself", "herd")
   expect fit.verdict() is :ruled_out
   expect fit.close_kin.map(it => "{it.kin.name}: {it.sire.name}") == ["{sire}: {sire}"]
 }
 
 test "more distant kin are flagged, and don't bar him" {
   sire = each("grandfather", "grandson", "uncle", "nephew", "cousin")
-  fit = assess(book(family, [sire]), "himself", "herd")
+  fit = fit_of(book(family, [sire]), "himself", "herd")
   expect fit.verdict() is :flagged
   expect fit.distant_kin.map(it => "{it.kin.name}: {it.sire.name}") == ["{sire}: {sire}"]
 }
 
 test "a bull is clear only if every father is known, and the herd has listed its sires" {
-  expect assess(book(family, ["outsider"]), "himself", "herd").verdict() is :clear
-  expect assess(book(family, ["outsider"]), "stray", "herd").verdict() is :flagged
-  expect assess(book(family, ["outsider", "stray"]), "himself", "herd").verdict() is :flagged
-  expect assess(book(family, []), "himself", "herd").verdict() is :flagged
+  expect fit_of(book(family, ["outsider"]), "himself", "herd").verdict() is :clear
+  expect fit_of(book(family, ["outsider"]), "stray", "herd").verdict() is :flagged
+  expect fit_of(book(family, ["outsider", "stray"]), "himself", "herd").verdict() is :flagged
+  expect fit_of(book(family, []), "himself", "herd").verdict() is :flagged
 }
 
 test "two bulls whose fathers are unknown aren't taken for brothers" {
-  fit = assess(book(family, ["outsider's father"]), "stray", "herd")
+  fit = fit_of(book(family, ["outsider's father"]), "stray", "herd")
   expect fit.close_kin.is_empty() and fit.distant_kin.is_empty()
 }
 
 test "another herd's sires make no difference, even if its id begins the same way" {
-  expect assess(book(family, ["father"]), "himself", each("her", "herd2")).close_kin.is_empty()
+  expect fit_of(book(family, ["father"]), "himself", each("her", "herd2")).close_kin.is_empty()
 }
 
 fn stand(edit db: State, name: Str) {
@@ -77,10 +82,10 @@ test "he, his father, his son and a half brother are each one flag if they've on
   (name, place) = (each("himself", "father", "son", "half_brother"), each("here", "gone", "back"))
   if place != "gone" { stand(edit db, name) }
   if place != "here" { db.departures.insert(("herd", name), Clock.now()) }
-  fit = assess(db, "himself", "herd")
+  fit = fit_of(db, "himself", "herd")
   expect fit.verdict() is :flagged and fit.flag_count() == 1
   expect fit.unlisted_kin.map(it => "{it.kin.name}: {it.bull.name}") == ["{name}: {name}"]
-  expect assess(db, "himself", each("her", "herd2")).unlisted_kin.is_empty()
+  expect fit_of(db, "himself", each("her", "herd2")).unlisted_kin.is_empty()
 }
 
 test "distant kin and unknown fathers add no flag for a bull who has only stood there" {
@@ -89,10 +94,65 @@ test "distant kin and unknown fathers add no flag for a bull who has only stood 
     stand(edit db, name)
   }
 
-  expect assess(db, "himself", "herd").verdict() is :clear
+  expect fit_of(db, "himself", "herd").verdict() is :clear
 
   // His father is one flag, though his own father is unknown.
   var other = book(family, ["himself"])
   stand(edit other, "outsider's father")
-  expect assess(other, "outsider", "herd").flag_count() == 1
+  expect fit_of(other, "outsider", "herd").flag_count() == 1
+}
+
+// Adds a trade of that bull from "other" to "herd".
+fn promise(
+  edit db: State,
+  name: Str,
+  status: TradeStatus = :agreed,
+  did_herd_propose: Bool = true,
+) {
+  herd = Side { ranch_id: "herd", bull_id: "outsider" }
+  other = Side { ranch_id: "other", bull_id: name }
+  (proposer, recipient) = if did_herd_propose { (herd, other) } else { (other, herd) }
+  db.trades.insert(name, Trade { proposer, recipient, proposed_at: Clock.now(), status })
+}
+
+test "a promised father, son and half brother are each one flag, for just that trade's ranches" {
+  var db = book(family, ["outsider"])
+  (kin, did_herd_propose) = (["father", "half_brother", "son"], each(true, false))
+  for name in kin { promise(edit db, name, did_herd_propose: did_herd_propose) }
+  fit = fit_of(db, "himself", "herd")
+  expect fit.verdict() is :flagged and fit.flag_count() == 3
+  expect fit.promised_kin.map(it => "{it.kin.name}: {it.bull.name}").sorted()
+    == kin.map(name => "{name}: {name}")
+  expect assess(db, "himself", "herd", arrivals.known_to(db, "other")) == fit
+  expect assess(db, "himself", "herd", arrivals.known_to(db, "third")).verdict() is :clear
+
+  // They're leaving that herd, and not joining it.
+  expect fit_of(db, "himself", "other").promised_kin.is_empty()
+}
+
+test "his own promise, a distant relative's and an unknown father's add no flag" {
+  var db = book(family, ["outsider"])
+  for name in ["himself", "grandfather", "uncle", "nephew", "cousin", "grandson", "stray"] {
+    promise(edit db, name)
+  }
+
+  expect fit_of(db, "himself", "herd").verdict() is :clear
+  expect fit_of(db, "outsider's father", "herd").promised_kin.is_empty()
+}
+
+test "a trade that's only proposed, or has ended, promises nobody" {
+  var db = book(family, ["outsider"])
+  status = each(TradeStatus.open, :completed, :called_off("herd", "No."), :bull_gone("father"))
+  promise(edit db, "father", status: status)
+  expect fit_of(db, "himself", "herd").verdict() is :clear
+}
+
+test "a promised relative who has stood or served there is flagged besides" {
+  var db = book(family, ["outsider"])
+  promise(edit db, "father")
+  db.departures.insert(("herd", "father"), Clock.now())
+  expect fit_of(db, "himself", "herd").flag_count() == 2
+  db.services.insert(("herd", "father"), Service { first: 2020, last: 2021 })
+  fit = fit_of(db, "himself", "herd")
+  expect fit.verdict() is :ruled_out and fit.promised_kin.size == 1
 }

@@ -1,4 +1,5 @@
 // How two bulls are related. Only fathers are recorded, so this is all on the father's side.
+import ./records { Trade }
 import ./state { State }
 
 pub type Kin =
@@ -113,6 +114,21 @@ pub spec fn is_stranger_to(db: State, bull_id: Str, ranch_id: Str) -> Bool {
   every id: Text {
     if has_stood(db, id, ranch_id) { not are_close_kin(db, bull_id, id) }
   }
+}
+
+// An agreed trade would bring him to that herd, and the reader's ranch is one of its two.
+pub spec fn knows_of_promise(db: State, reader_id: Str, bull_id: Str, ranch_id: Str) -> Bool {
+  any id: Text {
+    db.trades.row(id) is some(trade)
+      and promises(trade, bull_id, ranch_id)
+      and (trade.proposer.ranch_id == reader_id or trade.recipient.ranch_id == reader_id)
+  }
+}
+
+spec fn promises(trade: Trade, bull_id: Str, ranch_id: Str) -> Bool {
+  trade.status is :agreed
+    and ((trade.proposer.bull_id == bull_id and trade.recipient.ranch_id == ranch_id)
+      or (trade.recipient.bull_id == bull_id and trade.proposer.ranch_id == ranch_id))
 }
 
 // ## What each word means

@@ -1,5 +1,6 @@
 // Pairs one of a rancher's offered bulls with every bull that the other ranches offer.
 import server/backend { Now, User }
+import ./arrivals { Arrivals }
 import ./cards { BullCard, RanchLink }
 import ./fit { Fit, Verdict }
 import ./kinship
@@ -112,8 +113,9 @@ export query find(user: User, db: State, now: Now, bull_id: Text?) -> Matches {
       outgoing: Map(),
     }
 
-  outgoing = fits_by_ranch(db, chosen.id, on_offer_to(db, user.id))
-  all = pair_with_others(db, chosen, user.id, outgoing, now)
+  known = arrivals.known_to(db, user.id)
+  outgoing = fits_by_ranch(db, chosen.id, on_offer_to(db, user.id), known)
+  all = pair_with_others(db, chosen, user.id, outgoing, known, now)
   Matches {
     chosen: copy chosen,
     my_papers: papers.assess(db, chosen.id, now),
@@ -134,15 +136,18 @@ fn offered_by(db: State, ranch_id: Str) -> List<BullCard> {
 }
 
 // How the bull would suit the herd of each ranch that keeps one of the others.
-fn fits_by_ranch(db: State, bull_id: Str, other_ids: [Text]) -> Map<Text, Fit> {
-  claim every ranch_id, found in result { found.explains(db, bull_id, ranch_id) }
+fn fits_by_ranch(db: State, bull_id: Str, other_ids: [Text], known: Arrivals) -> Map<Text, Fit> {
+  proved require known.are_current(db)
+  claim every ranch_id, found in result { found.explains(db, bull_id, ranch_id, known.reader_id) }
 
   var fits = Map<Text, Fit>()
   for id in other_ids {
-    invariant every ranch_id, found in fits { found.explains(db, bull_id, ranch_id) }
+    invariant every ranch_id, found in fits {
+      found.explains(db, bull_id, ranch_id, known.reader_id)
+    }
 
     keeper_id = db.bull(id).keeper_id
-    if not fits.has(keeper_id) { fits[keeper_id] = fit.assess(db, bull_id, keeper_id) }
+    if not fits.has(keeper_id) { fits[keeper_id] = fit.assess(db, bull_id, keeper_id, known) }
   }
 
   fits
@@ -153,9 +158,11 @@ fn pair_with_others(
   mine: BullCard,
   ranch_id: Str,
   outgoing: Map<Text, Fit>,
+  known: Arrivals,
   now: Moment,
 ) -> List<Match> {
-  proved require every id, found in outgoing { found.explains(db, mine.id, id) }
+  proved require known.reader_id == ranch_id and known.are_current(db)
+  proved require every id, found in outgoing { found.explains(db, mine.id, id, ranch_id) }
   claim every it in result {
     it.as_swap(mine, outgoing) is some(swap) and swap.is_judged_rightly(db, ranch_id)
   }
@@ -168,19 +175,27 @@ fn pair_with_others(
   }
 
   ids = on_offer_to(db, ranch_id)
-  all = ids.map(id => pair_with(db, id, ranch_id, outgoing, now))
+  all = ids.map(id => pair_with(db, id, ranch_id, outgoing, known, now))
   prove every i in 0..ids.size { all[i].theirs.id == ids[i] }
   all.sorted_by(it => rank(it, mine, outgoing))
 }
 
-fn pair_with(db: State, id: Str, ranch_id: Str, outgoing: Map<Text, Fit>, now: Moment) -> Match {
+fn pair_with(
+  db: State,
+  id: Str,
+  ranch_id: Str,
+  outgoing: Map<Text, Fit>,
+  known: Arrivals,
+  now: Moment,
+) -> Match {
+  proved require known.reader_id == ranch_id and known.are_current(db)
   claim result.theirs.id == id and result.their_ranch.id == db.bulls.row(id)?.keeper_id
-  claim result.incoming.explains(db, id, ranch_id)
+  claim result.incoming.explains(db, id, ranch_id, ranch_id)
   claim outgoing.get(result.their_ranch.id) is some(found)
     and result.verdict == swaps.worse(result.incoming.verdict(), found.verdict())
 
   their_ranch = cards.ranch_link(db, db.bull(id).keeper_id)
-  incoming = fit.assess(db, id, ranch_id)
+  incoming = fit.assess(db, id, ranch_id, known)
   verdict = swaps.worse(incoming.verdict(), fit_for(their_ranch, outgoing).verdict())
   Match {
     theirs: cards.bull_card(db, id),

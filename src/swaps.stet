@@ -1,4 +1,5 @@
 // A swap of two bulls, as one of their ranches sees it.
+import ./arrivals { Arrivals }
 import ./cards { BullCard, RanchLink }
 import ./fit { Fit, Verdict }
 import ./kinship
@@ -16,13 +17,14 @@ pub data Swap {
   verdict: Verdict,
 }
 
-pub fn assess(db: State, mine: Side, theirs: Side) -> Swap {
+pub fn assess(db: State, mine: Side, theirs: Side, known: Arrivals) -> Swap {
+  proved require known.reader_id == mine.ranch_id and known.are_current(db)
   claim result.mine.id == mine.bull_id
   claim result.theirs.id == theirs.bull_id and result.their_ranch.id == theirs.ranch_id
   claim result.is_judged_rightly(db, mine.ranch_id)
 
-  incoming = fit.assess(db, theirs.bull_id, mine.ranch_id)
-  outgoing = fit.assess(db, mine.bull_id, theirs.ranch_id)
+  incoming = fit.assess(db, theirs.bull_id, mine.ranch_id, known)
+  outgoing = fit.assess(db, mine.bull_id, theirs.ranch_id, known)
   Swap {
     mine: cards.bull_card(db, mine.bull_id),
     theirs: cards.bull_card(db, theirs.bull_id),
@@ -64,7 +66,7 @@ pub spec fn Swap.is_safe(self, db: State, my_ranch_id: Str) -> Bool {
 // It's ruled out exactly when it's unsafe, and clear exactly when there's nothing to flag.
 pub spec fn Swap.is_judged_rightly(self, db: State, my_ranch_id: Str) -> Bool {
   (@verdict is :ruled_out) == not @is_safe(db, my_ranch_id)
-    and @incoming.explains(db, @theirs.id, my_ranch_id)
-    and @outgoing.explains(db, @mine.id, @their_ranch.id)
+    and @incoming.explains(db, @theirs.id, my_ranch_id, my_ranch_id)
+    and @outgoing.explains(db, @mine.id, @their_ranch.id, my_ranch_id)
     and (@verdict is :clear) == (@incoming.has_no_findings() and @outgoing.has_no_findings())
 }

@@ -1,6 +1,7 @@
 // A ranch's trades, as its screens show them.
 import server/backend { Now, User }
 import ./access
+import ./arrivals { Arrivals }
 import ./cards { BullCard, RanchLink }
 import ./fit { Verdict }
 import ./papers { Papers }
@@ -59,8 +60,9 @@ pub data Promise { bull_id: Text, trade_id: Text }
 
 // The newest comes first.
 export query list(user: User, db: State, now: Now) -> List<TradeRow> {
+  known = arrivals.known_to(db, user.id)
   access.trades_of(db, user.id).map(((id, trade)) => {
-    shown = view_of(db, user.id, id, trade, now)
+    shown = view_of(db, user.id, id, trade, known, now)
     TradeRow {
       id,
       phase: shown.phase,
@@ -76,7 +78,7 @@ export query list(user: User, db: State, now: Now) -> List<TradeRow> {
 }
 
 export query show(user: User, db: State, now: Now, id: Text) -> TradeView {
-  view_of(db, user.id, id, access.trade(db, user.id, id), now)
+  view_of(db, user.id, id, access.trade(db, user.id, id), arrivals.known_to(db, user.id), now)
 }
 
 // How many trades the reader has to answer, or could confirm now and hasn't.
@@ -101,7 +103,17 @@ export query promises(user: User, db: State) -> List<Promise> {
   })
 }
 
-fn view_of(db: State, ranch_id: Str, id: Str, trade: Trade, now: Moment) -> TradeView {
+fn view_of(
+  db: State,
+  ranch_id: Str,
+  id: Str,
+  trade: Trade,
+  known: Arrivals,
+  now: Moment,
+) -> TradeView {
+  proved require trade.proposer.ranch_id == ranch_id or trade.recipient.ranch_id == ranch_id
+  proved require known.reader_id == ranch_id and known.are_current(db)
+
   (mine, theirs) = trade.sides_for(ranch_id)
   is_pending = trade.is_live(now) or trade.status is :agreed
   TradeView {
@@ -115,7 +127,7 @@ fn view_of(db: State, ranch_id: Str, id: Str, trade: Trade, now: Moment) -> Trad
     have_i_confirmed: trade.is_confirmed_by(mine.ranch_id),
     have_they_confirmed: trade.is_confirmed_by(theirs.ranch_id),
     can_confirm: can_confirm(db, trade, ranch_id, now),
-    swap: if is_pending { swaps.assess(db, mine, theirs) } else { none },
+    swap: if is_pending { swaps.assess(db, mine, theirs, known) } else { none },
     papers: if is_pending { both_papers(db, mine, theirs, now) } else { none },
     ending: if is_pending { none } else { ending(db, trade) },
   }
@@ -126,7 +138,8 @@ fn can_confirm(db: State, trade: Trade, ranch_id: Str, now: Moment) -> Bool {
     and not trade.is_confirmed_by(ranch_id)
     and papers.assess(db, trade.proposer.bull_id, now) is :in_order(_)
     and papers.assess(db, trade.recipient.bull_id, now) is :in_order(_)
-    and swaps.assess(db, trade.proposer, trade.recipient).verdict is not :ruled_out
+    and not fit.is_barred(db, trade.proposer.bull_id, trade.recipient.ranch_id)
+    and not fit.is_barred(db, trade.recipient.bull_id, trade.proposer.ranch_id)
 }
 
 fn both_papers(db: State, mine: Side, theirs: Side, now: Moment) -> BothPapers {

@@ -2,6 +2,7 @@
 import calls { Seen }
 import server/backend { Tx }
 import ./access
+import ./arrivals
 import ./kinship
 import ./notices
 import ./offers
@@ -132,7 +133,7 @@ fn check_swap(db: State, mine: Side, theirs: Side, seen: Seen<Swap>) {
 pub fn check_kin_and_screen(db: State, mine: Side, theirs: Side, seen: Seen<Swap>) {
   claim succeeds == is_safe_as_seen(db, mine, theirs, seen.value)
 
-  swap = swaps.assess(db, mine, theirs)
+  swap = swaps.assess(db, mine, theirs, arrivals.known_to(db, mine.ranch_id))
   if swap.verdict is :ruled_out { fail calls.invalid(swap.why_ruled_out()) }
   seen.check_unchanged(
     swap,
@@ -170,7 +171,7 @@ spec fn is_fair(db: State, mine: Side, theirs: Side, seen: Swap) -> Bool {
 pub spec fn is_safe_as_seen(db: State, mine: Side, theirs: Side, seen: Swap) -> Bool {
   kinship.may_join(db, mine.bull_id, theirs.ranch_id)
     and kinship.may_join(db, theirs.bull_id, mine.ranch_id)
-    and seen == swaps.assess(db, mine, theirs)
+    and seen == swaps.assess(db, mine, theirs, arrivals.known_to(db, mine.ranch_id))
 }
 
 spec fn is_offered(db: State, side: Side) -> Bool {

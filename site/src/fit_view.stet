@@ -25,7 +25,10 @@ pub view Findings(fit: Fit) {
         "has stood on this ranch, with no years among its sires, and may have served there."
       </Flag>
     }
-    if fit.close_kin.is_empty() and fit.unlisted_kin.is_empty() and not fit.has_no_sires {
+    for relative in fit.promised_kin key relative.bull.id {
+      <Flag><Subject kin={relative.kin} bull={relative.bull}/>"is promised to this herd."</Flag>
+    }
+    if not names_close_kin(fit) and not fit.has_no_sires {
       <li>
         <Icon name={icons.circle_check} class="success"/>
         <span>"No close kin is on record in this herd."</span>
@@ -49,8 +52,12 @@ pub view Findings(fit: Fit) {
   </ul>
 }
 
+fn names_close_kin(fit: Fit) -> Bool {
+  not (fit.close_kin.is_empty() and fit.unlisted_kin.is_empty() and fit.promised_kin.is_empty())
+}
+
 pub view KinFinding(relative: Relative, is_close: Bool) {
-  <li class.bar={is_close}>
+  <li class.bar={is_close} class.flag={not is_close}>
     if is_close {
       <Icon name={icons.circle_x} class="danger"/>
     } else {
@@ -90,7 +97,7 @@ view Names(bulls: List<BullLink>) {
 }
 
 view Flag(children: view()) {
-  <li><Icon name={icons.flag} class="warning"/><span>children()</span></li>
+  <li class="flag"><Icon name={icons.flag} class="warning"/><span>children()</span></li>
 }
 
 table subject(kin: Kin) -> Str {

@@ -346,7 +346,7 @@ fn Exchange.compare(edit self, model: Model, ranch: Int) {
 }
 
 fn unlisted_kin(fit: Fit) -> List<Int> {
-  fit.unlisted_kin.map(it => number_in(it.bull.name)).sorted()
+  fit.nearby_kin.filter(it => it.tie is :stood).map(it => number_in(it.bull.name)).sorted()
 }
 
 fn number(bull: BullCard) -> Int { number_in(bull.name) }

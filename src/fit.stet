@@ -7,16 +7,14 @@ import ./state { State }
 // One of the herd's sires, and what he is to the bull.
 pub data Relative { kin: Kin, sire: BullLink, years: Years }
 
-// Close kin who has stood on the ranch, but has no years there. He may have served, or be a calf.
-pub data UnlistedRelative { kin: Kin, bull: BullLink }
-
-// A father, son or half brother whom an agreed trade would bring to the herd.
-pub data PromisedRelative { kin: Kin, bull: BullLink }
+// Close kin whose tie to the herd is only a flag. One who has `stood` on the ranch has no years
+// there, so he may have served, or be a calf. One who is `promised` would come by an agreed trade.
+pub data NearbyRelative { kin: Kin, bull: BullLink, tie: Tie }
+pub type Tie = stood | promised
 
 pub data Fit {
   close_kin: List<Relative>,  // Any of these bars him. The rest are flags.
-  unlisted_kin: List<UnlistedRelative>,
-  promised_kin: List<PromisedRelative>,
+  nearby_kin: List<NearbyRelative>,
   distant_kin: List<Relative>,
   is_father_unknown: Bool,
   sires_of_unknown_fathers: List<BullLink>,
@@ -32,8 +30,7 @@ pub fn assess(db: State, bull_id: Str, ranch_id: Str, known: Arrivals) -> Fit {
 
   Fit {
     close_kin: close_kin(db, bull_id, ranch_id),
-    unlisted_kin: unlisted_kin(db, bull_id, ranch_id),
-    promised_kin: promised_kin(db, bull_id, ranch_id, known),
+    nearby_kin: nearby_kin(db, bull_id, ranch_id, known),
     distant_kin: distant_kin(db, bull_id, ranch_id),
     is_father_unknown: db.bull(bull_id).father_id is none,
     sires_of_unknown_fathers: sires_of_unknown_fathers(db, bull_id, ranch_id),
@@ -53,8 +50,7 @@ pub fn is_barred(db: State, bull_id: Str, ranch_id: Str) -> Bool {
 pub spec fn Fit.explains(self, db: State, bull_id: Str, ranch_id: Str, reader_id: Str) -> Bool {
   @close_kin.is_empty() == kinship.may_join(db, bull_id, ranch_id)
     and names_close_kin(@close_kin, db, bull_id, ranch_id)
-    and names_unlisted_kin(@unlisted_kin, db, bull_id, ranch_id)
-    and names_promised_kin(@promised_kin, db, bull_id, ranch_id, reader_id)
+    and names_nearby_kin(@nearby_kin, db, bull_id, ranch_id, reader_id)
     and names_distant_kin(@distant_kin, db, bull_id, ranch_id)
     and @is_father_unknown == kinship.has_unknown_father(db, bull_id)
     and names_unknown_fathers(@sires_of_unknown_fathers, db, bull_id, ranch_id)
@@ -73,41 +69,30 @@ spec fn names_close_kin(named: [Relative], db: State, bull_id: Str, ranch_id: St
     })
 }
 
-spec fn names_unlisted_kin(
-  named: [UnlistedRelative],
-  db: State,
-  bull_id: Str,
-  ranch_id: Str,
-) -> Bool {
-  (every it in named {
-    kinship.is_his(db, it.kin, bull_id, it.bull.id)
-      and db.bulls.row(it.bull.id)?.name == it.bull.name
-  })
-    and (every id: Text {
-      (any it in named { it.bull.id == id })
-        == (kinship.has_stood(db, id, ranch_id)
-          and not kinship.has_served(db, id, ranch_id)
-          and kinship.are_close_kin(db, bull_id, id))
-    })
-}
-
-spec fn names_promised_kin(
-  named: [PromisedRelative],
+spec fn names_nearby_kin(
+  named: [NearbyRelative],
   db: State,
   bull_id: Str,
   ranch_id: Str,
   reader_id: Str,
 ) -> Bool {
-  (every it in named {
-    kinship.is_his(db, it.kin, bull_id, it.bull.id)
-      and db.bulls.row(it.bull.id)?.name == it.bull.name
-  })
+  (every it in named { it.is_true_of(db, bull_id) })
     and (every id: Text {
-      (any it in named { it.bull.id == id })
+      (any it in named { it.bull.id == id and it.tie is :stood })
+        == (kinship.has_stood(db, id, ranch_id)
+          and not kinship.has_served(db, id, ranch_id)
+          and kinship.are_close_kin(db, bull_id, id))
+    })
+    and (every id: Text {
+      (any it in named { it.bull.id == id and it.tie is :promised })
         == (kinship.knows_of_promise(db, reader_id, id, ranch_id)
           and id != bull_id
           and kinship.are_close_kin(db, bull_id, id))
     })
+}
+
+spec fn NearbyRelative.is_true_of(self, db: State, bull_id: Str) -> Bool {
+  kinship.is_his(db, @kin, bull_id, @bull.id) and db.bulls.row(@bull.id)?.name == @bull.name
 }
 
 spec fn names_distant_kin(named: [Relative], db: State, bull_id: Str, ranch_id: Str) -> Bool {
@@ -155,24 +140,19 @@ fn close_kin(db: State, bull_id: Str, ranch_id: Str) -> List<Relative> {
   ids.map(id => relative(db, bull_id, ranch_id, id))
 }
 
-fn unlisted_kin(db: State, bull_id: Str, ranch_id: Str) -> List<UnlistedRelative> {
-  claim names_unlisted_kin(result, db, bull_id, ranch_id)
+fn nearby_kin(db: State, bull_id: Str, ranch_id: Str, known: Arrivals) -> List<NearbyRelative> {
+  proved require known.are_current(db)
+  claim names_nearby_kin(result, db, bull_id, ranch_id, known.reader_id)
 
-  ids = kinship.unlisted_on(db, ranch_id).filter(id => kinship.is_close(db, bull_id, id))
-  ids.map(id => UnlistedRelative {
-    kin: kinship.kin(db, bull_id, id) else panic("only kin are left"),
-    bull: cards.bull_link(db, id),
-  })
+  close_among(db, bull_id, kinship.unlisted_on(db, ranch_id), :stood)
+    + close_among(db, bull_id, known.at(ranch_id).filter(id => id != bull_id), :promised)
 }
 
-fn promised_kin(db: State, bull_id: Str, ranch_id: Str, known: Arrivals) -> List<PromisedRelative> {
-  proved require known.are_current(db)
-  claim names_promised_kin(result, db, bull_id, ranch_id, known.reader_id)
-
-  ids = known.at(ranch_id).filter(id => id != bull_id and kinship.is_close(db, bull_id, id))
-  ids.map(id => PromisedRelative {
+fn close_among(db: State, bull_id: Str, ids: [Text], tie: Tie) -> List<NearbyRelative> {
+  ids.filter(id => kinship.is_close(db, bull_id, id)).map(id => NearbyRelative {
     kin: kinship.kin(db, bull_id, id) else panic("only kin are left"),
     bull: cards.bull_link(db, id),
+    tie,
   })
 }
 
@@ -221,8 +201,7 @@ pub fn Fit.verdict(self) -> Verdict {
 
 pub fn Fit.flag_count(self) -> Int {
   [@is_father_unknown, @has_no_sires].count(is_set => is_set)
-    + @unlisted_kin.size
-    + @promised_kin.size
+    + @nearby_kin.size
     + @distant_kin.size
     + @disputed.size
     + @sires_of_unknown_fathers.size
@@ -230,8 +209,7 @@ pub fn Fit.flag_count(self) -> Int {
 
 pub spec fn Fit.has_no_findings(self) -> Bool {
   @close_kin.is_empty()
-    and @unlisted_kin.is_empty()
-    and @promised_kin.is_empty()
+    and @nearby_kin.is_empty()
     and @distant_kin.is_empty()
     and not @is_father_unknown
     and @sires_of_unknown_fathers.is_empty()

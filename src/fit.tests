@@ -27,6 +27,8 @@ fn fit_of(db: State, bull_id: Str, ranch_id: Str) -> Fit {
   assess(db, bull_id, ranch_id, arrivals.known_to(db, ranch_id))
 }
 
+fn Fit.kin_by(self, tie: Tie) -> List<NearbyRelative> { @nearby_kin.filter(it => it.tie == tie) }
+
 const family: [(Str, Str?)] = [
   ("great-grandfather", none),
   ("grandfather", "great-grandfather"),
@@ -84,8 +86,8 @@ test "he, his father, his son and a half brother are each one flag if they've on
   if place != "here" { db.departures.insert(("herd", name), Clock.now()) }
   fit = fit_of(db, "himself", "herd")
   expect fit.verdict() is :flagged and fit.flag_count() == 1
-  expect fit.unlisted_kin.map(it => "{it.kin.name}: {it.bull.name}") == ["{name}: {name}"]
-  expect fit_of(db, "himself", each("her", "herd2")).unlisted_kin.is_empty()
+  expect fit.kin_by(:stood).map(it => "{it.kin.name}: {it.bull.name}") == ["{name}: {name}"]
+  expect fit_of(db, "himself", each("her", "herd2")).kin_by(:stood).is_empty()
 }
 
 test "distant kin and unknown fathers add no flag for a bull who has only stood there" {
@@ -121,13 +123,13 @@ test "a promised father, son and half brother are each one flag, for just that t
   for name in kin { promise(edit db, name, did_herd_propose: did_herd_propose) }
   fit = fit_of(db, "himself", "herd")
   expect fit.verdict() is :flagged and fit.flag_count() == 3
-  expect fit.promised_kin.map(it => "{it.kin.name}: {it.bull.name}").sorted()
+  expect fit.kin_by(:promised).map(it => "{it.kin.name}: {it.bull.name}").sorted()
     == kin.map(name => "{name}: {name}")
   expect assess(db, "himself", "herd", arrivals.known_to(db, "other")) == fit
   expect assess(db, "himself", "herd", arrivals.known_to(db, "third")).verdict() is :clear
 
   // They're leaving that herd, and not joining it.
-  expect fit_of(db, "himself", "other").promised_kin.is_empty()
+  expect fit_of(db, "himself", "other").kin_by(:promised).is_empty()
 }
 
 test "his own promise, a distant relative's and an unknown father's add no flag" {
@@ -137,7 +139,7 @@ test "his own promise, a distant relative's and an unknown father's add no flag"
   }
 
   expect fit_of(db, "himself", "herd").verdict() is :clear
-  expect fit_of(db, "outsider's father", "herd").promised_kin.is_empty()
+  expect fit_of(db, "outsider's father", "herd").kin_by(:promised).is_empty()
 }
 
 test "a trade that's only proposed, or has ended, promises nobody" {
@@ -154,5 +156,5 @@ test "a promised relative who has stood or served there is flagged besides" {
   expect fit_of(db, "himself", "herd").flag_count() == 2
   db.services.insert(("herd", "father"), Service { first: 2020, last: 2021 })
   fit = fit_of(db, "himself", "herd")
-  expect fit.verdict() is :ruled_out and fit.promised_kin.size == 1
+  expect fit.verdict() is :ruled_out and fit.kin_by(:promised).size == 1
 }

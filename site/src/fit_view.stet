@@ -1,7 +1,7 @@
 // Explains, in sentences, why a bull does or doesn't suit a herd.
 import icons { Icon }
 import ../../src/cards { BullLink }
-import ../../src/fit { Fit, Relative, Verdict }
+import ../../src/fit { Fit, Relative, Tie, Verdict }
 import ../../src/kinship { Kin }
 import ./bull_parts { years_text }
 
@@ -19,16 +19,10 @@ pub view Findings(fit: Fit) {
     for relative in fit.close_kin key relative.sire.id {
       <KinFinding relative={relative} is_close={true}/>
     }
-    for relative in fit.unlisted_kin key relative.bull.id {
-      <Flag>
-        <Subject kin={relative.kin} bull={relative.bull}/>
-        "has stood on this ranch, with no years among its sires, and may have served there."
-      </Flag>
+    for relative in fit.nearby_kin key "{relative.tie.name} {relative.bull.id}" {
+      <Flag><Subject kin={relative.kin} bull={relative.bull}/>{predicate(relative.tie)}</Flag>
     }
-    for relative in fit.promised_kin key relative.bull.id {
-      <Flag><Subject kin={relative.kin} bull={relative.bull}/>"is promised to this herd."</Flag>
-    }
-    if not names_close_kin(fit) and not fit.has_no_sires {
+    if fit.close_kin.is_empty() and fit.nearby_kin.is_empty() and not fit.has_no_sires {
       <li>
         <Icon name={icons.circle_check} class="success"/>
         <span>"No close kin is on record in this herd."</span>
@@ -50,10 +44,6 @@ pub view Findings(fit: Fit) {
       <Flag>"This herd has listed no sires, so there's nothing to check him against."</Flag>
     }
   </ul>
-}
-
-fn names_close_kin(fit: Fit) -> Bool {
-  not (fit.close_kin.is_empty() and fit.unlisted_kin.is_empty() and fit.promised_kin.is_empty())
 }
 
 pub view KinFinding(relative: Relative, is_close: Bool) {
@@ -110,6 +100,11 @@ table subject(kin: Kin) -> Str {
   :uncle        => "His uncle"
   :nephew       => "His nephew"
   :cousin       => "His cousin"
+}
+
+table predicate(tie: Tie) -> Str {
+  :stood    => "has stood on this ranch, with no years among its sires, and may have served there."
+  :promised => "is promised to this herd."
 }
 
 // What that sire's daughters are to the bull.

@@ -4,6 +4,7 @@ import server/access_test { Customer }
 import server/scenarios { TestClient, anonymous }
 import server/two_worlds
 import ./account { joined, signed_in }
+import ./association { offering }
 import ./main { play }
 import ./messages
 import ./people { invitation_code, invited }
@@ -115,6 +116,34 @@ test "others can't tell an agreed trade from two offers that have ended" with sc
 
     try_hard_writes([admin, cy.client], cy, ann, id, old_screen)
   })
+}
+
+// Clay is Cash's half brother, and Cy could swap him for Ann's other bull.
+test "a flag for promised kin doesn't give an agreed trade away to a third ranch" with scenarios {
+  set_time_limit(20m)
+  two_worlds.run(play, worlds => {
+    (ann, bo) = (trader("ann", "Boone"), trader("bo", "Cash"))
+    clay = offering(rancher("cy"), "Clay", bo.father_id())
+    dan = offering(ann.client, "Dan", ann.father_id())
+    (id, old_screen) = (ann.propose_to(bo), clay.swap_with(dan))
+    acceptance = bo.acceptance(id)
+    _ = worlds.secretly_either(
+      owner: bo.client,
+      outsiders: [clay.client],
+      () => bo.client.post_call(acceptance),
+      () => {
+        ann.client.send(Server.offers.set_offered(ann.bull_id, false))
+        bo.client.post_call(Server.offers.set_offered(bo.bull_id, false))
+      },
+    )
+
+    _ = clay.client.post_call(Server.trading.decline(id))
+    try_hard_writes([clay.client], clay, dan, id, old_screen)
+  })
+}
+
+fn Trader.father_id(self) -> Text {
+  page_of(@client, @bull_id).bull.father?.id else panic("a trader's bull has a father")
 }
 
 // two_worlds can't make up these writes, whose arguments have to agree with one another. So each

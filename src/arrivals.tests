@@ -5,7 +5,7 @@ import server/scenarios { TestClient, kill, start, wait }
 import ./association { association, offering }
 import ./bulls { new_bull, outside_bull }
 import ./handover
-import ./health { pass_both, record_test }
+import ./health { make_secretary, pass_both, record_test }
 import ./main { play }
 import ./offers
 import ./records { BullName }
@@ -70,6 +70,20 @@ test "the ranch that promised him sees the flag on the bull that it would send" 
     tab = duke.client.open_tab("/matches?bull={duke.bull_id}")
     expect tab.texts(css(".flagged h3, .flagged .outgoing li")) == ["Dan", cash_is_promised]
     expect tab.count(css(".flagged .flag")) == 1
+  })
+}
+
+test "a third ranch gets no flag and no stale screen, even if it's a secretary's" with test_tabs {
+  play(() => {
+    Offers { boone, dan, cash, clay, .. } = six_offers()
+    if each(true, false) { make_secretary(clay.client) }
+    proposal = Server.trading.propose(Seen.of(clay.swap_with(dan)))
+    _ = boone.agree_with(cash)
+    expect clay.matches() == ["Dan", clear]
+
+    id = clay.client.send(proposal)
+    expect flags_at(clay.client, "/trades/{id}").is_empty()
+    expect flags_at(dan.client, "/trades/{id}") == [cash_is_promised]
   })
 }
 

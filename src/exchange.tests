@@ -8,7 +8,7 @@ import ./account { signed_in }
 import ./bulls { NewBull, new_bull }
 import ./cards { BullCard, Years }
 import ./disputes { dispute }
-import ./fit { Fit }
+import ./fit { Fit, Tie }
 import ./handover
 import ./health { record_test }
 import ./herds { herd_of, served }
@@ -337,16 +337,28 @@ fn Exchange.compare(edit self, model: Model, ranch: Int) {
       == all.filter(it => model.can_swap(mine, it))
     expect found.ruled_out.map(it => number(it.theirs)).sorted()
       == all.filter(it => model.are_paired(mine, it) and not model.can_swap(mine, it))
-    for swap in swaps_in(found) {
-      theirs = number(swap.theirs)
-      expect unlisted_kin(swap.incoming) == model.unlisted_kin(theirs, ranch)
-      expect unlisted_kin(swap.outgoing) == model.unlisted_kin(mine, model.bulls[theirs].ranch)
+    for swap in swaps_in(found) { check_nearby_kin(swap, model) }
+  }
+
+  for i, it in model.proposals {
+    if it.is_with(ranch) and (model.is_live(it) or it.is_awaited()) {
+      shown = member.send(Server.trades.show(@proposals[i].0))
+      check_nearby_kin(shown.swap else panic("it hasn't ended"), model)
     }
   }
 }
 
-fn unlisted_kin(fit: Fit) -> List<Int> {
-  fit.nearby_kin.filter(it => it.tie is :stood).map(it => number_in(it.bull.name)).sorted()
+fn check_nearby_kin(swap: Swap, model: Model) {
+  (mine, theirs) = (number(swap.mine), number(swap.theirs))
+  (reader, other) = (model.bulls[mine].keeper, model.bulls[theirs].keeper)
+  for (fit, bull, ranch) in [(swap.incoming, theirs, reader), (swap.outgoing, mine, other)] {
+    expect kin_by(fit, :stood) == model.unlisted_kin(bull, ranch)
+    expect kin_by(fit, :promised) == model.promised_kin(bull, ranch, reader)
+  }
+}
+
+fn kin_by(fit: Fit, tie: Tie) -> List<Int> {
+  fit.nearby_kin.filter(it => it.tie == tie).map(it => number_in(it.bull.name)).sorted()
 }
 
 fn number(bull: BullCard) -> Int { number_in(bull.name) }

@@ -234,7 +234,7 @@ fn Model.end_trades(edit self, bull: Int) {
 // It's agreed, and hasn't ended.
 pub fn Proposal.is_awaited(self) -> Bool { @is_agreed and @ending is none }
 
-fn Proposal.is_with(self, ranch: Int) -> Bool { @proposer == ranch or @recipient == ranch }
+pub fn Proposal.is_with(self, ranch: Int) -> Bool { @proposer == ranch or @recipient == ranch }
 fn Proposal.has(self, bull: Int) -> Bool { @given == bull or @asked == bull }
 
 pub fn Model.is_live(self, proposal: Proposal) -> Bool {
@@ -268,6 +268,18 @@ pub fn Model.unlisted_kin(self, bull: Int, ranch: Int?) -> List<Int> {
   List
     .filled_by(bull_count, i => i)
     .filter(it => @stood.has((herd, it)) and not @sires.has((herd, it)) and @are_close(bull, it))
+}
+
+// His father, sons and half brothers who are promised to the ranch's herd, oldest first. A reader
+// only knows of their own trades.
+pub fn Model.promised_kin(self, bull: Int, ranch: Int, reader: Int) -> List<Int> {
+  var coming = List<Int>()
+  for it in @proposals.filter(it => it.is_awaited() and it.is_with(reader)) {
+    if it.proposer == ranch { coming.push(it.asked) }
+    if it.recipient == ranch { coming.push(it.given) }
+  }
+
+  coming.filter(it => it != bull and @are_close(bull, it)).sorted()
 }
 
 fn Model.are_close(self, bull: Int, other: Int) -> Bool {

@@ -4,9 +4,10 @@ import server/backend { Now, User }
 import ./access
 import ./access { BullAction, Member }
 import ./account
-import ./arrivals
+import ./arrivals { Arrivals }
 import ./cards { BullCard, BullLink, RanchLink, Years }
 import ./fit { Fit, Verdict }
+import ./kinship
 import ./papers { Papers }
 import ./records { Outcome, Standing, TestKind }
 import ./state { State }
@@ -52,6 +53,15 @@ pub data HerdServed { ranch: RanchLink, years: Years }
 pub data Prospect { verdict: Verdict, fit: Fit }
 
 export query show(user: User, db: State, now: Now, id: Text) -> BullPage {
+  claim if succeeds and result.prospect is some(it) {
+    it.fit.explains(db, id, user.id, user.id) and it.verdict == it.fit.verdict()
+  }
+
+  // He isn't clear if close kin are on their way to the reader's herd.
+  claim if succeeds and result.prospect?.verdict == :clear {
+    kinship.has_no_kin_coming(db, id, user.id)
+  }
+
   bull = access.bull(db, id)
   BullPage {
     bull: cards.bull_card(db, id),
@@ -60,7 +70,7 @@ export query show(user: User, db: State, now: Now, id: Text) -> BullPage {
     ranch: if bull.standing is :away { none } else { cards.ranch_link(db, bull.keeper_id) },
     family: family(db, id),
     herds: herds_served(db, id),
-    prospect: prospect(db, id, user.id),
+    prospect: prospect(db, id, user.id, arrivals.known_to(db, user.id)),
     history: history(db, id),
     tests: tests(db, id, access.reader(user)),
     papers: papers.assess(db, id, now),
@@ -122,8 +132,10 @@ fn herds_served(db: State, id: Str) -> List<HerdServed> {
   herds.sorted_by(herd => herd.years.first_year)
 }
 
-fn prospect(db: State, id: Str, user_id: Str) -> Prospect? {
+fn prospect(db: State, id: Str, user_id: Str, known: Arrivals) -> Prospect? {
+  proved require known.reader_id == user_id and known.are_current(db)
+
   if access.own_ranch(db, user_id) is none or db.bull(id).is_on(user_id) { return none }
-  found = fit.assess(db, id, user_id, arrivals.known_to(db, user_id))
+  found = fit.assess(db, id, user_id, known)
   Prospect { verdict: found.verdict(), fit: found }
 }

@@ -149,6 +149,12 @@ fn nearby_kin(db: State, bull_id: Str, ranch_id: Str, known: Arrivals) -> List<N
 }
 
 fn close_among(db: State, bull_id: Str, ids: [Text], tie: Tie) -> List<NearbyRelative> {
+  claim every it in result { it.tie == tie and it.is_true_of(db, bull_id) }
+  claim every id: Text {
+    (any it in result { it.bull.id == id })
+      == (ids.has(id) and kinship.are_close_kin(db, bull_id, id))
+  }
+
   ids.filter(id => kinship.is_close(db, bull_id, id)).map(id => NearbyRelative {
     kin: kinship.kin(db, bull_id, id) else panic("only kin are left"),
     bull: cards.bull_link(db, id),

@@ -116,6 +116,18 @@ pub spec fn is_stranger_to(db: State, bull_id: Str, ranch_id: Str) -> Bool {
   }
 }
 
+// No agreed trade, between any two ranches, would bring his father, his son or a half brother to
+// the herd.
+pub spec fn has_no_kin_coming(db: State, bull_id: Str, ranch_id: Str) -> Bool {
+  every id: Text {
+    every other_id: Text {
+      if db.trades.row(id) is some(trade) and promises(trade, other_id, ranch_id) {
+        other_id == bull_id or not are_close_kin(db, bull_id, other_id)
+      }
+    }
+  }
+}
+
 // An agreed trade would bring him to that herd, and the reader's ranch is one of its two.
 pub spec fn knows_of_promise(db: State, reader_id: Str, bull_id: Str, ranch_id: Str) -> Bool {
   any id: Text {
@@ -125,7 +137,7 @@ pub spec fn knows_of_promise(db: State, reader_id: Str, bull_id: Str, ranch_id: 
   }
 }
 
-spec fn promises(trade: Trade, bull_id: Str, ranch_id: Str) -> Bool {
+pub spec fn promises(trade: Trade, bull_id: Str, ranch_id: Str) -> Bool {
   trade.status is :agreed
     and ((trade.proposer.bull_id == bull_id and trade.recipient.ranch_id == ranch_id)
       or (trade.recipient.bull_id == bull_id and trade.proposer.ranch_id == ranch_id))

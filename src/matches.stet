@@ -70,6 +70,11 @@ export query find(user: User, db: State, now: Now, bull_id: Text?) -> Matches {
     }
   }
 
+  // Nor is one clear if close kin are on their way to the rancher's herd.
+  claim succeeds and every it in result.suggested {
+    if it.verdict is :clear { kinship.has_no_kin_coming(db, it.theirs.id, user.id) }
+  }
+
   // The chosen bull is one that the rancher offers, and is the one they asked for if he can be.
   claim succeeds and if result.chosen is some(chosen) { is_offered_by(db, chosen.id, user.id) }
   claim succeeds

@@ -3,7 +3,9 @@
 import calls { CallError, Seen }
 import extra/data_table
 import server/backend { Now, Tx, User }
+import ./access
 import ./account
+import ./arrivals
 import ./bull_page
 import ./disputes
 import ./handover
@@ -61,28 +63,41 @@ pub fn hidden_trade_changes_no_reply(
 
   was = db.trades.get(secret.id)
   if is_party(user.id, was) or is_party(user.id, secret.row) { return proof_only(true) }
+  before = copy db
+  if secret.row is some(trade) {
+    db.trades.put(secret.id, trade)
+  } else {
+    db.trades.remove(secret.id)
+  }
+
+  // The user's own trades are the same, and so are the bulls that they know to be promised.
+  (own_before, own) = (access.trades_of(before, user.id), access.trades_of(db, user.id))
+  prove identical(own_before, own)
+  (known_before, known) = (arrivals.known_to(before, user.id), arrivals.known_to(db, user.id))
+  prove identical(known_before, known)
+
   match query {
-    :my_name => is_kept(edit db, secret, it => account.my_name(user, it))
-    :my_ranch => is_kept(edit db, secret, it => ranches.mine(user, it))
-    :my_herd => is_kept(edit db, secret, it => herds.mine(user, it, now))
-    :herd(id) => is_kept(edit db, secret, it => herds.show(user, it, now, id))
-    :herd_book(asked) => is_kept(edit db, secret, it => herd_book.list(user, it, asked))
-    :suggestions(typed) => is_kept(edit db, secret, it => herd_book.suggest(user, it, typed))
+    :my_name => is_kept(before, db, it => account.my_name(user, it))
+    :my_ranch => is_kept(before, db, it => ranches.mine(user, it))
+    :my_herd => is_kept(before, db, it => herds.mine(user, it, now))
+    :herd(id) => is_kept(before, db, it => herds.show(user, it, now, id))
+    :herd_book(asked) => is_kept(before, db, it => herd_book.list(user, it, asked))
+    :suggestions(typed) => is_kept(before, db, it => herd_book.suggest(user, it, typed))
     :bull(id)
       if is_impossible(db, user.id, id, was) or is_impossible(db, user.id, id, secret.row) =>
         proof_only(true)
-    :bull(id) => is_kept(edit db, secret, it => bull_page.show(user, it, now, id))
-    :matches(id) => is_kept(edit db, secret, it => matches.find(user, it, now, id))
-    :docket => is_kept(edit db, secret, it => disputes.docket(user, it))
-    :disputes_about(id) => is_kept(edit db, secret, it => disputes.about(user, it, id))
-    :disputes_waiting => is_kept(edit db, secret, it => disputes.waiting(user, it))
-    :requests => is_kept(edit db, secret, it => requests.list(user, it))
-    :requests_waiting => is_kept(edit db, secret, it => requests.waiting(user, it))
-    :trades => is_kept(edit db, secret, it => trades.list(user, it, now))
-    :trade(id) => is_kept(edit db, secret, it => trades.show(user, it, now, id))
-    :trades_waiting => is_kept(edit db, secret, it => trades.waiting(user, it, now))
-    :promises => is_kept(edit db, secret, it => trades.promises(user, it))
-    :thread(id) => is_kept(edit db, secret, it => messages.thread(user, it, now, id))
+    :bull(id) => is_kept(before, db, it => bull_page.show(user, it, now, id))
+    :matches(id) => is_kept(before, db, it => matches.find(user, it, now, id))
+    :docket => is_kept(before, db, it => disputes.docket(user, it))
+    :disputes_about(id) => is_kept(before, db, it => disputes.about(user, it, id))
+    :disputes_waiting => is_kept(before, db, it => disputes.waiting(user, it))
+    :requests => is_kept(before, db, it => requests.list(user, it))
+    :requests_waiting => is_kept(before, db, it => requests.waiting(user, it))
+    :trades => is_kept(before, db, it => trades.list(user, it, now))
+    :trade(id) => is_kept(before, db, it => trades.show(user, it, now, id))
+    :trades_waiting => is_kept(before, db, it => trades.waiting(user, it, now))
+    :promises => is_kept(before, db, it => trades.promises(user, it))
+    :thread(id) => is_kept(before, db, it => messages.thread(user, it, now, id))
   }
 }
 
@@ -98,19 +113,12 @@ fn is_impossible(db: State, user_id: Str, bull_id: Str, others_trade: Trade?) ->
 
 // Whether `ask` has the same outcome before and after the secret.
 inline fn is_kept<T: Owned, E: Owned>(
-  edit db: State,
-  secret: Secret,
+  before: State,
+  after: State,
   ask: fn(State) -> T fails E,
 ) -> ProofOnly<Bool> fails nothing {
-  before = outcome(() => ask(db))
-  if secret.row is some(trade) {
-    db.trades.put(secret.id, trade)
-  } else {
-    db.trades.remove(secret.id)
-  }
-
-  after = outcome(() => ask(db))
-  proof_only(identical(before, after))
+  (first, second) = (outcome(() => ask(before)), outcome(() => ask(after)))
+  proof_only(identical(first, second))
 }
 
 // A refusal could give as much away as a reply, so it's compared too.

@@ -4,6 +4,7 @@ import ./access
 import ./arrivals { Arrivals }
 import ./cards { BullCard, RanchLink }
 import ./fit { Verdict }
+import ./kinship
 import ./papers { Papers }
 import ./records { Side, Trade, TradeStatus }
 import ./state { State }
@@ -60,9 +61,25 @@ pub data Promise { bull_id: Text, trade_id: Text }
 
 // The newest comes first.
 export query list(user: User, db: State, now: Now) -> List<TradeRow> {
-  known = arrivals.known_to(db, user.id)
-  access.trades_of(db, user.id).map(((id, trade)) => {
-    shown = view_of(db, user.id, id, trade, known, now)
+  rows_of(db, access.trades_of(db, user.id), user.id, arrivals.known_to(db, user.id), now)
+}
+
+// It's given the trades, so that privacy.stet's proof needn't look inside.
+fn rows_of(
+  db: State,
+  own: [(Text, Trade)],
+  ranch_id: Str,
+  known: Arrivals,
+  now: Moment,
+) -> List<TradeRow> {
+  proved require every (_, it) in own {
+    it.proposer.ranch_id == ranch_id or it.recipient.ranch_id == ranch_id
+  }
+
+  proved require known.reader_id == ranch_id and known.are_current(db)
+
+  own.map(((id, trade)) => {
+    shown = view_of(db, ranch_id, id, trade, known, now)
     TradeRow {
       id,
       phase: shown.phase,
@@ -78,6 +95,17 @@ export query list(user: User, db: State, now: Now) -> List<TradeRow> {
 }
 
 export query show(user: User, db: State, now: Now, id: Text) -> TradeView {
+  claim if succeeds and result.swap is some(swap) {
+    swap.theirs.id == result.theirs.id
+      and swap.mine.id == result.mine.id
+      and swap.is_judged_rightly(db, user.id)
+  }
+
+  // It isn't clear if close kin are on their way to the rancher's herd.
+  claim if succeeds and result.swap?.verdict == :clear {
+    kinship.has_no_kin_coming(db, result.theirs.id, user.id)
+  }
+
   view_of(db, user.id, id, access.trade(db, user.id, id), arrivals.known_to(db, user.id), now)
 }
 

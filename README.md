@@ -2,7 +2,7 @@
 
 A ranch has to replace a bull once his daughters join the breeding herd. This is an exchange where two ranches can swap such bulls, without either one meeting his own daughters or other close kin.
 
-Ranchers record their bulls in a shared herd book, with each one's father and the years that he served. The app says when each is due to go, pairs an offered bull with every other on offer, and explains each pairing that it rules out. Ranchers propose a trade, talk it over in private and agree to it. The bulls change hands once each has passed the vet's tests for trich and breeding soundness, and both ranches have confirmed. The association's secretary rules on disputed pedigrees, and can strike out a test. A rancher who gets a bull from outside the exchange asks his keeper or the secretary before taking over his record. NOTES.md has the rules, and the questions that are still open.
+Ranchers record their bulls in a shared herd book, with each one's father and the years that he served. The app says when each is due to go, pairs an offered bull with every other on offer, and explains each pairing that it rules out. It flags a bull whose close kin is already promised to the herd that he would join. Ranchers propose a trade, talk it over in private and agree to it. The bulls change hands once each has passed the vet's tests for trich and breeding soundness, and both ranches have confirmed. The association's secretary rules on disputed pedigrees, and can strike out a test. A rancher who gets a bull from outside the exchange asks his keeper or the secretary before taking over his record. NOTES.md has the rules, and the questions that are still open.
 
 ## Starting it
 It's written in Stet. Its tests and `stet run --watch` need Node 22.15 or later.
@@ -24,8 +24,13 @@ Of the matches that a rancher is sent (src/matches.stet, src/fit.stet):
 - Each match pairs a bull that the rancher offers with one that another ranch offers. The rancher's bull is the same in each, and is the one that they asked about, if they offer him.
 - Once they offer a bull, every bull that another ranch offers is either suggested or ruled out. A pairing is only ruled out for such kin, in one herd or the other.
 - Each sire who bars a bull is named as the cause, and no other is. Each relative who is named did serve that herd in the years given, and is what he's called: a father, an uncle or whatever it may be. The sentence that the page makes of that is only tested.
-- Each unknown father is flagged, whether it's a bull's own or that of one of the herd's sires. So are a grandfather, grandson, uncle, nephew or cousin among the sires, a pedigree in dispute and a herd with no sires. Nothing else is, apart from the close kin above, and a match is clear exactly when it has no bar and no flag.
+- Each unknown father is flagged, whether it's a bull's own or that of one of the herd's sires. So are a grandfather, grandson, uncle, nephew or cousin among the sires, a pedigree in dispute and a herd with no sires. Nothing else is, apart from the close kin above and the promised kin below, and a match is clear exactly when it has no bar and no flag.
 - How the rancher's bull would suit a herd is sent once for that ranch. That the page shows it beside each of that ranch's bulls is only tested.
+
+Of promised kin, in matches, on a trade's page and on a bull's page (src/arrivals.stet, src/fit.stet):
+- No bull is sent to a rancher as clear for their herd while an agreed trade would bring his father, his son or a half brother there.
+- A relative is flagged exactly when he's one of those three, and one of the reader's own agreed trades would bring him to the herd that the bull would join. He's given his name and the right word. That each is counted just once, and the sentence that the page makes of it, are only tested.
+- Such a flag bars nothing, since the conditions below for a proposal, an acceptance and a confirmation ask only that the rancher has seen it.
 
 Of every mutation, including any that's added later (src/state.stet). These are also checked as each change is saved.
 - No trade is proposed, agreed, confirmed or made that would put a bull among such kin. None is proposed or agreed unless both bulls are on offer. Only his own ranch offers a bull.
@@ -43,7 +48,7 @@ Of every mutation, including any that's added later (src/state.stet). These are 
 - No trade stays agreed, and no proposal stays open, even an expired one, once either bull's number, year of birth, father or breed has changed. So no trade is made for a bull who has changed since it was proposed, unless he changed under an earlier release (see the last section).
 - An agreed trade also ends as either bull leaves, and both kinds end as he fails a trich test.
 - No trade falls through for any other cause, and the cause that's saved names the right bull. The exception is an agreed trade that a secretary's change ends for a disabled rancher. Only its two ranches call one off, under their own names.
-- Only the ranch where a bull stands records a test, and never with a date in the future or before his year of birth. A test is never edited or deleted. Only a secretary who isn't his keeper strikes one out, under their own name, and that's never undone.
+- Only the ranch where a bull stands records a test, and never with a date in the future or before his year of birth. A test is never edited or deleted. Only a secretary who isn't his keeper strikes one out, under their own name, and that's never undone. Nobody strikes out one that they recorded.
 - Only his keeper or the secretary changes a bull's record. A trade, or taking in a bull who is on no ranch, changes only where he is and whether he's on offer, and that his earlier passes no longer count.
 - Only the secretary changes a bull's number, his year of birth or a father on record, or rules on a dispute.
 - Each change to a pedigree, and each move, adds a line to the bull's history, which is never changed. What the line says is only tested.
@@ -74,7 +79,7 @@ That the secretary can correct a pedigree (src/rulings.stet):
 That disabling a rancher leaves none of their trades agreed (src/people.stet).
 
 That a proposal is private, and stays so once it's agreed or called off (src/privacy.stet):
-- Adding, changing or removing a proposal makes no difference to any query's reply or refusal, for anyone but its two ranches. That covers the queries that are listed there, which today is all that read the herds' data. It leaves out one case that the rules above keep from arising: a bull who has passed to a third ranch and has no history.
+- Adding, changing or removing a proposal makes no difference to any query's reply or refusal, for anyone but its two ranches. So a third ranch gets no flag for the bulls that it promises. That covers the queries that are listed there, which today is all that read the herds' data. It leaves out one case that the rules above keep from arising: a bull who has passed to a third ranch and has no history.
 - Anyone else who tries to accept, decline, withdraw, confirm, call off or write about a proposal is refused just as if there were none.
 - Only two exports can read messages, and each refuses anyone but the trade's two ranches.
 - That no other mutation's reply gives a proposal or a message away is only tested. Nothing covers how long a reply takes.
@@ -87,12 +92,13 @@ Everything on the page, the wording of refusals, the order of matches, when a bu
 - src/exchange.tests takes random walks through the real server and a plain model of it, with offers, sales, requests, changed records, health tests, proposals, acceptances, confirmations, callings off, disputes, rulings and restarts. They have to agree on what goes through and on what each rancher sees.
 - src/trading.tests races four calls for one bull in all 24 orders, and three acceptances in a few orders of the server's own tasks. It also has a change of breed racing the last confirmation, stale screens, crashes and a failing disk.
 - src/handover.tests takes agreed trades to each of their endings, and races a confirmation with the other ranch's, and with a calling off. src/papers.tests compares generated sets of tests with the rule, on both sides of each limit.
+- src/arrivals.tests follows the flag for promised kin as trades are agreed, made and ended, and races the acceptances of two half brothers.
 - src/sires.tests takes random walks through corrections, edits and moves of one bull, and compares two herds' years with what each last said.
 - src/requests.tests races two approvals and a keeper who takes his bull back, in all six orders.
 - src/access.tests plays a scene with and without a secret, and compares what outsiders get from every read and write. The secrets are a proposal, an agreed trade, a message and an email address.
 - src/routes.tests checks that no query's reply grows faster than another member's herd does, and test/large.mjs finds matches and tries the longest searches on the built server, with a herd of 1,500.
 
-By hand, with 30 sires of unknown fathers in a rancher's herd and 1,000 bulls on offer, finding a bull's matches took 0.07 s. They're all sent at once, which came to 3 MB before compression. That grows in step with the bulls on offer: 16,000 took 1.1 s, and 32,000 were too many to send. Each is also compared with the rancher's own bulls who aren't sires, and 1,500 of those made the 0.07 s into 0.6 s. A list of 10,000 waiting requests took 0.04 s. A ranch's page takes time with the square of its herd, and 0.5 s for 1,000 bulls. Papers added nothing that could be measured to matches or a ranch's page, with four tests for each of 1,000 bulls. The page of a bull with 10,000 tests took 0.09 s. With 19 trades to confirm and 1,000 sires, the count beside Trades took 0.06 s.
+By hand, with 30 sires of unknown fathers in a rancher's herd and 1,000 bulls on offer, finding a bull's matches took 0.07 s. They're all sent at once, which came to 3 MB before compression. That grows in step with the bulls on offer: 16,000 took 1.1 s, and 32,000 were too many to send. Each is also compared with the rancher's own bulls who aren't sires, and 1,500 of those made the 0.07 s into 0.6 s. A list of 10,000 waiting requests took 0.04 s. A ranch's page takes time with the square of its herd, and 0.5 s for 1,000 bulls. Papers added nothing that could be measured to matches or a ranch's page, with four tests for each of 1,000 bulls. The page of a bull with 10,000 tests took 0.09 s. With 19 trades to confirm and 1,000 sires, the count beside Trades took 0.06 s. With 20 of the 1,000 bulls promised to the rancher, and all the rest their half brothers, matches took 0.09 s and came to 5.6 MB.
 
 ## Finding your way
 - src/ is the server. Begin with records.stet for the data, state.stet for the rules, kinship.stet for who is kin, papers.stet for health papers, and access.stet for who may do what.
@@ -114,6 +120,7 @@ Data from earlier releases opens as it is. Its trades stay made, and its open pr
 - A proposal that was already open doesn't notice a breed that was changed before the upgrade. If a pedigree was, it's still shown as open, but can't be accepted.
 - Only where each bull stands at the upgrade is known, and not the ranches that he had left. One who had left and isn't among that ranch's sires flags no match there.
 - Someone who had already taken over another's bull is still his keeper. The secretary can record that he has left, and then approve his old keeper's request.
+- A test that a secretary both recorded and struck out before the upgrade stays struck out.
 - Years that a correction moved before the upgrade aren't moved back, since what they were wasn't saved. The ranch can mend them.
 
 An earlier release won't start on data that uses anything new, such as a test or an agreed trade, so take a backup first.

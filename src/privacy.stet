@@ -86,7 +86,13 @@ pub fn hidden_trade_changes_no_reply(
     :bull(id)
       if is_impossible(db, user.id, id, was) or is_impossible(db, user.id, id, secret.row) =>
         proof_only(true)
-    :bull(id) => is_kept(before, db, it => bull_page.show(user, it, now, id))
+    :bull(id) => {
+      reader = access.reader(user)
+      actions_before = outcome(() => access.bull_actions(before, reader, id))
+      actions = outcome(() => access.bull_actions(db, reader, id))
+      prove identical(actions_before, actions)
+      is_kept(before, db, it => bull_page.show(user, it, now, id))
+    }
     :matches(id) => is_kept(before, db, it => matches.find(user, it, now, id))
     :docket => is_kept(before, db, it => disputes.docket(user, it))
     :disputes_about(id) => is_kept(before, db, it => disputes.about(user, it, id))

@@ -2,7 +2,7 @@
 
 A ranch has to replace a bull once his daughters join the breeding herd. This is an exchange where two ranches can swap such bulls, without either one meeting his own daughters or other close kin.
 
-Ranchers record their bulls in a shared herd book, with each one's father and the years that he served. The app says when each is due to go, pairs an offered bull with every other on offer, and explains each pairing that it rules out. It flags a bull whose close kin is already promised to the herd that he would join. Ranchers propose a trade, talk it over in private and agree to it. The bulls change hands once each has passed the vet's tests for trich and breeding soundness, and both ranches have confirmed. The association's secretary rules on disputed pedigrees, and can strike out a test. A rancher who gets a bull from outside the exchange asks his keeper or the secretary before taking over his record. NOTES.md has the rules, and the questions that are still open.
+Ranchers record their bulls in a shared herd book, with each one's father and the years that he served. The app says when each is due to go, pairs an offered bull with every other on offer, and explains each pairing that it rules out. It flags a bull whose close kin is already promised to the herd that he would join. Ranchers propose a trade, talk it over in private and agree to it. The bulls change hands once each has passed the vet's tests for trich and breeding soundness, and both ranches have confirmed. The association's secretary rules on disputed pedigrees, and can strike out a test. A rancher who gets a bull from outside the exchange asks his keeper or the secretary before taking over his record. NOTES.md has the rules, and the questions that are still open. REVIEWS.md has what a review found.
 
 ## Starting it
 It's written in Stet. Its tests and `stet run --watch` need Node 22.15 or later.
@@ -16,59 +16,74 @@ It's written in Stet. Its tests and `stet run --watch` need Node 22.15 or later.
 Anyone can join, with a code that's mailed to them, which `stet run` prints instead. The two settings are optional, and add an admin, who can make someone the secretary under Your account → People. Any admin can demote or disable another.
 
 ## What's proved
-All of this is about the server, and goes by what members have recorded and by the server's clock. It trusts Stet's store, its sign-in and its calendar, and says nothing of a call that panics.
+All of this is about the server. It trusts Stet's store, its sign-in, its calendar and the server's clock, and says nothing of a call that panics. An admin counts as a secretary. Three limits apply throughout:
+- It goes by what members have recorded. Nothing shows that a test was really made, or that a ranch has listed all its sires. A sire who is left off the list, or taken off it, bars nobody.
+- A bull who is recorded under two numbers counts as two bulls. His kin and his failed tests don't follow him to the second record.
+- Close kin and trich bar trades on the exchange. They don't stop a ranch from taking in a bull from outside it.
 
 Of the matches that a rancher is sent (src/matches.stet, src/fit.stet):
 - No bull is suggested for a herd that he, his father, his son or a half brother has served.
 - No match is clear if he, his father, his son or a half brother stands on that ranch, or is on record as having left it. Each of them who isn't among its sires is flagged, under his name and the right word. That each is counted just once is only tested.
 - Each match pairs a bull that the rancher offers with one that another ranch offers. The rancher's bull is the same in each, and is the one that they asked about, if they offer him.
 - Once they offer a bull, every bull that another ranch offers is either suggested or ruled out. A pairing is only ruled out for such kin, in one herd or the other.
-- Each sire who bars a bull is named as the cause, and no other is. Each relative who is named did serve that herd in the years given, and is what he's called: a father, an uncle or whatever it may be. The sentence that the page makes of that is only tested.
-- Each unknown father is flagged, whether it's a bull's own or that of one of the herd's sires. So are a grandfather, grandson, uncle, nephew or cousin among the sires, a pedigree in dispute and a herd with no sires. Nothing else is, apart from the close kin above and the promised kin below, and a match is clear exactly when it has no bar and no flag.
+- Each sire who bars a bull is named as the cause, and no other is. Each sire who is named as kin did serve that herd in the years given, and is what he's called: a father, an uncle or whatever it may be. The sentence that the page makes of that is only tested.
+- Each unknown father is flagged, whether it's a bull's own or that of one of the herd's sires. So are a grandfather, grandson, uncle, nephew or cousin among the sires, a dispute about the bull or a sire, and a herd with no sires.
+- The only other flags are for close kin who have stood on the ranch or are promised to it. A match is clear exactly when it has no bar and no flag.
 - How the rancher's bull would suit a herd is sent once for that ranch. That the page shows it beside each of that ranch's bulls is only tested.
 
 Of promised kin, in matches, on a trade's page and on a bull's page (src/arrivals.stet, src/fit.stet):
 - No bull is sent to a rancher as clear for their herd while an agreed trade would bring his father, his son or a half brother there.
-- A relative is flagged exactly when he's one of those three, and one of the reader's own agreed trades would bring him to the herd that the bull would join. He's given his name and the right word. That each is counted just once, and the sentence that the page makes of it, are only tested.
-- Such a flag bars nothing, since the conditions below for a proposal, an acceptance and a confirmation ask only that the rancher has seen it.
+- A father, son or half brother is flagged as promised exactly when one of the reader's own agreed trades would bring him to the herd that the bull would join. So a third ranch isn't told, and can see its bull as clear for that herd.
+- The flag has his name and the right word. It never bars a proposal, an acceptance or a confirmation that's sent from a screen that shows it.
+- These parts are only tested: that each relative is counted just once, the sentence that the page shows, that a trade's page is about that trade's bulls, and that a trade's page and a bull's page are sent any findings at all.
 
-Of every mutation, including any that's added later (src/state.stet). These are also checked as each change is saved.
-- No trade is proposed, agreed, confirmed or made that would put a bull among such kin. None is proposed or agreed unless both bulls are on offer. Only his own ranch offers a bull.
-- Those bars go by the herds' lists of sires. Nothing shows that a ranch has listed them all, but every ranch that a bull leaves stays on record, and no other does.
+The next four lists hold for every change that the server saves, including any kind that's added later (src/state.stet). They're also checked as each change is saved.
+
+Of trades:
+- No trade is proposed, agreed, confirmed or made that would put a bull in a herd that he, his father, his son or a half brother has served.
+- None is proposed or agreed unless both bulls are on offer. Only his own ranch offers a bull.
 - A trade is only agreed within 30 days of its proposal. That takes both bulls off the exchange, and moves neither.
-- A trade is made just when both ranches have confirmed. Each confirms only for itself, while both bulls' papers are in order, and a confirmation is never undone.
-- A trade moves both bulls together, and only if each is still on the ranch that offered him.
-- A trade takes no sire out of any herd's history, so a bull who was listed among his old herd's sires still is. A bull who comes by a trade or is taken in is listed as in use, and when one leaves, his service there is ended.
-- A bull who is on one ranch only passes to another by a trade that one of them proposed, the other accepted and both confirmed.
-- A bull who is on no ranch only gets a new keeper by a change that his keeper or a secretary makes, and never by one that the new keeper does. The new keeper has to have a request waiting for him.
-- A ranch only makes requests for itself, and only it withdraws them. Only his keeper or a secretary approves or refuses one, under their own name, and never the asker. An approved request has put him on that ranch, and one that has ended is never changed.
-- A bull's waiting requests all end as he comes to a ranch or is deleted. Making one changes no other record (src/keeping.stet).
-- A proposal's terms never change, and one that has ended is never reopened. Expiring isn't saved as an ending, so a clock that's set back can undo it.
-- A bull's live proposals all end as he leaves or is taken off the exchange.
-- No trade stays agreed, and no proposal stays open, even an expired one, once either bull's number, year of birth, father or breed has changed. So no trade is made for a bull who has changed since it was proposed, unless he changed under an earlier release (see the last section).
-- An agreed trade also ends as either bull leaves, and both kinds end as he fails a trich test.
-- No trade falls through for any other cause, and the cause that's saved names the right bull. The exception is an agreed trade that a secretary's change ends for a disabled rancher. Only its two ranches call one off, under their own names.
-- Only the ranch where a bull stands records a test, and never with a date in the future or before his year of birth. A test is never edited or deleted. Only a secretary who isn't his keeper strikes one out, under their own name, and that's never undone. Nobody strikes out one that they recorded.
-- Only his keeper or the secretary changes a bull's record. A trade, or taking in a bull who is on no ranch, changes only where he is and whether he's on offer, and that his earlier passes no longer count.
+- A trade is made just when both ranches have confirmed. Each confirms only for itself, while both bulls' papers are in order. A confirmation is never undone, even if a flag appears afterwards.
+- A trade moves both bulls together, and only if each is still on the ranch that offered him. It takes no sire out of any herd's history.
+- A proposal's terms never change, and one that has ended is never reopened. One that has only expired can come back, if the server's clock is set back.
+- A bull's live proposals all end as he leaves or is taken off the exchange, and his agreed trade ends as he leaves.
+- His proposals and his agreed trade also end as he fails a trich test, or as his number, year of birth, father or breed changes. So no trade is made for a bull who has changed since it was proposed, unless he changed under an earlier release (see the last section).
+- A secretary can also end a rancher's agreed trades by disabling them. No trade falls through for any other cause, and the cause that's saved names the right bull.
+- Only a trade's two ranches call it off, under their own names, or add messages to it.
+
+Of moves and requests:
+- A bull only passes straight from one ranch to another by a trade that one of them proposed, the other accepted and both confirmed.
+- A bull who is on no ranch only gets a new keeper who has asked for him. His keeper or a secretary has to approve, and never the asker. A secretary can also record that any bull has left his ranch, so by those two steps they can move him without that ranch's consent.
+- A ranch only makes and withdraws its own requests. Making one changes no other record (src/keeping.stet).
+- Only his keeper or a secretary approves or refuses a request, under their own name, and never the asker. An approval puts him on the asker's ranch. A request that has ended is never changed.
+- A bull's waiting requests all end as he comes to a ranch or is deleted.
+- A bull who comes by a trade or is taken in is listed among that herd's sires, as in use. When one leaves, his service there is ended.
+- Every ranch that a bull leaves stays on record, and no other does.
+
+Of health tests:
+- Only the ranch where a bull stands records a test, and never with a date in the future or before his year of birth. A test is never edited or deleted.
+- Only a secretary who isn't his keeper strikes one out, under their own name, and that's never undone. Nobody strikes out one that they recorded.
+
+Of the herd book:
+- Only his keeper or the secretary changes a bull's record. Agreeing or making a trade, or taking him in, changes only where he is, whether he's on offer, and whether his earlier passes count.
 - Only the secretary changes a bull's number, his year of birth or a father on record, or rules on a dispute.
 - Each change to a pedigree, and each move, adds a line to the bull's history, which is never changed. What the line says is only tested.
 - Every father and every sire is in the herd book, a father was born before his son, and no bull serves before the year of his birth. A new release also checks this of the rows that it starts on.
-- No year of birth or of service is saved before it has come. A last year may always repeat the first, so that a bull can still leave if the clock has been set back.
+- No year of birth or of service is saved before it has come. The exception, for a clock that has been set back, is a last year that just repeats the first.
 - A bull who has a history, a dispute, a proposal or a test is never deleted.
 - Only a ranch itself takes a sire out of its herd's history. Nobody else changes his years there, except as he comes or goes, or as a correction changes his year of birth.
-- A correction never loses a herd's own years. What a moved year was stays on record until that year is otherwise changed, and the new one is then the herd's own.
-- Only a trade's two ranches add messages to it.
+- When a correction moves a year of service, the year that the herd gave is remembered, until something other than a correction changes that year.
 
-Of all the rows, since it's true of a new server and of older data, and every mutation keeps it true (src/trade_rules.stet, src/health_rules.stet):
+At all times, on a new server and on older data (src/trade_rules.stet, src/health_rules.stet):
 - A bull with a failed trich test that stands is never on offer, or in an open proposal or an agreed trade.
 - A bull is in one agreed trade at most, and while he is, he's on the ranch that promised him and isn't on offer.
 
 Of health papers (src/papers.stet):
-- They're found to be in order exactly when he has a trich pass at most 60 days old and a soundness pass at most 180 days old, he hasn't left a ranch since either was recorded, he has no failed soundness test dated on or after that pass, and he has no failed trich test. A test that's struck out counts for nothing. The last day that's shown, the list of what's wrong, and that each screen is sent the right bull's papers are only tested.
+- They're found to be in order exactly when he has a trich pass at most 60 days old and a soundness pass at most 180 days old, he hasn't left a ranch since either was recorded, he has no failed soundness test dated on or after that pass, and he has no failed trich test. A test that's struck out counts for nothing. A pass from before a move counts again if his new ranch enters it again. The last day that's shown, the list of what's wrong, and that each screen is sent the right bull's papers are only tested.
 
 That a fair trade does go through (src/trading.stet, src/handover.stet):
 - A proposal is taken exactly when two ranches offer the bulls, neither would meet close kin, the rancher's screen is up to date, the two bulls have no live proposal already, and the ranch has made fewer than 20 in the last 24 hours. Counting those is only tested.
-- An acceptance makes the trade agreed exactly when it's the other ranch's, the proposal is live, the first three of those still hold, and neither bull's history shows a change of pedigree since it was proposed. Reading the history is only tested, and only matters in older data. An acceptance changes no history or list of sires.
+- An acceptance makes the trade agreed exactly when it's the other ranch's, the proposal is live, both bulls are still on offer, neither would meet close kin, the rancher's screen is up to date, and neither bull's history shows a change of pedigree since it was proposed. Reading the history is only tested, and only matters in older data. An acceptance changes no history or list of sires.
 - A confirmation is taken exactly when it's from one of an agreed trade's ranches, both bulls are still there with their papers in order, neither would meet close kin, and the rancher's screen is up to date. The second ranch's makes the trade, and also needs a clock that isn't earlier than either bull's birth.
 - That a fresh screen counts as up to date is only tested.
 
@@ -79,7 +94,8 @@ That the secretary can correct a pedigree (src/rulings.stet):
 That disabling a rancher leaves none of their trades agreed (src/people.stet).
 
 That a proposal is private, and stays so once it's agreed or called off (src/privacy.stet):
-- Adding, changing or removing a proposal makes no difference to any query's reply or refusal, for anyone but its two ranches. So a third ranch gets no flag for the bulls that it promises. That covers the queries that are listed there, which today is all that read the herds' data. It leaves out one case that the rules above keep from arising: a bull who has passed to a third ranch and has no history.
+- For anyone but its two ranches, a trade's own record makes no difference to any query's reply or refusal. That covers the queries that are listed there, which today is all that read the herds' data. It leaves out one case that the rules above keep from arising: a bull who has passed to a third ranch and has no history.
+- What a trade does to its bulls isn't private. When it's agreed, both leave everyone's matches at the same moment, so others may guess at it. When it's made, each bull's history shows his move.
 - Anyone else who tries to accept, decline, withdraw, confirm, call off or write about a proposal is refused just as if there were none.
 - Only two exports can read messages, and each refuses anyone but the trade's two ranches.
 - That no other mutation's reply gives a proposal or a message away is only tested. Nothing covers how long a reply takes.

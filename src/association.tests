@@ -30,6 +30,26 @@ pub fn association() -> Association {
   }
 }
 
+// The same, but Ann also offers Dan, by Atlas, Bo offers Ely, by Zeus, and Cy offers Rio, by Rex.
+// Every match is clear.
+pub data FiveOffers {
+  boone: Trader,
+  dan: Trader,
+  cash: Trader,
+  ely: Trader,
+  rio: Trader,
+  sue: TestClient,
+  zeus: Text,
+  rex: Text,
+}
+
+pub fn five_offers() -> FiveOffers {
+  Association { ann, bo, cy, sue, atlas, zeus } = association()
+  (dan, ely) = (offering(ann.client, "Dan", atlas), offering(bo.client, "Ely", zeus))
+  rex = outside_bull(cy, "Rex", 2014)
+  FiveOffers { boone: ann, dan, cash: bo, ely, rio: offering(cy, "Rio", rex), sue, zeus, rex }
+}
+
 pub fn offering(client: TestClient, name: BullName, father_id: Text, born: Year = 2022) -> Trader {
   bull = NewBull { ..new_bull(name, born, father_id), first_year: 2024 }
   bull_id = client.send(Server.bulls.record(bull))

@@ -1,0 +1,72 @@
+// What Matches shows and sends while the exchange changes around it.
+import test_tabs { BrowserTab, css }
+import server/scenarios { checkpoint, wait }
+import ./association { FiveOffers, five_offers, offering }
+import ./main { play }
+import ./notices { count_to }
+import ./offers
+import ./trades
+import ./trading { Trader }
+
+with scenarios, test_tabs
+
+fn Trader.stop_offering(self) { @client.send(Server.offers.set_offered(@bull_id, false)) }
+
+// The rancher's trades, newest first.
+fn Trader.trades(self) -> List<Text> {
+  @client.send(Server.trades.list()).map(it => "{it.mine.name} for {it.theirs.name}")
+}
+
+fn expect_only_a_link(tab: BrowserTab, gone: Str, other: Str) {
+  expect tab.texts(css("h1, .empty p, .chooser a"))
+    == ["Matches for {gone}", other, "{gone} is no longer on offer from your ranch."]
+  expect tab.count(css(".match, main button")) == 0
+}
+
+test "Matches stays with a bull whose trade is accepted, and links to the rancher's other" {
+  play(() => {
+    FiveOffers { dan, rio, .. } = five_offers()
+    id = dan.propose_to(rio)
+    tab = dan.client.open_tab("/matches?bull={dan.bull_id}")
+    rio.client.send(rio.acceptance(id))
+    wait(15s)
+    expect_only_a_link(tab, "Dan", "Boone")
+    tab.reload()
+    expect_only_a_link(tab, "Dan", "Boone")
+    tab.click(css(".chooser a", text: "Boone"))
+    expect tab.texts(css("h1, .match h3")) == ["Matches for Boone", "Cash", "Ely"]
+  })
+}
+
+test "Matches stays with the bull that it first showed, though none was chosen" {
+  play(() => {
+    FiveOffers { boone, .. } = five_offers()
+    tab = boone.client.open_tab("/matches")
+    expect tab.is_visible("Matches for Boone")
+    boone.stop_offering()
+    wait(15s)
+    expect_only_a_link(tab, "Boone", "Dan")
+    tab.reload()
+    expect_only_a_link(tab, "Boone", "Dan")
+  })
+}
+
+test "Propose asks first, and sends that pair though another bull has taken the card's place" {
+  play(() => {
+    FiveOffers { boone, rio, rex, .. } = five_offers()
+    (tab, since) = (boone.client.open_tab("/matches"), checkpoint())
+    tab.click("Propose Boone for Cash")
+    expect boone.trades().is_empty() and tab.has_text(css("dialog"), "Propose Boone for Cash?")
+    tab.click("Cancel")
+    expect count_to("bo", since) == 0 and boone.trades().is_empty()
+
+    tab.click("Propose Boone for Cash")
+    _ = offering(rio.client, "Nip", rex, born: 2023)
+    wait(15s)
+    expect tab.has_text(css("dialog"), "Propose Boone for Cash?")
+    tab.click("Send the proposal")
+    expect boone.trades() == ["Boone for Cash"] and tab.is_visible("Their turn")
+    tab.back()
+    expect tab.texts(css(".match h3")) == ["Nip", "Cash", "Ely", "Rio"]
+  })
+}

@@ -75,6 +75,9 @@ export query find(user: User, db: State, now: Now, bull_id: Text?) -> Matches {
     if it.verdict is :clear { kinship.has_no_kin_coming(db, it.theirs.id, user.id) }
   }
 
+  // The matches are never for any bull but the one that the rancher asked about.
+  claim succeeds and if result.chosen is some(chosen) { chosen.id == bull_id }
+
   // The chosen bull is one that the rancher offers, and is the one they asked for if he can be.
   claim succeeds and if result.chosen is some(chosen) { is_offered_by(db, chosen.id, user.id) }
   claim succeeds

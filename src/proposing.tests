@@ -2,6 +2,8 @@
 import test_tabs { BrowserTab, css }
 import server/scenarios { checkpoint, wait }
 import ./association { FiveOffers, five_offers, offering }
+import ./disputes { dispute }
+import ./keeping { redescribe, sell }
 import ./main { play }
 import ./notices { count_to }
 import ./offers
@@ -68,5 +70,49 @@ test "Propose asks first, and sends that pair though another bull has taken the 
     expect boone.trades() == ["Boone for Cash"] and tab.is_visible("Their turn")
     tab.back()
     expect tab.texts(css(".match h3")) == ["Nip", "Cash", "Ely", "Rio"]
+  })
+}
+
+type Change = crowded_out | withdrawn | sold | promised | renamed | disputed
+
+// What the rancher is told if that happens to a bull of the pair. It's none if nothing is wrong.
+fn refusal(change: Change, name: Str) -> Text? {
+  match change {
+    :crowded_out => none
+    :withdrawn | :promised => "{name} isn't on offer now."
+    :sold => "{name} has already gone elsewhere."
+    :renamed | :disputed => "have changed since you saw them. Look again before you decide."
+  }
+}
+
+test "whatever changes while a rancher is asked, just that pair is proposed, or they're told why not" {
+  set_time_limit(2m)
+  (change, is_mine, delay) =
+    (Change.all[each(0..Change.all.size)], each(true, false), each(0s, 15s))
+  play(() => {
+    FiveOffers { boone, cash, rio, rex, .. } = five_offers()
+    (changed, name) = if is_mine { (boone, "Boone") } else { (cash, "Cash") }
+    tab = boone.client.open_tab("/matches")
+    tab.click("Propose Boone for Cash")
+    expect tab.has_text(css("dialog"), "Propose Boone for Cash?")
+    match change {
+      // They fill the first batch of cards.
+      :crowded_out => for i in 0..20 { _ = offering(rio.client, "Nip {i}", rex, born: 2023) }
+      :withdrawn => changed.stop_offering()
+      :sold => sell(changed.client, changed.bull_id)
+      :promised => _ = changed.agree_with(rio)
+      :renamed => redescribe(changed.client, changed.bull_id, it => { it.name = "Big {name}" })
+      :disputed => _ = dispute(rio.client, changed.bull_id)
+    }
+
+    wait(delay)
+    earlier = boone.trades()
+    expect tab.has_text(css("dialog"), "Propose Boone for Cash?")
+    tab.click("Send the proposal")
+    if refusal(change, name) is some(reason) {
+      expect boone.trades() == earlier and tab.screen().contains(reason)
+    } else {
+      expect boone.trades() == ["Boone for Cash"]
+    }
   })
 }

@@ -20,6 +20,7 @@ Trades
 - A trade takes no sire out of any herd's history, so each bull stays among his old herd's sires.
 - A trade fails if either bull has already gone elsewhere.
 - Only his own ranch offers a bull.
+- A proposal is only sent for the two bulls that the rancher was asked about.
 - A trade is only proposed or agreed while both bulls are on offer.
 - No trade is made for a bull whose number, year of birth, father or breed has changed since it was proposed.
 - A live proposal falls through exactly when one of its bulls leaves, is taken off the exchange, or has one of those four changed. Naming an unknown father counts.
@@ -90,6 +91,8 @@ Requests
 
 Matches and trades
 - Only offered bulls are matched. Those with the fewest flags come first, then the same breed, and then the younger.
+- Matches opens on the rancher's first offered bull, unless they chose one, and stays with him until they choose another. If they no longer offer him, it says so, proposes nothing, and links to those that they do.
+- Propose asks first, naming both bulls. If either has come off the exchange or changed by the time of the answer, nothing is proposed, and the rancher is told why.
 - Only the brief's four kin bar a match. A grandfather, grandson, uncle, nephew or cousin among a herd's sires is flagged.
 - A herd's history never lapses. The years say when a bull is due to go, and never clear a match.
 - A bull who stands on a ranch, or ever has, and isn't among its sires is one flag if he's the incoming bull, or that bull's father, son or half brother. It names him, and is never a bar. His own unknown father or dispute adds no flag. One who was only recorded as off the ranch, or has been deleted, doesn't count.

@@ -24,8 +24,8 @@ All of this is about the server. It trusts Stet's store, its sign-in, its calend
 Of the matches that a rancher is sent (src/matches.stet, src/fit.stet):
 - No bull is suggested for a herd that he, his father, his son or a half brother has served.
 - No match is clear if he, his father, his son or a half brother stands on that ranch, or is on record as having left it. Each of them who isn't among its sires is flagged, under his name and the right word. That each is counted just once is only tested.
-- Each match pairs a bull that the rancher offers with one that another ranch offers. The rancher's bull is the same in each, and is the one that they asked about, if they offer him.
-- Once they offer a bull, every bull that another ranch offers is either suggested or ruled out. A pairing is only ruled out for such kin, in one herd or the other.
+- Each match pairs a bull that the rancher offers with one that another ranch offers. The rancher's bull is always the one that the page asked about, so there are none if they don't offer him. That the page keeps asking about the same bull, and proposes the pair that its question names, is only tested.
+- For a bull that they offer, every bull that another ranch offers is either suggested or ruled out. A pairing is only ruled out for such kin, in one herd or the other.
 - Each sire who bars a bull is named as the cause, and no other is. Each sire who is named as kin did serve that herd in the years given, and is what he's called: a father, an uncle or whatever it may be. The sentence that the page makes of that is only tested.
 - Each unknown father is flagged, whether it's a bull's own or that of one of the herd's sires. So are a grandfather, grandson, uncle, nephew or cousin among the sires, a dispute about the bull or a sire, and a herd with no sires.
 - The only other flags are for close kin who have stood on the ranch or are promised to it. A match is clear exactly when it has no bar and no flag.
@@ -107,6 +107,7 @@ No two bulls have the same number. The store's index refuses a second, and how n
 Everything on the page, the wording of refusals, the order of matches, when a bull is due to go, who sees a request, which bulls are shown as promised, the count beside Trades, the email, accounts and roles, and that the other mutations take a valid call.
 - src/exchange.tests takes random walks through the real server and a plain model of it, with offers, sales, requests, changed records, health tests, proposals, acceptances, confirmations, callings off, disputes, rulings and restarts. They have to agree on what goes through and on what each rancher sees.
 - src/trading.tests races four calls for one bull in all 24 orders, and three acceptances in a few orders of the server's own tasks. It also has a change of breed racing the last confirmation, stale screens, crashes and a failing disk.
+- src/proposing.tests changes the exchange under an open Matches screen, and changes each bull in several ways while Propose is asking.
 - src/handover.tests takes agreed trades to each of their endings, and races a confirmation with the other ranch's, and with a calling off. src/papers.tests compares generated sets of tests with the rule, on both sides of each limit.
 - src/arrivals.tests follows the flag for promised kin as trades are agreed, made and ended, and races the acceptances of two half brothers.
 - src/sires.tests takes random walks through corrections, edits and moves of one bull, and compares two herds' years with what each last said.

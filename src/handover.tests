@@ -54,7 +54,7 @@ test "accepting moves nothing, and takes both bulls off the exchange" {
     expect [ann, bo].all(it => page_of(cy, it.bull_id).history.is_empty())
     expect rival.ending(beaten)
       == "This trade fell through, because Cash was taken off the exchange."
-    found = cy.send(Server.matches.find(none))
+    found = cy.send(Server.matches.find(rival.bull_id))
     expect found.suggested.is_empty() and found.ruled_out.is_empty()
     expect bo.offer() fails e
       and e.message == "Cash is promised in an agreed trade, so he can't be offered."
@@ -248,7 +248,7 @@ test "either ranch calls a trade off with a reason, and one that's agreed anew s
       party.offer()
     }
 
-    found = ann.client.send(Server.matches.find(none))
+    found = ann.client.send(Server.matches.find(ann.bull_id))
     expect found.suggested.map(it => it.verdict) == [:clear]
     expect found.my_papers == :in_order(day(60)) and found.suggested[0].papers == :in_order(day(60))
 

@@ -10,7 +10,8 @@ import ./swaps { Swap }
 
 pub data Matches {
   my_bulls: List<BullCard>,  // These are the rancher's offered bulls.
-  chosen: BullCard?,         // It's none if there aren't any.
+  chosen: BullCard?,         // It's the one that they asked about, if he's among those.
+  name: Text?,               // That's his even if he isn't, so long as he's in the herd book.
   my_papers: Papers?,        // They're the chosen bull's.
   suggested: List<Match>,
   ruled_out: List<Match>,
@@ -44,8 +45,8 @@ fn Match.as_swap(self, mine: BullCard, outgoing: Map<Text, Fit>) -> Swap? {
   }
 }
 
-// If `bull_id` isn't one of the rancher's offered bulls, as when he has just been traded, this
-// chooses the first of those.
+// If `bull_id` isn't one of the rancher's offered bulls, this only lists those. It never chooses
+// another, since an open screen asks again whenever anything changes.
 export query find(user: User, db: State, now: Now, bull_id: Text?) -> Matches {
   // No bull is suggested for a herd that his close kin has served.
   claim succeeds and every it in result.suggested {
@@ -98,11 +99,7 @@ export query find(user: User, db: State, now: Now, bull_id: Text?) -> Matches {
       and swap.is_judged_rightly(db, user.id)
   }
 
-  // If the rancher offers a bull, every bull that another ranch offers is in one list or the other.
-  claim every id: Text {
-    if succeeds and is_offered_by(db, id, user.id) { result.chosen is not none }
-  }
-
+  // Every bull that another ranch offers is in one list or the other.
   claim every id: Text {
     if succeeds and result.chosen is not none and is_on_offer_to(db, id, user.id) {
       (any it in result.suggested { it.theirs.id == id })
@@ -111,21 +108,22 @@ export query find(user: User, db: State, now: Now, bull_id: Text?) -> Matches {
   }
 
   my_bulls = offered_by(db, user.id)
-  chosen = (my_bulls.first_where(bull => bull.id == bull_id) else my_bulls.first())
-    else return Matches {
-      my_bulls: [],
-      chosen: none,
-      my_papers: none,
-      suggested: [],
-      ruled_out: [],
-      outgoing: Map(),
-    }
+  chosen = my_bulls.first_where(bull => bull.id == bull_id) else return Matches {
+    my_bulls,
+    chosen: none,
+    name: db.bulls.get(bull_id else "")?.name,
+    my_papers: none,
+    suggested: [],
+    ruled_out: [],
+    outgoing: Map(),
+  }
 
   known = arrivals.known_to(db, user.id)
   outgoing = fits_by_ranch(db, chosen.id, on_offer_to(db, user.id), known)
   all = pair_with_others(db, chosen, user.id, outgoing, known, now)
   Matches {
     chosen: copy chosen,
+    name: chosen.name,
     my_papers: papers.assess(db, chosen.id, now),
     my_bulls,
     suggested: all.filter(it => it.verdict is not :ruled_out),

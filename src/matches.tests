@@ -24,8 +24,10 @@ pub fn offered_bull(member: TestClient, name: BullName, father_id: Text? = none)
   id
 }
 
+// These are for the first bull that they offer.
 pub fn suggested_to(member: TestClient) -> List<Text> {
-  member.send(Server.matches.find(none)).suggested.map(swap => swap.theirs.name)
+  first = member.send(Server.matches.find(none)).my_bulls.first()?.id else return []
+  member.send(Server.matches.find(Text(first))).suggested.map(swap => swap.theirs.name)
 }
 
 // Those that are ruled out come last.
@@ -126,15 +128,14 @@ test "a long list has the same breed and the youngest first, 20 at a time" with 
   })
 }
 
-test "asking for a bull whom the rancher doesn't offer gives the matches of one they do" {
+test "asking for a bull whom the rancher doesn't offer gives no matches, and lists those they do" {
   play(() => {
     (ann, bo) = (rancher("ann"), rancher("bo"))
     (_, cash) = (offered_bull(ann, "Boone"), offered_bull(bo, "Cash"))
-    for asked in [cash, working_bull(ann, "Not Offered", 2024), "nobody"] {
+    for asked in [some(cash), working_bull(ann, "Not Offered", 2024), "nobody", none] {
       found = ann.send(Server.matches.find(asked))
-      expect found.chosen?.name == "Boone"
-      expect found.ruled_out.is_empty()
-      expect swaps_in(found).map(it => "{it.mine.name} for {it.theirs.name}") == ["Boone for Cash"]
+      expect found.chosen is none and swaps_in(found).is_empty()
+      expect found.my_bulls.map(it => it.name) == ["Boone"]
     }
   })
 }

@@ -116,3 +116,20 @@ test "whatever changes while a rancher is asked, just that pair is proposed, or 
     }
   })
 }
+
+test "a flag that comes as a rancher reads stops their first Propose, and not their second" {
+  play(() => {
+    FiveOffers { boone, cash, rio, .. } = five_offers()
+    tab = boone.client.open_tab("/matches")
+    _ = dispute(rio.client, cash.bull_id)
+    wait(15s)
+    tab.click("Propose Boone for Cash")
+    tab.click("Send the proposal")
+    expect boone.trades().is_empty() and tab.screen().contains("Look again")
+    tab.click("Cancel")
+    tab.click("Propose Boone for Cash")
+    expect tab.has_text(css("dialog"), "This match is flagged")
+    tab.click("Send the proposal")
+    expect boone.trades() == ["Boone for Cash"]
+  })
+}

@@ -38,7 +38,10 @@ test "each further bull in another's herd adds no more to any reply than the las
       eve.send(Server.keeping.take_in(outside_bull(ann.client, "Past {number}", 2015)))
       if is_disputed { _ = dispute(eve, id) }
       trade_id = Trader { client: copy eve, bull_id: id }.propose_to(ann)
-      if queries.is_empty() { queries = every_query(herd_of(eve).ranch.id, id, trade_id) }
+      if queries.is_empty() {
+        queries = every_query(ann.bull_id, herd_of(eve).ranch.id, id, trade_id)
+      }
+
       if number is 16 | 22 | 28 { sizes.push(queries.map(it => reply_size(ann.client, it))) }
     }
 
@@ -50,7 +53,7 @@ test "each further bull in another's herd adds no more to any reply than the las
   })
 }
 
-fn every_query(ranch_id: Str, bull_id: Str, trade_id: Str) -> List<Query> {
+fn every_query(own_bull_id: Str, ranch_id: Str, bull_id: Str, trade_id: Str) -> List<Query> {
   [
     :my_name,
     :my_ranch,
@@ -59,7 +62,7 @@ fn every_query(ranch_id: Str, bull_id: Str, trade_id: Str) -> List<Query> {
     :herd_book(data_table.Query {}),
     :suggestions(""),
     :bull(bull_id),
-    :matches(none),
+    :matches(Text(own_bull_id)),
     :docket,
     :disputes_about(bull_id),
     :disputes_waiting,

@@ -15,6 +15,7 @@ test "one rancher proposes from their matches, the other accepts, and both confi
     (anns, bos) = (ann.client.open_tab("/matches"), bo.client.open_tab("/trades"))
     expect bos.is_visible("Proposals that you make or get will be listed here.")
     anns.click("Propose Boone for Cash")
+    anns.click("Send the proposal")
     expect anns.is_visible("Their turn") and anns.count(css(".count")) == 0
     expect anns.texts(css(".answers button")) == ["Withdraw"]
     expect anns.has_text(css(".answers"), "This is open until Mar 31, 2027")
@@ -85,8 +86,9 @@ test "a trade is proposed once, whatever the network does" {
   play(() => {
     (ann, bo) = (trader("ann", "Boone"), trader("bo", "Cash"))
     tab = ann.client.open_tab("/matches")
-    tab.set_network(each(:lost_request(1), :lost_reply(1), :repeat(5s)))
     tab.click("Propose Boone for Cash")
+    tab.set_network(each(:lost_request(1), :lost_reply(1), :repeat(5s)))
+    tab.click("Send the proposal")
     wait(45s)
     expect bo.client.send(Server.trades.list()).size == 1 and tab.is_visible("Their turn")
   })

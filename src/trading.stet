@@ -1,6 +1,7 @@
 // Proposing a trade, and answering one. handover.stet has what follows an acceptance.
 import calls { Seen }
 import server/backend { Tx }
+import ../share/stale { stale_swap }
 import ./access
 import ./arrivals
 import ./kinship
@@ -135,10 +136,7 @@ pub fn check_kin_and_screen(db: State, mine: Side, theirs: Side, seen: Seen<Swap
 
   swap = swaps.assess(db, mine, theirs, arrivals.known_to(db, mine.ranch_id))
   if swap.verdict is :ruled_out { fail calls.invalid(swap.why_ruled_out()) }
-  seen.check_unchanged(
-    swap,
-    "These bulls' records have changed since you saw them. Look again before you decide.",
-  )
+  seen.check_unchanged(swap, stale_swap)
 }
 
 fn check_offering(db: State, side: Side) {

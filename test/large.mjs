@@ -47,24 +47,25 @@ async function rancher(name) {
   return call;
 }
 
-// Records and offers a sire whose father is unknown.
+// Records and offers a sire whose father is unknown, and returns his id.
 async function offer(member, number) {
   const bull = { name: `Bull ${number}`, number: `${number}`, breed: "Angus", born: 2020 };
   const id = await member("bulls/record", {
     new: { ...bull, father: "unknown", is_on_ranch: true, first_year: 2022 },
   });
   await member("offers/set_offered", { id, is_offered: true });
+  return id;
 }
 
 await logged(/^ready/m);
 const [ann, eve] = [await rancher("ann"), await rancher("eve")];
 const herd_size = 1_500;
-await offer(ann, 0);
+const bull_id = await offer(ann, 0);
 for (let first = 1; first <= herd_size; first += 50) {
   await Promise.all(Array.from({ length: 50 }, (_, i) => offer(eve, first + i)));
 }
 
-const matches = await ann("matches/find", { bull_id: null });
+const matches = await ann("matches/find", { bull_id });
 assert.equal(matches.suggested.length, herd_size);
 
 // Each of these nearly fills a request.

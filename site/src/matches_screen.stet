@@ -1,27 +1,37 @@
 // Who a rancher could swap with, and why the rest are ruled out.
-import calls
+import calls { Seen }
 import icons { Icon }
 import router
 import text_search
 import widgets/tabs
-import ../../src/cards { BullCard }
+import ../../share/stale { stale_swap }
 import ../../src/matches { Match, Matches }
 import ../../src/swaps { Swap }
 import ../../src/trades { BothPapers, TradeRow }
 import ../../src/trading
 import ./bull_parts { BullHeading, RanchName }
 import ./fit_view { VerdictBadge }
-import ./layout { Shell }
+import ./layout { FormButtons, FormDialog, Shell }
 import ./papers_view { SwapPapers }
-import ./swap_view { KinshipCaveat, SwapFindings }
+import ./swap_view { KinshipCaveat, SwapFindings, flag_warning }
 
 type Shown = suggested | ruled_out
 
 const batch_size = 20
 
 view MatchesScreen(bull: Text? = none) at "/matches" in Shell {
+  // What the rancher is being asked about. It's kept here, since its card may go meanwhile.
+  var proposal: Seen<Swap>? = none
   live found = await Server.matches.find(bull)
   live my_trades = await Server.trades.list()
+  live default_id = if bull is none { @found.my_bulls.first()?.id } else { none }
+
+  // A bull's matches are only shown once he's in the address, which then keeps the screen on him.
+  task choose_a_bull {
+    restart on @default_id
+
+    if @default_id is some(id) { router.replace("/matches?bull={id}") }
+  }
 
   <title>"Matches"</title>
   if @found.chosen is some(chosen) {
@@ -30,28 +40,65 @@ view MatchesScreen(bull: Text? = none) at "/matches" in Shell {
         <h1>"Matches for {chosen.name}"</h1>
         <p>"Each bull is checked against all the sires of the herd that he would join."</p>
       </hgroup>
-      if @found.my_bulls.size > 1 { <BullChooser bulls={@found.my_bulls} chosen={chosen}/> }
+      if @found.my_bulls.size > 1 { <BullChooser found={@found}/> }
     </header>
-    <Results found={@found} my_trades={@my_trades} key={chosen.id}/>
+    <Results found={@found} my_trades={@my_trades} key={chosen.id} on.propose={@proposal = value}/>
     <KinshipCaveat/>
+  } else if bull is not none {
+    <header>
+      <h1>
+        if @found.name is some(name) { "Matches for {name}" } else { "Matches" }
+      </h1>
+      if not @found.my_bulls.is_empty() { <BullChooser found={@found}/> }
+    </header>
+    <NoMatches reason="{@found.name else "That bull"} is no longer on offer from your ranch."/>
   } else {
     <h1>"Matches"</h1>
-    <div class="empty">
-      <Icon name={icons.arrow_left_right}/>
-      <p>"Offer one of your bulls for trade, and you'll see who could swap with you."</p>
-      <a class="button primary" href="/">"Go to your herd"</a>
-    </div>
+    if @found.my_bulls.is_empty() {
+      <NoMatches reason="Offer one of your bulls for trade, and you'll see who could swap with you."/>
+    }
   }
+  if @proposal is some(seen) { <Proposing seen={seen} on.close={@proposal = none}/> }
 }
 
-view BullChooser(bulls: List<BullCard>, chosen: BullCard) {
+// Two bulls can share a name, so this gives their numbers too.
+view Proposing(seen: Seen<Swap>, on.close) {
+  Swap { mine, theirs, their_ranch, .. } = seen.value
+
+  <FormDialog title="Propose {mine.name} for {theirs.name}?" on.close={on.close()}>
+    <form
+      on.submit={
+        id = await Server.trading.propose(seen) catch e {
+          fail if e.code == "changed_elsewhere" { calls.invalid(stale_swap) } else { e }
+        }
+
+        router.push("/trades/{id}")
+      }
+    >
+      <p>
+        "{flag_warning(seen.value)}You would give {mine.name} ({mine.number}) to {their_ranch.name}, and get {theirs.name} ({theirs.number})."
+      </p>
+      <FormButtons accept="Send the proposal" on.cancel={on.close()}/>
+    </form>
+  </FormDialog>
+}
+
+view NoMatches(reason: Str) {
+  <div class="empty" role="status">
+    <Icon name={icons.arrow_left_right}/>
+    <p>{reason}</p>
+    <a class="button primary" href="/">"Go to your herd"</a>
+  </div>
+}
+
+view BullChooser(found: Matches) {
   <nav class="row chooser" aria-label="Your offered bulls">
     <span class="muted">"Your bull:"</span>
-    for bull in bulls {
+    for bull in found.my_bulls {
       <a
         class="button"
         href="/matches?bull={bull.id}"
-        aria-current={if bull.id == chosen.id { "true" }}
+        aria-current={if bull.id == found.chosen?.id { "true" }}
       >
         {bull.name}
       </a>
@@ -59,7 +106,7 @@ view BullChooser(bulls: List<BullCard>, chosen: BullCard) {
   </nav>
 }
 
-view Results(found: Matches, my_trades: List<TradeRow>) {
+view Results(found: Matches, my_trades: List<TradeRow>, on.propose: Seen<Swap>) {
   var shown = Shown.suggested
   var search = ""
   var limit = batch_size
@@ -98,7 +145,12 @@ view Results(found: Matches, my_trades: List<TradeRow>) {
         mine: found.my_papers else panic("only a chosen bull has matches"),
         theirs: it.papers,
       }
-      <MatchCard swap={swap} papers={papers} trade_id={live_trade_for(swap, my_trades)}/>
+      <MatchCard
+        swap={swap}
+        papers={papers}
+        trade_id={live_trade_for(swap, my_trades)}
+        on.propose={on.propose(value)}
+      />
     }
     if @listed.size > @limit {
       <button on.click={@limit += batch_size}>"Show more"</button>
@@ -146,7 +198,7 @@ fn live_trade_for(swap: Swap, my_trades: [TradeRow]) -> Text? {
   none
 }
 
-view MatchCard(swap: Swap, papers: BothPapers, trade_id: Text?) {
+view MatchCard(swap: Swap, papers: BothPapers, trade_id: Text?, on.propose: Seen<Swap>) {
   live decision = calls.deciding_on(swap)
 
   <article class="card match {swap.verdict.name}">
@@ -164,10 +216,7 @@ view MatchCard(swap: Swap, papers: BothPapers, trade_id: Text?) {
             <button
               class="primary"
               aria-label="Propose {swap.mine.name} for {swap.theirs.name}"
-              on.click={
-                id = await Server.trading.propose(@decision.seen)
-                router.push("/trades/{id}")
-              }
+              on.click={on.propose(@decision.seen)}
             >
               "Propose"
             </button>

@@ -1,6 +1,6 @@
 // A small association for scenes to start from. Ann offers Boone, by Atlas, and Bo offers Cash, by
 // Zeus, and that match is clear. Cy has an empty ranch, and Sue the secretary has none.
-import server/scenarios { TestClient }
+import server/scenarios { TestClient, wait }
 import ./bulls { NewBull, new_bull, outside_bull }
 import ./offers
 import ./people { invited }
@@ -48,6 +48,15 @@ pub fn five_offers() -> FiveOffers {
   (dan, ely) = (offering(ann.client, "Dan", atlas), offering(bo.client, "Ely", zeus))
   rex = outside_bull(cy, "Rex", 2014)
   FiveOffers { boone: ann, dan, cash: bo, ely, rio: offering(cy, "Rio", rex), sue, zeus, rex }
+}
+
+// Boone for Cash is agreed, both have passed both tests, only Ann has confirmed, and the mail about
+// that has gone. Returns the trade's id.
+pub fn FiveOffers.make_ready(self) -> Text {
+  id = @boone.agree_with(@cash)
+  @boone.confirm_first(@cash, id)
+  wait(20s)
+  id
 }
 
 pub fn offering(client: TestClient, name: BullName, father_id: Text, born: Year = 2022) -> Trader {

@@ -15,6 +15,12 @@ pub fn last_to(name: Str, since: Checkpoint) -> List<Text> {
   last_as_reply(since.outgoing_calls("MAIL {name}@example.com")).body.lines().map(it => Text(it))
 }
 
+// The first line of each email that they've been sent.
+pub fn all_to(name: Str, since: Checkpoint) -> List<Text> {
+  wait(20s)
+  since.outgoing_calls("MAIL {name}@example.com").map(it => Text(it.body.lines()[0]))
+}
+
 test "each rancher is mailed what the other has done, with a link to the trade" {
   play(() => {
     (ann, bo) = (trader("ann", "Boone"), trader("bo", "Cash"))

@@ -1,0 +1,79 @@
+// What an agreed trade's ranchers are told when something other than their own steps changes it.
+import test_tabs { css }
+import server/scenarios { checkpoint, wait }
+import ./association { FiveOffers, five_offers }
+import ./handover
+import ./health { record_test }
+import ./herds { herd_of }
+import ./keeping { sell }
+import ./main { play }
+import ./messages
+import ./notices { all_to, last_to }
+import ./people
+import ./rulings { amend }
+
+with scenarios
+
+const anns_loss = "Your trade with bo's ranch has fallen through: Boone for Cash."
+const bos_loss = "Your trade with ann's ranch has fallen through: Cash for Boone."
+const bo_wrote = "bo's ranch has written about the trade: Boone for Cash."
+
+test "both ranchers are emailed once as their agreed trade falls through, and can still write"
+    with test_tabs {
+  cause = each("trich", "sale", "birth")
+  play(() => {
+    five = five_offers()
+    FiveOffers { boone, cash, sue, .. } = five
+    (id, since) = (five.make_ready(), checkpoint())
+    match cause {
+      "trich" => _ = record_test(cash.client, cash.bull_id, :trich, :failed)
+      "sale" => sell(cash.client, cash.bull_id)
+      else => amend(sue, cash.bull_id, it => { it.born = 2021 })
+    }
+
+    expect all_to("ann", since) == [anns_loss] and all_to("bo", since) == [bos_loss]
+    expect last_to("ann", since) == [anns_loss, "", "https://app.example/trades/{id}"]
+    expect not since.outgoing_calls("MAIL").any(it => it.text.lower_ascii().contains("trich"))
+
+    tab = cash.client.open_tab("/trades/{id}")
+    tab.type("Message", "Don't come")
+    tab.click("Send")
+    expect all_to("ann", since) == [anns_loss, bo_wrote]
+    expect boone.client.open_tab("/trades/{id}").texts(css(".badge, .message p"))
+      == ["Fell through", "Don't come"]
+  })
+}
+
+test "if a rancher is disabled, only the other is emailed" {
+  play(() => {
+    five = five_offers()
+    (_, since) = (five.make_ready(), checkpoint())
+    five.sue.send(Server.people.set_disabled(herd_of(five.cash.client).ranch.id, true))
+    expect all_to("ann", since) == [anns_loss] and all_to("bo", since).is_empty()
+  })
+}
+
+test "a proposal that was never agreed falls through with no email, and takes no more messages" {
+  play(() => {
+    FiveOffers { boone, cash, .. } = five_offers()
+    id = boone.propose_to(cash)
+    wait(20s)
+    since = checkpoint()
+    _ = record_test(cash.client, cash.bull_id, :trich, :failed)
+    expect cash.client.send(Server.messages.send(id, "Sorry")) fails e
+      and e.message.contains("has ended")
+    expect all_to("ann", since).is_empty() and all_to("bo", since).is_empty()
+  })
+}
+
+test "a trade that's called off brings only the email about that, and both can still write" {
+  play(() => {
+    five = five_offers()
+    (id, since) = (five.make_ready(), checkpoint())
+    five.cash.client.send(Server.handover.call_off(id, "Cash is lame."))
+    expect all_to("ann", since) == ["bo's ranch has called off the trade: Boone for Cash."]
+    expect all_to("bo", since).is_empty()
+    for party in [five.cash, five.boone] { party.client.send(Server.messages.send(id, "A pity.")) }
+    expect five.boone.client.send(Server.messages.thread(id)).messages.size == 2
+  })
+}

@@ -3,7 +3,7 @@
 // what a screen has shown, so it gets as far as acceptances and rulings.
 import calls { Edit, Seen }
 import random { Rng }
-import server/scenarios { TestClient, kill, move_clock, start }
+import server/scenarios { Checkpoint, TestClient, checkpoint, kill, move_clock, start, wait }
 import ./account { signed_in }
 import ./bulls { NewBull, new_bull }
 import ./cards { BullCard, Years }
@@ -15,6 +15,7 @@ import ./herds { herd_of, served }
 import ./keeping { page_of, redescribe, sell }
 import ./main { play }
 import ./matches { Matches, swaps_in }
+import ./messages
 import ./model { Action, Animal, Exam, Model, bull_count, ranch_count }
 import ./offers
 import ./ranches { rancher }
@@ -37,6 +38,7 @@ test "a walk gets every kind of action both saved and refused, and makes trades"
   play(() => {
     (tried, model) = walk(1, steps: 1_000)
     expect model.proposals.count(it => it.ending == "completed") >= 3
+    expect model.proposals.count(it => it.is_agreed and it.ending == "fell_through") >= 3
     expect kinds.filter(it => not tried.has((Text(it), true)) or not tried.has((Text(it), false)))
       == []
   })
@@ -57,12 +59,14 @@ fn walk(seed: u32, steps: Int) -> (Set<(Text, Bool)>, Model) {
     exchange.compare(model, rng.below(ranch_count))
 
     if step % 40 == 0 {
+      exchange.compare_mail(model)
       exchange.restart_after(days: 15)
       model.day += 15
     }
   }
 
   for ranch in 0..ranch_count { exchange.compare(model, ranch) }
+  exchange.compare_mail(model)
   (tried, model)
 }
 
@@ -167,6 +171,7 @@ const names: List<Str> = ["ann", "bo", "cy"]
 data Exchange {
   ranchers: List<TestClient>,
   secretary: TestClient,
+  began: Checkpoint,
   bull_ids: List<Text> = [],
   screens: Map<(Int, Int), Swap> = Map(),
   proposals: List<(Text, Swap)> = [],
@@ -177,7 +182,11 @@ data Exchange {
 
 // The three oldest bulls are away, and each ranch has three of the rest.
 fn set_up(edit model: Model, edit rng: Rng) -> Exchange {
-  var exchange = Exchange { ranchers: names.map(rancher), secretary: signed_in("admin") }
+  var exchange = Exchange {
+    ranchers: names.map(rancher),
+    secretary: signed_in("admin"),
+    began: checkpoint(),
+  }
 
   for bull in 0..bull_count {
     (ranch, is_on_ranch) = (bull % ranch_count, bull >= 3)
@@ -341,11 +350,29 @@ fn Exchange.compare(edit self, model: Model, ranch: Int) {
   }
 
   for i, it in model.proposals {
-    if it.is_with(ranch) and (model.is_live(it) or it.is_awaited()) {
+    if not it.is_with(ranch) { continue }
+    expect member.send(Server.messages.thread(@proposals[i].0)).is_open == model.takes_messages(it)
+    if model.is_live(it) or it.is_awaited() {
       shown = member.send(Server.trades.show(@proposals[i].0))
       check_nearby_kin(shown.swap else panic("it hasn't ended"), model)
     }
   }
+}
+
+fn Exchange.compare_mail(self, model: Model) {
+  wait(20s)
+  for ranch, name in names {
+    expect @mailed_about(name, "has fallen through") == model.losses(ranch)
+  }
+}
+
+// The proposal that's linked to by each of their emails that has those words, in order.
+fn Exchange.mailed_about(self, name: Str, words: Str) -> List<Int> {
+  mail = @began.outgoing_calls("MAIL {name}@example.com").filter(it => it.body.contains(words))
+  mail
+    .map(it => @proposals.find_where(((id, _)) => it.body.contains(id)) else panic("it has a link"))
+    .map(i => Int(i))
+    .sorted()
 }
 
 fn check_nearby_kin(swap: Swap, model: Model) {

@@ -241,6 +241,18 @@ pub fn Model.is_live(self, proposal: Proposal) -> Bool {
   proposal.ending is none and not proposal.is_agreed and @day < proposal.day + 30
 }
 
+pub fn Model.takes_messages(self, proposal: Proposal) -> Bool {
+  proposal.is_agreed or @is_live(proposal)
+}
+
+// The proposals that the ranch has had an email about, to say that they fell through.
+pub fn Model.losses(self, ranch: Int) -> List<Int> {
+  List.filled_by(@proposals.size, i => i).filter(i => {
+    it = @proposals[i]
+    it.is_with(ranch) and it.is_agreed and it.ending == "fell_through"
+  })
+}
+
 // Whether two different ranches offer them.
 pub fn Model.are_paired(self, mine: Int, theirs: Int) -> Bool {
   @bulls[mine].is_offered

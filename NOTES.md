@@ -25,6 +25,7 @@ Trades
 - No trade is made for a bull whose number, year of birth, father or breed has changed since it was proposed.
 - A live proposal falls through exactly when one of its bulls leaves, is taken off the exchange, or has one of those four changed. Naming an unknown father counts.
 - An agreed trade falls through exactly when one of its bulls leaves, fails a trich test or has one of those four changed, or one of its ranchers is disabled.
+- No agreed trade falls through without an email to each of its ranchers who isn't disabled.
 - Nobody takes a bull from another ranch, except by a trade that one of them proposed, the other accepted and both confirmed.
 - A bull gets a new keeper only by a trade, or by the approval of his keeper or a secretary other than the new keeper.
 - Nobody can change the terms of a proposal, or reopen one that was accepted, declined, withdrawn or called off, or fell through.
@@ -80,7 +81,7 @@ Health papers
 - Striking out needs a reason, and can't be undone. It doesn't offer him again, or reopen a trade.
 - A secretary whose ranch is trading for a bull can strike out his tests. One that its own recorder struck out under an earlier release stays struck out.
 - Tests never block a correction. One that a correction leaves dated before his birth still counts.
-- Recording or striking out a test adds nothing to his history, and sends no email.
+- Recording or striking out a test adds nothing to his history, and sends no email unless it ends an agreed trade.
 
 Requests
 - Any other rancher who takes in such a bull only makes a request, which changes nothing until it's approved. A ranch has one waiting for a bull at most, and can ask again once it has ended.
@@ -104,7 +105,7 @@ Matches and trades
 - A proposal expires after 30 days by the server's clock, so setting that back can revive it, unless a bull's record has changed or he has failed a trich test meanwhile.
 - A proposal that has fallen through stays ended, even if the bull is offered again or his record is changed back. Both ranches see which bull it fell through for, and a changed record leaves both on offer.
 - A proposal, an acceptance or a confirmation is stopped if the bulls' records or flags have changed since the rancher who sends it looked. A new test or the other ranch's confirmation isn't such a change.
-- Messages can be sent while a proposal is open or agreed, and after the trade is made.
+- Messages can be sent while a proposal is open. Once a trade has been agreed they stay open, however it ends.
 - A rancher is emailed when the other ranch proposes, accepts, declines, confirms or calls off, and at the first of a run of messages. No email quotes a message or a reason.
 - Disabling a member takes their bulls off the exchange.
 
@@ -113,6 +114,7 @@ Agreed trades
 - Each ranch confirms the handover, in either order, and only while both bulls' papers are in order and neither is barred. The second confirmation moves both bulls, in that year.
 - A confirmation stands until the trade ends, even if papers lapse or a bar appears meanwhile. Confirming again changes nothing, and sends no email.
 - Until the bulls move, either ranch can call it off, even one that has confirmed. Both see the reason, or why it fell through.
+- When an agreed trade falls through, each of its ranchers is emailed once, even the one who caused it. The email names the bulls, and leaves the cause to the trade's page. It's tried until the mail relay takes it, where other mail is given up after three days.
 - The bulls of an ended trade stay off the exchange until they're offered again.
 - My herd shows which of the rancher's bulls are promised. The count beside Trades is the proposals to answer, and the agreed trades that they could confirm now and haven't.
 - Trades that were made under an earlier release stay made. Its open proposals stay open, and take these steps.

@@ -105,10 +105,11 @@ No two bulls have the same number. The store's index refuses a second, and how n
 
 ## What's only tested
 Everything on the page, the wording of refusals, the order of matches, when a bull is due to go, who sees a request, which bulls are shown as promised, the count beside Trades, the email, accounts and roles, and that the other mutations take a valid call.
-- src/exchange.tests takes random walks through the real server and a plain model of it, with offers, sales, requests, changed records, health tests, proposals, acceptances, confirmations, callings off, disputes, rulings and restarts. They have to agree on what goes through and on what each rancher sees.
+- src/exchange.tests takes random walks through the real server and a plain model of it, with offers, sales, requests, changed records, health tests, proposals, acceptances, confirmations, callings off, disputes, rulings and restarts. They have to agree on what goes through, on what each rancher sees, and on who is emailed that a trade has fallen through.
 - src/trading.tests races four calls for one bull in all 24 orders, and three acceptances in a few orders of the server's own tasks. It also has a change of breed racing the last confirmation, stale screens, crashes and a failing disk.
 - src/proposing.tests changes the exchange under an open Matches screen, and changes each bull in several ways while Propose is asking.
 - src/handover.tests takes agreed trades to each of their endings, and races a confirmation with the other ranch's, and with a calling off. src/papers.tests compares generated sets of tests with the rule, on both sides of each limit.
+- src/setbacks.tests reads the email and the messages after an agreed trade falls through, including across a restart and with the mail relay down for four days. The email is queued by a step that runs in every change (src/notices.stet). It can arrive twice if the server stops just as the relay takes it.
 - src/arrivals.tests follows the flag for promised kin as trades are agreed, made and ended, and races the acceptances of two half brothers.
 - src/sires.tests takes random walks through corrections, edits and moves of one bull, and compares two herds' years with what each last said.
 - src/requests.tests races two approvals and a keeper who takes his bull back, in all six orders.

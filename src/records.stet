@@ -226,8 +226,9 @@ pub fn Trade.is_live(self, now: Moment) -> Bool {
   @status is :open and now < @expires_at()
 }
 
+// Once it has been agreed, its ranchers may need to reach each other, however it ends.
 pub fn Trade.takes_messages(self, now: Moment) -> Bool {
-  @is_live(now) or @status is :agreed | :completed
+  @is_live(now) or @was_agreed or @status is :completed
 }
 
 // For one of its two ranches.

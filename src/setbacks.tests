@@ -1,6 +1,6 @@
 // What an agreed trade's ranchers are told when something other than their own steps changes it.
 import test_tabs { css }
-import server/scenarios { checkpoint, wait }
+import server/scenarios { checkpoint, kill, set_peer, start, wait }
 import ./association { FiveOffers, five_offers }
 import ./handover
 import ./health { record_test }
@@ -50,6 +50,23 @@ test "if a rancher is disabled, only the other is emailed" {
     (_, since) = (five.make_ready(), checkpoint())
     five.sue.send(Server.people.set_disabled(herd_of(five.cash.client).ranch.id, true))
     expect all_to("ann", since) == [anns_loss] and all_to("bo", since).is_empty()
+  })
+}
+
+test "that email outlasts a restart, and a mail relay that's down for days" {
+  set_time_limit(2m)
+  play(() => {
+    five = five_offers()
+    _ = five.make_ready()
+    set_peer("smtp", :down)
+    sell(five.cash.client, five.cash.bull_id)
+    kill()
+    start([])
+    wait(96h)
+    since = checkpoint()
+    set_peer("smtp", :ok)
+    wait(1h)
+    expect all_to("ann", since) == [anns_loss] and all_to("bo", since) == [bos_loss]
   })
 }
 

@@ -8,6 +8,7 @@ import ./records {
   Bull, Dispute, Event, HealthTest, Message, Ranch, Request, Service, Side, Standing, Trade,
 }
 import ./health_rules
+import ./notices
 import ./request_rules
 import ./rules
 import ./trade_rules
@@ -248,6 +249,10 @@ pub State is saved_state.Stored {
   keeps_members = true
   keeps_jobs = true
   staff_role = Role.secretary.rank()  // The lowest rank for an export that takes `Staff`.
+
+  fn add_to_change(before: State, edit after: State, edit tx: saved_state.Tx) {
+    notices.warn_of_setbacks(before, after, edit tx)
+  }
 
   // This runs after every change, whichever mutation, job or sign-up made it. If a rule is broken,
   // nothing is saved. Each `proved require` proves that no change breaks its rule, and

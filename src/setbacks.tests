@@ -2,6 +2,7 @@
 import test_tabs { css }
 import server/scenarios { checkpoint, kill, set_peer, start, wait }
 import ./association { FiveOffers, five_offers }
+import ./disputes { dispute }
 import ./handover
 import ./health { record_test }
 import ./herds { herd_of }
@@ -11,6 +12,7 @@ import ./messages
 import ./notices { all_to, last_to }
 import ./people
 import ./rulings { amend }
+import ./trades
 
 with scenarios
 
@@ -92,5 +94,62 @@ test "a trade that's called off brings only the email about that, and both can s
     expect all_to("bo", since).is_empty()
     for party in [five.cash, five.boone] { party.client.send(Server.messages.send(id, "A pity.")) }
     expect five.boone.client.send(Server.messages.thread(id)).messages.size == 2
+  })
+}
+
+// ## Disputes
+
+const confirm_again =
+  "Your trade with bo's ranch needs your confirmation again, after a new dispute: Boone for Cash."
+
+test "a dispute about a promised bull cancels a confirmation, and both are told why"
+    with test_tabs {
+  play(() => {
+    five = five_offers()
+    FiveOffers { boone, cash, rio, .. } = five
+    (id, since) = (five.make_ready(), checkpoint())
+    _ = dispute(rio.client, cash.bull_id)
+    expect all_to("ann", since) == [confirm_again]
+    expect all_to("bo", since).is_empty() and all_to("cy", since).is_empty()
+    expect rio.client.send(Server.trades.show(id)) fails e and e.kind is :not_found
+
+    why = "confirmation was canceled, because Cash's pedigree was disputed afterwards."
+    shown = css(".count, .badge, .confirmed li")
+    expect boone.client.open_tab("/trades/{id}").texts(shown)
+      == ["1", "Agreed", "Neither ranch yet", "Your {why}"]
+    expect cash.client.open_tab("/trades/{id}").texts(shown)
+      == ["1", "Agreed", "Neither ranch yet", "ann's ranch's {why}"]
+
+    cash.confirm(id)
+    expect boone.phase(id) is :agreed and boone.bulls() == ["Boone", "Dan"]
+    tab = boone.client.open_tab("/trades/{id}")
+    expect tab.count(css(".flag", text: "The pedigree of Cash is in dispute.")) > 0
+    tab.click("Confirm the handover")
+    tab.click("Confirm")
+    expect boone.bulls().sorted() + cash.bulls().sorted() == ["Cash", "Dan", "Boone", "Ely"]
+  })
+}
+
+test "a dispute about a herd's sire cancels a confirmation, which its withdrawal doesn't restore" {
+  play(() => {
+    five = five_offers()
+    FiveOffers { boone, cash, ely, rio, .. } = five
+    id = five.make_ready()
+    rio.client.send(Server.disputes.withdraw(dispute(rio.client, ely.bull_id)))
+    cash.confirm(id)
+    expect boone.phase(id) is :agreed
+    boone.confirm(id)
+    expect boone.phase(id) is :completed
+  })
+}
+
+test "a dispute about another herd's sire, or a father who is no sire, cancels nothing" {
+  play(() => {
+    five = five_offers()
+    (id, since) = (five.make_ready(), checkpoint())
+    _ = dispute(five.rio.client, each(five.rio.bull_id, five.zeus))
+    expect all_to("ann", since).is_empty()
+    five.cash.confirm(id)
+    expect five.boone.phase(id) is :completed
   })
 }

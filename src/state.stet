@@ -352,6 +352,12 @@ pub State is saved_state.Stored {
     )
     proved require kept_confirmations
 
+    kept_doubts = tx.keeps_rule(
+      "no confirmation outlasts a new dispute about either bull, or about a sire of either herd",
+      trade_rules.disputes_cancel_confirmations(before, after),
+    )
+    proved require kept_doubts
+
     kept_from_theft = tx.keeps_rule(
       "nobody takes a bull from another ranch except by a trade",
       trade_rules.only_trades_take_bulls(before, after),

@@ -415,6 +415,27 @@ test "a trade is made just when both ranches have confirmed, each with both bull
   ).contains(rule)
 }
 
+fn raise_dispute(edit db: State, bull_id: Str) {
+  db.disputes.insert("doubt", Dispute { bull_id, author_id: "cy", at: today, complaint: "No" })
+}
+
+test "no confirmation outlasts a new dispute about either bull, or about a sire of either herd" {
+  expect refusal_when_ready("cy", db => raise_dispute(edit db, "sire")) == ""
+  var before = ready_state()
+  before.services.remove(("ann", "anns"))
+  before.services.insert((each("ann", "bo"), "sire"), Service { first: 2017, last: 2019 })
+  if each(true, false) {
+    before.trades.put("deal", Trade { ..agreed_trade, has_recipient_confirmed: true })
+  }
+
+  bull_id = each("anns", "bos", "sire")
+  expect refusal_from(
+    before,
+    saved_state.fake_tx("cy", today),
+    db => raise_dispute(edit db, bull_id),
+  ).contains("outlasts a new dispute")
+}
+
 test "only its two ranches call off a trade, under their own names, and only while it's agreed" {
   rule = "speaks for itself"
   (user_id, signer, is_right) =

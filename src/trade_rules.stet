@@ -20,9 +20,7 @@ pub fn each_speaks_for_itself(before: State, after: State, user_id: Str) -> Bool
   })
 }
 
-fn is_new(trade: Trade) -> Bool {
-  trade.status is :open and not trade.has_proposer_confirmed and not trade.has_recipient_confirmed
-}
+fn is_new(trade: Trade) -> Bool { trade.status is :open and is_unconfirmed(trade) }
 
 fn may_take_step(was: Trade, trade: Trade, user_id: Str) -> Bool {
   (is_proposer, is_recipient) =
@@ -185,6 +183,35 @@ pub fn both_confirm_with_papers(before: State, after: State, now: Moment) -> Boo
       and papers.assess(before, trade.proposer.bull_id, now) is :in_order(_)
       and papers.assess(before, trade.recipient.bull_id, now) is :in_order(_)
   })
+}
+
+// A trade is only made with both confirmations, so no bull moves on one from before such a dispute.
+pub fn disputes_cancel_confirmations(before: State, after: State) -> Bool {
+  after.disputes.all_changes(before.disputes, (_, old_dispute, new_dispute) => {
+    (none, some(dispute)) = (old_dispute, new_dispute) else return true
+    leaves_no_confirmation(before, after, dispute.bull_id)
+  })
+}
+
+fn leaves_no_confirmation(before: State, after: State, bull_id: Str) -> Bool {
+  claim result == every id: Text {
+    if before.trades.row(id) is some(was) and was.status is :agreed and bears_on(before, bull_id, was) {
+      after.trades.row(id) is some(trade) and is_unconfirmed(trade)
+    }
+  }
+
+  before.trades.all_by(it => it.agreed).to_list().all(((id, was)) => {
+    not bears_on(before, bull_id, was) or (after.trades.get(id) is some(trade) and is_unconfirmed(trade))
+  })
+}
+
+// He's one of its bulls, or a sire of either herd.
+fn bears_on(db: State, bull_id: Str, trade: Trade) -> Bool {
+  [trade.proposer, trade.recipient].any(side => side.bull_id == bull_id or db.services.has((side.ranch_id, bull_id)))
+}
+
+fn is_unconfirmed(trade: Trade) -> Bool {
+  not trade.has_proposer_confirmed and not trade.has_recipient_confirmed
 }
 
 pub fn both_bulls_move(before: State, after: State) -> Bool {

@@ -16,6 +16,7 @@ Kin
 Trades
 - A trade moves both bulls together, or neither.
 - A trade moves its bulls only when both ranches have confirmed, and at that moment both bulls' papers are in order and neither is barred.
+- No bull moves on a confirmation that was given before a dispute was raised about either bull, or about a bull who was then a sire of either herd. Disputes from before the release that brought this rule don't count.
 - A bull is in one agreed trade at most. While he is, he stays on his ranch and can't be offered.
 - A trade takes no sire out of any herd's history, so each bull stays among his old herd's sires.
 - A trade fails if either bull has already gone elsewhere.
@@ -112,7 +113,9 @@ Matches and trades
 Agreed trades
 - Accepting only makes a trade agreed. Nothing moves, but both bulls come off the exchange, so their other proposals fall through. An agreed trade never expires.
 - Each ranch confirms the handover, in either order, and only while both bulls' papers are in order and neither is barred. The second confirmation moves both bulls, in that year.
-- A confirmation stands until the trade ends, even if papers lapse or a bar appears meanwhile. Confirming again changes nothing, and sends no email.
+- Each new dispute about one of its bulls, or about a past or present sire of either herd, cancels a confirmation that has been given, whoever raises it. Withdrawing it or ruling on it doesn't bring that back. The trade stays agreed, and can be confirmed with the dispute still open.
+- The ranch that had confirmed is emailed, and that's tried until the relay takes it. Until it confirms again, the trade's page tells both ranches which bull was disputed. Whoever raised the dispute learns nothing of the trade.
+- Otherwise a confirmation stands until the trade ends, even if papers lapse or a bar or a flag appears meanwhile. It counts from when the server takes it. Confirming again while it stands changes nothing, and sends no email.
 - Until the bulls move, either ranch can call it off, even one that has confirmed. Both see the reason, or why it fell through.
 - When an agreed trade falls through, each of its ranchers is emailed once, even the one who caused it. The email names the bulls, and leaves the cause to the trade's page. It's tried until the mail relay takes it, where other mail is given up after three days.
 - The bulls of an ended trade stay off the exchange until they're offered again.

@@ -43,7 +43,9 @@ Of trades:
 - No trade is proposed, agreed, confirmed or made that would put a bull in a herd that he, his father, his son or a half brother has served.
 - None is proposed or agreed unless both bulls are on offer. Only his own ranch offers a bull.
 - A trade is only agreed within 30 days of its proposal. That takes both bulls off the exchange, and moves neither.
-- A trade is made just when both ranches have confirmed. Each confirms only for itself, while both bulls' papers are in order. A confirmation is never undone, even if a flag appears afterwards.
+- A trade is made just when both ranches have confirmed. Each confirms only for itself, while both bulls' papers are in order.
+- A new dispute about either bull, or about a sire of either herd, leaves an agreed trade with no confirmation. So no bull moves on one that was given before that dispute. The email and the reason on the trade's page are only tested.
+- Nothing else undoes a confirmation. **So the bulls can move on one that was given before any other new flag,** such as promised kin, a cousin who is added to the sires, or a new sire who was already in dispute. The ranch that confirmed isn't told of those, and can call the trade off until the other confirms.
 - A trade moves both bulls together, and only if each is still on the ranch that offered him. It takes no sire out of any herd's history.
 - A proposal's terms never change, and one that has ended is never reopened. One that has only expired can come back, if the server's clock is set back.
 - A bull's live proposals all end as he leaves or is taken off the exchange, and his agreed trade ends as he leaves.
@@ -105,11 +107,11 @@ No two bulls have the same number. The store's index refuses a second, and how n
 
 ## What's only tested
 Everything on the page, the wording of refusals, the order of matches, when a bull is due to go, who sees a request, which bulls are shown as promised, the count beside Trades, the email, accounts and roles, and that the other mutations take a valid call.
-- src/exchange.tests takes random walks through the real server and a plain model of it, with offers, sales, requests, changed records, health tests, proposals, acceptances, confirmations, callings off, disputes, rulings and restarts. They have to agree on what goes through, on what each rancher sees, and on who is emailed that a trade has fallen through.
+- src/exchange.tests takes random walks through the real server and a plain model of it, with offers, sales, requests, changed records, health tests, proposals, acceptances, confirmations, callings off, disputes, rulings and restarts. They have to agree on what goes through, on what each rancher sees, and on who is emailed that a trade has fallen through or needs confirming again.
 - src/trading.tests races four calls for one bull in all 24 orders, and three acceptances in a few orders of the server's own tasks. It also has a change of breed racing the last confirmation, stale screens, crashes and a failing disk.
 - src/proposing.tests changes the exchange under an open Matches screen, and changes each bull in several ways while Propose is asking.
 - src/handover.tests takes agreed trades to each of their endings, and races a confirmation with the other ranch's, and with a calling off. src/papers.tests compares generated sets of tests with the rule, on both sides of each limit.
-- src/setbacks.tests reads the email and the messages after an agreed trade falls through, including across a restart and with the mail relay down for four days. The email is queued by a step that runs in every change (src/notices.stet). It can arrive twice if the server stops just as the relay takes it.
+- src/setbacks.tests reads the email and the messages after an agreed trade falls through, including across a restart and with the mail relay down for four days. The email is queued by a step that runs in every change (src/notices.stet). It can arrive twice if the server stops just as the relay takes it. The same file follows disputes as they cancel confirmations, and races one with the last confirmation.
 - src/arrivals.tests follows the flag for promised kin as trades are agreed, made and ended, and races the acceptances of two half brothers.
 - src/sires.tests takes random walks through corrections, edits and moves of one bull, and compares two herds' years with what each last said.
 - src/requests.tests races two approvals and a keeper who takes his bull back, in all six orders.
@@ -139,8 +141,9 @@ Data from earlier releases opens as it is. Its trades stay made, and its open pr
 - Only where each bull stands at the upgrade is known, and not the ranches that he had left. One who had left and isn't among that ranch's sires flags no match there.
 - Someone who had already taken over another's bull is still his keeper. The secretary can record that he has left, and then approve his old keeper's request.
 - A test that a secretary both recorded and struck out before the upgrade stays struck out.
+- A dispute that was raised before the upgrade cancels no confirmation, and no email is sent for a trade that had already fallen through.
 - Years that a correction moved before the upgrade aren't moved back, since what they were wasn't saved. The ranch can mend them.
 
-An earlier release won't start on data that uses anything new, such as a test or an agreed trade, so take a backup first.
+An earlier release won't start on data that uses anything new, such as a test, an agreed trade or a canceled confirmation, so take a backup first.
 
 A release won't start on rows that break its invariants, such as a year of service before the bull's birth. Its log names the row, and a line that starts it anyway, so that the rancher can mend the years.

@@ -39,6 +39,7 @@ test "a walk gets every kind of action both saved and refused, and makes trades"
     (tried, model) = walk(1, steps: 1_000)
     expect model.proposals.count(it => it.ending == "completed") >= 3
     expect model.proposals.count(it => it.is_agreed and it.ending == "fell_through") >= 3
+    expect model.proposals.count(it => not it.canceled.is_empty()) >= 3
     expect kinds.filter(it => not tried.has((Text(it), true)) or not tried.has((Text(it), false)))
       == []
   })
@@ -82,6 +83,7 @@ const busiest_kinds: List<Str> = [
   "offer", "offer", "remove_sire", "propose", "propose", "propose", "propose", "propose", "accept",
   "accept", "accept", "decline", "withdraw", "take_in", "sell", "pass_both", "pass_both",
   "pass_both", "pass_both", "confirm", "confirm", "confirm", "confirm", "confirm", "confirm",
+  "confirm", "dispute", "dispute", "uphold",
 ]
 
 // A blind choice would nearly always be refused, so two times in three this looks for one that
@@ -355,6 +357,9 @@ fn Exchange.compare(edit self, model: Model, ranch: Int) {
     if model.is_live(it) or it.is_awaited() {
       shown = member.send(Server.trades.show(@proposals[i].0))
       check_nearby_kin(shown.swap else panic("it hasn't ended"), model)
+      expect shown.have_i_confirmed == it.confirmed_by.has(ranch)
+      expect (shown.mine_canceled_over is not none)
+        == (it.canceled.has(ranch) and not shown.have_i_confirmed)
     }
   }
 }
@@ -363,6 +368,7 @@ fn Exchange.compare_mail(self, model: Model) {
   wait(20s)
   for ranch, name in names {
     expect @mailed_about(name, "has fallen through") == model.losses(ranch)
+    expect @mailed_about(name, "needs your confirmation again") == model.cancellations(ranch)
   }
 }
 

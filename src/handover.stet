@@ -6,7 +6,8 @@ import ./access
 import ./moves
 import ./notices
 import ./papers
-import ./records { Reason, Side, Trade }
+import ./records { BullName, Reason, Side, Trade }
+import ./sires { Services }
 import ./state { State, Trades }
 import ./swaps { Swap }
 import ./trades
@@ -105,6 +106,48 @@ spec fn if_disabled(row: Trade?, now: Moment, ranch_id: Str) -> Trade? {
   } else {
     trade
   }
+}
+
+// For a bull whose pedigree has just been disputed. Whoever had confirmed hasn't seen that.
+pub fn cancel_confirmations(edit saved: Trades, services: Services, bull_id: Str, name: BullName) {
+  claim every id: Text {
+    saved.row(id) == if_disputed((old saved).row(id), services, bull_id, name)
+  }
+
+  ids = saved.all_by(it => it.agreed).keys()
+  for done, id in ids {
+    invariant every other: Text {
+      saved.row(other)
+        == if ids[..done].has(other) {
+          if_disputed((old saved).row(other), services, bull_id, name)
+        } else {
+          (old saved).row(other)
+        }
+    }
+
+    if saved.get(id) is some(trade) and is_put_in_doubt(trade, services, bull_id) {
+      saved.put(id, unconfirmed(trade, name))
+    }
+  }
+}
+
+fn is_put_in_doubt(trade: Trade, services: Services, bull_id: Str) -> Bool {
+  trade.status is :agreed
+    and (trade.has_bull(bull_id)
+      or services.has((trade.proposer.ranch_id, bull_id))
+      or services.has((trade.recipient.ranch_id, bull_id)))
+}
+
+fn unconfirmed(take trade: Trade, name: BullName) -> Trade {
+  if trade.has_proposer_confirmed { trade.proposer_canceled_over = name }
+  if trade.has_recipient_confirmed { trade.recipient_canceled_over = name }
+  Trade { ..trade, has_proposer_confirmed: false, has_recipient_confirmed: false }
+}
+
+// What a row becomes when that bull's pedigree is disputed.
+spec fn if_disputed(row: Trade?, services: Services, bull_id: Str, name: BullName) -> Trade? {
+  trade = try row
+  if is_put_in_doubt(trade, services, bull_id) { unconfirmed(trade, name) } else { trade }
 }
 
 fn check_agreed(db: State, trade: Trade, now: Moment) {

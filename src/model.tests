@@ -32,6 +32,7 @@ pub data Proposal {
   day: Int,
   is_agreed: Bool = false,
   confirmed_by: Set<Int> = Set(),
+  canceled: List<Int> = [],  // The ranch that gave each confirmation that a dispute has canceled.
   ending: Text? = none,
 }
 
@@ -190,7 +191,16 @@ pub fn Model.apply(edit self, ranch: Int, action: Action) {
     :strike_out(i) => @exams[i].is_struck = true
     :decline(i) => @proposals[i].ending = "declined"
     :withdraw(i) => @proposals[i].ending = "withdrawn"
-    :dispute(bull) => _ = @disputes.add((ranch, bull))
+    :dispute(bull) => {
+      _ = @disputes.add((ranch, bull))
+      for i, it in copy @proposals {
+        is_sire = @sires.has((it.proposer, bull)) or @sires.has((it.recipient, bull))
+        if it.is_awaited() and (it.has(bull) or is_sire) {
+          for confirmer in it.confirmed_by { @proposals[i].canceled.push(confirmer) }
+          @proposals[i].confirmed_by = Set()
+        }
+      }
+    }
     :uphold(bull) => _ = @disputes.swap_remove((ranch, bull))
     :correct(bull, father) => {
       @bulls[bull].father = father
@@ -251,6 +261,13 @@ pub fn Model.losses(self, ranch: Int) -> List<Int> {
     it = @proposals[i]
     it.is_with(ranch) and it.is_agreed and it.ending == "fell_through"
   })
+}
+
+// Likewise for the emails that ask it to confirm again.
+pub fn Model.cancellations(self, ranch: Int) -> List<Int> {
+  List
+    .filled_by(@proposals.size, i => i)
+    .flat_map(i => @proposals[i].canceled.filter(it => it == ranch).map(_ => i))
 }
 
 // Whether two different ranches offer them.

@@ -9,15 +9,16 @@ import ./records { Trade }
 import ./state { State, database }
 
 // A sentence is the lead, the other ranch's name, the verb, and then the bulls.
-pub table News | subject: Str                    | lead: Str          | verb: Str {
-  proposed     | "A ranch has proposed a trade"  | ""                 | "has proposed a trade"
-  accepted     | "Your trade was accepted"       | ""                 | "has accepted your trade"
-  declined     | "Your trade was declined"       | ""                 | "has declined your trade"
-  confirmed    | "A handover was confirmed"      | ""                 | "has confirmed the handover"
-  completed    | "Your trade has been made"      | ""                 | "has confirmed too, so the trade is made"
-  called_off   | "Your trade was called off"     | ""                 | "has called off the trade"
-  wrote        | "A message about your trade"    | ""                 | "has written about the trade"
-  fell_through | "Your trade has fallen through" | "Your trade with " | "has fallen through"
+pub table News | subject: Str                      | lead: Str          | verb: Str {
+  proposed     | "A ranch has proposed a trade"    | ""                 | "has proposed a trade"
+  accepted     | "Your trade was accepted"         | ""                 | "has accepted your trade"
+  declined     | "Your trade was declined"         | ""                 | "has declined your trade"
+  confirmed    | "A handover was confirmed"        | ""                 | "has confirmed the handover"
+  completed    | "Your trade has been made"        | ""                 | "has confirmed too, so the trade is made"
+  called_off   | "Your trade was called off"       | ""                 | "has called off the trade"
+  wrote        | "A message about your trade"      | ""                 | "has written about the trade"
+  fell_through | "Your trade has fallen through"   | "Your trade with " | "has fallen through"
+  unconfirmed  | "Please confirm your trade again" | "Your trade with " | "needs your confirmation again, after a new dispute"
 }
 
 // It never quotes a message or a reason, since those are private to the app.
@@ -49,7 +50,7 @@ pub fn warn_of_setbacks(before: State, after: State, edit tx: Tx) {
   _ = after.trades.all_changes(before.trades, (id, old_trade, new_trade) => {
     (some(was), some(trade)) = (old_trade, new_trade) else return true
     for rancher_id in [was.proposer.ranch_id, was.recipient.ranch_id] {
-      news = setback(was, trade) else continue
+      news = setback(was, trade, rancher_id) else continue
       Warnings {}.add(edit tx, rancher_id, notice(after, rancher_id, id, news))
     }
 
@@ -58,9 +59,10 @@ pub fn warn_of_setbacks(before: State, after: State, edit tx: Tx) {
 }
 
 // Any ending that its ranchers didn't choose counts, including one that's added later.
-fn setback(was: Trade, trade: Trade) -> News? {
+fn setback(was: Trade, trade: Trade, ranch_id: Str) -> News? {
   if was.status is not :agreed { return none }
   match trade.status {
+    :agreed if was.is_confirmed_by(ranch_id) and not trade.is_confirmed_by(ranch_id) => :unconfirmed
     :agreed | :completed | :called_off(_, _) => none
     else => :fell_through
   }

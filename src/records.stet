@@ -204,10 +204,15 @@ pub data Trade {
   status: TradeStatus = :open,
   ended_at: Moment? = none,
 
-  // These stay set once it has ended. A trade that an earlier release made has none of them.
+  // These stay as they were once it has ended. A trade that an earlier release made has none of them.
   was_agreed: Bool = false,
   has_proposer_confirmed: Bool = false,
   has_recipient_confirmed: Bool = false,
+
+  // The bull whose dispute last canceled that ranch's confirmation. It's his name at the time,
+  // since he can be deleted once the dispute is withdrawn.
+  proposer_canceled_over: BullName? = none,
+  recipient_canceled_over: BullName? = none,
 } where proposer.ranch_id != recipient.ranch_id
 
 // Thirty days. After that, the proposer may have made other plans.
@@ -234,6 +239,12 @@ pub fn Trade.takes_messages(self, now: Moment) -> Bool {
 // For one of its two ranches.
 pub fn Trade.is_confirmed_by(self, ranch_id: Str) -> Bool {
   if @proposer.ranch_id == ranch_id { @has_proposer_confirmed } else { @has_recipient_confirmed }
+}
+
+// Likewise. It's none once they've confirmed again.
+pub fn Trade.canceled_over(self, ranch_id: Str) -> BullName? {
+  if @is_confirmed_by(ranch_id) { return none }
+  if @proposer.ranch_id == ranch_id { @proposer_canceled_over } else { @recipient_canceled_over }
 }
 
 pub fn Trade.has_bull(self, id: Str) -> Bool {

@@ -1,12 +1,15 @@
 // What an agreed trade's ranchers are told when something other than their own steps changes it.
+import calls { Seen }
+import tasks
 import test_tabs { css }
 import server/scenarios { checkpoint, kill, set_peer, start, wait }
 import ./association { FiveOffers, five_offers }
+import ./bulls { NewBull, new_bull }
 import ./disputes { dispute }
 import ./handover
 import ./health { record_test }
-import ./herds { herd_of }
-import ./keeping { sell }
+import ./herds { herd_of, served }
+import ./keeping { page_of, sell }
 import ./main { play }
 import ./messages
 import ./notices { all_to, last_to }
@@ -151,5 +154,79 @@ test "a dispute about another herd's sire, or a father who is no sire, cancels n
     expect all_to("ann", since).is_empty()
     five.cash.confirm(id)
     expect five.boone.phase(id) is :completed
+  })
+}
+
+test "each new dispute cancels whichever confirmation stands, and a ruling restores none"
+    with test_tabs {
+  play(() => {
+    five = five_offers()
+    FiveOffers { boone, dan, cash, rio, sue, .. } = five
+    id = five.make_ready()
+    first = dispute(rio.client, cash.bull_id)
+    cash.confirm(id)
+    since = checkpoint()
+    _ = dispute(sue, cash.bull_id)
+    sue.send(Server.rulings.uphold(first, Seen.of(page_of(sue, cash.bull_id).bull), "It stands."))
+    expect all_to("bo", since).size == 1
+
+    boone.confirm(id)
+    _ = dispute(boone.client, dan.bull_id)
+    kill()
+    start([])
+    expect boone.client.open_tab("/trades/{id}").texts(css(".confirmed li")) == [
+      "Neither ranch yet",
+      "Your confirmation was canceled, because Dan's pedigree was disputed afterwards.",
+      "bo's ranch's confirmation was canceled, because Cash's pedigree was disputed afterwards.",
+    ]
+  })
+}
+
+test "a trade's page still gives the cause once the disputed sire has been deleted" {
+  play(() => {
+    five = five_offers()
+    (id, bo) = (five.make_ready(), five.cash.client)
+    slip = bo.send(Server.bulls.record(NewBull { ..new_bull("Slip", 2020), first_year: 2022 }))
+    bo.send(Server.disputes.withdraw(dispute(bo, slip)))
+    bo.send(Server.keeping.delete(Seen.of(page_of(bo, slip).bull)))
+    expect bo.send(Server.trades.show(id)).theirs_canceled_over == "Slip"
+  })
+}
+
+test "a confirmation outlasts any other flag, such as a new sire who was already in dispute" {
+  play(() => {
+    five = five_offers()
+    FiveOffers { boone, cash, rio, .. } = five
+    id = five.make_ready()
+    _ = dispute(rio.client, rio.bull_id)
+    served(cash.client, rio.bull_id, 2025)
+    expect boone.client.send(Server.trades.show(id)).swap?.verdict == :flagged
+    cash.confirm(id)
+    expect boone.phase(id) is :completed
+  })
+}
+
+// Cash is in dispute already, so a second dispute doesn't make Bo's screen stale.
+test "if a dispute and the last confirmation are sent at once, the bulls only move before it" {
+  (delay, gap) = (each(0, 1, 2), each(1ms, 50ms))
+  play(() => {
+    five = five_offers()
+    FiveOffers { boone, cash, rio, sue, .. } = five
+    _ = dispute(sue, cash.bull_id)
+    (id, since) = (five.make_ready(), checkpoint())
+    race = [
+      (cash.client, cash.confirmation(id)),
+      (rio.client, Server.disputes.raise(cash.bull_id, "He's by Atlas.")),
+    ]
+    statuses = tasks.map_index(2, i => {
+      wait(gap * [1, delay][i])
+      race[i].0.post_call(race[i].1).status()
+    })
+
+    (shown, mail) = (boone.client.send(Server.trades.show(id)), all_to("ann", since))
+    is_made = shown.phase is :completed
+    expect statuses == [200, 200] and mail.has(confirm_again) == not is_made
+    if gap == 50ms and delay != 1 { expect is_made == (delay == 2) }
+    expect shown.have_they_confirmed and shown.have_i_confirmed == is_made
   })
 }

@@ -436,6 +436,27 @@ test "no confirmation outlasts a new dispute about either bull, or about a sire 
   ).contains("outlasts a new dispute")
 }
 
+test "only such a dispute cancels a confirmation, and it does even if the trade is held up" {
+  var before = ready_state()
+  before.bulls.insert("cys", a_bull("4", "cy"))
+  before.services.insert(("bo", "sire"), since_2022)
+  tx = saved_state.fake_tx(each("ann", "bo", "cy"), today + 24h * 61)
+  expect refusal_from(before, tx, db => db.trades.put("deal", agreed_trade))
+    .contains("speaks for itself")
+
+  (bull_id, trade, is_right) = each(
+    ("bos", agreed_trade, true),
+    ("cys", agreed_trade, false),
+    ("bos", Trade { ..agreed_trade, was_agreed: false }, false),
+  )
+  reason = refusal_from(before, saved_state.fake_tx("cy", today + 24h * 61), db => {
+    raise_dispute(edit db, bull_id)
+    db.trades.put("deal", trade)
+  })
+
+  expect if is_right { reason == "" } else { reason.contains("speaks for itself") }
+}
+
 test "only its two ranches call off a trade, under their own names, and only while it's agreed" {
   rule = "speaks for itself"
   (user_id, signer, is_right) =

@@ -15,12 +15,34 @@ pub fn each_speaks_for_itself(before: State, after: State, user_id: Str) -> Bool
       and trade.recipient == was.recipient
       and trade.proposed_at == was.proposed_at
     has_same_terms
-      and may_take_step(was, trade, user_id)
-      and confirms_only_for_itself(was, trade, user_id)
+      and (if is_cancellation(was, trade) {
+        has_new_dispute(before, after, was)
+      } else {
+        may_take_step(was, trade, user_id) and confirms_only_for_itself(was, trade, user_id)
+      })
   })
 }
 
 fn is_new(trade: Trade) -> Bool { trade.status is :open and is_unconfirmed(trade) }
+
+// An agreed trade has lost its confirmation, and at most says why.
+fn is_cancellation(was: Trade, trade: Trade) -> Bool {
+  was.status is :agreed
+    and trade == Trade {
+      ..was,
+      has_proposer_confirmed: false,
+      has_recipient_confirmed: false,
+      proposer_canceled_over: trade.proposer_canceled_over,
+      recipient_canceled_over: trade.recipient_canceled_over,
+    }
+}
+
+fn has_new_dispute(before: State, after: State, trade: Trade) -> Bool {
+  not after.disputes.all_changes(before.disputes, (_, old_dispute, new_dispute) => {
+    (none, some(dispute)) = (old_dispute, new_dispute) else return true
+    not bears_on(before, dispute.bull_id, trade)
+  })
+}
 
 fn may_take_step(was: Trade, trade: Trade, user_id: Str) -> Bool {
   (is_proposer, is_recipient) =
@@ -173,10 +195,11 @@ pub fn promised_bulls_stay(before: State, after: State) -> Bool {
   })
 }
 
-// Any change that leaves an agreed trade agreed is a confirmation.
+// Any change that leaves an agreed trade agreed is a confirmation, unless it cancels one.
 pub fn both_confirm_with_papers(before: State, after: State, now: Moment) -> Bool {
   after.trades.all_changes(before.trades, (_, old_trade, new_trade) => {
     trade = new_trade else return true
+    if old_trade is some(was) and is_cancellation(was, trade) { return true }
     is_made = trade.status is :completed
     if not is_made and (trade.status is not :agreed or old_trade?.status != :agreed) { return true }
     is_made == (trade.has_proposer_confirmed and trade.has_recipient_confirmed)
@@ -195,19 +218,24 @@ pub fn disputes_cancel_confirmations(before: State, after: State) -> Bool {
 
 fn leaves_no_confirmation(before: State, after: State, bull_id: Str) -> Bool {
   claim result == every id: Text {
-    if before.trades.row(id) is some(was) and was.status is :agreed and bears_on(before, bull_id, was) {
+    if before.trades.row(id) is some(was)
+        and was.status is :agreed
+        and bears_on(before, bull_id, was) {
       after.trades.row(id) is some(trade) and is_unconfirmed(trade)
     }
   }
 
   before.trades.all_by(it => it.agreed).to_list().all(((id, was)) => {
-    not bears_on(before, bull_id, was) or (after.trades.get(id) is some(trade) and is_unconfirmed(trade))
+    not bears_on(before, bull_id, was)
+      or (after.trades.get(id) is some(trade) and is_unconfirmed(trade))
   })
 }
 
 // He's one of its bulls, or a sire of either herd.
 fn bears_on(db: State, bull_id: Str, trade: Trade) -> Bool {
-  [trade.proposer, trade.recipient].any(side => side.bull_id == bull_id or db.services.has((side.ranch_id, bull_id)))
+  [trade.proposer, trade.recipient].any(
+    side => side.bull_id == bull_id or db.services.has((side.ranch_id, bull_id))
+  )
 }
 
 fn is_unconfirmed(trade: Trade) -> Bool {
@@ -244,8 +272,9 @@ pub fn only_trades_take_bulls(before: State, after: State) -> Bool {
 
 // A trade that later records show to be unsafe stays open or agreed, but can't go any further.
 pub fn kin_are_kept_apart(before: State, after: State) -> Bool {
-  after.trades.all_changes(before.trades, (_, _, new_trade) => {
+  after.trades.all_changes(before.trades, (_, old_trade, new_trade) => {
     trade = new_trade else return true
+    if old_trade is some(was) and is_cancellation(was, trade) { return true }
     trade.status is not :open | :agreed | :completed
       or (has_no_kin_in(before, trade.proposer.bull_id, trade.recipient.ranch_id)
         and has_no_kin_in(before, trade.recipient.bull_id, trade.proposer.ranch_id))

@@ -33,6 +33,10 @@ pub data TradeView {
   have_they_confirmed: Bool,
   can_confirm: Bool,  // The reader could confirm it now, and hasn't.
 
+  // The name of the bull whose dispute canceled that confirmation, until it's given again.
+  mine_canceled_over: Text?,
+  theirs_canceled_over: Text?,
+
   // Until it has ended, these are how the bulls would suit the herds, and their papers, as of
   // today.
   swap: Swap?,
@@ -155,6 +159,8 @@ fn view_of(
     have_i_confirmed: trade.is_confirmed_by(mine.ranch_id),
     have_they_confirmed: trade.is_confirmed_by(theirs.ranch_id),
     can_confirm: can_confirm(db, trade, ranch_id, now),
+    mine_canceled_over: trade.canceled_over(mine.ranch_id),
+    theirs_canceled_over: trade.canceled_over(theirs.ranch_id),
     swap: if is_pending { swaps.assess(db, mine, theirs, known) } else { none },
     papers: if is_pending { both_papers(db, mine, theirs, now) } else { none },
     ending: if is_pending { none } else { ending(db, trade) },

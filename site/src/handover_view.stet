@@ -24,6 +24,8 @@ pub view Handover(trade: TradeView, swap: Swap, papers: BothPapers) {
         } else if not trade.have_i_confirmed {
           <li>"Neither ranch yet"</li>
         }
+        <Cancellation whose="Your" bull={trade.mine_canceled_over}/>
+        <Cancellation whose="{trade.their_ranch.name}'s" bull={trade.theirs_canceled_over}/>
       </ul>
     </div>
     <div class="needed">
@@ -57,6 +59,15 @@ pub view Handover(trade: TradeView, swap: Swap, papers: BothPapers) {
   if @is_calling_off {
     <CallingOff trade={trade} on.close={@is_calling_off = false}/>
   }
+}
+
+view Cancellation(whose: Str, bull: Text?) {
+  name = bull else return
+
+  <li>
+    <Icon name={icons.gavel} class="warning"/>
+    "{whose} confirmation was canceled, because {name}'s pedigree was disputed afterwards."
+  </li>
 }
 
 view CallingOff(trade: TradeView, on.close) {

@@ -242,7 +242,14 @@ fn Exchange.send(edit self, ranch: Int, action: Action) {
     :secretary_answers(i, is_approved) => answer(@secretary, @request_ids[i], is_approved)
     :withdraw_request(i) => member.send(Server.requests.withdraw(@request_ids[i]))
     :describe(bull, is_hereford) => redescribe(member, ids[bull], it => {
-      it.breed = if is_hereford { "Hereford" } else { "Angus" }
+      // The spelling alternates, as the notes do.
+      it.breed = match (is_hereford, it.notes.is_empty()) {
+        (true, true) => " HEREFORD"
+        (true, false) => "Hereford"
+        (false, true) => "angus "
+        (false, false) => "Angus"
+      }
+
       it.notes = if it.notes.is_empty() { "Calm" } else { "" }
     })
     :name_father(bull, father) =>

@@ -59,6 +59,7 @@ Ranches and bulls
 - Anyone with an email address can join, and there's no quota on what a member saves.
 - Each rancher has one ranch, and each ranch has one rancher.
 - A bull needs a number and a year of birth. Numbers are compared by their letters and digits, in any script, without case or accents.
+- Breeds that differ only in capitals or spaces are one breed, in older records too, so "RedAngus" is "red angus". Accents count. A breed is shown as it was typed, and respelling it changes no order or search, ends no trade, and stops no decision.
 - Mothers aren't recorded, so half brothers are bulls with the same father.
 - Two records are never merged, so a bull who is recorded under two numbers counts as two.
 - A search of the herd book reads only the first 400 bytes of what's typed.

@@ -49,7 +49,7 @@ Of trades:
 - A trade moves both bulls together, and only if each is still on the ranch that offered him. It takes no sire out of any herd's history.
 - A proposal's terms never change, and one that has ended is never reopened. One that has only expired can come back, if the server's clock is set back.
 - A bull's live proposals all end as he leaves or is taken off the exchange, and his agreed trade ends as he leaves.
-- His proposals and his agreed trade also end as he fails a trich test, or as his number, year of birth, father or breed changes. So no trade is made for a bull who has changed since it was proposed, unless he changed under an earlier release (see the last section).
+- His proposals and his agreed trade also end as he fails a trich test, or as his number, year of birth, father or breed changes. So no trade is made for a bull who has changed since it was proposed, unless he changed under an earlier release (see the last section). New capitals or spaces in a breed are no change, here or in whether a screen is up to date. How breeds are compared is only tested.
 - A secretary can also end a rancher's agreed trades by disabling them. No trade falls through for any other cause, and the cause that's saved names the right bull.
 - Only a trade's two ranches call it off, under their own names, or add messages to it.
 
@@ -113,6 +113,7 @@ Everything on the page, the wording of refusals, the order of matches, when a bu
 - src/handover.tests takes agreed trades to each of their endings, and races a confirmation with the other ranch's, and with a calling off. src/papers.tests compares generated sets of tests with the rule, on both sides of each limit.
 - src/setbacks.tests reads the email and the messages after an agreed trade falls through, including across a restart and with the mail relay down for four days. The email is queued by a step that runs in every change (src/notices.stet). It can arrive twice if the server stops just as the relay takes it. The same file follows disputes as they cancel confirmations, and races one with the last confirmation.
 - src/arrivals.tests follows the flag for promised kin as trades are agreed, made and ended, and races the acceptances of two half brothers.
+- src/breeds.tests respells a breed with generated capitals and spaces, and checks that no list, trade or open screen is affected.
 - src/sires.tests takes random walks through corrections, edits and moves of one bull, and compares two herds' years with what each last said.
 - src/requests.tests races two approvals and a keeper who takes his bull back, in all six orders.
 - src/access.tests plays a scene with and without a secret, and compares what outsiders get from every read and write. The secrets are a proposal, an agreed trade, a message and an email address.

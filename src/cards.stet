@@ -1,4 +1,5 @@
 // How the screens name a bull or a ranch. Every member may see all of this.
+import ../share/breeds
 import ./records { BullNumber, Service, Year }
 import ./state { State }
 
@@ -38,6 +39,11 @@ pub fn bull_card(db: State, id: Str) -> BullCard {
     born: bull.born,
     father: bull.father_id.map(father_id => bull_link(db, father_id)),
   }
+}
+
+// For comparing with what a screen showed, which isn't stale if his breed has only been respelled.
+pub fn BullCard.spelled_as(self, seen: BullCard) -> BullCard {
+  if breeds.are_same(@breed, seen.breed) { BullCard { ..self, breed: seen.breed } } else { self }
 }
 
 pub fn years_of(service: Service) -> Years {

@@ -3,6 +3,7 @@ import fields
 import text_search
 import extra/data_table { Query, ServerPage }
 import server/backend { User }
+import ../share/breeds
 import ./access
 import ./cards { BullLink }
 import ./records { Bull, Standing }
@@ -88,13 +89,14 @@ fn entry(db: State, id: Str, bull: Bull) -> Entry {
 
 fn Entry.mentions(self, word: Str) -> Bool {
   is_called(@name, @number, word)
-    or text_search.contains("{@breed} {@father else ""} {@ranch else ""}", word)
+    or breeds.mentions(@breed, word)
+    or text_search.contains("{@father else ""} {@ranch else ""}", word)
 }
 
 fn Entry.text_in(self, field: Str) -> Text {
   match field {
     "number" => @number
-    "breed" => @breed
+    "breed" => breeds.key(@breed)
     "father" => @father else ""
     "ranch" => @ranch else ""
     else => @name

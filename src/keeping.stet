@@ -1,6 +1,7 @@
 // Keeping a bull's record up to date. access.stet says who may do each of these.
 import calls { Edit, Seen }
 import server/backend { Tx }
+import ../share/breeds
 import ./access
 import ./bulls { Father }
 import ./cards { BullCard }
@@ -19,7 +20,7 @@ export mutation describe(
   bull = access.bull_to_change(db, access.writer(tx), id, :describe)
   new = change.over(description_of(bull))
   db.bulls.put(id, Bull { ..bull, name: new.name, breed: new.breed, notes: new.notes })
-  if new.breed != bull.breed {
+  if not breeds.are_same(new.breed, bull.breed) {
     moves.end_trades(edit db.trades, tx.now, id, :record_changed(id))
   }
 
@@ -75,7 +76,7 @@ export mutation take_in(edit db: State, edit tx: Tx, id: Text) {
 export mutation delete(edit db: State, edit tx: Tx, seen: Seen<BullCard>) {
   id = seen.value.id
   _ = access.bull_to_change(db, access.writer(tx), id, :delete)
-  seen.check_unchanged(cards.bull_card(db, id))
+  seen.check_unchanged(cards.bull_card(db, id).spelled_as(seen.value))
   moves.end_requests(edit db.requests, id, :bull_deleted)
   db.services.remove((tx.user_id, id))
   db.bulls.remove(id)

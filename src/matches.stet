@@ -1,5 +1,6 @@
 // Pairs one of a rancher's offered bulls with every bull that the other ranches offer.
 import server/backend { Now, User }
+import ../share/breeds
 import ./arrivals { Arrivals }
 import ./cards { BullCard, RanchLink }
 import ./fit { Fit, Verdict }
@@ -222,7 +223,7 @@ fn fit_for(ranch: RanchLink, outgoing: Map<Text, Fit>) -> read Fit {
 // younger.
 fn rank(it: Match, mine: BullCard, outgoing: Map<Text, Fit>) -> (Int, Bool, Int) {
   flags = it.incoming.flag_count() + fit_for(it.their_ranch, outgoing).flag_count()
-  (flags, it.theirs.breed != mine.breed, -it.theirs.born)
+  (flags, not breeds.are_same(it.theirs.breed, mine.breed), -it.theirs.born)
 }
 
 fn on_offer_to(db: State, ranch_id: Str) -> List<Text> {

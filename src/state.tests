@@ -586,6 +586,15 @@ test "nor does a trade stay agreed" {
     .contains("no trade stays open or agreed")
 }
 
+test "a breed that's only respelled is no cause to end a trade" {
+  expect refusal_when_ready("bo", db => change_bull(edit db, "bos", it => { it.breed = "angus " }))
+    == ""
+  expect refusal("bo", db => {
+    change_bull(edit db, "bos", it => { it.breed = "angus " })
+    end_deal(edit db, :record_changed("bos"))
+  }).contains("only falls through")
+}
+
 test "a new name or another bull's correction is no cause to end a proposal" {
   expect refusal("di", secretary, db => {
     change_bull(edit db, "anns", bull => { bull.name = "Rex" })

@@ -35,6 +35,10 @@ pub fn assess(db: State, mine: Side, theirs: Side, known: Arrivals) -> Swap {
   }
 }
 
+pub fn Swap.spelled_as(self, seen: Swap) -> Swap {
+  Swap { ..self, mine: @mine.spelled_as(seen.mine), theirs: @theirs.spelled_as(seen.theirs) }
+}
+
 // A sentence for a refusal, which gives the first reason.
 pub fn Swap.why_ruled_out(self) -> Text {
   (bull, herd, relative) = if @incoming.close_kin.first() is some(found) {

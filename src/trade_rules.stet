@@ -1,5 +1,6 @@
 // The tests behind the rules about trades in state.stet.
 import server/members { Members }
+import ../share/breeds
 import ./kinship
 import ./papers
 import ./records { Side, Trade }
@@ -129,7 +130,7 @@ fn has_record_changed(before: State, after: State, bull_id: Str) -> Bool {
   bull.number != was.number
     or bull.born != was.born
     or bull.father_id != was.father_id
-    or bull.breed != was.breed
+    or not breeds.are_same(bull.breed, was.breed)
 }
 
 pub fn has_only_ended_trades(db: State, bull_id: Str) -> Bool {

@@ -136,7 +136,7 @@ pub fn check_kin_and_screen(db: State, mine: Side, theirs: Side, seen: Seen<Swap
 
   swap = swaps.assess(db, mine, theirs, arrivals.known_to(db, mine.ranch_id))
   if swap.verdict is :ruled_out { fail calls.invalid(swap.why_ruled_out()) }
-  seen.check_unchanged(swap, stale_swap)
+  seen.check_unchanged(swap.spelled_as(seen.value), stale_swap)
 }
 
 fn check_offering(db: State, side: Side) {
@@ -169,7 +169,7 @@ spec fn is_fair(db: State, mine: Side, theirs: Side, seen: Swap) -> Bool {
 pub spec fn is_safe_as_seen(db: State, mine: Side, theirs: Side, seen: Swap) -> Bool {
   kinship.may_join(db, mine.bull_id, theirs.ranch_id)
     and kinship.may_join(db, theirs.bull_id, mine.ranch_id)
-    and seen == swaps.assess(db, mine, theirs, arrivals.known_to(db, mine.ranch_id))
+    and seen == swaps.assess(db, mine, theirs, arrivals.known_to(db, mine.ranch_id)).spelled_as(seen)
 }
 
 spec fn is_offered(db: State, side: Side) -> Bool {

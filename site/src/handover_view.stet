@@ -6,11 +6,11 @@ import ../../src/handover
 import ../../src/swaps { Swap }
 import ../../src/trades { BothPapers, TradeView }
 import ./layout { FormButtons, FormDialog }
-import ./swap_view { flag_warning }
+import ./swap_view { flag_warning, swap_to_decide }
 
 pub view Handover(trade: TradeView, swap: Swap, papers: BothPapers) {
   var is_calling_off = false
-  live decision = calls.deciding_on(swap)
+  live decision = calls.deciding_on(swap_to_decide(swap))
 
   <div class="directions">
     <div class="confirmed">

@@ -4,6 +4,7 @@ import icons { Icon }
 import router
 import text_search
 import widgets/tabs
+import ../../share/breeds
 import ../../share/stale { stale_swap }
 import ../../src/matches { Match, Matches }
 import ../../src/swaps { Swap }
@@ -13,7 +14,7 @@ import ./bull_parts { BullHeading, RanchName }
 import ./fit_view { VerdictBadge }
 import ./layout { FormButtons, FormDialog, Shell }
 import ./papers_view { SwapPapers }
-import ./swap_view { KinshipCaveat, SwapFindings, flag_warning }
+import ./swap_view { KinshipCaveat, SwapFindings, flag_warning, swap_to_decide }
 
 type Shown = suggested | ruled_out
 
@@ -170,8 +171,8 @@ fn swap_of(found: Matches, it: Match) -> Swap {
 }
 
 fn mentions(it: Match, search: Str) -> Bool {
-  text = "{it.theirs.name} {it.theirs.breed} {it.their_ranch.name} {it.their_ranch.place}"
-  search.words().list().all(word => text_search.contains(text, word))
+  text = "{it.theirs.name} {it.their_ranch.name} {it.their_ranch.place}"
+  search.words().list().all(word => text_search.contains(text, word) or breeds.mentions(it.theirs.breed, word))
 }
 
 fn why_empty(found: Matches, shown: Shown, search: Str) -> Text {
@@ -199,7 +200,7 @@ fn live_trade_for(swap: Swap, my_trades: [TradeRow]) -> Text? {
 }
 
 view MatchCard(swap: Swap, papers: BothPapers, trade_id: Text?, on.propose: Seen<Swap>) {
-  live decision = calls.deciding_on(swap)
+  live decision = calls.deciding_on(swap_to_decide(swap))
 
   <article class="card match {swap.verdict.name}">
     <div class="match-top">

@@ -12,7 +12,7 @@ import ./conversation { Conversation }
 import ./handover_view { Handover }
 import ./layout { Shell }
 import ./papers_view { SwapPapers }
-import ./swap_view { KinshipCaveat, SwapFindings, flag_warning }
+import ./swap_view { KinshipCaveat, SwapFindings, flag_warning, swap_to_decide }
 import ./trades_screen { PhaseBadge, trade_title }
 
 view TradeScreen(id: Text) at "/trades/{id}" in Shell {
@@ -62,7 +62,7 @@ view TradeScreen(id: Text) at "/trades/{id}" in Shell {
 }
 
 view Answers(trade: TradeView, swap: Swap) {
-  live decision = calls.deciding_on(swap)
+  live decision = calls.deciding_on(swap_to_decide(swap))
   live question = "Trade {swap.mine.name} for {swap.theirs.name}?"
 
   <div class="row answers">

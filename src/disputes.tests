@@ -1,8 +1,10 @@
 import test_tabs { css }
 import server/scenarios { TestClient }
 import ./account { signed_in }
+import ./association { Association, association }
 import ./main { play }
 import ./trading { trader }
+import ./trades
 
 with scenarios
 
@@ -54,5 +56,29 @@ test "the oldest dispute is listed first, and a rancher isn't offered a ruling" 
     tab = bo.client.open_tab("/disputes")
     expect tab.texts(css(".dispute h3")) == ["Cash", "Boone"]
     expect tab.count(css(".dispute button")) == 0
+  })
+}
+
+test "a secretary disputes a pedigree from the bull's page, and rules on that dispute"
+    with test_tabs {
+  play(() => {
+    Association { ann, bo, sue, .. } = association()
+    anns = ann.client.open_tab("/matches")
+    anns.click("Propose Boone for Cash")
+    tab = sue.open_tab("/bulls/{bo.bull_id}")
+    expect tab.is_visible("Dispute pedigree") and tab.is_visible("Correct pedigree")
+    tab.click("Dispute pedigree")
+    tab.type("What's wrong, and how do you know?", "I'm checking his papers.")
+    tab.click("Send to the secretary")
+    expect ann.client.open_tab("/matches").texts(css(".match .badge")) == ["Flagged"]
+
+    anns.click("Send the proposal")
+    expect anns.has_text(css("dialog"), "Look again")
+    expect bo.client.send(Server.trades.list()).is_empty()
+
+    tab.click("Leave it as it is")
+    tab.type("Your reason", "They're in order.")
+    tab.click("Close the dispute")
+    expect ann.client.open_tab("/matches").texts(css(".match .badge")) == ["No kin on record"]
   })
 }

@@ -2,7 +2,10 @@ import test_tabs { css }
 import server/scenarios { TestClient }
 import ./account { signed_in }
 import ./association { Association, association }
+import ./herds { herd_of }
 import ./main { play }
+import ./roles { Role }
+import ./people
 import ./trading { trader }
 import ./trades
 
@@ -81,4 +84,27 @@ test "a secretary disputes a pedigree from the bull's page, and rules on that di
     tab.click("Close the dispute")
     expect ann.client.open_tab("/matches").texts(css(".match .badge")) == ["No kin on record"]
   })
+}
+
+test "on a bull's page, a higher role is offered all that a rancher is, and that includes a dispute"
+    with test_tabs {
+  (role, is_keeper, is_away) =
+    (Role.all[each(0..Role.all.size)], each(true, false), each(true, false))
+  play(() => {
+    Association { ann, cy, atlas, .. } = association()
+    (member, path) = (
+      if is_keeper { ann.client } else { cy },
+      "/bulls/{if is_away { atlas } else { ann.bull_id }}",
+    )
+    as_rancher = offered_at(member, path)
+    signed_in("admin").send(Server.people.set_role(herd_of(member).ranch.id, role))
+    in_role = offered_at(member, path)
+    expect as_rancher.has("Dispute pedigree") and as_rancher.filter(it => not in_role.has(it)) == []
+  })
+}
+
+fn offered_at(member: TestClient, path: Str) -> List<Text> {
+  tab = member.open_tab(path)
+  if tab.is_visible("More") { tab.click("More") }
+  tab.texts(css("main button, [role=menuitem]"))
 }

@@ -126,7 +126,7 @@ Agreed trades
 Disputes
 - A member can have one open dispute about each bull, and can withdraw it until it's ruled on.
 - A ruling needs a reason, and settles just that dispute. The secretary can also correct a pedigree that nobody has disputed.
-- A secretary may rule on their own ranch's bulls, and the ruling is shown under their name.
+- A secretary can raise a dispute as any member can. They may rule on their own dispute, and on their own ranch's bulls, and the ruling is shown under their name.
 - A correction has to fit the other pedigrees, and no herd's years of service can block it.
 - If a correction makes a bull younger than a herd's years allow, the earlier ones become his year of birth. When a later one makes him older, each moved year returns to what it was, or to his year of birth if that's later. His history says so both times.
 - A moved year that has otherwise changed since stays, even if it's changed back. The first and last years count separately. One also stays moved if the clock has been set back to before what it was.

@@ -73,10 +73,9 @@ pub view BullButtons(page: BullPage, promises: List<Promise>) {
   if page.actions.has(:name_father) {
     <button on.click={@open = :father}><Icon name={icons.flag}/>"Name his father"</button>
   }
+  <button on.click={@open = :dispute}><Icon name={icons.gavel}/>"Dispute pedigree"</button>
   if page.may_correct {
-    <button on.click={@open = :correction}><Icon name={icons.gavel}/>"Correct pedigree"</button>
-  } else {
-    <button on.click={@open = :dispute}><Icon name={icons.gavel}/>"Dispute pedigree"</button>
+    <button on.click={@open = :correction}><Icon name={icons.pencil}/>"Correct pedigree"</button>
   }
   if not page.actions.is_empty() {
     <Menu aria-label="More">

@@ -91,6 +91,17 @@ test "a father who is too young is refused in plain words, and the typing stays"
   })
 }
 
+test "a number that's just a name is told that it needs a digit" with test_tabs {
+  play(() => {
+    tab = rancher("ann").open_tab("/")
+    start_form(tab, "Boone", "2021")
+    tab.type("Number", "Boone")
+    tab.click("Unknown")
+    tab.click("Record him")
+    expect tab.is_visible("A number needs at least one digit.")
+  })
+}
+
 test "a bull can't be recorded twice, however his number is written" {
   play(() => {
     _ = outside_bull(rancher("ann"), "Atlas", 2016)

@@ -76,7 +76,7 @@ test "a secretary disputes a pedigree from the bull's page, and rules on that di
     expect ann.client.open_tab("/matches").texts(css(".match .badge")) == ["Flagged"]
 
     anns.click("Send the proposal")
-    expect anns.has_text(css("dialog"), "Look again")
+    expect anns.has_text(css("dialog"), "These bulls' records or flags have changed")
     expect bo.client.send(Server.trades.list()).is_empty()
 
     tab.click("Leave it as it is")

@@ -102,6 +102,21 @@ test "a number that's just a name is told that it needs a digit" with test_tabs 
   })
 }
 
+test "a number is only refused for a limit that it breaks" with test_tabs {
+  (length, has_digit) = (each(1, 30, 31), each(true, false))
+  play(() => {
+    tab = rancher("ann").open_tab("/")
+    start_form(tab, "Boone", "2021")
+    tab.type("Number", "é".repeat(length - 1) + if has_digit { "7" } else { "B" })
+    tab.click("Unknown")
+    tab.click("Record him")
+    screen = tab.screen()
+    expect screen.contains("up to 30") == (length > 30)
+    expect screen.contains("at least one digit") == (length <= 30 and not has_digit)
+    expect screen.contains("He's in the herd book.") == (length <= 30 and has_digit)
+  })
+}
+
 test "a bull can't be recorded twice, however his number is written" {
   play(() => {
     _ = outside_bull(rancher("ann"), "Atlas", 2016)

@@ -81,7 +81,7 @@ fn refusal(change: Change, name: Str) -> Text? {
     :crowded_out => none
     :withdrawn | :promised => "{name} isn't on offer now."
     :sold => "{name} has already gone elsewhere."
-    :renamed | :disputed => "have changed since you saw them. Look again before you decide."
+    :renamed | :disputed => "These bulls' records or flags have changed since you saw them."
   }
 }
 

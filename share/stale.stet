@@ -1,3 +1,3 @@
 // What a rancher is told if a swap has changed since they looked. The page may notice that first.
 pub const stale_swap =
-  "These bulls' records have changed since you saw them. Look again before you decide."
+  "These bulls' records or flags have changed since you saw them. Look again before you decide."

@@ -22,8 +22,8 @@ pub type BullName = Text
   where not it.is_blank() and it.char_count() <= 60, "Enter a name of up to 60 characters."
 
 pub type BullNumber = Text
-  where it.bytes.any(byte => byte.is_digit()) and it.char_count() <= 30,
-    "Enter a number of up to 30 letters and digits."
+  where it.char_count() <= 30, "Enter a number of up to 30 letters and digits.",
+    it.bytes.any(byte => byte.is_digit()), "A number needs at least one digit."
 
 pub type Breed = Text
   where not it.is_blank() and it.char_count() <= 40, "Enter a breed of up to 40 characters."
@@ -204,7 +204,8 @@ pub data Trade {
   status: TradeStatus = :open,
   ended_at: Moment? = none,
 
-  // These stay as they were once it has ended. A trade that an earlier release made has none of them.
+  // These stay as they were once it has ended. A trade that an earlier release made has none of
+  // them.
   was_agreed: Bool = false,
   has_proposer_confirmed: Bool = false,
   has_recipient_confirmed: Bool = false,

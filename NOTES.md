@@ -1,7 +1,7 @@
 # Notes
 
 ## Open questions
-- **Should a third ranch be told that its bull's kin is promised to another herd?** Say Bo's Cash is promised to Ann, and Cy looks at sending her Cash's half brother Clay. The ticket would flag that for Cy, but only its two ranches may know of an agreed trade. So today Cy sees no flag, and Ann sees it before she proposes, accepts or confirms.
+- **Should there be a limit on disputes that cancel a confirmation?** Anyone can join, and can raise and withdraw a dispute about a herd's sire as often as they like. Each one cancels a confirmation, so a member could hold up that herd's trades, unless both ranches confirm between two disputes. Today there's no limit, a withdrawn dispute doesn't show who raised it, and a secretary can disable the member.
 
 ## Rules that always hold
 Kin
@@ -9,6 +9,7 @@ Kin
 - No such trade is proposed, accepted or confirmed either, going by the records as they are at that moment.
 - No match is clear if the bull, his father, his son or a half brother is known to have stood on that ranch.
 - No bull is shown to a rancher as clear for their herd while his father, son or half brother is promised to it.
+- A third ranch is never told that its bull's kin is promised to another herd.
 - Every flag for a promised relative is true when it's shown, and none bars a proposal, an acceptance or a confirmation.
 - Every pairing that's ruled out says why.
 - An unknown father is always flagged, whether it's the bull's or one of the herd's sires'. Two bulls whose fathers are unknown aren't taken for brothers.

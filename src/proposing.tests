@@ -53,6 +53,20 @@ test "Matches stays with the bull that it first showed, though none was chosen" 
   })
 }
 
+test "the Matches link opens the first bull afresh, and Back returns to the one before" {
+  play(() => {
+    FiveOffers { dan, .. } = five_offers()
+    tab = dan.client.open_tab("/matches?bull={dan.bull_id}")
+    for _ in 0..2 {
+      tab.click(css("nav a", text: "Matches"))
+      expect tab.is_visible("Matches for Boone")
+    }
+
+    for _ in 0..2 { tab.back() }
+    expect tab.is_visible("Matches for Dan")
+  })
+}
+
 test "Propose asks first, and sends that pair though another bull has taken the card's place" {
   play(() => {
     FiveOffers { boone, rio, rex, .. } = five_offers()

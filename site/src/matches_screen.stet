@@ -94,7 +94,7 @@ view NoMatches(reason: Str) {
 
 view BullChooser(found: Matches) {
   <nav class="row chooser" aria-label="Your offered bulls">
-    <span class="muted">"Your bull:"</span>
+    <span class="muted">if found.chosen is none { "See matches for:" } else { "Your bull:" }</span>
     for bull in found.my_bulls {
       <a
         class="button"

@@ -87,7 +87,7 @@ test "Propose asks first, and sends that pair though another bull has taken the 
   })
 }
 
-type Change = crowded_out | withdrawn | sold | promised | renamed | disputed
+type Change = crowded_out | withdrawn | sold | promised | renamed | other_breed | disputed
 
 // What the rancher is told if that happens to a bull of the pair. It's none if nothing is wrong.
 fn refusal(change: Change, name: Str) -> Text? {
@@ -95,7 +95,8 @@ fn refusal(change: Change, name: Str) -> Text? {
     :crowded_out => none
     :withdrawn | :promised => "{name} isn't on offer now."
     :sold => "{name} has already gone elsewhere."
-    :renamed | :disputed => "These bulls' records or flags have changed since you saw them."
+    :renamed | :other_breed | :disputed =>
+      "These bulls' records or flags have changed since you saw them."
   }
 }
 
@@ -116,6 +117,7 @@ test "whatever changes while a rancher is asked, just that pair is proposed, or 
       :sold => sell(changed.client, changed.bull_id)
       :promised => _ = changed.agree_with(rio)
       :renamed => redescribe(changed.client, changed.bull_id, it => { it.name = "Big {name}" })
+      :other_breed => redescribe(changed.client, changed.bull_id, it => { it.breed = "Red Angus" })
       :disputed => _ = dispute(rio.client, changed.bull_id)
     }
 

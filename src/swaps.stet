@@ -1,4 +1,5 @@
 // A swap of two bulls, as one of their ranches sees it.
+import ../share/breeds
 import ./arrivals { Arrivals }
 import ./cards { BullCard, RanchLink }
 import ./fit { Fit, Verdict }
@@ -36,6 +37,16 @@ pub fn assess(db: State, mine: Side, theirs: Side, known: Arrivals) -> Swap {
 }
 
 pub fn Swap.spelled_as(self, seen: Swap) -> Swap {
+  // This can hide no other change from the check for a stale screen.
+  claim result == Swap {
+    ..self,
+    mine: BullCard { ..@mine, breed: result.mine.breed },
+    theirs: BullCard { ..@theirs, breed: result.theirs.breed },
+  }
+
+  claim breeds.are_same(@mine.breed, result.mine.breed)
+    and breeds.are_same(@theirs.breed, result.theirs.breed)
+
   Swap { ..self, mine: @mine.spelled_as(seen.mine), theirs: @theirs.spelled_as(seen.theirs) }
 }
 

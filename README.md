@@ -106,7 +106,7 @@ That a proposal is private, and stays so once it's agreed or called off (src/pri
 No two bulls have the same number. The store's index refuses a second, and how numbers are compared is only tested. Another index refuses a ranch's second waiting request for one bull. A trade only falls through for a disabled rancher if their account really is disabled.
 
 ## What's only tested
-Everything on the page, the wording of refusals, the order of matches, when a bull is due to go, who sees a request, which bulls are shown as promised, the count beside Trades, the email, accounts and roles, and that the other mutations take a valid call.
+Everything on the page, the wording of refusals, the order of matches, when a bull is due to go, who sees a request, which bulls are shown as promised, the count beside Trades, the email, when messages are open, accounts and roles, and that the other mutations take a valid call.
 - src/exchange.tests takes random walks through the real server and a plain model of it, with offers, sales, requests, changed records, health tests, proposals, acceptances, confirmations, callings off, disputes, rulings and restarts. They have to agree on what goes through, on what each rancher sees, and on who is emailed that a trade has fallen through or needs confirming again.
 - src/trading.tests races four calls for one bull in all 24 orders, and three acceptances in a few orders of the server's own tasks. It also has a change of breed racing the last confirmation, stale screens, crashes and a failing disk.
 - src/proposing.tests changes the exchange under an open Matches screen, and changes each bull in several ways while Propose is asking.
@@ -116,7 +116,7 @@ Everything on the page, the wording of refusals, the order of matches, when a bu
 - src/breeds.tests respells a breed with generated capitals and spaces, and checks that no list, trade or open screen is affected.
 - src/sires.tests takes random walks through corrections, edits and moves of one bull, and compares two herds' years with what each last said.
 - src/requests.tests races two approvals and a keeper who takes his bull back, in all six orders.
-- src/access.tests plays a scene with and without a secret, and compares what outsiders get from every read and write. The secrets are a proposal, an agreed trade, a message and an email address.
+- src/access.tests plays a scene with and without a secret, and compares what outsiders get from every read and write. The secrets are a proposal, an agreed trade, a confirmation that a dispute cancels, a message and an email address.
 - src/routes.tests checks that no query's reply grows faster than another member's herd does, and test/large.mjs finds matches and tries the longest searches on the built server, with a herd of 1,500.
 
 By hand, with 30 sires of unknown fathers in a rancher's herd and 1,000 bulls on offer, finding a bull's matches took 0.07 s. They're all sent at once, which came to 3 MB before compression. That grows in step with the bulls on offer: 16,000 took 1.1 s, and 32,000 were too many to send. Each is also compared with the rancher's own bulls who aren't sires, and 1,500 of those made the 0.07 s into 0.6 s. A list of 10,000 waiting requests took 0.04 s. A ranch's page takes time with the square of its herd, and 0.5 s for 1,000 bulls. Papers added nothing that could be measured to matches or a ranch's page, with four tests for each of 1,000 bulls. The page of a bull with 10,000 tests took 0.09 s. With 19 trades to confirm and 1,000 sires, the count beside Trades took 0.06 s. With 20 of the 1,000 bulls promised to the rancher, and all the rest their half brothers, matches took 0.09 s and came to 5.6 MB.

@@ -16,7 +16,7 @@ import ./reset
 import ./rulings { Pedigree }
 import ./sires
 import ./disputes { dispute }
-import ./health { record_test }
+import ./health { pass_both, record_test }
 import ./herds { served, working_bull }
 import ./bull_page { BullPage }
 import ./keeping { Description, page_of }
@@ -115,6 +115,27 @@ test "others can't tell an agreed trade from two offers that have ended" with sc
     }
 
     try_hard_writes([admin, cy.client], cy, ann, id, old_screen)
+  })
+}
+
+test "whoever raises a dispute can't tell that it has canceled a confirmation" with scenarios {
+  set_time_limit(20m)
+  two_worlds.run(play, worlds => {
+    (ann, bo, cy) = (trader("ann", "Boone"), trader("bo", "Cash"), trader("cy", "Drifter"))
+    old_screen = cy.swap_with(bo)
+    id = ann.agree_with(bo)
+    for party in [ann, bo] { pass_both(party.client, party.bull_id) }
+    confirmation = ann.confirmation(id)
+    _ = worlds.secretly(
+      owner: ann.client,
+      outsiders: [cy.client],
+      () => ann.client.post_call(confirmation),
+    )
+
+    _ = cy.client.post_call(Server.disputes.raise(ann.bull_id, "He's by Zeus."))
+    _ = cy.client.post_call(Server.trading.decline(id))
+    _ = cy.client.post_call(Server.trading.withdraw(id))
+    try_hard_writes([cy.client], cy, bo, id, old_screen)
   })
 }
 

@@ -169,7 +169,8 @@ spec fn is_fair(db: State, mine: Side, theirs: Side, seen: Swap) -> Bool {
 pub spec fn is_safe_as_seen(db: State, mine: Side, theirs: Side, seen: Swap) -> Bool {
   kinship.may_join(db, mine.bull_id, theirs.ranch_id)
     and kinship.may_join(db, theirs.bull_id, mine.ranch_id)
-    and seen == swaps.assess(db, mine, theirs, arrivals.known_to(db, mine.ranch_id)).spelled_as(seen)
+    and seen
+      == swaps.assess(db, mine, theirs, arrivals.known_to(db, mine.ranch_id)).spelled_as(seen)
 }
 
 spec fn is_offered(db: State, side: Side) -> Bool {

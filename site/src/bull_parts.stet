@@ -10,7 +10,9 @@ pub fn years_text(years: Years) -> Text {
 }
 
 // Pass this to `deciding_on`, so that a breed that's only respelled stops nothing.
-pub fn bull_to_decide(bull: BullCard) -> BullCard { BullCard { ..bull, breed: breeds.key(bull.breed) } }
+pub fn bull_to_decide(bull: BullCard) -> BullCard {
+  BullCard { ..bull, breed: breeds.key(bull.breed) }
+}
 
 // A bull's name, and a few words on what he is.
 pub view BullHeading(bull: BullCard) {

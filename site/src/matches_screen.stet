@@ -94,7 +94,9 @@ view NoMatches(reason: Str) {
 
 view BullChooser(found: Matches) {
   <nav class="row chooser" aria-label="Your offered bulls">
-    <span class="muted">if found.chosen is none { "See matches for:" } else { "Your bull:" }</span>
+    <span class="muted">
+      if found.chosen is none { "See matches for:" } else { "Your bull:" }
+    </span>
     for bull in found.my_bulls {
       <a
         class="button"
@@ -172,7 +174,9 @@ fn swap_of(found: Matches, it: Match) -> Swap {
 
 fn mentions(it: Match, search: Str) -> Bool {
   text = "{it.theirs.name} {it.their_ranch.name} {it.their_ranch.place}"
-  search.words().list().all(word => text_search.contains(text, word) or breeds.mentions(it.theirs.breed, word))
+  search.words()
+    .list()
+    .all(word => text_search.contains(text, word) or breeds.mentions(it.theirs.breed, word))
 }
 
 fn why_empty(found: Matches, shown: Shown, search: Str) -> Text {

@@ -45,7 +45,7 @@ Of trades:
 - A trade is only agreed within 30 days of its proposal. That takes both bulls off the exchange, and moves neither.
 - A trade is made just when both ranches have confirmed. Each confirms only for itself, while both bulls' papers are in order.
 - A new dispute about either bull, or about a sire of either herd, leaves an agreed trade with no confirmation. So no bull moves on one that was given before that dispute. The email and the reason on the trade's page are only tested.
-- Nothing else undoes a confirmation. **So the bulls can move on one that was given before any other new flag,** such as promised kin, a cousin who is added to the sires, or a new sire who was already in dispute. The ranch that confirmed isn't told of those, and can call the trade off until the other confirms.
+- Nothing else undoes a confirmation. **So the bulls can move on one that was given before any other new flag,** such as promised kin, a cousin who is added to the sires, or a new sire who was already in dispute. The ranch that confirmed isn't emailed about those, and can call the trade off until the other confirms.
 - A trade moves both bulls together, and only if each is still on the ranch that offered him. It takes no sire out of any herd's history.
 - A proposal's terms never change, and one that has ended is never reopened. One that has only expired can come back, if the server's clock is set back.
 - A bull's live proposals all end as he leaves or is taken off the exchange, and his agreed trade ends as he leaves.

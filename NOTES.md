@@ -1,7 +1,7 @@
 # Notes
 
 ## Open questions
-- **Should there be a limit on disputes that cancel a confirmation?** Anyone can join, and can raise and withdraw a dispute about a herd's sire as often as they like. Each one cancels a confirmation, so a member could hold up that herd's trades, unless both ranches confirm between two disputes. Today there's no limit, a withdrawn dispute doesn't show who raised it, and a secretary can disable the member.
+There are none.
 
 ## Rules that always hold
 Kin

@@ -2,7 +2,7 @@
 
 A ranch has to replace a bull once his daughters join the breeding herd. This is an exchange where two ranches can swap such bulls, without either one meeting his own daughters or other close kin.
 
-Ranchers record their bulls in a shared herd book, with each one's father and the years that he served. The app says when each is due to go, pairs an offered bull with every other on offer, and explains each pairing that it rules out. It flags a bull whose close kin is already promised to the herd that he would join. Ranchers propose a trade, talk it over in private and agree to it. The bulls change hands once each has passed the vet's tests for trich and breeding soundness, and both ranches have confirmed. The association's secretary rules on disputed pedigrees, and can strike out a test. A rancher who gets a bull from outside the exchange asks his keeper or the secretary before taking over his record. NOTES.md has the rules, and the questions that are still open. REVIEWS.md has what a review found.
+Ranchers record their bulls in a shared herd book, with each one's father and the years that he served. The app says when each is due to go, pairs an offered bull with every other on offer, and explains each pairing that it rules out. It flags a bull whose close kin is already promised to the herd that he would join. Ranchers propose a trade, talk it over in private and agree to it. The bulls change hands once each has passed the vet's tests for trich and breeding soundness, and both ranches have confirmed. The association's secretary rules on disputed pedigrees, and can strike out a test. A rancher who gets a bull from outside the exchange asks his keeper or the secretary before taking over his record. NOTES.md has the rules. REVIEWS.md has what a review found.
 
 ## Starting it
 It's written in Stet. Its tests and `stet run --watch` need Node 22.15 or later.
@@ -16,10 +16,11 @@ It's written in Stet. Its tests and `stet run --watch` need Node 22.15 or later.
 Anyone can join, with a code that's mailed to them, which `stet run` prints instead. The two settings are optional, and add an admin, who can make someone the secretary under Your account → People. Any admin can demote or disable another.
 
 ## What's proved
-All of this is about the server. It trusts Stet's store, its sign-in, its calendar and the server's clock, and says nothing of a call that panics. An admin counts as a secretary. Three limits apply throughout:
+All of this is about the server. It trusts Stet's store, its sign-in, its calendar and the server's clock, and says nothing of a call that panics. An admin counts as a secretary. These limits apply throughout:
 - It goes by what members have recorded. Nothing shows that a test was really made, or that a ranch has listed all its sires. A sire who is left off the list, or taken off it, bars nobody.
 - A bull who is recorded under two numbers counts as two bulls. His kin and his failed tests don't follow him to the second record.
 - Close kin and trich bar trades on the exchange. They don't stop a ranch from taking in a bull from outside it.
+- There's no limit on disputes, and each new one cancels a confirmation, so repeated disputes can hold up a trade.
 
 Of the matches that a rancher is sent (src/matches.stet, src/fit.stet):
 - No bull is suggested for a herd that he, his father, his son or a half brother has served.

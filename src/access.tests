@@ -5,21 +5,23 @@ import server/scenarios { TestClient, anonymous }
 import server/two_worlds
 import ./account { joined, signed_in }
 import ./association { offering }
+import ./helpers {
+  ask_for, dispute, new_bull, outside_bull, page_of, pass_both, rancher, record_test, served,
+  working_bull,
+}
 import ./main { play }
 import ./messages
 import ./people { invitation_code, invited }
-import ./ranches { rancher }
-import ./bulls { NewBull, UnlistedFather, new_bull, outside_bull }
+import ./bulls { NewBull, UnlistedFather }
 import ./cards { Years }
-import ./requests { ask_for }
+import ./requests
 import ./reset
 import ./rulings { Pedigree }
 import ./sires
-import ./disputes { dispute }
-import ./health { pass_both, record_test }
-import ./herds { served, working_bull }
+import ./disputes
+import ./health
 import ./bull_page { BullPage }
-import ./keeping { Description, page_of }
+import ./keeping { Description }
 import ./matches { offered_bull }
 import ./offers
 import ./swaps { Swap }

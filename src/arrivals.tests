@@ -3,9 +3,9 @@ import tasks
 import test_tabs { css }
 import server/scenarios { TestClient, kill, start, wait }
 import ./association { association, offering }
-import ./bulls { new_bull, outside_bull }
+import ./bulls
 import ./handover
-import ./health { make_secretary, pass_both, record_test }
+import ./helpers { give_role, new_bull, outside_bull, pass_both, record_test }
 import ./main { play }
 import ./offers
 import ./records { BullName }
@@ -76,7 +76,7 @@ test "the ranch that promised him sees the flag on the bull that it would send" 
 test "a third ranch gets no flag and no stale screen, even if it's a secretary's" with test_tabs {
   play(() => {
     Offers { boone, dan, cash, clay, .. } = six_offers()
-    if each(true, false) { make_secretary(clay.client) }
+    if each(true, false) { give_role(clay.client, :secretary) }
     proposal = Server.trading.propose(Seen.of(clay.swap_with(dan)))
     _ = boone.agree_with(cash)
     expect clay.matches() == ["Dan", clear]

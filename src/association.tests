@@ -1,10 +1,10 @@
 // A small association for scenes to start from. Ann offers Boone, by Atlas, and Bo offers Cash, by
 // Zeus, and that match is clear. Cy has an empty ranch, and Sue the secretary has none.
 import server/scenarios { TestClient, wait }
-import ./bulls { NewBull, new_bull, outside_bull }
+import ./bulls { NewBull }
+import ./helpers { new_bull, outside_bull, rancher }
 import ./offers
 import ./people { invited }
-import ./ranches { rancher }
 import ./records { BullName, Year }
 import ./trading { Trader }
 

@@ -4,10 +4,9 @@ import test_tabs { css }
 import extra/data_table { Query }
 import server/scenarios { wait }
 import ./association { FiveOffers, five_offers }
-import ./bulls { NewBull, new_bull }
-import ./disputes { dispute }
+import ./bulls { NewBull }
+import ./helpers { dispute, new_bull, page_of, redescribe }
 import ./herd_book
-import ./keeping { page_of, redescribe }
 import ./main { play }
 import ./offers
 import ./records { Breed, BullName, Year }

@@ -1,9 +1,7 @@
 import test_tabs { css }
 import server/scenarios
-import ./bulls { outside_bull }
-import ./herds { served, working_bull }
+import ./helpers { outside_bull, rancher, served, working_bull }
 import ./main { play }
-import ./ranches { rancher }
 
 with scenarios, test_tabs
 

@@ -2,41 +2,11 @@ import test_tabs { BrowserTab, css, role }
 import extra/data_table { Query }
 import server/scenarios { TestClient }
 import ./account { joined }
+import ./helpers { new_bull, outside_bull, pick, rancher }
 import ./main { play }
-import ./ranches { rancher }
 import ./herd_book
 
 with scenarios
-
-// A bull whose number is made from his name, as in "Atlas-1".
-pub fn new_bull(name: BullName, born: Year, father_id: Text? = none) -> NewBull {
-  NewBull {
-    name,
-    number: "{name}-1",
-    breed: "Angus",
-    born,
-    father: if father_id is some(id) { :listed(id) } else { :unknown },
-    is_on_ranch: true,
-  }
-}
-
-// Records a bull who is on no ranch, and returns his id.
-pub fn outside_bull(
-  member: TestClient,
-  name: BullName,
-  born: Year,
-  father_id: Text? = none,
-) -> Text {
-  member.send(Server.bulls.record(NewBull {
-    ..new_bull(name, born, father_id),
-    is_on_ranch: false,
-  }))
-}
-
-pub fn pick(tab: BrowserTab, field: Str, name: Str) {
-  tab.type(field, name)
-  tab.click(role(:option, "{name} · {name}-1"))
-}
 
 fn start_form(tab: BrowserTab, name: Str, born: Str) {
   tab.visit("/new-bull")

@@ -2,20 +2,13 @@ import test_tabs { css }
 import server/scenarios { TestClient }
 import ./account { signed_in }
 import ./association { Association, association }
-import ./herds { herd_of }
+import ./helpers { dispute, give_role }
 import ./main { play }
 import ./roles { Role }
-import ./people
 import ./trading { trader }
 import ./trades
 
 with scenarios
-
-// Raises a dispute, and returns its id.
-pub fn dispute(member: TestClient, bull_id: Str) -> Text {
-  member.send(Server.disputes.raise(bull_id, "His papers say otherwise."))
-  member.send(Server.disputes.about(bull_id))[0].id
-}
 
 test "a dispute flags a bull's matches both ways, until it's withdrawn" with test_tabs {
   play(() => {
@@ -97,7 +90,7 @@ test "on a bull's page, a higher role is offered all that a rancher is, and that
       "/bulls/{if is_away { atlas } else { ann.bull_id }}",
     )
     as_rancher = offered_at(member, path)
-    signed_in("admin").send(Server.people.set_role(herd_of(member).ranch.id, role))
+    give_role(member, role)
     in_role = offered_at(member, path)
     expect as_rancher.has("Dispute pedigree") and as_rancher.filter(it => not in_role.has(it)) == []
   })

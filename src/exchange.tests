@@ -5,22 +5,24 @@ import calls { Edit, Seen }
 import random { Rng }
 import server/scenarios { Checkpoint, TestClient, checkpoint, kill, move_clock, start, wait }
 import ./account { signed_in }
-import ./bulls { NewBull, new_bull }
+import ./bulls { NewBull }
 import ./cards { BullCard, Years }
-import ./disputes { dispute }
+import ./disputes
 import ./fit { Fit, Tie }
 import ./handover
-import ./health { record_test }
-import ./herds { herd_of, served }
-import ./keeping { page_of, redescribe, sell }
+import ./health
+import ./helpers {
+  dispute, herd_of, latest_request, new_bull, page_of, pedigree_of, rancher, record_test,
+  redescribe, sell, served, swaps_in,
+}
+import ./keeping
 import ./main { play }
-import ./matches { Matches, swaps_in }
+import ./matches { Matches }
 import ./messages
 import ./model { Action, Animal, Exam, Model, bull_count, ranch_count }
 import ./offers
-import ./ranches { rancher }
-import ./requests { RequestLists, latest_request }
-import ./rulings { Pedigree, pedigree_of }
+import ./requests { RequestLists }
+import ./rulings { Pedigree }
 import ./sires
 import ./swaps { Swap }
 import ./trades

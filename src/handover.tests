@@ -4,18 +4,18 @@ import server/scenarios { checkpoint, kill, move_clock, start, wait }
 import ./account { signed_in }
 import ./association { Association, association }
 import ./cards { Years }
-import ./health { day, make_secretary, pass_both, record_test }
-import ./herds { herd_of }
-import ./keeping { page_of, redescribe, sell }
+import ./health
+import ./helpers {
+  amend, ask_for, count_to, day, give_role, herd_of, last_to, page_of, pass_both, record_test,
+  redescribe, sell,
+}
 import ./main { play }
 import ./matches { offered_bull }
 import ./messages
-import ./notices { count_to, last_to }
 import ./offers
 import ./people
 import ./records { Outcome }
-import ./requests { ask_for }
-import ./rulings { amend }
+import ./requests
 import ./sires
 import ./trading { Trader }
 
@@ -161,7 +161,7 @@ test "trich ends an agreed trade, and follows a bull until another secretary str
     bo.client.send(Server.requests.approve(ask_for(cy, cash)))
     buyer = Trader { client: cy, bull_id: cash }
     expect buyer.offer() fails e and e.message.contains("failed a trich test")
-    make_secretary(cy)
+    give_role(cy, :secretary)
     striking = Server.health.strike_out(cash, failure, "The lab mixed them up.")
     expect cy.send(striking) fails e and e.kind is :forbidden
     sue.send(striking)

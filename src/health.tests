@@ -3,48 +3,18 @@ import test_tabs { css }
 import server/scenarios { TestClient, move_clock }
 import ./account { signed_in }
 import ./association { Association, association }
-import ./herds { herd_of, working_bull }
-import ./keeping { page_of, sell }
+import ./helpers {
+  amend, ask_for, day, give_role, page_of, pass_both, record_test, sell, working_bull,
+}
+import ./keeping
 import ./main { play }
 import ./matches { offered_bull }
-import ./requests { ask_for }
-import ./rulings { amend }
+import ./requests
 import ./offers
-import ./people
 import ./trading
 import ./trades
 
 with scenarios
-
-// Day 0 is March 1, 2027, on which a scene starts.
-pub fn day(number: Int) -> time.Date {
-  time.Date.of(2027, 3, 1)?.plus_days(number) else panic("it's a date")
-}
-
-// Returns the test's id.
-pub fn record_test(
-  member: TestClient,
-  bull_id: Str,
-  kind: TestKind,
-  outcome: Outcome,
-  on: Int = 0,
-) -> Text {
-  member.send(Server.health.record(bull_id, NewTest {
-    kind,
-    date: day(on),
-    outcome,
-    vet: "Dr. Lee",
-  }))
-}
-
-// Records a pass of each kind.
-pub fn pass_both(member: TestClient, bull_id: Str, on: Int = 0) {
-  for kind in TestKind.all { _ = record_test(member, bull_id, kind, :passed, on: on) }
-}
-
-pub fn make_secretary(rancher: TestClient) {
-  signed_in("admin").send(Server.people.set_role(herd_of(rancher).ranch.id, :secretary))
-}
 
 test "a rancher records a test, and every member sees it" with test_tabs {
   play(() => {
@@ -116,7 +86,7 @@ test "a secretary who isn't his keeper strikes out a test, once, and it stays sh
     Association { ann, cy, sue, .. } = association()
     id = record_test(ann.client, ann.bull_id, :soundness, :failed)
     striking = Server.health.strike_out(ann.bull_id, id, "No.")
-    make_secretary(ann.client)
+    give_role(ann.client, :secretary)
     for other in [ann.client, cy] {
       expect other.send(striking) fails e and e.kind is :forbidden
       expect other.open_tab("/bulls/{ann.bull_id}").count(css(".tests button")) == 0
@@ -137,7 +107,7 @@ test "a secretary can't strike out a test that they recorded, even once the bull
   play(() => {
     Association { ann, bo, sue, .. } = association()
     boone = ann.bull_id
-    make_secretary(ann.client)
+    give_role(ann.client, :secretary)
     hers = record_test(ann.client, boone, :trich, :failed)
     sell(ann.client, boone)
     ann.client.send(Server.requests.approve(ask_for(bo.client, boone)))
@@ -162,7 +132,7 @@ test "a secretary can't strike out a test that they recorded, even once the bull
 test "a secretary whose ranch is only trading for a bull can strike out his test" {
   play(() => {
     Association { ann, bo, .. } = association()
-    make_secretary(ann.client)
+    give_role(ann.client, :secretary)
     _ = ann.agree_with(bo)
     id = record_test(bo.client, bo.bull_id, :soundness, :failed)
     expect page_of(ann.client, bo.bull_id).tests[0].may_strike

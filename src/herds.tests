@@ -1,35 +1,12 @@
 import calls { Edit, Seen }
 import test_tabs { css }
 import server/scenarios { TestClient }
-import ./bulls { NewBull, new_bull, outside_bull, pick }
+import ./bulls { NewBull }
+import ./helpers { herd_of, new_bull, outside_bull, pick, rancher, served, working_bull }
 import ./main { play }
-import ./ranches { RanchDetails, rancher }
-import ./records { BullName, Year }
 import ./sires
 
 with scenarios
-
-// Records a bull who has served the rancher's herd since `first_year`, and returns his id.
-pub fn working_bull(
-  member: TestClient,
-  name: BullName,
-  first_year: Year,
-  father_id: Text? = none,
-) -> Text {
-  member.send(Server.bulls.record(NewBull {
-    ..new_bull(name, first_year - 1, father_id),
-    first_year,
-  }))
-}
-
-// Lists a bull among the herd's past sires, for the year that's given.
-pub fn served(member: TestClient, bull_id: Str, year: Year) {
-  member.send(Server.sires.add(bull_id, Years { first_year: year, last_year: year }))
-}
-
-pub fn herd_of(member: TestClient) -> Herd {
-  member.send(Server.herds.mine()) else panic("no ranch")
-}
 
 // A scene starts in 2027.
 test "each bull's tile says when he has to go, and the most urgent come first" with test_tabs {

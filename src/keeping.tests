@@ -3,29 +3,15 @@ import server/scenarios { TestClient, move_clock }
 import ./access { BullAction }
 import ./account { joined, signed_in }
 import ./association { Association, association, old_tom }
-import ./bull_page { BullPage }
-import ./bulls { new_bull, outside_bull, pick }
-import ./health { record_test }
-import ./herds { herd_of, served, working_bull }
+import ./bulls
+import ./helpers {
+  give_role, herd_of, new_bull, outside_bull, page_of, pick, rancher, record_test, redescribe, sell,
+  served, working_bull,
+}
 import ./main { play }
-import ./ranches { rancher }
 import ./offers
-import ./people
 
 with scenarios
-
-pub fn page_of(member: TestClient, id: Str) -> BullPage { member.send(Server.bull_page.show(id)) }
-
-pub fn sell(member: TestClient, id: Str) {
-  member.send(Server.keeping.mark_gone(id, Seen.of(Text(page_of(member, id).ranch?.id else ""))))
-}
-
-pub fn redescribe(member: TestClient, id: Str, change: fn(edit Description)) {
-  was = page_of(member, id).description
-  var new = copy was
-  change(edit new)
-  _ = member.send(Server.keeping.describe(id, Edit.of(was, new)))
-}
 
 test "a bull is renamed, given a father, sold, and taken in by his buyer" with test_tabs {
   play(() => {
@@ -82,7 +68,7 @@ test "asking to take in another's bull gives a stranger no hold on him" {
 test "a secretary with a ranch can't take a bull by recording that he has left" {
   play(() => {
     Association { ann, cy, .. } = association()
-    signed_in("admin").send(Server.people.set_role(herd_of(cy).ranch.id, :secretary))
+    give_role(cy, :secretary)
     sell(cy, ann.bull_id)
     cy.send(Server.keeping.take_in(ann.bull_id))
     expect herd_of(cy).bulls.is_empty()

@@ -3,11 +3,13 @@ import test_tabs { css }
 import server/scenarios { TestClient, kill, start }
 import ./account { signed_in }
 import ./association { Association, association }
-import ./bulls { NewBull, new_bull, outside_bull }
-import ./herds { herd_of, served, working_bull }
-import ./keeping { page_of, sell }
+import ./bulls { NewBull }
+import ./helpers {
+  herd_of, new_bull, outside_bull, page_of, rancher, sell, served, suggested_to, swaps_in,
+  working_bull,
+}
+import ./keeping
 import ./main { play }
-import ./ranches { rancher }
 import ./records { BullName }
 import ./offers
 import ./people
@@ -22,17 +24,6 @@ pub fn offered_bull(member: TestClient, name: BullName, father_id: Text? = none)
   id = working_bull(member, name, 2024, father)
   member.send(Server.offers.set_offered(id, true))
   id
-}
-
-// These are for the first bull that they offer.
-pub fn suggested_to(member: TestClient) -> List<Text> {
-  first = member.send(Server.matches.find(none)).my_bulls.first()?.id else return []
-  member.send(Server.matches.find(Text(first))).suggested.map(swap => swap.theirs.name)
-}
-
-// Those that are ruled out come last.
-pub fn swaps_in(found: Matches) -> List<Swap> {
-  (found.suggested + found.ruled_out).map(it => found.swap(it) else panic("it's incomplete"))
 }
 
 test "a rancher offers a bull, and sees each match and each refusal explained" with test_tabs {

@@ -1,8 +1,8 @@
 import test_tabs { css }
 import server/scenarios { becomes_true }
 import ./account { signed_in }
+import ./helpers { rancher }
 import ./main { play }
-import ./ranches { rancher }
 import ./trading { trader }
 
 with scenarios

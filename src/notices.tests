@@ -1,25 +1,10 @@
 import server/scenarios { Checkpoint, checkpoint, last_as_reply, wait }
+import ./helpers { count_to, last_to }
 import ./main { play }
 import ./messages
 import ./trading { trader }
 
 with scenarios
-
-pub fn count_to(name: Str, since: Checkpoint) -> Int {
-  wait(20s)
-  since.outgoing_calls("MAIL {name}@example.com").size
-}
-
-pub fn last_to(name: Str, since: Checkpoint) -> List<Text> {
-  wait(20s)
-  last_as_reply(since.outgoing_calls("MAIL {name}@example.com")).body.lines().map(it => Text(it))
-}
-
-// The first line of each email that they've been sent.
-pub fn all_to(name: Str, since: Checkpoint) -> List<Text> {
-  wait(20s)
-  since.outgoing_calls("MAIL {name}@example.com").map(it => Text(it.body.lines()[0]))
-}
 
 test "each rancher is mailed what the other has done, with a link to the trade" {
   play(() => {

@@ -1,4 +1,4 @@
-import ./health { day }
+import ./helpers { day }
 import ./records { Bull, Strike }
 
 // The ages are on both sides of each limit.

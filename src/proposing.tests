@@ -2,10 +2,8 @@
 import test_tabs { BrowserTab, css }
 import server/scenarios { checkpoint, wait }
 import ./association { FiveOffers, five_offers, offering }
-import ./disputes { dispute }
-import ./keeping { redescribe, sell }
+import ./helpers { count_to, dispute, redescribe, sell }
 import ./main { play }
-import ./notices { count_to }
 import ./offers
 import ./trades
 import ./trading { Trader }

@@ -1,14 +1,8 @@
 import test_tabs { css, open_tab }
 import server/scenarios { TestClient, anonymous }
 import ./account { join_by_form, joined }
+import ./helpers { rancher }
 import ./main { play }
-
-// Returns someone who has joined, and has set up a ranch such as "ann's ranch".
-pub fn rancher(name: Str) -> TestClient {
-  member = joined(name)
-  member.send(Server.ranches.set_up(RanchDetails { name: "{name}'s ranch", place: "Ely, Nevada" }))
-  member
-}
 
 test "a newcomer sets up their ranch, and later renames it" with scenarios, test_tabs {
   play(() => {

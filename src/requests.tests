@@ -4,24 +4,14 @@ import test_tabs { css }
 import server/scenarios { TestClient, becomes_true, checkpoint, kill, start, wait }
 import ./account { joined, signed_in }
 import ./association { Association, association, old_tom }
-import ./bulls { outside_bull }
 import ./cards { Years }
-import ./herds { herd_of }
-import ./keeping { page_of, sell }
+import ./helpers { ask_for, give_role, herd_of, outside_bull, page_of, sell }
+import ./keeping
 import ./main { play }
-import ./people
 import ./roles { Role }
 import ./sires
 
 with scenarios
-
-pub fn latest_request(member: TestClient) -> Text { member.send(Server.requests.list()).own[0].id }
-
-// Asks to take in another's bull, and returns the request's id.
-pub fn ask_for(member: TestClient, bull_id: Str) -> Text {
-  member.send(Server.keeping.take_in(bull_id))
-  latest_request(member)
-}
 
 fn endings(member: TestClient) -> List<Text> {
   member.send(Server.requests.list()).own.map(it => "{it.bull_name}: {it.ending else "Waiting."}")
@@ -93,7 +83,7 @@ test "not even a secretary or an admin approves their own, and a keeper needs no
   role = each(Role.secretary, :admin)
   play(() => {
     Association { ann, cy, .. } = association()
-    signed_in("admin").send(Server.people.set_role(herd_of(cy).ranch.id, role))
+    give_role(cy, role)
     sell(cy, ann.bull_id)
     id = ask_for(cy, ann.bull_id)
     expect to_answer(cy).is_empty()

@@ -1,12 +1,12 @@
 import extra/data_table
 import server/scenarios { TestClient }
-import ./bulls { outside_bull }
-import ./disputes { dispute }
-import ./herds { herd_of, working_bull }
-import ./keeping { page_of }
+import ./disputes
+import ./helpers { dispute, herd_of, outside_bull, page_of, rancher, working_bull }
+import ./herds
+import ./keeping
 import ./main { play }
 import ./privacy { Query }
-import ./ranches { rancher }
+import ./ranches
 import ./trading { Trader, trader }
 
 with scenarios

@@ -2,32 +2,20 @@ import test_tabs { css }
 import server/scenarios { TestClient, move_clock }
 import ./account { signed_in }
 import ./association { old_tom }
-import ./bulls { outside_bull, pick }
 import ./cards { Years }
-import ./disputes { dispute }
-import ./herds { herd_of, served }
-import ./keeping { page_of }
+import ./disputes
+import ./helpers {
+  amend, dispute, herd_of, outside_bull, page_of, pedigree_of, pick, rancher, served, set_years,
+  suggested_to, years_of,
+}
+import ./keeping
 import ./main { play }
-import ./matches { suggested_to }
 import ./people { invited }
-import ./ranches { rancher }
 import ./trading { trader }
 
 with scenarios
 
 fn secretary() -> TestClient { invited("sue", :secretary).0 }
-
-pub fn pedigree_of(member: TestClient, id: Str) -> Pedigree {
-  bull = page_of(member, id).bull
-  Pedigree { number: bull.number, born: bull.born, father_id: bull.father.map(it => it.id) }
-}
-
-pub fn amend(member: TestClient, id: Str, change: fn(edit Pedigree)) {
-  was = pedigree_of(member, id)
-  var new = copy was
-  change(edit new)
-  _ = member.send(Server.rulings.correct(id, none, Edit.of(was, new), "DNA."))
-}
 
 test "the secretary corrects a father, which rules out a trade that was proposed" with test_tabs {
   play(() => {
@@ -131,14 +119,6 @@ test "no ranch's list of sires stops the secretary from recording a bull's true 
       "from 2023 to 2025. Earlier years of service were moved to 2025. DNA."
     )
   })
-}
-
-pub fn years_of(member: TestClient, bull_id: Str) -> Years {
-  herd_of(member).sires.first_where(it => it.bull.id == bull_id)?.years else panic("he's a sire")
-}
-
-pub fn set_years(member: TestClient, bull_id: Str, years: Years) {
-  _ = member.send(Server.sires.change_years(bull_id, Edit.of(years_of(member, bull_id), years)))
 }
 
 test "a correction that makes a bull older again puts back the years that were moved" {

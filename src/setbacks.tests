@@ -4,17 +4,17 @@ import tasks
 import test_tabs { css }
 import server/scenarios { checkpoint, kill, set_peer, start, wait }
 import ./association { FiveOffers, five_offers }
-import ./bulls { NewBull, new_bull }
-import ./disputes { dispute }
+import ./bulls { NewBull }
+import ./disputes
 import ./handover
-import ./health { record_test }
-import ./herds { herd_of, served }
-import ./keeping { page_of, sell }
+import ./helpers {
+  all_to, amend, dispute, herd_of, last_to, new_bull, page_of, record_test, sell, served,
+}
+import ./keeping
 import ./main { play }
 import ./messages
-import ./notices { all_to, last_to }
 import ./people
-import ./rulings { amend }
+import ./rulings
 import ./trades
 
 with scenarios

@@ -3,11 +3,9 @@
 import random { Rng }
 import server/scenarios { TestClient, kill, start }
 import ./account { signed_in }
-import ./bulls { outside_bull }
-import ./keeping { sell }
+import ./helpers { amend, outside_bull, rancher, sell, set_years, years_of }
+import ./keeping
 import ./main { play }
-import ./ranches { rancher }
-import ./rulings { amend, set_years, years_of }
 
 with scenarios
 

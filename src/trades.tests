@@ -1,9 +1,6 @@
 import test_tabs { css }
 import server/scenarios { becomes_true, wait }
-import ./bulls { outside_bull }
-import ./health { pass_both }
-import ./herds { served }
-import ./keeping { page_of, sell }
+import ./helpers { outside_bull, page_of, pass_both, sell, served }
 import ./main { play }
 import ./trading { trader }
 

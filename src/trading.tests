@@ -3,18 +3,17 @@ import tasks
 import server/scenarios { TestClient, kill, move_clock, start, wait }
 import ./account { signed_in }
 import ./association { Association, association }
-import ./bulls { new_bull, outside_bull }
-import ./disputes { dispute }
+import ./bulls
 import ./handover
-import ./health { pass_both }
-import ./herds { herd_of, served }
-import ./keeping { Description, page_of, redescribe, sell }
+import ./helpers {
+  amend, dispute, herd_of, new_bull, outside_bull, page_of, pass_both, rancher, redescribe, sell,
+  served, suggested_to, swaps_in,
+}
+import ./keeping { Description }
 import ./main { play }
-import ./matches { offered_bull, suggested_to, swaps_in }
+import ./matches { offered_bull }
 import ./offers
-import ./ranches { rancher }
 import ./records { BullName, Event }
-import ./rulings { amend }
 import ./trades { Phase }
 
 with scenarios

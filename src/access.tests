@@ -4,13 +4,11 @@ import server/access_test { Customer }
 import server/scenarios { TestClient, anonymous }
 import server/two_worlds
 import ./account { joined, signed_in }
-import ./association { offering }
-import ./helpers {
-  ask_for, dispute, new_bull, outside_bull, page_of, pass_both, rancher, record_test, served,
-  working_bull,
-}
+import ./association { Association, association }
+import ./helpers { acceptance_by, ask_for, confirmation_by, dispute, new_bull, outside_bull, page_of, pass_both, rancher, record_test, served, working_bull }
 import ./main { play }
 import ./messages
+import ./offered_bulls { OfferedBull, offered_bull }
 import ./people { invitation_code, invited }
 import ./bulls { NewBull, UnlistedFather }
 import ./cards { Years }
@@ -22,10 +20,9 @@ import ./disputes
 import ./health
 import ./bull_page { BullPage }
 import ./keeping { Description }
-import ./matches { offered_bull }
 import ./offers
 import ./swaps { Swap }
-import ./trading { Trader, trader }
+import ./trading
 import ./handover
 
 // This fails if a user can see or change what's another's, or use what's only for staff. It finds
@@ -53,91 +50,96 @@ test "each route keeps users apart" with scenarios {
 test "only staff can tell what a member's email address is" with scenarios {
   set_time_limit(20m)
   two_worlds.run(play, worlds => {
-    (admin, bo, cy) = (signed_in("admin"), trader("bo", "Cash"), trader("cy", "Drifter"))
+    Association { bo, cy, cash, .. } = association()
+    (admin, drifter) = (signed_in("admin"), offered_bull(cy, "Drifter"))
     _ = worlds.secretly_either(
       owner: admin,
-      outsiders: [bo.client, anonymous()],
-      () => admin.post_call(Server.people.invite("Ann", "ann@example.com", :rancher)),
-      () => admin.post_call(Server.people.invite("Ann", "amy@example.com", :rancher)),
+      outsiders: [bo, anonymous()],
+      () => admin.post_call(Server.people.invite("Di", "di@example.com", :rancher)),
+      () => admin.post_call(Server.people.invite("Di", "do@example.com", :rancher)),
     )
 
-    try_hard_writes([bo.client, anonymous()], bo, cy)
+    try_hard_writes([bo, anonymous()], cash, drifter)
   })
 }
 
 test "only a trade's two ranches can tell what's said about it" with scenarios {
   set_time_limit(20m)
   two_worlds.run(play, worlds => {
-    (ann, bo, cy) = (trader("ann", "Boone"), trader("bo", "Cash"), trader("cy", "Drifter"))
-    (id, admin) = (ann.propose_to(bo), signed_in("admin"))
+    Association { ann, cy, boone, cash, .. } = association()
+    drifter = offered_bull(cy, "Drifter")
+    (id, admin) = (boone.propose_for(cash), signed_in("admin"))
     _ = worlds.secretly_either(
-      owner: ann.client,
-      outsiders: [cy.client, admin],
-      () => ann.client.post_call(Server.messages.send(id, "The gate code is 1111")),
-      () => ann.client.post_call(Server.messages.send(id, "The gate code is 2222")),
+      owner: ann,
+      outsiders: [cy, admin],
+      () => ann.post_call(Server.messages.send(id, "The gate code is 1111")),
+      () => ann.post_call(Server.messages.send(id, "The gate code is 2222")),
     )
 
-    try_hard_writes([admin, cy.client], cy, ann, id)
+    try_hard_writes([admin, cy], drifter, boone, id)
   })
 }
 
 test "only its two ranches can tell that a trade has been proposed" with scenarios {
   set_time_limit(20m)
   two_worlds.run(play, worlds => {
-    (ann, bo, cy) = (trader("ann", "Boone"), trader("bo", "Cash"), trader("cy", "Drifter"))
-    (proposal, admin) = (Server.trading.propose(Seen.of(ann.swap_with(bo))), signed_in("admin"))
+    Association { ann, cy, boone, cash, .. } = association()
+    drifter = offered_bull(cy, "Drifter")
+    (proposal, admin) = (Server.trading.propose(Seen.of(boone.swap_with(cash))), signed_in("admin"))
     reply = worlds.secretly(
-      owner: ann.client,
-      outsiders: [cy.client, admin],
-      () => ann.client.post_call(proposal),
+      owner: ann,
+      outsiders: [cy, admin],
+      () => ann.post_call(proposal),
     )
-    try_hard_writes([admin, cy.client], cy, ann, json.decode<Text>(reply.body))
+    try_hard_writes([admin, cy], drifter, boone, json.decode<Text>(reply.body))
   })
 }
 
 test "others can't tell an agreed trade from two offers that have ended" with scenarios {
   set_time_limit(20m)
   two_worlds.run(play, worlds => {
-    (ann, bo, cy) = (trader("ann", "Boone"), trader("bo", "Cash"), trader("cy", "Drifter"))
-    (id, admin, old_screen) = (ann.propose_to(bo), signed_in("admin"), cy.swap_with(ann))
-    acceptance = bo.acceptance(id)
+    Association { ann, bo, cy, boone, cash, .. } = association()
+    drifter = offered_bull(cy, "Drifter")
+    (id, admin, old_screen) = (boone.propose_for(cash), signed_in("admin"), drifter.swap_with(boone))
+    acceptance = acceptance_by(bo, id)
     _ = worlds.secretly_either(
-      owner: bo.client,
-      outsiders: [cy.client, admin],
-      () => bo.client.post_call(acceptance),
+      owner: bo,
+      outsiders: [cy, admin],
+      () => bo.post_call(acceptance),
       () => {
-        ann.client.send(Server.offers.set_offered(ann.bull_id, false))
-        bo.client.post_call(Server.offers.set_offered(bo.bull_id, false))
+        ann.send(Server.offers.set_offered(boone.id, false))
+        bo.post_call(Server.offers.set_offered(cash.id, false))
       },
     )
 
-    for outsider in [admin, cy.client] {
+    for outsider in [admin, cy] {
       _ = outsider.post_call(Server.trading.decline(id))
       _ = outsider.post_call(Server.messages.send(id, "Hello"))
     }
 
-    try_hard_writes([admin, cy.client], cy, ann, id, old_screen)
+    try_hard_writes([admin, cy], drifter, boone, id, old_screen)
   })
 }
 
 test "whoever raises a dispute can't tell that it has canceled a confirmation" with scenarios {
   set_time_limit(20m)
   two_worlds.run(play, worlds => {
-    (ann, bo, cy) = (trader("ann", "Boone"), trader("bo", "Cash"), trader("cy", "Drifter"))
-    old_screen = cy.swap_with(bo)
-    id = ann.agree_with(bo)
-    for party in [ann, bo] { pass_both(party.client, party.bull_id) }
-    confirmation = ann.confirmation(id)
+    Association { ann, cy, boone, cash, .. } = association()
+    drifter = offered_bull(cy, "Drifter")
+    old_screen = drifter.swap_with(cash)
+    id = boone.agree_for(cash)
+    for bull in [boone, cash] { pass_both(bull.rancher, bull.id) }
+    confirmation = confirmation_by(ann, id)
     _ = worlds.secretly(
-      owner: ann.client,
-      outsiders: [cy.client],
-      () => ann.client.post_call(confirmation),
+      owner: ann,
+      outsiders: [cy],
+      () => ann.post_call(confirmation),
     )
 
-    _ = cy.client.post_call(Server.disputes.raise(ann.bull_id, "He's by Zeus."))
-    _ = cy.client.post_call(Server.trading.decline(id))
-    _ = cy.client.post_call(Server.trading.withdraw(id))
-    try_hard_writes([cy.client], cy, bo, id, old_screen)
+    _ = cy.post_call(Server.disputes.raise(boone.id, "He's by Zeus."))
+    _ = cy.post_call(Server.trading.decline(id))
+    _ = cy.post_call(Server.trading.withdraw(id))
+    try_hard_writes([cy], drifter, cash, id, old_screen)
   })
 }
 
@@ -145,43 +147,39 @@ test "whoever raises a dispute can't tell that it has canceled a confirmation" w
 test "a flag for promised kin doesn't give an agreed trade away to a third ranch" with scenarios {
   set_time_limit(20m)
   two_worlds.run(play, worlds => {
-    (ann, bo) = (trader("ann", "Boone"), trader("bo", "Cash"))
-    clay = offering(rancher("cy"), "Clay", bo.father_id())
-    dan = offering(ann.client, "Dan", ann.father_id())
-    (id, old_screen) = (ann.propose_to(bo), clay.swap_with(dan))
-    acceptance = bo.acceptance(id)
+    Association { ann, bo, cy, boone, cash, atlas, zeus, .. } = association()
+    clay = offered_bull(cy, "Clay", zeus)
+    dan = offered_bull(ann, "Dan", atlas)
+    (id, old_screen) = (boone.propose_for(cash), clay.swap_with(dan))
+    acceptance = acceptance_by(bo, id)
     _ = worlds.secretly_either(
-      owner: bo.client,
-      outsiders: [clay.client],
-      () => bo.client.post_call(acceptance),
+      owner: bo,
+      outsiders: [cy],
+      () => bo.post_call(acceptance),
       () => {
-        ann.client.send(Server.offers.set_offered(ann.bull_id, false))
-        bo.client.post_call(Server.offers.set_offered(bo.bull_id, false))
+        ann.send(Server.offers.set_offered(boone.id, false))
+        bo.post_call(Server.offers.set_offered(cash.id, false))
       },
     )
 
-    _ = clay.client.post_call(Server.trading.decline(id))
-    try_hard_writes([clay.client], clay, dan, id, old_screen)
+    _ = cy.post_call(Server.trading.decline(id))
+    try_hard_writes([cy], clay, dan, id, old_screen)
   })
 }
 
-fn Trader.father_id(self) -> Text {
-  page_of(@client, @bull_id).bull.father?.id else panic("a trader's bull has a father")
-}
-
 // two_worlds can't make up these writes, whose arguments have to agree with one another. So each
-// outsider sends them here, aimed at the bull of `target`, and at the trade that has the secret.
-// `own` is the outsider who has a ranch, and so can propose a trade for that bull. If he's not on
+// outsider sends them here, aimed at `target`, and at the trade that has the secret.
+// `own` is an outsider's bull, who can be proposed for `target`. If `target` isn't on
 // offer, that takes an old screen.
 fn try_hard_writes(
   outsiders: [TestClient],
-  own: Trader,
-  target: Trader,
+  own: OfferedBull,
+  target: OfferedBull,
   trade_id: Str = "none",
   old_screen: Swap? = none,
 ) {
-  id = target.bull_id
-  BullPage { bull: card, description, .. } = page_of(own.client, id)
+  id = target.id
+  BullPage { bull: card, description, .. } = page_of(own.rancher, id)
   (years, longer) =
     (Years { first_year: 2025, last_year: 2025 }, Years { first_year: 2025, last_year: 2026 })
   pedigree = Pedigree {
@@ -190,8 +188,8 @@ fn try_hard_writes(
     father_id: card.father.map(it => it.id),
   }
 
-  (admin, dispute_id) = (signed_in("admin"), dispute(own.client, id))
-  test_id = record_test(target.client, id, :soundness, :failed)
+  (admin, dispute_id) = (signed_in("admin"), dispute(own.rancher, id))
+  test_id = record_test(target.rancher, id, :soundness, :failed)
   for i, outsider in outsiders {
     _ = outsider.post_call(Server.bulls.record(NewBull {
       ..new_bull("Calf{i}", 2026, id),
@@ -202,7 +200,7 @@ fn try_hard_writes(
     _ = outsider.post_call(Server.sires.change_years(id, Edit.of(years, longer)))
     _ = outsider.post_call(Server.sires.remove(id, Seen.of(longer)))
 
-    stray = outside_bull(own.client, "Stray{i}", 2026)
+    stray = outside_bull(own.rancher, "Stray{i}", 2026)
     _ = outsider.post_call(Server.keeping.name_father(stray, :listed(id)))
     _ = outsider.post_call(Server.keeping.delete(Seen.of(card)))
     _ = outsider.post_call(Server.keeping.describe(id, Edit.of(description, Description {
@@ -280,24 +278,21 @@ fn keep_records(user: TestClient, name: Str) {
 
 // Takes proposals to each of their endings, and leaves one agreed and one open.
 fn make_trades(user: TestClient, partner: TestClient, name: Str) {
-  first = Trader { client: user, bull_id: offered_bull(user, "{name}'s first") }
-  second = Trader { client: partner, bull_id: offered_bull(partner, "{name}'s second") }
-  user.send(Server.trading.withdraw(first.propose_to(second)))
-  user.send(Server.trading.decline(second.propose_to(first)))
-  second.trade_with(first)
+  first = offered_bull(user, "{name}'s first")
+  second = offered_bull(partner, "{name}'s second")
+  user.send(Server.trading.withdraw(first.propose_for(second)))
+  user.send(Server.trading.decline(second.propose_for(first)))
+  _ = second.trade_for(first)
 
-  fifth = Trader { client: user, bull_id: offered_bull(user, "{name}'s fifth") }
-  sixth = Trader { client: partner, bull_id: offered_bull(partner, "{name}'s sixth") }
-  user.send(Server.handover.call_off(sixth.agree_with(fifth), "{name}'s trailer broke."))
-  for party in [fifth, sixth] {
-    party.client.send(Server.offers.set_offered(party.bull_id, true))
-  }
+  fifth = offered_bull(user, "{name}'s fifth")
+  sixth = offered_bull(partner, "{name}'s sixth")
+  user.send(Server.handover.call_off(sixth.agree_for(fifth), "{name}'s trailer broke."))
+  for bull in [fifth, sixth] { bull.offer_again() }
+  _ = sixth.agree_for(fifth)
 
-  _ = sixth.agree_with(fifth)
-
-  third = Trader { client: user, bull_id: offered_bull(user, "{name}'s third") }
-  fourth = Trader { client: partner, bull_id: offered_bull(partner, "{name}'s fourth") }
-  user.send(Server.messages.send(fourth.propose_to(third), "Call {name} after dark."))
+  third = offered_bull(user, "{name}'s third")
+  fourth = offered_bull(partner, "{name}'s fourth")
+  user.send(Server.messages.send(fourth.propose_for(third), "Call {name} after dark."))
 }
 
 // Takes requests to each of their answers, and leaves one waiting each way.

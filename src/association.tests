@@ -1,18 +1,21 @@
-// A small association for scenes to start from. Ann offers Boone, by Atlas, and Bo offers Cash, by
-// Zeus, and that match is clear. Cy has an empty ranch, and Sue the secretary has none.
-import server/scenarios { TestClient, wait }
+// The small association that scenes start from. A person's name, such as `ann`, is always a member,
+// and a bull's name, such as `boone`, is that bull.
+import server/scenarios { TestClient, move_clock }
+import ./account { signed_in }
 import ./bulls { NewBull }
 import ./helpers { new_bull, outside_bull, rancher }
-import ./offers
+import ./offered_bulls { OfferedBull, offered_bull }
 import ./people { invited }
-import ./records { BullName, Year }
-import ./trading { Trader }
 
+// Ann offers Boone, by Atlas, and Bo offers Cash, by Zeus, and that match is clear. Cy has an empty
+// ranch, and Sue the secretary has none.
 pub data Association {
-  ann: Trader,
-  bo: Trader,
+  ann: TestClient,
+  bo: TestClient,
   cy: TestClient,
   sue: TestClient,
+  boone: OfferedBull,
+  cash: OfferedBull,
   atlas: Text,
   zeus: Text,
 }
@@ -20,55 +23,47 @@ pub data Association {
 pub fn association() -> Association {
   (ann, bo) = (rancher("ann"), rancher("bo"))
   (atlas, zeus) = (outside_bull(ann, "Atlas", 2014), outside_bull(bo, "Zeus", 2014))
-  Association {
-    ann: offering(ann, "Boone", atlas),
-    bo: offering(bo, "Cash", zeus),
-    cy: rancher("cy"),
-    sue: invited("sue", :secretary).0,
-    atlas,
-    zeus,
-  }
+  (boone, cash) = (offered_bull(ann, "Boone", atlas), offered_bull(bo, "Cash", zeus))
+  (cy, (sue, _)) = (rancher("cy"), invited("sue", :secretary))
+  Association { ann, bo, cy, sue, boone, cash, atlas, zeus }
+}
+
+// Sessions don't last, so everyone signs in again.
+pub fn Association.days_later(self, days: Int) -> Association {
+  move_clock(24h * days)
+  (ann, bo, cy, sue) = (signed_in("ann"), signed_in("bo"), signed_in("cy"), signed_in("sue"))
+  boone = OfferedBull { ..@boone, rancher: ann }
+  cash = OfferedBull { ..@cash, rancher: bo }
+  Association { ..self, ann, bo, cy, sue, boone, cash }
 }
 
 // The same, but Ann also offers Dan, by Atlas, Bo offers Ely, by Zeus, and Cy offers Rio, by Rex.
 // Every match is clear.
 pub data FiveOffers {
-  boone: Trader,
-  dan: Trader,
-  cash: Trader,
-  ely: Trader,
-  rio: Trader,
+  ann: TestClient,
+  bo: TestClient,
+  cy: TestClient,
   sue: TestClient,
+  boone: OfferedBull,
+  dan: OfferedBull,
+  cash: OfferedBull,
+  ely: OfferedBull,
+  rio: OfferedBull,
   zeus: Text,
   rex: Text,
 }
 
 pub fn five_offers() -> FiveOffers {
-  Association { ann, bo, cy, sue, atlas, zeus } = association()
-  (dan, ely) = (offering(ann.client, "Dan", atlas), offering(bo.client, "Ely", zeus))
+  Association { ann, bo, cy, sue, boone, cash, atlas, zeus } = association()
+  (dan, ely) = (offered_bull(ann, "Dan", atlas), offered_bull(bo, "Ely", zeus))
   rex = outside_bull(cy, "Rex", 2014)
-  FiveOffers { boone: ann, dan, cash: bo, ely, rio: offering(cy, "Rio", rex), sue, zeus, rex }
-}
-
-// Boone for Cash is agreed, both have passed both tests, only Ann has confirmed, and the mail about
-// that has gone. Returns the trade's id.
-pub fn FiveOffers.make_ready(self) -> Text {
-  id = @boone.agree_with(@cash)
-  @boone.confirm_first(@cash, id)
-  wait(20s)
-  id
-}
-
-pub fn offering(client: TestClient, name: BullName, father_id: Text, born: Year = 2022) -> Trader {
-  bull = NewBull { ..new_bull(name, born, father_id), first_year: 2024 }
-  bull_id = client.send(Server.bulls.record(bull))
-  client.send(Server.offers.set_offered(bull_id, true))
-  Trader { client, bull_id }
+  rio = offered_bull(cy, "Rio", rex)
+  FiveOffers { ann, bo, cy, sue, boone, dan, cash, ely, rio, zeus, rex }
 }
 
 // Ann's sire from 2014 to 2017, whose father is unknown. He's on no ranch, and she's his keeper.
-pub fn old_tom(ann: Trader) -> Text {
-  ann.client.send(Server.bulls.record(NewBull {
+pub fn old_tom(ann: TestClient) -> Text {
+  ann.send(Server.bulls.record(NewBull {
     ..new_bull("Old Tom", 2012),
     is_on_ranch: false,
     first_year: 2014,

@@ -2,46 +2,38 @@
 import calls { Seen }
 import test_tabs { css }
 import extra/data_table { Query }
-import server/scenarios { wait }
+import server/scenarios { TestClient, wait }
 import ./association { FiveOffers, five_offers }
-import ./bulls { NewBull }
-import ./helpers { dispute, new_bull, page_of, redescribe }
+import ./helpers { dispute, page_of, phase_of, redescribe }
 import ./herd_book
 import ./main { play }
-import ./offers
+import ./offered_bulls { OfferedBull, offered_bull }
 import ./records { Breed, BullName, Year }
 import ./rulings
 import ./trades
 
 with scenarios, test_tabs
 
-// Cy offers another son of Rex.
-fn FiveOffers.offer(self, name: BullName, breed: Breed, born: Year) {
-  id = @rio.client.send(Server.bulls.record(NewBull { ..new_bull(name, born, @rex), breed }))
-  @rio.client.send(Server.offers.set_offered(id, true))
-}
-
 test "an Angus's matches have an angus and an 'Angus ' above a younger Hereford" {
   play(() => {
-    five = five_offers()
-    five.offer("Low", "angus", 2021)
-    five.offer("Spa", "Angus ", 2020)
-    five.offer("Herf", "Hereford", 2023)
-    expect five.boone.client.open_tab("/matches").texts(css(".match h3"))
+    FiveOffers { ann, cy, rex, .. } = five_offers()
+    _ = offered_bull(cy, "Low", rex, born: 2021, breed: "angus", first_year: none)
+    _ = offered_bull(cy, "Spa", rex, born: 2020, breed: "Angus ", first_year: none)
+    _ = offered_bull(cy, "Herf", rex, born: 2023, breed: "Hereford", first_year: none)
+    expect ann.open_tab("/matches").texts(css(".match h3"))
       == ["Cash", "Ely", "Rio", "Low", "Spa", "Herf"]
   })
 }
 
 test "a retyped breed leaves a trade agreed and confirmed, and another breed ends it" {
   play(() => {
-    five = five_offers()
-    FiveOffers { boone, cash, .. } = five
-    id = five.make_ready()
-    redescribe(cash.client, cash.bull_id, it => { it.breed = "angus " })
-    shown = boone.client.send(Server.trades.show(id))
+    FiveOffers { ann, bo, boone, cash, .. } = five_offers()
+    id = boone.ready_for(cash)
+    redescribe(bo, cash.id, it => { it.breed = "angus " })
+    shown = ann.send(Server.trades.show(id))
     expect shown.phase is :agreed and shown.have_i_confirmed
-    redescribe(cash.client, cash.bull_id, it => { it.breed = "Red Angus" })
-    expect boone.phase(id) is :fell_through
+    redescribe(bo, cash.id, it => { it.breed = "Red Angus" })
+    expect phase_of(ann, id) is :fell_through
   })
 }
 
@@ -64,13 +56,13 @@ fn respelled(capitals: u8, gaps: [Gap; 9]) -> Breed {
 }
 
 // Each list whose bulls, or whose order, depend on breeds.
-fn FiveOffers.lists(self) -> List<List<Text>> {
-  tab = @dan.client.open_tab("/matches?bull={@dan.bull_id}")
+fn lists_by_breed(dan: OfferedBull, sue: TestClient) -> List<List<Text>> {
+  tab = dan.rancher.open_tab("/matches?bull={dan.id}")
   var lists: List<List<Text>> = [tab.texts(css(".match h3"))]
   for search in ["", "Red Angus", "redangus"] {
     tab.type("Search", search)
     lists.push(tab.texts(css(".match h3")))
-    found = @sue.send(Server.herd_book.list(Query { search, sort: "breed" }))
+    found = sue.send(Server.herd_book.list(Query { search, sort: "breed" }))
     lists.push(found.rows.map(it => it.name))
   }
 
@@ -83,39 +75,34 @@ test "however a breed is respelled, no list changes, no trade ends and no screen
 ) {
   set_time_limit(2m)
   play(() => {
-    five = five_offers()
-    FiveOffers { boone, dan, cash, ely, rio, sue, .. } = five
-    five.offer("Poll", "Red Poll", 2023)
+    FiveOffers { ann, bo, cy, sue, boone, dan, cash, ely, rio, rex, .. } = five_offers()
+    _ = offered_bull(cy, "Poll", rex, born: 2023, breed: "Red Poll", first_year: none)
     for it in [dan, cash, ely, rio] {
-      redescribe(it.client, it.bull_id, bull => { bull.breed = "Red Angus" })
+      redescribe(it.rancher, it.id, bull => { bull.breed = "Red Angus" })
     }
 
-    (doubt, card) = (dispute(sue, cash.bull_id), page_of(sue, cash.bull_id).bull)
-    (agreed, proposed) = (five.make_ready(), ely.propose_to(dan))
+    (doubt, card) = (dispute(sue, cash.id), page_of(sue, cash.id).bull)
+    (agreed, proposed) = (boone.ready_for(cash), ely.propose_for(dan))
     tabs = [
-      (cash.client.open_tab("/trades/{agreed}"), "Confirm the handover", "Confirm"),
-      (
-        dan.client.open_tab("/matches?bull={dan.bull_id}"),
-        "Propose Dan for Rio",
-        "Send the proposal",
-      ),
+      (bo.open_tab("/trades/{agreed}"), "Confirm the handover", "Confirm"),
+      (ann.open_tab("/matches?bull={dan.id}"), "Propose Dan for Rio", "Send the proposal"),
     ]
-    lists = five.lists()
+    lists = lists_by_breed(dan, sue)
     expect lists[0] == ["Rio", "Poll", "Ely"]
 
     for it in [cash, ely, rio] {
-      redescribe(it.client, it.bull_id, bull => { bull.breed = respelled(capitals, gaps) })
+      redescribe(it.rancher, it.id, bull => { bull.breed = respelled(capitals, gaps) })
     }
 
     wait(15s)
-    expect five.lists() == lists
-    expect boone.phase(agreed) is :agreed and dan.phase(proposed) is :your_turn
+    expect lists_by_breed(dan, sue) == lists
+    expect phase_of(ann, agreed) is :agreed and phase_of(ann, proposed) is :your_turn
     for (tab, button, answer) in tabs.reversed() {
       tab.click(button)
       tab.click(answer)
     }
 
-    expect rio.client.send(Server.trades.list()).size == 1 and boone.phase(agreed) is :completed
+    expect cy.send(Server.trades.list()).size == 1 and phase_of(ann, agreed) is :completed
     sue.send(Server.rulings.uphold(doubt, Seen.of(card), "It stands."))
   })
 }

@@ -5,15 +5,14 @@ import ./association { Association, association }
 import ./helpers { dispute, give_role }
 import ./main { play }
 import ./roles { Role }
-import ./trading { trader }
 import ./trades
 
 with scenarios
 
 test "a dispute flags a bull's matches both ways, until it's withdrawn" with test_tabs {
   play(() => {
-    (ann, bo) = (trader("ann", "Boone"), trader("bo", "Cash"))
-    tab = ann.client.open_tab("/bulls/{bo.bull_id}")
+    Association { ann, cash, .. } = association()
+    tab = ann.open_tab("/bulls/{cash.id}")
     tab.click("Dispute pedigree")
     tab.type("What's wrong, and how do you know?", "He looks like a son of Atlas.")
     tab.click("Send to the secretary")
@@ -36,20 +35,19 @@ test "a dispute flags a bull's matches both ways, until it's withdrawn" with tes
 
 test "a member has one open dispute about a bull, and nobody else can withdraw it" {
   play(() => {
-    (ann, bo) = (trader("ann", "Boone"), trader("bo", "Cash"))
-    id = dispute(ann.client, bo.bull_id)
-    expect dispute(ann.client, bo.bull_id) fails e
-      and e.message.contains("already with the secretary")
-    expect bo.client.send(Server.disputes.withdraw(id)) fails e and e.kind is :forbidden
-    expect not bo.client.send(Server.disputes.docket()).open[0].may_withdraw
+    Association { ann, bo, cash, .. } = association()
+    id = dispute(ann, cash.id)
+    expect dispute(ann, cash.id) fails e and e.message.contains("already with the secretary")
+    expect bo.send(Server.disputes.withdraw(id)) fails e and e.kind is :forbidden
+    expect not bo.send(Server.disputes.docket()).open[0].may_withdraw
   })
 }
 
 test "the oldest dispute is listed first, and a rancher isn't offered a ruling" with test_tabs {
   play(() => {
-    (ann, bo) = (trader("ann", "Boone"), trader("bo", "Cash"))
-    for bull_id in [bo.bull_id, ann.bull_id] { _ = dispute(ann.client, bull_id) }
-    tab = bo.client.open_tab("/disputes")
+    Association { ann, bo, boone, cash, .. } = association()
+    for bull_id in [cash.id, boone.id] { _ = dispute(ann, bull_id) }
+    tab = bo.open_tab("/disputes")
     expect tab.texts(css(".dispute h3")) == ["Cash", "Boone"]
     expect tab.count(css(".dispute button")) == 0
   })
@@ -58,24 +56,24 @@ test "the oldest dispute is listed first, and a rancher isn't offered a ruling" 
 test "a secretary disputes a pedigree from the bull's page, and rules on that dispute"
     with test_tabs {
   play(() => {
-    Association { ann, bo, sue, .. } = association()
-    anns = ann.client.open_tab("/matches")
+    Association { ann, bo, sue, cash, .. } = association()
+    anns = ann.open_tab("/matches")
     anns.click("Propose Boone for Cash")
-    tab = sue.open_tab("/bulls/{bo.bull_id}")
+    tab = sue.open_tab("/bulls/{cash.id}")
     expect tab.is_visible("Dispute pedigree") and tab.is_visible("Correct pedigree")
     tab.click("Dispute pedigree")
     tab.type("What's wrong, and how do you know?", "I'm checking his papers.")
     tab.click("Send to the secretary")
-    expect ann.client.open_tab("/matches").texts(css(".match .badge")) == ["Flagged"]
+    expect ann.open_tab("/matches").texts(css(".match .badge")) == ["Flagged"]
 
     anns.click("Send the proposal")
     expect anns.has_text(css("dialog"), "These bulls' records or flags have changed")
-    expect bo.client.send(Server.trades.list()).is_empty()
+    expect bo.send(Server.trades.list()).is_empty()
 
     tab.click("Leave it as it is")
     tab.type("Your reason", "They're in order.")
     tab.click("Close the dispute")
-    expect ann.client.open_tab("/matches").texts(css(".match .badge")) == ["No kin on record"]
+    expect ann.open_tab("/matches").texts(css(".match .badge")) == ["No kin on record"]
   })
 }
 
@@ -84,11 +82,9 @@ test "on a bull's page, a higher role is offered all that a rancher is, and that
   (role, is_keeper, is_away) =
     (Role.all[each(0..Role.all.size)], each(true, false), each(true, false))
   play(() => {
-    Association { ann, cy, atlas, .. } = association()
-    (member, path) = (
-      if is_keeper { ann.client } else { cy },
-      "/bulls/{if is_away { atlas } else { ann.bull_id }}",
-    )
+    Association { ann, cy, boone, atlas, .. } = association()
+    (member, path) =
+      (if is_keeper { ann } else { cy }, "/bulls/{if is_away { atlas } else { boone.id }}")
     as_rancher = offered_at(member, path)
     give_role(member, role)
     in_role = offered_at(member, path)

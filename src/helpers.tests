@@ -1,6 +1,5 @@
-// What a member does in a scene, as one call each. A helper that more than one file needs goes
-// here, unless it's about accounts, the starting cast or a race (see AGENTS.md).
-import calls { Edit, Seen }
+// What a member does in a scene, as one call each. AGENTS.md says where the other helpers are.
+import calls { Edit, ExportCall, Seen }
 import test_tabs { BrowserTab, role }
 import time
 import server/scenarios { Checkpoint, TestClient, last_as_reply, wait }
@@ -9,6 +8,7 @@ import ./bull_page { BullPage }
 import ./bulls { NewBull }
 import ./cards { Years }
 import ./disputes
+import ./handover
 import ./health { NewTest }
 import ./herds { Herd }
 import ./keeping { Description }
@@ -21,6 +21,8 @@ import ./roles { Role }
 import ./rulings { Pedigree }
 import ./sires
 import ./swaps { Swap }
+import ./trades { Phase }
+import ./trading
 
 // ## Ranches
 
@@ -34,6 +36,8 @@ pub fn rancher(name: Str) -> TestClient {
 pub fn herd_of(member: TestClient) -> Herd {
   member.send(Server.herds.mine()) else panic("no ranch")
 }
+
+pub fn bulls_of(member: TestClient) -> List<Text> { herd_of(member).bulls.map(it => it.bull.name) }
 
 pub fn give_role(member: TestClient, given: Role) {
   signed_in("admin").send(Server.people.set_role(herd_of(member).ranch.id, given))
@@ -181,6 +185,31 @@ pub fn suggested_to(member: TestClient) -> List<Text> {
 // Those that are ruled out come last.
 pub fn swaps_in(found: Matches) -> List<Swap> {
   (found.suggested + found.ruled_out).map(it => found.swap(it) else panic("it's incomplete"))
+}
+
+// ## Trades
+// offered_bulls.tests proposes them.
+
+// The call that the Accept button would make, from a screen that was drawn now.
+pub fn acceptance_by(member: TestClient, trade_id: Str) -> ExportCall<()> {
+  Server.trading.accept(trade_id, seen_swap(member, trade_id))
+}
+
+// Likewise for the Confirm button.
+pub fn confirmation_by(member: TestClient, trade_id: Str) -> ExportCall<()> {
+  Server.handover.confirm(trade_id, seen_swap(member, trade_id))
+}
+
+fn seen_swap(member: TestClient, trade_id: Str) -> Seen<Swap> {
+  Seen.of(member.send(Server.trades.show(trade_id)).swap else panic("it has ended"))
+}
+
+pub fn accept_trade(member: TestClient, id: Str) { member.send(acceptance_by(member, id)) }
+pub fn confirm_trade(member: TestClient, id: Str) { member.send(confirmation_by(member, id)) }
+pub fn phase_of(member: TestClient, id: Str) -> Phase { member.send(Server.trades.show(id)).phase }
+
+pub fn ending_of(member: TestClient, id: Str) -> Text? {
+  member.send(Server.trades.show(id)).ending
 }
 
 // ## Mail

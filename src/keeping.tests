@@ -53,24 +53,24 @@ test "a bull is renamed, given a father, sold, and taken in by his buyer" with t
 
 test "asking to take in another's bull gives a stranger no hold on him" {
   play(() => {
-    Association { ann, bo, cy, .. } = association()
+    Association { ann, cy, boone, cash, .. } = association()
     (tom, false_father) = (old_tom(ann), outside_bull(cy, "Nobody", 2005))
     cy.send(Server.keeping.take_in(tom))
     expect cy.send(Server.keeping.name_father(tom, :listed(false_father))) fails e
       and e.kind is :forbidden
     expect redescribe(cy, tom, it => { it.name = "Mine" }) fails e and e.kind is :forbidden
     expect herd_of(cy).sires.is_empty() and herd_of(cy).bulls.is_empty()
-    expect page_of(ann.client, tom).actions.has(:name_father)
-    expect ann.swap_with(bo).verdict is :flagged
+    expect page_of(ann, tom).actions.has(:name_father)
+    expect boone.swap_with(cash).verdict is :flagged
   })
 }
 
 test "a secretary with a ranch can't take a bull by recording that he has left" {
   play(() => {
-    Association { ann, cy, .. } = association()
+    Association { cy, boone, .. } = association()
     give_role(cy, :secretary)
-    sell(cy, ann.bull_id)
-    cy.send(Server.keeping.take_in(ann.bull_id))
+    sell(cy, boone.id)
+    cy.send(Server.keeping.take_in(boone.id))
     expect herd_of(cy).bulls.is_empty()
   })
 }

@@ -10,28 +10,18 @@ import ./helpers {
 }
 import ./keeping
 import ./main { play }
-import ./records { BullName }
-import ./offers
+import ./offered_bulls { offer, offered_bull }
 import ./people
 import ./sires
 
 with scenarios
-
-// Records and offers a bull who has served since 2024, and returns his id. Unless his father is
-// given, he has one who is nobody else's.
-pub fn offered_bull(member: TestClient, name: BullName, father_id: Text? = none) -> Text {
-  father = father_id else outside_bull(member, "Old {name}", 2015)
-  id = working_bull(member, name, 2024, father)
-  member.send(Server.offers.set_offered(id, true))
-  id
-}
 
 test "a rancher offers a bull, and sees each match and each refusal explained" with test_tabs {
   play(() => {
     (ann, bo, cy, di) = (rancher("ann"), rancher("bo"), rancher("cy"), rancher("di"))
     atlas = outside_bull(ann, "Atlas", 2015)
     _ = working_bull(ann, "Boone", 2024, atlas)
-    di.send(Server.offers.set_offered(working_bull(di, "Stray", 2026), true))
+    _ = offer(di, working_bull(di, "Stray", 2026))
     _ = (
       offered_bull(bo, "Cash"),
       working_bull(bo, "Not Offered", 2024, outside_bull(bo, "Zeus", 2015)),
@@ -76,7 +66,7 @@ test "each of a rancher's bulls has his own matches, which never include their o
     expect tab.is_visible("No other ranch is offering a bull yet.")
 
     _ = offered_bull(bo, "Cash")
-    served(bo, boone, 2023)
+    served(bo, boone.id, 2023)
     tab.reload()
     expect tab.is_visible("Every bull on offer is ruled out. The other tab says why.")
     tab.click(css(".chooser a", text: "Ember"))
@@ -86,11 +76,10 @@ test "each of a rancher's bulls has his own matches, which never include their o
 
 test "a bull is no longer suggested once he's withdrawn, or his rancher is disabled" {
   play(() => {
-    (ann, bo) = (rancher("ann"), rancher("bo"))
-    (_, cash) = (offered_bull(ann, "Boone"), offered_bull(bo, "Cash"))
+    Association { ann, bo, cash, .. } = association()
     expect suggested_to(ann) == ["Cash"]
     if each(true, false) {
-      bo.send(Server.offers.set_offered(cash, false))
+      cash.stop_offering()
     } else {
       signed_in("admin").send(Server.people.set_disabled(herd_of(bo).ranch.id, true))
     }
@@ -109,7 +98,7 @@ test "a long list has the same breed and the youngest first, 20 at a time" with 
         breed: if year == 2026 { "Hereford" } else { "Angus" },
       }
 
-      bo.send(Server.offers.set_offered(bo.send(Server.bulls.record(bull)), true))
+      _ = offer(bo, bo.send(Server.bulls.record(bull)))
     }
 
     tab = ann.open_tab("/matches")
@@ -121,9 +110,8 @@ test "a long list has the same breed and the youngest first, 20 at a time" with 
 
 test "asking for a bull whom the rancher doesn't offer gives no matches, and lists those they do" {
   play(() => {
-    (ann, bo) = (rancher("ann"), rancher("bo"))
-    (_, cash) = (offered_bull(ann, "Boone"), offered_bull(bo, "Cash"))
-    for asked in [some(cash), working_bull(ann, "Not Offered", 2024), "nobody", none] {
+    Association { ann, cash, .. } = association()
+    for asked in [some(cash.id), working_bull(ann, "Not Offered", 2024), "nobody", none] {
       found = ann.send(Server.matches.find(asked))
       expect found.chosen is none and swaps_in(found).is_empty()
       expect found.my_bulls.map(it => it.name) == ["Boone"]
@@ -139,58 +127,53 @@ fn summary(swap: Swap) -> Text {
 test "a half brother with no years on the other ranch is a flag, even once he has left"
     with test_tabs {
   play(() => {
-    Association { ann, bo, atlas, .. } = association()
-    junior = bo.client.send(Server.bulls.record(new_bull("Junior", 2025, atlas)))
-    expect summary(ann.swap_with(bo)) == "flagged, 1"
-    sell(bo.client, junior)
-    expect summary(ann.swap_with(bo)) == "flagged, 1"
+    Association { ann, bo, boone, cash, atlas, .. } = association()
+    junior = bo.send(Server.bulls.record(new_bull("Junior", 2025, atlas)))
+    expect summary(boone.swap_with(cash)) == "flagged, 1"
+    sell(bo, junior)
+    expect summary(boone.swap_with(cash)) == "flagged, 1"
     kill()
     start([])
-    expect summary(ann.swap_with(bo)) == "flagged, 1" and suggested_to(ann.client) == ["Cash"]
+    expect summary(boone.swap_with(cash)) == "flagged, 1" and suggested_to(ann) == ["Cash"]
 
-    tab = ann.client.open_tab("/matches")
+    tab = ann.open_tab("/matches")
     expect tab.texts(css(".match .badge, .outgoing li")) == [
       "Flagged",
       "His half brother Junior has stood on this ranch, with no years among its sires, and may have served there.",
     ]
 
-    served(bo.client, junior, 2026)
-    expect summary(ann.swap_with(bo)) == "ruled_out, 0"
+    served(bo, junior, 2026)
+    expect summary(boone.swap_with(cash)) == "ruled_out, 0"
   })
 }
 
 test "a half brother who was only recorded as off the ranch, or was deleted, is no flag" {
   play(() => {
-    Association { ann, bo, atlas, .. } = association()
+    Association { bo, boone, cash, atlas, .. } = association()
     if each(true, false) {
-      _ = outside_bull(bo.client, "Junior", 2025, atlas)
+      _ = outside_bull(bo, "Junior", 2025, atlas)
     } else {
-      junior = bo.client.send(Server.bulls.record(new_bull("Junior", 2025, atlas)))
-      bo.client.send(Server.keeping.delete(Seen.of(page_of(bo.client, junior).bull)))
+      junior = bo.send(Server.bulls.record(new_bull("Junior", 2025, atlas)))
+      bo.send(Server.keeping.delete(Seen.of(page_of(bo, junior).bull)))
     }
 
-    expect summary(ann.swap_with(bo)) == "clear, 0"
+    expect summary(boone.swap_with(cash)) == "clear, 0"
   })
 }
 
 test "a bull who was traded away and taken off the list of sires is flagged on his way back"
     with test_tabs {
   play(() => {
-    Association { ann, bo, .. } = association()
-    ann.trade_with(bo)
-    years = herd_of(ann.client).sires[0].years
-    ann.client.send(Server.sires.remove(ann.bull_id, Seen.of(years)))
-    bo.client.send(Server.offers.set_offered(ann.bull_id, true))
+    Association { ann, bo, boone, cash, .. } = association()
+    _ = boone.trade_for(cash)
+    years = herd_of(ann).sires[0].years
+    ann.send(Server.sires.remove(boone.id, Seen.of(years)))
+    _ = offer(bo, boone.id)
 
-    dan = ann.client.send(Server.bulls.record(NewBull {
-      ..new_bull("Dan", 2024, outside_bull(ann.client, "Rex", 2015)),
-      first_year: 2026,
-    }))
+    dan = offered_bull(ann, "Dan", born: 2024, first_year: 2026)
+    expect summary(swaps_in(ann.send(Server.matches.find(dan.id)))[0]) == "flagged, 1"
 
-    ann.client.send(Server.offers.set_offered(dan, true))
-    expect summary(swaps_in(ann.client.send(Server.matches.find(dan)))[0]) == "flagged, 1"
-
-    tab = ann.client.open_tab("/matches")
+    tab = ann.open_tab("/matches")
     expect tab.texts(css(".match h3, .match .badge, .incoming li")) == [
       "Boone",
       "Flagged",

@@ -5,7 +5,7 @@ import server/scenarios { TestClient, becomes_true, checkpoint, kill, start, wai
 import ./account { joined, signed_in }
 import ./association { Association, association, old_tom }
 import ./cards { Years }
-import ./helpers { ask_for, give_role, herd_of, outside_bull, page_of, sell }
+import ./helpers { ask_for, bulls_of, give_role, herd_of, outside_bull, page_of, sell }
 import ./keeping
 import ./main { play }
 import ./roles { Role }
@@ -29,23 +29,23 @@ test "a ranch asks once, only the keeper or a secretary answers, and the asker s
     (tom, since) = (old_tom(ann), checkpoint())
     id = ask_for(cy, tom)
     expect ask_for(cy, tom) fails e and e.message == "You've already asked to take in Old Tom."
-    expect to_answer(ann.client) == ["cy for Old Tom"] and to_answer(sue) == ["cy for Old Tom"]
-    expect to_answer(cy).is_empty() and to_answer(bo.client).is_empty()
+    expect to_answer(ann) == ["cy for Old Tom"] and to_answer(sue) == ["cy for Old Tom"]
+    expect to_answer(cy).is_empty() and to_answer(bo).is_empty()
     for answer in [Server.requests.approve(id), Server.requests.refuse(id)] {
       expect cy.send(answer) fails e and e.kind is :forbidden
-      expect bo.client.send(answer) fails e and e.kind is :not_found
+      expect bo.send(answer) fails e and e.kind is :not_found
     }
 
-    for other in [ann.client, bo.client, sue] {
+    for other in [ann, bo, sue] {
       expect other.send(Server.requests.withdraw(id)) fails e and e.kind is :not_found
     }
 
-    ann.client.send(Server.requests.refuse(id))
+    ann.send(Server.requests.refuse(id))
     expect sue.send(Server.requests.approve(id)) fails e and e.kind is :invalid
     cy.send(Server.requests.withdraw(ask_for(cy, tom)))
     expect endings(cy)
       == ["Old Tom: This request was withdrawn.", "Old Tom: This request was refused by ann."]
-    expect to_answer(ann.client).is_empty() and page_of(cy, tom).history.is_empty()
+    expect to_answer(ann).is_empty() and page_of(cy, tom).history.is_empty()
     wait(1m)
     expect ["ann", "cy", "sue"].all(
       name => since.outgoing_calls("MAIL {name}@example.com").is_empty()
@@ -57,7 +57,7 @@ test "the secretary approves one of two requests, which ends the other" {
   play(() => {
     Association { ann, bo, cy, sue, .. } = association()
     tom = old_tom(ann)
-    (bos, cys) = (ask_for(bo.client, tom), ask_for(cy, tom))
+    (bos, cys) = (ask_for(bo, tom), ask_for(cy, tom))
     kill()
     start([])
     expect to_answer(sue) == ["bo for Old Tom", "cy for Old Tom"]
@@ -68,12 +68,12 @@ test "the secretary approves one of two requests, which ends the other" {
     expect page.herds.map(it => (it.ranch.name, it.years.first_year, it.years.last_year))
       == [("ann's ranch", 2014, some(2017)), ("bo's ranch", 2027, none)]
     expect page.history.map(it => it.summary) == ["Came to bo's ranch, with the approval of sue."]
-    expect endings(bo.client) == ["Old Tom: This request was approved by sue."]
+    expect endings(bo) == ["Old Tom: This request was approved by sue."]
     expect endings(cy) == ["Old Tom: This request ended, because he came to another ranch."]
 
     // It stays ended once he's on no ranch again.
-    sell(bo.client, tom)
-    for member in [sue, bo.client] {
+    sell(bo, tom)
+    for member in [sue, bo] {
       expect member.send(Server.requests.approve(cys)) fails e and e.message.contains("ended")
     }
   })
@@ -82,16 +82,16 @@ test "the secretary approves one of two requests, which ends the other" {
 test "not even a secretary or an admin approves their own, and a keeper needs no request" {
   role = each(Role.secretary, :admin)
   play(() => {
-    Association { ann, cy, .. } = association()
+    Association { ann, cy, boone, .. } = association()
     give_role(cy, role)
-    sell(cy, ann.bull_id)
-    id = ask_for(cy, ann.bull_id)
+    sell(cy, boone.id)
+    id = ask_for(cy, boone.id)
     expect to_answer(cy).is_empty()
     expect cy.send(Server.requests.approve(id)) fails e
       and e.message == "Nobody can answer their own request."
 
-    ann.client.send(Server.keeping.take_in(ann.bull_id))
-    expect ann.bulls() == ["Boone"] and endings(ann.client).is_empty()
+    ann.send(Server.keeping.take_in(boone.id))
+    expect bulls_of(ann) == ["Boone"] and endings(ann).is_empty()
     expect endings(cy) == ["Boone: This request ended, because he came to another ranch."]
   })
 }
@@ -100,10 +100,10 @@ test "a request doesn't stop a bull from being deleted, and says that he was" {
   play(() => {
     Association { ann, bo, cy, sue, .. } = association()
     tom = old_tom(ann)
-    ann.client.send(Server.requests.refuse(ask_for(bo.client, tom)))
+    ann.send(Server.requests.refuse(ask_for(bo, tom)))
     id = ask_for(cy, tom)
-    ann.client.send(Server.keeping.delete(Seen.of(page_of(cy, tom).bull)))
-    expect endings(bo.client) == ["Old Tom: This request was refused by ann."]
+    ann.send(Server.keeping.delete(Seen.of(page_of(cy, tom).bull)))
+    expect endings(bo) == ["Old Tom: This request was refused by ann."]
     expect endings(cy) == ["Old Tom: This request ended, because his record was deleted."]
     expect to_answer(sue).is_empty()
     expect sue.send(Server.requests.approve(id)) fails e and e.kind is :invalid
@@ -128,9 +128,9 @@ test "the page lists and counts the waiting requests, and tells the asker how ea
     with test_tabs {
   play(() => {
     Association { ann, bo, cy, sue, zeus, .. } = association()
-    (tom, anns) = (old_tom(ann), ann.client.open_tab("/requests"))
+    (tom, anns) = (old_tom(ann), ann.open_tab("/requests"))
     expect anns.is_visible("No request is waiting for your answer.")
-    _ = (ask_for(bo.client, tom), ask_for(cy, zeus), ask_for(cy, tom))
+    _ = (ask_for(bo, tom), ask_for(cy, zeus), ask_for(cy, tom))
     expect becomes_true(15s, () => anns.texts(css(".count")) == ["2"])
     expect anns.texts(css(".request h3, .asking")) == [
       "Old Tom",
@@ -168,9 +168,9 @@ test "in whatever order two approvals and his keeper's own call arrive, he goes 
     Association { ann, bo, cy, sue, .. } = association()
     tom = old_tom(ann)
     race = [
-      (ann.client, Server.requests.approve(ask_for(bo.client, tom))),
+      (ann, Server.requests.approve(ask_for(bo, tom))),
       (sue, Server.requests.approve(ask_for(cy, tom))),
-      (ann.client, Server.keeping.take_in(tom)),
+      (ann, Server.keeping.take_in(tom)),
     ]
 
     statuses = tasks.map_index(3, i => {

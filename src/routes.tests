@@ -1,13 +1,14 @@
 import extra/data_table
 import server/scenarios { TestClient }
+import ./association { Association, association }
 import ./disputes
-import ./helpers { dispute, herd_of, outside_bull, page_of, rancher, working_bull }
+import ./helpers { dispute, herd_of, outside_bull, rancher, working_bull }
 import ./herds
 import ./keeping
 import ./main { play }
+import ./offered_bulls { offer }
 import ./privacy { Query }
 import ./ranches
-import ./trading { Trader, trader }
 
 with scenarios
 
@@ -21,28 +22,27 @@ test "each further bull in another's herd adds no more to any reply than the las
   (fathers, is_disputed) =
     (each(Fathers.unknown, :all_the_same, :readers_nephews), each(false, true))
   play(() => {
-    (ann, eve) = (trader("ann", "Boone"), rancher("eve"))
-    old_boone = copy page_of(ann.client, ann.bull_id).bull.father?.id
+    Association { ann, boone, atlas, .. } = association()
+    eve = rancher("eve")
     father_id: Text? = match fathers {
       :unknown => none
-      :all_the_same => outside_bull(eve, "Atlas", 2018)
-      :readers_nephews => outside_bull(eve, "Atlas", 2018, old_boone)
+      :all_the_same => outside_bull(eve, "Rex", 2018)
+      :readers_nephews => outside_bull(eve, "Rex", 2018, atlas)
     }
 
     // Eve adds six sires three times over, and proposes to trade each of them. She asks for as
     // many of Ann's past bulls.
     var queries = List<Query>(), sizes = List<List<Int>>()
     for number in 11..=28 {
-      id = working_bull(eve, "Bull {number}", 2024, father_id)
-      eve.send(Server.offers.set_offered(id, true))
-      eve.send(Server.keeping.take_in(outside_bull(ann.client, "Past {number}", 2015)))
-      if is_disputed { _ = dispute(eve, id) }
-      trade_id = Trader { client: copy eve, bull_id: id }.propose_to(ann)
+      bull = offer(eve, working_bull(eve, "Bull {number}", 2024, father_id))
+      eve.send(Server.keeping.take_in(outside_bull(ann, "Past {number}", 2015)))
+      if is_disputed { _ = dispute(eve, bull.id) }
+      trade_id = bull.propose_for(boone)
       if queries.is_empty() {
-        queries = every_query(ann.bull_id, herd_of(eve).ranch.id, id, trade_id)
+        queries = every_query(boone.id, herd_of(eve).ranch.id, bull.id, trade_id)
       }
 
-      if number is 16 | 22 | 28 { sizes.push(queries.map(it => reply_size(ann.client, it))) }
+      if number is 16 | 22 | 28 { sizes.push(queries.map(it => reply_size(ann, it))) }
     }
 
     // A count in a reply can gain a digit, once for each bull.

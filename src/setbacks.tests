@@ -8,7 +8,8 @@ import ./bulls { NewBull }
 import ./disputes
 import ./handover
 import ./helpers {
-  all_to, amend, dispute, herd_of, last_to, new_bull, page_of, record_test, sell, served,
+  all_to, amend, bulls_of, confirm_trade, confirmation_by, dispute, herd_of, last_to, new_bull,
+  page_of, phase_of, record_test, sell, served,
 }
 import ./keeping
 import ./main { play }
@@ -27,33 +28,32 @@ test "both ranchers are emailed once as their agreed trade falls through, and ca
     with test_tabs {
   cause = each("trich", "sale", "birth")
   play(() => {
-    five = five_offers()
-    FiveOffers { boone, cash, sue, .. } = five
-    (id, since) = (five.make_ready(), checkpoint())
+    FiveOffers { ann, bo, sue, boone, cash, .. } = five_offers()
+    (id, since) = (boone.ready_for(cash), checkpoint())
     match cause {
-      "trich" => _ = record_test(cash.client, cash.bull_id, :trich, :failed)
-      "sale" => sell(cash.client, cash.bull_id)
-      else => amend(sue, cash.bull_id, it => { it.born = 2021 })
+      "trich" => _ = record_test(bo, cash.id, :trich, :failed)
+      "sale" => sell(bo, cash.id)
+      else => amend(sue, cash.id, it => { it.born = 2021 })
     }
 
     expect all_to("ann", since) == [anns_loss] and all_to("bo", since) == [bos_loss]
     expect last_to("ann", since) == [anns_loss, "", "https://app.example/trades/{id}"]
     expect not since.outgoing_calls("MAIL").any(it => it.text.lower_ascii().contains("trich"))
 
-    tab = cash.client.open_tab("/trades/{id}")
+    tab = bo.open_tab("/trades/{id}")
     tab.type("Message", "Don't come")
     tab.click("Send")
     expect all_to("ann", since) == [anns_loss, bo_wrote]
-    expect boone.client.open_tab("/trades/{id}").texts(css(".badge, .message p"))
+    expect ann.open_tab("/trades/{id}").texts(css(".badge, .message p"))
       == ["Fell through", "Don't come"]
   })
 }
 
 test "if a rancher is disabled, only the other is emailed" {
   play(() => {
-    five = five_offers()
-    (_, since) = (five.make_ready(), checkpoint())
-    five.sue.send(Server.people.set_disabled(herd_of(five.cash.client).ranch.id, true))
+    FiveOffers { bo, sue, boone, cash, .. } = five_offers()
+    (_, since) = (boone.ready_for(cash), checkpoint())
+    sue.send(Server.people.set_disabled(herd_of(bo).ranch.id, true))
     expect all_to("ann", since) == [anns_loss] and all_to("bo", since).is_empty()
   })
 }
@@ -61,10 +61,10 @@ test "if a rancher is disabled, only the other is emailed" {
 test "that email outlasts a restart, and a mail relay that's down for days" {
   set_time_limit(2m)
   play(() => {
-    five = five_offers()
-    _ = five.make_ready()
+    FiveOffers { bo, boone, cash, .. } = five_offers()
+    _ = boone.ready_for(cash)
     set_peer("smtp", :down)
-    sell(five.cash.client, five.cash.bull_id)
+    sell(bo, cash.id)
     kill()
     start([])
     wait(96h)
@@ -77,26 +77,25 @@ test "that email outlasts a restart, and a mail relay that's down for days" {
 
 test "a proposal that was never agreed falls through with no email, and takes no more messages" {
   play(() => {
-    FiveOffers { boone, cash, .. } = five_offers()
-    id = boone.propose_to(cash)
+    FiveOffers { bo, boone, cash, .. } = five_offers()
+    id = boone.propose_for(cash)
     wait(20s)
     since = checkpoint()
-    _ = record_test(cash.client, cash.bull_id, :trich, :failed)
-    expect cash.client.send(Server.messages.send(id, "Sorry")) fails e
-      and e.message.contains("has ended")
+    _ = record_test(bo, cash.id, :trich, :failed)
+    expect bo.send(Server.messages.send(id, "Sorry")) fails e and e.message.contains("has ended")
     expect all_to("ann", since).is_empty() and all_to("bo", since).is_empty()
   })
 }
 
 test "a trade that's called off brings only the email about that, and both can still write" {
   play(() => {
-    five = five_offers()
-    (id, since) = (five.make_ready(), checkpoint())
-    five.cash.client.send(Server.handover.call_off(id, "Cash is lame."))
+    FiveOffers { ann, bo, boone, cash, .. } = five_offers()
+    (id, since) = (boone.ready_for(cash), checkpoint())
+    bo.send(Server.handover.call_off(id, "Cash is lame."))
     expect all_to("ann", since) == ["bo's ranch has called off the trade: Boone for Cash."]
     expect all_to("bo", since).is_empty()
-    for party in [five.cash, five.boone] { party.client.send(Server.messages.send(id, "A pity.")) }
-    expect five.boone.client.send(Server.messages.thread(id)).messages.size == 2
+    for party in [bo, ann] { party.send(Server.messages.send(id, "A pity.")) }
+    expect ann.send(Server.messages.thread(id)).messages.size == 2
   })
 }
 
@@ -108,73 +107,70 @@ const confirm_again =
 test "a dispute about a promised bull cancels a confirmation, and both are told why"
     with test_tabs {
   play(() => {
-    five = five_offers()
-    FiveOffers { boone, cash, rio, .. } = five
-    (id, since) = (five.make_ready(), checkpoint())
-    _ = dispute(rio.client, cash.bull_id)
+    FiveOffers { ann, bo, cy, boone, cash, .. } = five_offers()
+    (id, since) = (boone.ready_for(cash), checkpoint())
+    _ = dispute(cy, cash.id)
     expect all_to("ann", since) == [confirm_again]
     expect all_to("bo", since).is_empty() and all_to("cy", since).is_empty()
-    expect rio.client.send(Server.trades.show(id)) fails e and e.kind is :not_found
+    expect cy.send(Server.trades.show(id)) fails e and e.kind is :not_found
 
     why = "confirmation was canceled, because Cash's pedigree was disputed afterwards."
     shown = css(".count, .badge, .confirmed li")
-    expect boone.client.open_tab("/trades/{id}").texts(shown)
+    expect ann.open_tab("/trades/{id}").texts(shown)
       == ["1", "Agreed", "Neither ranch yet", "Your {why}"]
-    expect cash.client.open_tab("/trades/{id}").texts(shown)
+    expect bo.open_tab("/trades/{id}").texts(shown)
       == ["1", "Agreed", "Neither ranch yet", "ann's ranch's {why}"]
 
-    cash.confirm(id)
-    expect boone.phase(id) is :agreed and boone.bulls() == ["Boone", "Dan"]
-    tab = boone.client.open_tab("/trades/{id}")
+    confirm_trade(bo, id)
+    expect phase_of(ann, id) is :agreed and bulls_of(ann) == ["Boone", "Dan"]
+    tab = ann.open_tab("/trades/{id}")
     expect tab.count(css(".flag", text: "The pedigree of Cash is in dispute.")) > 0
     tab.click("Confirm the handover")
     tab.click("Confirm")
-    expect boone.bulls().sorted() + cash.bulls().sorted() == ["Cash", "Dan", "Boone", "Ely"]
+    expect bulls_of(ann).sorted() + bulls_of(bo).sorted() == ["Cash", "Dan", "Boone", "Ely"]
   })
 }
 
 test "a dispute about a herd's sire cancels a confirmation, which its withdrawal doesn't restore" {
   play(() => {
-    five = five_offers()
-    FiveOffers { boone, cash, ely, rio, .. } = five
-    id = five.make_ready()
-    rio.client.send(Server.disputes.withdraw(dispute(rio.client, ely.bull_id)))
-    cash.confirm(id)
-    expect boone.phase(id) is :agreed
-    boone.confirm(id)
-    expect boone.phase(id) is :completed
+    FiveOffers { ann, bo, cy, boone, cash, ely, .. } = five_offers()
+    id = boone.ready_for(cash)
+    cy.send(Server.disputes.withdraw(dispute(cy, ely.id)))
+    confirm_trade(bo, id)
+    expect phase_of(ann, id) is :agreed
+    confirm_trade(ann, id)
+    expect phase_of(ann, id) is :completed
   })
 }
 
 test "a dispute about another herd's sire, or a father who is no sire, cancels nothing" {
   play(() => {
-    five = five_offers()
-    (id, since) = (five.make_ready(), checkpoint())
-    _ = dispute(five.rio.client, each(five.rio.bull_id, five.zeus))
+    FiveOffers { ann, bo, cy, boone, cash, rio, zeus, .. } = five_offers()
+    (id, since) = (boone.ready_for(cash), checkpoint())
+    _ = dispute(cy, each(rio.id, zeus))
     expect all_to("ann", since).is_empty()
-    five.cash.confirm(id)
-    expect five.boone.phase(id) is :completed
+    confirm_trade(bo, id)
+    expect phase_of(ann, id) is :completed
   })
 }
 
 test "each new dispute cancels whichever confirmation stands, and a ruling restores none"
     with test_tabs {
   play(() => {
-    five = five_offers()
-    FiveOffers { boone, dan, cash, rio, sue, .. } = five
-    id = five.make_ready()
-    first = dispute(rio.client, cash.bull_id)
-    cash.confirm(id)
+    FiveOffers { ann, bo, cy, sue, boone, dan, cash, .. } = five_offers()
+    id = boone.ready_for(cash)
+    first = dispute(cy, cash.id)
+    confirm_trade(bo, id)
     since = checkpoint()
-    _ = dispute(sue, cash.bull_id)
-    sue.send(Server.rulings.uphold(first, Seen.of(page_of(sue, cash.bull_id).bull), "It stands."))
+    _ = dispute(sue, cash.id)
+    sue.send(Server.rulings.uphold(first, Seen.of(page_of(sue, cash.id).bull), "It stands."))
     expect all_to("bo", since).size == 1
 
-    boone.confirm(id)
-    _ = dispute(boone.client, dan.bull_id)
+    confirm_trade(ann, id)
+    _ = dispute(ann, dan.id)
     kill()
     start([])
-    expect boone.client.open_tab("/trades/{id}").texts(css(".confirmed li")) == [
+    expect ann.open_tab("/trades/{id}").texts(css(".confirmed li")) == [
       "Neither ranch yet",
       "Your confirmation was canceled, because Dan's pedigree was disputed afterwards.",
       "bo's ranch's confirmation was canceled, because Cash's pedigree was disputed afterwards.",
@@ -184,8 +180,8 @@ test "each new dispute cancels whichever confirmation stands, and a ruling resto
 
 test "a trade's page still gives the cause once the disputed sire has been deleted" {
   play(() => {
-    five = five_offers()
-    (id, bo) = (five.make_ready(), five.cash.client)
+    FiveOffers { bo, boone, cash, .. } = five_offers()
+    id = boone.ready_for(cash)
     slip = bo.send(Server.bulls.record(NewBull { ..new_bull("Slip", 2020), first_year: 2022 }))
     bo.send(Server.disputes.withdraw(dispute(bo, slip)))
     bo.send(Server.keeping.delete(Seen.of(page_of(bo, slip).bull)))
@@ -195,14 +191,13 @@ test "a trade's page still gives the cause once the disputed sire has been delet
 
 test "a confirmation outlasts any other flag, such as a new sire who was already in dispute" {
   play(() => {
-    five = five_offers()
-    FiveOffers { boone, cash, rio, .. } = five
-    id = five.make_ready()
-    _ = dispute(rio.client, rio.bull_id)
-    served(cash.client, rio.bull_id, 2025)
-    expect boone.client.send(Server.trades.show(id)).swap?.verdict == :flagged
-    cash.confirm(id)
-    expect boone.phase(id) is :completed
+    FiveOffers { ann, bo, cy, boone, cash, rio, .. } = five_offers()
+    id = boone.ready_for(cash)
+    _ = dispute(cy, rio.id)
+    served(bo, rio.id, 2025)
+    expect ann.send(Server.trades.show(id)).swap?.verdict == :flagged
+    confirm_trade(bo, id)
+    expect phase_of(ann, id) is :completed
   })
 }
 
@@ -210,20 +205,16 @@ test "a confirmation outlasts any other flag, such as a new sire who was already
 test "if a dispute and the last confirmation are sent at once, the bulls only move before it" {
   (delay, gap) = (each(0, 1, 2), each(1ms, 50ms))
   play(() => {
-    five = five_offers()
-    FiveOffers { boone, cash, rio, sue, .. } = five
-    _ = dispute(sue, cash.bull_id)
-    (id, since) = (five.make_ready(), checkpoint())
-    race = [
-      (cash.client, cash.confirmation(id)),
-      (rio.client, Server.disputes.raise(cash.bull_id, "He's by Atlas.")),
-    ]
+    FiveOffers { ann, bo, cy, sue, boone, cash, .. } = five_offers()
+    _ = dispute(sue, cash.id)
+    (id, since) = (boone.ready_for(cash), checkpoint())
+    race = [(bo, confirmation_by(bo, id)), (cy, Server.disputes.raise(cash.id, "He's by Atlas."))]
     statuses = tasks.map_index(2, i => {
       wait(gap * [1, delay][i])
       race[i].0.post_call(race[i].1).status()
     })
 
-    (shown, mail) = (boone.client.send(Server.trades.show(id)), all_to("ann", since))
+    (shown, mail) = (ann.send(Server.trades.show(id)), all_to("ann", since))
     is_made = shown.phase is :completed
     expect statuses == [200, 200] and mail.has(confirm_again) == not is_made
     if gap == 50ms and delay != 1 { expect is_made == (delay == 2) }

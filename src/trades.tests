@@ -1,15 +1,16 @@
 import test_tabs { css }
 import server/scenarios { becomes_true, wait }
-import ./helpers { outside_bull, page_of, pass_both, sell, served }
+import ./association { Association, association }
+import ./helpers { acceptance_by, bulls_of, outside_bull, pass_both, rancher, sell, served }
 import ./main { play }
-import ./trading { trader }
+import ./offered_bulls { offered_bull }
 
 with scenarios, test_tabs
 
 test "one rancher proposes from their matches, the other accepts, and both confirm" {
   play(() => {
-    (ann, bo) = (trader("ann", "Boone"), trader("bo", "Cash"))
-    (anns, bos) = (ann.client.open_tab("/matches"), bo.client.open_tab("/trades"))
+    Association { ann, bo, boone, cash, .. } = association()
+    (anns, bos) = (ann.open_tab("/matches"), bo.open_tab("/trades"))
     expect bos.is_visible("Proposals that you make or get will be listed here.")
     anns.click("Propose Boone for Cash")
     anns.click("Send the proposal")
@@ -24,7 +25,7 @@ test "one rancher proposes from their matches, the other accepts, and both confi
     bos.click("Accept")
     bos.click("Agree to the trade")
     expect bos.texts(css(".badge, .confirmed li")) == ["Agreed", "Neither ranch yet"]
-    for party in [ann, bo] { pass_both(party.client, party.bull_id) }
+    for bull in [boone, cash] { pass_both(bull.rancher, bull.id) }
     for tab in [anns, bos] {
       expect becomes_true(15s, () => tab.is_visible("Confirm the handover"))
       tab.click("Confirm the handover")
@@ -40,14 +41,16 @@ test "one rancher proposes from their matches, the other accepts, and both confi
 
 test "the list puts each trade under whose turn it is, and says how each has ended" {
   play(() => {
-    (ann, bo, cy) = (trader("ann", "Boone"), trader("bo", "Cash"), trader("cy", "Drifter"))
-    di = trader("di", "Ember")
-    tab = ann.client.open_tab("/trades/{ann.propose_to(bo)}")
+    Association { ann, cy, boone, cash, .. } = association()
+    drifter = offered_bull(cy, "Drifter")
+    di = rancher("di")
+    ember = offered_bull(di, "Ember")
+    tab = ann.open_tab("/trades/{boone.propose_for(cash)}")
     tab.click("Withdraw")
-    tab.visit("/trades/{bo.propose_to(ann)}")
+    tab.visit("/trades/{cash.propose_for(boone)}")
     tab.click("Decline")
-    _ = (ann.propose_to(di), ann.propose_to(bo), cy.propose_to(ann))
-    sell(di.client, di.bull_id)
+    _ = (boone.propose_for(ember), boone.propose_for(cash), drifter.propose_for(boone))
+    sell(di, ember.id)
 
     tab.visit("/trades")
     expect tab.texts(css("h2, .trade-row h3, .trade-row .badge")) == [
@@ -65,69 +68,70 @@ test "the list puts each trade under whose turn it is, and says how each has end
 
 test "a rancher whose Accept is overtaken is told that the bull is off the exchange" {
   play(() => {
-    (ann, bo, cy) = (trader("ann", "Boone"), trader("bo", "Cash"), trader("cy", "Drifter"))
-    tab = bo.client.open_tab("/trades/{ann.propose_to(bo)}")
-    faster = cy.acceptance(ann.propose_to(cy))
+    Association { bo, cy, boone, cash, .. } = association()
+    drifter = offered_bull(cy, "Drifter")
+    tab = bo.open_tab("/trades/{boone.propose_for(cash)}")
+    faster = acceptance_by(cy, boone.propose_for(drifter))
     tab.click("Accept")
     tab.set_network(:late_request(2s))
     tab.click("Agree to the trade")
-    cy.client.send(faster)
+    cy.send(faster)
     wait(15s)
     expect tab.texts(css(".alert"))
       == ["This trade fell through, because Boone was taken off the exchange."]
-    expect bo.bulls() == ["Cash"]
+    expect bulls_of(bo) == ["Cash"]
   })
 }
 
 test "a trade is proposed once, whatever the network does" {
   play(() => {
-    (ann, bo) = (trader("ann", "Boone"), trader("bo", "Cash"))
-    tab = ann.client.open_tab("/matches")
+    Association { ann, bo, .. } = association()
+    tab = ann.open_tab("/matches")
     tab.click("Propose Boone for Cash")
     tab.set_network(each(:lost_request(1), :lost_reply(1), :repeat(5s)))
     tab.click("Send the proposal")
     wait(45s)
-    expect bo.client.send(Server.trades.list()).size == 1 and tab.is_visible("Their turn")
+    expect bo.send(Server.trades.list()).size == 1 and tab.is_visible("Their turn")
   })
 }
 
 test "a proposal that the records now rule out says why, and has no Accept" {
   play(() => {
-    (ann, bo) = (trader("ann", "Boone"), trader("bo", "Cash"))
-    id = ann.propose_to(bo)
-    served(bo.client, page_of(bo.client, ann.bull_id).bull.father?.id else "", 2019)
-    tab = bo.client.open_tab("/trades/{id}")
+    Association { bo, boone, cash, atlas, .. } = association()
+    id = boone.propose_for(cash)
+    served(bo, atlas, 2019)
+    tab = bo.open_tab("/trades/{id}")
     expect tab.is_visible("Now ruled out") and tab.texts(css(".answers button")) == ["Decline"]
     expect tab.texts(css(".incoming .bar"))
-      == ["His father Old Boone served this herd (2019). He could meet his half sisters."]
+      == ["His father Atlas served this herd (2019). He could meet his half sisters."]
   })
 }
 
 test "a rancher who stops offering a bull ends the proposals for him" {
   play(() => {
-    (ann, bo) = (trader("ann", "Boone"), trader("bo", "Cash"))
-    id = ann.propose_to(bo)
-    tab = bo.client.open_tab("/")
+    Association { ann, bo, boone, cash, .. } = association()
+    id = boone.propose_for(cash)
+    tab = bo.open_tab("/")
     tab.click("Stop offering Cash")
     tab.click(css("dialog button", text: "Stop offering"))
     expect tab.is_visible("Offer Cash for trade") and tab.count(css(".count")) == 0
-    expect ann.client.open_tab("/trades/{id}").texts(css(".alert"))
+    expect ann.open_tab("/trades/{id}").texts(css(".alert"))
       == ["This trade fell through, because Cash was taken off the exchange."]
   })
 }
 
 test "a rancher who changes a bull's breed ends the proposals for him, and both are told why" {
   play(() => {
-    (ann, bo) = (trader("ann", "Boone"), trader("bo", "Cash"))
-    id = ann.propose_to(bo)
-    tab = bo.client.open_tab("/bulls/{bo.bull_id}")
+    Association { ann, bo, boone, cash, .. } = association()
+    id = boone.propose_for(cash)
+    tab = bo.open_tab("/bulls/{cash.id}")
     tab.click("More")
     tab.click("Edit his details")
     expect tab.is_visible("Changing his breed ends any proposals or agreed trade for him.")
     tab.type("Breed", "Hereford")
     tab.click("Save")
     for party in [ann, bo] {
-      expect party.client.open_tab("/trades/{id}").texts(css(".badge, .alert"))
+      expect party.open_tab("/trades/{id}").texts(css(".badge, .alert"))
         == ["Fell through", "This trade fell through, because Cash's record has changed."]
     }
   })
@@ -135,9 +139,9 @@ test "a rancher who changes a bull's breed ends the proposals for him, and both 
 
 test "a flagged trade says so before it's accepted" {
   play(() => {
-    (ann, bo) = (trader("ann", "Boone"), trader("bo", "Cash"))
-    served(bo.client, outside_bull(bo.client, "Stray", 2015), 2019)
-    tab = bo.client.open_tab("/trades/{ann.propose_to(bo)}")
+    Association { bo, boone, cash, .. } = association()
+    served(bo, outside_bull(bo, "Stray", 2015), 2019)
+    tab = bo.open_tab("/trades/{boone.propose_for(cash)}")
     tab.click("Accept")
     expect tab.has_text(css("dialog"), "This match is flagged")
   })

@@ -10,6 +10,7 @@ import ./helpers {
 }
 import ./main { play }
 import ./offered_bulls { OfferedBull, offered_bull }
+import ./races { race }
 import ./trades
 import ./trading
 
@@ -174,11 +175,7 @@ test "of two half brothers who are accepted at once from clear screens, only one
   play(() => {
     SixOffers { ann, boone, dan, cash, clay, .. } = six_offers()
     ids = [cash.propose_for(boone), clay.propose_for(dan)]
-    acceptances = ids.map(id => acceptance_by(ann, id))
-    statuses = tasks.map_index(2, i => {
-      wait([50ms, delay][i])
-      ann.post_call(acceptances[i]).status()
-    })
+    statuses = race(ids.map(id => ann.new_call(acceptance_by(ann, id))), [50ms, delay])
 
     expect statuses.sorted() == [200, 400]
     expect ids.map(id => phase_of(ann, id) is :agreed) == statuses.map(it => it == 200)

@@ -14,6 +14,7 @@ import ./matches
 import ./messages
 import ./offered_bulls { offer, offered_bull }
 import ./people
+import ./races { each_gap, race }
 import ./records { Outcome }
 import ./requests
 import ./sires
@@ -240,15 +241,13 @@ test "either ranch calls a trade off with a reason, and one that's agreed anew s
 }
 
 test "if the last confirmation and a calling off are sent at once, exactly one goes through" {
-  (delay, gap) = (each(0, 1, 2), each(1ms, 50ms))
+  (delay, gap) = (each(0, 1, 2), each_gap())
   play(() => {
     Association { ann, bo, boone, cash, .. } = association()
     id = boone.ready_for(cash)
-    race = [(bo, confirmation_by(bo, id)), (ann, Server.handover.call_off(id, "No trailer."))]
-    statuses = tasks.map_index(2, i => {
-      wait(gap * [1, delay][i])
-      race[i].0.post_call(race[i].1).status()
-    })
+    confirming = bo.new_call(confirmation_by(bo, id))
+    calling_off = ann.new_call(Server.handover.call_off(id, "No trailer."))
+    statuses = race([confirming, calling_off], [gap, gap * delay])
 
     if statuses[0] == 200 {
       expect statuses[1] == 400
@@ -265,10 +264,9 @@ test "if the last confirmation and a calling off are sent at once, exactly one g
 test "two confirmations that are sent at once both go through, and move each bull once" {
   play(() => {
     Association { ann, bo, boone, cash, .. } = association()
-    (id, parties) = (boone.agree_for(cash), [ann, bo])
+    id = boone.agree_for(cash)
     for bull in [boone, cash] { pass_both(bull.rancher, bull.id) }
-    confirmations = parties.map(it => confirmation_by(it, id))
-    statuses = tasks.map_index(2, i => parties[i].post_call(confirmations[i]).status())
+    statuses = race([ann, bo].map(it => it.new_call(confirmation_by(it, id))))
     expect statuses == [200, 200] and bulls_of(ann) + bulls_of(bo) == ["Cash", "Boone"]
     expect [boone, cash].all(it => page_of(it.rancher, it.id).history.size == 1)
   })

@@ -4,10 +4,7 @@ import ./access { BullAction }
 import ./account { joined, signed_in }
 import ./association { Association, association, old_tom }
 import ./bulls
-import ./helpers {
-  give_role, herd_of, new_bull, outside_bull, page_of, pick, rancher, record_test, redescribe, sell,
-  served, working_bull,
-}
+import ./helpers { give_role, herd_of, new_bull, outside_bull, page_of, pick, rancher, record_test, redescribe, sell, served, working_bull }
 import ./main { play }
 import ./offers
 

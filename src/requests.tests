@@ -8,6 +8,7 @@ import ./cards { Years }
 import ./helpers { ask_for, bulls_of, give_role, herd_of, outside_bull, page_of, sell }
 import ./keeping
 import ./main { play }
+import ./races { each_gap, each_order, race }
 import ./roles { Role }
 import ./sires
 
@@ -161,22 +162,17 @@ test "the page lists and counts the waiting requests, and tells the asker how ea
 }
 
 test "in whatever order two approvals and his keeper's own call arrive, he goes just one way" {
-  var waiting: List<Int> = [0, 1, 2], order = List<Int>()
-  for left in [3, 2, 1] { order.push(waiting.remove(each(0..left))) }
-  gap = each(1ms, 50ms)
+  (order, gap) = (each_order(3), each_gap())
   play(() => {
     Association { ann, bo, cy, sue, .. } = association()
     tom = old_tom(ann)
-    race = [
-      (ann, Server.requests.approve(ask_for(bo, tom))),
-      (sue, Server.requests.approve(ask_for(cy, tom))),
-      (ann, Server.keeping.take_in(tom)),
+    racing = [
+      ann.new_call(Server.requests.approve(ask_for(bo, tom))),
+      sue.new_call(Server.requests.approve(ask_for(cy, tom))),
+      ann.new_call(Server.keeping.take_in(tom)),
     ]
 
-    statuses = tasks.map_index(3, i => {
-      wait(gap * order[i])
-      race[i].0.post_call(race[i].1).status()
-    })
+    statuses = race(racing, order.map(place => gap * place))
 
     expect statuses.count(it => it == 200) == 1 and statuses.all(it => it is 200 | 400 | 403 | 404)
     winner = statuses.find(200) else panic("one has won")

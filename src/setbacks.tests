@@ -15,6 +15,7 @@ import ./keeping
 import ./main { play }
 import ./messages
 import ./people
+import ./races { each_gap, race }
 import ./rulings
 import ./trades
 
@@ -203,16 +204,14 @@ test "a confirmation outlasts any other flag, such as a new sire who was already
 
 // Cash is in dispute already, so a second dispute doesn't make Bo's screen stale.
 test "if a dispute and the last confirmation are sent at once, the bulls only move before it" {
-  (delay, gap) = (each(0, 1, 2), each(1ms, 50ms))
+  (delay, gap) = (each(0, 1, 2), each_gap())
   play(() => {
     FiveOffers { ann, bo, cy, sue, boone, cash, .. } = five_offers()
     _ = dispute(sue, cash.id)
     (id, since) = (boone.ready_for(cash), checkpoint())
-    race = [(bo, confirmation_by(bo, id)), (cy, Server.disputes.raise(cash.id, "He's by Atlas."))]
-    statuses = tasks.map_index(2, i => {
-      wait(gap * [1, delay][i])
-      race[i].0.post_call(race[i].1).status()
-    })
+    confirming = bo.new_call(confirmation_by(bo, id))
+    disputing = cy.new_call(Server.disputes.raise(cash.id, "He's by Atlas."))
+    statuses = race([confirming, disputing], [gap, gap * delay])
 
     (shown, mail) = (ann.send(Server.trades.show(id)), all_to("ann", since))
     is_made = shown.phase is :completed

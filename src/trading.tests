@@ -12,6 +12,7 @@ import ./helpers {
 import ./keeping { Description }
 import ./main { play }
 import ./offered_bulls { OfferedBull, offer, offered_bull }
+import ./races { each_gap, each_order, race }
 import ./records { BullName, Event }
 import ./trades { Phase }
 
@@ -178,12 +179,13 @@ test "three ranches accept one bull at once, and exactly one is promised him" {
   play(() => {
     Association { ann, cy, boone, cash, .. } = association()
     rivals = [cash, offered_bull(cy, "Drifter"), offered_bull(rancher("di"), "Ember")]
-    acceptances = rivals.map(rival => acceptance_by(rival.rancher, boone.propose_for(rival)))
+    acceptances =
+      rivals.map(it => it.rancher.new_call(acceptance_by(it.rancher, boone.propose_for(it))))
     simulate(only: [], () => {
-      replies = tasks.map_index(rivals.size, i => rivals[i].rancher.post_call(acceptances[i]))
-      expect replies.count(reply => reply.status() == 200) == 1
+      statuses = race(acceptances)
+      expect statuses.count(it => it == 200) == 1
       for i, name in ["Cash", "Drifter", "Ember"] {
-        has_won = replies[i].status() == 200
+        has_won = statuses[i] == 200
         expect rivals[i].rancher.send(Server.trades.list()).map(it => it.phase)
           == [if has_won { :agreed } else { :fell_through }]
         expect bulls_of(rivals[i].rancher) == [name] and bulls_of(ann) == ["Boone"]
@@ -192,30 +194,23 @@ test "three ranches accept one bull at once, and exactly one is promised him" {
   })
 }
 
-// The store makes one change at a time, so a race comes down to the order that its calls arrive in.
-// This tries all 24, both while the earlier calls are still being saved and just after.
 test "in whatever order four calls for one bull arrive, he's promised once at most" {
   set_time_limit(2m)
-  var waiting: List<Int> = [0, 1, 2, 3], order = List<Int>()
-  for left in [4, 3, 2, 1] { order.push(waiting.remove(each(0..left))) }
-  gap = each(1ms, 50ms)
+  (order, gap) = (each_order(4), each_gap())
   play(() => {
     Association { ann, bo, cy, boone, cash, .. } = association()
     drifter = offered_bull(cy, "Drifter")
     di = rancher("di")
     ember = offered_bull(di, "Ember")
     sale = Server.keeping.mark_gone(boone.id, Seen.of(Text(herd_of(ann).ranch.id)))
-    race = [
-      (bo, acceptance_by(bo, boone.propose_for(cash))),
-      (cy, acceptance_by(cy, boone.propose_for(drifter))),
-      (ann, acceptance_by(ann, ember.propose_for(boone))),
-      (ann, sale),
+    racing = [
+      bo.new_call(acceptance_by(bo, boone.propose_for(cash))),
+      cy.new_call(acceptance_by(cy, boone.propose_for(drifter))),
+      ann.new_call(acceptance_by(ann, ember.propose_for(boone))),
+      ann.new_call(sale),
     ]
 
-    statuses = tasks.map_index(4, i => {
-      wait(gap * order[i])
-      race[i].0.post_call(race[i].1).status()
-    })
+    statuses = race(racing, order.map(place => gap * place))
 
     // An acceptance leaves him on Ann's ranch, so she can still sell him after it.
     expect statuses[3] == 200 and statuses.all(it => it is 200 | 400)
@@ -241,17 +236,14 @@ test "in whatever order four calls for one bull arrive, he's promised once at mo
 }
 
 test "a proposer who changes their bull's breed as the other confirms trades no changed bull" {
-  (change_delay, gap) = (each(0, 2), each(1ms, 50ms))
+  (change_delay, gap) = (each(0, 2), each_gap())
   play(() => {
     Association { ann, bo, boone, cash, .. } = association()
     id = boone.ready_for(cash)
     confirmation = confirmation_by(bo, id)
     was = page_of(ann, boone.id).description
     change = Server.keeping.describe(boone.id, Edit.of(was, Description { ..was, breed: "Jersey" }))
-    statuses = tasks.map_index(2, i => {
-      wait(gap * [1, change_delay][i])
-      if i == 0 { bo.post_call(confirmation).status() } else { ann.post_call(change).status() }
-    })
+    statuses = race([bo.new_call(confirmation), ann.new_call(change)], [gap, gap * change_delay])
 
     (breed, bos_bulls) = (page_of(bo, boone.id).bull.breed, bulls_of(bo))
     if statuses[0] == 200 {

@@ -3,14 +3,15 @@ import calls { Seen }
 import test_tabs { css }
 import extra/data_table { Query }
 import server/scenarios { TestClient, wait }
-import ./association { FiveOffers, five_offers }
-import ./helpers { dispute, page_of, phase_of, redescribe }
+import ./association { Association, FiveOffers, association, five_offers }
+import ./helpers { bulls_of, dispute, new_bull, page_of, phase_of, redescribe }
 import ./herd_book
 import ./main { play }
 import ./offered_bulls { OfferedBull, offered_bull }
 import ./records { Breed, BullName, Year }
 import ./rulings
 import ./trades
+import ./bulls
 
 with scenarios, test_tabs
 
@@ -34,6 +35,39 @@ test "a retyped breed leaves a trade agreed and confirmed, and another breed end
     expect shown.phase is :agreed and shown.have_i_confirmed
     redescribe(bo, cash.id, it => { it.breed = "Red Angus" })
     expect phase_of(ann, id) is :fell_through
+  })
+}
+
+test "a breed that's respelled while a rancher is asked doesn't stop their acceptance" {
+  delay = each(0s, 15s)  // After the longer, the page has had the change.
+  play(() => {
+    Association { ann, bo, boone, cash, .. } = association()
+    id = boone.propose_for(cash)
+    tab = bo.open_tab("/trades/{id}")
+    tab.click("Accept")
+    redescribe(ann, boone.id, it => { it.breed = "ANGUS" })
+    wait(delay)
+    tab.click("Agree to the trade")
+    expect phase_of(ann, id) is :agreed
+  })
+}
+
+test "nor does it stop a deletion, which another breed does" {
+  (is_respelled, delay) = (each(true, false), each(0s, 15s))
+  play(() => {
+    Association { ann, sue, atlas, .. } = association()
+    slip = ann.send(Server.bulls.record(new_bull("Slip", 2025, atlas)))
+    tab = ann.open_tab("/bulls/{slip}")
+    tab.click("More")
+    tab.click("Delete his record")
+    redescribe(sue, slip, it => {
+      it.breed = if is_respelled { "angus " } else { "Hereford" }
+    })
+
+    wait(delay)
+    tab.click("Delete")
+    expect bulls_of(ann).has("Slip") == not is_respelled
+    expect tab.screen().contains("this has changed") == not is_respelled
   })
 }
 

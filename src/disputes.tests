@@ -1,11 +1,13 @@
+import calls { Seen }
 import test_tabs { css }
 import server/scenarios { TestClient }
 import ./account { signed_in }
 import ./association { Association, association }
-import ./helpers { dispute, give_role }
+import ./helpers { dispute, give_role, page_of }
 import ./main { play }
 import ./roles { Role }
 import ./trades
+import ./rulings
 
 with scenarios
 
@@ -50,6 +52,21 @@ test "the oldest dispute is listed first, and a rancher isn't offered a ruling" 
     tab = bo.open_tab("/disputes")
     expect tab.texts(css(".dispute h3")) == ["Cash", "Boone"]
     expect tab.count(css(".dispute button")) == 0
+  })
+}
+
+test "Disputes shows the latest 20 rulings, newest first, and a bull's page shows all of his"
+    with test_tabs {
+  play(() => {
+    Association { cy, sue, cash, .. } = association()
+    card = page_of(sue, cash.id).bull
+    for number in 1..=21 {
+      sue.send(Server.rulings.uphold(dispute(cy, cash.id), Seen.of(card), "Ruling {number}."))
+    }
+
+    newest_first = List.filled_by(21, i => Text("Left as it was. Ruling {21 - i}."))
+    expect cy.open_tab("/disputes").texts(css(".ruling")) == newest_first[..20]
+    expect cy.open_tab("/bulls/{cash.id}").texts(css(".ruling")) == newest_first
   })
 }
 

@@ -1,10 +1,13 @@
 import test_tabs { css }
-import server/scenarios { TestClient, move_clock }
+import server/scenarios { TestClient, move_clock, wait }
 import ./access { BullAction }
 import ./account { joined, signed_in }
 import ./association { Association, association, old_tom }
 import ./bulls
-import ./helpers { give_role, herd_of, new_bull, outside_bull, page_of, pick, rancher, record_test, redescribe, sell, served, working_bull }
+import ./helpers {
+  bulls_of, give_role, herd_of, new_bull, outside_bull, page_of, pick, rancher, record_test,
+  redescribe, sell, served, working_bull,
+}
 import ./main { play }
 import ./offers
 
@@ -69,6 +72,21 @@ test "a secretary with a ranch can't take a bull by recording that he has left" 
     sell(cy, boone.id)
     cy.send(Server.keeping.take_in(boone.id))
     expect herd_of(cy).bulls.is_empty()
+  })
+}
+
+test "a secretary can't record that a bull has left, if he's traded while they're asked"
+    with test_tabs {
+  delay = each(0s, 15s)  // After the longer, the page has had the change.
+  play(() => {
+    Association { bo, sue, boone, cash, .. } = association()
+    tab = sue.open_tab("/bulls/{boone.id}")
+    tab.click("More")
+    tab.click("He was sold or has died")
+    _ = boone.trade_for(cash)
+    wait(delay)
+    tab.click("He has left")
+    expect tab.screen().contains("this has changed") and bulls_of(bo) == ["Boone"]
   })
 }
 

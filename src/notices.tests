@@ -1,9 +1,12 @@
+import test_tabs { css }
 import server/scenarios { Checkpoint, checkpoint, last_as_reply, wait }
 import ./association { Association, association }
-import ./helpers { acceptance_by, count_to, last_to }
+import ./helpers { acceptance_by, all_to, count_to, herd_of, last_to, swaps_in }
 import ./main { play }
 import ./messages
 import ./trading
+import ./people
+import ./matches
 
 with scenarios
 
@@ -33,6 +36,29 @@ test "a run of messages brings one email, which doesn't quote them" {
 
     expect count_to("ann", since) == 1
     expect last_to("ann", since)[0] == "bo's ranch has written about the trade: Boone for Cash."
+  })
+}
+
+test "a withdrawal brings no email, nor does a disabling, whose proposals stay ended"
+    with test_tabs {
+  play(() => {
+    Association { ann, bo, sue, boone, cash, .. } = association()
+    since = checkpoint()
+    ann.send(Server.trading.withdraw(boone.propose_for(cash)))
+    proposed = "ann's ranch has proposed a trade: Cash for Boone."
+    expect all_to("bo", since) == [proposed] and all_to("ann", since).is_empty()
+
+    (id, bos_id) = (boone.propose_for(cash), herd_of(bo).ranch.id)
+    expect all_to("bo", since) == [proposed, proposed]
+    since_disabled = checkpoint()
+    for is_disabled in [true, false] {
+      sue.send(Server.people.set_disabled(bos_id, is_disabled))
+      expect ann.open_tab("/trades/{id}").texts(css(".badge, .alert"))
+        == ["Fell through", "This trade fell through, because Cash was taken off the exchange."]
+      expect swaps_in(ann.send(Server.matches.find(boone.id))).is_empty()
+      wait(20s)
+      expect since_disabled.outgoing_calls("MAIL").is_empty()
+    }
   })
 }
 

@@ -1,7 +1,7 @@
 // What Matches shows and sends while the exchange changes around it.
 import test_tabs { BrowserTab, css }
 import server/scenarios { TestClient, checkpoint, wait }
-import ./association { FiveOffers, five_offers }
+import ./association { Association, FiveOffers, association, five_offers }
 import ./helpers { accept_trade, count_to, dispute, redescribe, sell }
 import ./main { play }
 import ./offered_bulls { offered_bull }
@@ -45,6 +45,21 @@ test "Matches stays with the bull that it first showed, though none was chosen" 
     expect_only_a_link(tab, "Boone", "Dan")
     tab.reload()
     expect_only_a_link(tab, "Boone", "Dan")
+  })
+}
+
+test "Matches for a bull who is deleted can't name him, and links to the rancher's other" {
+  play(() => {
+    Association { ann, atlas, .. } = association()
+    typo = offered_bull(ann, "Typo", atlas)
+    (tab, other_tab) = (ann.open_tab("/matches?bull={typo.id}"), ann.open_tab("/bulls/{typo.id}"))
+    expect tab.is_visible("Matches for Typo")
+    for label in ["More", "Delete his record", "Delete"] { other_tab.click(label) }
+    wait(15s)
+    expect tab.texts(css("h1, .empty p, .chooser a"))
+      == ["Matches", "Boone", "That bull is no longer on offer from your ranch."]
+    tab.click(css(".chooser a", text: "Boone"))
+    expect tab.texts(css("h1, .match h3")) == ["Matches for Boone", "Cash"]
   })
 }
 

@@ -5,12 +5,13 @@ import server/scenarios { TestClient, becomes_true, checkpoint, kill, start, wai
 import ./account { joined, signed_in }
 import ./association { Association, association, old_tom }
 import ./cards { Years }
-import ./helpers { ask_for, bulls_of, give_role, herd_of, outside_bull, page_of, sell }
+import ./helpers { ask_for, bulls_of, give_role, herd_of, outside_bull, page_of, redescribe, sell }
 import ./keeping
 import ./main { play }
 import ./races { each_gap, each_order, race }
 import ./roles { Role }
 import ./sires
+import ./people
 
 with scenarios
 
@@ -108,6 +109,21 @@ test "a request doesn't stop a bull from being deleted, and says that he was" {
     expect endings(cy) == ["Old Tom: This request ended, because his record was deleted."]
     expect to_answer(sue).is_empty()
     expect sue.send(Server.requests.approve(id)) fails e and e.kind is :invalid
+  })
+}
+
+test "a request follows its bull's name, and can be approved once its asker is disabled" {
+  play(() => {
+    Association { ann, cy, sue, .. } = association()
+    tom = outside_bull(ann, "Tom", 2012)
+    id = ask_for(cy, tom)
+    redescribe(ann, tom, it => { it.name = "Old Tom" })
+    expect endings(cy) == ["Old Tom: Waiting."]
+
+    sue.send(Server.people.set_disabled(herd_of(cy).ranch.id, true))
+    expect to_answer(ann) == ["cy for Old Tom"]
+    ann.send(Server.requests.approve(id))
+    expect page_of(ann, tom).ranch?.name == "cy's ranch"
   })
 }
 

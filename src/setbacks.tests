@@ -3,13 +3,13 @@ import calls { Seen }
 import tasks
 import test_tabs { css }
 import server/scenarios { checkpoint, kill, set_peer, start, wait }
-import ./association { FiveOffers, five_offers }
+import ./association { Association, FiveOffers, association, five_offers }
 import ./bulls { NewBull }
 import ./disputes
 import ./handover
 import ./helpers {
   all_to, amend, bulls_of, confirm_trade, confirmation_by, dispute, herd_of, last_to, new_bull,
-  page_of, phase_of, record_test, sell, served,
+  page_of, phase_of, record_test, redescribe, sell, served,
 }
 import ./keeping
 import ./main { play }
@@ -47,6 +47,25 @@ test "both ranchers are emailed once as their agreed trade falls through, and ca
     expect all_to("ann", since) == [anns_loss, bo_wrote]
     expect ann.open_tab("/trades/{id}").texts(css(".badge, .message p"))
       == ["Fell through", "Don't come"]
+  })
+}
+
+test "a run of messages goes on across a trade's falling through, until the other answers" {
+  play(() => {
+    Association { ann, bo, boone, cash, .. } = association()
+    (id, since) = (boone.ready_for(cash), checkpoint())
+    bo.send(Server.messages.send(id, "I'll haul on Friday."))
+    expect all_to("ann", since) == [bo_wrote]
+
+    sell(bo, cash.id)
+    bo.send(Server.messages.send(id, "Don't come."))
+    expect all_to("ann", since) == [bo_wrote, anns_loss]
+
+    ann.send(Server.messages.send(id, "What happened?"))
+    bo.send(Server.messages.send(id, "He was sold."))
+    expect all_to("ann", since) == [bo_wrote, anns_loss, bo_wrote]
+    expect all_to("bo", since)
+      == [bos_loss, "ann's ranch has written about the trade: Cash for Boone."]
   })
 }
 
@@ -176,6 +195,28 @@ test "each new dispute cancels whichever confirmation stands, and a ruling resto
       "Your confirmation was canceled, because Dan's pedigree was disputed afterwards.",
       "bo's ranch's confirmation was canceled, because Cash's pedigree was disputed afterwards.",
     ]
+  })
+}
+
+test "a canceled confirmation keeps its first cause, as he was named, until it's given again"
+    with test_tabs {
+  play(() => {
+    Association { ann, bo, cy, boone, cash, .. } = association()
+    id = boone.ready_for(cash)
+    _ = dispute(cy, cash.id)
+    redescribe(bo, cash.id, it => { it.name = "Big Cash" })
+    wait(20s)
+    since = checkpoint()
+    _ = dispute(cy, boone.id)
+    wait(20s)
+    expect since.outgoing_calls("MAIL").is_empty()
+
+    why = "confirmation was canceled, because Cash's pedigree was disputed afterwards."
+    expect [ann, bo].map(it => it.open_tab("/trades/{id}").texts(css(".confirmed li")))
+      == [["Neither ranch yet", "Your {why}"], ["Neither ranch yet", "ann's ranch's {why}"]]
+    confirm_trade(ann, id)
+    expect [ann, bo].map(it => it.open_tab("/trades/{id}").texts(css(".confirmed li")))
+      == [["You"], ["ann's ranch"]]
   })
 }
 

@@ -4,8 +4,11 @@ import server/access_test { Customer }
 import server/scenarios { TestClient, anonymous }
 import server/two_worlds
 import ./account { joined, signed_in }
-import ./association { Association, association }
-import ./helpers { acceptance_by, ask_for, confirmation_by, dispute, new_bull, outside_bull, page_of, pass_both, rancher, record_test, served, working_bull }
+import ./association { ThreeRanches, three_ranches }
+import ./helpers {
+  acceptance_by, ask_for, confirmation_by, dispute, new_bull, outside_bull, page_of, pass_both,
+  rancher, record_test, served, working_bull,
+}
 import ./main { play }
 import ./messages
 import ./offered_bulls { OfferedBull, offered_bull }
@@ -50,7 +53,7 @@ test "each route keeps users apart" with scenarios {
 test "only staff can tell what a member's email address is" with scenarios {
   set_time_limit(20m)
   two_worlds.run(play, worlds => {
-    Association { bo, cy, cash, .. } = association()
+    ThreeRanches { bo, cy, cash, .. } = three_ranches()
     (admin, drifter) = (signed_in("admin"), offered_bull(cy, "Drifter"))
     _ = worlds.secretly_either(
       owner: admin,
@@ -66,7 +69,7 @@ test "only staff can tell what a member's email address is" with scenarios {
 test "only a trade's two ranches can tell what's said about it" with scenarios {
   set_time_limit(20m)
   two_worlds.run(play, worlds => {
-    Association { ann, cy, boone, cash, .. } = association()
+    ThreeRanches { ann, cy, boone, cash, .. } = three_ranches()
     drifter = offered_bull(cy, "Drifter")
     (id, admin) = (boone.propose_for(cash), signed_in("admin"))
     _ = worlds.secretly_either(
@@ -83,14 +86,10 @@ test "only a trade's two ranches can tell what's said about it" with scenarios {
 test "only its two ranches can tell that a trade has been proposed" with scenarios {
   set_time_limit(20m)
   two_worlds.run(play, worlds => {
-    Association { ann, cy, boone, cash, .. } = association()
+    ThreeRanches { ann, cy, boone, cash, .. } = three_ranches()
     drifter = offered_bull(cy, "Drifter")
     (proposal, admin) = (Server.trading.propose(Seen.of(boone.swap_with(cash))), signed_in("admin"))
-    reply = worlds.secretly(
-      owner: ann,
-      outsiders: [cy, admin],
-      () => ann.post_call(proposal),
-    )
+    reply = worlds.secretly(owner: ann, outsiders: [cy, admin], () => ann.post_call(proposal))
     try_hard_writes([admin, cy], drifter, boone, json.decode<Text>(reply.body))
   })
 }
@@ -98,9 +97,10 @@ test "only its two ranches can tell that a trade has been proposed" with scenari
 test "others can't tell an agreed trade from two offers that have ended" with scenarios {
   set_time_limit(20m)
   two_worlds.run(play, worlds => {
-    Association { ann, bo, cy, boone, cash, .. } = association()
+    ThreeRanches { ann, bo, cy, boone, cash, .. } = three_ranches()
     drifter = offered_bull(cy, "Drifter")
-    (id, admin, old_screen) = (boone.propose_for(cash), signed_in("admin"), drifter.swap_with(boone))
+    (id, admin, old_screen) =
+      (boone.propose_for(cash), signed_in("admin"), drifter.swap_with(boone))
     acceptance = acceptance_by(bo, id)
     _ = worlds.secretly_either(
       owner: bo,
@@ -124,17 +124,13 @@ test "others can't tell an agreed trade from two offers that have ended" with sc
 test "whoever raises a dispute can't tell that it has canceled a confirmation" with scenarios {
   set_time_limit(20m)
   two_worlds.run(play, worlds => {
-    Association { ann, cy, boone, cash, .. } = association()
+    ThreeRanches { ann, cy, boone, cash, .. } = three_ranches()
     drifter = offered_bull(cy, "Drifter")
     old_screen = drifter.swap_with(cash)
     id = boone.agree_for(cash)
     for bull in [boone, cash] { pass_both(bull.rancher, bull.id) }
     confirmation = confirmation_by(ann, id)
-    _ = worlds.secretly(
-      owner: ann,
-      outsiders: [cy],
-      () => ann.post_call(confirmation),
-    )
+    _ = worlds.secretly(owner: ann, outsiders: [cy], () => ann.post_call(confirmation))
 
     _ = cy.post_call(Server.disputes.raise(boone.id, "He's by Zeus."))
     _ = cy.post_call(Server.trading.decline(id))
@@ -147,7 +143,7 @@ test "whoever raises a dispute can't tell that it has canceled a confirmation" w
 test "a flag for promised kin doesn't give an agreed trade away to a third ranch" with scenarios {
   set_time_limit(20m)
   two_worlds.run(play, worlds => {
-    Association { ann, bo, cy, boone, cash, atlas, zeus, .. } = association()
+    ThreeRanches { ann, bo, cy, boone, cash, atlas, zeus } = three_ranches()
     clay = offered_bull(cy, "Clay", zeus)
     dan = offered_bull(ann, "Dan", atlas)
     (id, old_screen) = (boone.propose_for(cash), clay.swap_with(dan))

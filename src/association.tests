@@ -8,7 +8,27 @@ import ./offered_bulls { OfferedBull, offered_bull }
 import ./people { invited }
 
 // Ann offers Boone, by Atlas, and Bo offers Cash, by Zeus, and that match is clear. Cy has an empty
-// ranch, and Sue the secretary has none.
+// ranch.
+pub data ThreeRanches {
+  ann: TestClient,
+  bo: TestClient,
+  cy: TestClient,
+  boone: OfferedBull,
+  cash: OfferedBull,
+  atlas: Text,
+  zeus: Text,
+}
+
+// Only access.tests starts here, since one more member takes it past the test runner's limit on a
+// message.
+pub fn three_ranches() -> ThreeRanches {
+  (ann, bo) = (rancher("ann"), rancher("bo"))
+  (atlas, zeus) = (outside_bull(ann, "Atlas", 2014), outside_bull(bo, "Zeus", 2014))
+  (boone, cash) = (offered_bull(ann, "Boone", atlas), offered_bull(bo, "Cash", zeus))
+  ThreeRanches { ann, bo, cy: rancher("cy"), boone, cash, atlas, zeus }
+}
+
+// The same, with Sue the secretary, who has no ranch.
 pub data Association {
   ann: TestClient,
   bo: TestClient,
@@ -21,11 +41,8 @@ pub data Association {
 }
 
 pub fn association() -> Association {
-  (ann, bo) = (rancher("ann"), rancher("bo"))
-  (atlas, zeus) = (outside_bull(ann, "Atlas", 2014), outside_bull(bo, "Zeus", 2014))
-  (boone, cash) = (offered_bull(ann, "Boone", atlas), offered_bull(bo, "Cash", zeus))
-  (cy, (sue, _)) = (rancher("cy"), invited("sue", :secretary))
-  Association { ann, bo, cy, sue, boone, cash, atlas, zeus }
+  ThreeRanches { ann, bo, cy, boone, cash, atlas, zeus } = three_ranches()
+  Association { ann, bo, cy, sue: invited("sue", :secretary).0, boone, cash, atlas, zeus }
 }
 
 // Sessions don't last, so everyone signs in again.

@@ -4,7 +4,10 @@ import test_tabs { css }
 import server/scenarios { TestClient, kill, start, wait }
 import ./association { Association, association }
 import ./handover
-import ./helpers { accept_trade, acceptance_by, bulls_of, confirm_trade, confirmation_by, give_role, outside_bull, pass_both, phase_of, record_test }
+import ./helpers {
+  accept_trade, acceptance_by, bulls_of, confirm_trade, confirmation_by, give_role, outside_bull,
+  pass_both, phase_of, record_test,
+}
 import ./main { play }
 import ./offered_bulls { OfferedBull, offered_bull }
 import ./races { race }

@@ -11,7 +11,10 @@ import ./disputes
 import ./fit { Fit, Tie }
 import ./handover
 import ./health
-import ./helpers { dispute, herd_of, latest_request, new_bull, page_of, pedigree_of, rancher, record_test, redescribe, sell, served, swaps_in }
+import ./helpers {
+  dispute, herd_of, latest_request, new_bull, page_of, pedigree_of, rancher, record_test,
+  redescribe, sell, served, swaps_in,
+}
 import ./keeping
 import ./main { play }
 import ./matches { Matches }

@@ -5,7 +5,10 @@ import ./account { signed_in }
 import ./association { Association, association }
 import ./cards { Years }
 import ./health
-import ./helpers { amend, ask_for, bulls_of, confirm_trade, confirmation_by, count_to, day, ending_of, give_role, herd_of, last_to, page_of, pass_both, phase_of, record_test, redescribe, sell }
+import ./helpers {
+  amend, ask_for, bulls_of, confirm_trade, confirmation_by, count_to, day, ending_of, give_role,
+  herd_of, last_to, page_of, pass_both, phase_of, record_test, redescribe, sell,
+}
 import ./main { play }
 import ./matches
 import ./messages

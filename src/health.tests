@@ -3,7 +3,10 @@ import test_tabs { css }
 import server/scenarios { TestClient, move_clock }
 import ./account { signed_in }
 import ./association { Association, association }
-import ./helpers { amend, ask_for, day, ending_of, give_role, page_of, pass_both, phase_of, record_test, sell, working_bull }
+import ./helpers {
+  amend, ask_for, day, ending_of, give_role, page_of, pass_both, phase_of, record_test, sell,
+  working_bull,
+}
 import ./keeping
 import ./main { play }
 import ./offered_bulls { offer, offered_bull }

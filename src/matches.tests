@@ -4,7 +4,10 @@ import server/scenarios { TestClient, kill, start }
 import ./account { signed_in }
 import ./association { Association, association }
 import ./bulls { NewBull }
-import ./helpers { herd_of, new_bull, outside_bull, page_of, rancher, sell, served, suggested_to, swaps_in, working_bull }
+import ./helpers {
+  herd_of, new_bull, outside_bull, page_of, rancher, sell, served, suggested_to, swaps_in,
+  working_bull,
+}
 import ./keeping
 import ./main { play }
 import ./offered_bulls { offer, offered_bull }

@@ -1,10 +1,46 @@
-// The tests behind the rules about requests in state.stet.
+// The rules about taking in a bull who is on no ranch, and the requests for that.
+import server/saved_state { Tx }
+import ./herd_rules
 import ./records { Request }
-import ./rules
 import ./state { State }
 
+pub fn keep(before: State, after: State, edit tx: Tx, is_secretary: Bool) {
+  keepers_are_approved = tx.keeps_rule(
+    "a bull on no ranch only gets a new keeper if his keeper or another secretary approves",
+    new_keepers_are_approved(before, after, tx.user_id, is_secretary),
+  )
+  proved require keepers_are_approved
+
+  requests_are_honest = tx.keeps_rule(
+    "a ranch makes its own request, which ends once, and as its ending says",
+    requests_are_true(before, after, tx.user_id, is_secretary),
+  )
+  proved require requests_are_honest
+
+  keepers_have_asked = tx.keeps_rule(
+    "a bull on no ranch only goes to a new keeper who has asked for him",
+    new_keepers_have_asked(before, after),
+  )
+  proved require keepers_have_asked
+
+  no_request_lingers = tx.keeps_rule(
+    "a bull's requests all end as he comes to a ranch or is deleted",
+    requests_end_with_bulls(before, after),
+  )
+  proved require no_request_lingers
+}
+
+// Whoever makes the change is the one who approves it.
+fn new_keepers_are_approved(before: State, after: State, user_id: Str, is_secretary: Bool) -> Bool {
+  after.bulls.all_changes(before.bulls, (_, old_bull, new_bull) => {
+    (some(was), some(bull)) = (old_bull, new_bull) else return true
+    if bull.keeper_id == was.keeper_id or was.standing is not :away { return true }
+    user_id != bull.keeper_id and (user_id == was.keeper_id or is_secretary)
+  })
+}
+
 // A request is never removed, and one that has ended is never changed.
-pub fn requests_are_true(before: State, after: State, user_id: Str, is_secretary: Bool) -> Bool {
+fn requests_are_true(before: State, after: State, user_id: Str, is_secretary: Bool) -> Bool {
   after.requests.all_changes(before.requests, (_, old_request, new_request) => {
     request = new_request else return false
     was = old_request
@@ -34,7 +70,7 @@ fn has_ended_so(
     user_id != ranch_id and (is_secretary or before.bulls.get(bull_id)?.keeper_id == user_id)
   match status {
     :waiting => false
-    :approved(id) => id == user_id and may_answer and rules.is_on(after, bull_id, ranch_id)
+    :approved(id) => id == user_id and may_answer and herd_rules.is_on(after, bull_id, ranch_id)
     :refused(id) => id == user_id and may_answer
     :withdrawn => user_id == ranch_id
     :bull_taken_in => after.bulls.get(bull_id)?.standing == :on_ranch
@@ -43,7 +79,7 @@ fn has_ended_so(
 }
 
 // Otherwise his keeper could push him onto a ranch, and into its list of sires.
-pub fn new_keepers_have_asked(before: State, after: State) -> Bool {
+fn new_keepers_have_asked(before: State, after: State) -> Bool {
   after.bulls.all_changes(before.bulls, (id, old_bull, new_bull) => {
     (some(was), some(bull)) = (old_bull, new_bull) else return true
     if bull.keeper_id == was.keeper_id or was.standing is not :away { return true }
@@ -51,7 +87,7 @@ pub fn new_keepers_have_asked(before: State, after: State) -> Bool {
   })
 }
 
-pub fn requests_end_with_bulls(before: State, after: State) -> Bool {
+fn requests_end_with_bulls(before: State, after: State) -> Bool {
   after.bulls.all_changes(before.bulls, (id, old_bull, new_bull) => {
     old_bull?.standing != :away or new_bull?.standing == :away or has_no_waiting_request(after, id)
   })

@@ -3,10 +3,10 @@ import calls { Edit, Seen }
 import server/backend { Staff, Tx }
 import ./access
 import ./cards { BullCard }
+import ./herd_rules
 import ./moves
 import ./pedigrees
 import ./records { Bull, BullNumber, Dispute, Reason, Ruling, Year }
-import ./rules
 import ./sires
 import ./state { State }
 
@@ -39,7 +39,7 @@ export mutation correct(
     every ranch_id: Text {
       if (old db).services.row((ranch_id, bull_id)) is some(had) {
         db.services.row((ranch_id, bull_id)) is some(service)
-          and rules.follows_birth(had, service, result.born, records.year_of((old tx).now))
+          and herd_rules.follows_birth(had, service, result.born, records.year_of((old tx).now))
       }
     }
   }

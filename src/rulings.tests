@@ -4,7 +4,10 @@ import ./account { signed_in }
 import ./association { Association, association, old_tom }
 import ./cards { Years }
 import ./disputes
-import ./helpers { acceptance_by, amend, dispute, herd_of, outside_bull, page_of, pedigree_of, pick, rancher, served, set_years, suggested_to, years_of }
+import ./helpers {
+  acceptance_by, amend, dispute, herd_of, outside_bull, page_of, pedigree_of, pick, rancher, served,
+  set_years, suggested_to, years_of,
+}
 import ./keeping
 import ./main { play }
 import ./people { invited }

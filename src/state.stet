@@ -7,10 +7,13 @@ import server/store
 import ./records {
   Bull, Dispute, Event, HealthTest, Message, Ranch, Request, Service, Side, Standing, Trade,
 }
+import ./book_rules
 import ./health_rules
+import ./herd_rules
+import ./member_rules
 import ./notices
 import ./request_rules
-import ./rules
+import ./row_rules
 import ./trade_rules
 import ./roles { Role }
 
@@ -255,17 +258,18 @@ pub State is saved_state.Stored {
   }
 
   // This runs after every change, whichever mutation, job or sign-up made it. If a rule is broken,
-  // nothing is saved. Each `proved require` proves that no change breaks its rule, and
-  // state.tests breaks each one on purpose.
+  // nothing is saved. Each subject's file has its rules, where `proved require` proves that no
+  // change breaks one. The .tests file beside it breaks each on purpose, under the rule's own
+  // words.
   fn rules(before: State, after: State, edit tx: saved_state.Tx) {
     // A new table won't compile until it's listed here, as a reminder to give it a rule.
     State {
-      names,
-      ranches,
+      names: _,
+      ranches: _,
       bulls: _,
       services: _,
       departures: _,
-      history,
+      history: _,
       tests: _,
       requests: _,
       disputes: _,
@@ -274,280 +278,16 @@ pub State is saved_state.Stored {
     } = after
 
     is_secretary = tx.role >= Role.secretary.rank()
-
-    only_own_name = names.all_changes(before.names, (member_id, _, _) => member_id == tx.user_id)
-    kept_names =
-      tx.keeps_rule("only the secretary can set someone else's name", only_own_name or is_secretary)
-    proved require kept_names
-
-    only_own_ranch =
-      ranches.all_changes(before.ranches, (id, _, ranch) => id == tx.user_id and ranch is not none)
-    kept_ranches =
-      tx.keeps_rule("only its rancher describes a ranch, and it's never removed", only_own_ranch)
-    proved require kept_ranches
-
-    kept_keepers = tx.keeps_rule(
-      "only his keeper or the secretary changes a bull's record",
-      rules.keepers_keep_bulls(before, after, tx.user_id, is_secretary),
-    )
-    proved require kept_keepers
-
-    kept_herds = tx.keeps_rule(
-      "only a ranch itself rewrites its herd's history",
-      rules.ranches_keep_histories(before, after, tx.user_id, records.year_of(tx.now)),
-    )
-    proved require kept_herds
-
-    kept_pedigrees = tx.keeps_rule(
-      "only the secretary changes a bull's number, his year of birth or a father on record",
-      is_secretary or rules.pedigrees_stand(before, after),
-    )
-    proved require kept_pedigrees
-
-    kept_logged = tx.keeps_rule(
-      "each change to a pedigree is in the bull's history",
-      rules.pedigree_changes_are_logged(before, after),
-    )
-    proved require kept_logged
-
-    kept_history = tx.keeps_rule(
-      "a bull's history is never changed",
-      history.all_old_rows(before.history, _ => false),
-    )
-    proved require kept_history
-
-    kept_rulings = tx.keeps_rule(
-      "only the secretary rules on a dispute, and only its author raises or withdraws it",
-      rules.secretary_settles_disputes(before, after, tx.user_id, is_secretary),
-    )
-    proved require kept_rulings
-
-    kept_consent = tx.keeps_rule(
-      "a proposal's terms never change, and each ranch only speaks for itself",
-      trade_rules.each_speaks_for_itself(before, after, tx.user_id),
-    )
-    proved require kept_consent
-
-    kept_together = tx.keeps_rule(
-      "a trade moves both bulls together, and only if neither has gone elsewhere",
-      trade_rules.both_bulls_move(before, after),
-    )
-    proved require kept_together
-
-    kept_agreements = tx.keeps_rule(
-      "a trade is only agreed in time, which takes both bulls off the exchange and moves neither",
-      trade_rules.agreeing_moves_nothing(before, after, tx.now),
-    )
-    proved require kept_agreements
-
-    kept_promises = tx.keeps_rule(
-      "no trade stays agreed once one of its bulls has left or is offered",
-      trade_rules.promised_bulls_stay(before, after),
-    )
-    proved require kept_promises
-
-    kept_confirmations = tx.keeps_rule(
-      "a trade is made just when both ranches have confirmed, each with both bulls' papers in order",
-      trade_rules.both_confirm_with_papers(before, after, tx.now),
-    )
-    proved require kept_confirmations
-
-    kept_doubts = tx.keeps_rule(
-      "no confirmation outlasts a new dispute about either bull, or about a sire of either herd",
-      trade_rules.disputes_cancel_confirmations(before, after),
-    )
-    proved require kept_doubts
-
-    kept_from_theft = tx.keeps_rule(
-      "nobody takes a bull from another ranch except by a trade",
-      trade_rules.only_trades_take_bulls(before, after),
-    )
-    proved require kept_from_theft
-
-    kept_approvals = tx.keeps_rule(
-      "a bull on no ranch only gets a new keeper if his keeper or another secretary approves",
-      rules.new_keepers_are_approved(before, after, tx.user_id, is_secretary),
-    )
-    proved require kept_approvals
-
-    kept_apart = tx.keeps_rule(
-      "no trade is proposed, agreed or confirmed that would put a bull among close kin",
-      trade_rules.kin_are_kept_apart(before, after),
-    )
-    proved require kept_apart
-
-    kept_offers = tx.keeps_rule(
-      "a trade is only proposed or agreed while both bulls are on offer",
-      trade_rules.both_bulls_are_offered(before, after),
-    )
-    proved require kept_offers
-
-    kept_dates = tx.keeps_rule(
-      "a proposal is dated when it's made",
-      trade_rules.proposals_are_dated(before, after, tx.now),
-    )
-    proved require kept_dates
-
-    kept_causes = tx.keeps_rule(
-      "a trade only falls through for the cause that it gives",
-      trade_rules.proposals_fall_through_for_cause(before, after, is_secretary),
-    )
-    proved require kept_causes
-
-    // A proof can't tell what Stet's sign-in does to an account, so this is only checked.
-    tx.guard_rule(
-      "a trade only falls through for a disabled rancher if their account is disabled",
-      trade_rules.named_accounts_are_disabled(before, after, tx.members),
-    )
-
-    kept_endings = tx.keeps_rule(
-      "a bull's live proposals all end as he leaves or is taken off the exchange",
-      trade_rules.proposals_end_with_offers(before, after, tx.now),
-    )
-    proved require kept_endings
-
-    kept_terms = tx.keeps_rule(
-      "no trade stays open or agreed once a bull's number, birth, father or breed has changed",
-      trade_rules.proposals_end_with_records(before, after),
-    )
-    proved require kept_terms
-
-    kept_sires = tx.keeps_rule(
-      "a trade drops no sire from any herd's history",
-      rules.trades_drop_no_sires(before, after),
-    )
-    proved require kept_sires
-
-    kept_services = tx.keeps_rule(
-      "a bull's service begins as he comes to a ranch, and ends but stays on record as he leaves",
-      rules.services_follow_moves(before, after, records.year_of(tx.now)),
-    )
-    proved require kept_services
-
-    kept_moves = tx.keeps_rule(
-      "each of a bull's moves is in his history",
-      rules.moves_are_logged(before, after),
-    )
-    proved require kept_moves
-
-    kept_departures = tx.keeps_rule(
-      "every ranch that a bull has left stays on record, and no other does",
-      rules.departures_are_kept(before, after),
-    )
-    proved require kept_departures
-
-    kept_bulls = tx.keeps_rule(
-      "a bull who has a history, a dispute, a proposal or a test is never deleted",
-      rules.bulls_on_record_stay(before, after),
-    )
-    proved require kept_bulls
-
-    kept_own_years = tx.keeps_rule(
-      "what a moved year was is remembered, until that year is otherwise changed",
-      rules.own_years_are_kept(before, after),
-    )
-    proved require kept_own_years
-
-    kept_years = tx.keeps_rule(
-      "no year of birth or of service is saved before it has come",
-      rules.no_year_is_to_come(before, after, records.year_of(tx.now)),
-    )
-    proved require kept_years
-
-    kept_requests = tx.keeps_rule(
-      "a ranch makes its own request, which ends once, and as its ending says",
-      request_rules.requests_are_true(before, after, tx.user_id, is_secretary),
-    )
-    proved require kept_requests
-
-    kept_asking = tx.keeps_rule(
-      "a bull on no ranch only goes to a new keeper who has asked for him",
-      request_rules.new_keepers_have_asked(before, after),
-    )
-    proved require kept_asking
-
-    kept_waiting = tx.keeps_rule(
-      "a bull's requests all end as he comes to a ranch or is deleted",
-      request_rules.requests_end_with_bulls(before, after),
-    )
-    proved require kept_waiting
-
-    kept_messages = tx.keeps_rule(
-      "only a trade's two ranches write about it, and no message is changed",
-      trade_rules.only_parties_write(before, after, tx.user_id),
-    )
-    proved require kept_messages
-
-    kept_tests = tx.keeps_rule(
-      "only the ranch where a bull stands records a test, and it's never edited or deleted",
-      health_rules.tests_are_kept(before, after, tx.user_id),
-    )
-    proved require kept_tests
-
-    kept_strikes = tx.keeps_rule(
-      "only a secretary who isn't his keeper strikes out a test, and that's never undone",
-      health_rules.secretaries_strike_out(before, after, tx.user_id, is_secretary),
-    )
-    proved require kept_strikes
-
-    kept_own_tests = tx.keeps_rule(
-      "nobody strikes out a test that they recorded",
-      health_rules.nobody_strikes_their_own(before, after, tx.user_id),
-    )
-    proved require kept_own_tests
-
-    kept_test_dates = tx.keeps_rule(
-      "no test is dated in the future, or before the bull's year of birth",
-      health_rules.tests_are_dated(before, after, tx.now),
-    )
-    proved require kept_test_dates
-
-    kept_stays = tx.keeps_rule(
-      "a test belongs to the stay that it was recorded in, which ends just as the bull leaves",
-      health_rules.stays_are_counted(before, after),
-    )
-    proved require kept_stays
-
-    kept_clean = tx.keeps_rule(
-      "a failed trich test ends a bull's offer and his trades, and he isn't offered while it stands",
-      health_rules.trich_stops_trading(before, after),
-    )
-    proved require kept_clean
-
-    // Those tests look only at what has changed. These say what stays true of all the rows.
-    if not tx.skips_proof {
-      proved require if trade_rules.are_promises_sound(before) {
-        trade_rules.are_promises_sound(after)
-      }
-
-      proved require if health_rules.is_trich_kept_out(before) {
-        health_rules.is_trich_kept_out(after)
-      }
-    }
+    member_rules.keep(before, after, edit tx, is_secretary)
+    trade_rules.keep(before, after, edit tx, is_secretary)
+    book_rules.keep(before, after, edit tx, is_secretary)
+    herd_rules.keep(before, after, edit tx)
+    request_rules.keep(before, after, edit tx, is_secretary)
+    health_rules.keep(before, after, edit tx, is_secretary)
   }
 
   // This runs after every change too, and on all the rows when a new release starts.
   fn invariants(before: State, after: State, edit checks: saved_state.Checks) {
-    are_older = rules.fathers_are_older(before, after)
-    kept_fathers =
-      checks.keeps_rule("a father is in the herd book, and was born before his son", are_older)
-    proved require kept_fathers
-
-    are_recorded = rules.sires_are_recorded(before, after)
-    kept_recorded = checks.keeps_rule("each of a herd's sires is in the herd book", are_recorded)
-    proved require kept_recorded
-
-    are_born = rules.sires_serve_after_birth(before, after)
-    kept_births = checks.keeps_rule("no bull serves a herd before he's born", are_born)
-    proved require kept_births
-
-    // Those tests look only at what has changed. This says that they're enough for all the rows.
-    proved require if checks.have_passed()
-        and rules.is_sound(before)
-        and are_older
-        and are_recorded
-        and are_born {
-      rules.is_sound(after)
-    }
+    row_rules.keep(before, after, edit checks)
   }
 }

@@ -4,7 +4,11 @@ import server/scenarios { TestClient, kill, move_clock, start, wait }
 import ./account { signed_in }
 import ./association { Association, association }
 import ./bulls
-import ./helpers { accept_trade, acceptance_by, amend, bulls_of, confirm_trade, confirmation_by, dispute, ending_of, herd_of, new_bull, outside_bull, page_of, phase_of, rancher, redescribe, sell, served, suggested_to }
+import ./helpers {
+  accept_trade, acceptance_by, amend, bulls_of, confirm_trade, confirmation_by, dispute, ending_of,
+  herd_of, new_bull, outside_bull, page_of, phase_of, rancher, redescribe, sell, served,
+  suggested_to,
+}
 import ./keeping { Description }
 import ./main { play }
 import ./offered_bulls { OfferedBull, offer, offered_bull }

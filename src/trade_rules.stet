@@ -20,6 +20,36 @@ pub fn keep(before: State, after: State, edit tx: Tx, is_secretary: Bool) {
   }
 }
 
+// ## What a change does to a trade
+
+// Each rule says which of these it's about.
+type Step = proposal | acceptance | confirmation | cancellation | handover | ending
+
+fn step_of(old_trade: Trade?, trade: Trade) -> Step {
+  match (old_trade, trade.status) {
+    (_, :open) => :proposal
+    (some(was), :agreed) if was.status is :agreed => if has_only_lost_confirmations(was, trade) {
+      :cancellation
+    } else {
+      :confirmation
+    }
+    (_, :agreed) => :acceptance
+    (_, :completed) => :handover
+    else => :ending
+  }
+}
+
+// It may also say why.
+fn has_only_lost_confirmations(was: Trade, trade: Trade) -> Bool {
+  trade == Trade {
+    ..was,
+    has_proposer_confirmed: false,
+    has_recipient_confirmed: false,
+    proposer_canceled_over: trade.proposer_canceled_over,
+    recipient_canceled_over: trade.recipient_canceled_over,
+  }
+}
+
 // ## Who may take each step
 
 fn keep_consent(before: State, after: State, edit tx: Tx) {
@@ -44,43 +74,24 @@ fn each_speaks_for_itself(before: State, after: State, user_id: Str) -> Bool {
     has_same_terms = trade.proposer == was.proposer
       and trade.recipient == was.recipient
       and trade.proposed_at == was.proposed_at
-    has_same_terms
-      and (if is_cancellation(was, trade) {
-        has_new_dispute(before, after, was)
-      } else {
-        may_take_step(was, trade, user_id) and confirms_only_for_itself(was, trade, user_id)
-      })
+    has_same_terms and match step_of(old_trade, trade) {
+      :proposal => false
+      :acceptance | :ending =>
+        may_set_status(was, trade, user_id) and has_same_confirmations(was, trade)
+      :confirmation | :handover => confirms_only_for_itself(was, trade, user_id)
+      :cancellation => has_new_dispute(before, after, was)
+    }
   })
 }
 
 fn is_new(trade: Trade) -> Bool { trade.status is :open and is_unconfirmed(trade) }
 
-// An agreed trade has lost its confirmation, and at most says why.
-fn is_cancellation(was: Trade, trade: Trade) -> Bool {
-  was.status is :agreed
-    and trade == Trade {
-      ..was,
-      has_proposer_confirmed: false,
-      has_recipient_confirmed: false,
-      proposer_canceled_over: trade.proposer_canceled_over,
-      recipient_canceled_over: trade.recipient_canceled_over,
-    }
-}
-
-fn has_new_dispute(before: State, after: State, trade: Trade) -> Bool {
-  not after.disputes.all_changes(before.disputes, (_, old_dispute, new_dispute) => {
-    (none, some(dispute)) = (old_dispute, new_dispute) else return true
-    not bears_on(before, dispute.bull_id, trade)
-  })
-}
-
-fn may_take_step(was: Trade, trade: Trade, user_id: Str) -> Bool {
+fn may_set_status(was: Trade, trade: Trade, user_id: Str) -> Bool {
   (is_proposer, is_recipient) =
     (was.proposer.ranch_id == user_id, was.recipient.ranch_id == user_id)
   match (was.status, trade.status) {
     (:open, :agreed | :declined) => is_recipient
     (:open, :withdrawn) => is_proposer
-    (:agreed, :agreed | :completed) => is_proposer or is_recipient
     (:agreed, :called_off(ranch_id, _)) => ranch_id == user_id and (is_proposer or is_recipient)
     // Whoever may move a bull, end his offer, test him, change his record or disable his rancher
     // also ends his trades. `keep_endings` says that they really did.
@@ -90,13 +101,29 @@ fn may_take_step(was: Trade, trade: Trade, user_id: Str) -> Bool {
   }
 }
 
-// A ranch only confirms a trade that's agreed, and can't take that back.
+fn has_same_confirmations(was: Trade, trade: Trade) -> Bool {
+  trade.has_proposer_confirmed == was.has_proposer_confirmed
+    and trade.has_recipient_confirmed == was.has_recipient_confirmed
+}
+
+// A ranch only confirms its own trade, once that's agreed. It can't take that back, since only a
+// cancellation undoes a confirmation.
 fn confirms_only_for_itself(was: Trade, trade: Trade, user_id: Str) -> Bool {
-  is_handover = was.status is :agreed and trade.status is :agreed | :completed
-  (trade.has_proposer_confirmed == was.has_proposer_confirmed
-      or (trade.has_proposer_confirmed and is_handover and was.proposer.ranch_id == user_id))
+  (is_proposer, is_recipient) =
+    (was.proposer.ranch_id == user_id, was.recipient.ranch_id == user_id)
+  was.status is :agreed
+    and (is_proposer or is_recipient)
+    and (trade.has_proposer_confirmed == was.has_proposer_confirmed
+      or (trade.has_proposer_confirmed and is_proposer))
     and (trade.has_recipient_confirmed == was.has_recipient_confirmed
-      or (trade.has_recipient_confirmed and is_handover and was.recipient.ranch_id == user_id))
+      or (trade.has_recipient_confirmed and is_recipient))
+}
+
+fn has_new_dispute(before: State, after: State, trade: Trade) -> Bool {
+  not after.disputes.all_changes(before.disputes, (_, old_dispute, new_dispute) => {
+    (none, some(dispute)) = (old_dispute, new_dispute) else return true
+    not bears_on(before, dispute.bull_id, trade)
+  })
 }
 
 fn only_parties_write(before: State, after: State, user_id: Str) -> Bool {
@@ -167,7 +194,7 @@ fn has_moved(before: State, after: State, from: Side, to_ranch_id: Str) -> Bool 
 fn agreeing_moves_nothing(before: State, after: State, now: Moment) -> Bool {
   after.trades.all_changes(before.trades, (_, old_trade, new_trade) => {
     trade = new_trade else return true
-    if trade.status is not :agreed or old_trade?.status == :agreed { return true }
+    if step_of(old_trade, trade) is not :acceptance { return true }
     now < trade.expires_at() and is_held(after, trade.proposer) and is_held(after, trade.recipient)
   })
 }
@@ -187,14 +214,12 @@ fn promised_bulls_stay(before: State, after: State) -> Bool {
   })
 }
 
-// Any change that leaves an agreed trade agreed is a confirmation, unless it cancels one.
 fn both_confirm_with_papers(before: State, after: State, now: Moment) -> Bool {
   after.trades.all_changes(before.trades, (_, old_trade, new_trade) => {
     trade = new_trade else return true
-    if old_trade is some(was) and is_cancellation(was, trade) { return true }
-    is_made = trade.status is :completed
-    if not is_made and (trade.status is not :agreed or old_trade?.status != :agreed) { return true }
-    is_made == (trade.has_proposer_confirmed and trade.has_recipient_confirmed)
+    step = step_of(old_trade, trade)
+    if step is not :confirmation | :handover { return true }
+    (step is :handover) == (trade.has_proposer_confirmed and trade.has_recipient_confirmed)
       and papers.assess(before, trade.proposer.bull_id, now) is :in_order(_)
       and papers.assess(before, trade.recipient.bull_id, now) is :in_order(_)
   })
@@ -270,8 +295,7 @@ fn keep_proposals(before: State, after: State, edit tx: Tx) {
 fn kin_are_kept_apart(before: State, after: State) -> Bool {
   after.trades.all_changes(before.trades, (_, old_trade, new_trade) => {
     trade = new_trade else return true
-    if old_trade is some(was) and is_cancellation(was, trade) { return true }
-    trade.status is not :open | :agreed | :completed
+    step_of(old_trade, trade) is not :proposal | :acceptance | :confirmation | :handover
       or (has_no_kin_in(before, trade.proposer.bull_id, trade.recipient.ranch_id)
         and has_no_kin_in(before, trade.recipient.bull_id, trade.proposer.ranch_id))
   })
@@ -286,9 +310,9 @@ fn has_no_kin_in(db: State, bull_id: Str, ranch_id: Str) -> Bool {
 fn both_bulls_are_offered(before: State, after: State) -> Bool {
   after.trades.all_changes(before.trades, (_, old_trade, new_trade) => {
     trade = new_trade else return true
-    match trade.status {
-      :open => offers_both(before, trade) and offers_both(after, trade)
-      :agreed => old_trade?.status == :agreed or offers_both(before, trade)
+    match step_of(old_trade, trade) {
+      :proposal => offers_both(before, trade) and offers_both(after, trade)
+      :acceptance => offers_both(before, trade)
       else => true
     }
   })

@@ -50,12 +50,7 @@ export mutation confirm(edit db: State, edit tx: Tx, id: Text, seen: Seen<Swap>)
   trading.check_kin_and_screen(db, mine, theirs, seen)
   if trade.is_confirmed_by(mine.ranch_id) { return }
 
-  if mine == trade.proposer {
-    trade.has_proposer_confirmed = true
-  } else {
-    trade.has_recipient_confirmed = true
-  }
-
+  trade.set_confirmation(mine.ranch_id, :given)
   if trade.is_confirmed_by(theirs.ranch_id) {
     trading.end(edit db, tx, id, trade, :completed)
     hand_over(edit db, edit tx, id, trade.proposer, trade.recipient.ranch_id)
@@ -139,9 +134,11 @@ fn is_put_in_doubt(trade: Trade, services: Services, bull_id: Str) -> Bool {
 }
 
 fn unconfirmed(take trade: Trade, name: BullName) -> Trade {
-  if trade.has_proposer_confirmed { trade.proposer_canceled_over = name }
-  if trade.has_recipient_confirmed { trade.recipient_canceled_over = name }
-  Trade { ..trade, has_proposer_confirmed: false, has_recipient_confirmed: false }
+  for ranch_id in [copy trade.proposer.ranch_id, copy trade.recipient.ranch_id] {
+    if trade.is_confirmed_by(ranch_id) { trade.set_confirmation(ranch_id, :canceled(name)) }
+  }
+
+  trade
 }
 
 // What a row becomes when that bull's pedigree is disputed.

@@ -207,11 +207,10 @@ pub data Trade {
   // These stay as they were once it has ended. A trade that an earlier release made has none of
   // them.
   was_agreed: Bool = false,
+
+  // Each ranch's Confirmation, as it's saved. Only the rules and claims read these directly.
   has_proposer_confirmed: Bool = false,
   has_recipient_confirmed: Bool = false,
-
-  // The bull whose dispute last canceled that ranch's confirmation. It's his name at the time,
-  // since he can be deleted once the dispute is withdrawn.
   proposer_canceled_over: BullName? = none,
   recipient_canceled_over: BullName? = none,
 } where proposer.ranch_id != recipient.ranch_id
@@ -237,16 +236,38 @@ pub fn Trade.takes_messages(self, now: Moment) -> Bool {
   @is_live(now) or @was_agreed or @status is :completed
 }
 
+// `canceled` names the bull whose dispute did that. It's his name at the time, since he can be
+// deleted once the dispute is withdrawn.
+pub type Confirmation = not_given | given | canceled(over: BullName)
+
 // For one of its two ranches.
-pub fn Trade.is_confirmed_by(self, ranch_id: Str) -> Bool {
-  if @proposer.ranch_id == ranch_id { @has_proposer_confirmed } else { @has_recipient_confirmed }
+pub fn Trade.confirmation(self, ranch_id: Str) -> Confirmation {
+  if @proposer.ranch_id == ranch_id {
+    saved_as(@has_proposer_confirmed, @proposer_canceled_over)
+  } else {
+    saved_as(@has_recipient_confirmed, @recipient_canceled_over)
+  }
 }
 
-// Likewise. It's none once they've confirmed again.
-pub fn Trade.canceled_over(self, ranch_id: Str) -> BullName? {
-  if @is_confirmed_by(ranch_id) { return none }
-  if @proposer.ranch_id == ranch_id { @proposer_canceled_over } else { @recipient_canceled_over }
+pub fn Trade.set_confirmation(edit self, ranch_id: Str, new: Confirmation) {
+  if @proposer.ranch_id == ranch_id {
+    (@has_proposer_confirmed, @proposer_canceled_over) = (new is :given, new.canceled_over())
+  } else {
+    (@has_recipient_confirmed, @recipient_canceled_over) = (new is :given, new.canceled_over())
+  }
 }
+
+// Older data keeps the name after the ranch has confirmed again, so the flag comes first.
+fn saved_as(is_given: Bool, canceled_over: BullName?) -> Confirmation {
+  if is_given { return :given }
+  if canceled_over is some(name) { :canceled(name) } else { :not_given }
+}
+
+pub fn Confirmation.canceled_over(self) -> BullName? {
+  if self is :canceled(name) { name } else { none }
+}
+
+pub fn Trade.is_confirmed_by(self, ranch_id: Str) -> Bool { @confirmation(ranch_id) is :given }
 
 pub fn Trade.has_bull(self, id: Str) -> Bool {
   claim result == [@proposer, @recipient].any(side => side.bull_id == id)

@@ -159,8 +159,8 @@ fn view_of(
     have_i_confirmed: trade.is_confirmed_by(mine.ranch_id),
     have_they_confirmed: trade.is_confirmed_by(theirs.ranch_id),
     can_confirm: can_confirm(db, trade, ranch_id, now),
-    mine_canceled_over: trade.canceled_over(mine.ranch_id),
-    theirs_canceled_over: trade.canceled_over(theirs.ranch_id),
+    mine_canceled_over: trade.confirmation(mine.ranch_id).canceled_over(),
+    theirs_canceled_over: trade.confirmation(theirs.ranch_id).canceled_over(),
     swap: if is_pending { swaps.assess(db, mine, theirs, known) } else { none },
     papers: if is_pending { both_papers(db, mine, theirs, now) } else { none },
     ending: if is_pending { none } else { ending(db, trade) },

@@ -5,8 +5,8 @@ import ./access
 import ./access { Member }
 import ./account
 import ./cards { BullCard }
-import ./handover
 import ./records { Dispute, Reason }
+import ./setbacks
 import ./state { State }
 
 pub data ShownDispute {
@@ -57,7 +57,7 @@ export mutation raise(edit db: State, edit tx: Tx, bull_id: Text, complaint: Rea
   }
 
   db.disputes.insert(tx.new_id(), Dispute { bull_id, author_id: tx.user_id, at: tx.now, complaint })
-  handover.cancel_confirmations(edit db.trades, db.services, bull_id, bull.name)
+  setbacks.cancel_confirmations(edit db.trades, db.services, bull_id, bull.name)
 }
 
 export mutation withdraw(edit db: State, edit tx: Tx, id: Text) {

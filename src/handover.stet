@@ -6,9 +6,8 @@ import ./access
 import ./moves
 import ./notices
 import ./papers
-import ./records { BullName, Reason, Side, Trade }
-import ./sires { Services }
-import ./state { State, Trades }
+import ./records { Reason, Side, Trade }
+import ./state { State }
 import ./swaps { Swap }
 import ./trades
 import ./trading
@@ -67,84 +66,6 @@ export mutation call_off(edit db: State, edit tx: Tx, id: Text, reason: Reason) 
   check_agreed(db, trade, tx.now)
   trading.end(edit db, tx, id, trade, :called_off(tx.user_id, reason))
   notices.tell(db, edit tx, trade.sides_for(tx.user_id).1.ranch_id, id, :called_off)
-}
-
-// Ends the agreed trades of a rancher who has been disabled.
-pub fn end_all(edit saved: Trades, now: Moment, ranch_id: Str) {
-  claim every id: Text {
-    saved.row(id) == if_disabled((old saved).row(id), now, ranch_id)
-  }
-
-  ids = saved.all_with_key(it => it.ranch, ranch_id).keys()
-  for done, id in ids {
-    invariant every other: Text {
-      saved.row(other)
-        == if ids[..done].has(other) {
-          if_disabled((old saved).row(other), now, ranch_id)
-        } else {
-          (old saved).row(other)
-        }
-    }
-
-    if saved.get(id) is some(trade) and trade.status is :agreed {
-      saved.put(id, Trade { ..trade, status: :rancher_disabled(ranch_id), ended_at: now })
-    }
-  }
-}
-
-// What a row becomes when that rancher is disabled.
-spec fn if_disabled(row: Trade?, now: Moment, ranch_id: Str) -> Trade? {
-  trade = try row
-  if trade.status is :agreed
-      and (trade.proposer.ranch_id == ranch_id or trade.recipient.ranch_id == ranch_id) {
-    Trade { ..trade, status: :rancher_disabled(ranch_id), ended_at: now }
-  } else {
-    trade
-  }
-}
-
-// For a bull whose pedigree has just been disputed. Whoever had confirmed hasn't seen that.
-pub fn cancel_confirmations(edit saved: Trades, services: Services, bull_id: Str, name: BullName) {
-  claim every id: Text {
-    saved.row(id) == if_disputed((old saved).row(id), services, bull_id, name)
-  }
-
-  ids = saved.all_by(it => it.agreed).keys()
-  for done, id in ids {
-    invariant every other: Text {
-      saved.row(other)
-        == if ids[..done].has(other) {
-          if_disputed((old saved).row(other), services, bull_id, name)
-        } else {
-          (old saved).row(other)
-        }
-    }
-
-    if saved.get(id) is some(trade) and is_put_in_doubt(trade, services, bull_id) {
-      saved.put(id, unconfirmed(trade, name))
-    }
-  }
-}
-
-fn is_put_in_doubt(trade: Trade, services: Services, bull_id: Str) -> Bool {
-  trade.status is :agreed
-    and (trade.has_bull(bull_id)
-      or services.has((trade.proposer.ranch_id, bull_id))
-      or services.has((trade.recipient.ranch_id, bull_id)))
-}
-
-fn unconfirmed(take trade: Trade, name: BullName) -> Trade {
-  for ranch_id in [copy trade.proposer.ranch_id, copy trade.recipient.ranch_id] {
-    if trade.is_confirmed_by(ranch_id) { trade.set_confirmation(ranch_id, :canceled(name)) }
-  }
-
-  trade
-}
-
-// What a row becomes when that bull's pedigree is disputed.
-spec fn if_disputed(row: Trade?, services: Services, bull_id: Str, name: BullName) -> Trade? {
-  trade = try row
-  if is_put_in_doubt(trade, services, bull_id) { unconfirmed(trade, name) } else { trade }
 }
 
 fn check_agreed(db: State, trade: Trade, now: Moment) {

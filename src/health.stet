@@ -3,8 +3,8 @@ import calls
 import time
 import server/backend { Staff, Tx }
 import ./access
-import ./moves
 import ./records { Bull, HealthTest, Outcome, Reason, Strike, TestKind, VetName }
+import ./setbacks
 import ./state { State }
 
 pub data NewTest { kind: TestKind, date: time.Date, outcome: Outcome, vet: VetName }
@@ -33,7 +33,7 @@ export mutation record(edit db: State, edit tx: Tx, bull_id: Text, new: NewTest)
 
   if kind is :trich and outcome is :failed {
     db.bulls.put(bull_id, Bull { ..bull, standing: :on_ranch })
-    moves.end_trades(edit db.trades, tx.now, bull_id, :failed_trich(bull_id))
+    setbacks.end_trades(edit db.trades, tx.now, bull_id, :failed_trich(bull_id))
   }
 
   id

@@ -7,6 +7,7 @@ import ./bulls { Father }
 import ./cards { BullCard }
 import ./moves
 import ./records { Breed, Bull, BullName, Notes, Request }
+import ./setbacks
 import ./state { State }
 
 pub data Description { name: BullName, breed: Breed, notes: Notes }
@@ -21,7 +22,7 @@ export mutation describe(
   new = change.over(description_of(bull))
   db.bulls.put(id, Bull { ..bull, name: new.name, breed: new.breed, notes: new.notes })
   if not breeds.are_same(new.breed, bull.breed) {
-    moves.end_trades(edit db.trades, tx.now, id, :record_changed(id))
+    setbacks.end_trades(edit db.trades, tx.now, id, :record_changed(id))
   }
 
   // People pick a father by his name, so a new one mustn't pass unseen.
@@ -40,7 +41,7 @@ export mutation name_father(edit db: State, edit tx: Tx, id: Text, father: Fathe
   bull = access.bull_to_change(db, access.writer(tx), id, :name_father)
   father_id = bulls.find_or_record(edit db, edit tx, father, bull.born) else return
   db.bulls.put(id, Bull { ..bull, father_id })
-  moves.end_trades(edit db.trades, tx.now, id, :record_changed(id))
+  setbacks.end_trades(edit db.trades, tx.now, id, :record_changed(id))
   db.add_event(edit tx, id, "His father was named as {db.bull(father_id).name}.")
 }
 

@@ -1,8 +1,9 @@
 // A bull's leaving a ranch and arriving at one, with the records that have to follow him.
 import calls
 import server/backend { Tx }
-import ./records { Request, RequestStatus, Service, Trade, TradeStatus }
-import ./state { Requests, State, Trades }
+import ./records { Request, RequestStatus, Service }
+import ./setbacks
+import ./state { Requests, State }
 
 // His service there ends this year, and stays in that herd's history. That he stood there stays on
 // record even if he isn't among its sires.
@@ -17,52 +18,7 @@ pub fn leave(edit db: State, tx: Tx, bull_id: Str) {
   bull.standing = :away
   bull.stay += 1
   db.bulls.put(bull_id, bull)
-  end_trades(edit db.trades, tx.now, bull_id, :bull_gone(bull_id))
-}
-
-// They stay ended even if he comes back, since the other rancher has been told so.
-pub fn end_trades(edit trades: Trades, now: Moment, bull_id: Str, status: TradeStatus) {
-  require status is :bull_gone(_) | :offer_ended(_) | :record_changed(_) | :failed_trich(_)
-  claim every id: Text {
-    trades.row(id) == if_ended((old trades).row(id), now, bull_id, status)
-  }
-
-  ids = trades.all_with_key(it => it.bull, bull_id).keys()
-  for done, id in ids {
-    invariant every other: Text {
-      trades.row(other)
-        == if ids[..done].has(other) {
-          if_ended((old trades).row(other), now, bull_id, status)
-        } else {
-          (old trades).row(other)
-        }
-    }
-
-    if trades.get(id) is some(trade) and is_ended_by(trade, status, now) {
-      trades.put(id, Trade { ..trade, status, ended_at: now })
-    }
-  }
-}
-
-// A changed record or trich also ends a proposal that has expired, since a clock that's set back
-// would revive it. An acceptance checks that both bulls are still on offer, but can't tell that one
-// has changed.
-fn is_ended_by(trade: Trade, status: TradeStatus, now: Moment) -> Bool {
-  match status {
-    :record_changed(_) | :failed_trich(_) => trade.status is :open | :agreed
-    :bull_gone(_) => trade.is_live(now) or trade.status is :agreed
-    else => trade.is_live(now)
-  }
-}
-
-// What a row becomes when that bull's trades are ended.
-spec fn if_ended(row: Trade?, now: Moment, bull_id: Str, status: TradeStatus) -> Trade? {
-  trade = try row
-  if trade.has_bull(bull_id) and is_ended_by(trade, status, now) {
-    Trade { ..trade, status, ended_at: now }
-  } else {
-    trade
-  }
+  setbacks.end_trades(edit db.trades, tx.now, bull_id, :bull_gone(bull_id))
 }
 
 // He counts as one of the herd's sires at once, so that his kin are kept from it even if the

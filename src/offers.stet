@@ -2,8 +2,8 @@
 import calls
 import server/backend { Tx }
 import ./access
-import ./moves
 import ./records { Bull, Trade }
+import ./setbacks
 import ./state { State }
 
 export mutation set_offered(edit db: State, edit tx: Tx, id: Text, is_offered: Bool) {
@@ -65,5 +65,5 @@ pub fn withdraw(edit db: State, tx: Tx, id: Str) {
   bull = db.bull(id)
   if bull.standing is not :offered { return }
   db.bulls.put(id, Bull { ..bull, standing: :on_ranch })
-  moves.end_trades(edit db.trades, tx.now, id, :offer_ended(id))
+  setbacks.end_trades(edit db.trades, tx.now, id, :offer_ended(id))
 }

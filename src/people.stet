@@ -10,10 +10,10 @@ import server/password_reset
 import ./account
 import ./account { UserName }
 import ./account_mail
-import ./handover
 import ./offers
 import ./roles
 import ./roles { Role }
+import ./setbacks
 import ./state { database, State }
 
 // If the role went to whoever joined first, a stranger could take over a new server. If no admin
@@ -101,7 +101,7 @@ export mutation set_disabled(
   if is_disabled {
     members.disable(edit tx, id, members.as_staff(staff), database)
     offers.withdraw_all(edit db, tx, id)
-    handover.end_all(edit db.trades, tx.now, id)
+    setbacks.end_agreed_trades(edit db.trades, tx.now, id)
   } else {
     members.enable(edit tx, id, members.as_staff(staff), database)
   }

@@ -4,9 +4,9 @@ import server/backend { Staff, Tx }
 import ./access
 import ./cards { BullCard }
 import ./herd_rules
-import ./moves
 import ./pedigrees
 import ./records { Bull, BullNumber, Dispute, Reason, Ruling, Year }
+import ./setbacks
 import ./sires
 import ./state { State }
 
@@ -63,7 +63,7 @@ export mutation correct(
     is_father_ruled_on: bull.is_father_ruled_on or new.father_id != was.father_id,
   })
 
-  moves.end_trades(edit db.trades, tx.now, bull_id, :record_changed(bull_id))
+  setbacks.end_trades(edit db.trades, tx.now, bull_id, :record_changed(bull_id))
   has_moved_years = new.born != was.born
     and sires.follow_birth(edit db.services, bull_id, new.born, records.year_of(tx.now))
   years: Text = if not has_moved_years {

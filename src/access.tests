@@ -254,7 +254,7 @@ fn set_up_users(name: Str) -> Customer {
 
 fn keep_records(user: TestClient, name: Str) {
   (bull, old_bull) =
-    (working_bull(user, "{name}'s bull", 2024), outside_bull(user, "{name}'s old bull", 2015))
+    (working_bull(user, "{name}'s bull", 2023), outside_bull(user, "{name}'s old bull", 2015))
   served(user, old_bull, 2018)
   user.send(Server.keeping.name_father(bull, :listed(old_bull)))
   father = UnlistedFather {

@@ -1,5 +1,11 @@
 // A breed is saved and shown as it was typed. Breeds that differ only in capitals or spaces are one
 // breed, so compare, sort and search them by this key.
+//
+// A respelled breed mustn't stop a decision, and two checks would notice one. The page compares
+// what it shows now with what it showed before, and the server compares what the page sent with
+// what's saved. So each puts the key in place of the breed first: the page in
+// site/src/decisions.stet, and the server in `cards.check_unchanged` and `swaps.check_unchanged`.
+// They can't share that code, since the page has its own copy of the server's types.
 import text_search
 import unicode
 

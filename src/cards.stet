@@ -1,4 +1,5 @@
 // How the screens name a bull or a ranch. Every member may see all of this.
+import calls { Seen }
 import ../share/breeds
 import ./records { BullNumber, Service, Year }
 import ./state { State }
@@ -41,10 +42,13 @@ pub fn bull_card(db: State, id: Str) -> BullCard {
   }
 }
 
-// For comparing with what a screen showed, which isn't stale if his breed has only been respelled.
-pub fn BullCard.spelled_as(self, seen: BullCard) -> BullCard {
-  if breeds.are_same(@breed, seen.breed) { BullCard { ..self, breed: seen.breed } } else { self }
+// Refuses a decision about a bull who has changed since he was seen.
+pub fn check_unchanged(db: State, seen: Seen<BullCard>) {
+  Seen.of(seen.value.with_breed_key())
+    .check_unchanged(bull_card(db, seen.value.id).with_breed_key())
 }
+
+pub fn BullCard.with_breed_key(self) -> BullCard { BullCard { ..self, breed: breeds.key(@breed) } }
 
 pub fn years_of(service: Service) -> Years {
   Years { first_year: service.first, last_year: service.last }

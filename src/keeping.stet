@@ -77,7 +77,7 @@ export mutation take_in(edit db: State, edit tx: Tx, id: Text) {
 export mutation delete(edit db: State, edit tx: Tx, seen: Seen<BullCard>) {
   id = seen.value.id
   _ = access.bull_to_change(db, access.writer(tx), id, :delete)
-  seen.check_unchanged(cards.bull_card(db, id).spelled_as(seen.value))
+  cards.check_unchanged(db, seen)
   moves.end_requests(edit db.requests, id, :bull_deleted)
   db.services.remove((tx.user_id, id))
   db.bulls.remove(id)

@@ -92,7 +92,7 @@ export mutation uphold(
   reason: Reason,
 ) {
   settle(edit db, tx, dispute_id, seen.value.id, reason, is_corrected: false)
-  seen.check_unchanged(cards.bull_card(db, seen.value.id).spelled_as(seen.value))
+  cards.check_unchanged(db, seen)
 }
 
 fn settle(edit db: State, tx: Tx, id: Str, bull_id: Str, reason: Reason, is_corrected: Bool) {

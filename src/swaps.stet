@@ -1,5 +1,7 @@
 // A swap of two bulls, as one of their ranches sees it.
+import calls { Seen }
 import ../share/breeds
+import ../share/stale { stale_swap }
 import ./arrivals { Arrivals }
 import ./cards { BullCard, RanchLink }
 import ./fit { Fit, Verdict }
@@ -36,18 +38,15 @@ pub fn assess(db: State, mine: Side, theirs: Side, known: Arrivals) -> Swap {
   }
 }
 
-pub fn Swap.spelled_as(self, seen: Swap) -> Swap {
-  // This can hide no other change from the check for a stale screen.
-  claim result == Swap {
-    ..self,
-    mine: BullCard { ..@mine, breed: result.mine.breed },
-    theirs: BullCard { ..@theirs, breed: result.theirs.breed },
-  }
+// Refuses a decision about a swap that has changed since it was seen.
+pub fn check_unchanged(swap: Swap, seen: Seen<Swap>) {
+  claim succeeds == swap.is_as_seen(seen.value)
 
-  claim breeds.are_same(@mine.breed, result.mine.breed)
-    and breeds.are_same(@theirs.breed, result.theirs.breed)
+  Seen.of(seen.value.with_breed_keys()).check_unchanged(swap.with_breed_keys(), stale_swap)
+}
 
-  Swap { ..self, mine: @mine.spelled_as(seen.mine), theirs: @theirs.spelled_as(seen.theirs) }
+fn Swap.with_breed_keys(self) -> Swap {
+  Swap { ..self, mine: @mine.with_breed_key(), theirs: @theirs.with_breed_key() }
 }
 
 // A sentence for a refusal, which gives the first reason.
@@ -71,6 +70,17 @@ pub table worse(first: Verdict, second: Verdict) -> Verdict {
   _          | :ruled_out => :ruled_out
   :clear     | :clear     => :clear
   _          | _          => :flagged
+}
+
+// Nothing differs but how a breed is spelled.
+pub spec fn Swap.is_as_seen(self, seen: Swap) -> Bool {
+  breeds.are_same(@mine.breed, seen.mine.breed)
+    and breeds.are_same(@theirs.breed, seen.theirs.breed)
+    and seen == Swap {
+      ..self,
+      mine: BullCard { ..@mine, breed: seen.mine.breed },
+      theirs: BullCard { ..@theirs, breed: seen.theirs.breed },
+    }
 }
 
 // Neither bull would meet close kin in the other's herd.

@@ -1,7 +1,6 @@
 // Proposing a trade, and answering one. handover.stet has what follows an acceptance.
 import calls { Seen }
 import server/backend { Tx }
-import ../share/stale { stale_swap }
 import ./access
 import ./arrivals
 import ./kinship
@@ -136,7 +135,7 @@ pub fn check_kin_and_screen(db: State, mine: Side, theirs: Side, seen: Seen<Swap
 
   swap = swaps.assess(db, mine, theirs, arrivals.known_to(db, mine.ranch_id))
   if swap.verdict is :ruled_out { fail calls.invalid(swap.why_ruled_out()) }
-  seen.check_unchanged(swap.spelled_as(seen.value), stale_swap)
+  swaps.check_unchanged(swap, seen)
 }
 
 fn check_offering(db: State, side: Side) {
@@ -169,8 +168,7 @@ spec fn is_fair(db: State, mine: Side, theirs: Side, seen: Swap) -> Bool {
 pub spec fn is_safe_as_seen(db: State, mine: Side, theirs: Side, seen: Swap) -> Bool {
   kinship.may_join(db, mine.bull_id, theirs.ranch_id)
     and kinship.may_join(db, theirs.bull_id, mine.ranch_id)
-    and seen
-      == swaps.assess(db, mine, theirs, arrivals.known_to(db, mine.ranch_id)).spelled_as(seen)
+    and swaps.assess(db, mine, theirs, arrivals.known_to(db, mine.ranch_id)).is_as_seen(seen)
 }
 
 spec fn is_offered(db: State, side: Side) -> Bool {

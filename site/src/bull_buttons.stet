@@ -11,7 +11,7 @@ import ../../src/cards { BullCard }
 import ../../src/keeping { Description }
 import ../../src/trades { Promise }
 import ./bull_fields { BreedList, FatherFields }
-import ./bull_parts { bull_to_decide }
+import ./decisions { deciding_on_bull }
 import ./dispute_card { DisputeRaiser }
 import ./layout { Field, FormButtons, FormDialog }
 import ./offer_buttons { OfferButtons }
@@ -22,7 +22,7 @@ type OpenForm = description | father | dispute | correction
 pub view BullButtons(page: BullPage, promises: List<Promise>) {
   var open: OpenForm? = none
   live name = page.bull.name
-  live on_bull = calls.deciding_on(bull_to_decide(page.bull))
+  live on_bull = deciding_on_bull(page.bull)
   live on_ranch = calls.deciding_on(Text(page.ranch?.id else ""))
 
   action mark_gone() {

@@ -1,17 +1,11 @@
 // The small pieces that show a bull, on any screen.
 import icons { Icon }
-import ../../share/breeds
 import ../../src/cards { BullCard, RanchLink, Years }
 import ../../src/records { Standing }
 
 pub fn years_text(years: Years) -> Text {
   last = years.last_year else return "since {years.first_year}"
   if last == years.first_year { "{last}" } else { "{years.first_year}–{last}" }
-}
-
-// Pass this to `deciding_on`, so that a breed that's only respelled stops nothing.
-pub fn bull_to_decide(bull: BullCard) -> BullCard {
-  BullCard { ..bull, breed: breeds.key(bull.breed) }
 }
 
 // A bull's name, and a few words on what he is.

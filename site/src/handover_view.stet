@@ -5,12 +5,13 @@ import widgets/dialog
 import ../../src/handover
 import ../../src/swaps { Swap }
 import ../../src/trades { BothPapers, TradeView }
+import ./decisions { deciding_on_swap }
 import ./layout { FormButtons, FormDialog }
-import ./swap_view { flag_warning, swap_to_decide }
+import ./swap_view { flag_warning }
 
 pub view Handover(trade: TradeView, swap: Swap, papers: BothPapers) {
   var is_calling_off = false
-  live decision = calls.deciding_on(swap_to_decide(swap))
+  live decision = deciding_on_swap(swap)
 
   <div class="directions">
     <div class="confirmed">

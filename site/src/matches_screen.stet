@@ -11,10 +11,11 @@ import ../../src/swaps { Swap }
 import ../../src/trades { BothPapers, TradeRow }
 import ../../src/trading
 import ./bull_parts { BullHeading, RanchName }
+import ./decisions { deciding_on_swap }
 import ./fit_view { VerdictBadge }
 import ./layout { FormButtons, FormDialog, Shell }
 import ./papers_view { SwapPapers }
-import ./swap_view { KinshipCaveat, SwapFindings, flag_warning, swap_to_decide }
+import ./swap_view { KinshipCaveat, SwapFindings, flag_warning }
 
 type Shown = suggested | ruled_out
 
@@ -204,7 +205,7 @@ fn live_trade_for(swap: Swap, my_trades: [TradeRow]) -> Text? {
 }
 
 view MatchCard(swap: Swap, papers: BothPapers, trade_id: Text?, on.propose: Seen<Swap>) {
-  live decision = calls.deciding_on(swap_to_decide(swap))
+  live decision = deciding_on_swap(swap)
 
   <article class="card match {swap.verdict.name}">
     <div class="match-top">

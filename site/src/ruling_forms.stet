@@ -7,14 +7,14 @@ import ../../src/disputes { ShownDispute }
 import ../../src/herd_book
 import ../../src/rulings { Pedigree }
 import ./bull_fields { as_option }
-import ./bull_parts { bull_to_decide }
+import ./decisions { deciding_on_bull }
 import ./layout { Field, FormButtons, FormDialog }
 
 type Choice = correct | uphold
 
 pub view RulingButtons(dispute: ShownDispute) {
   var choice: Choice? = none
-  live decision = calls.deciding_on(bull_to_decide(dispute.bull))
+  live decision = deciding_on_bull(dispute.bull)
 
   <button on.click={@choice = :correct}>"Correct it"</button>
   <button on.click={@choice = :uphold}>"Leave it as it is"</button>

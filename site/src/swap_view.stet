@@ -1,7 +1,6 @@
 // How each bull in a swap would suit the other's herd.
 import icons { Icon }
 import ../../src/swaps { Swap }
-import ./bull_parts { bull_to_decide }
 import ./fit_view { Findings }
 
 pub view SwapFindings(swap: Swap) {
@@ -37,8 +36,4 @@ pub fn flag_warning(swap: Swap) -> Text {
   } else {
     ""
   }
-}
-
-pub fn swap_to_decide(swap: Swap) -> Swap {
-  Swap { ..swap, mine: bull_to_decide(swap.mine), theirs: bull_to_decide(swap.theirs) }
 }

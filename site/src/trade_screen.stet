@@ -9,10 +9,11 @@ import ../../src/trades { TradeView }
 import ../../src/trading
 import ./bull_parts { BullHeading, RanchName }
 import ./conversation { Conversation }
+import ./decisions { deciding_on_swap }
 import ./handover_view { Handover }
 import ./layout { Shell }
 import ./papers_view { SwapPapers }
-import ./swap_view { KinshipCaveat, SwapFindings, flag_warning, swap_to_decide }
+import ./swap_view { KinshipCaveat, SwapFindings, flag_warning }
 import ./trades_screen { PhaseBadge, trade_title }
 
 view TradeScreen(id: Text) at "/trades/{id}" in Shell {
@@ -62,7 +63,7 @@ view TradeScreen(id: Text) at "/trades/{id}" in Shell {
 }
 
 view Answers(trade: TradeView, swap: Swap) {
-  live decision = calls.deciding_on(swap_to_decide(swap))
+  live decision = deciding_on_swap(swap)
   live question = "Trade {swap.mine.name} for {swap.theirs.name}?"
 
   <div class="row answers">

@@ -42,11 +42,6 @@ pub fn keep(before: State, after: State, edit tx: Tx, is_secretary: Bool) {
     trich_stops_trading(before, after),
   )
   proved require trich_ends_trading
-
-  // Those checks look only at what has changed. This says what stays true of all the rows.
-  if not tx.skips_proof {
-    proved require if is_trich_kept_out(before) { is_trich_kept_out(after) }
-  }
 }
 
 fn tests_are_kept(before: State, after: State, user_id: Str) -> Bool {

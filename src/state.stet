@@ -279,15 +279,35 @@ pub State is saved_state.Stored {
 
     is_secretary = tx.role >= Role.secretary.rank()
     member_rules.keep(before, after, edit tx, is_secretary)
-    trade_rules.keep(before, after, edit tx, is_secretary)
+    trade_rules.keep_consent(before, after, edit tx)
+    trade_rules.keep_handovers(before, after, edit tx)
+    trade_rules.keep_proposals(before, after, edit tx)
+    trade_rules.keep_endings(before, after, edit tx, is_secretary)
     book_rules.keep(before, after, edit tx, is_secretary)
     herd_rules.keep(before, after, edit tx)
     request_rules.keep(before, after, edit tx, is_secretary)
     health_rules.keep(before, after, edit tx, is_secretary)
+
+    // Those checks look only at what has changed. These say what stays true of all the rows. They
+    // have to be here, since only a function with a `proved require` passes on those that it calls.
+    if not tx.skips_proof {
+      proved require if trade_rules.are_promises_sound(before) {
+        trade_rules.are_promises_sound(after)
+      }
+
+      proved require if health_rules.is_trich_kept_out(before) {
+        health_rules.is_trich_kept_out(after)
+      }
+    }
   }
 
   // This runs after every change too, and on all the rows when a new release starts.
   fn invariants(before: State, after: State, edit checks: saved_state.Checks) {
-    row_rules.keep(before, after, edit checks)
+    have_held = row_rules.keep(before, after, edit checks)
+
+    // Those checks look only at what has changed. This says that they're enough for all the rows.
+    proved require if checks.have_passed() and row_rules.is_sound(before) and have_held {
+      row_rules.is_sound(after)
+    }
   }
 }

@@ -8,18 +8,6 @@ import ./papers
 import ./records { Side, Trade }
 import ./state { State }
 
-pub fn keep(before: State, after: State, edit tx: Tx, is_secretary: Bool) {
-  keep_consent(before, after, edit tx)
-  keep_handovers(before, after, edit tx)
-  keep_proposals(before, after, edit tx)
-  keep_endings(before, after, edit tx, is_secretary)
-
-  // Those checks look only at what has changed. This says what stays true of all the rows.
-  if not tx.skips_proof {
-    proved require if are_promises_sound(before) { are_promises_sound(after) }
-  }
-}
-
 // ## What a change does to a trade
 
 // Each rule says which of these it's about.
@@ -52,7 +40,7 @@ fn has_only_lost_confirmations(was: Trade, trade: Trade) -> Bool {
 
 // ## Who may take each step
 
-fn keep_consent(before: State, after: State, edit tx: Tx) {
+pub fn keep_consent(before: State, after: State, edit tx: Tx) {
   each_ranch_consents = tx.keeps_rule(
     "a proposal's terms never change, and each ranch only speaks for itself",
     each_speaks_for_itself(before, after, tx.user_id),
@@ -137,7 +125,7 @@ fn only_parties_write(before: State, after: State, user_id: Str) -> Bool {
 
 // ## Agreeing, confirming and handing over
 
-fn keep_handovers(before: State, after: State, edit tx: Tx) {
+pub fn keep_handovers(before: State, after: State, edit tx: Tx) {
   bulls_move_together = tx.keeps_rule(
     "a trade moves both bulls together, and only if neither has gone elsewhere",
     both_bulls_move(before, after),
@@ -273,7 +261,7 @@ fn only_trades_take_bulls(before: State, after: State) -> Bool {
 
 // ## Which bulls may be traded, and when
 
-fn keep_proposals(before: State, after: State, edit tx: Tx) {
+pub fn keep_proposals(before: State, after: State, edit tx: Tx) {
   kin_stay_apart = tx.keeps_rule(
     "no trade is proposed, agreed or confirmed that would put a bull among close kin",
     kin_are_kept_apart(before, after),
@@ -336,7 +324,7 @@ fn proposals_are_dated(before: State, after: State, now: Moment) -> Bool {
 
 // ## Falling through
 
-fn keep_endings(before: State, after: State, edit tx: Tx, is_secretary: Bool) {
+pub fn keep_endings(before: State, after: State, edit tx: Tx, is_secretary: Bool) {
   causes_are_true = tx.keeps_rule(
     "a trade only falls through for the cause that it gives",
     trades_fall_through_for_cause(before, after, is_secretary),

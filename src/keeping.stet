@@ -42,6 +42,8 @@ export mutation name_father(edit db: State, edit tx: Tx, id: Text, father: Fathe
   father_id = bulls.find_or_record(edit db, edit tx, father, bull.born) else return
   db.bulls.put(id, Bull { ..bull, father_id })
   setbacks.end_trades(edit db.trades, tx.now, id, :record_changed(id))
+
+  // older_data.stet looks for these first words in older lines. Read it before rewording this.
   db.add_event(edit tx, id, "His father was named as {db.bull(father_id).name}.")
 }
 

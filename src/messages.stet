@@ -5,7 +5,8 @@ import server/private_rows { Private }
 import ./access
 import ./account
 import ./notices
-import ./records { Message, MessageText }
+import ./older_data
+import ./records { Message, MessageText, Trade }
 import ./state { State }
 
 pub data Thread { messages: List<ShownMessage>, is_open: Bool }
@@ -25,13 +26,13 @@ export query thread(user: User, db: State, now: Now, trade_id: Text) -> Thread {
       at: message.at,
       text: message.text,
     }),
-    is_open: access.trade(db, user.id, trade_id).takes_messages(now),
+    is_open: takes_messages(access.trade(db, user.id, trade_id), now),
   }
 }
 
 export mutation send(edit db: State, edit tx: Tx, trade_id: Text, text: MessageText) {
   trade = access.trade(db, tx.user_id, trade_id)
-  if not trade.takes_messages(tx.now) {
+  if not takes_messages(trade, tx.now) {
     fail calls.invalid("This proposal has ended, so your message wasn't sent.")
   }
 
@@ -42,4 +43,9 @@ export mutation send(edit db: State, edit tx: Tx, trade_id: Text, text: MessageT
 
   message = Message { author_id: tx.user_id, at: tx.now, text }
   db.messages.insert((trade_id, tx.new_id()), Private(trade_id, message))
+}
+
+// Once it has been agreed, its ranchers may need to reach each other, however it ends.
+pub fn takes_messages(trade: Trade, now: Moment) -> Bool {
+  trade.is_live(now) or trade.was_agreed or older_data.was_made_on_acceptance(trade)
 }

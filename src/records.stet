@@ -204,8 +204,8 @@ pub data Trade {
   status: TradeStatus = :open,
   ended_at: Moment? = none,
 
-  // These stay as they were once it has ended. A trade that an earlier release made has none of
-  // them.
+  // This and the confirmations stay as they were once it has ended. A trade that an earlier release
+  // made may have neither, as older_data.stet says.
   was_agreed: Bool = false,
 
   // Each ranch's Confirmation, as it's saved. Only the rules and claims read these directly.
@@ -229,11 +229,6 @@ pub fn Trade.is_live(self, now: Moment) -> Bool {
   claim result == (@status == :open and now < @proposed_at + 24h * 30)
 
   @status is :open and now < @expires_at()
-}
-
-// Once it has been agreed, its ranchers may need to reach each other, however it ends.
-pub fn Trade.takes_messages(self, now: Moment) -> Bool {
-  @is_live(now) or @was_agreed or @status is :completed
 }
 
 // `canceled` names the bull whose dispute did that. It's his name at the time, since he can be

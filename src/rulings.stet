@@ -74,6 +74,7 @@ export mutation correct(
     " Years of service that had been moved up were moved back."
   }
 
+  // older_data.stet looks for these first words in older lines. Read it before rewording this.
   db.add_event(
     edit tx,
     bull_id,

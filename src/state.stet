@@ -230,6 +230,8 @@ pub fn State.sons_of(self, id: Str) -> List<(Text, Bull)> {
   @bulls.all_with_key(it => it.father, id).to_list()
 }
 
+// older_data.stet takes a line that begins with one of its `pedigree_lines` for a change of
+// pedigree, which stops an acceptance. So begin no other kind of line that way.
 pub fn State.add_event(edit self, edit tx: saved_state.Tx, bull_id: Str, summary: Str) {
   @history.insert((bull_id, tx.new_id()), Event { at: tx.now, author_id: tx.user_id, summary })
 }

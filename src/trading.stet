@@ -6,6 +6,7 @@ import ./arrivals
 import ./kinship
 import ./notices
 import ./offers
+import ./older_data
 import ./records { Side, Trade, TradeStatus }
 import ./state { State }
 import ./swaps { Swap }
@@ -46,8 +47,8 @@ export mutation accept(edit db: State, edit tx: Tx, id: Text, seen: Seen<Swap>) 
     == ((old db).trades.row(id) is some(was)
       and was.recipient.ranch_id == (old tx).user_id
       and was.is_live((old tx).now)
-      and not has_newer_pedigree(old db, was.proposer.bull_id, id)
-      and not has_newer_pedigree(old db, was.recipient.bull_id, id)
+      and not older_data.has_newer_pedigree(old db, was.proposer.bull_id, id)
+      and not older_data.has_newer_pedigree(old db, was.recipient.bull_id, id)
       and is_fair(old db, was.recipient, was.proposer, seen.value))
   claim if succeeds { db.trades.row(id)?.status == :agreed }
 
@@ -56,8 +57,8 @@ export mutation accept(edit db: State, edit tx: Tx, id: Text, seen: Seen<Swap>) 
 
   trade = access.trade_to_answer(db, tx.user_id, id)
   check_live(db, trade, tx.now)
-  check_pedigree_stands(db, trade.proposer.bull_id, id)
-  check_pedigree_stands(db, trade.recipient.bull_id, id)
+  older_data.check_pedigree_stands(db, trade.proposer.bull_id, id)
+  older_data.check_pedigree_stands(db, trade.recipient.bull_id, id)
   check_swap(db, trade.recipient, trade.proposer, seen)
 
   db.trades.put(id, Trade { ..trade, status: :agreed, was_agreed: true })
@@ -100,24 +101,6 @@ fn proposals_in_a_day(db: State, ranch_id: Str, now: Moment) -> Int {
 
 fn check_live(db: State, trade: Trade, now: Moment) {
   if not trade.is_live(now) { fail calls.invalid(trades.ending(db, trade)) }
-}
-
-// In older data, a proposal can still be open after a bull's pedigree has changed.
-fn check_pedigree_stands(db: State, bull_id: Str, trade_id: Str) {
-  if has_newer_pedigree(db, bull_id, trade_id) {
-    fail calls.invalid(
-      "{db.bull(bull_id).name}'s record has changed since this was proposed. Decline it, and propose it afresh."
-    )
-  }
-}
-
-// Each id sorts after earlier ones. These are the words that older data has for such a change.
-fn has_newer_pedigree(db: State, bull_id: Str, trade_id: Str) -> Bool {
-  db.history.all().under(bull_id).to_list().any(((key, event)) => {
-    key.1 > trade_id
-      and (event.summary.starts_with("The secretary changed")
-        or event.summary.starts_with("His father was named"))
-  })
 }
 
 // Goes by the records as they are now. `seen` is only compared with them.

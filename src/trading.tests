@@ -13,7 +13,6 @@ import ./keeping { Description }
 import ./main { play }
 import ./offered_bulls { OfferedBull, offer, offered_bull }
 import ./races { each_gap, each_order, race }
-import ./records { BullName, Event }
 import ./trades { Phase }
 
 with scenarios
@@ -134,20 +133,6 @@ test "a clock that's set back doesn't revive an expired proposal for a bull who 
     expect bo_again.send(acceptance) fails e and e.message.contains("expired")
     expect phase_of(bo_again, id) is :expired
   })
-}
-
-test "in older data, a bull's history shows whether his pedigree changed after a proposal" {
-  (summary, is_pedigree) = each(
-    ("The secretary changed his year of birth from 2022 to 2018. DNA.", true),
-    ("His father was named as Zeus.", true),
-    ("Renamed from Cash to The secretary changed.", false),
-  )
-
-  var db = State {}
-  db.history.insert(("cash", "2"), Event { at: Clock.now(), author_id: "sue", summary })
-  expect has_newer_pedigree(db, "cash", "1") == is_pedigree
-  expect not has_newer_pedigree(db, "cash", "3")
-  expect not has_newer_pedigree(db, "boone", "1")
 }
 
 test "a new name, new notes, a dispute and another bull's correction end no proposal" {

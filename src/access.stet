@@ -1,4 +1,4 @@
-// Who may do what. Queries and mutations get their rows from these functions, and don't test the
+// Who may do what. Queries and mutations get their rows from these functions, and don't check the
 // user themselves. A ranch's id is its rancher's user id.
 import calls
 import server/backend { Tx, User }

@@ -80,7 +80,7 @@ export query find(user: User, db: State, now: Now, bull_id: Text?) -> Matches {
   // The matches are never for any bull but the one that the rancher asked about.
   claim succeeds and if result.chosen is some(chosen) { chosen.id == bull_id }
 
-  // The chosen bull is one that the rancher offers, and is the one they asked for if he can be.
+  // That bull is chosen exactly when the rancher offers him, and all that they offer are listed.
   claim succeeds and if result.chosen is some(chosen) { is_offered_by(db, chosen.id, user.id) }
   claim succeeds
     and if bull_id is some(id) and is_offered_by(db, id, user.id) { result.chosen?.id == id }

@@ -9,8 +9,8 @@ import ./kinship
 import ./records { Side }
 import ./state { State }
 
-// This is all that a rancher decides on, so a proposal or an acceptance is stopped if any of it has
-// changed since they looked.
+// This is all that a rancher decides on, so a proposal, an acceptance or a confirmation is stopped
+// if any of it has changed since they looked.
 pub data Swap {
   mine: BullCard,
   theirs: BullCard,

@@ -16,6 +16,7 @@ import ./fit_view { VerdictBadge }
 import ./layout { FormButtons, FormDialog, Shell }
 import ./papers_view { SwapPapers }
 import ./swap_view { KinshipCaveat, SwapFindings, flag_warning }
+import ./trades_screen { has_ended }
 
 type Shown = suggested | ruled_out
 
@@ -152,7 +153,7 @@ view Results(found: Matches, my_trades: List<TradeRow>, on.propose: Seen<Swap>) 
       <MatchCard
         swap={swap}
         papers={papers}
-        trade_id={live_trade_for(swap, my_trades)}
+        trade_id={pending_trade_for(swap, my_trades)}
         on.propose={on.propose(value)}
       />
     }
@@ -192,9 +193,9 @@ fn why_empty(found: Matches, shown: Shown, search: Str) -> Text {
   }
 }
 
-fn live_trade_for(swap: Swap, my_trades: [TradeRow]) -> Text? {
+fn pending_trade_for(swap: Swap, my_trades: [TradeRow]) -> Text? {
   for trade in my_trades {
-    if trade.verdict is not none
+    if not has_ended(trade.phase)
         and trade.mine.id == swap.mine.id
         and trade.theirs.id == swap.theirs.id {
       return trade.id

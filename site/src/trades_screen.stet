@@ -23,7 +23,7 @@ view TradesScreen() at "/trades" in Shell {
   <TradeList title="Waiting for your confirmation" listed={@all.filter(it => it.can_confirm)}/>
   <TradeList title="Waiting for theirs" listed={@all.filter(it => it.phase is :their_turn)}/>
   <TradeList title="Agreed" listed={@all.filter(it => it.phase is :agreed and not it.can_confirm)}/>
-  <TradeList title="Ended" listed={@all.filter(it => it.verdict is none)}/>
+  <TradeList title="Ended" listed={@all.filter(it => has_ended(it.phase))}/>
 }
 
 view TradeList(title: Str, listed: List<TradeRow>) {
@@ -68,6 +68,8 @@ pub view PhaseBadge(phase: Phase, verdict: Verdict?) {
     </span>
   }
 }
+
+pub fn has_ended(phase: Phase) -> Bool { phase is not :your_turn | :their_turn | :agreed }
 
 table phase_label(phase: Phase) -> Str {
   :your_turn    => "Your turn"

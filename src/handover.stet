@@ -51,10 +51,17 @@ export mutation confirm(edit db: State, edit tx: Tx, id: Text, seen: Seen<Swap>)
 
   trade.set_confirmation(mine.ranch_id, :given)
   if trade.is_confirmed_by(theirs.ranch_id) {
+    prove trade.proposer.bull_id != trade.recipient.bull_id
     trading.end(edit db, tx, id, trade, :completed)
     hand_over(edit db, edit tx, id, trade.proposer, trade.recipient.ranch_id)
     hand_over(edit db, edit tx, id, trade.recipient, trade.proposer.ranch_id)
     notices.tell(db, edit tx, theirs.ranch_id, id, :completed)
+
+    // So each move is in its bull's history, as herd_rules.stet asks.
+    prove db.history.count_under(trade.proposer.bull_id)
+      > (old db).history.count_under(trade.proposer.bull_id)
+    prove db.history.count_under(trade.recipient.bull_id)
+      > (old db).history.count_under(trade.recipient.bull_id)
   } else {
     db.trades.put(id, trade)
     notices.tell(db, edit tx, theirs.ranch_id, id, :confirmed)

@@ -118,7 +118,6 @@ fn is_relied_on(db: State, id: Str, saved: Bull) -> Bool {
 
 fn was_ever_proposed(db: State, bull_id: Str) -> Bool {
   claim result == any id: Text { db.trades.row(id) is some(it) and it.has_bull(bull_id) }
-  claim result == (db.trades.count_by(it => it.bull, bull_id) > 0)
 
   db.trades.count_by(it => it.bull, bull_id) > 0
 }

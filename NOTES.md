@@ -13,9 +13,9 @@ Kin
 Trades
 - Only his own ranch offers a bull, and a trade is only proposed or agreed while both bulls are on offer. A proposal is only sent for the two bulls that the rancher was asked about.
 - A trade moves both bulls together or neither, and only when both ranches have confirmed. At that moment neither has gone elsewhere, both have their papers in order, and neither is barred.
-- No bull moves on a confirmation that was given before a dispute was raised about either bull, or about a past or present sire that either herd then listed.
+- No bull moves on a confirmation that was given before a dispute was raised about either bull, or about a past or present sire that either herd then listed. Disputes from before the release that brought this rule don't count.
 - A bull is in one agreed trade at most. While he is, he stays on his ranch and can't be offered.
-- A live proposal or an agreed trade falls through exactly when one of its bulls leaves, is taken off the exchange, fails a trich test, or has his number, year of birth, father or breed changed, or one of its ranchers is disabled. Naming an unknown father counts.
+- A live proposal or an agreed trade falls through exactly when one of its bulls leaves, fails a trich test or has his number, year of birth, father or breed changed, when one of its ranchers is disabled, or, until it's agreed, when either bull comes off the exchange. Naming an unknown father counts as a change.
 - No agreed trade falls through without an email to each of its ranchers who isn't disabled.
 - Nobody changes the terms of a proposal, or reopens one that was answered, withdrawn or called off, or fell through.
 - Only its two ranches can see a trade or its messages. Others, even the secretary, aren't told that a bull is promised, and see only that he isn't on offer, and then his move.
@@ -47,7 +47,7 @@ Ranches and bulls
 - A search of the herd book reads only the first 400 bytes of what's typed.
 - A bull is due to go two years after his first year in a herd, or three if the ranch breeds its heifers as two-year-olds.
 - A bull's keeper is his ranch. If he's on none, it's the last one that had him, or else whoever recorded him.
-- His keeper or the secretary can edit his name, breed and notes, and say that he was sold or has died. A new name goes in his history. Only his keeper can delete him, or name a father who was unknown, unless the secretary has struck one out.
+- His keeper or the secretary can edit his name, breed and notes, and say that he was sold or has died. A new name goes in his history. His keeper can also delete him, and can name a father who was unknown, unless the secretary has struck one out.
 - A herd lists each sire once, with a first and a last year, and can list any bull without asking.
 - A bull who comes to a ranch by a trade or is taken in is listed among its sires from that year, or keeps his first year if he served there before. When he leaves, his service ends that year, unless it had ended already.
 - A rancher is warned of a bull on their own ranch whose close kin has served there. The warning names up to five, and counts the rest.

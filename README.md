@@ -56,11 +56,11 @@ There's no quota on what a member saves, so one who adds thousands of bulls can 
 
 ## What's proved and what's tested
 `stet prove` proves the following of the server. It trusts Stet's store, sign-in and calendar and the server's clock, and says nothing of a call that panics.
-- **Kin.** No bull is suggested for a herd that he, his father, his son or a half brother has served, and no such trade is proposed, agreed, confirmed or made. For a bull that a rancher offers, every bull that another ranch offers is either suggested or ruled out, with the true cause. Unknown fathers, disputes, further kin among the sires, and close kin who have stood on the ranch or are promised to it by the reader's own trades are flagged.
+- **Kin.** No bull is suggested for a herd that he, his father, his son or a half brother has served, and no such trade is proposed, agreed, confirmed or made. For a bull that a rancher offers, every bull that another ranch offers is either suggested or ruled out, with the true cause. A match is flagged for an unknown father, a dispute, a sire who is a grandfather, grandson, uncle, nephew or cousin, and close kin who have stood on the ranch or are promised to it by the reader's own trades.
 - **Trades.** A trade moves both bulls together, and only if each is still on the ranch that offered him. One ranch has to have proposed it, the other accepted it, and both confirmed it while both bulls' papers were in order. A new dispute about either bull or a sire of either herd cancels those confirmations. A bull is in one agreed trade at most, and is never on offer while a failed trich test stands.
 - **Records.** Only a secretary changes a bull's number, his year of birth or a father on record, and each such change adds to his history. No line of history or health test is ever edited or deleted, though a secretary can strike a test out. A bull only gets a new keeper by a trade, or by a request that someone else approves. These are among the rules in src/*_rules.stet, which are also checked as each change is saved.
-- **Fair calls go through.** A proposal, an acceptance, a confirmation or a correction is taken exactly when it meets the rules. The parts that count a day's proposals, compare numbers and breeds, and read older data are only tested.
-- **Privacy.** Another two ranches' trade makes no difference to the reply to any query in src/privacy.stet, apart from what it does to its bulls. That leaves out one case that the rules prevent, of a bull who has changed hands and has no history. Only a trade's two ranches can act on it or read its messages. That other mutations give nothing away is only tested, and nothing covers how long a reply takes.
+- **Fair calls go through.** A proposal, an acceptance, a confirmation or a correction is taken exactly when it meets the rules. The parts that count a day's proposals, compare numbers and breeds, and read older data are only tested, and so is that a fresh screen counts as up to date.
+- **Privacy.** Another two ranches' trade makes no difference to the reply to any query in src/privacy.stet, apart from what it does to its bulls. That leaves out one case that the rules prevent, of a bull who has changed hands and has no history. Only a trade's two ranches can answer it, confirm it, call it off, or read and write its messages. That other mutations give nothing away is only tested, and nothing covers how long a reply takes.
 
 Three rules are only checked as the server runs: no two bulls share a number, a ranch has one waiting request for a bull, and a rancher whose disabling ends a trade really is disabled.
 

@@ -19,8 +19,8 @@ pub data ThreeRanches {
   zeus: Text,
 }
 
-// Only access.tests starts here, since one more member takes it past the test runner's limit on a
-// message.
+// Use `association`, unless one more member takes a test past the runner's limits, as in
+// access.tests or a simulation of crashes.
 pub fn three_ranches() -> ThreeRanches {
   (ann, bo) = (rancher("ann"), rancher("bo"))
   (atlas, zeus) = (outside_bull(ann, "Atlas", 2014), outside_bull(bo, "Zeus", 2014))

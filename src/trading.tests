@@ -2,7 +2,7 @@ import calls { Edit }
 import tasks
 import server/scenarios { TestClient, kill, move_clock, start, wait }
 import ./account { signed_in }
-import ./association { Association, association }
+import ./association { Association, ThreeRanches, association, three_ranches }
 import ./bulls
 import ./helpers {
   accept_trade, acceptance_by, amend, bulls_of, confirm_trade, confirmation_by, dispute, ending_of,
@@ -241,7 +241,7 @@ test "a proposer who changes their bull's breed as the other confirms trades no 
 
 test "a crash or a failing disk never moves just one bull, and a retry trades them once" {
   play(() => {
-    Association { ann, bo, boone, cash, .. } = association()
+    ThreeRanches { ann, bo, boone, cash, .. } = three_ranches()
     id = boone.ready_for(cash)  // Its mail has gone, so every fault is aimed at the last step.
     confirmation = confirmation_by(bo, id)
     same_call = bo.with_header("idempotency-key", "handshake")
